@@ -1,0 +1,39 @@
+# Notes
+
+## Open questions about the spec
+- **Is the shortest stop the airport's, or each stand's?** Each stand has its own here, and a coordinator who wants one figure gives it to them all. It applies to full stays too.
+- **How long does an aircraft need between its two stops?** The spec doesn't say. A pair is only offered if it leaves 90 minutes to fly away and come back.
+- **Does a stand need a gap between two aircraft?** None is added, so one may arrive at the minute that another leaves. The shortest stop should allow for taxiing.
+- **When is summer?** No season is set. A stay can be booked up to a year ahead, for up to 30 days.
+- **Who books the other airport?** The agent does. This book only records where the aircraft will wait.
+
+## Rules that must always hold
+1. An aircraft gets only a stand that's wide enough and long enough for it.
+2. Two aircraft never have the same stand at the same time.
+3. An aircraft's two short stops are reserved together or not at all, and are given up together.
+4. Two short stops are offered only if no stand is free for the whole stay.
+5. Converting never loses the two stops. If someone else takes the full stay first, nothing changes.
+6. Nobody gets a stand that's closed or out of use, or a stop that's shorter than the stand allows.
+7. A stand is never shrunk, closed or taken out of use under an aircraft that's booked on it.
+8. Only its own agency or a coordinator can change or cancel a booking, and no booking is erased.
+9. An agency never learns whose aircraft has a stand, or which aircraft it is. It sees only that the stand is taken.
+10. Only a coordinator can change the stands, the agencies, or who works for which.
+
+## Who may see and do what
+| Who | Sees | Does |
+|-|-|-|
+| A visitor | The sign-in form | Joins or signs in |
+| Someone who has joined, and has no agency | That they're waiting | Changes their password |
+| A handling agent | The stands, when each is taken or closed, and all of their agency's bookings | Requests, converts, changes and cancels for their agency |
+| A coordinator | Everything | All that for any agency. Also lists and closes stands, moves a stop to another stand, adds agencies, and lets agents in |
+| An admin | Everything | All that, and gives out roles |
+
+## Other rules
+- Times are typed and shown in Greek time, wherever the person is. A time that the clocks skip is refused, and one that they repeat means the first.
+- Of the stands that are free, an aircraft gets the smallest, which keeps the large ones for large aircraft.
+- The drop-off begins at the arrival, the pick-up ends at the departure, and each lasts its stand's shortest stop. They may be on different stands.
+- An offer holds nothing. Accepting it books the times that were shown, on another stand if need be, or else nothing.
+- An opened full stay goes to whoever takes it first. There's no queue.
+- A pair can be converted until its drop-off ends. Once the aircraft has landed, it can only stay on the stand that it's on.
+- Nothing can be booked in the past, and a booking that's over or canceled can't be changed.
+- An agency can't book one registration for two visits that overlap. Two agencies can, since a refusal would tell one about the other's customer.
