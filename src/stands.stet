@@ -1,0 +1,28 @@
+// The airport's stands, which a coordinator lists.
+import calls
+import unicode
+import extra/text_order
+import server/backend { Staff, Tx, User }
+import ../share/stand { StandDetails }
+import ./access
+import ./state { Stand, State }
+
+pub data ListedStand { key id: Text, details: StandDetails }
+
+// Gives the stands in the order of their names, in which 2 comes before 10.
+export query list(user: User, db: State) -> List<ListedStand> {
+  var listed =
+    access.stands(db, user).map(((id, stand)) => ListedStand { id, details: stand.details })
+  text_order.sort_by(edit listed, it => it.details.name)
+  listed
+}
+
+export mutation add(_: Staff, edit db: State, edit tx: Tx, details: StandDetails) -> Text {
+  if db.stands.find(it => it.name, unicode.name_key(details.name)) is not none {
+    fail calls.invalid("There's already a stand with that name.", field: "name")
+  }
+
+  id = tx.new_id()
+  db.stands.insert(id, Stand { details })
+  id
+}
