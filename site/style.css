@@ -11,6 +11,10 @@
 .brand svg { color: var(--primary-text) }
 .form-card { max-width: 28rem }
 .field-pairs { display: grid; grid-template-columns: 1fr 1fr; gap: 1rem; align-items: start }
+.with-sidebar { display: grid; grid-template-columns: minmax(0, 1fr) 21rem; gap: 2rem; align-items: start }
+.people li { flex-wrap: wrap }
+.people select { width: 11rem }
+.refusal { font-size: 1.35rem }
 
 /* Signing in */
 .entrance { display: grid; min-height: 100dvh; grid-template-columns: 1fr 1fr }
@@ -30,6 +34,10 @@
 .sign-in-again > .row { order: -1 }
 .sign-in-again::backdrop { background: var(--background) }
 fieldset[name=code] { display: contents }
+
+@media (max-width: 60rem) {
+  .with-sidebar { grid-template-columns: minmax(0, 1fr) }
+}
 
 @media (max-width: 48rem) {
   .entrance { grid-template: auto 1fr / 1fr }

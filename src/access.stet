@@ -1,7 +1,32 @@
 // Who may see and do what. Queries and mutations get their rows from these functions, and don't
 // test the user themselves.
+import calls
 import server/backend { User }
-import ./state { Stand, State }
+import ./roles { Role }
+import ./state { Agency, Stand, State }
+
+// Someone who has been let in. Only this module can make one, so an export can't skip the check.
+pub check Viewer { pub readonly id: Text, pub readonly is_coordinator: Bool, agency_id: Text? }
+
+pub fn viewer(db: State, user: User) -> Viewer {
+  is_coordinator = user.role >= Role.coordinator.rank()
+  agency_id = db.agents.get(user.id)
+  if not is_coordinator and agency_id is none {
+    fail calls.forbidden(
+      "You've joined. Now ask the airport's coordinator to add you to your agency."
+    )
+  }
+
+  Viewer { id: user.id, is_coordinator, agency_id }
+}
+
+// A coordinator acts for every agency, and an agent for their own.
+pub fn Viewer.acts_for(self, agency_id: Str) -> Bool { @is_coordinator or @agency_id == agency_id }
+
+// The agencies that the viewer acts for, with their ids.
+pub fn agencies(db: State, viewer: Viewer) -> List<(Text, Agency)> {
+  db.agencies.all().to_list().filter(((id, _)) => viewer.acts_for(id))
+}
 
 // Every stand, with its id.
-pub fn stands(db: State, _user: User) -> List<(Text, Stand)> { db.stands.all().to_list() }
+pub fn stands(db: State, _viewer: Viewer) -> List<(Text, Stand)> { db.stands.all().to_list() }

@@ -31,6 +31,7 @@ pub data Person {
   name: Text,
   email: Text,
   role: Role,
+  agency_id: Text?,
   is_invited: Bool,
   is_disabled: Bool,
   may_change: Bool,
@@ -42,6 +43,7 @@ export query list(staff: Staff) -> List<Person> {
     name: account.name_of(database.state(), member.id),
     email: member.name,
     role: roles.with_rank(member.role),
+    agency_id: database.state().agents.get(member.id),
     is_invited: member.invited,
     is_disabled: member.disabled,
     may_change: member.role < staff.role
@@ -72,6 +74,7 @@ Invitation is backend.Change {
 export mutation withdraw(staff: Staff, edit db: State, edit tx: Tx, id: Text) {
   members.withdraw_invitation(edit tx, id, members.as_staff(staff), database)
   db.names.remove(id)
+  db.agents.remove(id)
 }
 
 export mutation set_role(staff: Staff, edit _db: State, edit tx: Tx, id: Text, role: Role) {

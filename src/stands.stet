@@ -11,8 +11,8 @@ pub data ListedStand { key id: Text, details: StandDetails }
 
 // Gives the stands in the order of their names, in which 2 comes before 10.
 export query list(user: User, db: State) -> List<ListedStand> {
-  var listed =
-    access.stands(db, user).map(((id, stand)) => ListedStand { id, details: stand.details })
+  var listed = access.stands(db, access.viewer(db, user))
+    .map(((id, stand)) => ListedStand { id, details: stand.details })
   text_order.sort_by(edit listed, it => it.details.name)
   listed
 }

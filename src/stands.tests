@@ -1,7 +1,8 @@
 import test_tabs { BrowserTab, css }
 import server/scenarios
 import ../share/sizes { Dimensions }
-import ./account { joined, signed_in }
+import ./account { signed_in }
+import ./agencies { agent }
 import ./main { play }
 
 fn add_by_form(tab: BrowserTab, name: Str, wingspan: Str, length: Str) {
@@ -41,6 +42,6 @@ test "an agent can't add a stand" with scenarios {
   play(() => {
     largest = Dimensions { wingspan: 18.0, length: 20.0 }
     adding = Server.stands.add(StandDetails { name: "1", largest, shortest_stop: 40 })
-    expect joined("ann").send(adding) fails e and e.kind is :forbidden
+    expect agent("ann", "Meltemi").send(adding) fails e and e.kind is :forbidden
   })
 }

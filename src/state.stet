@@ -11,6 +11,19 @@ import ./roles { Role }
 pub type UserName = Text
   where not it.is_blank() and it.char_count() <= 100, "Enter a name of up to 100 characters."
 
+pub type AgencyName = Text
+  where not it.is_blank() and it.char_count() <= 60, "Enter a name of up to 60 characters."
+
+pub data Agency { name: AgencyName }
+
+pub data AgencyIndexes { name: store.Index<Text> }
+
+pub AgencyIndexes is store.Indexes<Text, Agency> {
+  fn add_keys(edit self, _id: Text, agency: Agency) {
+    @name.add_unique(unicode.name_key(agency.name))
+  }
+}
+
 pub data Stand { details: StandDetails }
 
 pub data StandIndexes { name: store.Index<Text> }
@@ -24,6 +37,8 @@ pub StandIndexes is store.Indexes<Text, Stand> {
 pub type State {
   // By user id. Show these to others, and not email addresses.
   pub names: store.Table<Text, UserName> = store.Table(),
+  pub agencies: store.Table<Text, Agency, store.InMemory, AgencyIndexes> = store.Table(),  // by id
+  pub agents: store.Table<Text, Text> = store.Table(),  // each agent's agency, by user id
   pub stands: store.Table<Text, Stand, store.InMemory, StandIndexes> = store.Table(),  // by id
 }
 
@@ -49,14 +64,19 @@ pub State is saved_state.Stored {
   // This runs after every change, whichever mutation, job or sign-up made it. If a rule is broken,
   // nothing is saved.
   fn rules(before: State, after: State, edit tx: saved_state.Tx) {
-    State { names, stands } = after
+    State { names, agencies, agents, stands } = after
     is_coordinator = tx.role >= Role.coordinator.rank()
 
     only_own_name = names.all_changes(before.names, (member_id, _, _) => member_id == tx.user_id)
     tx.guard_rule("only a coordinator can set someone else's name", only_own_name or is_coordinator)
 
     same_airport = stands.all_changes(before.stands, (_, _, _) => false)
-    kept = tx.keeps_rule("only a coordinator can change the stands", same_airport or is_coordinator)
+      and agencies.all_changes(before.agencies, (_, _, _) => false)
+      and agents.all_changes(before.agents, (_, _, _) => false)
+    kept = tx.keeps_rule(
+      "only a coordinator can change the stands, agencies and agents",
+      same_airport or is_coordinator,
+    )
     proved require kept
   }
 }

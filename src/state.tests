@@ -25,7 +25,9 @@ test "only a coordinator can set someone else's name" {
   expect broken_rule("bo", db => db.names.put("ann", "Ann")) is not none
 }
 
-test "only a coordinator can change the stands" {
+test "only a coordinator can change the stands, agencies and agents" {
+  expect broken_rule("ann", db => db.agents.put("ann", "zephyr")) is not none
+  expect broken_rule("ann", db => db.agencies.put("mine", Agency { name: "Mine" })) is not none
   expect broken_rule("kostas", db => db.stands.put("2", stand("2"))) is none
   expect broken_rule("ann", db => db.stands.put(each("1", "2"), stand("2"))) is not none
 }

@@ -18,8 +18,18 @@ view ErrorPage(error: CallError) at else in Layout {
     if error.kind is :signed_out and not Server.session_ended {
       <SignInForm/>
     } else {
-      <h1>{error.message}</h1>
-      <a href="/">"Go to the first page"</a>
+      <Refusal message={error.message}/>
     }
   </Entrance>
+}
+
+view Refusal(message: Str) {
+  // Someone who is waiting for an agency gets their screen as soon as they're let in.
+  task live { await Server.follow_changes() }
+
+  <h1 class="refusal">{message}</h1>
+  <div class="row">
+    <a class="button" href="/">"Go to the bookings"</a>
+    <button class="ghost" on.click={Server.sign_out("/")}>"Sign out"</button>
+  </div>
 }
