@@ -1,0 +1,91 @@
+// Where an aircraft parks, and when.
+
+// An aircraft needs this long between its two stops, to fly to another airport and back.
+pub const least_time_away = 90m
+
+// A period includes its start but not its end, so one can begin at the moment that another ends.
+pub data Period { start: Moment, end: Moment } where start < end
+
+pub fn Period.between(start: Moment, end: Moment) -> Period? {
+  if start < end { Period { start, end } } else { none }
+}
+
+pub fn Period.length(self) -> Duration { @end - @start }
+
+pub fn Period.has(self, moment: Moment) -> Bool { @start <= moment < @end }
+
+pub fn Period.overlaps(self, other: Period) -> Bool {
+  // The rules and the planner both rely on this, so it's stated a second way.
+  claim result == (@has(other.start) or other.has(@start))
+
+  @start < other.end and other.start < @end
+}
+
+// Some time on one stand.
+pub data Stop { stand_id: Text, period: Period }
+
+pub fn Stop.clashes_with(self, other: Stop) -> Bool {
+  @period.overlaps(other.period) and @stand_id == other.stand_id
+}
+
+pub data Pair { drop_off: Stop, pick_up: Stop }
+  where drop_off.period.end < pick_up.period.start
+    and pick_up.period.start - drop_off.period.end >= least_time_away
+
+// Returns none if the stops are too close together.
+pub fn Pair.join(drop_off: Stop, pick_up: Stop) -> Pair? {
+  (leaves, returns) = (drop_off.period.end, pick_up.period.start)
+  if leaves < returns and returns - leaves >= least_time_away {
+    Pair { drop_off, pick_up }
+  } else {
+    none
+  }
+}
+
+// There's no way to write a plan that has just one of its two short stops.
+pub type Plan = full_stay(Stop) | drop_and_go(Pair)
+
+// The stop that the passengers arrive at.
+pub fn Plan.first(self) -> Stop {
+  match self {
+    :full_stay(stop) => stop
+    :drop_and_go(pair) => pair.drop_off
+  }
+}
+
+// The stop that they leave from, which for a full stay is the same one.
+pub fn Plan.last(self) -> Stop {
+  match self {
+    :full_stay(stop) => stop
+    :drop_and_go(pair) => pair.pick_up
+  }
+}
+
+// From the passengers' arrival to their departure.
+pub fn Plan.stay(self) -> Period {
+  Period { start: @first().period.start, end: @last().period.end }
+}
+
+pub fn Plan.has(self, stop: Stop) -> Bool { stop == @first() or stop == @last() }
+
+pub fn Plan.clashes_with(self, stop: Stop) -> Bool {
+  @first().clashes_with(stop) or @last().clashes_with(stop)
+}
+
+pub table Part | label: Str {
+  whole_stay   | "Full stay"
+  drop_off     | "Drop-off"
+  pick_up      | "Pick-up"
+}
+
+pub fn Plan.parts(self) -> List<(Part, Stop)> {
+  match self {
+    :full_stay(stop) => [(:whole_stay, stop)]
+    :drop_and_go(pair) => [(:drop_off, pair.drop_off), (:pick_up, pair.pick_up)]
+  }
+}
+
+// Whether the two differ in nothing but their stands.
+pub fn Plan.has_times_of(self, other: Plan) -> Bool {
+  @first().period == other.first().period and @last().period == other.last().period
+}
