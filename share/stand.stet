@@ -7,3 +7,5 @@ pub type StandName = Text
 pub type Minutes = Int where 5 <= it <= 240, "Enter from 5 to 240 minutes."
 
 pub data StandDetails { name: StandName, largest: Dimensions, shortest_stop: Minutes }
+
+pub fn StandDetails.least_time(self) -> Duration { 1m * @shortest_stop }

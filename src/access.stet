@@ -2,8 +2,9 @@
 // test the user themselves.
 import calls
 import server/backend { User }
+import ./apron { Stand }
 import ./roles { Role }
-import ./state { Agency, Stand, State }
+import ./state { Agency, State }
 
 // Someone who has been let in. Only this module can make one, so an export can't skip the check.
 pub check Viewer { pub readonly id: Text, pub readonly is_coordinator: Bool, agency_id: Text? }

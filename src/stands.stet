@@ -5,7 +5,8 @@ import extra/text_order
 import server/backend { Staff, Tx, User }
 import ../share/stand { StandDetails }
 import ./access
-import ./state { Stand, State }
+import ./apron { Stand }
+import ./state { State }
 
 pub data ListedStand { key id: Text, details: StandDetails }
 

@@ -4,7 +4,7 @@ import unicode
 import server/members
 import server/saved_state
 import server/store
-import ../share/stand { StandDetails }
+import ./apron { Stand }
 import ./roles { Role }
 
 // A form shows the message that follows each `where`.
@@ -23,8 +23,6 @@ pub AgencyIndexes is store.Indexes<Text, Agency> {
     @name.add_unique(unicode.name_key(agency.name))
   }
 }
-
-pub data Stand { details: StandDetails }
 
 pub data StandIndexes { name: store.Index<Text> }
 

@@ -1,6 +1,7 @@
 // These tests break each rule on purpose. The mutations never do, so nothing else would notice if a
 // rule were weakened or removed.
 import ../share/sizes { Dimensions }
+import ../share/stand { StandDetails }
 
 const small = Dimensions { wingspan: 16.0, length: 16.0 }
 

@@ -1,0 +1,131 @@
+// Finds room for an aircraft. The apron is all of the airport's stands.
+import ../share/plan { Pair, Part, Period, Plan, Stop }
+import ../share/sizes { Dimensions }
+import ../share/stand { StandDetails }
+
+pub data Closure { id: Text, period: Period, reason: Text }
+
+pub data Stand { details: StandDetails, closures: List<Closure> = [], is_in_use: Bool = true }
+
+// This has to stay true for as long as an aircraft is booked on the stand.
+pub fn Stand.can_hold(self, size: Dimensions, period: Period) -> Bool {
+  // The rules and the planner both rely on this, so only this claim would notice a slip in it.
+  claim result
+    == (size.wingspan <= @details.largest.wingspan
+      and size.length <= @details.largest.length
+      and @is_in_use
+      and every closure in @closures {
+        closure.period.end <= period.start or period.end <= closure.period.start
+      })
+
+  @is_in_use
+    and size.fits_in(@details.largest)
+    and not @closures.any(closure => closure.period.overlaps(period))
+}
+
+// The shortest stop only applies as a stop is booked, so raising it doesn't undo earlier bookings.
+pub fn Stand.accepts(self, size: Dimensions, period: Period) -> Bool {
+  claim result
+    == (@can_hold(size, period) and period.length().ms() >= @details.shortest_stop * 60_000)
+
+  period.length() >= @details.least_time() and @can_hold(size, period)
+}
+
+// The time that this part of a stay would take on the stand.
+fn Stand.period_for(self, part: Part, stay: Period) -> Period? {
+  match part {
+    :whole_stay => stay
+    :drop_off => Period.between(stay.start, stay.start + @details.least_time())
+    :pick_up => Period.between(stay.end - @details.least_time(), stay.end)
+  }
+}
+
+// `stands` is by id, and `taken` has the stops of every other aircraft.
+pub data Apron { stands: Map<Text, Stand>, taken: List<Stop> }
+
+pub fn Apron.is_open(self, size: Dimensions, stop: Stop) -> Bool {
+  @stands.get(stop.stand_id) is some(stand)
+    and stand.accepts(size, stop.period)
+    and not @taken.any(other => other.clashes_with(stop))
+}
+
+// Every stop that could be this part of the stay. The smallest stand comes first, which keeps the
+// large ones for the aircraft that need them.
+pub fn Apron.open_stops(self, size: Dimensions, part: Part, stay: Period) -> List<Stop> {
+  claim every stop in result {
+    @is_open(size, stop) and @stands.get(stop.stand_id)?.period_for(part, stay) == stop.period
+  }
+
+  claim every stand_id, stand in @stands {
+    if stand.period_for(part, stay) is some(period) and @is_open(size, Stop { stand_id, period }) {
+      result.has(Stop { stand_id, period })
+    }
+  }
+
+  var stops = List<Stop>()
+  for stand_id, stand in @stands {
+    stop = Stop { stand_id, period: stand.period_for(part, stay) else continue }
+    if @is_open(size, stop) { stops.push(stop) }
+  }
+
+  stops.sort_by(stop => @area_of(stop.stand_id))
+  stops
+}
+
+fn Apron.area_of(self, stand_id: Str) -> Int {
+  largest = @stands.get(stand_id)?.details.largest else return 0
+  largest.wingspan.units * largest.length.units
+}
+
+// A full stay if any stand is free throughout, or else two short stops, or else nothing.
+pub fn Apron.offer(self, size: Dimensions, stay: Period) -> Plan? {
+  claim if result is some(plan) {
+    plan.stay() == stay and @is_open(size, plan.first()) and @is_open(size, plan.last())
+  }
+
+  claim (result is some(:full_stay(_))) == @has_full_stay(size, stay)
+  claim if result is none { not @has_short_stops(size, stay) }
+
+  if @open_stops(size, :whole_stay, stay).first() is some(stop) { return :full_stay(stop) }
+
+  drop_offs = @open_stops(size, :drop_off, stay)
+  :drop_and_go(try first_pair(drop_offs, @open_stops(size, :pick_up, stay)))
+}
+
+// Stands have different shortest stops, so only some pairs may leave time to fly away and back.
+pub fn first_pair(drop_offs: [Stop], pick_ups: [Stop]) -> Pair? {
+  claim if result is some(pair) {
+    drop_offs.has(pair.drop_off) and pick_ups.has(pair.pick_up)
+  } else {
+    every drop_off in drop_offs {
+      every pick_up in pick_ups { Pair.join(drop_off, pick_up) is none }
+    }
+  }
+
+  for drop_off in drop_offs {
+    for pick_up in pick_ups {
+      if Pair.join(drop_off, pick_up) is some(pair) { return pair }
+    }
+  }
+
+  none
+}
+
+pub spec fn Apron.has_full_stay(self, size: Dimensions, stay: Period) -> Bool {
+  any stand_id, _ in @stands { @is_open(size, Stop { stand_id, period: stay }) }
+}
+
+spec fn Apron.has_short_stops(self, size: Dimensions, stay: Period) -> Bool {
+  any first_id, first in @stands {
+    any last_id, last in @stands {
+      first.period_for(:drop_off, stay) is some(early)
+        and last.period_for(:pick_up, stay) is some(late)
+        and Pair.join(
+          Stop { stand_id: first_id, period: early },
+          Stop { stand_id: last_id, period: late },
+        ) is some(pair)
+        and @is_open(size, pair.drop_off)
+        and @is_open(size, pair.pick_up)
+    }
+  }
+}
