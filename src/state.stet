@@ -1,10 +1,16 @@
 // What the server saves, and the rules that it follows. Rows are held in memory, and each change is
 // synced to a log on disk before the reply is sent.
+part clashes
+part occupancy
+
 import unicode
 import server/members
+import server/private_rows { Private }
 import server/saved_state
 import server/store
-import ./apron { Stand }
+import ../share/plan { Stop }
+import ./apron { Apron, Stand }
+import ./booking { Booking, BookingIndexes, Event }
 import ./roles { Role }
 
 // A form shows the message that follows each `where`.
@@ -38,6 +44,11 @@ pub type State {
   pub agencies: store.Table<Text, Agency, store.InMemory, AgencyIndexes> = store.Table(),  // by id
   pub agents: store.Table<Text, Text> = store.Table(),  // each agent's agency, by user id
   pub stands: store.Table<Text, Stand, store.InMemory, StandIndexes> = store.Table(),  // by id
+  // by id
+  pub bookings: store.Table<Text, Booking, store.InMemory, BookingIndexes> = store.Table(),
+
+  // By booking id, and then in order.
+  pub history: store.Table<(Text, Text), Private<Event>> = store.Table(),
 }
 
 pub State is store.Tables
@@ -62,7 +73,7 @@ pub State is saved_state.Stored {
   // This runs after every change, whichever mutation, job or sign-up made it. If a rule is broken,
   // nothing is saved.
   fn rules(before: State, after: State, edit tx: saved_state.Tx) {
-    State { names, agencies, agents, stands } = after
+    State { names, agencies, agents, stands, bookings, history } = after
     is_coordinator = tx.role >= Role.coordinator.rank()
 
     only_own_name = names.all_changes(before.names, (member_id, _, _) => member_id == tx.user_id)
@@ -71,10 +82,73 @@ pub State is saved_state.Stored {
     same_airport = stands.all_changes(before.stands, (_, _, _) => false)
       and agencies.all_changes(before.agencies, (_, _, _) => false)
       and agents.all_changes(before.agents, (_, _, _) => false)
-    kept = tx.keeps_rule(
+    kept_airport = tx.keeps_rule(
       "only a coordinator can change the stands, agencies and agents",
       same_airport or is_coordinator,
     )
-    proved require kept
+    proved require kept_airport
+
+    only_own_bookings = bookings.all_changes(before.bookings, (_, _, booking) => {
+      is_coordinator or before.agents.get(tx.user_id) == booking?.flight.owner
+    })
+
+    kept_own_bookings =
+      tx.keeps_rule("only its agency or a coordinator can change a booking", only_own_bookings)
+    proved require kept_own_bookings
+
+    stays_in_book = bookings.all_changes(before.bookings, (_, was, now) => {
+      was is none or now?.flight.owner == was?.flight.owner
+    })
+
+    kept_book =
+      tx.keeps_rule("a booking is never erased, or given to another agency", stays_in_book)
+    proved require kept_book
+
+    stands_suit = bookings.all_changes(before.bookings, (_, was, now) => {
+      booking = now else return true
+      booking.is_canceled
+        or (after.suits(booking.plan.first(), booking, was)
+          and after.suits(booking.plan.last(), booking, was))
+    })
+
+    kept_stands_suit = tx.keeps_rule("an aircraft gets only a stand that suits it", stands_suit)
+    proved require kept_stands_suit
+
+    nobody_displaced = stands.all_changes(before.stands, (id, was, now) => {
+      was is none or (now is some(stand) and after.displaced_by(id, stand, tx.now).is_empty())
+    })
+
+    kept_places =
+      tx.keeps_rule("a stand never changes under an aircraft that's booked on it", nobody_displaced)
+    proved require kept_places
+
+    kept_history = tx.keeps_rule(
+      "the history is never changed",
+      history.all_old_rows(before.history, _ => false),
+    )
+    proved require kept_history
   }
+
+  // A release also tests this on the rows that it starts with.
+  fn invariants(before: State, after: State, edit checks: saved_state.Checks) {
+    no_clashes = after.bookings.all_changes(
+      before.bookings,
+      (id, was, now) => after.adds_no_clash(id, was, now),
+    )
+    kept_apart = checks.keeps_rule("two aircraft never have the same stand at once", no_clashes)
+    proved require kept_apart
+
+    // A release starts from an empty State, and has to test every row that it finds.
+    starts_apart = before.bookings.size() > 0 or after.has_no_clashes()
+    checks.guard_rule("no two saved bookings clash", starts_apart)
+    prove if before.bookings.size() == 0 and starts_apart { after.is_valid() }
+    prove if checks.have_passed() { starts_apart }
+    proved require if before.is_valid() and checks.have_passed() { after.is_valid() }
+  }
+}
+
+// A stop that the booking already had for this aircraft was tested when it was booked.
+fn State.suits(self, stop: Stop, booking: Booking, was: Booking?) -> Bool {
+  (was is some(earlier) and earlier.holds(stop) and earlier.size == booking.size)
+    or @stands.get(stop.stand_id)?.accepts(booking.size, stop.period) == true
 }

@@ -1,34 +1,110 @@
 // These tests break each rule on purpose. The mutations never do, so nothing else would notice if a
 // rule were weakened or removed.
+import ../share/flight { Flight }
+import ../share/plan { Plan, minute, pair, period, stop }
 import ../share/sizes { Dimensions }
-import ../share/stand { StandDetails }
+import ./apron { Closure, heavy_jet, light_jet, stand_for }
 
-const small = Dimensions { wingspan: 16.0, length: 16.0 }
-
-fn stand(name: Str) -> Stand {
-  Stand { details: StandDetails { name, largest: small, shortest_stop: 40 } }
+fn booking(agency_id: Str, plan: Plan, size: Dimensions = light_jet) -> Booking {
+  Booking {
+    size,
+    plan,
+    flight: Private(agency_id, Flight { registration: "SX-ABC", model: "Jet" }),
+  }
 }
 
-// Returns the name of the rule that stops this person from making this edit. "kostas" is a
-// coordinator.
-fn broken_rule(user_id: Str, make_edit: fn(edit State)) -> Text? {
-  var before = State {}
-  before.stands.insert("1", stand("1"))
+const anns_stops = pair(stop("small", 0, 40), stop("large", 600, 640))
+
+// Ann works for Meltemi, which has a pair of short stops. Bo works for Zephyr.
+fn sample() -> State {
+  var db = State {}
+  db.agents.put("ann", "meltemi")
+  db.agents.put("bo", "zephyr")
+  db.stands.put("small", stand_for(light_jet, "1"))
+  db.stands.put("large", stand_for(heavy_jet, "2"))
+  db.bookings.put("first", booking("meltemi", anns_stops))
+  event = Event { time: minute(0), person_id: "ann", step: :booked, plan: anns_stops }
+  db.history.put(("first", "1"), Private("meltemi", event))
+  db
+}
+
+// Returns the name of the rule that stops this person from making this edit, or else "". Kostas is
+// a coordinator.
+fn broken(user_id: Str, now: Int = 0, make_edit: fn(edit State)) -> Text {
+  before = sample()
   role: Role = if user_id == "kostas" { :coordinator } else { :agent }
-  var after = copy before, tx = saved_state.fake_tx(user_id, Moment.epoch(), role.rank())
+  var after = copy before, tx = saved_state.fake_tx(user_id, minute(now), role.rank())
   make_edit(edit after)
   saved_state.run_rules(before, after, edit tx)
-  tx.broken_rule.map(error => "{error.text()}")
+  tx.broken_rule.map(error => "{error.text()}") else ""
 }
 
 test "only a coordinator can set someone else's name" {
-  expect broken_rule(each("ann", "kostas"), db => db.names.put("ann", "Ann")) is none
-  expect broken_rule("bo", db => db.names.put("ann", "Ann")) is not none
+  expect broken(each("ann", "kostas"), db => db.names.put("ann", "Ann")) == ""
+  expect broken("bo", db => db.names.put("ann", "Ann")).contains("someone else's name")
 }
 
 test "only a coordinator can change the stands, agencies and agents" {
-  expect broken_rule("ann", db => db.agents.put("ann", "zephyr")) is not none
-  expect broken_rule("ann", db => db.agencies.put("mine", Agency { name: "Mine" })) is not none
-  expect broken_rule("kostas", db => db.stands.put("2", stand("2"))) is none
-  expect broken_rule("ann", db => db.stands.put(each("1", "2"), stand("2"))) is not none
+  expect broken("kostas", db => db.stands.put("new", stand_for(heavy_jet, "3"))) == ""
+  rule = "only a coordinator"
+  expect broken("ann", db => db.stands.put(each("small", "new"), stand_for(heavy_jet, "3")))
+    .contains(rule)
+  expect broken("ann", db => db.agents.put("ann", "zephyr")).contains(rule)
+  expect broken("ann", db => db.agencies.put("mine", Agency { name: "Mine" })).contains(rule)
+}
+
+test "only its agency or a coordinator can change a booking, and nobody can erase or take it" {
+  canceled = Booking { ..booking("meltemi", anns_stops), is_canceled: true }
+  expect broken(each("ann", "kostas"), db => db.bookings.put("first", canceled)) == ""
+  expect broken(each("bo", "cy"), db => db.bookings.put(each("first", "new"), canceled))
+    .contains("only its agency")
+  expect broken("bo", db => db.bookings.put("first", booking("zephyr", anns_stops)))
+    .contains("never erased")
+  expect broken("kostas", db => db.bookings.remove("first")).contains("never erased")
+  expect broken("kostas", db => db.history.remove(("first", "1"))).contains("history")
+}
+
+test "an aircraft gets only a stand that suits it, for each of its stops" {
+  on_large = Plan.full_stay(stop("large", 100, 140))
+  expect broken("bo", db => db.bookings.put("new", booking("zephyr", on_large, size: heavy_jet)))
+    == ""
+
+  plan = each(
+    Plan.full_stay(stop("small", 100, 140)),
+    Plan.full_stay(stop("large", 100, 139)),
+    Plan.full_stay(stop("missing", 100, 140)),
+    pair(stop("large", 100, 140), stop("small", 300, 340)),
+    pair(stop("small", 100, 140), stop("large", 300, 340)),
+  )
+  expect broken("bo", db => db.bookings.put("new", booking("zephyr", plan, size: heavy_jet)))
+    .contains("suits")
+}
+
+test "a larger aircraft can't take over the stops of a smaller one" {
+  swapped = booking("meltemi", anns_stops, size: heavy_jet)
+  expect broken("ann", db => db.bookings.put("first", swapped)).contains("suits")
+}
+
+test "two aircraft never have the same stand at once" {
+  between = booking("zephyr", :full_stay(stop(each("small", "large"), 40, 600)))
+  expect broken("bo", db => db.bookings.put("new", between)) == ""
+
+  plan = each(
+    Plan.full_stay(stop("small", 39, 100)),
+    Plan.full_stay(stop("large", 100, 900)),
+    pair(stop("large", 0, 40), stop("large", 561, 601)),
+  )
+  expect broken("bo", db => db.bookings.put("new", booking("zephyr", plan))).contains("same stand")
+}
+
+test "a stand can't be shrunk, closed or retired until the stops on it are over" {
+  large = stand_for(heavy_jet, "2")
+  changed = each(
+    stand_for(Dimensions { wingspan: 15.9, length: 30.0 }, "2"),
+    Stand { ..large, is_in_use: false },
+    Stand { ..large, closures: [Closure { id: "1", period: period(639, 700), reason: "Paint" }] },
+  )
+  expect broken("kostas", now: 639, db => db.stands.put("large", changed)).contains("never changes")
+  expect broken("kostas", now: 640, db => db.stands.put("large", changed)) == ""
+  expect broken("kostas", now: 640, db => db.stands.remove("large")).contains("never changes")
 }

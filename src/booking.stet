@@ -1,0 +1,38 @@
+// A booking, as it's saved.
+import server/private_rows { Private }
+import server/store
+import ../share/flight { Flight }
+import ../share/plan { Plan, Stop }
+import ../share/sizes { Dimensions }
+
+// Both of an aircraft's short stops are in its one row, so they're saved together or not at all.
+// The planner and the rules need everyone's sizes and plans, so only the flight is private. Its
+// owner is the agency.
+pub data Booking {
+  size: Dimensions,
+  plan: Plan,
+  flight: Private<Flight>,
+  is_canceled: Bool = false,
+}
+
+pub fn Booking.agency_id(self) -> Str { @flight.owner }
+
+pub fn Booking.departure(self) -> Moment { @plan.last().period.end }
+
+pub fn Booking.holds(self, stop: Stop) -> Bool { not @is_canceled and @plan.has(stop) }
+
+pub fn Booking.blocks(self, stop: Stop) -> Bool { not @is_canceled and @plan.clashes_with(stop) }
+
+pub data BookingIndexes { agency: store.Index<Text>, departure: store.Index<Moment> }
+
+pub BookingIndexes is store.Indexes<Text, Booking> {
+  fn add_keys(edit self, _id: Text, booking: Booking) {
+    @agency.add(booking.flight.owner)
+    if not booking.is_canceled { @departure.add(booking.departure()) }
+  }
+}
+
+pub type Step = booked | converted | changed | moved | canceled
+
+// A line in a booking's history. `plan` is what the booking had afterward.
+pub data Event { time: Moment, person_id: Text, step: Step, plan: Plan, reason: Text = "" }

@@ -1,0 +1,68 @@
+// Which stands are taken. This reads every agency's bookings, but never their flights.
+part of state
+
+// The bookings that aren't canceled and that end after `since`, with their ids. The index saves
+// reading earlier summers.
+pub fn State.bookings_after(self, since: Moment) -> List<(Text, Booking)> {
+  claim every (id, booking) in result {
+    @bookings.row(id) == booking and not booking.is_canceled and booking.departure() > since
+  }
+
+  claim every id: Text {
+    if @bookings.row(id) is some(booking)
+        and not booking.is_canceled
+        and booking.departure() > since {
+      result.has((id, booking))
+    }
+  }
+
+  @bookings.all_by(it => it.departure).after(since).to_list()
+}
+
+// Whether no booking has this stand at this time, apart from `own_id`.
+pub spec fn State.nobody_else_has(self, stop: Stop, own_id: Str) -> Bool {
+  every id: Text { id == own_id or @bookings.row(id)?.blocks(stop) != true }
+}
+
+pub fn State.is_free(self, stop: Stop, own_id: Str) -> Bool {
+  claim result == @nobody_else_has(stop, own_id)
+
+  not @bookings_after(stop.period.start).any(((id, other)) => id != own_id and other.blocks(stop))
+}
+
+// What the planner needs for a stay that begins at `since` or later. The booking `own_id` is left
+// out, since it isn't in its own way.
+pub fn State.apron(self, since: Moment, own_id: Str) -> Apron {
+  claim every id: Text { result.stands.get(id) == @stands.row(id) }
+  claim every stop: Stop {
+    if stop.period.start >= since {
+      result.taken.any(other => other.clashes_with(stop)) != @nobody_else_has(stop, own_id)
+    }
+  }
+
+  others = @bookings_after(since).filter(((id, _)) => id != own_id)
+  taken = others.map(((_, it)) => it.plan.first()) + others.map(((_, it)) => it.plan.last())
+  Apron { stands: @stands.all().to_map(), taken }
+}
+
+// The bookings that would lose their place if the stand with this id became `stand`. Stops that are
+// over don't count.
+pub fn State.displaced_by(self, stand_id: Str, stand: Stand, now: Moment) -> List<(Text, Booking)> {
+  claim result.is_empty() == every id: Text {
+    if @bookings.row(id) is some(booking) and not booking.is_canceled {
+      every stop in [booking.plan.first(), booking.plan.last()] {
+        if stop.stand_id == stand_id and stop.period.end > now {
+          stand.can_hold(booking.size, stop.period)
+        }
+      }
+    }
+  }
+
+  @bookings_after(now).filter(((_, booking)) => {
+    [booking.plan.first(), booking.plan.last()].any(stop => {
+      stop.stand_id == stand_id
+        and stop.period.end > now
+        and not stand.can_hold(booking.size, stop.period)
+    })
+  })
+}
