@@ -18,3 +18,6 @@ pub data Flight {
   waits_at: Airport = "",
   note: Note = "",
 }
+
+// Registrations are written both with and without their hyphen.
+pub fn Flight.aircraft_key(self) -> Text { @registration.trim().upper_ascii().replace("-", "") }

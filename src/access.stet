@@ -2,7 +2,10 @@
 // test the user themselves.
 import calls
 import server/backend { User }
+import server/private_rows { Private }
+import ../share/flight { Flight }
 import ./apron { Stand }
+import ./booking { Booking }
 import ./roles { Role }
 import ./state { Agency, State }
 
@@ -10,6 +13,11 @@ import ./state { Agency, State }
 pub check Viewer { pub readonly id: Text, pub readonly is_coordinator: Bool, agency_id: Text? }
 
 pub fn viewer(db: State, user: User) -> Viewer {
+  claim if succeeds {
+    result.is_coordinator == (user.role >= Role.coordinator.rank())
+      and result.agency_id == db.agents.get(user.id)
+  }
+
   is_coordinator = user.role >= Role.coordinator.rank()
   agency_id = db.agents.get(user.id)
   if not is_coordinator and agency_id is none {
@@ -31,3 +39,21 @@ pub fn agencies(db: State, viewer: Viewer) -> List<(Text, Agency)> {
 
 // Every stand, with its id.
 pub fn stands(db: State, _viewer: Viewer) -> List<(Text, Stand)> { db.stands.all().to_list() }
+
+pub fn check_may_book_for(db: State, viewer: Viewer, agency_id: Str) {
+  if not viewer.acts_for(agency_id) or not db.agencies.has(agency_id) {
+    fail calls.not_found("That isn't an agency that you can book for.")
+  }
+}
+
+// This is the only way to look inside a private row. It gives none for another agency's.
+pub fn open<T>(viewer: Viewer, stored: Private<T>) -> read T? {
+  from stored
+
+  claim if result is not none { viewer.is_coordinator or viewer.agency_id == stored.owner }
+
+  if not viewer.acts_for(stored.owner) { return none }
+  stored.read(private_rows.read_as(stored.owner))
+}
+
+pub fn flight(viewer: Viewer, booking: Booking) -> Flight? { open(viewer, booking.flight) }

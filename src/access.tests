@@ -1,10 +1,14 @@
 import server/access_test { Customer }
-import server/scenarios { anonymous }
+import server/scenarios { TestClient, anonymous }
 import server/two_worlds
+import ../share/stand { StandDetails }
 import ./account { joined, signed_in }
 import ./agencies { agent }
+import ./airport { book, request }
+import ./apron { heavy_jet }
 import ./main { play }
 import ./people { invited }
+import ./stands
 
 // This fails if a user can see or change what's another's, or use what's only for staff. It finds
 // each export by itself. What the app is meant to share is listed here.
@@ -14,6 +18,7 @@ test "each route keeps users apart" with scenarios {
     :shared("/_calls/account/join"),
     :shared("/_calls/reset/*"),
     :shared("/_calls/stands/list"),
+    :shared("/_calls/offers/quote"),
   ])
 }
 
@@ -46,6 +51,7 @@ fn set_up_users(name: Str) -> Customer {
   expect signed_out.post("/_calls/sign_out", "").status() == 204
   ((clerk, _), (leaver, leaver_id)) =
     (invited("clerk-{name}", :coordinator), invited("left-{name}", :coordinator))
+  _ = set_up_bookings(name, user, admin)
   Customer {
     people: [user],
     staff: [copy admin, copy clerk],  // They may see every user's data.
@@ -55,4 +61,18 @@ fn set_up_users(name: Str) -> Customer {
     refused: [(signed_out, "/_calls/account/my_name"), (clerk, only_for_admins)],
     leavers: [(leaver, admin.new_call(Server.people.set_disabled(leaver_id, true)))],
   }
+}
+
+// Each agency adds a stand, and books it.
+fn set_up_bookings(name: Str, user: TestClient, admin: TestClient) -> Text {
+  stand_name = "{admin.send(Server.stands.list()).size + 1}"
+  _ = admin.send(Server.stands.add(StandDetails {
+    name: stand_name,
+    largest: heavy_jet,
+    shortest_stop: 40,
+  }))
+
+  var wanted = request("SX-{stand_name}", "02T10:00", "04T10:00")
+  wanted.flight.note = "Catering for the guests of {name}"
+  book(user, wanted)
 }

@@ -4,6 +4,8 @@ import server/http
 import ./account
 import ./account_mail
 import ./agencies
+import ./offers
+import ./parking
 import ./people
 import ./reset
 import ./stands
@@ -20,6 +22,8 @@ pub fn config() -> http.Config {
 pub fn add(edit router: backend.Router) {
   account.add_routes(edit router)
   agencies.add_routes(edit router)
+  offers.add_routes(edit router)
+  parking.add_routes(edit router)
   people.add_routes(edit router)
   reset.add_routes(edit router)
   stands.add_routes(edit router)

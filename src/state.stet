@@ -142,7 +142,6 @@ pub State is saved_state.Stored {
     starts_apart = before.bookings.size() > 0 or after.has_no_clashes()
     checks.guard_rule("no two saved bookings clash", starts_apart)
     prove if before.bookings.size() == 0 and starts_apart { after.is_valid() }
-    prove if checks.have_passed() { starts_apart }
     proved require if before.is_valid() and checks.have_passed() { after.is_valid() }
   }
 }

@@ -1,0 +1,75 @@
+// A small airport for scenes, and short ways to use it.
+import calls { ExportCall }
+import server/scenarios { TestClient }
+import ../share/airport_time { day_and_clock, wall }
+import ../share/flight { Flight }
+import ../share/plan { Plan }
+import ../share/request { Request, Visit }
+import ../share/sizes { Dimensions }
+import ../share/stand { StandDetails }
+import ./account { signed_in }
+import ./agencies { agent }
+import ./apron { heavy_jet, light_jet }
+import ./offers
+import ./parking
+import ./stands
+
+// Ann works for Meltemi, and Bo for Zephyr.
+pub data Airport { office: TestClient, ann: TestClient, bo: TestClient }
+
+// Stand 1 takes a light jet for 40 minutes or more, and stand 2 a heavy one for an hour or more.
+pub fn open_airport() -> Airport {
+  office = signed_in("admin")
+  _ = office.send(Server.stands.add(StandDetails {
+    name: "1",
+    largest: light_jet,
+    shortest_stop: 40,
+  }))
+
+  _ = office.send(Server.stands.add(StandDetails {
+    name: "2",
+    largest: heavy_jet,
+    shortest_stop: 60,
+  }))
+
+  Airport { office, ann: agent("ann", "Meltemi"), bo: agent("bo", "Zephyr") }
+}
+
+// A scene starts on Monday 1 March 2027 at 11:00, Greek time. "02T10:00" is the next morning.
+pub fn request(
+  registration: Str,
+  arrival: Str,
+  departure: Str,
+  size: Dimensions = heavy_jet,
+) -> Request {
+  Request {
+    visit: Visit {
+      size,
+      arrival: wall("2027-03-{arrival}"),
+      departure: wall("2027-03-{departure}"),
+    },
+    flight: Flight { registration, model: "Jet", waits_at: "Athens" },
+  }
+}
+
+// The call that accepts whatever is on offer now.
+pub fn accepting(person: TestClient, wanted: Request) -> ExportCall<Text> {
+  quote = person.send(Server.offers.quote(wanted.visit))
+  offer = quote.offer else panic("no offer: {quote.refusal}")
+  Server.parking.book(person.send(Server.agencies.list())[0].id, offer, wanted)
+}
+
+pub fn book(person: TestClient, wanted: Request) -> Text { person.send(accepting(person, wanted)) }
+
+// Each stop's stand and times, as in "2: Tue 2 Mar, 10:00 – 11:00".
+pub fn stops(person: TestClient, plan: Plan?) -> List<Text> {
+  listed = person.send(Server.stands.list())
+  (plan else return []).parts().map(((_, stop)) => {
+    name = listed.first_where(it => it.id == stop.stand_id)?.details.name else "?"
+    "{name}: {airport_time.from_to(stop.period)}"
+  })
+}
+
+pub fn offered(person: TestClient, wanted: Request) -> List<Text> {
+  stops(person, person.send(Server.offers.quote(wanted.visit)).offer)
+}

@@ -1,0 +1,82 @@
+// Answers an agent who asks for a stand. An offer holds nothing, so it's worked out again when it's
+// accepted.
+import calls
+import server/backend { Now, User }
+import ../share/airport_time
+import ../share/plan { Period, Plan }
+import ../share/request { Visit }
+import ../share/sizes { Dimensions }
+import ./access
+import ./apron { Apron }
+import ./state { State }
+
+const longest_stay = 24h * 30
+const furthest_ahead = 24h * 366
+
+// `refusal` says why there's no offer.
+pub data Quote { offer: Plan? = none, refusal: Text = "" }
+
+export query quote(user: User, db: State, now: Now, visit: Visit) -> Quote {
+  _ = access.viewer(db, user)
+  offer = plan_for(db, "", visit.size, stay_of(visit), now) catch refusal {
+    return Quote { refusal: refusal.message }
+  }
+
+  Quote { offer }
+}
+
+pub fn stay_of(visit: Visit) -> Period {
+  skipped = "The clocks go forward then, so there's no such time."
+  arrival = airport_time.moment_at(visit.arrival) else fail calls.invalid(skipped)
+  departure = airport_time.moment_at(visit.departure) else fail calls.invalid(skipped)
+  stay = Period.between(arrival, departure)
+    else fail calls.invalid("The departure has to be after the arrival.")
+  if stay.length() > longest_stay { fail calls.invalid("A stay can be up to 30 days long.") }
+
+  stay
+}
+
+// The best that the booking `id` could have for a stay that hasn't begun.
+pub fn plan_for(db: State, id: Str, size: Dimensions, stay: Period, now: Moment) -> Plan {
+  if stay.start < now { fail calls.invalid("That arrival has already passed.") }
+  if stay.start - now > furthest_ahead {
+    fail calls.invalid("The book is only open for a year ahead.")
+  }
+
+  room = db.apron(stay.start, id)
+  room.offer(size, stay) else fail calls.invalid(why_no_offer(room, size, stay))
+}
+
+fn why_no_offer(room: Apron, size: Dimensions, stay: Period) -> Text {
+  in_use = room.stands.values().filter(stand => stand.is_in_use).map(stand => stand.details)
+  if in_use.is_empty() { return "The coordinator hasn't listed any stands yet." }
+
+  shortest = in_use.filter(it => size.fits_in(it.largest)).map(it => it.least_time()).min()
+    else return "No stand here is large enough for this aircraft."
+  if stay.length() < shortest {
+    return "The shortest stop for this aircraft is {airport_time.length(shortest)}."
+  }
+
+  if room.open_stops(size, :drop_off, stay).is_empty() {
+    "No stand is free at the arrival, even for a short stop."
+  } else if room.open_stops(size, :pick_up, stay).is_empty() {
+    "No stand is free at the departure, even for a short stop."
+  } else {
+    "No stand is free throughout, and the stay is too short to fly away and come back."
+  }
+}
+
+// An agent agrees to times, and not to a stand. So another stand will do, but two short stops are
+// never booked for someone who was shown a full stay.
+pub fn check_as_offered(plan: Plan, offered: Plan) {
+  claim if succeeds { (plan is :full_stay(_)) == (offered is :full_stay(_)) }
+
+  if plan.has_times_of(offered) { return }
+  fail calls.invalid(match (offered, plan) {
+    (:full_stay(_), :drop_and_go(_)) =>
+      "Someone has just taken that full stay, so nothing was saved. Two short stops are still open."
+    (:drop_and_go(_), :full_stay(_)) =>
+      "A full stay has just opened, so nothing was saved. You can take that instead."
+    else => "The offer has just changed, so nothing was saved. Please check its times again."
+  })
+}
