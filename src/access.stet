@@ -5,7 +5,7 @@ import server/backend { User }
 import server/private_rows { Private }
 import ../share/flight { Flight }
 import ./apron { Stand }
-import ./booking { Booking }
+import ./booking { Booking, Event }
 import ./roles { Role }
 import ./state { Agency, State }
 
@@ -57,3 +57,13 @@ pub fn open<T>(viewer: Viewer, stored: Private<T>) -> read T? {
 }
 
 pub fn flight(viewer: Viewer, booking: Booking) -> Flight? { open(viewer, booking.flight) }
+
+// Another agency's booking is answered as if it didn't exist.
+pub fn booking(db: State, viewer: Viewer, id: Str) -> Booking {
+  if db.bookings.get(id) is some(saved) and viewer.acts_for(saved.agency_id()) { return saved }
+  fail calls.not_found("There's no such booking.")
+}
+
+pub fn history(db: State, viewer: Viewer, booking_id: Str) -> List<Event> {
+  db.history.all().under(booking_id).values().filter_map(stored => copy open(viewer, stored))
+}

@@ -1,25 +1,36 @@
 import server/access_test { Customer }
 import server/scenarios { TestClient, anonymous }
 import server/two_worlds
+import ../share/sizes { Dimensions }
 import ../share/stand { StandDetails }
 import ./account { joined, signed_in }
 import ./agencies { agent }
-import ./airport { book, request }
-import ./apron { heavy_jet }
+import ./airport { Airport, book, cancel, open_airport, request }
+import ./apron { heavy_jet, light_jet }
 import ./main { play }
 import ./people { invited }
 import ./stands
+import ./offers
+import ./parking
 
 // This fails if a user can see or change what's another's, or use what's only for staff. It finds
 // each export by itself. What the app is meant to share is listed here.
 test "each route keeps users apart" with scenarios {
   set_time_limit(5m)
-  access_test.run(play, set_up_users, [
+  access_test.run(play_with_stand, set_up_users, [
     :shared("/_calls/account/join"),
     :shared("/_calls/reset/*"),
     :shared("/_calls/stands/list"),
     :shared("/_calls/offers/quote"),
   ])
+}
+
+fn play_with_stand(scene: fn()) {
+  play(() => {
+    stand = StandDetails { name: "1", largest: heavy_jet, shortest_stop: 40 }
+    _ = signed_in("admin").send(Server.stands.add(stand))
+    scene()
+  })
 }
 
 // The test above lets a `:shared` route send anything. This one plays a scene twice, changing only
@@ -37,6 +48,29 @@ test "only staff can tell what a member's email address is" with scenarios {
   })
 }
 
+test "an agent can't tell whose aircraft has a stand, or which aircraft it is" with scenarios {
+  set_time_limit(5m)
+  two_worlds.run(play, worlds => {
+    Airport { office, ann, bo } = open_airport()
+    cy = agent("cy", "Boreas")
+    ids = [copy ann, cy].map(it => it.send(Server.agencies.list())[0].id)
+    (first, second) = (
+      request("SX-ONE", "02T10:00", "02T18:00"),
+      request("SX-TWO", "02T10:00", "02T18:00", size: Dimensions { wingspan: 20.0, length: 25.0 }),
+    )
+    offer = ann.send(Server.offers.quote(first.visit)).offer else never
+    _ = worlds.secretly_either(
+      owner: office,
+      outsiders: [copy bo, anonymous()],
+      () => office.post_call(Server.parking.book(ids[0], offer, first)),
+      () => office.post_call(Server.parking.book(ids[1], offer, second)),
+    )
+
+    // Booking the same aircraft at the same time mustn't give it away either.
+    _ = book(bo, request("SX-ONE", "02T10:00", "02T18:00", size: light_jet))
+  })
+}
+
 // List what a lower role may use after `except`, so that a route that's added later is refused too.
 const only_for_admins = """
   /_calls/people/* except /_calls/people/list /_calls/people/invite /_calls/people/withdraw
@@ -51,7 +85,7 @@ fn set_up_users(name: Str) -> Customer {
   expect signed_out.post("/_calls/sign_out", "").status() == 204
   ((clerk, _), (leaver, leaver_id)) =
     (invited("clerk-{name}", :coordinator), invited("left-{name}", :coordinator))
-  _ = set_up_bookings(name, user, admin)
+  set_up_bookings(name, user)
   Customer {
     people: [user],
     staff: [copy admin, copy clerk],  // They may see every user's data.
@@ -63,16 +97,13 @@ fn set_up_users(name: Str) -> Customer {
   }
 }
 
-// Each agency adds a stand, and books it.
-fn set_up_bookings(name: Str, user: TestClient, admin: TestClient) -> Text {
-  stand_name = "{admin.send(Server.stands.list()).size + 1}"
-  _ = admin.send(Server.stands.add(StandDetails {
-    name: stand_name,
-    largest: heavy_jet,
-    shortest_stop: 40,
-  }))
-
-  var wanted = request("SX-{stand_name}", "02T10:00", "04T10:00")
+// Each agency has days of its own. It's left with a full stay, and a pair that could be converted.
+fn set_up_bookings(name: Str, user: TestClient) {
+  day = if name == access_test.names[0] { "02" } else { "03" }
+  in_the_way = book(user, request("SX-A{day}", "{day}T12:00", "{day}T13:00"))
+  var wanted = request("SX-B{day}", "{day}T10:00", "{day}T18:00")
   wanted.flight.note = "Catering for the guests of {name}"
-  book(user, wanted)
+  _ = book(user, wanted)
+  _ = book(user, request("SX-C{day}", "{day}T20:00", "{day}T22:00"))
+  cancel(user, in_the_way)
 }

@@ -1,5 +1,5 @@
 // A small airport for scenes, and short ways to use it.
-import calls { ExportCall }
+import calls { ExportCall, Seen }
 import server/scenarios { TestClient }
 import ../share/airport_time { day_and_clock, wall }
 import ../share/flight { Flight }
@@ -10,6 +10,7 @@ import ../share/stand { StandDetails }
 import ./account { signed_in }
 import ./agencies { agent }
 import ./apron { heavy_jet, light_jet }
+import ./bookings { Reservation }
 import ./offers
 import ./parking
 import ./stands
@@ -73,3 +74,25 @@ pub fn stops(person: TestClient, plan: Plan?) -> List<Text> {
 pub fn offered(person: TestClient, wanted: Request) -> List<Text> {
   stops(person, person.send(Server.offers.quote(wanted.visit)).offer)
 }
+
+pub fn seen(person: TestClient, id: Str) -> Seen<Reservation> {
+  Seen.of(person.send(Server.bookings.one(id)).summary.reservation)
+}
+
+pub fn held(person: TestClient, id: Str) -> List<Text> {
+  stops(person, seen(person, id).value.plan)
+}
+
+pub fn cancel(person: TestClient, id: Str) {
+  person.send(Server.parking.cancel(seen(person, id), ""))
+}
+
+// Gives Ann two short stops on stand 2, on 2 and 4 March, either side of a stay of Bo's. Returns
+// the ids of her booking and his.
+pub fn Airport.book_pair(self) -> (Text, Text) {
+  bos = book(@bo, request("SX-BO", "03T10:00", "03T12:00"))
+  (book(@ann, request("SX-ANN", "02T10:00", "04T18:00")), bos)
+}
+
+pub const anns_stops: List<Text> = ["2: Tue 2 Mar, 10:00 – 11:00", "2: Thu 4 Mar, 17:00 – 18:00"]
+pub const anns_full_stay: List<Text> = ["2: Tue 2 Mar, 10:00 – Thu 4 Mar, 18:00"]

@@ -92,6 +92,22 @@ pub fn Apron.offer(self, size: Dimensions, stay: Period) -> Plan? {
   :drop_and_go(try first_pair(drop_offs, @open_stops(size, :pick_up, stay)))
 }
 
+// The full stay that could replace two short stops. An aircraft that has landed can only stay where
+// it is, and once it has flown off it's too late.
+pub fn Apron.conversion(self, size: Dimensions, plan: Plan, now: Moment) -> Stop? {
+  claim if result is some(stop) { stop.period == plan.stay() and @is_open(size, stop) }
+  claim if plan is :drop_and_go(_) and now < plan.stay().start {
+    (result is not none) == @has_full_stay(size, plan.stay())
+  }
+
+  :drop_and_go(Pair { drop_off, .. }) = plan else return none
+  if now >= drop_off.period.end { return none }
+
+  has_landed = now >= drop_off.period.start
+  @open_stops(size, :whole_stay, plan.stay())
+    .first_where(stop => not has_landed or stop.stand_id == drop_off.stand_id)
+}
+
 // Stands have different shortest stops, so only some pairs may leave time to fly away and back.
 pub fn first_pair(drop_offs: [Stop], pick_ups: [Stop]) -> Pair? {
   claim if result is some(pair) {

@@ -45,6 +45,12 @@ pub fn State.apron(self, since: Moment, own_id: Str) -> Apron {
   Apron { stands: @stands.all().to_map(), taken }
 }
 
+// The full stay that this booking could be converted to.
+pub fn State.opening_for(self, id: Str, booking: Booking, now: Moment) -> Stop? {
+  if booking.is_canceled { return none }
+  @apron(booking.plan.stay().start, id).conversion(booking.size, booking.plan, now)
+}
+
 // The bookings that would lose their place if the stand with this id became `stand`. Stops that are
 // over don't count.
 pub fn State.displaced_by(self, stand_id: Str, stand: Stand, now: Moment) -> List<(Text, Booking)> {

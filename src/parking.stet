@@ -1,13 +1,14 @@
 // Making a booking, and everything that's done to it afterward. Each is one transaction, so a
 // refusal leaves the booking just as it was.
-import calls
+import calls { Seen }
 import server/backend { Tx, User }
 import server/private_rows { Private }
-import ../share/flight { Flight }
+import ../share/flight { Flight, Note }
 import ../share/plan { Plan }
 import ../share/request { Request }
 import ./access { Viewer }
 import ./booking { Booking, Event, Step }
+import ./bookings { Reservation }
 import ./offers
 import ./state { State }
 
@@ -32,6 +33,59 @@ export mutation book(
   db.bookings.insert(id, booking)
   record(edit db, edit tx, id, booking, :booked)
   id
+}
+
+// Swaps two short stops for a full stay in one step. They're never given up first, in the hope of
+// getting it.
+export mutation convert(user: User, edit db: State, edit tx: Tx, seen: Seen<Reservation>) {
+  claim if fails { identical(db, old db) }
+  claim db.bookings.differs_only_at(old db.bookings, seen.value.id)
+  claim if succeeds {
+    (old db).bookings.row(seen.value.id) is some(before)
+      and db.bookings.row(seen.value.id) is some(after)
+      and not after.is_canceled
+      and after.plan is :full_stay(stop)
+      and stop.period == before.plan.stay()
+  }
+
+  id = seen.value.id
+  saved = current_booking(db, access.viewer(db, user), seen, tx.now)
+  stop =
+    db.opening_for(id, saved, tx.now) else fail calls.invalid(why_no_opening(saved.plan, tx.now))
+  save(edit db, edit tx, id, Booking { ..saved, plan: :full_stay(stop) }, :converted)
+}
+
+fn why_no_opening(plan: Plan, now: Moment) -> Text {
+  if plan is :full_stay(_) {
+    "This is already a full stay."
+  } else if now >= plan.first().period.end {
+    "It's too late, since the drop-off is over. You still have your pick-up."
+  } else {
+    "That full stay is no longer open. You still have both short stops."
+  }
+}
+
+// This frees both short stops, or the full stay. It's allowed after the arrival's time, since the
+// aircraft may never have come.
+export mutation cancel(
+  user: User,
+  edit db: State,
+  edit tx: Tx,
+  seen: Seen<Reservation>,
+  reason: Note,
+) {
+  saved = current_booking(db, access.viewer(db, user), seen, tx.now)
+  save(edit db, edit tx, seen.value.id, Booking { ..saved, is_canceled: true }, :canceled, reason)
+}
+
+// Returns the booking if it can still be changed, and is as the person saw it.
+fn current_booking(db: State, viewer: Viewer, seen: Seen<Reservation>, now: Moment) -> Booking {
+  saved = access.booking(db, viewer, seen.value.id)
+  if saved.is_canceled { fail calls.invalid("This booking has been canceled.") }
+  if saved.departure() <= now { fail calls.invalid("This visit is over.") }
+
+  seen.check_unchanged(Reservation(seen.value.id, saved))
+  saved
 }
 
 fn checked_flight(flight: Flight, plan: Plan) -> Flight {
@@ -60,6 +114,11 @@ fn check_not_booked_twice(db: State, viewer: Viewer, id: Str, booking: Booking) 
       )
     }
   }
+}
+
+fn save(edit db: State, edit tx: Tx, id: Str, booking: Booking, step: Step, reason: Str = "") {
+  db.bookings.put(id, booking)
+  record(edit db, edit tx, id, booking, step, reason)
 }
 
 fn record(edit db: State, edit tx: Tx, id: Str, booking: Booking, step: Step, reason: Str = "") {

@@ -1,9 +1,15 @@
 import tasks
 import server/scenarios { anonymous, kill, start, wait }
+import ../share/stand { StandDetails }
 import ./account { joined }
-import ./airport { Airport, accepting, book, offered, open_airport, request }
-import ./apron { light_jet }
+import ./agencies { agent }
+import ./airport {
+  Airport, accepting, anns_full_stay, anns_stops, book, cancel, held, offered, open_airport,
+  request, seen,
+}
+import ./apron { heavy_jet, light_jet }
 import ./main { play }
+import ./stands
 
 test "an agent who was shown a full stay is never given short stops instead" with scenarios {
   play(() => {
@@ -94,5 +100,140 @@ test "an agency can't book one aircraft twice at once, however it's spelled" wit
     expect book(ann, again) fails e and e.message.contains("already has a booking")
     _ = book(bo, again)
     _ = book(ann, request("SX-ANN", "02T18:00", "02T20:00", size: light_jet))
+  })
+}
+
+// ## Converting and canceling
+
+test "a pair is converted once a full stay opens, and not before" with scenarios {
+  play(() => {
+    airport = open_airport()
+    (ann, (id, in_the_way)) = (airport.ann, airport.book_pair())
+    expect ann.send(Server.bookings.one(id)).opening is none
+    expect ann.send(Server.parking.convert(seen(ann, id))) fails _
+    expect held(ann, id) == anns_stops
+
+    cancel(airport.bo, in_the_way)
+    expect ann.send(Server.bookings.one(id)).opening is not none
+    ann.send(Server.parking.convert(seen(ann, id)))
+    expect held(ann, id) == anns_full_stay
+    expect ann.send(Server.parking.convert(seen(ann, id))) fails e and e.message.contains("already")
+  })
+}
+
+test "converting to another stand frees both short stops" with scenarios {
+  play(() => {
+    airport = open_airport()
+    Airport { office, ann, bo } = airport
+    (id, _) = airport.book_pair()
+    _ = office.send(Server.stands.add(StandDetails {
+      name: "3",
+      largest: heavy_jet,
+      shortest_stop: 60,
+    }))
+
+    ann.send(Server.parking.convert(seen(ann, id)))
+    expect held(ann, id) == ["3: Tue 2 Mar, 10:00 – Thu 4 Mar, 18:00"]
+    expect offered(bo, request("SX-B", "02T10:00", "04T18:00")) == anns_stops
+  })
+}
+
+test "whoever wins a race for the full stay, the pair never ends up with nothing" with scenarios {
+  play(() => {
+    simulate(only: [], () => {
+      airport = open_airport()
+      Airport { ann, bo, .. } = airport
+      (id, in_the_way) = airport.book_pair()
+      cancel(bo, in_the_way)
+      converting = Server.parking.convert(seen(ann, id))
+      taking = accepting(bo, request("SX-BO", "03T08:00", "03T20:00"))
+      is_ok = tasks.map_index(2, i => {
+        (if i == 0 { ann.post_call(converting) } else { bo.post_call(taking) }).status() < 300
+      })
+
+      expect is_ok[0] != is_ok[1]
+      expect held(ann, id) == if is_ok[0] { anns_full_stay } else { anns_stops }
+    })
+  })
+}
+
+test "a crash while converting leaves either both stops or the full stay" with scenarios {
+  play(() => {
+    airport = open_airport()
+    (ann, (id, in_the_way)) = (airport.ann, airport.book_pair())
+    cancel(airport.bo, in_the_way)
+    (same_call, converting) =
+      (ann.with_header("idempotency-key", "k1"), Server.parking.convert(seen(ann, id)))
+    _ = simulate(() => same_call.post_call(converting))
+    expect [anns_stops, anns_full_stay].has(held(ann, id))
+    same_call.send(converting)
+    expect held(ann, id) == anns_full_stay
+    expect ann.send(Server.bookings.one(id)).history.map(it => it.step) == [:booked, :converted]
+  })
+}
+
+test "an aircraft that has landed can stay on its own stand, until it has left" with scenarios {
+  play(() => {
+    airport = open_airport()
+    Airport { office, ann, bo } = airport
+    (id, in_the_way) = airport.book_pair()
+    _ = office.send(Server.stands.add(StandDetails {
+      name: "3",
+      largest: heavy_jet,
+      shortest_stop: 60,
+    }))
+
+    wait(23h)
+    expect ann.send(Server.bookings.one(id)).opening is none
+
+    cancel(bo, in_the_way)
+    if each(true, false) {
+      ann.send(Server.parking.convert(seen(ann, id)))
+      expect held(ann, id) == anns_full_stay
+    } else {
+      wait(1h)
+      expect ann.send(Server.parking.convert(seen(ann, id))) fails e
+        and e.message.contains("too late")
+    }
+  })
+}
+
+test "canceling frees both stops, and is final" with scenarios {
+  play(() => {
+    airport = open_airport()
+    (ann, (id, in_the_way)) = (airport.ann, airport.book_pair())
+    cancel(each(airport.ann, airport.office), id)
+    expect offered(airport.bo, request("SX-B", "02T10:00", "04T18:00")) == anns_stops
+    cancel(airport.bo, in_the_way)
+    expect ann.send(Server.bookings.one(id)).opening is none
+    expect ann.send(Server.parking.convert(seen(ann, id))) fails e
+      and e.message.contains("canceled")
+  })
+}
+
+test "a booking isn't canceled from a screen that's behind, or once it's over" with scenarios {
+  play(() => {
+    airport = open_airport()
+    (ann, (id, in_the_way)) = (airport.ann, airport.book_pair())
+    as_a_pair = seen(airport.office, id)
+    cancel(airport.bo, in_the_way)
+    ann.send(Server.parking.convert(seen(ann, id)))
+    expect airport.office.send(Server.parking.cancel(as_a_pair, "")) fails e
+      and e.code == "changed_elsewhere"
+    wait(79h)
+    expect cancel(ann, id) fails e and e.message == "This visit is over."
+  })
+}
+
+test "another agency can't see, convert or cancel a booking, but a colleague can" with scenarios {
+  play(() => {
+    airport = open_airport()
+    (bo, (id, in_the_way)) = (airport.bo, airport.book_pair())
+    cancel(bo, in_the_way)
+    anns = seen(airport.ann, id)
+    expect bo.send(Server.bookings.one(id)) fails e and e.kind is :not_found
+    expect bo.send(Server.parking.convert(anns)) fails e and e.kind is :not_found
+    expect bo.send(Server.parking.cancel(anns, "")) fails e and e.kind is :not_found
+    agent("cy", "Meltemi").send(Server.parking.convert(anns))
   })
 }

@@ -4,6 +4,7 @@ import server/http
 import ./account
 import ./account_mail
 import ./agencies
+import ./bookings
 import ./offers
 import ./parking
 import ./people
@@ -22,6 +23,7 @@ pub fn config() -> http.Config {
 pub fn add(edit router: backend.Router) {
   account.add_routes(edit router)
   agencies.add_routes(edit router)
+  bookings.add_routes(edit router)
   offers.add_routes(edit router)
   parking.add_routes(edit router)
   people.add_routes(edit router)

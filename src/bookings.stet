@@ -1,0 +1,83 @@
+// Reading bookings. An agent gets their own agency's, and a coordinator everyone's.
+import calls
+import server/backend { Now, User }
+import ../share/flight { Flight }
+import ../share/plan { Plan, Stop }
+import ../share/sizes { Dimensions }
+import ./access { Viewer }
+import ./account
+import ./booking { Booking }
+import ./state { State }
+
+pub type Step = booking.Step
+
+// What a booking held when someone decided to convert, move or cancel it. The page sends this back,
+// and is refused if it's out of date.
+pub data Reservation { id: Text, plan: Plan, is_canceled: Bool }
+
+pub fn Reservation.new(id: Str, saved: Booking) -> Reservation {
+  Reservation { id, plan: saved.plan, is_canceled: saved.is_canceled }
+}
+
+// Where the plan has the aircraft now. The book doesn't know where it really is.
+pub table Phase | label: Str {
+  expected      | "Expected"
+  on_stand      | "On stand"
+  away          | "Away"
+  departed      | "Departed"
+  canceled      | "Canceled"
+}
+
+pub data Summary {
+  reservation: Reservation,
+  agency: Text,
+  size: Dimensions,
+  flight: Flight,
+  phase: Phase,
+}
+
+pub data Entry { time: Moment, person: Text, step: Step, plan: Plan, reason: Text }
+
+// `opening` is the full stay that a pair of short stops could be converted to.
+pub data Details { summary: Summary, opening: Stop?, history: List<Entry> }
+
+export query one(user: User, db: State, now: Now, id: Text) -> Details {
+  viewer = access.viewer(db, user)
+  saved = access.booking(db, viewer, id)
+  history = access.history(db, viewer, id).map(event => Entry {
+    time: event.time,
+    person: account.name_of(db, event.person_id),
+    step: event.step,
+    plan: event.plan,
+    reason: event.reason,
+  })
+
+  summary = summarize(db, viewer, id, saved, now) else fail calls.not_found()
+  Details { summary, opening: db.opening_for(id, saved, now), history }
+}
+
+// Returns none for another agency's booking.
+pub fn summarize(db: State, viewer: Viewer, id: Str, saved: Booking, now: Moment) -> Summary? {
+  Summary {
+    flight: try access.flight(viewer, saved),
+    reservation: Reservation(id, saved),
+    agency: db.agencies.get(saved.agency_id())?.name else panic("agencies are never removed"),
+    size: saved.size,
+    phase: phase_of(saved, now),
+  }
+}
+
+fn phase_of(saved: Booking, now: Moment) -> Phase {
+  (first, last) = (saved.plan.first().period, saved.plan.last().period)
+  if saved.is_canceled {
+    :canceled
+  } else if now < first.start {
+    :expected
+  } else if first.has(now) or last.has(now) {
+    :on_stand
+  } else if now < last.start {
+    :away
+  } else {
+    :departed
+  }
+}
