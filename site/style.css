@@ -6,6 +6,8 @@
 :root {
   --sea: #0c3f73;
   --marking: #f6bb2e;
+  --on-marking: #2b2100;
+  --full-stay: #1b68b5;
 }
 
 .brand svg { color: var(--primary-text) }
@@ -15,6 +17,24 @@
 .people li { flex-wrap: wrap }
 .people select { width: 11rem }
 .refusal { font-size: 1.35rem }
+.note { white-space: pre-wrap; overflow-wrap: anywhere }
+.struck { opacity: .6; filter: grayscale(1) }
+
+.kind { background: var(--full-stay); color: white }
+.kind.short { background: var(--marking); color: var(--on-marking) }
+
+/* Yellow on black, like the sign that tells a pilot where they are. */
+.stand-sign {
+  padding: .1rem .5rem; border-radius: .3rem; background: #16191d; color: var(--marking);
+  font-size: .85rem; font-weight: 650; white-space: nowrap;
+}
+
+.opening {
+  display: flex; flex-wrap: wrap; align-items: center; gap: .5rem 1rem; padding: .85rem 1rem;
+  border: 1px solid light-dark(#9ad3ae, #27623c); border-radius: var(--radius); background: light-dark(#eefaf2, #10271a);
+}
+.opening > svg { width: 1.6rem; height: 1.6rem; color: light-dark(#177a3d, #6fd492) }
+.opening p { flex: 1 1 16rem; display: grid }
 
 /* Signing in */
 .entrance { display: grid; min-height: 100dvh; grid-template-columns: 1fr 1fr }
