@@ -17,6 +17,8 @@
 .people li { flex-wrap: wrap }
 .people select { width: 11rem }
 .refusal { font-size: 1.35rem }
+.registration { font-weight: 650; white-space: nowrap }
+.openings { --gap: .5rem }
 .note { white-space: pre-wrap; overflow-wrap: anywhere }
 .struck { opacity: .6; filter: grayscale(1) }
 

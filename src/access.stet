@@ -64,6 +64,12 @@ pub fn booking(db: State, viewer: Viewer, id: Str) -> Booking {
   fail calls.not_found("There's no such booking.")
 }
 
+// Every booking that the viewer may see, with its id.
+pub fn bookings(db: State, viewer: Viewer) -> List<(Text, Booking)> {
+  if viewer.is_coordinator { return db.bookings.all().to_list() }
+  db.bookings.all_with_key(it => it.agency, viewer.agency_id else return []).to_list()
+}
+
 pub fn history(db: State, viewer: Viewer, booking_id: Str) -> List<Event> {
   db.history.all().under(booking_id).values().filter_map(stored => copy open(viewer, stored))
 }

@@ -49,6 +49,15 @@ pub fn Apron.is_open(self, size: Dimensions, stop: Stop) -> Bool {
     and not @taken.any(other => other.clashes_with(stop))
 }
 
+// Leaves out the plan's own stops, and those that are too early or too late to matter to it.
+pub fn Apron.around(self, plan: Plan) -> Apron {
+  stay = plan.stay()
+  Apron {
+    stands: @stands,
+    taken: @taken.filter(stop => stop.period.overlaps(stay) and not plan.has(stop)),
+  }
+}
+
 // Every stop that could be this part of the stay. The smallest stand comes first, which keeps the
 // large ones for the aircraft that need them.
 pub fn Apron.open_stops(self, size: Dimensions, part: Part, stay: Period) -> List<Stop> {

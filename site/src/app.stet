@@ -4,6 +4,7 @@ import site
 import ./layout { Entrance, Layout }
 import ./account_screen
 import ./booking_screen
+import ./bookings_screen
 import ./people_screen
 import ./reset_screens
 import ./sign_in { SignInForm }

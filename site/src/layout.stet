@@ -33,6 +33,7 @@ pub view Shell(children: view()) in Layout {
     <header>
       <a class="brand" href="/"><Icon name={icons.plane_landing}/>"Park or Drop and Go"</a>
       <nav>
+        <a href="/" aria-current={current_if("")}><Icon name={icons.book_open}/>"Bookings"</a>
         <a href="/stands" aria-current={current_if("stands")}>
           <Icon name={icons.square_parking}/>"Stands"
         </a>

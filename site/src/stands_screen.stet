@@ -18,8 +18,6 @@ fn row_for(listed: ListedStand) -> StandRow {
   StandRow { id: listed.id, name, largest: largest.label(), shortest_stop: "{shortest_stop} min" }
 }
 
-view Home() at "/" in Shell { <a href="/stands">"See the stands"</a> }
-
 view StandsScreen() at "/stands" in Shell {
   live listed = await Server.stands.list()
   live is_coordinator = await Server.account.is_staff()

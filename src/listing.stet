@@ -1,0 +1,87 @@
+// The first screen's figures, its list of bookings, and the full stays that have opened.
+import text_search
+import extra/data_table { Query, ServerPage }
+import server/backend { Now, User }
+import ../share/airport_time
+import ../share/plan { Stop }
+import ./access { Viewer }
+import ./bookings { Summary }
+import ./state { State }
+
+pub data Opening { summary: Summary, stop: Stop }
+
+pub data Overview {
+  on_stand: Int,
+  arriving_today: Int,
+  full_stays: Int,
+  pairs: Int,
+  openings: List<Opening>,
+}
+
+// This counts the viewer's bookings that aren't over or canceled.
+export query overview(user: User, db: State, now: Now) -> Overview {
+  summaries = current(db, access.viewer(db, user), now)
+  pairs = summaries.filter(it => it.reservation.plan is :drop_and_go(_))
+  today = airport_time.date_of(now)
+  Overview {
+    on_stand: summaries.count(it => it.phase is :on_stand),
+    arriving_today: summaries.count(
+      it => it.phase is :expected and airport_time.date_of(arrival(it)) == today
+    ),
+    full_stays: summaries.size - pairs.size,
+    pairs: pairs.size,
+    openings: openings(db, pairs, now),
+  }
+}
+
+// In high summer there are hundreds of pairs, so the apron is read once for them all.
+fn openings(db: State, pairs: [Summary], now: Moment) -> List<Opening> {
+  whole_apron = db.apron(now, "")
+  found = pairs.filter_map(summary => {
+    plan = summary.reservation.plan
+    Opening { summary, stop: try whole_apron.around(plan).conversion(summary.size, plan, now) }
+  })
+
+  found.sorted_by(it => it.stop.period.start)
+}
+
+pub type Shelf = current | past
+
+// Current bookings start with the first to arrive, and past or canceled ones with the last.
+export query page(
+  user: User,
+  db: State,
+  now: Now,
+  shelf: Shelf,
+  query: Query,
+) -> ServerPage<Summary> {
+  viewer = access.viewer(db, user)
+  var found = if shelf is :current { current(db, viewer, now) } else { past(db, viewer, now) }
+  words = query.search_words()
+  found.retain(it => {
+    text = "{it.flight.registration} {it.flight.aircraft_key()} {it.flight.model} {it.agency}"
+    words.all(word => text_search.contains(text, word))
+  })
+
+  order = query.order(if shelf is :current { "arrival" } else { "-arrival" })
+  match order.field {
+    "aircraft" => found.sort_by(it => it.flight.aircraft_key())
+    "departure" => found.sort_by(it => it.reservation.plan.stay().end)
+    else => found.sort_by(arrival)
+  }
+
+  if order.is_descending { found.reverse() }
+  query.page_of(found)
+}
+
+fn arrival(summary: Summary) -> Moment { summary.reservation.plan.stay().start }
+
+fn current(db: State, viewer: Viewer, now: Moment) -> List<Summary> {
+  db.bookings_after(now).filter_map(((id, saved)) => bookings.summarize(db, viewer, id, saved, now))
+}
+
+fn past(db: State, viewer: Viewer, now: Moment) -> List<Summary> {
+  access.bookings(db, viewer)
+    .filter(((_, saved)) => saved.is_canceled or saved.departure() <= now)
+    .filter_map(((id, saved)) => bookings.summarize(db, viewer, id, saved, now))
+}

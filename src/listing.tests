@@ -1,0 +1,73 @@
+import test_tabs { css }
+import server/scenarios { becomes_true, wait }
+import ./account { signed_in }
+import ./airport { Airport, anns_full_stay, book, cancel, held, open_airport, request }
+import ./apron { light_jet }
+import ./main { play }
+
+// Ann has a pair, an aircraft that lands at noon and another that's due this evening. Bo has one.
+fn busy_airport() -> Airport {
+  airport = open_airport()
+  _ = airport.book_pair()
+  _ = book(airport.ann, request("SX-NOW", "01T12:00", "01T15:00", size: light_jet))
+  _ = book(airport.ann, request("G-LATE", "01T23:00", "05T08:00", size: light_jet))
+  cancel(airport.ann, book(airport.ann, request("SX-OFF", "01T18:00", "01T20:00")))
+  wait(2h)
+  airport
+}
+
+test "an agent's list and figures cover their own agency's current bookings"
+    with scenarios, test_tabs {
+  play(() => {
+    tab = busy_airport().ann.open_tab("/")
+    expect tab.texts(css(".stats dd")) == ["1", "1", "2", "1"]
+    expect tab.texts(css("tbody td")) == [
+      "SX-NOW Jet", "Mon 1 Mar, 12:00", "Mon 1 Mar, 15:00", "Full stay Stand 1", "On stand",
+      "G-LATE Jet", "Mon 1 Mar, 23:00", "Fri 5 Mar, 08:00", "Full stay Stand 1", "Expected",
+      "SX-ANN Jet", "Tue 2 Mar, 10:00", "Thu 4 Mar, 18:00", "Drop and go Stand 2", "Expected",
+    ]
+
+    wait(2h)
+    tab.click("Past and canceled")
+    expect tab.texts(css(".registration")) == ["SX-OFF", "SX-NOW"]
+  })
+}
+
+test "a coordinator sorts and searches every agency's bookings" with scenarios, test_tabs {
+  play(() => {
+    tab = busy_airport().office.open_tab("/")
+    expect tab.texts(css(".stats dd")) == ["1", "1", "3", "1"]
+    tab.click("Departs")
+    expect tab.texts(css(".registration")) == ["SX-NOW", "SX-BO", "SX-ANN", "G-LATE"]
+    tab.type("Search bookings", each("zephyr", "sxbo"))
+    expect becomes_true(5s, () => tab.texts(css(".registration")) == ["SX-BO"])
+  })
+}
+
+test "the list offers just the full stays that are really open" with scenarios, test_tabs {
+  play(() => {
+    airport = open_airport()
+    (anns, in_the_way) = airport.book_pair()
+    bos = book(airport.bo, request("SX-TWO", "02T12:00", "04T16:00"))
+    cancel(airport.bo, in_the_way)
+
+    // Bo's stops are inside Ann's stay, so only his can be converted.
+    (ann, bo) = (airport.ann.open_tab("/"), airport.bo.open_tab("/"))
+    expect ann.count(css(".opening")) == 0
+    expect bo.has_text(css(".opening"), "Stand 2, Tue 2 Mar, 12:00 – Thu 4 Mar, 16:00")
+
+    cancel(airport.bo, bos)
+    expect becomes_true(15s, () => ann.is_visible("A full stay has opened for SX-ANN"))
+    ann.click("Convert SX-ANN to a full stay")
+    expect held(airport.ann, anns) == anns_full_stay and ann.count(css(".opening")) == 0
+  })
+}
+
+test "a new airport tells its coordinator where to begin" with scenarios, test_tabs {
+  play(() => {
+    tab = signed_in("admin").open_tab("/")
+    expect tab.texts(css(".stats dd")) == ["0", "0", "0", "0"]
+    tab.click("list the airport's stands")
+    expect tab.address() == "/stands"
+  })
+}
