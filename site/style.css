@@ -19,6 +19,9 @@
 .refusal { font-size: 1.35rem }
 .registration { font-weight: 650; white-space: nowrap }
 .openings { --gap: .5rem }
+.with-icon { display: inline-flex; align-items: center; gap: .4rem }
+.day-picker { --gap: .25rem; flex-wrap: nowrap }
+.day-picker input { width: auto }
 .note { white-space: pre-wrap; overflow-wrap: anywhere }
 .struck { opacity: .6; filter: grayscale(1) }
 

@@ -1,6 +1,7 @@
 // Who may see and do what. Queries and mutations get their rows from these functions, and don't
 // test the user themselves.
 import calls
+import extra/text_order
 import server/backend { User }
 import server/private_rows { Private }
 import ../share/flight { Flight }
@@ -37,8 +38,12 @@ pub fn agencies(db: State, viewer: Viewer) -> List<(Text, Agency)> {
   db.agencies.all().to_list().filter(((id, _)) => viewer.acts_for(id))
 }
 
-// Every stand, with its id.
-pub fn stands(db: State, _viewer: Viewer) -> List<(Text, Stand)> { db.stands.all().to_list() }
+// Every stand, with its id. They're in the order of their names, in which 2 comes before 10.
+pub fn stands(db: State, _viewer: Viewer) -> List<(Text, Stand)> {
+  var all = db.stands.all().to_list()
+  text_order.sort_by(edit all, ((_, stand)) => stand.details.name)
+  all
+}
 
 pub fn check_may_book_for(db: State, viewer: Viewer, agency_id: Str) {
   if not viewer.acts_for(agency_id) or not db.agencies.has(agency_id) {

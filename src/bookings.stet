@@ -61,7 +61,7 @@ pub fn summarize(db: State, viewer: Viewer, id: Str, saved: Booking, now: Moment
   Summary {
     flight: try access.flight(viewer, saved),
     reservation: Reservation(id, saved),
-    agency: db.agencies.get(saved.agency_id())?.name else panic("agencies are never removed"),
+    agency: db.agency_name(saved),
     size: saved.size,
     phase: phase_of(saved, now),
   }

@@ -10,6 +10,7 @@ import ./offers
 import ./parking
 import ./people
 import ./reset
+import ./schedule
 import ./stands
 import ./state { database }
 
@@ -30,6 +31,7 @@ pub fn add(edit router: backend.Router) {
   parking.add_routes(edit router)
   people.add_routes(edit router)
   reset.add_routes(edit router)
+  schedule.add_routes(edit router)
   stands.add_routes(edit router)
   backend.add_sign_out(edit router, database)
   router.background(() => account_mail.send_codes(database))

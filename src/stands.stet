@@ -1,7 +1,6 @@
 // The airport's stands, which a coordinator lists.
 import calls
 import unicode
-import extra/text_order
 import server/backend { Staff, Tx, User }
 import ../share/stand { StandDetails }
 import ./access
@@ -10,12 +9,9 @@ import ./state { State }
 
 pub data ListedStand { key id: Text, details: StandDetails }
 
-// Gives the stands in the order of their names, in which 2 comes before 10.
 export query list(user: User, db: State) -> List<ListedStand> {
-  var listed = access.stands(db, access.viewer(db, user))
-    .map(((id, stand)) => ListedStand { id, details: stand.details })
-  text_order.sort_by(edit listed, it => it.details.name)
-  listed
+  stands = access.stands(db, access.viewer(db, user))
+  stands.map(((id, stand)) => ListedStand { id, details: stand.details })
 }
 
 export mutation add(_: Staff, edit db: State, edit tx: Tx, details: StandDetails) -> Text {

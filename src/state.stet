@@ -146,6 +146,10 @@ pub State is saved_state.Stored {
   }
 }
 
+pub fn State.agency_name(self, booking: Booking) -> Text {
+  @agencies.get(booking.agency_id())?.name else panic("agencies are never removed")
+}
+
 // A stop that the booking already had for this aircraft was tested when it was booked.
 fn State.suits(self, stop: Stop, booking: Booking, was: Booking?) -> Bool {
   (was is some(earlier) and earlier.holds(stop) and earlier.size == booking.size)

@@ -3,6 +3,7 @@ import calls { CallError }
 import site
 import ./layout { Entrance, Layout }
 import ./account_screen
+import ./apron_screen
 import ./booking_screen
 import ./bookings_screen
 import ./people_screen

@@ -3,6 +3,7 @@ import icons { Icon }
 import router
 import widgets/dialog
 import widgets/toasts
+import widgets/tooltips
 import ../../src/account
 import ./sign_in { SignInAgain }
 
@@ -16,6 +17,7 @@ pub view Layout(children: view()) {
     children()
     <dialog.ConfirmDialog/>
     <toasts.ToastList/>
+    <tooltips.Tooltips/>
   </div>
 
   // The last title wins, and the screen's may be private.
@@ -34,6 +36,9 @@ pub view Shell(children: view()) in Layout {
       <a class="brand" href="/"><Icon name={icons.plane_landing}/>"Park or Drop and Go"</a>
       <nav>
         <a href="/" aria-current={current_if("")}><Icon name={icons.book_open}/>"Bookings"</a>
+        <a href="/apron" aria-current={current_if("apron")}>
+          <Icon name={icons.chart_gantt}/>"Apron"
+        </a>
         <a href="/stands" aria-current={current_if("stands")}>
           <Icon name={icons.square_parking}/>"Stands"
         </a>

@@ -1,0 +1,153 @@
+// Draws the stands as rows, with time running across.
+import icons { Icon }
+import ../../share/airport_time
+import ../../share/plan { Part, Period, Plan }
+import ../../src/schedule { Block, Lane, Visitor }
+
+// `offer` is drawn in outline, over what's booked.
+pub view Chart(lanes: List<Lane>, window: Period, offer: Plan? = none) {
+  live marks = marks_in(window)
+  var now = Clock.now()
+
+  task keep_time {
+    loop {
+      await sleep(1m)
+      @now = Clock.now()
+    }
+  }
+
+  <div class="chart" role="group" aria-label="Stands and their stops" tabindex="0">
+    <div class="lane scale" aria-hidden="true">
+      <div class="lane-name"></div>
+      <div class="track">
+        for mark in @marks key mark.time {
+          <span
+            class="mark"
+            class.midnight={mark.day is not none}
+            style.left="{percent(window, mark.time)}%"
+          >
+            <b>{mark.day else ""}</b>{mark.hour}
+          </span>
+        }
+      </div>
+    </div>
+    for lane in lanes {
+      <div class="lane" role="group" aria-label="Stand {lane.stand.name}">
+        <div class="lane-name">
+          <span class="stand-sign">{lane.stand.name}</span>
+          <small>{lane.stand.largest.label()}</small>
+        </div>
+        <div class="track">
+          for mark in @marks key mark.time {
+            <span
+              class="mark"
+              class.midnight={mark.day is not none}
+              style.left="{percent(window, mark.time)}%"
+            ></span>
+          }
+          for i, block in lane.blocks key i { <BlockView block={block} window={window}/> }
+          for (part, stop) in (offer?.parts() else []) if stop.stand_id == lane.stand_id key part {
+            <Bar
+              period={stop.period}
+              window={window}
+              label="On offer: {part.label}"
+              class="offered"
+              class.short={part is not :whole_stay}
+              role="img"
+            />
+          }
+          if window.has(@now) {
+            <span class="now" style.left="{percent(window, @now)}%"></span>
+          }
+        </div>
+      </div>
+    }
+  </div>
+}
+
+view BlockView(block: Block, window: Period) {
+  match block.use {
+    :taken => <Bar period={block.period} window={window} label="Taken" class="taken" role="img">
+      "Taken"
+    </Bar>
+    :closed(reason) => {
+      <Bar period={block.period} window={window} label="Closed: {reason}" class="closed" role="img">
+        {reason}
+      </Bar>
+    }
+    :visit(visitor) => {
+      <Bar
+        period={block.period}
+        window={window}
+        label="{visitor.registration}, {visitor.part.label}"
+        class="visit"
+        class.short={visitor.part is not :whole_stay}
+        href="/bookings/{visitor.booking_id}"
+      >
+        match visitor.part {
+          :whole_stay => { <b>{visitor.registration}</b> " {visitor.model}" }
+          :drop_off => <Icon name={icons.arrow_down_right}/>
+          :pick_up => <Icon name={icons.arrow_up_right}/>
+        }
+      </Bar>
+    }
+  }
+}
+
+view Bar(period: Period, window: Period, label: Str, children: view(), ...a) {
+  live description = "{label}, {airport_time.from_to(period)}"
+
+  <a
+    class="bar"
+    aria-label={@description}
+    data-tip={@description}
+    style.left="{percent(window, period.start)}%"
+    style.width="{percent(window, period.end) - percent(window, period.start)}%"
+    ...
+  >
+    <span>children()</span>
+  </a>
+}
+
+pub view Legend(shows_taken: Bool) {
+  <ul class="legend">
+    <li><span class="swatch visit"></span>"Full stay"</li>
+    <li><span class="swatch visit short"></span>"Drop-off or pick-up"</li>
+    if shows_taken {
+      <li><span class="swatch taken"></span>"Taken by another agency"</li>
+    }
+    <li><span class="swatch closed"></span>"Closed"</li>
+  </ul>
+}
+
+// How far across the window a moment is. What runs over either edge is cut off there.
+fn percent(window: Period, moment: Moment) -> F64 {
+  (100.0 * F64((moment - window.start).ms()) / F64(window.length().ms())).clamp(0.0, 100.0)
+}
+
+// A line down the chart. Those at midnight name their day.
+data Mark { time: Moment, day: Text?, hour: Text }
+
+fn marks_in(window: Period) -> List<Mark> {
+  hours = window.length().ms() / 3_600_000
+  hours_apart = hours_between_marks(hours)
+  var marks = List<Mark>()
+  for elapsed in 0..hours {
+    time = window.start + 1h * elapsed
+    wall = airport_time.local(time)
+    if wall.time.hour % hours_apart != 0 { continue }
+
+    day = if hours > 24 * 8 { "{wall.date.day}" } else { airport_time.day(time) }
+    hour = if hours_apart < 24 { wall.time.hour.zero_pad(2) } else { "" }
+    marks.push(Mark { time, day: if wall.time.hour == 0 { day } else { none }, hour })
+  }
+
+  marks
+}
+
+table hours_between_marks(window_hours: Int) -> Int {
+  0..=25   => 2
+  26..=97  => 6
+  98..=169 => 12
+  else     => 24
+}

@@ -1,0 +1,61 @@
+// What's on each stand over some days. Of another agency's stop, an agent gets only its times.
+import calls
+import time { Date }
+import server/backend { Now, User }
+import ../share/airport_time
+import ../share/flight { Flight }
+import ../share/plan { Part, Period }
+import ../share/stand { StandDetails }
+import ./access { Viewer }
+import ./state { State }
+
+pub type DayCount = Int where 1 <= it <= 32
+
+pub data Visitor { booking_id: Text, registration: Text, model: Text, agency: Text, part: Part }
+
+pub type Use = taken | closed(reason: Text) | visit(Visitor)
+
+pub data Block { period: Period, use: Use }
+
+pub data Lane { key stand_id: Text, stand: StandDetails, blocks: List<Block> }
+
+pub data Schedule { window: Period, lanes: List<Lane> }
+
+// With no first day, this starts today.
+export query days(user: User, db: State, now: Now, first_day: Date?, count: DayCount) -> Schedule {
+  viewer = access.viewer(db, user)
+  window = airport_time.days_from(first_day else airport_time.date_of(now), count)
+    else fail calls.invalid("That's beyond the calendar.")
+  Schedule { window, lanes: lanes(db, viewer, window) }
+}
+
+// Each stand's stops and closures that overlap the window, earliest first. A stand that's out of
+// use is left out, unless it had some.
+fn lanes(db: State, viewer: Viewer, window: Period) -> List<Lane> {
+  stops = stops_by_stand(db, viewer, window)
+  access.stands(db, viewer).filter_map(((stand_id, stand)) => {
+    closures = stand.closures.map(it => Block { period: it.period, use: :closed(it.reason) })
+    blocks = (closures + (stops.get(stand_id) else [])).filter(it => it.period.overlaps(window))
+    if blocks.is_empty() and not stand.is_in_use { return none }
+    Lane { stand_id, stand: stand.details, blocks: blocks.sorted_by(it => it.period.start) }
+  })
+}
+
+fn stops_by_stand(db: State, viewer: Viewer, window: Period) -> Map<Text, List<Block>> {
+  var blocks = Map<Text, List<Block>>()
+  for (booking_id, booking) in db.bookings_after(window.start) {
+    if not booking.plan.stay().overlaps(window) { continue }
+    for (part, stop) in booking.plan.parts() {
+      use: Use = match access.flight(viewer, booking) {
+        some(Flight { registration, model, .. }) => {
+          :visit(Visitor { booking_id, registration, model, agency: db.agency_name(booking), part })
+        }
+        none => :taken
+      }
+
+      blocks.get_or_insert(stop.stand_id, []).push(Block { period: stop.period, use })
+    }
+  }
+
+  blocks
+}

@@ -1,0 +1,61 @@
+import test_tabs { BrowserTab, css }
+import server/scenarios
+import ./airport { book, cancel, open_airport, request }
+import ./apron { light_jet }
+import ./main { play }
+
+fn is_drawn(tab: BrowserTab, stand: Str, bar: Str) -> Bool {
+  tab.count(css("[aria-label='Stand {stand}'] .bar[aria-label='{bar}']")) == 1
+}
+
+test "an agent sees their own stops by name, and others' only as taken" with scenarios, test_tabs {
+  play(() => {
+    airport = open_airport()
+    _ = airport.book_pair()
+    cancel(airport.bo, book(airport.bo, request("SX-OFF", "02T06:00", "02T09:00")))
+    tab = airport.ann.open_tab("/apron?day=2027-03-02&span=three")
+    expect tab.count(css(".bar")) == 3
+    expect is_drawn(tab, "2", "SX-ANN, Drop-off, Tue 2 Mar, 10:00 – 11:00")
+    expect is_drawn(tab, "2", "Taken, Wed 3 Mar, 10:00 – 12:00")
+    expect is_drawn(tab, "2", "SX-ANN, Pick-up, Thu 4 Mar, 17:00 – 18:00")
+    expect not tab.screen().contains("SX-BO")
+    expect is_drawn(
+      airport.office.open_tab("/apron?day=2027-03-03"),
+      "2",
+      "SX-BO, Full stay, Wed 3 Mar, 10:00 – 12:00",
+    )
+  })
+}
+
+test "a bar is drawn at its times, and is cut off at midnight" with scenarios, test_tabs {
+  play(() => {
+    ann = open_airport().ann
+    _ = book(ann, request("SX-ANN", "01T18:00", "02T03:00"))
+    tab = ann.open_tab("/apron")
+    expect tab.texts(css(".scale .mark"))[..3] == ["Mon 1 Mar 00", "02", "04"]
+    expect tab.attribute(css(".bar"), "style") == "left: 75%; width: 25%;"
+    tab.click("Later")
+    expect tab.attribute(css(".bar"), "style") == "left: 0%; width: 12.5%;"
+    tab.click("Later")
+    expect tab.count(css(".bar")) == 0
+    tab.click("Today")
+    expect tab.value("First day") == "2027-03-01"
+  })
+}
+
+test "a day's movements are in order, with a departure before the arrival that follows it"
+    with scenarios, test_tabs {
+  play(() => {
+    airport = open_airport()
+    _ = airport.book_pair()
+    _ = book(airport.bo, request("SX-ONE", "01T20:00", "02T10:00"))
+    _ = book(airport.bo, request("SX-TWO", "02T10:30", "03T00:00", size: light_jet))
+    tab = airport.office.open_tab("/apron?day=2027-03-02")
+    expect tab.texts(css("tbody td")) == [
+      "Tue 2 Mar, 10:00 08:00Z", "SX-ONE Jet", "Departs", "2", "Full stay", "Zephyr",
+      "Tue 2 Mar, 10:00 08:00Z", "SX-ANN Jet", "Arrives", "2", "Drop-off", "Meltemi",
+      "Tue 2 Mar, 10:30 08:30Z", "SX-TWO Jet", "Arrives", "1", "Full stay", "Zephyr",
+      "Tue 2 Mar, 11:00 09:00Z", "SX-ANN Jet", "Departs", "2", "Drop-off", "Meltemi",
+    ]
+  })
+}
