@@ -13,6 +13,12 @@
 .brand svg { color: var(--primary-text) }
 .form-card { max-width: 28rem }
 .field-pairs { display: grid; grid-template-columns: 1fr 1fr; gap: 1rem; align-items: start }
+.field-pairs .both { grid-column: 1 / -1 }
+.capitals { text-transform: uppercase }
+.request { display: grid; grid-template-columns: 21rem minmax(0, 1fr); gap: 1rem 2rem; align-items: start; max-width: none }
+.request > .form-error { grid-column: 1 / -1; order: -1 }
+.request .result { --gap: 2rem }
+.request .result > * { --gap: 1rem; min-width: 0 }
 .with-sidebar { display: grid; grid-template-columns: minmax(0, 1fr) 21rem; gap: 2rem; align-items: start }
 .people li { flex-wrap: wrap }
 .people select { width: 11rem }
@@ -61,7 +67,7 @@
 fieldset[name=code] { display: contents }
 
 @media (max-width: 60rem) {
-  .with-sidebar { grid-template-columns: minmax(0, 1fr) }
+  .with-sidebar, .request { grid-template-columns: minmax(0, 1fr) }
 }
 
 @media (max-width: 48rem) {

@@ -62,8 +62,8 @@ test "an agent can't tell whose aircraft has a stand, or which aircraft it is" w
     _ = worlds.secretly_either(
       owner: office,
       outsiders: [copy bo, anonymous()],
-      () => office.post_call(Server.parking.book(ids[0], offer, first)),
-      () => office.post_call(Server.parking.book(ids[1], offer, second)),
+      () => office.post_call(Server.parking.book(offer, first, ids[0])),
+      () => office.post_call(Server.parking.book(offer, second, ids[1])),
     )
 
     // Booking the same aircraft at the same time mustn't give it away either.

@@ -57,7 +57,7 @@ pub fn request(
 pub fn accepting(person: TestClient, wanted: Request) -> ExportCall<Text> {
   quote = person.send(Server.offers.quote(wanted.visit))
   offer = quote.offer else panic("no offer: {quote.refusal}")
-  Server.parking.book(person.send(Server.agencies.list())[0].id, offer, wanted)
+  Server.parking.book(offer, wanted, person.send(Server.agencies.list())[0].id)
 }
 
 pub fn book(person: TestClient, wanted: Request) -> Text { person.send(accepting(person, wanted)) }

@@ -16,8 +16,10 @@ const furthest_ahead = 24h * 366
 // `refusal` says why there's no offer.
 pub data Quote { offer: Plan? = none, refusal: Text = "" }
 
-export query quote(user: User, db: State, now: Now, visit: Visit) -> Quote {
+// `asked` is none while the form is incomplete.
+export query quote(user: User, db: State, now: Now, asked: Visit?) -> Quote {
   _ = access.viewer(db, user)
+  visit = asked else return Quote {}
   offer = plan_for(db, "", visit.size, stay_of(visit), now) catch refusal {
     return Quote { refusal: refusal.message }
   }

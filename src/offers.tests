@@ -1,7 +1,9 @@
-import server/scenarios
+import test_tabs { BrowserTab, css }
+import server/scenarios { becomes_true, wait }
 import ../share/airport_time { wall }
 import ./airport { Airport, book, offered, open_airport, request }
 import ./apron { light_jet }
+import ./listing
 import ./main { play }
 
 test "a full stay is offered until it's taken, and then two short stops" with scenarios {
@@ -48,5 +50,82 @@ test "when there's no offer, the agent is told why" with scenarios {
       quote = ann.send(Server.offers.quote(visit))
       expect quote.offer is none and quote.refusal.contains(reason)
     }
+  })
+}
+
+// ## Through the page
+
+// Asks for a Gulfstream G550, which only fits stand 2, from 2 to 4 March.
+fn fill_in(tab: BrowserTab) {
+  tab.type("Registration", "sx-ann")
+  tab.type("Aircraft type", "g550")
+  tab.click(css("[role=option]"))
+  tab.type("Arrival (Greek time)", "2027-03-02T10:00")
+  tab.type("Departure (Greek time)", "2027-03-04T18:00")
+}
+
+test "an agent picks a type, and books its full stay once, whatever the network does"
+    with scenarios, test_tabs {
+  play(() => {
+    ann = open_airport().ann
+    tab = ann.open_tab("/")
+    tab.click("Request a stand")
+    fill_in(tab)
+    expect (tab.value("Wingspan (m)"), tab.value("Length (m)")) == ("28.5", "29.4")
+    expect tab.texts(css(".stop-title")) == ["Full stay 2 d 8 h Stand 2"]
+    expect tab.texts(css(".lane-name .stand-sign")) == ["2"]
+
+    tab.set_network(each(:ok, :lost_request(1), :lost_reply(1)))
+    tab.click("Book the full stay")
+    expect becomes_true(45s, () => tab.is_visible("Gulfstream G550 · 28.5 × 29.4 m · Meltemi"))
+    expect tab.texts(css("h1")) == ["SX-ANN"]
+    expect ann.send(Server.listing.overview()).full_stays == 1
+  })
+}
+
+test "an agent who is beaten to a full stay is offered two stops, and says where to wait"
+    with scenarios, test_tabs {
+  play(() => {
+    Airport { ann, bo, .. } = open_airport()
+    tab = ann.open_tab("/request")
+    fill_in(tab)
+    tab.set_network(:late_request(2s))
+    tab.click("Book the full stay")
+    _ = book(bo, request("SX-BO", "03T10:00", "03T12:00"))
+    expect becomes_true(
+      15s,
+      () => tab.has_text(css("form"), "Someone has just taken that full stay"),
+    )
+    tab.set_network(:ok)
+    wait(10s)
+    expect tab.texts(css(".stop .clock")) == ["10:00", "11:00", "17:00", "18:00"]
+    expect tab.count(css(".bar.offered")) == 2 and tab.count(css(".bar.taken")) == 1
+
+    tab.click("Accept both stops")
+    expect tab.has_text(css("form"), "Say where the aircraft will wait between its stops.")
+    tab.type("Where will it wait?", "Rhodes")
+    tab.click("Accept both stops")
+    expect tab.address().starts_with("/bookings/") and tab.is_visible("Waits at Rhodes")
+  })
+}
+
+test "a coordinator books for the agency that they choose" with scenarios, test_tabs {
+  play(() => {
+    Airport { office, bo, .. } = open_airport()
+    tab = office.open_tab("/request")
+    fill_in(tab)
+    tab.type("Agency", "Zephyr")
+    tab.click("Book the full stay")
+    expect bo.open_tab("/").texts(css(".registration")) == ["SX-ANN"]
+  })
+}
+
+test "the form says why there's no offer, and has nothing to accept" with scenarios, test_tabs {
+  play(() => {
+    tab = open_airport().ann.open_tab("/request")
+    fill_in(tab)
+    tab.type("Length (m)", "30.1")
+    expect tab.is_visible("No stand here is large enough for this aircraft.")
+    expect tab.count(css("form button")) == 0
   })
 }

@@ -17,9 +17,9 @@ export mutation book(
   user: User,
   edit db: State,
   edit tx: Tx,
-  agency_id: Text,
   offered: Plan,
   request: Request,
+  agency_id: Text,
 ) -> Text {
   viewer = access.viewer(db, user)
   access.check_may_book_for(db, viewer, agency_id)

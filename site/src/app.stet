@@ -7,6 +7,7 @@ import ./apron_screen
 import ./booking_screen
 import ./bookings_screen
 import ./people_screen
+import ./request_screen
 import ./reset_screens
 import ./sign_in { SignInForm }
 import ./stands_screen

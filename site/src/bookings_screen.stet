@@ -1,5 +1,6 @@
 // The first screen: an agency's bookings, or for a coordinator everyone's.
 import fields
+import icons { Icon }
 import extra/data_table { Query }
 import widgets/tabs
 import ../../share/airport_time
@@ -51,6 +52,7 @@ view BookingsScreen(
         " · Greek time"
       </p>
     </hgroup>
+    <a class="button primary" href="/request"><Icon name={icons.plus}/>"Request a stand"</a>
   </header>
   if @all_stands.is_empty() and @is_coordinator {
     <p class="alert">

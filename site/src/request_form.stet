@@ -1,0 +1,158 @@
+// The parts of the form that asks for a stand: what the agent types, and the answer beside it.
+import calls
+import editing { Draft }
+import icons { Icon }
+import time
+import widgets/combobox { Combobox }
+import ../../share/plan { Plan }
+import ../../share/request { Request, Visit }
+import ../../src/offers { Quote }
+import ../../src/schedule
+import ../../src/stands { ListedStand }
+import ./chart { Chart }
+import ./itinerary { Itinerary }
+import ./layout { Field }
+import ./suggestions
+
+pub view RequestFields(edit request: Draft<Request>) {
+  <div class="field-pairs">
+    <div class="both">
+      <Field
+        label="Registration"
+        value={edit @request.flight.registration}
+        class="capitals"
+        required
+        autocomplete="off"
+      />
+    </div>
+    <div class="both"><AircraftPicker request={edit @request}/></div>
+    <Field
+      label="Wingspan (m)"
+      value={edit @request.visit.size.wingspan}
+      inputmode="decimal"
+      required
+    />
+    <Field label="Length (m)" value={edit @request.visit.size.length} inputmode="decimal" required/>
+    <div class="both">
+      <Field
+        label="Arrival (Greek time)"
+        value={edit @request.visit.arrival}
+        type="datetime-local"
+        required
+      />
+    </div>
+    <div class="both">
+      <Field
+        label="Departure (Greek time)"
+        value={edit @request.visit.departure}
+        type="datetime-local"
+        required
+      />
+    </div>
+    <label class="both">
+      "Note (optional)"
+      <textarea value={edit @request.flight.note}></textarea>
+    </label>
+  </div>
+}
+
+// Picking a type fills in its size.
+view AircraftPicker(edit request: Draft<Request>) {
+  live typed = @request.flight.model.text()
+
+  <label>
+    "Aircraft type"
+    <Combobox
+      text={@typed}
+      options={suggestions.aircraft_like(@typed)}
+      form-part={edit @request.flight.model}
+      required
+      on.input={editing.enter(edit @request.flight.model, value)}
+      on.pick={
+        editing.enter(edit @request.flight.model, value.name)
+        @request.visit.size.set(value.size)
+      }
+    >
+      view row(option) {
+        {option.name} <span class="muted end">" {option.size.label()}"</span>
+      }
+    </Combobox>
+  </label>
+}
+
+view AirportPicker(edit request: Draft<Request>) {
+  live typed = @request.flight.waits_at.text()
+
+  <div>
+    <label>
+      "Where will it wait?"
+      <Combobox
+        text={@typed}
+        options={suggestions.airports_like(@typed)}
+        form-part={edit @request.flight.waits_at}
+        on.input={editing.enter(edit @request.flight.waits_at, value)}
+        on.pick={editing.enter(edit @request.flight.waits_at, value)}
+      >
+        view row(airport) { {airport} }
+      </Combobox>
+    </label>
+    <small class="muted">"You arrange parking with that airport yourself."</small>
+  </div>
+}
+
+// `children` is the button that accepts the offer.
+pub view Answer(
+  edit request: Draft<Request>,
+  quote: Quote?,
+  all_stands: List<ListedStand>,
+  children: view(),
+) {
+  <div class="stack answer" aria-live="polite">
+    if @request.visit.value() is none {
+      <p class="empty">
+        <Icon name={icons.square_parking}/>
+        "Enter the aircraft's size and its times, and you'll see what's free here."
+      </p>
+    } else if quote?.offer is some(plan) {
+      <OfferHeading plan={plan}/>
+      <Itinerary plan={plan} stands={all_stands} waits_at={@request.flight.waits_at.text()}/>
+      if plan is :drop_and_go(_) { <AirportPicker request={edit @request}/> }
+      <div class="row">children()</div>
+    } else if quote is some(refused) {
+      <hgroup><h2>"Nothing to offer"</h2><p>{refused.refusal}</p></hgroup>
+    } else {
+      <p class="muted">"Looking for a stand…"</p>
+    }
+  </div>
+}
+
+view OfferHeading(plan: Plan) {
+  <hgroup>
+    if plan is :full_stay(_) {
+      <h2>"Park for the whole stay"</h2>
+      <p>"It isn't yours until you accept it."</p>
+    } else {
+      <h2>"Drop and go"</h2>
+      <p>
+        "No stand is free throughout, but these two stops are. You get both or neither, and can convert if a full stay opens."
+      </p>
+    }
+  </hgroup>
+}
+
+// Shows why the offer is what it is.
+pub view StandsThatFit(visit: Visit, offer: Plan?) {
+  live day_count = time.days_between(visit.arrival.date, visit.departure.date) + 1
+  live latest = Server.schedule.days(visit.arrival.date, @day_count.clamp(1, 32))
+  live shown = calls.keep_previous(@latest)
+
+  if @shown.value is some(days) {
+    lanes = days.lanes.filter(lane => visit.size.fits_in(lane.stand.largest))
+    if not lanes.is_empty() {
+      <div class="stack">
+        <h3>"The stands that this aircraft fits"</h3>
+        <Chart lanes={lanes} window={days.window} offer={offer}/>
+      </div>
+    }
+  }
+}

@@ -1,0 +1,68 @@
+// An agent asks for a stand, sees what's on offer as they type, and accepts it.
+import editing { Draft }
+import router
+import widgets/toasts
+import ../../share/request { Request }
+import ../../src/agencies { ListedAgency }
+import ../../src/offers
+import ../../src/parking
+import ../../src/stands
+import ./layout { Shell }
+import ./request_form { Answer, RequestFields, StandsThatFit }
+
+view RequestScreen() at "/request" in Shell {
+  live own_agencies = await Server.agencies.list()
+  live all_stands = await Server.stands.list()
+  var draft = Draft<Request>.blank()
+  live quote = Server.offers.quote(@draft.visit.value())
+
+  <title>"Request a stand"</title>
+  <h1>"Request a stand"</h1>
+  <form
+    class="request"
+    edits={edit @draft}
+    key={1}
+    on.submit={
+      offer = @quote?.offer else return
+      id = await Server.parking.book(offer, form)
+      toasts.show("It's booked.", kind: :success)
+      router.push("/bookings/{id}")
+    }
+  >
+    <div class="card stack">
+      <AgencyField own_agencies={@own_agencies}/>
+      <RequestFields request={edit @draft}/>
+    </div>
+    <div class="stack result">
+      <Answer request={edit @draft} quote={@quote} all_stands={@all_stands}>
+        <button class="primary">
+          if @quote?.offer is some(:drop_and_go(_)) {
+            "Accept both stops"
+          } else {
+            "Book the full stay"
+          }
+        </button>
+      </Answer>
+      if @draft.visit.value() is some(visit) {
+        <StandsThatFit visit={visit} offer={@quote?.offer}/>
+      }
+    </div>
+  </form>
+}
+
+// Only a coordinator, who may be taking a request by phone, has a choice.
+view AgencyField(own_agencies: List<ListedAgency>) {
+  if own_agencies is [only] {
+    <input type="hidden" name="agency_id" value={only.id}/>
+  } else {
+    <label>
+      "Agency"
+      <select name="agency_id" required>
+        <option value="">
+          if own_agencies.is_empty() { "Add one under People first" } else { "Choose one" }
+        </option>
+        for agency in own_agencies { <option value={agency.id}>{agency.name}</option> }
+      </select>
+    </label>
+  }
+}
