@@ -10,7 +10,6 @@
   --full-stay: #1b68b5;
 }
 
-.brand svg { color: var(--primary-text) }
 .form-card { max-width: 28rem }
 .field-pairs { display: grid; grid-template-columns: 1fr 1fr; gap: 1rem; align-items: start }
 .field-pairs .both { grid-column: 1 / -1 }
@@ -28,6 +27,9 @@
 .with-icon { display: inline-flex; align-items: center; gap: .4rem }
 .day-picker { --gap: .25rem; flex-wrap: nowrap }
 .day-picker input { width: auto }
+.edit-hint { margin-inline-start: .75rem; color: var(--primary-text) }
+.stand-cards { --column-width: 20rem; align-items: start }
+.closure-times { --column-width: 13rem; --gap: 1rem }
 .note { white-space: pre-wrap; overflow-wrap: anywhere }
 .struck { opacity: .6; filter: grayscale(1) }
 

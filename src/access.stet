@@ -45,6 +45,15 @@ pub fn stands(db: State, _viewer: Viewer) -> List<(Text, Stand)> {
   all
 }
 
+pub fn check_is_coordinator(viewer: Viewer) {
+  if not viewer.is_coordinator { fail calls.forbidden("Only a coordinator can do that.") }
+}
+
+pub fn stand_to_edit(db: State, viewer: Viewer, id: Str) -> Stand {
+  check_is_coordinator(viewer)
+  db.stands.get(id) else fail calls.not_found("There's no such stand.")
+}
+
 pub fn check_may_book_for(db: State, viewer: Viewer, agency_id: Str) {
   if not viewer.acts_for(agency_id) or not db.agencies.has(agency_id) {
     fail calls.not_found("That isn't an agency that you can book for.")

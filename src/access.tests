@@ -90,7 +90,10 @@ fn set_up_users(name: Str) -> Customer {
     people: [user],
     staff: [copy admin, copy clerk],  // They may see every user's data.
     staff_only: [
-      "/_calls/people/*", "/_calls/stands/add", "/_calls/agencies/add", "/_calls/agencies/assign",
+      "/_calls/people/*",
+      "/_calls/stands/* except /_calls/stands/list",
+      "/_calls/agencies/add",
+      "/_calls/agencies/assign",
     ],
     refused: [(signed_out, "/_calls/account/my_name"), (clerk, only_for_admins)],
     leavers: [(leaver, admin.new_call(Server.people.set_disabled(leaver_id, true)))],

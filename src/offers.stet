@@ -1,6 +1,7 @@
 // Answers an agent who asks for a stand. An offer holds nothing, so it's worked out again when it's
 // accepted.
 import calls
+import zone { LocalTime }
 import server/backend { Now, User }
 import ../share/airport_time
 import ../share/plan { Period, Plan }
@@ -27,11 +28,13 @@ export query quote(user: User, db: State, now: Now, asked: Visit?) -> Quote {
   Quote { offer }
 }
 
+pub fn moment_at(wall: LocalTime) -> Moment {
+  airport_time.moment_at(wall)
+    else fail calls.invalid("The clocks go forward then, so there's no such time.")
+}
+
 pub fn stay_of(visit: Visit) -> Period {
-  skipped = "The clocks go forward then, so there's no such time."
-  arrival = airport_time.moment_at(visit.arrival) else fail calls.invalid(skipped)
-  departure = airport_time.moment_at(visit.departure) else fail calls.invalid(skipped)
-  stay = Period.between(arrival, departure)
+  stay = Period.between(moment_at(visit.arrival), moment_at(visit.departure))
     else fail calls.invalid("The departure has to be after the arrival.")
   if stay.length() > longest_stay { fail calls.invalid("A stay can be up to 30 days long.") }
 

@@ -1,25 +1,119 @@
-// The airport's stands, which a coordinator lists.
-import calls
+// The airport's stands, which a coordinator lists, edits and closes.
+import calls { Edit }
 import unicode
-import server/backend { Staff, Tx, User }
+import zone { LocalTime }
+import server/backend { Now, Staff, Tx, User }
+import ../share/airport_time
+import ../share/plan { Period }
 import ../share/stand { StandDetails }
-import ./access
-import ./apron { Stand }
+import ./access { Viewer }
+import ./apron { Closure, Stand }
+import ./offers
 import ./state { State }
 
-pub data ListedStand { key id: Text, details: StandDetails }
+pub type Reason = Text
+  where not it.is_blank() and it.char_count() <= 60, "Give a reason of up to 60 characters."
 
-export query list(user: User, db: State) -> List<ListedStand> {
-  stands = access.stands(db, access.viewer(db, user))
-  stands.map(((id, stand)) => ListedStand { id, details: stand.details })
+pub data ListedClosure { key id: Text, period: Period, reason: Text }
+
+// `closures` has those that aren't over, earliest first.
+pub data ListedStand {
+  key id: Text,
+  details: StandDetails,
+  is_in_use: Bool,
+  closures: List<ListedClosure>,
+}
+
+fn listed(id: Str, stand: Stand, now: Moment) -> ListedStand {
+  closures = stand.closures
+    .filter(it => it.period.end > now)
+    .map(it => ListedClosure { id: it.id, period: it.period, reason: it.reason })
+    .sorted_by(it => it.period.start)
+  ListedStand { id, details: stand.details, is_in_use: stand.is_in_use, closures }
+}
+
+export query list(user: User, db: State, now: Now) -> List<ListedStand> {
+  access.stands(db, access.viewer(db, user)).map(((id, stand)) => listed(id, stand, now))
+}
+
+export query one(user: User, db: State, now: Now, id: Text) -> ListedStand {
+  listed(id, access.stand_to_edit(db, access.viewer(db, user), id), now)
 }
 
 export mutation add(_: Staff, edit db: State, edit tx: Tx, details: StandDetails) -> Text {
-  if db.stands.find(it => it.name, unicode.name_key(details.name)) is not none {
-    fail calls.invalid("There's already a stand with that name.", field: "name")
-  }
-
   id = tx.new_id()
+  check_name(db, id, details.name)
   db.stands.insert(id, Stand { details })
   id
+}
+
+export mutation update(
+  user: User,
+  edit db: State,
+  edit tx: Tx,
+  id: Text,
+  change: Edit<StandDetails>,
+) -> StandDetails {
+  viewer = access.viewer(db, user)
+  var stand = access.stand_to_edit(db, viewer, id)
+  stand.details = change.over(stand.details)
+  check_name(db, id, stand.details.name)
+  save(edit db, viewer, id, stand, tx.now)
+  stand.details
+}
+
+// A stand is never removed, since past bookings name it.
+export mutation set_in_use(user: User, edit db: State, edit tx: Tx, id: Text, is_in_use: Bool) {
+  viewer = access.viewer(db, user)
+  save(edit db, viewer, id, Stand { ..access.stand_to_edit(db, viewer, id), is_in_use }, tx.now)
+}
+
+export mutation close(
+  user: User,
+  edit db: State,
+  edit tx: Tx,
+  id: Text,
+  start: LocalTime,
+  end: LocalTime,
+  reason: Reason,
+) {
+  viewer = access.viewer(db, user)
+  var stand = access.stand_to_edit(db, viewer, id)
+  period = Period.between(offers.moment_at(start), offers.moment_at(end))
+    else fail calls.invalid("It has to reopen after it closes.", field: "end")
+  if period.end <= tx.now {
+    fail calls.invalid("That time has already passed.", field: "end")
+  }
+
+  stand.closures.push(Closure { id: tx.new_id(), period, reason })
+  save(edit db, viewer, id, stand, tx.now)
+}
+
+export mutation reopen(user: User, edit db: State, edit tx: Tx, id: Text, closure_id: Text) {
+  viewer = access.viewer(db, user)
+  var stand = access.stand_to_edit(db, viewer, id)
+  stand.closures.retain(closure => closure.id != closure_id)
+  save(edit db, viewer, id, stand, tx.now)
+}
+
+fn check_name(db: State, id: Str, name: Str) {
+  if db.stands.find(it => it.name, unicode.name_key(name)) is some((other_id, _))
+      and other_id != id {
+    fail calls.invalid("There's already a stand with that name.", field: "name")
+  }
+}
+
+// Refuses, and names the aircraft, if any would lose its place.
+fn save(edit db: State, viewer: Viewer, id: Str, stand: Stand, now: Moment) {
+  displaced = db.displaced_by(id, stand, now)
+  if displaced is [(_, first), ..] {
+    aircraft = access.flight(viewer, first)?.registration else "An aircraft"
+    others = if displaced.size > 1 { " and {displaced.size - 1} more" } else { "" }
+    arrival = airport_time.day(first.plan.stay().start)
+    fail calls.invalid(
+      "That would leave {aircraft} (arriving {arrival}){others} with nowhere to park. Move or cancel what's booked first."
+    )
+  }
+
+  db.stands.put(id, stand)
 }

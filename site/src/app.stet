@@ -10,6 +10,7 @@ import ./people_screen
 import ./request_screen
 import ./reset_screens
 import ./sign_in { SignInForm }
+import ./stand_screen
 import ./stands_screen
 
 const config = site.Config {}

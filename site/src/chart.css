@@ -26,11 +26,12 @@
 
 .bar {
   position: absolute; inset-block: .4rem; min-width: 4px; border-radius: .3rem; overflow: hidden;
-  container-type: inline-size; font-size: .78rem; text-decoration: none; box-shadow: 0 0 0 1px var(--card);
+  container-type: inline-size; font-size: .78rem; box-shadow: 0 0 0 1px var(--card);
 }
 .bar > span { display: block; padding-inline: .45rem; line-height: 1.9rem; white-space: nowrap; overflow: hidden; text-overflow: ellipsis }
 .bar b { margin-right: .15rem }
-.bar[href]:hover { filter: brightness(1.12) }
+a:hover > .bar { filter: brightness(1.12) }
+a:focus-visible > .bar { outline: 2px solid var(--foreground); outline-offset: 1px }
 .bar.short > span { display: grid; place-content: center; height: 100%; padding: 0 }
 
 /* A bar that's too narrow for its words still has them in its tooltip. */

@@ -53,7 +53,6 @@ pub view Chart(lanes: List<Lane>, window: Period, offer: Plan? = none) {
               label="On offer: {part.label}"
               class="offered"
               class.short={part is not :whole_stay}
-              role="img"
             />
           }
           if window.has(@now) {
@@ -67,38 +66,40 @@ pub view Chart(lanes: List<Lane>, window: Period, offer: Plan? = none) {
 
 view BlockView(block: Block, window: Period) {
   match block.use {
-    :taken => <Bar period={block.period} window={window} label="Taken" class="taken" role="img">
-      "Taken"
-    </Bar>
+    :taken => <Bar period={block.period} window={window} label="Taken" class="taken">"Taken"</Bar>
     :closed(reason) => {
-      <Bar period={block.period} window={window} label="Closed: {reason}" class="closed" role="img">
+      <Bar period={block.period} window={window} label="Closed: {reason}" class="closed">
         {reason}
       </Bar>
     }
-    :visit(visitor) => {
-      <Bar
-        period={block.period}
-        window={window}
-        label="{visitor.registration}, {visitor.part.label}"
-        class="visit"
-        class.short={visitor.part is not :whole_stay}
-        href="/bookings/{visitor.booking_id}"
-      >
-        match visitor.part {
-          :whole_stay => { <b>{visitor.registration}</b> " {visitor.model}" }
-          :drop_off => <Icon name={icons.arrow_down_right}/>
-          :pick_up => <Icon name={icons.arrow_up_right}/>
-        }
-      </Bar>
-    }
+    :visit(visitor) => <VisitBar visitor={visitor} period={block.period} window={window}/>
   }
 }
 
-view Bar(period: Period, window: Period, label: Str, children: view(), ...a) {
+view VisitBar(visitor: Visitor, period: Period, window: Period) {
+  <a href="/bookings/{visitor.booking_id}">
+    <Bar
+      period={period}
+      window={window}
+      label="{visitor.registration}, {visitor.part.label}"
+      class="visit"
+      class.short={visitor.part is not :whole_stay}
+    >
+      match visitor.part {
+        :whole_stay => { <b>{visitor.registration}</b> " {visitor.model}" }
+        :drop_off => <Icon name={icons.arrow_down_right}/>
+        :pick_up => <Icon name={icons.arrow_up_right}/>
+      }
+    </Bar>
+  </a>
+}
+
+view Bar(period: Period, window: Period, label: Str, children: view(), ...div) {
   live description = "{label}, {airport_time.from_to(period)}"
 
-  <a
+  <div
     class="bar"
+    role="img"
     aria-label={@description}
     data-tip={@description}
     style.left="{percent(window, period.start)}%"
@@ -106,7 +107,7 @@ view Bar(period: Period, window: Period, label: Str, children: view(), ...a) {
     ...
   >
     <span>children()</span>
-  </a>
+  </div>
 }
 
 pub view Legend(shows_taken: Bool) {

@@ -4,18 +4,32 @@ import fields
 import icons { Icon }
 import extra/data_table
 import widgets/dialog
+import ../../share/airport_time
 import ../../share/stand { StandDetails }
 import ../../src/stands { ListedStand }
 import ./layout { Field, Shell }
 import ../../src/account
 
-data StandRow { id: Text, name: Text, largest: Text, shortest_stop: Text }
+data StandRow { id: Text, name: Text, largest: Text, shortest_stop: Text, status: Text }
 
 StandRow is fields.Fields
 
 fn row_for(listed: ListedStand) -> StandRow {
   StandDetails { name, largest, shortest_stop } = listed.details
-  StandRow { id: listed.id, name, largest: largest.label(), shortest_stop: "{shortest_stop} min" }
+  StandRow {
+    id: listed.id,
+    name,
+    largest: largest.label(),
+    shortest_stop: "{shortest_stop} min",
+    status: status_of(listed),
+  }
+}
+
+fn status_of(listed: ListedStand) -> Text {
+  if not listed.is_in_use { return "Out of use" }
+  next = listed.closures.first() else return "Open"
+  later = if listed.closures.size > 1 { ", and {listed.closures.size - 1} more" } else { "" }
+  "Closed {airport_time.from_to(next.period)}{later}"
 }
 
 view StandsScreen() at "/stands" in Shell {
@@ -23,8 +37,9 @@ view StandsScreen() at "/stands" in Shell {
   live is_coordinator = await Server.account.is_staff()
   live columns = [
     data_table.column("name", "Stand"),
-    data_table.column("largest", "Wingspan × length"),
-    data_table.column("shortest_stop", "Shortest stop"),
+    data_table.column("largest", "Wingspan × length", sortable: false),
+    data_table.column("shortest_stop", "Shortest stop", sortable: false),
+    data_table.column("status", "Status", sortable: false),
   ]
   live table = data_table.table(@listed.map(row_for), row => row.id, @columns, is_paged: false)
   var is_adding = false
@@ -41,7 +56,20 @@ view StandsScreen() at "/stands" in Shell {
       </button>
     }
   </header>
-  <data_table.Table table={@table} label="Stands" empty="There are no stands yet."/>
+  <data_table.Table table={@table} label="Stands" empty="There are no stands yet.">
+    view cell(row, field) {
+      if field != "name" {
+        "{@table.cell_text(row, field)}"
+      } else if @is_coordinator {
+        <a class="row-link" href="/stands/{row.id}" aria-label="Edit stand {row.name}">
+          <span class="stand-sign">{row.name}</span>
+          <span class="edit-hint">"Edit"</span>
+        </a>
+      } else {
+        <span class="stand-sign">{row.name}</span>
+      }
+    }
+  </data_table.Table>
   if @is_adding { <NewStandDialog on.close={@is_adding = false}/> }
 }
 
@@ -67,7 +95,7 @@ view NewStandDialog(on.close) {
   </dialog.Dialog>
 }
 
-view StandFields(edit stand: Draft<StandDetails>) {
+pub view StandFields(edit stand: Draft<StandDetails>) {
   <div class="field-pairs">
     <Field label="Name" value={edit @stand.name} required autocomplete="off"/>
     <Field

@@ -1,0 +1,87 @@
+// A coordinator edits one stand, closes it for a while, or takes it out of use.
+import editing { Draft }
+import widgets/toasts
+import ../../share/airport_time
+import ../../src/stands { ListedStand }
+import ./layout { Field, Shell }
+import ./stands_screen { StandFields }
+
+view StandScreen(id: Text) at "/stands/{id}" in Shell {
+  live stand = await Server.stands.one(id)
+
+  <title>"Stand {@stand.details.name}"</title>
+  <header>
+    <hgroup>
+      <h1>"Stand {@stand.details.name}"</h1>
+      <p>
+        if @stand.is_in_use {
+          "A change is refused if it would leave a booked aircraft with nowhere to park."
+        } else {
+          "This stand is out of use, so it's never offered."
+        }
+      </p>
+    </hgroup>
+    <button on.click={await Server.stands.set_in_use(id, not @stand.is_in_use)}>
+      if @stand.is_in_use { "Take out of use" } else { "Put back in use" }
+    </button>
+  </header>
+  <div class="columns stand-cards">
+    <StandEditor stand={@stand}/>
+    <Closures stand={@stand}/>
+  </div>
+}
+
+view StandEditor(stand: ListedStand) {
+  var draft = Draft.of(stand.details)
+
+  <form
+    class="card"
+    edits={edit @draft}
+    key={stand.id}
+    on.submit={
+      await Server.stands.update(stand.id, form)
+      toasts.show("The stand is saved.", kind: :success)
+    }
+  >
+    <h2>"Size and shortest stop"</h2>
+    <StandFields stand={edit @draft}/>
+    <p class="muted">"A new shortest stop doesn't change the stops that are already booked."</p>
+    <button class="primary">"Save"</button>
+  </form>
+}
+
+view Closures(stand: ListedStand) {
+  <div class="card stack">
+    <h2>"Closures"</h2>
+    if stand.closures.is_empty() {
+      <p class="muted">"None are planned."</p>
+    } else {
+      <ul class="list">
+        for closure in stand.closures {
+          <li>
+            <div>{closure.reason}<small>{airport_time.from_to(closure.period)}</small></div>
+            <button
+              aria-label="Remove {closure.reason}"
+              on.click={await Server.stands.reopen(stand.id, closure.id)}
+            >
+              "Remove"
+            </button>
+          </li>
+        }
+      </ul>
+    }
+    <form
+      on.submit={
+        await Server.stands.close(stand.id, form)
+        form.reset()
+      }
+    >
+      <div class="columns closure-times">
+        <Field label="Closes (Greek time)" name="start" type="datetime-local" required/>
+        <Field label="Reopens (Greek time)" name="end" type="datetime-local" required/>
+      </div>
+      <Field label="Reason, which agents will see" name="reason" required autocomplete="off"/>
+      <button>"Close the stand"</button>
+    </form>
+  </div>
+}
