@@ -85,6 +85,20 @@ pub fn Plan.parts(self) -> List<(Part, Stop)> {
   }
 }
 
+// The same times, with one part on another stand. It's none if the plan has no such part.
+pub fn Plan.moved(self, part: Part, stand_id: Str) -> Plan? {
+  claim if result is some(plan) { plan.has_times_of(self) }
+
+  match (self, part) {
+    (:full_stay(stop), :whole_stay) => :full_stay(Stop { ..stop, stand_id })
+    (:drop_and_go(pair), :drop_off) =>
+      :drop_and_go(Pair { ..pair, drop_off: Stop { ..pair.drop_off, stand_id } })
+    (:drop_and_go(pair), :pick_up) =>
+      :drop_and_go(Pair { ..pair, pick_up: Stop { ..pair.pick_up, stand_id } })
+    else => none
+  }
+}
+
 // Whether the two differ in nothing but their stands.
 pub fn Plan.has_times_of(self, other: Plan) -> Bool {
   @first().period == other.first().period and @last().period == other.last().period

@@ -92,6 +92,7 @@ fn set_up_users(name: Str) -> Customer {
     staff_only: [
       "/_calls/people/*",
       "/_calls/stands/* except /_calls/stands/list",
+      "/_calls/parking/move",
       "/_calls/agencies/add",
       "/_calls/agencies/assign",
     ],

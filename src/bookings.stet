@@ -2,7 +2,7 @@
 import calls
 import server/backend { Now, User }
 import ../share/flight { Flight }
-import ../share/plan { Plan, Stop }
+import ../share/plan { Part, Period, Plan, Stop }
 import ../share/sizes { Dimensions }
 import ./access { Viewer }
 import ./account
@@ -38,8 +38,11 @@ pub data Summary {
 
 pub data Entry { time: Moment, person: Text, step: Step, plan: Plan, reason: Text }
 
+// The other stands that a coordinator could move one stop to.
+pub data Move { part: Part, period: Period, stand_ids: List<Text> }
+
 // `opening` is the full stay that a pair of short stops could be converted to.
-pub data Details { summary: Summary, opening: Stop?, history: List<Entry> }
+pub data Details { summary: Summary, opening: Stop?, moves: List<Move>, history: List<Entry> }
 
 export query one(user: User, db: State, now: Now, id: Text) -> Details {
   viewer = access.viewer(db, user)
@@ -53,7 +56,17 @@ export query one(user: User, db: State, now: Now, id: Text) -> Details {
   })
 
   summary = summarize(db, viewer, id, saved, now) else fail calls.not_found()
-  Details { summary, opening: db.opening_for(id, saved, now), history }
+  moves = if viewer.is_coordinator { possible_moves(db, id, saved, now) } else { [] }
+  Details { summary, opening: db.opening_for(id, saved, now), moves, history }
+}
+
+fn possible_moves(db: State, id: Str, saved: Booking, now: Moment) -> List<Move> {
+  room = db.apron(saved.plan.stay().start, id)
+  unfinished = saved.plan.parts().filter(((_, stop)) => saved.holds(stop) and stop.period.end > now)
+  unfinished.map(((part, stop)) => {
+    others = room.open_stops(saved.size, :whole_stay, stop.period).filter(it => it != stop)
+    Move { part, period: stop.period, stand_ids: others.map(it => it.stand_id) }
+  })
 }
 
 // Returns none for another agency's booking.

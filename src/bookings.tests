@@ -1,6 +1,7 @@
 import test_tabs { css }
 import server/scenarios { becomes_true, wait }
-import ./airport { anns_full_stay, anns_stops, book, cancel, held, open_airport, request }
+import ./apron { light_jet }
+import ./airport { Airport, anns_full_stay, anns_stops, book, cancel, held, open_airport, request }
 import ./main { play }
 
 test "a booking's screen has both stops, in Greek time and UTC" with scenarios, test_tabs {
@@ -89,5 +90,25 @@ test "a booking's status follows the clock" with scenarios {
       wait(time)
       expect airport.ann.send(Server.bookings.one(id)).summary.phase == phase
     }
+  })
+}
+
+test "a coordinator moves an aircraft aside, which opens a full stay for another"
+    with scenarios, test_tabs {
+  play(() => {
+    Airport { office, ann, bo } = open_airport()
+    first = book(bo, request("SX-ONE", "03T10:00", "03T12:00", size: light_jet))
+    in_the_way = book(bo, request("SX-TWO", "03T10:00", "03T12:00", size: light_jet))
+    id = book(ann, request("SX-ANN", "02T10:00", "04T18:00"))
+    expect not bo.open_tab("/bookings/{in_the_way}").is_visible("Move stand")
+
+    tab = office.open_tab("/bookings/{in_the_way}")
+    tab.click("Move stand")
+    expect tab.is_visible("No other stand can take this stop.")
+    cancel(bo, first)
+    expect becomes_true(15s, () => tab.is_visible("Full stay to stand 1"))
+    tab.click("Full stay to stand 1")
+    expect held(bo, in_the_way) == ["1: Wed 3 Mar, 10:00 – 12:00"]
+    expect ann.open_tab("/bookings/{id}").is_visible("A full stay has opened for SX-ANN")
   })
 }

@@ -4,7 +4,7 @@ import calls { Seen }
 import server/backend { Tx, User }
 import server/private_rows { Private }
 import ../share/flight { Flight, Note }
-import ../share/plan { Plan }
+import ../share/plan { Part, Plan }
 import ../share/request { Request }
 import ./access { Viewer }
 import ./booking { Booking, Event, Step }
@@ -63,6 +63,27 @@ fn why_no_opening(plan: Plan, now: Moment) -> Text {
   } else {
     "That full stay is no longer open. You still have both short stops."
   }
+}
+
+export mutation move(
+  user: User,
+  edit db: State,
+  edit tx: Tx,
+  seen: Seen<Reservation>,
+  part: Part,
+  stand_id: Text,
+) {
+  viewer = access.viewer(db, user)
+  access.check_is_coordinator(viewer)
+  (id, saved) = (seen.value.id, current_booking(db, viewer, seen, tx.now))
+  plan = saved.plan.moved(part, stand_id) else fail calls.invalid("This booking has no such stop.")
+  stop = if part is :pick_up { plan.last() } else { plan.first() }
+  if stop.period.end <= tx.now { fail calls.invalid("That stop is over.") }
+  if not db.apron(stop.period.start, id).is_open(saved.size, stop) {
+    fail calls.invalid("That stand can't take this stop now, so nothing was moved.")
+  }
+
+  save(edit db, edit tx, id, Booking { ..saved, plan }, :moved)
 }
 
 // This frees both short stops, or the full stay. It's allowed after the arrival's time, since the

@@ -237,3 +237,36 @@ test "another agency can't see, convert or cancel a booking, but a colleague can
     agent("cy", "Meltemi").send(Server.parking.convert(anns))
   })
 }
+
+test "only a coordinator moves a stop, and only to a stand that suits it" with scenarios {
+  play(() => {
+    airport = open_airport()
+    Airport { office, ann, bo } = airport
+    id = airport.book_pair().0
+    small = office.send(Server.stands.list())[0].id
+    large = office.send(Server.stands.add(StandDetails {
+      name: "3",
+      largest: heavy_jet,
+      shortest_stop: 60,
+    }))
+
+    expect ann.send(Server.parking.move(seen(ann, id), :pick_up, large)) fails e
+      and e.kind is :forbidden
+    for stand_id in [small, "missing"] {
+      expect office.send(Server.parking.move(seen(ann, id), :pick_up, stand_id)) fails e
+        and e.message.contains("can't take")
+    }
+
+    expect office.send(Server.parking.move(seen(ann, id), :whole_stay, large)) fails e
+      and e.message.contains("no such stop")
+
+    _ = book(bo, request("SX-B", "02T10:30", "02T12:00"))
+    expect office.send(Server.parking.move(seen(ann, id), :drop_off, large)) fails e
+      and e.message.contains("can't take")
+    wait(24h)
+    expect office.send(Server.parking.move(seen(ann, id), :drop_off, large)) fails e
+      and e.message == "That stop is over."
+    office.send(Server.parking.move(seen(ann, id), :pick_up, large))
+    expect held(ann, id) == ["2: Tue 2 Mar, 10:00 – 11:00", "3: Thu 4 Mar, 17:00 – 18:00"]
+  })
+}

@@ -10,6 +10,7 @@ import ../../src/parking
 import ../../src/stands { ListedStand }
 import ./itinerary { Itinerary, KindBadge }
 import ./layout { Field, Shell }
+import ./move_dialog { MoveButton }
 
 view BookingScreen(id: Text) at "/bookings/{id}" in Shell {
   live details = await Server.bookings.one(id)
@@ -28,7 +29,18 @@ view BookingScreen(id: Text) at "/bookings/{id}" in Shell {
       </div>
       <p>"{@summary.flight.model} · {@summary.size.label()} · {@summary.agency}"</p>
     </hgroup>
-    if @is_open { <CancelButton summary={@summary}/> }
+    if @is_open {
+      <div class="row">
+        if not @details.moves.is_empty() {
+          <MoveButton
+            reservation={@summary.reservation}
+            moves={@details.moves}
+            all_stands={@all_stands}
+          />
+        }
+        <CancelButton summary={@summary}/>
+      </div>
+    }
   </header>
   if @details.opening is some(opening) {
     <Opening summary={@summary} opening={opening} all_stands={@all_stands}/>
