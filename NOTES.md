@@ -35,5 +35,10 @@
 - An offer holds nothing. Accepting it books the times that were shown, on another stand if need be, or else nothing.
 - An opened full stay goes to whoever takes it first. There's no queue.
 - A pair can be converted until its drop-off ends. Once the aircraft has landed, it can only stay on the stand that it's on.
+- Changing a booking's times or its aircraft's size gets a new offer, and the booking keeps what it has unless that's accepted. Changing anything else leaves its stops alone.
+- Once a visit has begun, a new departure keeps the aircraft on the stand that it's on, or gives it a new pick-up if it's away. A late flight can be given a new arrival.
+- A booking can be canceled until its departure, since the aircraft may never have come. The book goes by the plan, and doesn't know where an aircraft really is.
+- A move keeps a stop's times, so the new stand has to be free for all of it and allow a stop that short.
+- Raising a stand's shortest stop doesn't change the stops that are already booked.
 - Nothing can be booked in the past, and a booking that's over or canceled can't be changed.
 - An agency can't book one registration for two visits that overlap. Two agencies can, since a refusal would tell one about the other's customer.

@@ -28,6 +28,10 @@ pub fn Stop.clashes_with(self, other: Stop) -> Bool {
   @period.overlaps(other.period) and @stand_id == other.stand_id
 }
 
+pub fn Stop.until(self, end: Moment) -> Stop? {
+  Stop { stand_id: @stand_id, period: try Period.between(@period.start, end) }
+}
+
 pub data Pair { drop_off: Stop, pick_up: Stop }
   where drop_off.period.end < pick_up.period.start
     and pick_up.period.start - drop_off.period.end >= least_time_away

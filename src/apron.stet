@@ -117,8 +117,40 @@ pub fn Apron.conversion(self, size: Dimensions, plan: Plan, now: Moment) -> Stop
     .first_where(stop => not has_landed or stop.stand_id == drop_off.stand_id)
 }
 
+// A new end for a visit that has begun. The aircraft stays on whatever stand it's on, and otherwise
+// keeps its drop-off and gets a new pick-up.
+pub fn Apron.with_departure(
+  self,
+  size: Dimensions,
+  plan: Plan,
+  departure: Moment,
+  now: Moment,
+) -> Plan? {
+  claim if result is some(new) {
+    new.stay().start == plan.stay().start
+      and new.stay().end == departure
+      and new.first().stand_id == plan.first().stand_id
+      and (new.first() == plan.first() or @is_open(size, new.first()))
+      and @is_open(size, new.last())
+  }
+
+  (first, last) = (plan.first(), plan.last())
+  staying = try first.until(departure)
+  if now < first.period.end and @is_open(size, staying) { return :full_stay(staying) }
+  if plan is :full_stay(_) { return none }
+
+  if now >= last.period.start {
+    waiting = try last.until(departure)
+    if not @is_open(size, waiting) { return none }
+    return :drop_and_go(try Pair.join(first, waiting))
+  }
+
+  pick_ups = @open_stops(size, :pick_up, staying.period).filter(stop => stop.period.start >= now)
+  :drop_and_go(try first_pair([first], pick_ups))
+}
+
 // Stands have different shortest stops, so only some pairs may leave time to fly away and back.
-pub fn first_pair(drop_offs: [Stop], pick_ups: [Stop]) -> Pair? {
+fn first_pair(drop_offs: [Stop], pick_ups: [Stop]) -> Pair? {
   claim if result is some(pair) {
     drop_offs.has(pair.drop_off) and pick_ups.has(pair.pick_up)
   } else {

@@ -99,17 +99,22 @@ export mutation cancel(
   save(edit db, edit tx, seen.value.id, Booking { ..saved, is_canceled: true }, :canceled, reason)
 }
 
-// Returns the booking if it can still be changed, and is as the person saw it.
-fn current_booking(db: State, viewer: Viewer, seen: Seen<Reservation>, now: Moment) -> Booking {
-  saved = access.booking(db, viewer, seen.value.id)
+pub fn changeable(db: State, viewer: Viewer, id: Str, now: Moment) -> Booking {
+  saved = access.booking(db, viewer, id)
   if saved.is_canceled { fail calls.invalid("This booking has been canceled.") }
   if saved.departure() <= now { fail calls.invalid("This visit is over.") }
 
+  saved
+}
+
+// Returns the booking if it can still be changed, and is as the person saw it.
+fn current_booking(db: State, viewer: Viewer, seen: Seen<Reservation>, now: Moment) -> Booking {
+  saved = changeable(db, viewer, seen.value.id, now)
   seen.check_unchanged(Reservation(seen.value.id, saved))
   saved
 }
 
-fn checked_flight(flight: Flight, plan: Plan) -> Flight {
+pub fn checked_flight(flight: Flight, plan: Plan) -> Flight {
   if plan is :drop_and_go(_) and flight.waits_at.is_blank() {
     fail calls.invalid(
       "Say where the aircraft will wait between its stops.",
@@ -121,7 +126,7 @@ fn checked_flight(flight: Flight, plan: Plan) -> Flight {
 }
 
 // This only looks at the same agency's bookings, or its refusal would give another's away.
-fn check_not_booked_twice(db: State, viewer: Viewer, id: Str, booking: Booking) {
+pub fn check_not_booked_twice(db: State, viewer: Viewer, id: Str, booking: Booking) {
   stay = booking.plan.stay()
   aircraft = access.flight(viewer, booking)?.aircraft_key()
   for (other_id, other) in db.bookings_after(stay.start) {
@@ -137,7 +142,7 @@ fn check_not_booked_twice(db: State, viewer: Viewer, id: Str, booking: Booking) 
   }
 }
 
-fn save(edit db: State, edit tx: Tx, id: Str, booking: Booking, step: Step, reason: Str = "") {
+pub fn save(edit db: State, edit tx: Tx, id: Str, booking: Booking, step: Step, reason: Str = "") {
   db.bookings.put(id, booking)
   record(edit db, edit tx, id, booking, step, reason)
 }

@@ -5,6 +5,7 @@ import ./account
 import ./account_mail
 import ./agencies
 import ./bookings
+import ./changes
 import ./listing
 import ./offers
 import ./parking
@@ -26,6 +27,7 @@ pub fn add(edit router: backend.Router) {
   account.add_routes(edit router)
   agencies.add_routes(edit router)
   bookings.add_routes(edit router)
+  changes.add_routes(edit router)
   listing.add_routes(edit router)
   offers.add_routes(edit router)
   parking.add_routes(edit router)

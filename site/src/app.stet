@@ -6,6 +6,7 @@ import ./account_screen
 import ./apron_screen
 import ./booking_screen
 import ./bookings_screen
+import ./change_screen
 import ./people_screen
 import ./request_screen
 import ./reset_screens

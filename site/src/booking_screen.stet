@@ -31,6 +31,7 @@ view BookingScreen(id: Text) at "/bookings/{id}" in Shell {
     </hgroup>
     if @is_open {
       <div class="row">
+        <a class="button" href="/bookings/{id}/change">"Change"</a>
         if not @details.moves.is_empty() {
           <MoveButton
             reservation={@summary.reservation}

@@ -100,11 +100,12 @@ view AirportPicker(edit request: Draft<Request>) {
   </div>
 }
 
-// `children` is the button that accepts the offer.
+// `children` is the button that accepts the offer. `is_held` says that the booking has it already.
 pub view Answer(
   edit request: Draft<Request>,
   quote: Quote?,
   all_stands: List<ListedStand>,
+  is_held: Bool = false,
   children: view(),
 ) {
   <div class="stack answer" aria-live="polite">
@@ -114,7 +115,7 @@ pub view Answer(
         "Enter the aircraft's size and its times, and you'll see what's free here."
       </p>
     } else if quote?.offer is some(plan) {
-      <OfferHeading plan={plan}/>
+      if is_held { <h2>"What you have now"</h2> } else { <OfferHeading plan={plan}/> }
       <Itinerary plan={plan} stands={all_stands} waits_at={@request.flight.waits_at.text()}/>
       if plan is :drop_and_go(_) { <AirportPicker request={edit @request}/> }
       <div class="row">children()</div>

@@ -1,0 +1,119 @@
+import calls { ExportCall }
+import test_tabs { css }
+import server/scenarios { TestClient, wait }
+import ./airport { Airport, anns_stops, book, cancel, held, open_airport, request, stops }
+import ./apron { light_jet }
+import ./main { play }
+
+// The call that accepts whatever is on offer now for the change.
+fn changing(person: TestClient, id: Str, wanted: Request) -> ExportCall<Request> {
+  answer = person.send(Server.changes.quote(id, wanted.visit))
+  offer = answer.offer else panic("no offer: {answer.refusal}")
+  Server.changes.save(id, offer, Edit.of(person.send(Server.changes.current(id)), wanted))
+}
+
+fn change(person: TestClient, id: Str, wanted: Request) {
+  _ = person.send(changing(person, id, wanted))
+}
+
+fn refusal(person: TestClient, id: Str, wanted: Request) -> Text {
+  person.send(Server.changes.quote(id, wanted.visit)).refusal
+}
+
+test "an agent shortens a stay, and its own stops aren't in its way" with scenarios, test_tabs {
+  play(() => {
+    airport = open_airport()
+    id = airport.book_pair().0
+    tab = airport.ann.open_tab("/bookings/{id}")
+    tab.click("Change")
+    expect tab.is_visible("What you have now")
+    tab.type("Departure (Greek time)", "2027-03-03T10:00")
+    tab.click("Change to this full stay")
+    expect tab.address() == "/bookings/{id}" and tab.has_text(css(".history"), "ann changed it")
+    expect held(airport.ann, id) == ["2: Tue 2 Mar, 10:00 – Wed 3 Mar, 10:00"]
+  })
+}
+
+test "editing the note or where it waits leaves the stops alone" with scenarios, test_tabs {
+  play(() => {
+    airport = open_airport()
+    (id, in_the_way) = airport.book_pair()
+    cancel(airport.bo, in_the_way)
+    tab = airport.ann.open_tab("/bookings/{id}/change")
+    tab.type("Where will it wait?", "Paros")
+    tab.type("Note (optional)", "Two dogs")
+    tab.click("Save")
+    expect tab.is_visible("Waits at Paros") and tab.is_visible("Two dogs")
+    expect held(airport.ann, id) == anns_stops
+  })
+}
+
+test "a larger aircraft is given a larger stand, or else nothing changes" with scenarios {
+  play(() => {
+    Airport { ann, bo, .. } = open_airport()
+    id = book(ann, request("SX-ANN", "02T10:00", "02T12:00", size: light_jet))
+    swap = changing(ann, id, request("SX-BIG", "02T10:00", "02T12:00"))
+    in_the_way = book(bo, request("SX-BO", "02T09:00", "02T11:00"))
+    expect ann.send(swap) fails e and e.message.contains("No stand is free")
+    expect held(ann, id) == ["1: Tue 2 Mar, 10:00 – 12:00"]
+
+    cancel(bo, in_the_way)
+    _ = ann.send(swap)
+    expect held(ann, id) == ["2: Tue 2 Mar, 10:00 – 12:00"]
+  })
+}
+
+test "a change can't undo a colleague's, or come from another agency" with scenarios {
+  play(() => {
+    Airport { office, ann, bo } = open_airport()
+    id = book(ann, request("SX-ANN", "02T10:00", "02T12:00"))
+    late = changing(ann, id, request("SX-ANN", "02T10:00", "02T13:00"))
+    expect bo.send(late) fails e and e.kind is :not_found
+    change(office, id, request("SX-ANN", "02T10:00", "02T15:00"))
+    expect ann.send(late) fails e and e.code == "changed_elsewhere"
+    cancel(ann, id)
+    expect ann.send(late) fails e and e.message == "This booking has been canceled."
+  })
+}
+
+test "an aircraft that's parked can stay longer, but only on its own stand" with scenarios {
+  play(() => {
+    Airport { ann, bo, .. } = open_airport()
+    id = book(ann, request("SX-ANN", "01T12:00", "01T14:00", size: light_jet))
+    _ = book(bo, request("SX-BO", "01T16:00", "01T18:00", size: light_jet))
+    wait(2h)
+    expect refusal(ann, id, request("SX-ANN", "01T12:00", "01T16:01", size: light_jet))
+      .contains("no room")
+    expect refusal(ann, id, request("SX-ANN", "01T12:00", "01T12:59", size: light_jet))
+      .contains("already passed")
+    change(ann, id, request("SX-ANN", "01T12:00", "01T16:00", size: light_jet))
+    expect held(ann, id) == ["1: Mon 1 Mar, 12:00 – 16:00"]
+  })
+}
+
+test "an aircraft that's away gets a new pick-up, which can run late too" with scenarios {
+  play(() => {
+    airport = open_airport()
+    (ann, id) = (airport.ann, airport.book_pair().0)
+    wait(30h)  // It's now 17:00 on 2 March.
+    for too_soon in ["02T17:30", "03T12:30"] {
+      expect refusal(ann, id, request("SX-ANN", "02T10:00", too_soon)).contains("no room")
+    }
+
+    change(ann, id, request("SX-ANN", "02T10:00", "02T19:00"))
+    expect held(ann, id) == ["2: Tue 2 Mar, 10:00 – 11:00", "2: Tue 2 Mar, 18:00 – 19:00"]
+    wait(90m)
+    change(ann, id, request("SX-ANN", "02T10:00", "02T20:00"))
+    expect held(ann, id) == ["2: Tue 2 Mar, 10:00 – 11:00", "2: Tue 2 Mar, 18:00 – 20:00"]
+  })
+}
+
+test "a flight that has missed its arrival can be given a later one" with scenarios {
+  play(() => {
+    ann = open_airport().ann
+    id = book(ann, request("SX-ANN", "01T12:00", "01T18:00"))
+    wait(90m)
+    change(ann, id, request("SX-ANN", "01T14:00", "01T18:00"))
+    expect held(ann, id) == ["2: Mon 1 Mar, 14:00 – 18:00"]
+  })
+}
