@@ -33,6 +33,7 @@
 - Of the stands that are free, an aircraft gets the smallest, which keeps the large ones for large aircraft.
 - The drop-off begins at the arrival, the pick-up ends at the departure, and each lasts its stand's shortest stop. They may be on different stands.
 - An offer holds nothing. Accepting it books the times that were shown, on another stand if need be, or else nothing.
+- When there's no room, the nearest times that work are suggested, in steps of 15 minutes up to four hours either way.
 - An opened full stay goes to whoever takes it first. There's no queue.
 - A pair can be converted until its drop-off ends. Once the aircraft has landed, it can only stay on the stand that it's on.
 - Changing a booking's times or its aircraft's size gets a new offer, and the booking keeps what it has unless that's accepted. Changing anything else leaves its stops alone.

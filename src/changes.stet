@@ -22,7 +22,7 @@ export query quote(user: User, db: State, now: Now, id: Text, asked: Visit?) -> 
   saved = parking.changeable(db, access.viewer(db, user), id, now)
   visit = asked else return Quote {}
   offer = new_plan(db, id, saved, visit, now) catch refusal {
-    return Quote { refusal: refusal.message }
+    return offers.refused(db, id, visit, now, refusal.message)
   }
 
   Quote { offer }

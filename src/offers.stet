@@ -9,23 +9,37 @@ import ../share/request { Visit }
 import ../share/sizes { Dimensions }
 import ./access
 import ./apron { Apron }
+import ./nearby
 import ./state { State }
 
 const longest_stay = 24h * 30
 const furthest_ahead = 24h * 366
 
-// `refusal` says why there's no offer.
-pub data Quote { offer: Plan? = none, refusal: Text = "" }
+// If there's no offer, `refusal` says why, and `nearby` has offers at slightly different times.
+pub data Quote { offer: Plan? = none, refusal: Text = "", nearby: List<Plan> = [] }
 
 // `asked` is none while the form is incomplete.
 export query quote(user: User, db: State, now: Now, asked: Visit?) -> Quote {
   _ = access.viewer(db, user)
   visit = asked else return Quote {}
   offer = plan_for(db, "", visit.size, stay_of(visit), now) catch refusal {
-    return Quote { refusal: refusal.message }
+    return refused(db, "", visit, now, refusal.message)
   }
 
   Quote { offer }
+}
+
+pub fn refused(db: State, id: Str, visit: Visit, now: Moment, refusal: Str) -> Quote {
+  stay = stay_of(visit) catch _ { return Quote { refusal } }
+  if stay.start < now { return Quote { refusal } }
+
+  found = nearby.offers(db.apron(stay.start - nearby.reach, id), visit.size, stay, now)
+  Quote {
+    refusal,
+    nearby: found.filter(
+      it => it.stay().length() <= longest_stay and it.stay().start - now <= furthest_ahead
+    ),
+  }
 }
 
 pub fn moment_at(wall: LocalTime) -> Moment {

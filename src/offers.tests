@@ -129,3 +129,19 @@ test "the form says why there's no offer, and has nothing to accept" with scenar
     expect tab.count(css("form button")) == 0
   })
 }
+
+test "with no room at the arrival, an agent takes one of the nearest times"
+    with scenarios, test_tabs {
+  play(() => {
+    Airport { ann, bo, .. } = open_airport()
+    _ = book(bo, request("SX-BO", "02T09:30", "02T10:40"))
+    tab = ann.open_tab("/request")
+    fill_in(tab)
+    expect tab.texts(css(".answer li .kind")) == ["Full stay", "Drop and go"]
+    expect tab.is_visible("Tue 2 Mar, 08:30 – Thu 4 Mar, 18:00")
+    tab.click("Use Tue 2 Mar, 10:45 – Thu 4 Mar, 18:00")
+    tab.click("Book the full stay")
+    expect tab.address().starts_with("/bookings/")
+    expect tab.texts(css(".stop .clock")) == ["10:45", "18:00"]
+  })
+}

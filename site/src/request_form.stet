@@ -4,13 +4,14 @@ import editing { Draft }
 import icons { Icon }
 import time
 import widgets/combobox { Combobox }
+import ../../share/airport_time
 import ../../share/plan { Plan }
 import ../../share/request { Request, Visit }
 import ../../src/offers { Quote }
 import ../../src/schedule
 import ../../src/stands { ListedStand }
 import ./chart { Chart }
-import ./itinerary { Itinerary }
+import ./itinerary { Itinerary, KindBadge }
 import ./layout { Field }
 import ./suggestions
 
@@ -121,10 +122,37 @@ pub view Answer(
       <div class="row">children()</div>
     } else if quote is some(refused) {
       <hgroup><h2>"Nothing to offer"</h2><p>{refused.refusal}</p></hgroup>
+      if not refused.nearby.is_empty() {
+        <NearbyTimes request={edit @request} nearby={refused.nearby}/>
+      }
     } else {
       <p class="muted">"Looking for a stand…"</p>
     }
   </div>
+}
+
+// Choosing one only fills in its times, so that the agent sees its stops before accepting.
+view NearbyTimes(edit request: Draft<Request>, nearby: List<Plan>) {
+  <h3>"The nearest times that work"</h3>
+  <ul class="list">
+    for plan in nearby key plan.stay() {
+      stay = plan.stay()
+      <li>
+        <KindBadge plan={plan}/>
+        <div>{airport_time.from_to(stay)}</div>
+        <button
+          type="button"
+          aria-label="Use {airport_time.from_to(stay)}"
+          on.click={
+            @request.visit.arrival.set(airport_time.local(stay.start))
+            @request.visit.departure.set(airport_time.local(stay.end))
+          }
+        >
+          "Use these times"
+        </button>
+      </li>
+    }
+  </ul>
 }
 
 view OfferHeading(plan: Plan) {
