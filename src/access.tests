@@ -1,11 +1,13 @@
 import server/access_test { Customer }
 import server/scenarios { TestClient, anonymous }
 import server/two_worlds
+import ../share/airport_time { wall }
 import ../share/sizes { Dimensions }
 import ../share/stand { StandDetails }
 import ./account { joined, signed_in }
 import ./agencies { agent }
-import ./airport { Airport, book, cancel, open_airport, request }
+import ./airport { Airport, book, cancel, open_airport, request, seen }
+import ./changes { change }
 import ./apron { heavy_jet, light_jet }
 import ./main { play }
 import ./people { invited }
@@ -67,7 +69,8 @@ test "an agent can't tell whose aircraft has a stand, or which aircraft it is" w
     )
 
     // Booking the same aircraft at the same time mustn't give it away either.
-    _ = book(bo, request("SX-ONE", "02T10:00", "02T18:00", size: light_jet))
+    id = book(bo, request("SX-ONE", "02T10:00", "02T18:00", size: light_jet))
+    change(bo, id, request("SX-TWO", "02T11:00", "02T18:00", size: light_jet))
   })
 }
 
@@ -85,7 +88,7 @@ fn set_up_users(name: Str) -> Customer {
   expect signed_out.post("/_calls/sign_out", "").status() == 204
   ((clerk, _), (leaver, leaver_id)) =
     (invited("clerk-{name}", :coordinator), invited("left-{name}", :coordinator))
-  set_up_bookings(name, user)
+  set_up_bookings(name, user, admin)
   Customer {
     people: [user],
     staff: [copy admin, copy clerk],  // They may see every user's data.
@@ -101,13 +104,31 @@ fn set_up_users(name: Str) -> Customer {
   }
 }
 
-// Each agency has days of its own. It's left with a full stay, and a pair that could be converted.
-fn set_up_bookings(name: Str, user: TestClient) {
-  day = if name == access_test.names[0] { "02" } else { "03" }
+// Each agency has days of its own. The test can't make up these calls, so it copies them.
+fn set_up_bookings(name: Str, user: TestClient, admin: TestClient) {
+  is_first = name == access_test.names[0]
+  days: List<Text> = if is_first { ["02", "03", "04"] } else { ["05", "06", "07"] }
+
+  // The test has others try this first, and a coordinator rightly succeeds, so it may be refused.
+  _ = user.post_call(Server.parking.convert(seen(user, pair_with_opening(name, user, days[0]))))
+  _ = pair_with_opening(name, user, days[1])
+
+  hour = if is_first { 14 } else { 16 }
+  var today = request("SX-{hour}", "01T{hour}:00", "01T{hour}:45")
+  id = book(user, today)
+  today.flight.model = "{name} jet"
+  change(user, id, today)
+
+  stand_id = admin.send(Server.stands.list())[0].id
+  (start, end) = (wall("2027-03-{days[2]}T10:00"), wall("2027-03-{days[2]}T12:00"))
+  admin.send(Server.stands.close(stand_id, start, end, "Painting"))
+}
+
+fn pair_with_opening(name: Str, user: TestClient, day: Str) -> Text {
   in_the_way = book(user, request("SX-A{day}", "{day}T12:00", "{day}T13:00"))
   var wanted = request("SX-B{day}", "{day}T10:00", "{day}T18:00")
-  wanted.flight.note = "Catering for the guests of {name}"
-  _ = book(user, wanted)
-  _ = book(user, request("SX-C{day}", "{day}T20:00", "{day}T22:00"))
+  wanted.flight.model = "{name} jet"
+  id = book(user, wanted)
   cancel(user, in_the_way)
+  id
 }

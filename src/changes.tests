@@ -12,7 +12,7 @@ fn changing(person: TestClient, id: Str, wanted: Request) -> ExportCall<Request>
   Server.changes.save(id, offer, Edit.of(person.send(Server.changes.current(id)), wanted))
 }
 
-fn change(person: TestClient, id: Str, wanted: Request) {
+pub fn change(person: TestClient, id: Str, wanted: Request) {
   _ = person.send(changing(person, id, wanted))
 }
 
