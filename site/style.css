@@ -19,12 +19,19 @@
 .request .result { --gap: 2rem }
 .request .result > * { --gap: 1rem; min-width: 0 }
 .with-sidebar { display: grid; grid-template-columns: minmax(0, 1fr) 21rem; gap: 2rem; align-items: start }
-.people li { flex-wrap: wrap }
+.people li { flex-wrap: wrap; gap: .5rem .75rem }
+.people li > div { flex: 1 1 14rem }
+.people li > form { flex: none; flex-wrap: nowrap }
 .people select { width: 11rem }
-.refusal { font-size: 1.35rem }
+
+/* This stands where there's nothing else to show yet. */
+.placeholder { display: grid; justify-items: center; gap: 1rem; padding: 4rem 1.5rem; text-align: center }
+.placeholder > svg { width: 2.5rem; height: 2.5rem; color: var(--primary-text) }
+.placeholder h1 { max-width: 32rem; font-size: 1.35rem }
+.answer .placeholder { border: 1px dashed var(--border); border-radius: var(--radius) }
 .registration { font-weight: 650; white-space: nowrap }
 .openings { --gap: .5rem }
-.with-icon { display: inline-flex; align-items: center; gap: .4rem }
+.with-icon { display: inline-flex; align-items: center; gap: .4rem; vertical-align: bottom }
 .day-picker { --gap: .25rem; flex-wrap: nowrap }
 .day-picker input { width: auto }
 .edit-hint { margin-inline-start: .75rem; color: var(--primary-text) }
@@ -33,7 +40,7 @@
 .note { white-space: pre-wrap; overflow-wrap: anywhere }
 .struck { opacity: .6; filter: grayscale(1) }
 
-.kind { background: var(--full-stay); color: white }
+.kind { min-width: 5.6rem; justify-content: center; background: var(--full-stay); color: white }
 .kind.short { background: var(--marking); color: var(--on-marking) }
 
 /* Yellow on black, like the sign that tells a pilot where they are. */
@@ -47,7 +54,7 @@
   border: 1px solid light-dark(#9ad3ae, #27623c); border-radius: var(--radius); background: light-dark(#eefaf2, #10271a);
 }
 .opening > svg { width: 1.6rem; height: 1.6rem; color: light-dark(#177a3d, #6fd492) }
-.opening p { flex: 1 1 16rem; display: grid }
+.opening p { flex: 1 1 16rem; display: grid; max-width: none; margin: 0 }
 
 /* Signing in */
 .entrance { display: grid; min-height: 100dvh; grid-template-columns: 1fr 1fr }
@@ -57,6 +64,7 @@
   border-inline-end: .5rem solid var(--marking);
 }
 .entrance > main { align-self: center; justify-self: center; width: min(100%, 27rem); padding: 1.5rem }
+.entrance > aside p { margin: 0 }
 .wordmark { display: flex; align-items: center; gap: .6rem; font-weight: 600 }
 .pitch { font-size: clamp(1.6rem, 3.6vw, 3rem); font-weight: 650; line-height: 1.1; letter-spacing: -.02em }
 

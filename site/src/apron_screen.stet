@@ -105,8 +105,8 @@ fn movements_in(lanes: [Lane], window: Period) -> List<Movement> {
 
 view Movements(lanes: List<Lane>, window: Period, shows_agency: Bool) {
   live columns = [
-    data_table.column("time", "Time"),
-    data_table.column("aircraft", "Aircraft"),
+    data_table.column("time", "Time", width: 210),
+    data_table.column("aircraft", "Aircraft", width: 300),
     data_table.column("is_arrival", "Movement"),
     data_table.column("stand", "Stand"),
     data_table.column("stop", "Stop"),

@@ -5,6 +5,7 @@
 }
 
 .lane { display: grid; grid-template-columns: var(--name-width) 1fr; min-width: 40rem; height: 2.75rem }
+.one-day .lane { min-width: 0 }
 .lane + .lane { border-top: 1px solid var(--border) }
 .lane-name {
   position: sticky; left: 0; z-index: 2; display: flex; align-items: center; gap: .5rem; padding-inline: .6rem;
@@ -28,11 +29,13 @@
   position: absolute; inset-block: .4rem; min-width: 4px; border-radius: .3rem; overflow: hidden;
   container-type: inline-size; font-size: .78rem; box-shadow: 0 0 0 1px var(--card);
 }
-.bar > span { display: block; padding-inline: .45rem; line-height: 1.9rem; white-space: nowrap; overflow: hidden; text-overflow: ellipsis }
+.bar > span { display: block; margin-inline: .35rem; line-height: 1.9rem; white-space: nowrap; overflow: hidden; }
 .bar b { margin-right: .15rem }
 a:hover > .bar { filter: brightness(1.12) }
 a:focus-visible > .bar { outline: 2px solid var(--foreground); outline-offset: 1px }
 .bar.short > span { display: grid; place-content: center; height: 100%; padding: 0 }
+
+@container (max-width: 9rem) { .bar .model { display: none } }
 
 /* A bar that's too narrow for its words still has them in its tooltip. */
 @container (max-width: 3rem) { .bar:not(.short) > span { display: none } }
@@ -45,7 +48,8 @@ a:focus-visible > .bar { outline: 2px solid var(--foreground); outline-offset: 1
   color: var(--foreground);
   background: repeating-linear-gradient(135deg, #e5484d40 0 5px, #e5484d14 5px 10px);
 }
-.offered { inset-block: .2rem; min-width: 8px; border: 2px solid #1f9d55; background: #2fbf6f88 }
+.offered { border: 2px solid #1f9d55; background: #2fbf6f88 }
+.bar.offered { inset-block: .2rem; min-width: 8px }
 
 .legend { display: flex; flex-wrap: wrap; gap: .25rem 1.25rem; margin: 0; padding: 0; font-size: .82rem; color: var(--muted-foreground) }
 .legend li { display: flex; align-items: center; gap: .4rem; margin: 0 }

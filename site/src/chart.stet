@@ -16,7 +16,13 @@ pub view Chart(lanes: List<Lane>, window: Period, offer: Plan? = none) {
     }
   }
 
-  <div class="chart" role="group" aria-label="Stands and their stops" tabindex="0">
+  <div
+    class="chart"
+    class.one-day={window.length() <= 25h}
+    role="group"
+    aria-label="Stands and their stops"
+    tabindex="0"
+  >
     <div class="lane scale" aria-hidden="true">
       <div class="lane-name"></div>
       <div class="track">
@@ -52,7 +58,6 @@ pub view Chart(lanes: List<Lane>, window: Period, offer: Plan? = none) {
               window={window}
               label="On offer: {part.label}"
               class="offered"
-              class.short={part is not :whole_stay}
             />
           }
           if window.has(@now) {
@@ -86,7 +91,9 @@ view VisitBar(visitor: Visitor, period: Period, window: Period) {
       class.short={visitor.part is not :whole_stay}
     >
       match visitor.part {
-        :whole_stay => { <b>{visitor.registration}</b> " {visitor.model}" }
+        :whole_stay => {
+          <b>{visitor.registration}</b> <span class="model">" {visitor.model}"</span>
+        }
         :drop_off => <Icon name={icons.arrow_down_right}/>
         :pick_up => <Icon name={icons.arrow_up_right}/>
       }
@@ -110,12 +117,13 @@ view Bar(period: Period, window: Period, label: Str, children: view(), ...div) {
   </div>
 }
 
-pub view Legend(shows_taken: Bool) {
+pub view Legend(shows_taken: Bool, shows_offer: Bool = false) {
   <ul class="legend">
+    if shows_offer { <li><span class="swatch offered"></span>"On offer"</li> }
     <li><span class="swatch visit"></span>"Full stay"</li>
     <li><span class="swatch visit short"></span>"Drop-off or pick-up"</li>
     if shows_taken {
-      <li><span class="swatch taken"></span>"Taken by another agency"</li>
+      <li><span class="swatch taken"></span>"Another agency"</li>
     }
     <li><span class="swatch closed"></span>"Closed"</li>
   </ul>

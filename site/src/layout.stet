@@ -1,7 +1,6 @@
 // What the screens share.
 import icons { Icon }
 import router
-import widgets/dialog
 import widgets/toasts
 import widgets/tooltips
 import ../../src/account
@@ -15,7 +14,6 @@ pub view Layout(children: view()) {
   // An invisible screen keeps its typing and its scroll position.
   <div class.signed-out={Server.session_ended}>
     children()
-    <dialog.ConfirmDialog/>
     <toasts.ToastList/>
     <tooltips.Tooltips/>
   </div>

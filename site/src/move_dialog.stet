@@ -16,12 +16,16 @@ pub view MoveButton(reservation: Reservation, moves: List<Move>, all_stands: Lis
       <div class="stack">
         <hgroup>
           <h2>"Move to another stand"</h2>
-          <p>"The times stay as they are, and the agency sees the move at once."</p>
+          <p>
+            "The times stay as they are, so a stand has to be free, be large enough, and allow a stop of this length."
+          </p>
         </hgroup>
         for move in moves key move.part {
           <h3>"{move.part.label}, {airport_time.from_to(move.period)}"</h3>
-          if move.stand_ids.is_empty() { <p class="muted">"No other stand can take this stop."</p> }
           <div class="row">
+            if move.stand_ids.is_empty() {
+              <span class="muted">"No other stand can take this stop."</span>
+            }
             for stand in all_stands if move.stand_ids.has(stand.id) {
               <button
                 aria-label="{move.part.label} to stand {stand.details.name}"

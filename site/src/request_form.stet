@@ -10,7 +10,7 @@ import ../../share/request { Request, Visit }
 import ../../src/offers { Quote }
 import ../../src/schedule
 import ../../src/stands { ListedStand }
-import ./chart { Chart }
+import ./chart { Chart, Legend }
 import ./itinerary { Itinerary, KindBadge }
 import ./layout { Field }
 import ./suggestions
@@ -111,10 +111,10 @@ pub view Answer(
 ) {
   <div class="stack answer" aria-live="polite">
     if @request.visit.value() is none {
-      <p class="empty">
+      <div class="placeholder">
         <Icon name={icons.square_parking}/>
-        "Enter the aircraft's size and its times, and you'll see what's free here."
-      </p>
+        <p class="muted">"Enter the aircraft's size and its times, and you'll see what's free."</p>
+      </div>
     } else if quote?.offer is some(plan) {
       if is_held { <h2>"What you have now"</h2> } else { <OfferHeading plan={plan}/> }
       <Itinerary plan={plan} stands={all_stands} waits_at={@request.flight.waits_at.text()}/>
@@ -181,6 +181,10 @@ pub view StandsThatFit(visit: Visit, offer: Plan?) {
       <div class="stack">
         <h3>"The stands that this aircraft fits"</h3>
         <Chart lanes={lanes} window={days.window} offer={offer}/>
+        <Legend
+          shows_taken={lanes.any(lane => lane.blocks.any(it => it.use is :taken))}
+          shows_offer={offer is not none}
+        />
       </div>
     }
   }

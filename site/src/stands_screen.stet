@@ -39,7 +39,7 @@ view StandsScreen() at "/stands" in Shell {
     data_table.column("name", "Stand"),
     data_table.column("largest", "Wingspan × length", sortable: false),
     data_table.column("shortest_stop", "Shortest stop", sortable: false),
-    data_table.column("status", "Status", sortable: false),
+    data_table.column("status", "Status", sortable: false, width: 440),
   ]
   live table = data_table.table(@listed.map(row_for), row => row.id, @columns, is_paged: false)
   var is_adding = false
