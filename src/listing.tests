@@ -71,3 +71,14 @@ test "a new airport tells its coordinator where to begin" with scenarios, test_t
     expect tab.address() == "/stands"
   })
 }
+
+test "a list that's left open follows the clock" with scenarios, test_tabs {
+  play(() => {
+    ann = open_airport().ann
+    _ = book(ann, request("SX-ANN", "01T11:05", "01T15:00"))
+    tab = ann.open_tab("/")
+    expect tab.texts(css(".status")) == ["Expected"]
+    wait(6m)
+    expect tab.texts(css(".status")) == ["On stand"]
+  })
+}

@@ -29,6 +29,14 @@ pub view Shell(children: view()) in Layout {
 
   task live { await Server.follow_changes() }
 
+  // Aircraft arrive and leave as time passes, though nobody has changed anything.
+  task follow_clock {
+    loop {
+      await sleep(1m)
+      Server.refresh()
+    }
+  }
+
   <div class="shell">
     <header>
       <a class="brand" href="/"><Icon name={icons.plane_landing}/>"Park or Drop and Go"</a>
