@@ -1,0 +1,88 @@
+#!/usr/bin/env python3
+"""Books a whole busy summer through the built server, and then checks what the screens load."""
+import datetime, http.client, json, os, random, subprocess, time, uuid
+
+PORT = int(os.environ["PORT"])
+STANDS, DAYS, REQUESTS = 20, 150, 2500
+SLOWEST_SCREEN = 2.0  # seconds
+LOGIN = {"email": "admin@example.com", "password": "a-long-password"}
+
+
+class Client:
+    def __init__(self):
+        self.connection = http.client.HTTPConnection("127.0.0.1", PORT, timeout=30)
+        self.cookie = ""
+
+    def call(self, export, **arguments):
+        self.connection.request("POST", f"/_calls/{export}", json.dumps(arguments), {
+            "content-type": "application/json",
+            "origin": f"http://127.0.0.1:{PORT}",
+            "idempotency-key": str(uuid.uuid4()),
+            "cookie": self.cookie,
+        })
+        reply = self.connection.getresponse()
+        body = reply.read()
+        assert reply.status < 300, (export, reply.status, body)
+        if reply.getheader("set-cookie"):
+            self.cookie = reply.getheader("set-cookie").split(";")[0]
+        return json.loads(body or "null")
+
+
+def signed_in():
+    for _ in range(100):
+        try:
+            client = Client()
+            client.call("account/sign_in", **LOGIN)
+            return client
+        except ConnectionRefusedError:
+            time.sleep(0.1)
+    raise SystemExit("the server didn't start")
+
+
+def book_summer(client, first_day):
+    for number in range(STANDS):
+        largest = {"wingspan": 18 + number, "length": 18 + number}
+        client.call("stands/add", details={"name": str(number + 1), "largest": largest, "shortest_stop": 40})
+    agency_id = client.call("agencies/add", name="Meltemi")
+
+    rng, booked = random.Random(1), 0
+    for number in range(REQUESTS):
+        arrival = first_day + datetime.timedelta(days=rng.randrange(DAYS), minutes=15 * rng.randrange(28, 70))
+        departure = arrival + datetime.timedelta(days=rng.randrange(4), hours=rng.randrange(2, 6))
+        span = rng.randrange(15, 33)
+        visit = {"size": {"wingspan": span, "length": span}, "arrival": arrival.isoformat(), "departure": departure.isoformat()}
+        offer = client.call("offers/quote", asked=visit).get("offer")
+        if offer:
+            flight = {"registration": f"N{number}", "model": "Jet", "waits_at": "Athens", "note": ""}
+            client.call("parking/book", offered=offer, request={"visit": visit, "flight": flight}, agency_id=agency_id)
+            booked += 1
+    return booked
+
+
+def load(client, export, **arguments):
+    started = time.monotonic()
+    result = client.call(export, **arguments)
+    seconds = time.monotonic() - started
+    print(f"{export}: {seconds * 1000:.0f} ms")
+    assert seconds < SLOWEST_SCREEN, f"{export} is too slow"
+    return result
+
+
+def main():
+    settings = {"ADMIN_EMAIL": LOGIN["email"], "ADMIN_PASSWORD": LOGIN["password"]}
+    server = subprocess.Popen([os.environ["PROGRAM"]], env=os.environ | settings, stderr=subprocess.DEVNULL)
+    try:
+        client = signed_in()
+        first_day = datetime.datetime.combine(datetime.date.today(), datetime.time()) + datetime.timedelta(days=2)
+        booked = book_summer(client, first_day)
+        overview = load(client, "listing/overview")
+        print(f"{overview['full_stays']} full stays and {overview['pairs']} pairs")
+        assert overview["full_stays"] + overview["pairs"] == booked and overview["pairs"] > 100
+        assert load(client, "listing/page", shelf="current", query={})["total"] == booked
+        assert len(load(client, "schedule/days", first_day=str(first_day.date()), count=32)["lanes"]) == STANDS
+    finally:
+        server.terminate()
+        server.wait()
+
+
+main()
