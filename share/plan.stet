@@ -107,3 +107,13 @@ pub fn Plan.moved(self, part: Part, stand_id: Str) -> Plan? {
 pub fn Plan.has_times_of(self, other: Plan) -> Bool {
   @first().period == other.first().period and @last().period == other.last().period
 }
+
+// The rules and the planner both rely on `has` and `clashes_with`, so a slip there would fool both.
+// This says what they mean a second way, from the stops that people are shown.
+pub proof fn covers_every_part(plan: Plan, stop: Stop) {
+  claim plan.has(stop) == any (_, own) in plan.parts() { own == stop }
+  claim plan.clashes_with(stop) == any (_, own) in plan.parts() {
+    own.stand_id == stop.stand_id
+      and max(own.period.start, stop.period.start) < min(own.period.end, stop.period.end)
+  }
+}

@@ -5,6 +5,7 @@ import ./airport { Airport, book, offered, open_airport, request }
 import ./apron { light_jet }
 import ./listing
 import ./main { play }
+import ./schedule
 
 test "a full stay is offered until it's taken, and then two short stops" with scenarios {
   play(() => {
@@ -143,5 +144,25 @@ test "with no room at the arrival, an agent takes one of the nearest times"
     tab.click("Book the full stay")
     expect tab.address().starts_with("/bookings/")
     expect tab.texts(css(".stop .clock")) == ["10:45", "18:00"]
+  })
+}
+
+test "dates at the ends of the calendar are refused in words" with scenarios {
+  play(() => {
+    ann = open_airport().ann
+    (arrival, departure) = each(
+      ("0000-01-01T00:00", "0000-01-01T05:00"),
+      ("9999-12-31T12:00", "9999-12-31T23:59"),
+      ("0000-01-01T00:00", "9999-12-31T23:59"),
+    )
+    quote = ann.send(Server.offers.quote(Visit {
+      size: light_jet,
+      arrival: wall(arrival),
+      departure: wall(departure),
+    }))
+
+    expect quote.offer is none and quote.nearby.is_empty() and not quote.refusal.is_empty()
+    expect ann.send(Server.schedule.days(wall("9999-12-31T00:00").date, 7)) fails e
+      and e.message == "That's beyond the calendar."
   })
 }
