@@ -50,3 +50,11 @@ test "an agent who is taken out of their agency is shut out at once" with scenar
     expect ann.send(Server.stands.list()) fails e and e.kind is :forbidden
   })
 }
+
+test "each agency is listed with its number of agents" with scenarios, test_tabs {
+  play(() => {
+    _ = (agent("ann", "Meltemi"), agent("bo", "Zephyr"), agent("cy", "Meltemi"), joined("di"))
+    tab = signed_in("admin").open_tab("/people")
+    expect tab.texts(css(".card li")) == ["Meltemi 2 agents", "Zephyr 1 agent"]
+  })
+}

@@ -82,3 +82,30 @@ test "a list that's left open follows the clock" with scenarios, test_tabs {
     expect tab.texts(css(".status")) == ["On stand"]
   })
 }
+
+test "short stops on two stands name both, in order" with scenarios, test_tabs {
+  play(() => {
+    Airport { ann, bo, .. } = open_airport()
+    _ = book(bo, request("SX-ONE", "02T08:00", "02T12:00", size: light_jet))
+    _ = book(bo, request("SX-TWO", "02T14:00", "02T20:00"))
+    _ = book(ann, request("SX-ANN", "02T10:00", "02T18:00", size: light_jet))
+    expect ann.open_tab("/").is_visible("Drop and go Stands 2 and 1")
+  })
+}
+
+test "the three earliest openings are shown, and the rest on request" with scenarios, test_tabs {
+  play(() => {
+    Airport { ann, bo, .. } = open_airport()
+    for day in [5, 2, 4, 3] {
+      in_the_way = book(bo, request("SX-BO", "0{day}T12:00", "0{day}T13:00"))
+      _ = book(ann, request("SX-{day}", "0{day}T10:00", "0{day}T18:00"))
+      cancel(bo, in_the_way)
+    }
+
+    tab = ann.open_tab("/")
+    expect tab.texts(css(".opening strong"))
+      == [2, 3, 4].map(day => "A full stay has opened for SX-{day}")
+    tab.click("Show 1 more")
+    expect tab.count(css(".opening")) == 4
+  })
+}

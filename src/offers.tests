@@ -166,3 +166,16 @@ test "dates at the ends of the calendar are refused in words" with scenarios {
       and e.message == "That's beyond the calendar."
   })
 }
+
+test "the chart draws an offer on just the stand that it's for" with scenarios, test_tabs {
+  play(() => {
+    tab = open_airport().ann.open_tab("/request")
+    fill_in(tab)
+    tab.type("Wingspan (m)", "16")
+    tab.type("Length (m)", "16")
+    expect tab.texts(css(".lane-name .stand-sign")) == ["1", "2"]
+    expect tab.count(css(".bar.offered")) == 1
+    expect tab.attribute(css("[aria-label='Stand 1'] .offered"), "aria-label")
+      == "On offer: Full stay, Tue 2 Mar, 10:00 – Thu 4 Mar, 18:00"
+  })
+}

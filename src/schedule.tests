@@ -1,5 +1,5 @@
 import test_tabs { BrowserTab, css }
-import server/scenarios
+import server/scenarios { wait }
 import ./airport { book, cancel, open_airport, request }
 import ./apron { light_jet }
 import ./main { play }
@@ -57,5 +57,17 @@ test "a day's movements are in order, with a departure before the arrival that f
       "Tue 2 Mar, 10:30 08:30Z", "SX-TWO Jet", "Arrives", "1", "Full stay", "Zephyr",
       "Tue 2 Mar, 11:00 09:00Z", "SX-ANN Jet", "Departs", "2", "Drop-off", "Meltemi",
     ]
+  })
+}
+
+test "a line marks the present, on today's chart only" with scenarios, test_tabs {
+  play(() => {
+    ann = open_airport().ann
+    wait(1h)
+    tab = ann.open_tab("/apron")
+    expect tab.attribute(css("[aria-label='Stand 1'] .now"), "style")?.starts_with("left: 50.0")
+      == true
+    tab.click("Later")
+    expect tab.count(css(".now")) == 0
   })
 }

@@ -130,3 +130,16 @@ test "a stand can be taken out of use once its last visit is over" with scenario
     expect ann.send(Server.schedule.days(wall("2027-03-02T00:00").date, 1)).lanes.size == 1
   })
 }
+
+test "a closure is listed until it's over" with scenarios {
+  play(() => {
+    office = open_airport().office
+    id = office.send(Server.stands.list())[0].id
+    office.send(
+      Server.stands.close(id, wall("2027-03-01T10:00"), wall("2027-03-01T12:00"), "Spill")
+    )
+    expect office.send(Server.stands.one(id)).closures.size == 1
+    wait(1h)
+    expect office.send(Server.stands.one(id)).closures.is_empty()
+  })
+}
