@@ -42,4 +42,5 @@
 - A move keeps a stop's times, so the new stand has to be free for all of it and allow a stop that short.
 - Raising a stand's shortest stop doesn't change the stops that are already booked.
 - Nothing can be booked in the past, and a booking that's over or canceled can't be changed.
+- Accepting two short stops needs the name of the airport where the aircraft will wait.
 - An agency can't book one registration for two visits that overlap. Two agencies can, since a refusal would tell one about the other's customer.

@@ -1,4 +1,4 @@
-// A crowded week at a realistic airport. It's also what to take screenshots of.
+// A crowded week at a realistic airport.
 import calls { Seen }
 import random
 import server/scenarios { TestClient, wait }
