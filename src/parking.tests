@@ -46,16 +46,14 @@ test "if either short stop has gone, the other isn't reserved" with scenarios {
 
 test "five requests race for two stands, and exactly two get one" with scenarios {
   play(() => {
-    simulate(only: [], () => {
-      Airport { ann, bo, .. } = open_airport()
-      agents = [copy ann, copy bo, copy ann, copy bo, copy ann]
-      calls_made = List.filled_by(
-        5,
-        i => accepting(agents[i], request("SX-{i}", "02T10:00", "03T10:00", size: light_jet)),
-      )
-      replies = tasks.map_index(5, i => agents[i].post_call(calls_made[i]))
-      expect replies.count(reply => reply.status() == 200) == 2
-    })
+    Airport { ann, bo, .. } = open_airport()
+    agents = [copy ann, copy bo, copy ann, copy bo, copy ann]
+    calls_made = List.filled_by(
+      5,
+      i => accepting(agents[i], request("SX-{i}", "02T10:00", "03T10:00", size: light_jet)),
+    )
+    replies = simulate(only: [], () => tasks.map_index(5, i => agents[i].post_call(calls_made[i])))
+    expect replies.count(reply => reply.status() == 200) == 2
   })
 }
 
@@ -140,20 +138,19 @@ test "converting to another stand frees both short stops" with scenarios {
 
 test "whoever wins a race for the full stay, the pair never ends up with nothing" with scenarios {
   play(() => {
-    simulate(only: [], () => {
-      airport = open_airport()
-      Airport { ann, bo, .. } = airport
-      (id, in_the_way) = airport.book_pair()
-      cancel(bo, in_the_way)
-      converting = Server.parking.convert(seen(ann, id))
-      taking = accepting(bo, request("SX-BO", "03T08:00", "03T20:00"))
-      is_ok = tasks.map_index(2, i => {
-        (if i == 0 { ann.post_call(converting) } else { bo.post_call(taking) }).status() < 300
-      })
-
-      expect is_ok[0] != is_ok[1]
-      expect held(ann, id) == if is_ok[0] { anns_full_stay } else { anns_stops }
+    airport = open_airport()
+    Airport { ann, bo, .. } = airport
+    (id, in_the_way) = airport.book_pair()
+    cancel(bo, in_the_way)
+    converting = Server.parking.convert(seen(ann, id))
+    taking = accepting(bo, request("SX-BO", "03T08:00", "03T20:00"))
+    replies = simulate(only: [], () => {
+      tasks.map_index(2, i => if i == 0 { ann.post_call(converting) } else { bo.post_call(taking) })
     })
+
+    is_ok = replies.map(reply => reply.status() < 300)
+    expect is_ok[0] != is_ok[1]
+    expect held(ann, id) == if is_ok[0] { anns_full_stay } else { anns_stops }
   })
 }
 
