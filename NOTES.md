@@ -1,11 +1,7 @@
 # Notes
 
 ## Open questions about the spec
-- **Is the shortest stop the airport's, or each stand's?** Each stand has its own here, and a coordinator who wants one figure gives it to them all. It applies to full stays too.
-- **How long does an aircraft need between its two stops?** The spec doesn't say. A pair is only offered if it leaves 90 minutes to fly away and come back.
-- **Does a stand need a gap between two aircraft?** None is added, so one may arrive at the minute that another leaves. The shortest stop should allow for taxiing.
-- **When is summer?** No season is set. A stay can be booked up to a year ahead, for up to 30 days.
-- **Who books the other airport?** The agent does. This book only records where the aircraft will wait.
+None.
 
 ## Rules that must always hold
 1. An aircraft gets only a stand that's wide enough and long enough for it.
@@ -30,6 +26,11 @@
 
 ## Other rules
 - Times are typed and shown in Greek time, wherever the person is. A time that the clocks skip is refused, and one that they repeat means the first.
+- Each stand has its own shortest stop, which applies to full stays too.
+- A pair leaves at least 90 minutes between its stops, to fly away and come back.
+- There's no gap between two aircraft on a stand, so one may arrive at the minute that another leaves.
+- There's no season. A stay can be booked up to a year ahead, for up to 30 days.
+- The agent books the other airport. This book only records where the aircraft will wait.
 - Of the stands that are free, an aircraft gets the smallest, which keeps the large ones for large aircraft.
 - The drop-off begins at the arrival, the pick-up ends at the departure, and each lasts its stand's shortest stop. They may be on different stands.
 - An offer holds nothing. Accepting it books the times that were shown, on another stand if need be, or else nothing.
