@@ -36,6 +36,13 @@ pub fn open_airport() -> Airport {
   Airport { office, ann: agent("ann", "Meltemi"), bo: agent("bo", "Zephyr") }
 }
 
+// Stand 1 is the only one, and takes a heavy jet.
+pub fn one_stand_airport(shortest_stop: Int = 40) -> Airport {
+  office = signed_in("admin")
+  _ = office.send(Server.stands.add(StandDetails { name: "1", largest: heavy_jet, shortest_stop }))
+  Airport { office, ann: agent("ann", "Meltemi"), bo: agent("bo", "Zephyr") }
+}
+
 // A scene starts on Monday 1 March 2027 at 11:00, Greek time. "02T10:00" is the next morning.
 pub fn request(
   registration: Str,
@@ -73,6 +80,13 @@ pub fn stops(person: TestClient, plan: Plan?) -> List<Text> {
 
 pub fn offered(person: TestClient, wanted: Request) -> List<Text> {
   stops(person, person.send(Server.offers.quote(wanted.visit)).offer)
+}
+
+// The same flight, at the times of a suggestion.
+pub fn at_times_of(wanted: Request, plan: Plan) -> Request {
+  stay = plan.stay()
+  (arrival, departure) = (airport_time.local(stay.start), airport_time.local(stay.end))
+  Request { ..wanted, visit: Visit { ..wanted.visit, arrival, departure } }
 }
 
 pub fn seen(person: TestClient, id: Str) -> Seen<Reservation> {

@@ -1,11 +1,15 @@
 import test_tabs { BrowserTab, css }
 import server/scenarios { becomes_true, wait }
 import ../share/airport_time { wall }
-import ./airport { Airport, book, offered, open_airport, request }
+import ./airport {
+  Airport, at_times_of, book, held, offered, one_stand_airport, open_airport, request,
+}
 import ./apron { light_jet }
 import ./listing
 import ./main { play }
 import ./schedule
+import ./agencies
+import ./parking
 
 test "a full stay is offered until it's taken, and then two short stops" with scenarios {
   play(() => {
@@ -50,6 +54,62 @@ test "when there's no offer, the agent is told why" with scenarios {
     for (visit, reason) in cases {
       quote = ann.send(Server.offers.quote(visit))
       expect quote.offer is none and quote.refusal.contains(reason)
+    }
+  })
+}
+
+// ## The nearest times
+
+test "the first suggestion has the nearest times that work, and can be booked" with scenarios {
+  play(() => {
+    Airport { ann, bo, .. } = one_stand_airport()
+    (taken, asked, nearest) = each(
+      (("06:00", "13:00"), ("11:00", "12:00"), "13:00 – 13:45"),
+      (("10:00", "12:00"), ("11:00", "12:00"), "12:00 – 12:45"),
+      (("11:00", "11:45"), ("10:00", "12:30"), "10:00 – 10:40, 12:20 – 13:00"),
+      (("06:00", "15:00"), ("11:00", "12:00"), "15:00 – 15:45"),
+    )
+    _ = book(bo, request("SX-BO", "02T{taken.0}", "02T{taken.1}"))
+    wanted = request("SX-ANN", "02T{asked.0}", "02T{asked.1}")
+    first = ann.send(Server.offers.quote(wanted.visit)).nearby.first() else panic("no suggestion")
+
+    agency_id = ann.send(Server.agencies.list())[0].id
+    id = ann.send(Server.parking.book(first, at_times_of(wanted, first), agency_id))
+    expect held(ann, id).join(", ").replace("1: Tue 2 Mar, ", "") == nearest
+  })
+}
+
+test "nothing is suggested if the stand is taken for over four hours either way" with scenarios {
+  play(() => {
+    Airport { ann, bo, .. } = one_stand_airport()
+    _ = book(bo, request("SX-BO", "02T06:00", "02T15:05"))
+    quote = ann.send(Server.offers.quote(request("SX-ANN", "02T11:00", "02T12:00").visit))
+    expect quote.offer is none and quote.nearby.is_empty()
+  })
+}
+
+test "a stay that's shorter than the shortest stop is shown longer ones" with scenarios {
+  play(() => {
+    ann = one_stand_airport().ann
+    quote = ann.send(Server.offers.quote(request("SX-ANN", "02T10:00", "02T10:20").visit))
+    expect quote.refusal == "The shortest stop for this aircraft is 40 min."
+    expect airport.stops(ann, quote.nearby.first()) == ["1: Tue 2 Mar, 10:00 – 10:50"]
+  })
+}
+
+test "times that are past, out of order, skipped or too far apart get no suggestions"
+    with scenarios {
+  play(() => {
+    ann = one_stand_airport().ann
+    for (arrival, departure) in [
+      ("01T10:59", "01T18:00"),
+      ("05T10:00", "05T10:00"),
+      ("05T10:15", "05T10:00"),
+      ("28T03:30", "29T10:00"),
+      ("01T12:00", "31T13:01"),
+    ] {
+      quote = ann.send(Server.offers.quote(request("SX-ANN", arrival, departure).visit))
+      expect quote.offer is none and quote.nearby.is_empty()
     }
   })
 }
