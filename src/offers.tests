@@ -1,6 +1,7 @@
 import test_tabs { BrowserTab, css }
 import server/scenarios { becomes_true, wait }
 import ../share/airport_time { wall }
+import ../share/request as requests { Request }
 import ./airport {
   Airport, at_times_of, book, held, offered, one_stand_airport, open_airport, request,
 }
@@ -112,6 +113,24 @@ test "times that are past, out of order, skipped or too far apart get no suggest
       expect quote.offer is none and quote.nearby.is_empty()
     }
   })
+}
+
+test "a time in the hour that the clocks repeat isn't suggested, since it can't be asked for"
+    with scenarios {
+  play(() => {
+    Airport { ann, bo, .. } = one_stand_airport()
+    _ = book(bo, in_october("SX-BO", "30T20:00", "31T03:55"))
+    wanted = in_october("SX-ANN", "31T03:00", "31T12:00")
+    first = ann.send(Server.offers.quote(wanted.visit)).nearby.first() else panic("no suggestion")
+    expect offered(ann, at_times_of(wanted, first)) == ["1: Sun 31 Oct, 04:00 – 12:00"]
+  })
+}
+
+fn in_october(registration: Str, arrival: Str, departure: Str) -> Request {
+  var wanted = request(registration, arrival, departure)
+  wanted.visit.arrival = wall("2027-10-{arrival}")
+  wanted.visit.departure = wall("2027-10-{departure}")
+  wanted
 }
 
 // ## Through the page
