@@ -1,0 +1,124 @@
+// Checks the suggestions against a slow model, which asks for every time within reach.
+import random { Rng }
+import server/backend { fake_user }
+import server/private_rows { Private }
+import server/saved_state
+import ../share/airport_time { greek, local }
+import ../share/flight { Flight }
+import ../share/plan { Period, Plan }
+import ../share/request { Request, Visit }
+import ../share/sizes { Dimensions }
+import ./apron { Closure, heavy_jet, light_jet, stand_for }
+import ./booking { Booking }
+import ./offers
+import ./parking
+import ./state { Agency, State }
+
+// ## The model
+
+// Some times that work, and how many minutes each end has moved.
+data Working { plan: Plan, arrival: Int, departure: Int }
+
+// All the times that work, with the nearest first. `ask` gives the offer for what's typed.
+fn all_that_work(asked: Period, size: Dimensions, ask: fn(Visit) -> Plan?) -> List<Working> {
+  var found = List<Working>()
+  for arrival in -240..=240 by 15 {
+    for departure in -240..=240 by 15 {
+      (start, end) = (asked.start + 1m * arrival, asked.end + 1m * departure)
+      plan = ask(Visit { size, arrival: local(start), departure: local(end) }) else continue
+
+      // The second time that the clocks show an hour can't be typed.
+      if (plan.stay().start, plan.stay().end) == (start, end) {
+        found.push(Working { plan, arrival, departure })
+      }
+    }
+  }
+
+  found.sorted_by(it => {
+    minutes = it.arrival.abs() + it.departure.abs()
+    (minutes, it.plan is :drop_and_go(_), it.arrival.abs(), it.arrival, it.departure)
+  })
+}
+
+fn expect_nearest(suggested: [Plan], working: [Working]) {
+  expect suggested.first() == working.first()?.plan
+  expect suggested.size <= 4
+
+  // Each one works, they're in order, and none is given twice.
+  shown = working.filter(it => suggested.has(it.plan))
+  expect suggested == shown.map(it => it.plan)
+
+  // Neither side of what's in the way is left out, at either end.
+  for side in [-1, 1] {
+    expect shown.any(it => it.arrival * side >= 0) == working.any(it => it.arrival * side >= 0)
+    expect shown.any(it => it.departure * side >= 0) == working.any(it => it.departure * side >= 0)
+  }
+}
+
+// ## Drawn cases
+
+// An ordinary day, and the nights when the clocks go forward and back.
+fn some_time(edit rng: Rng) -> Moment {
+  days: List<Text> = ["2027-07-10T11:00", "2027-03-28T02:00", "2027-10-31T02:00"]
+  greek(days[rng.below(3)]) + 5m * (rng.below(72) - 36)
+}
+
+// Most stays are short enough for one end to get in the other's way, and some are near the limit.
+fn some_length(edit rng: Rng) -> Duration {
+  match rng.below(6) {
+    0 => 24h * 30 - 5m * rng.below(24)
+    1 | 2 => 5m * (1 + rng.below(144))
+    else => 5m * (1 + rng.below(48))
+  }
+}
+
+fn visit_for(size: Dimensions, start: Moment, end: Moment) -> Visit {
+  Visit { size, arrival: local(start), departure: local(end) }
+}
+
+fn two_stand_book(edit rng: Rng) -> State {
+  var db = State {}
+  db.agencies.put("meltemi", Agency { name: "Meltemi" })
+  db.agents.put("ann", "meltemi")
+  db.stands.put("small", stand_for(light_jet, "1", 5 * (4 + rng.below(8))))
+  db.stands.put("large", stand_for(heavy_jet, "2", 5 * (4 + rng.below(16))))
+  db
+}
+
+const jet = Flight { registration: "SX-ANN", model: "Jet", waits_at: "Athens" }
+
+// Another agency books what it can, around both ends of the stay.
+fn crowd(edit db: State, edit rng: Rng, stay: Period) {
+  for number in 0..1 + rng.below(6) {
+    start = [stay.start, stay.end][rng.below(2)] + 5m * (rng.below(96) - 60)
+    size = [light_jet, heavy_jet][rng.below(2)]
+    period = Period { start, end: start + 5m * (4 + rng.below(60)) }
+    plan = db.apron(start, "").offer(size, period) else continue
+    db.bookings.put("{number}", Booking { size, plan, flight: Private("zephyr", jet) })
+  }
+}
+
+test "a request that's refused is shown the nearest times, and each can be booked" (seed: u64) {
+  set_time_limit(2m)
+  var rng = random.new(seed), db = two_stand_book(edit rng)
+  (size, arrival) = ([light_jet, heavy_jet][rng.below(2)], some_time(edit rng))
+  visit = visit_for(size, arrival, arrival + some_length(edit rng))
+  asked = offers.stay_of(visit) catch _ { return }
+  crowd(edit db, edit rng, asked)
+
+  // The arrival is soon, or near the end of the year that the book is open for.
+  now = asked.start - [1m * rng.below(400), 24h * 366 + 1m * (rng.below(400) - 200)][rng.below(2)]
+  quote = offers.quote(fake_user("ann"), db, now, visit)
+  if quote.offer is not none { return }
+
+  expect_nearest(quote.nearby, all_that_work(asked, size, typed => {
+    some(offers.plan_for(db, "", size, offers.stay_of(typed), now)) catch _ { none }
+  }))
+
+  for plan in quote.nearby {
+    var after = copy db, tx = saved_state.fake_tx("ann", now, 0)
+    request = Request { visit: visit_for(size, plan.stay().start, plan.stay().end), flight: jet }
+    id = parking.book(fake_user("ann"), edit after, edit tx, plan, request, "meltemi")
+    expect after.bookings.get(id)?.plan == plan
+  }
+}
