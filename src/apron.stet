@@ -58,6 +58,11 @@ pub fn Apron.around(self, plan: Plan) -> Apron {
   }
 }
 
+// Leaves out the stops that can't be in the way of any in this period.
+pub fn Apron.during(self, period: Period) -> Apron {
+  Apron { stands: @stands, taken: @taken.filter(stop => stop.period.overlaps(period)) }
+}
+
 // Every stop that could be this part of the stay. The smallest stand comes first, which keeps the
 // large ones for the aircraft that need them.
 pub fn Apron.open_stops(self, size: Dimensions, part: Part, stay: Period) -> List<Stop> {

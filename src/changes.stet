@@ -22,7 +22,8 @@ export query quote(user: User, db: State, now: Now, id: Text, asked: Visit?) -> 
   saved = parking.changeable(db, access.viewer(db, user), id, now)
   visit = asked else return Quote {}
   offer = new_plan(db, id, saved, visit, now) catch refusal {
-    return offers.refused(db, id, visit, now, refusal.message)
+    stay = offers.stay_of(visit) catch _ { return Quote { refusal: refusal.message } }
+    return offers.refused(offers.room_near(db, id, stay), visit.size, stay, now, refusal.message)
   }
 
   Quote { offer }
@@ -59,7 +60,7 @@ fn new_plan(db: State, id: Str, saved: Booking, visit: Visit, now: Moment) -> Pl
 
   // A flight that's running late can be given a new arrival even after its old one has passed.
   if not is_same_arrival or now < stay.start {
-    return offers.plan_for(db, id, visit.size, stay, now)
+    return offers.plan_for(db.apron(stay.start, id), visit.size, stay, now)
   }
 
   if stay.end <= now { fail calls.invalid("That departure has already passed.") }

@@ -1,48 +1,48 @@
-// When there's no room at the times that were asked for, finds the nearest that would work.
-import ../share/plan { Part, Period, Plan }
-import ../share/sizes { Dimensions }
-import ./apron { Apron }
+// When there's no offer at the times that were asked for, finds the nearest that would get one.
+import ../share/plan { Period, Plan }
 
 const step = 15m
 const most_steps = 16
 
-// How far an arrival or a departure may be moved.
-pub const reach = step * most_steps
+// All the time that a moved stay could take up.
+pub fn reach(stay: Period) -> Period {
+  Period { start: stay.start - step * most_steps, end: stay.end + step * most_steps }
+}
 
-// Gives up to four offers, with the least changed first.
-pub fn offers(room: Apron, size: Dimensions, stay: Period, now: Moment) -> List<Plan> {
-  var found = List<Plan>()
-  departures =
-    nearest(stay.end, end => has_stop(room, size, :pick_up, Period.between(stay.start, end)))
-  arrivals = nearest(stay.start, start => {
-    start >= now and has_stop(room, size, :drop_off, Period.between(start, stay.end))
-  })
-
-  for start in arrivals {
-    for end in departures {
-      moved = Period.between(start, end) else continue
-      if room.offer(size, moved) is some(plan) { found.push(plan) }
+// Gives up to four offers, with the nearest first. `offer_for` says what asking for a stay would
+// get.
+pub fn offers(stay: Period, offer_for: pure fn(Period) -> Plan? uses nothing) -> List<Plan> {
+  // Moving one end can put the other in the way, or make the stay too short, so all are tried.
+  var working = List<Plan>()
+  for arrival in -most_steps..=most_steps {
+    for departure in -most_steps..=most_steps {
+      moved = Period.between(stay.start + step * arrival, stay.end + step * departure) else continue
+      if offer_for(moved) is some(plan) { working.push(plan) }
     }
   }
 
-  found.sorted_by(
-    plan => (plan.stay().start - stay.start).ms().abs() + (plan.stay().end - stay.end).ms().abs()
-  )
+  working.sort_by(plan => rank(stay, plan))
+
+  // Each end can go earlier or later. The nearest in each of those four ways shows every side of
+  // what's in the way, where the four nearest of all would mostly be on one.
+  ways = [(-1, -1), (-1, 1), (1, -1), (1, 1)]
+  chosen = ways.filter_map(((arrival_way, departure_way)) => {
+    copy working.first_where(plan => {
+      (arrival, departure) = moves(stay, plan)
+      arrival * arrival_way >= 0 and departure * departure_way >= 0
+    })
+  })
+
+  working.filter(plan => chosen.has(plan))
 }
 
-fn has_stop(room: Apron, size: Dimensions, part: Part, stay: Period?) -> Bool {
-  not room.open_stops(size, part, stay else return false).is_empty()
+// How much later the plan's arrival and departure are than the stay's, in milliseconds.
+fn moves(stay: Period, plan: Plan) -> (Int, Int) {
+  ((plan.stay().start - stay.start).ms(), (plan.stay().end - stay.end).ms())
 }
 
-// Gives `wanted` itself if it works, or else the closest time that does on each side of it.
-fn nearest(wanted: Moment, works: fn(Moment) -> Bool) -> List<Moment> {
-  if works(wanted) { return [wanted] }
-
-  var found = List<Moment>()
-  for direction in [-1, 1] {
-    times = List.filled_by(most_steps, i => wanted + step * (direction * (i + 1)))
-    if times.first_where(time => works(time)) is some(time) { found.push(time) }
-  }
-
-  found
+// The lowest is the nearest.
+fn rank(stay: Period, plan: Plan) -> (Int, Bool, Int, Int, Int) {
+  (arrival, departure) = moves(stay, plan)
+  (arrival.abs() + departure.abs(), plan is :drop_and_go(_), arrival.abs(), arrival, departure)
 }

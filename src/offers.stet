@@ -22,24 +22,39 @@ pub data Quote { offer: Plan? = none, refusal: Text = "", nearby: List<Plan> = [
 export query quote(user: User, db: State, now: Now, asked: Visit?) -> Quote {
   _ = access.viewer(db, user)
   visit = asked else return Quote {}
-  offer = plan_for(db, "", visit.size, stay_of(visit), now) catch refusal {
-    return refused(db, "", visit, now, refusal.message)
+  stay = stay_of(visit) catch refusal { return Quote { refusal: refusal.message } }
+  room = room_near(db, "", stay)
+  offer = plan_for(room, visit.size, stay, now) catch refusal {
+    return refused(room, visit.size, stay, now, refusal.message)
   }
 
   Quote { offer }
 }
 
-pub fn refused(db: State, id: Str, visit: Visit, now: Moment, refusal: Str) -> Quote {
-  stay = stay_of(visit) catch _ { return Quote { refusal } }
+// What the planner needs for this stay, or for any that could be suggested in its place.
+pub fn room_near(db: State, id: Str, stay: Period) -> Apron {
+  reach = nearby.reach(stay)
+  db.apron(reach.start, id).during(reach)
+}
+
+pub fn refused(room: Apron, size: Dimensions, stay: Period, now: Moment, refusal: Str) -> Quote {
   if stay.start < now { return Quote { refusal } }
 
-  found = nearby.offers(db.apron(stay.start - nearby.reach, id), visit.size, stay, now)
   Quote {
     refusal,
-    nearby: found.filter(
-      it => it.stay().length() <= longest_stay and it.stay().start - now <= furthest_ahead
-    ),
+    nearby: nearby.offers(stay, moved => {
+      if not can_be_asked(moved) { return none }
+      some(plan_for(room, size, moved, now)) catch _ { none }
+    }),
   }
+}
+
+// Whether typing its times would ask for this very stay. It wouldn't if it's too long, or has an
+// end in the second of the two hours that the clocks show alike.
+fn can_be_asked(stay: Period) -> Bool {
+  (stay_between(airport_time.local(stay.start), airport_time.local(stay.end)) catch _ {
+    return false
+  }) == stay
 }
 
 pub fn moment_at(wall: LocalTime) -> Moment {
@@ -47,22 +62,23 @@ pub fn moment_at(wall: LocalTime) -> Moment {
     else fail calls.invalid("The clocks go forward then, so there's no such time.")
 }
 
-pub fn stay_of(visit: Visit) -> Period {
-  stay = Period.between(moment_at(visit.arrival), moment_at(visit.departure))
+pub fn stay_of(visit: Visit) -> Period { stay_between(visit.arrival, visit.departure) }
+
+fn stay_between(arrival: LocalTime, departure: LocalTime) -> Period {
+  stay = Period.between(moment_at(arrival), moment_at(departure))
     else fail calls.invalid("The departure has to be after the arrival.")
   if stay.length() > longest_stay { fail calls.invalid("A stay can be up to 30 days long.") }
 
   stay
 }
 
-// The best that the booking `id` could have for a stay that hasn't begun.
-pub fn plan_for(db: State, id: Str, size: Dimensions, stay: Period, now: Moment) -> Plan {
+// The best that's open for a stay that hasn't begun.
+pub fn plan_for(room: Apron, size: Dimensions, stay: Period, now: Moment) -> Plan {
   if stay.start < now { fail calls.invalid("That arrival has already passed.") }
   if stay.start - now > furthest_ahead {
     fail calls.invalid("The book is only open for a year ahead.")
   }
 
-  room = db.apron(stay.start, id)
   room.offer(size, stay) else fail calls.invalid(why_no_offer(room, size, stay))
 }
 

@@ -25,8 +25,8 @@ export mutation book(
   access.check_may_book_for(db, viewer, agency_id)
 
   id = tx.new_id()
-  size = request.visit.size
-  plan = offers.plan_for(db, id, size, offers.stay_of(request.visit), tx.now)
+  (size, stay) = (request.visit.size, offers.stay_of(request.visit))
+  plan = offers.plan_for(db.apron(stay.start, id), size, stay, tx.now)
   offers.check_as_offered(plan, offered)
   booking = Booking { size, plan, flight: Private(agency_id, checked_flight(request.flight, plan)) }
   check_not_booked_twice(db, viewer, id, booking)

@@ -111,8 +111,9 @@ test "a request that's refused is shown the nearest times, and each can be booke
   quote = offers.quote(fake_user("ann"), db, now, visit)
   if quote.offer is not none { return }
 
+  room = db.apron(Moment.epoch(), "")
   expect_nearest(quote.nearby, all_that_work(asked, size, typed => {
-    some(offers.plan_for(db, "", size, offers.stay_of(typed), now)) catch _ { none }
+    some(offers.plan_for(room, size, offers.stay_of(typed), now)) catch _ { none }
   }))
 
   for plan in quote.nearby {
