@@ -1,7 +1,10 @@
 import calls { ExportCall }
 import test_tabs { css }
 import server/scenarios { TestClient, wait }
-import ./airport { Airport, anns_stops, book, cancel, held, open_airport, request, stops }
+import ./airport {
+  Airport, anns_stops, at_times_of, book, cancel, held, one_stand_airport, open_airport, request,
+  stops,
+}
 import ./apron { light_jet }
 import ./main { play }
 
@@ -115,5 +118,69 @@ test "a flight that has missed its arrival can be given a later one" with scenar
     wait(90m)
     change(ann, id, request("SX-ANN", "01T14:00", "01T18:00"))
     expect held(ann, id) == ["2: Mon 1 Mar, 14:00 – 18:00"]
+  })
+}
+
+// ## The nearest times
+
+// Saves the first suggestion for a change that's refused, just as it was shown.
+fn take_nearest(person: TestClient, id: Str, wanted: Request) {
+  answer = person.send(Server.changes.quote(id, wanted.visit))
+  expect answer.offer is none
+  first = answer.nearby.first() else panic("no suggestion")
+  edited = Edit.of(person.send(Server.changes.current(id)), at_times_of(wanted, first))
+  _ = person.send(Server.changes.save(id, first, edited))
+}
+
+test "an aircraft that's parked is shown the nearest departure, and its agent accepts it"
+    with scenarios, test_tabs {
+  play(() => {
+    Airport { ann, bo, .. } = one_stand_airport()
+    id = book(ann, request("SX-ANN", "01T12:00", "01T18:00"))
+    _ = book(bo, request("SX-BO", "01T18:30", "01T21:00"))
+    wait(2h)  // It's now 13:00.
+    tab = ann.open_tab("/bookings/{id}/change")
+    tab.type("Departure (Greek time)", "2027-03-01T19:00")
+    expect tab.is_visible("This visit has begun, and there's no room for it to end at that time.")
+    expect tab.texts(css(".answer li div")) == ["Mon 1 Mar, 12:00 – 18:30"]
+    tab.click("Use Mon 1 Mar, 12:00 – 18:30")
+    tab.click("Change to this full stay")
+    expect held(ann, id) == ["1: Mon 1 Mar, 12:00 – 18:30"]
+  })
+}
+
+test "an aircraft that's away keeps its drop-off, and is shown the nearest pick-up" with scenarios {
+  play(() => {
+    airport = one_stand_airport(shortest_stop: 60)
+    (ann, id) = (airport.ann, airport.book_pair().0)
+    wait(30h)  // It's now 17:00 on 2 March.
+    take_nearest(ann, id, request("SX-ANN", "02T10:00", "03T12:00"))
+    expect held(ann, id) == ["1: Tue 2 Mar, 10:00 – 11:00", "1: Wed 3 Mar, 12:00 – 13:00"]
+  })
+}
+
+test "a booking's own times are suggested as the stops that it has" with scenarios {
+  play(() => {
+    airport = open_airport()
+    (ann, (id, in_the_way)) = (airport.ann, airport.book_pair())
+    cancel(airport.bo, in_the_way)
+    _ = book(airport.bo, request("SX-BO", "04T18:00", "04T23:00"))
+    take_nearest(ann, id, request("SX-ANN", "02T10:00", "04T18:15"))
+    expect held(ann, id) == anns_stops
+  })
+}
+
+test "a visit that has begun gets no suggestions for times that are past" with scenarios {
+  play(() => {
+    ann = open_airport().ann
+    id = book(ann, request("SX-ANN", "01T12:00", "01T18:00"))
+    wait(2h)
+    wanted = each(
+      request("SX-ANN", "01T12:00", "01T12:45"),
+      request("SX-ANN", "01T12:15", "01T18:00"),
+      request("SX-ANN", "01T12:00", "01T18:00", size: light_jet),
+    )
+    answer = ann.send(Server.changes.quote(id, wanted.visit))
+    expect answer.refusal.contains("already passed") and answer.nearby.is_empty()
   })
 }
