@@ -123,6 +123,11 @@ test "a flight that has missed its arrival can be given a later one" with scenar
 
 // ## The nearest times
 
+// What asking for this change gets, with no search for other times.
+pub fn offer_for(db: State, id: Str, visit: Visit, now: Moment) -> Plan? {
+  some(new_plan(db, id, try db.bookings.get(id), visit, now)) catch _ { none }
+}
+
 // Saves the first suggestion for a change that's refused, just as it was shown.
 fn take_nearest(person: TestClient, id: Str, wanted: Request) {
   answer = person.send(Server.changes.quote(id, wanted.visit))

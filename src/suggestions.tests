@@ -1,4 +1,5 @@
 // Checks the suggestions against a slow model, which asks for every time within reach.
+import calls { Edit }
 import random { Rng }
 import server/backend { fake_user }
 import server/private_rows { Private }
@@ -10,6 +11,7 @@ import ../share/request { Request, Visit }
 import ../share/sizes { Dimensions }
 import ./apron { Closure, heavy_jet, light_jet, stand_for }
 import ./booking { Booking }
+import ./changes
 import ./offers
 import ./parking
 import ./state { Agency, State }
@@ -121,5 +123,52 @@ test "a request that's refused is shown the nearest times, and each can be booke
     request = Request { visit: visit_for(size, plan.stay().start, plan.stay().end), flight: jet }
     id = parking.book(fake_user("ann"), edit after, edit tx, plan, request, "meltemi")
     expect after.bookings.get(id)?.plan == plan
+  }
+}
+
+test "a change that's refused is shown the nearest times, and each can be saved" (seed: u64) {
+  set_time_limit(2m)
+  var rng = random.new(seed), db = two_stand_book(edit rng)
+  (size, arrival) = ([light_jet, heavy_jet][rng.below(2)], some_time(edit rng))
+  booked = offers.stay_of(visit_for(size, arrival, arrival + 3h + some_length(edit rng))) catch _ {
+    return
+  }
+
+  // Half of the bookings are pairs, around a closure that may then be lifted.
+  open_stands = copy db.stands
+  middle = Period { start: booked.start + 100m, end: booked.start + 110m }
+  if rng.below(2) == 0 {
+    for id in ["small", "large"] {
+      _ = db.stands.update(id, it => it.closures.push(Closure { id, period: middle, reason: "" }))
+    }
+  }
+
+  held = db.apron(booked.start, "").offer(size, booked) else return
+  db.bookings.put("own", Booking { size, plan: held, flight: Private("meltemi", jet) })
+  if rng.below(2) == 0 { db.stands = open_stands }
+  crowd(edit db, edit rng, booked)
+
+  // It's around one end of the visit, and the agent mostly leaves the arrival alone.
+  now = [booked.start, booked.end - 2h][rng.below(2)] + 5m * (rng.below(48) - 24)
+  new_arrival = booked.start + 15m * [0, 0, rng.below(24) - 8][rng.below(3)]
+  visit = visit_for(size, new_arrival, booked.end + 5m * (rng.below(96) - 36))
+  asked = offers.stay_of(visit) catch _ { return }
+  quote = changes.quote(fake_user("ann"), db, now, "own", visit)
+  if quote.offer is not none { return }
+
+  keeps_arrival = now >= booked.start and asked.start == booked.start
+  is_past = if keeps_arrival { asked.end <= now } else { asked.start < now }
+  working = all_that_work(asked, size, typed => changes.offer_for(db, "own", typed, now))
+  expect_nearest(
+    quote.nearby,
+    working.filter(it => not is_past and (it.arrival == 0 or not keeps_arrival)),
+  )
+
+  current = changes.current(fake_user("ann"), db, now, "own")
+  for plan in quote.nearby {
+    var after = copy db, tx = saved_state.fake_tx("ann", now, 0)
+    wanted = Request { visit: visit_for(size, plan.stay().start, plan.stay().end), flight: jet }
+    _ = changes.save(fake_user("ann"), edit after, edit tx, "own", plan, Edit.of(current, wanted))
+    expect after.bookings.get("own")?.plan == plan
   }
 }
