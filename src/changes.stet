@@ -4,9 +4,11 @@ import calls { Edit }
 import server/backend { Now, Tx, User }
 import server/private_rows { Private }
 import ../share/airport_time
-import ../share/plan { Plan }
+import ../share/plan { Period, Plan }
 import ../share/request { Request, Visit }
+import ../share/sizes { Dimensions }
 import ./access { Viewer }
+import ./apron { Apron }
 import ./booking { Booking }
 import ./offers { Quote }
 import ./parking
@@ -21,9 +23,18 @@ export query current(user: User, db: State, now: Now, id: Text) -> Request {
 export query quote(user: User, db: State, now: Now, id: Text, asked: Visit?) -> Quote {
   saved = parking.changeable(db, access.viewer(db, user), id, now)
   visit = asked else return Quote {}
-  offer = new_plan(db, id, saved, visit, now) catch refusal {
-    stay = offers.stay_of(visit) catch _ { return Quote { refusal: refusal.message } }
-    return offers.refused(offers.room_near(db, id, stay), visit.size, stay, now, refusal.message)
+  stay = offers.stay_of(visit) catch refusal { return Quote { refusal: refusal.message } }
+  room = offers.room_near(db, id, stay)
+  offer = new_plan(room, saved, visit.size, stay, now) catch refusal {
+    // Once the visit has begun, an arrival that the agent has left alone isn't moved.
+    keeps_arrival = stay.start == saved.plan.stay().start and now >= stay.start
+    is_past = if keeps_arrival { stay.end <= now } else { stay.start < now }
+    if is_past { return Quote { refusal: refusal.message } }
+
+    return offers.refused(refusal, stay, moved => {
+      if keeps_arrival and moved.start != stay.start { return none }
+      new_plan(room, saved, visit.size, moved, now)
+    })
   }
 
   Quote { offer }
@@ -42,10 +53,11 @@ export mutation save(
   viewer = access.viewer(db, user)
   saved = parking.changeable(db, viewer, id, tx.now)
   request = change.over(request_of(viewer, saved))
-  plan = new_plan(db, id, saved, request.visit, tx.now)
+  (size, stay) = (request.visit.size, offers.stay_of(request.visit))
+  plan = new_plan(db.apron(stay.start, id), saved, size, stay, tx.now)
   offers.check_as_offered(plan, offered)
   flight = Private(saved.agency_id(), parking.checked_flight(request.flight, plan))
-  changed = Booking { size: request.visit.size, plan, flight }
+  changed = Booking { size, plan, flight }
   parking.check_not_booked_twice(db, viewer, id, changed)
 
   as_saved = request_of(viewer, changed)
@@ -53,19 +65,17 @@ export mutation save(
   as_saved
 }
 
-fn new_plan(db: State, id: Str, saved: Booking, visit: Visit, now: Moment) -> Plan {
-  (stay, old_stay) = (offers.stay_of(visit), saved.plan.stay())
-  is_same_arrival = stay.start == old_stay.start and visit.size == saved.size
+fn new_plan(room: Apron, saved: Booking, size: Dimensions, stay: Period, now: Moment) -> Plan {
+  old_stay = saved.plan.stay()
+  is_same_arrival = stay.start == old_stay.start and size == saved.size
   if is_same_arrival and stay.end == old_stay.end { return saved.plan }
 
   // A flight that's running late can be given a new arrival even after its old one has passed.
-  if not is_same_arrival or now < stay.start {
-    return offers.plan_for(db.apron(stay.start, id), visit.size, stay, now)
-  }
+  if not is_same_arrival or now < stay.start { return offers.plan_for(room, size, stay, now) }
 
   if stay.end <= now { fail calls.invalid("That departure has already passed.") }
 
-  db.apron(stay.start, id).with_departure(saved.size, saved.plan, stay.end, now)
+  room.with_departure(size, saved.plan, stay.end, now)
     else fail calls.invalid("This visit has begun, and there's no room for it to end at that time.")
 }
 

@@ -125,7 +125,8 @@ test "a flight that has missed its arrival can be given a later one" with scenar
 
 // What asking for this change gets, with no search for other times.
 pub fn offer_for(db: State, id: Str, visit: Visit, now: Moment) -> Plan? {
-  some(new_plan(db, id, try db.bookings.get(id), visit, now)) catch _ { none }
+  (room, saved) = (db.apron(Moment.epoch(), id), try db.bookings.get(id))
+  some(new_plan(room, saved, visit.size, offers.stay_of(visit), now)) catch _ { none }
 }
 
 // Saves the first suggestion for a change that's refused, just as it was shown.

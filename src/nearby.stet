@@ -11,7 +11,7 @@ pub fn reach(stay: Period) -> Period {
 
 // Gives up to four offers, with the nearest first. `offer_for` says what asking for a stay would
 // get.
-pub fn offers(stay: Period, offer_for: pure fn(Period) -> Plan? uses nothing) -> List<Plan> {
+pub fn offers(stay: Period, offer_for: pure fn(Period) -> Plan?) -> List<Plan> {
   // Moving one end can put the other in the way, or make the stay too short, so all are tried.
   var working = List<Plan>()
   for arrival in -most_steps..=most_steps {

@@ -1,9 +1,8 @@
 import ../share/plan { minute, pair, period, stop }
 import ./apron { Apron, heavy_jet, two_stands }
-import ./offers as quotes
 
 fn suggested(room: Apron, stay: Period, now: Moment) -> List<Plan> {
-  quotes.refused(room, heavy_jet, stay, now, "No room.").nearby
+  offers(stay, moved => if moved.start >= now { room.offer(heavy_jet, moved) } else { none })
 }
 
 test "a blocked arrival is moved to just before or just after what's in the way" {

@@ -1,6 +1,6 @@
 // Answers an agent who asks for a stand. An offer holds nothing, so it's worked out again when it's
 // accepted.
-import calls
+import calls { CallError }
 import zone { LocalTime }
 import server/backend { Now, User }
 import ../share/airport_time
@@ -25,7 +25,8 @@ export query quote(user: User, db: State, now: Now, asked: Visit?) -> Quote {
   stay = stay_of(visit) catch refusal { return Quote { refusal: refusal.message } }
   room = room_near(db, "", stay)
   offer = plan_for(room, visit.size, stay, now) catch refusal {
-    return refused(room, visit.size, stay, now, refusal.message)
+    if stay.start < now { return Quote { refusal: refusal.message } }
+    return refused(refusal, stay, moved => plan_for(room, visit.size, moved, now))
   }
 
   Quote { offer }
@@ -37,16 +38,19 @@ pub fn room_near(db: State, id: Str, stay: Period) -> Apron {
   db.apron(reach.start, id).during(reach)
 }
 
-pub fn refused(room: Apron, size: Dimensions, stay: Period, now: Moment, refusal: Str) -> Quote {
-  if stay.start < now { return Quote { refusal } }
+// `offer_for` has to be what refused the stay, so that asking for a suggestion gets that very
+// offer.
+pub fn refused(
+  refusal: CallError,
+  stay: Period,
+  offer_for: pure fn(Period) -> Plan? fails CallError,
+) -> Quote {
+  found = nearby.offers(stay, moved => {
+    if not can_be_asked(moved) { return none }
+    offer_for(moved) catch _ { none }
+  })
 
-  Quote {
-    refusal,
-    nearby: nearby.offers(stay, moved => {
-      if not can_be_asked(moved) { return none }
-      some(plan_for(room, size, moved, now)) catch _ { none }
-    }),
-  }
+  Quote { refusal: refusal.message, nearby: found }
 }
 
 // Whether typing its times would ask for this very stay. It wouldn't if it's too long, or has an
