@@ -176,6 +176,23 @@ test "a booking's own times are suggested as the stops that it has" with scenari
   })
 }
 
+test "a change isn't shown times that overlap the aircraft's next visit" with scenarios, test_tabs {
+  play(() => {
+    Airport { ann, bo, .. } = open_airport()
+    id = book(ann, request("SX-ANN", "02T10:00", "02T12:00"))
+    _ = book(bo, request("SX-BO", "02T14:00", "02T23:00"))
+    _ = book(ann, request("SX-ANN", "02T13:30", "02T18:00", size: light_jet))
+    tab = ann.open_tab("/bookings/{id}/change")
+    tab.type("Departure (Greek time)", "2027-03-02T14:30")
+    expect tab.texts(css(".answer li div")) == ["Tue 2 Mar, 10:00 – 13:30"]
+    tab.type("Registration", "SX-TWO")
+    expect tab.texts(css(".answer li div")) == ["Tue 2 Mar, 10:00 – 14:00"]
+
+    take_nearest(ann, id, request("SX-ANN", "02T10:00", "02T14:30"))
+    expect held(ann, id) == ["2: Tue 2 Mar, 10:00 – 13:30"]
+  })
+}
+
 test "a visit that has begun gets no suggestions for times that are past" with scenarios {
   play(() => {
     ann = open_airport().ann

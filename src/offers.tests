@@ -226,6 +226,29 @@ test "with no room at the arrival, an agent takes one of the nearest times"
   })
 }
 
+test "times that overlap the aircraft's own other visit aren't suggested"
+    with scenarios, test_tabs {
+  play(() => {
+    Airport { office, ann, bo } = open_airport()
+    _ = book(bo, request("SX-BO", "04T17:30", "04T18:30"))
+    _ = book(ann, request("SXANN", "04T19:15", "04T21:00", size: light_jet))
+    is_coordinator = each(false, true)
+    tab = (if is_coordinator { office } else { ann }).open_tab("/request")
+    fill_in(tab)
+    if is_coordinator { tab.type("Agency", "Meltemi") }
+    (before, after) = ("Tue 2 Mar, 10:00 – Thu 4 Mar, 17:30", "Tue 2 Mar, 10:00 – Thu 4 Mar, 19:30")
+    expect tab.texts(css(".answer li div")) == [before]
+
+    // Another agency may book the same aircraft, and this one may book another.
+    if is_coordinator { tab.type("Agency", "Zephyr") } else { tab.type("Registration", "SX-TWO") }
+    expect tab.texts(css(".answer li div")) == [before, after]
+    tab.click("Use {after}")
+    tab.type("Where will it wait?", "Rhodes")
+    tab.click("Accept both stops")
+    expect tab.address().starts_with("/bookings/")
+  })
+}
+
 test "dates at the ends of the calendar are refused in words" with scenarios {
   play(() => {
     ann = open_airport().ann
