@@ -6,7 +6,7 @@ import server/private_rows { Private }
 import server/saved_state
 import ../share/airport_time { greek, local }
 import ../share/flight { Flight }
-import ../share/plan { Period, Plan }
+import ../share/plan { Period, Plan, Stop }
 import ../share/request { Request, Visit }
 import ../share/sizes { Dimensions }
 import ./apron { Closure, heavy_jet, light_jet, stand_for }
@@ -22,11 +22,17 @@ import ./state { Agency, State }
 data Working { plan: Plan, arrival: Int, departure: Int }
 
 // All the times that work, with the nearest first. `ask` gives the offer for what's typed.
-fn all_that_work(asked: Period, size: Dimensions, ask: fn(Visit) -> Plan?) -> List<Working> {
+fn all_that_work(
+  asked: Period,
+  size: Dimensions,
+  other_visit: Period,
+  ask: fn(Visit) -> Plan?,
+) -> List<Working> {
   var found = List<Working>()
   for arrival in -240..=240 by 15 {
     for departure in -240..=240 by 15 {
       (start, end) = (asked.start + 1m * arrival, asked.end + 1m * departure)
+      if start < other_visit.end and other_visit.start < end { continue }
       plan = ask(Visit { size, arrival: local(start), departure: local(end) }) else continue
 
       // The second time that the clocks show an hour can't be typed.
@@ -100,6 +106,16 @@ fn crowd(edit db: State, edit rng: Rng, stay: Period) {
   }
 }
 
+// Gives the same aircraft another visit, some time before or after the stay, and returns its times.
+fn add_other_visit(edit db: State, edit rng: Rng, stay: Period) -> Period {
+  gap = 5m * rng.below(96)
+  start = [stay.start - gap - 1h, stay.end + gap][rng.below(2)]
+  period = Period { start, end: start + 1h }
+  plan = Plan.full_stay(Stop { stand_id: "another", period })
+  db.bookings.put("other", Booking { size: light_jet, plan, flight: Private("meltemi", jet) })
+  period
+}
+
 test "a request that's refused is shown the nearest times, and each can be booked" (seed: u64) {
   set_time_limit(2m)
   var rng = random.new(seed), db = two_stand_book(edit rng)
@@ -107,6 +123,7 @@ test "a request that's refused is shown the nearest times, and each can be booke
   visit = visit_for(size, arrival, arrival + some_length(edit rng))
   asked = offers.stay_of(visit) catch _ { return }
   crowd(edit db, edit rng, asked)
+  other_visit = add_other_visit(edit db, edit rng, asked)
 
   // The arrival is soon, or near the end of the year that the book is open for.
   now = asked.start - [1m * rng.below(400), 24h * 366 + 1m * (rng.below(400) - 200)][rng.below(2)]
@@ -114,9 +131,11 @@ test "a request that's refused is shown the nearest times, and each can be booke
   if quote.offer is not none { return }
 
   room = db.apron(Moment.epoch(), "")
-  expect_nearest(quote.nearby, all_that_work(asked, size, typed => {
+  working = all_that_work(asked, size, other_visit, typed => {
     some(offers.plan_for(room, size, offers.stay_of(typed), now)) catch _ { none }
-  }))
+  })
+
+  expect_nearest(quote.nearby, working)
 
   for plan in quote.nearby {
     var after = copy db, tx = saved_state.fake_tx("ann", now, 0)
@@ -147,6 +166,7 @@ test "a change that's refused is shown the nearest times, and each can be saved"
   db.bookings.put("own", Booking { size, plan: held, flight: Private("meltemi", jet) })
   if rng.below(2) == 0 { db.stands = open_stands }
   crowd(edit db, edit rng, booked)
+  other_visit = add_other_visit(edit db, edit rng, booked)
 
   // It's around one end of the visit, and the agent mostly leaves the arrival alone.
   now = [booked.start, booked.end - 2h][rng.below(2)] + 5m * (rng.below(48) - 24)
@@ -158,7 +178,8 @@ test "a change that's refused is shown the nearest times, and each can be saved"
 
   keeps_arrival = now >= booked.start and asked.start == booked.start
   is_past = if keeps_arrival { asked.end <= now } else { asked.start < now }
-  working = all_that_work(asked, size, typed => changes.offer_for(db, "own", typed, now))
+  working =
+    all_that_work(asked, size, other_visit, typed => changes.offer_for(db, "own", typed, now))
   expect_nearest(
     quote.nearby,
     working.filter(it => not is_past and (it.arrival == 0 or not keeps_arrival)),
