@@ -20,4 +20,6 @@ pub data Flight {
 }
 
 // Registrations are written both with and without their hyphen.
-pub fn Flight.aircraft_key(self) -> Text { @registration.trim().upper_ascii().replace("-", "") }
+pub fn aircraft_key(registration: Str) -> Text {
+  registration.trim().upper_ascii().replace("-", "")
+}

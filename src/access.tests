@@ -113,7 +113,9 @@ fn set_up_bookings(name: Str, user: TestClient, admin: TestClient) {
   _ = user.post_call(Server.parking.convert(seen(user, pair_with_opening(name, user, days[0]))))
   _ = pair_with_opening(name, user, days[1])
 
-  hour = if is_first { 14 } else { 16 }
+  // If these were two hours apart, one's time in UTC would look like a leak of the other's Greek
+  // time.
+  hour = if is_first { 14 } else { 17 }
   var today = request("SX-{hour}", "01T{hour}:00", "01T{hour}:45")
   id = book(user, today)
   today.flight.model = "{name} jet"

@@ -10,6 +10,7 @@ import ../share/sizes { Dimensions }
 import ./access { Viewer }
 import ./apron { Apron }
 import ./booking { Booking }
+import ./nearby
 import ./offers { Quote }
 import ./parking
 import ./state { State }
@@ -19,9 +20,18 @@ export query current(user: User, db: State, now: Now, id: Text) -> Request {
   request_of(viewer, parking.changeable(db, viewer, id, now))
 }
 
-// `asked` is none while the form is incomplete.
-export query quote(user: User, db: State, now: Now, id: Text, asked: Visit?) -> Quote {
-  saved = parking.changeable(db, access.viewer(db, user), id, now)
+// `asked` is none while the form is incomplete. The registration only affects the suggestions, and
+// is the booking's own if none is given.
+export query quote(
+  user: User,
+  db: State,
+  now: Now,
+  id: Text,
+  asked: Visit?,
+  registration: Text? = none,
+) -> Quote {
+  viewer = access.viewer(db, user)
+  saved = parking.changeable(db, viewer, id, now)
   visit = asked else return Quote {}
   stay = offers.stay_of(visit) catch refusal { return Quote { refusal: refusal.message } }
   room = offers.room_near(db, id, stay)
@@ -31,7 +41,9 @@ export query quote(user: User, db: State, now: Now, id: Text, asked: Visit?) -> 
     is_past = if keeps_arrival { stay.end <= now } else { stay.start < now }
     if is_past { return Quote { refusal: refusal.message } }
 
-    return offers.refused(refusal, stay, moved => {
+    aircraft = registration else request_of(viewer, saved).flight.registration
+    visits = offers.other_visits(db, viewer, id, saved.agency_id(), aircraft, nearby.reach(stay))
+    return offers.refused(refusal, stay, visits, moved => {
       if keeps_arrival and moved.start != stay.start { return none }
       new_plan(room, saved, visit.size, moved, now)
     })

@@ -3,6 +3,7 @@ import text_search
 import extra/data_table { Query, ServerPage }
 import server/backend { Now, User }
 import ../share/airport_time
+import ../share/flight { aircraft_key }
 import ../share/plan { Stop }
 import ./access { Viewer }
 import ./bookings { Summary }
@@ -59,13 +60,14 @@ export query page(
   var found = if shelf is :current { current(db, viewer, now) } else { past(db, viewer, now) }
   words = query.search_words()
   found.retain(it => {
-    text = "{it.flight.registration} {it.flight.aircraft_key()} {it.flight.model} {it.agency}"
+    registration = it.flight.registration
+    text = "{registration} {aircraft_key(registration)} {it.flight.model} {it.agency}"
     words.all(word => text_search.contains(text, word))
   })
 
   order = query.order(if shelf is :current { "arrival" } else { "-arrival" })
   match order.field {
-    "aircraft" => found.sort_by(it => it.flight.aircraft_key())
+    "aircraft" => found.sort_by(it => aircraft_key(it.flight.registration))
     "departure" => found.sort_by(it => it.reservation.plan.stay().end)
     else => found.sort_by(arrival)
   }

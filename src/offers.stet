@@ -4,10 +4,11 @@ import calls { CallError }
 import zone { LocalTime }
 import server/backend { Now, User }
 import ../share/airport_time
+import ../share/flight { aircraft_key }
 import ../share/plan { Period, Plan }
 import ../share/request { Visit }
 import ../share/sizes { Dimensions }
-import ./access
+import ./access { Viewer }
 import ./apron { Apron }
 import ./nearby
 import ./state { State }
@@ -18,15 +19,25 @@ const furthest_ahead = 24h * 366
 // If there's no offer, `refusal` says why, and `nearby` has offers at slightly different times.
 pub data Quote { offer: Plan? = none, refusal: Text = "", nearby: List<Plan> = [] }
 
-// `asked` is none while the form is incomplete.
-export query quote(user: User, db: State, now: Now, asked: Visit?) -> Quote {
-  _ = access.viewer(db, user)
+// `asked` is none while the form is incomplete. The registration and the agency may still be blank,
+// and only affect the suggestions.
+export query quote(
+  user: User,
+  db: State,
+  now: Now,
+  asked: Visit?,
+  registration: Text = "",
+  agency_id: Text = "",
+) -> Quote {
+  viewer = access.viewer(db, user)
   visit = asked else return Quote {}
   stay = stay_of(visit) catch refusal { return Quote { refusal: refusal.message } }
   room = room_near(db, "", stay)
   offer = plan_for(room, visit.size, stay, now) catch refusal {
     if stay.start < now { return Quote { refusal: refusal.message } }
-    return refused(refusal, stay, moved => plan_for(room, visit.size, moved, now))
+
+    visits = other_visits(db, viewer, "", agency_id, registration, nearby.reach(stay))
+    return refused(refusal, stay, visits, moved => plan_for(room, visit.size, moved, now))
   }
 
   Quote { offer }
@@ -38,15 +49,40 @@ pub fn room_near(db: State, id: Str, stay: Period) -> Apron {
   db.apron(reach.start, id).during(reach)
 }
 
+// When the aircraft is booked to be here during this period, apart from the booking `id`. This only
+// looks at one agency's bookings, or it would give another's away.
+pub fn other_visits(
+  db: State,
+  viewer: Viewer,
+  id: Str,
+  agency_id: Str,
+  registration: Str,
+  period: Period,
+) -> List<Period> {
+  var visits = List<Period>()
+  for (other_id, other) in db.bookings_after(period.start) {
+    if other_id != id
+        and other.agency_id() == agency_id
+        and other.plan.stay().overlaps(period)
+        and access.flight(viewer, other) is some(theirs)
+        and aircraft_key(theirs.registration) == aircraft_key(registration) {
+      visits.push(other.plan.stay())
+    }
+  }
+
+  visits
+}
+
 // `offer_for` has to be what refused the stay, so that asking for a suggestion gets that very
-// offer.
+// offer. One that overlapped any of the aircraft's other `visits` couldn't be accepted.
 pub fn refused(
   refusal: CallError,
   stay: Period,
+  visits: [Period],
   offer_for: pure fn(Period) -> Plan? fails CallError,
 ) -> Quote {
   found = nearby.offers(stay, moved => {
-    if not can_be_asked(moved) { return none }
+    if not can_be_asked(moved) or visits.any(it => it.overlaps(moved)) { return none }
     offer_for(moved) catch _ { none }
   })
 
@@ -56,9 +92,9 @@ pub fn refused(
 // Whether typing its times would ask for this very stay. It wouldn't if it's too long, or has an
 // end in the second of the two hours that the clocks show alike.
 fn can_be_asked(stay: Period) -> Bool {
-  (stay_between(airport_time.local(stay.start), airport_time.local(stay.end)) catch _ {
-    return false
-  }) == stay
+  (arrival, departure) = (airport_time.local(stay.start), airport_time.local(stay.end))
+  typed = stay_between(arrival, departure) catch _ { return false }
+  typed == stay
 }
 
 pub fn moment_at(wall: LocalTime) -> Moment {

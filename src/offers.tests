@@ -126,6 +126,18 @@ test "a time in the hour that the clocks repeat isn't suggested, since it can't 
   })
 }
 
+test "the suggestions don't tell one agency when another's aircraft is here" with scenarios {
+  play(() => {
+    Airport { ann, bo, .. } = open_airport()
+    _ = book(bo, request("SX-BO", "02T10:00", "02T12:00", size: light_jet))
+    (visit, bos_agency) =
+      (request("SX-BO", "02T10:00", "02T10:20").visit, bo.send(Server.agencies.list())[0].id)
+    plain = ann.send(Server.offers.quote(visit))
+    expect ann.send(Server.offers.quote(visit, "SX-BO", bos_agency)) == plain
+    expect bo.send(Server.offers.quote(visit, "SX-BO", bos_agency)) != plain
+  })
+}
+
 fn in_october(registration: Str, arrival: Str, departure: Str) -> Request {
   var wanted = request(registration, arrival, departure)
   wanted.visit.arrival = wall("2027-10-{arrival}")

@@ -125,20 +125,15 @@ pub fn checked_flight(flight: Flight, plan: Plan) -> Flight {
   Flight { ..flight, registration: flight.registration.trim().upper_ascii() }
 }
 
-// This only looks at the same agency's bookings, or its refusal would give another's away.
 pub fn check_not_booked_twice(db: State, viewer: Viewer, id: Str, booking: Booking) {
+  registration =
+    access.flight(viewer, booking)?.registration else panic("it's the viewer's booking")
   stay = booking.plan.stay()
-  aircraft = access.flight(viewer, booking)?.aircraft_key()
-  for (other_id, other) in db.bookings_after(stay.start) {
-    if other_id != id
-        and other.agency_id() == booking.agency_id()
-        and other.plan.stay().overlaps(stay)
-        and access.flight(viewer, other)?.aircraft_key() == aircraft {
-      fail calls.invalid(
-        "This aircraft already has a booking for some of that time.",
-        field: "flight.registration",
-      )
-    }
+  if not offers.other_visits(db, viewer, id, booking.agency_id(), registration, stay).is_empty() {
+    fail calls.invalid(
+      "This aircraft already has a booking for some of that time.",
+      field: "flight.registration",
+    )
   }
 }
 

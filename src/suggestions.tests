@@ -127,7 +127,7 @@ test "a request that's refused is shown the nearest times, and each can be booke
 
   // The arrival is soon, or near the end of the year that the book is open for.
   now = asked.start - [1m * rng.below(400), 24h * 366 + 1m * (rng.below(400) - 200)][rng.below(2)]
-  quote = offers.quote(fake_user("ann"), db, now, visit)
+  quote = offers.quote(fake_user("ann"), db, now, visit, jet.registration, "meltemi")
   if quote.offer is not none { return }
 
   room = db.apron(Moment.epoch(), "")

@@ -11,7 +11,7 @@ view ChangeScreen(id: Text) at "/bookings/{id}/change" in Shell {
   live current = await Server.changes.current(id)
   live all_stands = await Server.stands.list()
   var draft = Draft.of(@current)
-  live quote = Server.changes.quote(id, @draft.visit.value())
+  live quote = Server.changes.quote(id, @draft.visit.value(), @draft.flight.registration.text())
   live is_same_visit = @draft.visit.value() == @current.visit
 
   <title>"Change {@current.flight.registration}"</title>

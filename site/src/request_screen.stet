@@ -14,7 +14,10 @@ view RequestScreen() at "/request" in Shell {
   live own_agencies = await Server.agencies.list()
   live all_stands = await Server.stands.list()
   var draft = Draft<Request>.blank()
-  live quote = Server.offers.quote(@draft.visit.value())
+  var chosen_agency = ""
+  live agency_id = if @own_agencies is [only] { only.id } else { @chosen_agency }
+  live quote =
+    Server.offers.quote(@draft.visit.value(), @draft.flight.registration.text(), @agency_id)
 
   <title>"Request a stand"</title>
   <h1>"Request a stand"</h1>
@@ -30,7 +33,7 @@ view RequestScreen() at "/request" in Shell {
     }
   >
     <div class="card stack">
-      <AgencyField own_agencies={@own_agencies}/>
+      <AgencyField own_agencies={@own_agencies} chosen={edit @chosen_agency}/>
       <RequestFields request={edit @draft}/>
     </div>
     <div class="stack result">
@@ -51,13 +54,13 @@ view RequestScreen() at "/request" in Shell {
 }
 
 // Only a coordinator, who may be taking a request by phone, has a choice.
-view AgencyField(own_agencies: List<ListedAgency>) {
+view AgencyField(own_agencies: List<ListedAgency>, edit chosen: Text) {
   if own_agencies is [only] {
     <input type="hidden" name="agency_id" value={only.id}/>
   } else {
     <label>
       "Agency"
-      <select name="agency_id" required>
+      <select name="agency_id" value={edit @chosen} required>
         <option value="">
           if own_agencies.is_empty() { "Add one under People first" } else { "Choose one" }
         </option>
