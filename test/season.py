@@ -5,6 +5,7 @@ import datetime, http.client, json, os, random, subprocess, time, uuid
 PORT = int(os.environ["PORT"])
 STANDS, DAYS, REQUESTS = 20, 150, 2500
 SLOWEST_SCREEN = 2.0  # seconds
+SLOWEST_ANSWER = 0.5  # seconds, since it comes as the agent types
 LOGIN = {"email": "admin@example.com", "password": "a-long-password"}
 
 
@@ -68,6 +69,21 @@ def load(client, export, **arguments):
     return result
 
 
+def ask_for_other_times(client, first_day):
+    """Asks for stays from the shortest to the longest. One that's refused needs the whole search."""
+    slowest, suggested = 0, 0
+    for day in range(0, DAYS - 30, 4):
+        for hours in (0.25, 3, 50, 24 * 29):
+            arrival = first_day + datetime.timedelta(days=day, hours=12)
+            departure = arrival + datetime.timedelta(hours=hours)
+            visit = {"size": {"wingspan": 30, "length": 30}, "arrival": arrival.isoformat(), "departure": departure.isoformat()}
+            started = time.monotonic()
+            suggested += bool(client.call("offers/quote", asked=visit)["nearby"])
+            slowest = max(slowest, time.monotonic() - started)
+    print(f"offers/quote: {slowest * 1000:.0f} ms at most, and {suggested} had suggestions")
+    assert slowest < SLOWEST_ANSWER and suggested > 10
+
+
 def main():
     settings = {"ADMIN_EMAIL": LOGIN["email"], "ADMIN_PASSWORD": LOGIN["password"]}
     server = subprocess.Popen([os.environ["PROGRAM"]], env=os.environ | settings, stderr=subprocess.DEVNULL)
@@ -80,6 +96,7 @@ def main():
         assert overview["full_stays"] + overview["pairs"] == booked and overview["pairs"] > 100
         assert load(client, "listing/page", shelf="current", query={})["total"] == booked
         assert len(load(client, "schedule/days", first_day=str(first_day.date()), count=32)["lanes"]) == STANDS
+        ask_for_other_times(client, first_day)
     finally:
         server.terminate()
         server.wait()
