@@ -1,7 +1,7 @@
 # Notes
 
 ## Open questions about the spec
-None.
+- **Should times that overlap the same aircraft's other visit count as working?** Asking for them gets an offer, but accepting it is refused. Since every suggestion has to be bookable, they aren't suggested once the form has the registration and the agency.
 
 ## Rules that must always hold
 1. An aircraft gets only a stand that's wide enough and long enough for it.
@@ -14,6 +14,8 @@ None.
 8. Only its own agency or a coordinator can change or cancel a booking, and no booking is erased.
 9. An agency never learns whose aircraft has a stand, or which aircraft it is. It sees only that the stand is taken.
 10. Only a coordinator can change the stands, the agencies, or who works for which.
+11. If any times within reach work, the nearest are suggested first.
+12. Every suggestion can be booked as shown, unless the book has changed or its time has passed since.
 
 ## Who may see and do what
 | Who | Sees | Does |
@@ -34,7 +36,11 @@ None.
 - Of the stands that are free, an aircraft gets the smallest, which keeps the large ones for large aircraft.
 - The drop-off begins at the arrival, the pick-up ends at the departure, and each lasts its stand's shortest stop. They may be on different stands.
 - An offer holds nothing. Accepting it books the times that were shown, on another stand if need be, or else nothing.
-- When there's no room, the nearest times that work are suggested, in steps of 15 minutes up to four hours either way.
+- When a request or a change gets no offer, other times are suggested, even if the stay was just too short. Times that are past, out of order, skipped by the clocks or over 30 days apart get none.
+- Times work if asking for them would get an offer. The arrival and the departure may each move, in steps of 15 minutes, up to four hours either way. Once a visit has begun, and the agent has left its arrival alone, only the departure moves.
+- The nearest times move the fewest minutes, adding the arrival's move to the departure's. Ties go to a full stay, then to the smaller move of the arrival, then the earlier arrival, then the earlier departure.
+- Up to three others follow the nearest, nearer ones first. Each end can go earlier or later, and the nearest in each of those four ways is shown, so both sides of what's in the way are. An end that doesn't move counts as going either way.
+- A move is measured in time that really passes, even when the clocks change. The second of two hours that they show alike is never suggested, since it can't be typed.
 - An opened full stay goes to whoever takes it first. There's no queue.
 - A pair can be converted until its drop-off ends. Once the aircraft has landed, it can only stay on the stand that it's on.
 - Changing a booking's times or its aircraft's size gets a new offer, and the booking keeps what it has unless that's accepted. Changing anything else leaves its stops alone.

@@ -22,18 +22,19 @@ And these hold for one part each:
 - A booking has a full stay or both of its short stops. Its type can't hold just one (share/plan.stet).
 - A conversion that's refused changes nothing. One that succeeds gives a full stay from the same arrival to the same departure, and touches no other booking (src/parking.stet). A refused change of times changes nothing either.
 - The search gives a full stay whenever a stand is free throughout, and gives nothing only if no pair of stops would do. Before the arrival, it finds a conversion whenever a stand is free throughout (src/apron.stet). That the agent is then shown that answer and can book it, and how long each short stop is, are only tested.
+- The search for other times covers each move of the arrival and the departure, in steps of 15 minutes up to four hours either way. If any of those gets an offer, the nearest comes first, and each suggestion is the offer for some times within four hours (src/nearby.stet). That it's told rightly which times get an offer, that a suggestion can then be booked, and which others follow the nearest, are only tested.
 - One function opens a flight's registration, type, note and history, and only for its agency or a coordinator (src/access.stet). That no reply gives away whose aircraft has a stand, or its size, is only tested.
 
 That a stand isn't shrunk, closed or retired under a booked aircraft is checked on every call.
 
 ## What's only tested
-Everything else, including the whole page, Greek time, signing in, the choice of the smallest stand, the nearest times, and what may be done once a visit has begun. The search is compared with a slow model. Scenes cover races, lost replies, screens that are behind, crashes and strangers, and test/season.py books a summer of 2,500 requests.
+Everything else, including the whole page, Greek time, signing in, the choice of the smallest stand, and what may be done once a visit has begun. The search for a stand is compared with a slow model, and so are the suggestions, for both requests and changes. Scenes cover races, lost replies, screens that are behind, crashes and strangers, and test/season.py books a summer of 2,500 requests and times its screens and suggestions.
 
 The sizes that the form suggests for aircraft types haven't been checked against the makers' manuals, so agents should confirm them. Nobody is mailed when a full stay opens or a booking is moved. It shows on their screen.
 
 ## Finding your way
 - share/ has the values that both sides use. Start with plan.stet.
-- src/ is the server. apron.stet finds room, state.stet has the saved data and its rules, access.stet says who may do what, and parking.stet books and converts.
+- src/ is the server. apron.stet finds room, nearby.stet finds other times, state.stet has the saved data and its rules, access.stet says who may do what, and parking.stet books and converts.
 - site/src/ is the page, with a file for each screen.
 
 The page uses Stet's data table, combobox, dialog, menus, tabs, toasts and tooltips. The apron's chart is drawn by hand, since there's no part for a timeline, and extra/zoomable would scale its labels along with its hours.

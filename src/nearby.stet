@@ -53,8 +53,8 @@ fn within_reach(stay: Period) -> List<Period> {
   stays
 }
 
-// The nearest that goes each way shows every side of
-// what's blocked, where the four nearest of all would mostly be on one.
+// Keeps the nearest offer that goes each way. That shows both sides of whatever is on the stand,
+// where the four nearest of all would mostly be on one.
 fn nearest_each_way(stay: Period, take working: List<Plan>) -> List<Plan> {
   claim every plan in result { (old working).has(plan) }
   claim every plan in old working {
