@@ -16,6 +16,7 @@
 10. Only a coordinator can change the stands, the agencies, or who works for which.
 11. If any times within reach work, the nearest are suggested first.
 12. Every suggestion can be booked as shown, unless the book has changed or its time has passed since.
+13. Nothing is booked in the past, and a booking that's over or canceled is never changed or revived.
 
 ## Who may see and do what
 | Who | Sees | Does |
@@ -48,6 +49,5 @@
 - A booking can be canceled until its departure, since the aircraft may never have come. The book goes by the plan, and doesn't know where an aircraft really is.
 - A move keeps a stop's times, so the new stand has to be free for all of it and allow a stop that short.
 - Raising a stand's shortest stop doesn't change the stops that are already booked.
-- Nothing can be booked in the past, and a booking that's over or canceled can't be changed.
 - Accepting two short stops needs the name of the airport where the aircraft will wait.
 - An agency can't book one registration for two visits that overlap. Two agencies can, since a refusal would tell one about the other's customer.

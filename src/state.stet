@@ -104,6 +104,21 @@ pub State is saved_state.Stored {
       tx.keeps_rule("a booking is never erased, or given to another agency", stays_in_book)
     proved require kept_book
 
+    stays_closed = bookings.all_old_rows(
+      before.bookings,
+      was => not was.is_canceled and was.departure() > tx.now,
+    )
+    kept_closed = tx.keeps_rule("a booking that's canceled or over never changes", stays_closed)
+    proved require kept_closed
+
+    times_are_ahead = bookings.all_changes(before.bookings, (_, was, now) => {
+      stay = now?.plan.stay() else return true
+      stay.end > tx.now and (stay.start >= tx.now or stay.start == was?.plan.stay().start)
+    })
+
+    kept_ahead = tx.keeps_rule("nothing is booked in the past", times_are_ahead)
+    proved require kept_ahead
+
     stands_suit = bookings.all_changes(before.bookings, (_, was, now) => {
       booking = now else return true
       booking.is_canceled

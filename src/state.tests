@@ -15,7 +15,12 @@ fn booking(agency_id: Str, plan: Plan, size: Dimensions = light_jet) -> Booking 
 
 const anns_stops = pair(stop("small", 0, 40), stop("large", 600, 640))
 
-// Ann works for Meltemi, which has a pair of short stops. Bo works for Zephyr.
+const called_off = Booking {
+  ..booking("meltemi", :full_stay(stop("small", 100, 200))),
+  is_canceled: true,
+}
+
+// Ann works for Meltemi, which has a pair of short stops and a canceled stay. Bo works for Zephyr.
 fn sample() -> State {
   var db = State {}
   db.agents.put("ann", "meltemi")
@@ -23,6 +28,7 @@ fn sample() -> State {
   db.stands.put("small", stand_for(light_jet, "1"))
   db.stands.put("large", stand_for(heavy_jet, "2"))
   db.bookings.put("first", booking("meltemi", anns_stops))
+  db.bookings.put("called off", called_off)
   event = Event { time: minute(0), person_id: "ann", step: :booked, plan: anns_stops }
   db.history.put(("first", "1"), Private("meltemi", event))
   db
@@ -62,6 +68,34 @@ test "only its agency or a coordinator can change a booking, and nobody can eras
     .contains("never erased")
   expect broken("kostas", db => db.bookings.remove("first")).contains("never erased")
   expect broken("kostas", db => db.history.remove(("first", "1"))).contains("history")
+}
+
+test "a booking that's over can't be changed or canceled" {
+  changed = each(
+    Booking { ..booking("meltemi", anns_stops), is_canceled: true },
+    booking("meltemi", :full_stay(stop("small", 0, 700))),
+  )
+  user_id = each("ann", "kostas")
+  expect broken(user_id, now: 639, db => db.bookings.put("first", changed)) == ""
+  expect broken(user_id, now: 640, db => db.bookings.put("first", changed)).contains("or over")
+}
+
+test "a booking that's canceled can't be revived or changed" {
+  changed =
+    each(Booking { ..called_off, is_canceled: false }, Booking { ..called_off, size: heavy_jet })
+  expect broken(each("ann", "kostas"), db => db.bookings.put("called off", changed))
+    .contains("canceled or over")
+}
+
+test "nothing is booked in the past, though a visit that has begun keeps its arrival" {
+  new = booking("meltemi", :full_stay(stop("small", 100, 200)))
+  id = each("new", "first")
+  expect broken("ann", now: 100, db => db.bookings.put(id, new)) == ""
+  expect broken("ann", now: 101, db => db.bookings.put(id, new)).contains("in the past")
+
+  shorter = booking("meltemi", :full_stay(stop("small", 0, 200)))
+  expect broken("ann", now: 199, db => db.bookings.put("first", shorter)) == ""
+  expect broken("ann", now: 200, db => db.bookings.put("first", shorter)).contains("in the past")
 }
 
 test "an aircraft gets only a stand that suits it, for each of its stops" {
