@@ -7,7 +7,7 @@
 1. An aircraft gets only a stand that's wide enough and long enough for it.
 2. Two aircraft never have the same stand at the same time.
 3. An aircraft's two short stops are reserved together or not at all, and are given up together.
-4. Two short stops are offered only if no stand is free for the whole stay.
+4. Two short stops are offered or booked only if no stand is free for the whole stay, and each then lasts its stand's shortest stop. A pair that's already booked can be moved, and one that has landed can get a new pick-up.
 5. Converting never loses the two stops. If someone else takes the full stay first, nothing changes.
 6. Nobody gets a stand that's closed or out of use, or a stop that's shorter than the stand allows.
 7. A stand is never shrunk, closed or taken out of use under an aircraft that's booked on it.

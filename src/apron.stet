@@ -99,6 +99,12 @@ pub fn Apron.offer(self, size: Dimensions, stay: Period) -> Plan? {
 
   claim (result is some(:full_stay(_))) == @has_full_stay(size, stay)
   claim if result is none { not @has_short_stops(size, stay) }
+  claim if result is some(:drop_and_go(pair)) {
+    every stop in [pair.drop_off, pair.pick_up] {
+      @stands.get(stop.stand_id) is some(stand)
+        and stop.period.length() == 1m * stand.details.shortest_stop
+    }
+  }
 
   if @open_stops(size, :whole_stay, stay).first() is some(stop) { return :full_stay(stop) }
 

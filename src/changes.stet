@@ -68,12 +68,14 @@ export mutation save(
   (size, stay) = (request.visit.size, offers.stay_of(request.visit))
   plan = new_plan(db.apron(stay.start, id), saved, size, stay, tx.now)
   offers.check_as_offered(plan, offered)
+  prove db.may_have(plan.first(), id) and db.may_have(plan.last(), id)
   flight = Private(saved.agency_id(), parking.checked_flight(request.flight, plan))
   changed = Booking { size, plan, flight }
   parking.check_not_booked_twice(db, viewer, id, changed)
 
   as_saved = request_of(viewer, changed)
   if changed != saved { parking.save(edit db, edit tx, id, changed, :changed) }
+  prove if (old db).is_valid() { db.is_valid() }
   as_saved
 }
 

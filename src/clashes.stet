@@ -21,7 +21,9 @@ fn State.has_no_clashes(self) -> Bool {
 }
 
 // At no moment do two aircraft have the same stand.
-spec fn State.is_valid(self) -> Bool {
+pub spec fn State.is_valid(self) -> Bool {
+  opaque
+
   every id: Text {
     every other_id: Text {
       if id != other_id
@@ -34,3 +36,19 @@ spec fn State.is_valid(self) -> Bool {
 }
 
 pub proof fn new_state_is_valid() { claim State {}.is_valid() }
+
+// Testing just the stops that one booking has gained is enough.
+pub proof fn stays_valid(before: State, after: State, id: Str) {
+  require after.bookings.differs_only_at(before.bookings, id)
+
+  claim if before.is_valid() and after.bookings.row(id) is some(booking) {
+    after.is_valid()
+      or not before.may_have(booking.plan.first(), id)
+      or not before.may_have(booking.plan.last(), id)
+  }
+}
+
+// Whether the booking has this stop already, or else nobody does.
+pub spec fn State.may_have(self, stop: Stop, id: Str) -> Bool {
+  @bookings.row(id)?.holds(stop) == true or @nobody_else_has(stop, id)
+}

@@ -24,6 +24,16 @@ pub spec fn State.nobody_else_has(self, stop: Stop, own_id: Str) -> Bool {
   every id: Text { id == own_id or @bookings.row(id)?.blocks(stop) != true }
 }
 
+// Whether the booking `own_id` could have this stop, for an aircraft of this size.
+pub spec fn State.has_room(self, size: Dimensions, stop: Stop, own_id: Str) -> Bool {
+  @stands.row(stop.stand_id)?.accepts(size, stop.period) == true and @nobody_else_has(stop, own_id)
+}
+
+pub spec fn State.has_room_throughout(self, size: Dimensions, stay: Period, own_id: Str) -> Bool {
+  opaque
+  any stand_id: Text { @has_room(size, Stop { stand_id, period: stay }, own_id) }
+}
+
 pub fn State.is_free(self, stop: Stop, own_id: Str) -> Bool {
   claim result == @nobody_else_has(stop, own_id)
 
@@ -37,6 +47,14 @@ pub fn State.apron(self, since: Moment, own_id: Str) -> Apron {
   claim every stop: Stop {
     if stop.period.start >= since {
       result.taken.any(other => other.clashes_with(stop)) != @nobody_else_has(stop, own_id)
+    }
+  }
+
+  claim every size: Dimensions {
+    every stay: Period {
+      if stay.start >= since {
+        result.has_full_stay(size, stay) == @has_room_throughout(size, stay, own_id)
+      }
     }
   }
 
@@ -71,4 +89,20 @@ pub fn State.displaced_by(self, stand_id: Str, stand: Stand, now: Moment) -> Lis
         and not stand.can_hold(booking.size, stop.period)
     })
   })
+}
+
+// What a booking holds makes no difference to the room that there is for it.
+pub proof fn own_row_is_ignored(before: State, after: State, id: Str) {
+  require identical(before.stands, after.stands)
+  require after.bookings.differs_only_at(before.bookings, id)
+
+  claim every size: Dimensions {
+    every stay: Period {
+      after.has_room_throughout(size, stay, id) == before.has_room_throughout(size, stay, id)
+    }
+  }
+
+  prove every stop: Stop {
+    after.nobody_else_has(stop, id) == before.nobody_else_has(stop, id)
+  }
 }

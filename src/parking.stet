@@ -32,6 +32,7 @@ export mutation book(
   check_not_booked_twice(db, viewer, id, booking)
   db.bookings.insert(id, booking)
   record(edit db, edit tx, id, booking, :booked)
+  proof state.own_row_is_ignored(old db, db, id)
   id
 }
 
@@ -140,6 +141,8 @@ pub fn check_not_booked_twice(db: State, viewer: Viewer, id: Str, booking: Booki
 pub fn save(edit db: State, edit tx: Tx, id: Str, booking: Booking, step: Step, reason: Str = "") {
   db.bookings.put(id, booking)
   record(edit db, edit tx, id, booking, step, reason)
+  proof state.own_row_is_ignored(old db, db, id)
+  proof state.stays_valid(old db, db, id)
 }
 
 fn record(edit db: State, edit tx: Tx, id: Str, booking: Booking, step: Step, reason: Str = "") {

@@ -8,7 +8,8 @@ import server/members
 import server/private_rows { Private }
 import server/saved_state
 import server/store
-import ../share/plan { Stop }
+import ../share/plan { Period, Stop }
+import ../share/sizes { Dimensions }
 import ./apron { Apron, Stand }
 import ./booking { Booking, BookingIndexes, Event }
 import ./roles { Role }
@@ -129,6 +130,25 @@ pub State is saved_state.Stored {
     kept_stands_suit = tx.keeps_rule("an aircraft gets only a stand that suits it", stands_suit)
     proved require kept_stands_suit
 
+    pairs_are_needed = bookings.all_changes(before.bookings, (id, was, now) => {
+      booking = now else return true
+      not is_new_pair(was, booking, tx.now) or not after.has_full_stay_for(id, booking)
+    })
+
+    kept_pairs_needed =
+      tx.keeps_rule("a pair is only given if no stand is free throughout", pairs_are_needed)
+    proved require kept_pairs_needed
+
+    stops_are_short = bookings.all_changes(before.bookings, (_, was, now) => {
+      booking = now else return true
+      not is_new_pair(was, booking, tx.now)
+        or (after.is_shortest(booking.plan.first()) and after.is_shortest(booking.plan.last()))
+    })
+
+    kept_stops_short =
+      tx.keeps_rule("a short stop lasts just its stand's shortest stop", stops_are_short)
+    proved require kept_stops_short
+
     nobody_displaced = stands.all_changes(before.stands, (id, was, now) => {
       was is none or (now is some(stand) and after.displaced_by(id, stand, tx.now).is_empty())
     })
@@ -169,4 +189,27 @@ pub fn State.agency_name(self, booking: Booking) -> Text {
 fn State.suits(self, stop: Stop, booking: Booking, was: Booking?) -> Bool {
   (was is some(earlier) and earlier.holds(stop) and earlier.size == booking.size)
     or @stands.get(stop.stand_id)?.accepts(booking.size, stop.period) == true
+}
+
+// Whether a change gives this booking two short stops afresh. It doesn't if the same aircraft keeps
+// their times, as in a move, or keeps its drop-off once that has begun.
+fn is_new_pair(was: Booking?, booking: Booking, now: Moment) -> Bool {
+  if booking.plan is :full_stay(_) { return false }
+  earlier = was else return true
+  drop_off = booking.plan.first()
+  has_landed = drop_off == earlier.plan.first() and now >= drop_off.period.start
+  earlier.size != booking.size or not (booking.plan.has_times_of(earlier.plan) or has_landed)
+}
+
+fn State.has_full_stay_for(self, id: Str, booking: Booking) -> Bool {
+  claim result == @has_room_throughout(booking.size, booking.plan.stay(), id)
+
+  period = booking.plan.stay()
+  room = @apron(period.start, id)
+  room.stands.any((stand_id, _) => room.is_open(booking.size, Stop { stand_id, period }))
+}
+
+fn State.is_shortest(self, stop: Stop) -> Bool {
+  @stands.get(stop.stand_id) is some(stand)
+    and stop.period.length() == 1m * stand.details.shortest_stop
 }

@@ -131,6 +131,36 @@ test "two aircraft never have the same stand at once" {
   expect broken("bo", db => db.bookings.put("new", booking("zephyr", plan))).contains("same stand")
 }
 
+test "a pair is only given if no stand is free throughout" {
+  // The small stand is free from 40 on, but a heavy jet doesn't fit it.
+  around_ann = pair(stop("large", 100, 140), stop("large", 700, 740))
+  expect broken("bo", db => db.bookings.put("new", booking("zephyr", around_ann, size: heavy_jet)))
+    == ""
+  expect broken("bo", db => db.bookings.put("new", booking("zephyr", around_ann)))
+    .contains("free throughout")
+}
+
+test "a pair can outlast the need for it, but gets new times only once it has landed" {
+  moved = booking("meltemi", pair(stop("large", 0, 40), stop("small", 600, 640)))
+  expect broken("kostas", now: -1, db => db.bookings.put("first", moved)) == ""
+
+  later = booking("meltemi", pair(stop("small", 0, 40), stop("large", 700, 740)))
+  expect broken("ann", now: 0, db => db.bookings.put("first", later)) == ""
+
+  smaller = booking("meltemi", anns_stops, size: Dimensions { wingspan: 10.0, length: 10.0 })
+  expect broken("ann", now: -1, db => db.bookings.put("first", each(later, smaller)))
+    .contains("free throughout")
+}
+
+test "a short stop lasts just its stand's shortest stop" {
+  plan = each(
+    pair(stop("large", 100, 141), stop("large", 700, 740)),
+    pair(stop("large", 100, 140), stop("large", 699, 740)),
+  )
+  expect broken("bo", db => db.bookings.put("new", booking("zephyr", plan, size: heavy_jet)))
+    .contains("lasts just")
+}
+
 test "a stand can't be shrunk, closed or retired until the stops on it are over" {
   large = stand_for(heavy_jet, "2")
   changed = each(
