@@ -92,6 +92,11 @@ pub fn Plan.parts(self) -> List<(Part, Stop)> {
 // The same times, with one part on another stand. It's none if the plan has no such part.
 pub fn Plan.moved(self, part: Part, stand_id: Str) -> Plan? {
   claim if result is some(plan) { plan.has_times_of(self) }
+  claim (result is not none) == any (own, _) in @parts() { own == part }
+  claim if result is some(plan) {
+    plan.first().stand_id == (if part is :pick_up { @first().stand_id } else { stand_id })
+      and plan.last().stand_id == (if part is :drop_off { @last().stand_id } else { stand_id })
+  }
 
   match (self, part) {
     (:full_stay(stop), :whole_stay) => :full_stay(Stop { ..stop, stand_id })

@@ -33,6 +33,11 @@ pub fn viewer(db: State, user: User) -> Viewer {
 // A coordinator acts for every agency, and an agent for their own.
 pub fn Viewer.acts_for(self, agency_id: Str) -> Bool { @is_coordinator or @agency_id == agency_id }
 
+// The same from the saved rows, for claims about what an export does for a user.
+pub spec fn works_for(db: State, user: User, agency_id: Str) -> Bool {
+  user.role >= Role.coordinator.rank() or db.agents.row(user.id) == agency_id
+}
+
 // The agencies that the viewer acts for, with their ids.
 pub fn agencies(db: State, viewer: Viewer) -> List<(Text, Agency)> {
   db.agencies.all().to_list().filter(((id, _)) => viewer.acts_for(id))

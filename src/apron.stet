@@ -120,6 +120,11 @@ pub fn Apron.conversion(self, size: Dimensions, plan: Plan, now: Moment) -> Stop
     (result is not none) == @has_full_stay(size, plan.stay())
   }
 
+  claim if plan is :drop_and_go(pair) and pair.drop_off.period.has(now) {
+    staying = Stop { stand_id: pair.drop_off.stand_id, period: plan.stay() }
+    result == if @is_open(size, staying) { some(staying) } else { none }
+  }
+
   :drop_and_go(Pair { drop_off, .. }) = plan else return none
   if now >= drop_off.period.end { return none }
 

@@ -4,12 +4,13 @@ import calls { Seen }
 import server/backend { Tx, User }
 import server/private_rows { Private }
 import ../share/flight { Flight, Note }
-import ../share/plan { Part, Plan }
+import ../share/plan { Part, Period, Plan, Stop }
 import ../share/request { Request }
 import ./access { Viewer }
 import ./booking { Booking, Event, Step }
 import ./bookings { Reservation }
 import ./offers
+import ./roles { Role }
 import ./state { State }
 
 // `offered` is what the agent was shown. It comes from the browser, so it's only compared.
@@ -39,6 +40,11 @@ export mutation book(
 // Swaps two short stops for a full stay in one step. They're never given up first, in the hope of
 // getting it.
 export mutation convert(user: User, edit db: State, edit tx: Tx, seen: Seen<Reservation>) {
+  claim succeeds
+    == ((old db).bookings.row(seen.value.id) is some(before)
+      and access.works_for(old db, user, before.agency_id())
+      and seen.value == Reservation(seen.value.id, before)
+      and can_convert(old db, seen.value.id, before, (old tx).now))
   claim if fails { identical(db, old db) }
   claim db.bookings.differs_only_at(old db.bookings, seen.value.id)
   claim if succeeds {
@@ -47,6 +53,8 @@ export mutation convert(user: User, edit db: State, edit tx: Tx, seen: Seen<Rese
       and not after.is_canceled
       and after.plan is :full_stay(stop)
       and stop.period == before.plan.stay()
+      and identical(after, Booking { ..before, plan: after.plan })
+      and ((old tx).now < stop.period.start or stop.stand_id == before.plan.first().stand_id)
   }
 
   id = seen.value.id
@@ -54,6 +62,16 @@ export mutation convert(user: User, edit db: State, edit tx: Tx, seen: Seen<Rese
   stop =
     db.opening_for(id, saved, tx.now) else fail calls.invalid(why_no_opening(saved.plan, tx.now))
   save(edit db, edit tx, id, Booking { ..saved, plan: :full_stay(stop) }, :converted)
+}
+
+// Any stand will do until the aircraft lands, and then only its own, until the drop-off is over.
+spec fn can_convert(db: State, id: Str, booking: Booking, now: Moment) -> Bool {
+  :drop_and_go(pair) = booking.plan else return false
+  if booking.is_canceled or now >= pair.drop_off.period.end { return false }
+
+  period = Period { start: pair.drop_off.period.start, end: pair.pick_up.period.end }
+  if now < period.start { return db.has_room_throughout(booking.size, period, id) }
+  db.has_room(booking.size, Stop { stand_id: pair.drop_off.stand_id, period }, id)
 }
 
 fn why_no_opening(plan: Plan, now: Moment) -> Text {
@@ -74,6 +92,14 @@ export mutation move(
   part: Part,
   stand_id: Text,
 ) {
+  claim db.bookings.differs_only_at(old db.bookings, seen.value.id)
+  claim if succeeds {
+    user.role >= Role.coordinator.rank()
+      and (old db).bookings.row(seen.value.id) is some(before)
+      and before.plan.moved(part, stand_id) is some(moved)
+      and identical(db.bookings.row(seen.value.id), some(Booking { ..before, plan: moved }))
+  }
+
   viewer = access.viewer(db, user)
   access.check_is_coordinator(viewer)
   (id, saved) = (seen.value.id, current_booking(db, viewer, seen, tx.now))
@@ -96,6 +122,18 @@ export mutation cancel(
   seen: Seen<Reservation>,
   reason: Note,
 ) {
+  claim succeeds
+    == ((old db).bookings.row(seen.value.id) is some(before)
+      and access.works_for(old db, user, before.agency_id())
+      and seen.value == Reservation(seen.value.id, before)
+      and not before.is_canceled
+      and (old tx).now < before.plan.stay().end)
+  claim db.bookings.differs_only_at(old db.bookings, seen.value.id)
+  claim if succeeds {
+    (old db).bookings.row(seen.value.id) is some(before)
+      and identical(db.bookings.row(seen.value.id), some(Booking { ..before, is_canceled: true }))
+  }
+
   saved = current_booking(db, access.viewer(db, user), seen, tx.now)
   save(edit db, edit tx, seen.value.id, Booking { ..saved, is_canceled: true }, :canceled, reason)
 }
