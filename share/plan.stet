@@ -14,6 +14,8 @@ pub fn Period.length(self) -> Duration { @end - @start }
 
 pub fn Period.has(self, moment: Moment) -> Bool { @start <= moment < @end }
 
+pub fn Period.covers(self, other: Period) -> Bool { @start <= other.start and other.end <= @end }
+
 pub fn Period.overlaps(self, other: Period) -> Bool {
   // The rules and the planner both rely on this, so it's stated a second way.
   claim result == (@has(other.start) or other.has(@start))

@@ -46,8 +46,10 @@ pub data Apron { stands: Map<Text, Stand>, taken: List<Stop> }
 pub fn Apron.is_open(self, size: Dimensions, stop: Stop) -> Bool {
   @stands.get(stop.stand_id) is some(stand)
     and stand.accepts(size, stop.period)
-    and not @taken.any(other => other.clashes_with(stop))
+    and not @is_taken(stop)
 }
+
+pub fn Apron.is_taken(self, stop: Stop) -> Bool { @taken.any(other => other.clashes_with(stop)) }
 
 // Leaves out the plan's own stops, and those that are too early or too late to matter to it.
 pub fn Apron.around(self, plan: Plan) -> Apron {
@@ -60,6 +62,8 @@ pub fn Apron.around(self, plan: Plan) -> Apron {
 
 // Leaves out the stops that can't be in the way of any in this period.
 pub fn Apron.during(self, period: Period) -> Apron {
+  claim result.agrees_with(self, period)
+
   Apron { stands: @stands, taken: @taken.filter(stop => stop.period.overlaps(period)) }
 }
 
@@ -71,24 +75,53 @@ pub fn Apron.open_stops(self, size: Dimensions, part: Part, stay: Period) -> Lis
   }
 
   claim every stand_id, stand in @stands {
-    if stand.period_for(part, stay) is some(period) and @is_open(size, Stop { stand_id, period }) {
+    if stand.period_for(part, stay) is some(period)
+        and stay.covers(period)
+        and @is_open(size, Stop { stand_id, period }) {
+      result.has(Stop { stand_id, period })
+    }
+  }
+
+  smallest_first(@stands, stops_for(@stands, part, stay).filter(stop => @is_open(size, stop)))
+}
+
+// This part of the stay on each stand, whether or not it's open.
+fn stops_for(stands: Map<Text, Stand>, part: Part, stay: Period) -> List<Stop> {
+  claim every stop in result {
+    stay.covers(stop.period) and stands.get(stop.stand_id)?.period_for(part, stay) == stop.period
+  }
+
+  claim every stand_id, stand in stands {
+    if stand.period_for(part, stay) is some(period) and stay.covers(period) {
       result.has(Stop { stand_id, period })
     }
   }
 
   var stops = List<Stop>()
-  for stand_id, stand in @stands {
-    stop = Stop { stand_id, period: stand.period_for(part, stay) else continue }
-    if @is_open(size, stop) { stops.push(stop) }
+  for stand_id, stand in stands {
+    period = stand.period_for(part, stay) else continue
+    if stay.covers(period) { stops.push(Stop { stand_id, period }) }
   }
 
-  stops.sort_by(stop => @area_of(stop.stand_id))
   stops
 }
 
-fn Apron.area_of(self, stand_id: Str) -> Int {
-  largest = @stands.get(stand_id)?.details.largest else return 0
+fn smallest_first(stands: Map<Text, Stand>, take stops: List<Stop>) -> List<Stop> {
+  stops.sort_by(stop => area_of(stands, stop.stand_id))
+  stops
+}
+
+fn area_of(stands: Map<Text, Stand>, stand_id: Str) -> Int {
+  largest = stands.get(stand_id)?.details.largest else return 0
   largest.wingspan.units * largest.length.units
+}
+
+// Whether any stand is open for a short stop at this end of the stay, even one that would outlast
+// it.
+pub fn Apron.has_short_stop(self, size: Dimensions, part: Part, stay: Period) -> Bool {
+  @stands.any((stand_id, stand) => {
+    stand.period_for(part, stay) is some(period) and @is_open(size, Stop { stand_id, period })
+  })
 }
 
 // A full stay if any stand is free throughout, or else two short stops, or else nothing.
@@ -201,4 +234,50 @@ spec fn Apron.has_short_stops(self, size: Dimensions, stay: Period) -> Bool {
         and @is_open(size, pair.pick_up)
     }
   }
+}
+
+// Whether the two have the same stands, and agree on what's taken during this period.
+pub spec fn Apron.agrees_with(self, other: Apron, period: Period) -> Bool {
+  identical(@stands, other.stands) and every stop: Stop {
+    if period.covers(stop.period) { @is_taken(stop) == other.is_taken(stop) }
+  }
+}
+
+// A stop that's outside a stay can't change what's offered for it.
+pub proof fn same_offer(one: Apron, other: Apron, size: Dimensions, stay: Period) {
+  require one.agrees_with(other, stay)
+
+  claim one.offer(size, stay) == other.offer(size, stay)
+
+  same_stops(one, other, size, :whole_stay, stay)
+  same_stops(one, other, size, :drop_off, stay)
+  same_stops(one, other, size, :pick_up, stay)
+}
+
+pub proof fn same_departure(
+  one: Apron,
+  other: Apron,
+  size: Dimensions,
+  plan: Plan,
+  stay: Period,
+  now: Moment,
+) {
+  require one.agrees_with(other, stay), stay.start == plan.stay().start
+
+  claim one.with_departure(size, plan, stay.end, now)
+    == other.with_departure(size, plan, stay.end, now)
+
+  same_stops(one, other, size, :pick_up, stay)
+}
+
+proof fn same_stops(one: Apron, other: Apron, size: Dimensions, part: Part, stay: Period) {
+  require one.agrees_with(other, stay)
+
+  claim identical(one.open_stops(size, part, stay), other.open_stops(size, part, stay))
+
+  filter_same(
+    stops_for(one.stands, part, stay),
+    stop => one.is_open(size, stop),
+    stop => other.is_open(size, stop),
+  )
 }

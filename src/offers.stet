@@ -132,9 +132,9 @@ fn why_no_offer(room: Apron, size: Dimensions, stay: Period) -> Text {
     return "The shortest stop for this aircraft is {airport_time.length(shortest)}."
   }
 
-  if room.open_stops(size, :drop_off, stay).is_empty() {
+  if not room.has_short_stop(size, :drop_off, stay) {
     "No stand is free at the arrival, even for a short stop."
-  } else if room.open_stops(size, :pick_up, stay).is_empty() {
+  } else if not room.has_short_stop(size, :pick_up, stay) {
     "No stand is free at the departure, even for a short stop."
   } else {
     "No stand is free throughout, and the stay is too short to fly away and come back."

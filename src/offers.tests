@@ -59,6 +59,16 @@ test "when there's no offer, the agent is told why" with scenarios {
   })
 }
 
+test "a free stand whose shortest stop would outlast the stay isn't said to be taken"
+    with scenarios {
+  play(() => {
+    Airport { ann, bo, .. } = open_airport()
+    _ = book(bo, request("SX-BO", "02T09:00", "02T12:00", size: light_jet))
+    wanted = request("SX-ANN", "02T10:00", "02T10:45", size: light_jet)
+    expect ann.send(Server.offers.quote(wanted.visit)).refusal.contains("too short to fly away")
+  })
+}
+
 // ## The nearest times
 
 test "the first suggestion has the nearest times that work, and can be booked" with scenarios {
