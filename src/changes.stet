@@ -71,7 +71,14 @@ export mutation save(
   prove db.may_have(plan.first(), id) and db.may_have(plan.last(), id)
   flight = Private(saved.agency_id(), parking.checked_flight(request.flight, plan))
   changed = Booking { size, plan, flight }
-  parking.check_not_booked_twice(db, viewer, id, changed)
+  parking.check_not_booked_twice(
+    db,
+    viewer,
+    id,
+    saved.agency_id(),
+    request.flight.registration,
+    stay,
+  )
 
   as_saved = request_of(viewer, changed)
   if changed != saved { parking.save(edit db, edit tx, id, changed, :changed) }

@@ -37,7 +37,7 @@ export query overview(user: User, db: State, now: Now) -> Overview {
 
 // In high summer there are hundreds of pairs, so the apron is read once for them all.
 fn openings(db: State, pairs: [Summary], now: Moment) -> List<Opening> {
-  whole_apron = db.apron(now, "")
+  whole_apron = db.apron(now, none)
   found = pairs.filter_map(summary => {
     plan = summary.reservation.plan
     Opening { summary, stop: try whole_apron.around(plan).conversion(summary.size, plan, now) }

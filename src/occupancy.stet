@@ -20,34 +20,33 @@ pub fn State.bookings_after(self, since: Moment) -> List<(Text, Booking)> {
 }
 
 // Whether no booking has this stand at this time, apart from `own_id`.
-pub spec fn State.nobody_else_has(self, stop: Stop, own_id: Str) -> Bool {
+pub spec fn State.nobody_else_has(self, stop: Stop, own_id: Str?) -> Bool {
   every id: Text { id == own_id or @bookings.row(id)?.blocks(stop) != true }
 }
 
 // Whether the booking `own_id` could have this stop, for an aircraft of this size.
-pub spec fn State.has_room(self, size: Dimensions, stop: Stop, own_id: Str) -> Bool {
+pub spec fn State.has_room(self, size: Dimensions, stop: Stop, own_id: Str?) -> Bool {
   @stands.row(stop.stand_id)?.accepts(size, stop.period) == true and @nobody_else_has(stop, own_id)
 }
 
-pub spec fn State.has_room_throughout(self, size: Dimensions, stay: Period, own_id: Str) -> Bool {
+pub spec fn State.has_room_throughout(self, size: Dimensions, stay: Period, own_id: Str?) -> Bool {
   opaque
   any stand_id: Text { @has_room(size, Stop { stand_id, period: stay }, own_id) }
 }
 
-pub fn State.is_free(self, stop: Stop, own_id: Str) -> Bool {
+pub fn State.is_free(self, stop: Stop, own_id: Str?) -> Bool {
   claim result == @nobody_else_has(stop, own_id)
 
   not @bookings_after(stop.period.start).any(((id, other)) => id != own_id and other.blocks(stop))
 }
 
 // What the planner needs for a stay that begins at `since` or later. The booking `own_id` is left
-// out, since it isn't in its own way.
-pub fn State.apron(self, since: Moment, own_id: Str) -> Apron {
+// out, since it isn't in its own way. A new request has none.
+pub fn State.apron(self, since: Moment, own_id: Str?) -> Apron {
+  claim identical(result.stands, by_id(@stands))
   claim every id: Text { result.stands.get(id) == @stands.row(id) }
   claim every stop: Stop {
-    if stop.period.start >= since {
-      result.taken.any(other => other.clashes_with(stop)) != @nobody_else_has(stop, own_id)
-    }
+    if stop.period.start >= since { result.is_taken(stop) != @nobody_else_has(stop, own_id) }
   }
 
   claim every size: Dimensions {
@@ -60,7 +59,11 @@ pub fn State.apron(self, since: Moment, own_id: Str) -> Apron {
 
   others = @bookings_after(since).filter(((id, _)) => id != own_id)
   taken = others.map(((_, it)) => it.plan.first()) + others.map(((_, it)) => it.plan.last())
-  Apron { stands: @stands.all().to_map(), taken }
+  Apron { stands: by_id(@stands), taken }
+}
+
+pub fn by_id(stands: store.Table<Text, Stand, store.InMemory, StandIndexes>) -> Map<Text, Stand> {
+  stands.all().to_map()
 }
 
 // The full stay that this booking could be converted to.
@@ -92,17 +95,21 @@ pub fn State.displaced_by(self, stand_id: Str, stand: Stand, now: Moment) -> Lis
 }
 
 // What a booking holds makes no difference to the room that there is for it.
-pub proof fn own_row_is_ignored(before: State, after: State, id: Str) {
+pub proof fn own_row_is_ignored(
+  before: State,
+  after: State,
+  id: Str,
+  own_id: Str?,
+  size: Dimensions,
+  stay: Period,
+) {
   require identical(before.stands, after.stands)
   require after.bookings.differs_only_at(before.bookings, id)
+  require own_id == id or (own_id is none and before.bookings.row(id) is none)
 
-  claim every size: Dimensions {
-    every stay: Period {
-      after.has_room_throughout(size, stay, id) == before.has_room_throughout(size, stay, id)
-    }
-  }
+  claim after.has_room_throughout(size, stay, id) == before.has_room_throughout(size, stay, own_id)
 
   prove every stop: Stop {
-    after.nobody_else_has(stop, id) == before.nobody_else_has(stop, id)
+    after.nobody_else_has(stop, id) == before.nobody_else_has(stop, own_id)
   }
 }

@@ -5,7 +5,7 @@ import zone { LocalTime }
 import server/backend { Now, User }
 import ../share/airport_time
 import ../share/flight { aircraft_key }
-import ../share/plan { Period, Plan }
+import ../share/plan { Period, Plan, Stop }
 import ../share/request { Visit }
 import ../share/sizes { Dimensions }
 import ./access { Viewer }
@@ -32,11 +32,11 @@ export query quote(
   viewer = access.viewer(db, user)
   visit = asked else return Quote {}
   stay = stay_of(visit) catch refusal { return Quote { refusal: refusal.message } }
-  room = room_near(db, "", stay)
+  room = room_near(db, none, stay)
   offer = plan_for(room, visit.size, stay, now) catch refusal {
     if stay.start < now { return Quote { refusal: refusal.message } }
 
-    visits = other_visits(db, viewer, "", agency_id, registration, nearby.reach(stay))
+    visits = other_visits(db, viewer, none, agency_id, registration, nearby.reach(stay))
     return refused(refusal, stay, visits, moved => plan_for(room, visit.size, moved, now))
   }
 
@@ -44,7 +44,14 @@ export query quote(
 }
 
 // What the planner needs for this stay, or for any that could be suggested in its place.
-pub fn room_near(db: State, id: Str, stay: Period) -> Apron {
+pub fn room_near(db: State, id: Str?, stay: Period) -> Apron {
+  claim identical(result.stands, state.by_id(db.stands))
+  claim every stop: Stop {
+    if nearby.reach(stay).covers(stop.period) {
+      result.is_taken(stop) != db.nobody_else_has(stop, id)
+    }
+  }
+
   reach = nearby.reach(stay)
   db.apron(reach.start, id).during(reach)
 }
@@ -54,23 +61,48 @@ pub fn room_near(db: State, id: Str, stay: Period) -> Apron {
 pub fn other_visits(
   db: State,
   viewer: Viewer,
-  id: Str,
+  id: Str?,
   agency_id: Str,
   registration: Str,
   period: Period,
 ) -> List<Period> {
-  var visits = List<Period>()
-  for (other_id, other) in db.bookings_after(period.start) {
-    if other_id != id
-        and other.agency_id() == agency_id
-        and other.plan.stay().overlaps(period)
-        and access.flight(viewer, other) is some(theirs)
-        and aircraft_key(theirs.registration) == aircraft_key(registration) {
-      visits.push(other.plan.stay())
+  claim result.is_empty() != is_here_already(db, viewer, id, agency_id, registration, period)
+  claim every stay: Period {
+    if period.covers(stay) {
+      result.any(it => it.overlaps(stay))
+        == is_here_already(db, viewer, id, agency_id, registration, stay)
     }
   }
 
-  visits
+  db.bookings_after(period.start)
+    .filter(((other_id, other)) => {
+      other_id != id
+        and other.agency_id() == agency_id
+        and other.plan.stay().overlaps(period)
+        and access.flight(viewer, other) is some(theirs)
+        and aircraft_key(theirs.registration) == aircraft_key(registration)
+    })
+    .map(((_, other)) => other.plan.stay())
+}
+
+// Whether the agency has booked this aircraft for some of the period, apart from the booking `id`.
+pub spec fn is_here_already(
+  db: State,
+  viewer: Viewer,
+  id: Str?,
+  agency_id: Str,
+  registration: Str,
+  period: Period,
+) -> Bool {
+  any other_id: Text {
+    other_id != id
+      and db.bookings.row(other_id) is some(other)
+      and not other.is_canceled
+      and other.agency_id() == agency_id
+      and other.plan.stay().overlaps(period)
+      and access.flight(viewer, other) is some(theirs)
+      and aircraft_key(theirs.registration) == aircraft_key(registration)
+  }
 }
 
 // `offer_for` has to be what refused the stay, so that asking for a suggestion gets that very
@@ -81,6 +113,17 @@ pub fn refused(
   visits: [Period],
   offer_for: pure fn(Period) -> Plan? fails CallError,
 ) -> Quote {
+  claim result.offer is none
+  claim every plan in result.nearby {
+    any moved: Period {
+      nearby.reach(stay).covers(moved)
+        and can_be_asked(moved)
+        and not visits.any(it => it.overlaps(moved))
+        and offer_for(moved) returns offer
+        and offer == plan
+    }
+  }
+
   found = nearby.offers(stay, moved => {
     if not can_be_asked(moved) or visits.any(it => it.overlaps(moved)) { return none }
     offer_for(moved) catch _ { none }
@@ -91,7 +134,7 @@ pub fn refused(
 
 // Whether typing its times would ask for this very stay. It wouldn't if it's too long, or has an
 // end in the second of the two hours that the clocks show alike.
-fn can_be_asked(stay: Period) -> Bool {
+pub fn can_be_asked(stay: Period) -> Bool {
   (arrival, departure) = (airport_time.local(stay.start), airport_time.local(stay.end))
   typed = stay_between(arrival, departure) catch _ { return false }
   typed == stay
@@ -114,6 +157,10 @@ fn stay_between(arrival: LocalTime, departure: LocalTime) -> Period {
 
 // The best that's open for a stay that hasn't begun.
 pub fn plan_for(room: Apron, size: Dimensions, stay: Period, now: Moment) -> Plan {
+  claim succeeds
+    == (now <= stay.start and stay.start - now <= 24h * 366 and room.offer(size, stay) is not none)
+  claim if succeeds { room.offer(size, stay) == result }
+
   if stay.start < now { fail calls.invalid("That arrival has already passed.") }
   if stay.start - now > furthest_ahead {
     fail calls.invalid("The book is only open for a year ahead.")

@@ -22,18 +22,52 @@ export mutation book(
   request: Request,
   agency_id: Text,
 ) -> Text {
+  claim succeeds
+    == (access.works_for(old db, user, agency_id)
+      and (old db).agencies.row(agency_id) is not none
+      and access.viewer(old db, user) returns viewer
+      and offers.stay_of(request.visit) returns stay
+      and offers.plan_for(
+        (old db).apron(stay.start, none),
+        request.visit.size,
+        stay,
+        (old tx).now,
+      ) returns plan
+      and plan.has_times_of(offered)
+      and (plan is :full_stay(_) or not request.flight.waits_at.is_blank())
+      and not offers.is_here_already(
+        old db,
+        viewer,
+        none,
+        agency_id,
+        request.flight.registration,
+        stay,
+      ))
+  claim if fails { identical(db, old db) }
+  claim if succeeds {
+    stay = offers.stay_of(request.visit)
+    db.bookings.differs_only_at(old db.bookings, result)
+      and (old db).bookings.row(result) is none
+      and db.bookings.row(result) is some(booking)
+      and booking.plan == (old db).apron(stay.start, none).offer(request.visit.size, stay)
+      and booking.size == request.visit.size
+      and booking.agency_id() == agency_id
+      and not booking.is_canceled
+  }
+
   viewer = access.viewer(db, user)
   access.check_may_book_for(db, viewer, agency_id)
 
-  id = tx.new_id()
   (size, stay) = (request.visit.size, offers.stay_of(request.visit))
-  plan = offers.plan_for(db.apron(stay.start, id), size, stay, tx.now)
+  plan = offers.plan_for(db.apron(stay.start, none), size, stay, tx.now)
   offers.check_as_offered(plan, offered)
   booking = Booking { size, plan, flight: Private(agency_id, checked_flight(request.flight, plan)) }
-  check_not_booked_twice(db, viewer, id, booking)
+  check_not_booked_twice(db, viewer, none, agency_id, request.flight.registration, stay)
+
+  id = tx.new_id()
   db.bookings.insert(id, booking)
   record(edit db, edit tx, id, booking, :booked)
-  proof state.own_row_is_ignored(old db, db, id)
+  proof state.own_row_is_ignored(old db, db, id, none, size, stay)
   id
 }
 
@@ -164,11 +198,15 @@ pub fn checked_flight(flight: Flight, plan: Plan) -> Flight {
   Flight { ..flight, registration: flight.registration.trim().upper_ascii() }
 }
 
-pub fn check_not_booked_twice(db: State, viewer: Viewer, id: Str, booking: Booking) {
-  registration =
-    access.flight(viewer, booking)?.registration else panic("it's the viewer's booking")
-  stay = booking.plan.stay()
-  if not offers.other_visits(db, viewer, id, booking.agency_id(), registration, stay).is_empty() {
+pub fn check_not_booked_twice(
+  db: State,
+  viewer: Viewer,
+  id: Str?,
+  agency_id: Str,
+  registration: Str,
+  stay: Period,
+) {
+  if not offers.other_visits(db, viewer, id, agency_id, registration, stay).is_empty() {
     fail calls.invalid(
       "This aircraft already has a booking for some of that time.",
       field: "flight.registration",
@@ -179,7 +217,7 @@ pub fn check_not_booked_twice(db: State, viewer: Viewer, id: Str, booking: Booki
 pub fn save(edit db: State, edit tx: Tx, id: Str, booking: Booking, step: Step, reason: Str = "") {
   db.bookings.put(id, booking)
   record(edit db, edit tx, id, booking, step, reason)
-  proof state.own_row_is_ignored(old db, db, id)
+  proof state.own_row_is_ignored(old db, db, id, id, booking.size, booking.plan.stay())
   proof state.stays_valid(old db, db, id)
 }
 

@@ -101,7 +101,7 @@ fn crowd(edit db: State, edit rng: Rng, stay: Period) {
     start = [stay.start, stay.end][rng.below(2)] + 5m * (rng.below(96) - 60)
     size = [light_jet, heavy_jet][rng.below(2)]
     period = Period { start, end: start + 5m * (4 + rng.below(60)) }
-    plan = db.apron(start, "").offer(size, period) else continue
+    plan = db.apron(start, none).offer(size, period) else continue
     db.bookings.put("{number}", Booking { size, plan, flight: Private("zephyr", jet) })
   }
 }
@@ -130,7 +130,7 @@ test "a request that's refused is shown the nearest times, and each can be booke
   quote = offers.quote(fake_user("ann"), db, now, visit, jet.registration, "meltemi")
   if quote.offer is not none { return }
 
-  room = db.apron(Moment.epoch(), "")
+  room = db.apron(Moment.epoch(), none)
   working = all_that_work(asked, size, other_visit, typed => {
     some(offers.plan_for(room, size, offers.stay_of(typed), now)) catch _ { none }
   })
@@ -162,7 +162,7 @@ test "a change that's refused is shown the nearest times, and each can be saved"
     }
   }
 
-  held = db.apron(booked.start, "").offer(size, booked) else return
+  held = db.apron(booked.start, none).offer(size, booked) else return
   db.bookings.put("own", Booking { size, plan: held, flight: Private("meltemi", jet) })
   if rng.below(2) == 0 { db.stands = open_stands }
   crowd(edit db, edit rng, booked)
