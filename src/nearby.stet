@@ -19,8 +19,8 @@ pub fn offers(stay: Period, offer_for: pure fn(Period) -> Plan?) -> List<Plan> {
     any moved in within_reach(stay) { offer_for(moved) == plan }
   }
 
-  claim every moved in within_reach(stay) {
-    if offer_for(moved) is some(plan) {
+  claim every moved: Period {
+    if is_in_reach(stay, moved) and offer_for(moved) is some(plan) {
       result.first() is some(nearest) and is_as_near(stay, nearest, plan)
     }
   }
@@ -90,9 +90,15 @@ fn rank(stay: Period, plan: Plan) -> (Int, Bool, Int, Int, Int) {
   (arrival.abs() + departure.abs(), plan is :drop_and_go(_), arrival.abs(), arrival, departure)
 }
 
+// Each end moves in steps of 15 minutes, up to four hours either way.
+pub spec fn is_in_reach(asked: Period, moved: Period) -> Bool {
+  (any steps in -16..=16 { moved.start == asked.start + 15m * steps })
+    and any steps in -16..=16 { moved.end == asked.end + 15m * steps }
+}
+
 // The nearest times move the fewest minutes. Ties go to a full stay, then to the smaller move of
 // the arrival, then the earlier arrival, and then the earlier departure.
-spec fn is_as_near(asked: Period, one: Plan, other: Plan) -> Bool {
+pub spec fn is_as_near(asked: Period, one: Plan, other: Plan) -> Bool {
   (a, b) = (one.stay(), other.stay())
   (a_arrival, b_arrival) = (apart(a.start, asked.start), apart(b.start, asked.start))
   (a_total, b_total) = (a_arrival + apart(a.end, asked.end), b_arrival + apart(b.end, asked.end))

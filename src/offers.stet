@@ -29,10 +29,17 @@ export query quote(
   registration: Text = "",
   agency_id: Text = "",
 ) -> Quote {
+  // A full stay is offered whenever there's room for one, so a pair never is then.
+  claim if succeeds and asked is some(visit) and stay_of(visit) returns stay {
+    (result.offer is some(:full_stay(_)))
+      == (is_in_book(stay, now) and db.has_room_throughout(visit.size, stay, none))
+  }
+
   viewer = access.viewer(db, user)
   visit = asked else return Quote {}
   stay = stay_of(visit) catch refusal { return Quote { refusal: refusal.message } }
   room = room_near(db, none, stay)
+  prove room.has_full_stay(visit.size, stay) == db.has_room_throughout(visit.size, stay, none)
   offer = plan_for(room, visit.size, stay, now) catch refusal {
     if stay.start < now { return Quote { refusal: refusal.message } }
 
@@ -46,6 +53,7 @@ export query quote(
 // What the planner needs for this stay, or for any that could be suggested in its place.
 pub fn room_near(db: State, id: Str?, stay: Period) -> Apron {
   claim identical(result.stands, state.by_id(db.stands))
+  claim every stand_id: Text { result.stands.get(stand_id) == db.stands.row(stand_id) }
   claim every stop: Stop {
     if nearby.reach(stay).covers(stop.period) {
       result.is_taken(stop) != db.nobody_else_has(stop, id)
@@ -94,6 +102,8 @@ pub spec fn is_here_already(
   registration: Str,
   period: Period,
 ) -> Bool {
+  opaque
+
   any other_id: Text {
     other_id != id
       and db.bookings.row(other_id) is some(other)
@@ -121,6 +131,15 @@ pub fn refused(
         and not visits.any(it => it.overlaps(moved))
         and offer_for(moved) returns offer
         and offer == plan
+    }
+  }
+
+  claim every moved: Period {
+    if nearby.is_in_reach(stay, moved)
+        and can_be_asked(moved)
+        and not visits.any(it => it.overlaps(moved))
+        and offer_for(moved) returns some(plan) {
+      result.nearby.first() is some(nearest) and nearby.is_as_near(stay, nearest, plan)
     }
   }
 
@@ -155,10 +174,14 @@ fn stay_between(arrival: LocalTime, departure: LocalTime) -> Period {
   stay
 }
 
+// A stay can be booked until its arrival, from a year before.
+pub spec fn is_in_book(stay: Period, now: Moment) -> Bool {
+  now <= stay.start and stay.start - now <= 24h * 366
+}
+
 // The best that's open for a stay that hasn't begun.
 pub fn plan_for(room: Apron, size: Dimensions, stay: Period, now: Moment) -> Plan {
-  claim succeeds
-    == (now <= stay.start and stay.start - now <= 24h * 366 and room.offer(size, stay) is not none)
+  claim succeeds == (is_in_book(stay, now) and room.offer(size, stay) is not none)
   claim if succeeds { room.offer(size, stay) == result }
 
   if stay.start < now { fail calls.invalid("That arrival has already passed.") }
