@@ -60,7 +60,43 @@ export mutation save(
   offered: Plan,
   change: Edit<Request>,
 ) -> Request {
+  claim succeeds
+    == ((old db).bookings.row(id) is some(before)
+      and access.works_for(old db, user, before.agency_id())
+      and not before.is_canceled
+      and (old tx).now < before.plan.stay().end
+      and access.viewer(old db, user) returns viewer
+      and change.over(request_of(viewer, before)) returns request
+      and offers.stay_of(request.visit) returns stay
+      and new_plan(
+        (old db).apron(stay.start, id),
+        before,
+        request.visit.size,
+        stay,
+        (old tx).now,
+      ) returns plan
+      and plan.has_times_of(offered)
+      and (plan is :full_stay(_) or not request.flight.waits_at.is_blank())
+      and not offers.is_here_already(
+        old db,
+        viewer,
+        id,
+        before.agency_id(),
+        request.flight.registration,
+        stay,
+      ))
   claim if fails { identical(db, old db) }
+  claim db.bookings.differs_only_at(old db.bookings, id)
+  claim if succeeds {
+    (old db).bookings.row(id) is some(before)
+      and db.bookings.row(id) is some(after)
+      and change.over(request_of(access.viewer(old db, user), before)) returns request
+      and offers.stay_of(request.visit) returns stay
+      and after.plan
+        == new_plan((old db).apron(stay.start, id), before, request.visit.size, stay, (old tx).now)
+      and after.size == request.visit.size
+      and not after.is_canceled
+  }
 
   viewer = access.viewer(db, user)
   saved = parking.changeable(db, viewer, id, tx.now)
@@ -86,7 +122,12 @@ export mutation save(
   as_saved
 }
 
-fn new_plan(room: Apron, saved: Booking, size: Dimensions, stay: Period, now: Moment) -> Plan {
+pub fn new_plan(room: Apron, saved: Booking, size: Dimensions, stay: Period, now: Moment) -> Plan {
+  claim if succeeds { result.stay() == stay }
+
+  // Changing anything but the times or the size leaves the stops alone.
+  claim if stay == saved.plan.stay() and size == saved.size { succeeds and result == saved.plan }
+
   old_stay = saved.plan.stay()
   is_same_arrival = stay.start == old_stay.start and size == saved.size
   if is_same_arrival and stay.end == old_stay.end { return saved.plan }
@@ -100,7 +141,7 @@ fn new_plan(room: Apron, saved: Booking, size: Dimensions, stay: Period, now: Mo
     else fail calls.invalid("This visit has begun, and there's no room for it to end at that time.")
 }
 
-fn request_of(viewer: Viewer, saved: Booking) -> Request {
+pub fn request_of(viewer: Viewer, saved: Booking) -> Request {
   stay = saved.plan.stay()
   Request {
     visit: Visit {
@@ -109,5 +150,26 @@ fn request_of(viewer: Viewer, saved: Booking) -> Request {
       departure: airport_time.local(stay.end),
     },
     flight: access.flight(viewer, saved) else panic("the viewer was given this booking"),
+  }
+}
+
+// A stop that's outside the new stay can't change what's offered for it.
+pub proof fn same_new_plan(
+  one: Apron,
+  other: Apron,
+  saved: Booking,
+  size: Dimensions,
+  stay: Period,
+  now: Moment,
+) {
+  require one.agrees_with(other, stay)
+
+  claim if new_plan(one, saved, size, stay, now) returns plan {
+    new_plan(other, saved, size, stay, now) == plan
+  }
+
+  apron.same_offer(one, other, size, stay)
+  if stay.start == saved.plan.stay().start {
+    apron.same_departure(one, other, size, saved.plan, stay, now)
   }
 }

@@ -1,17 +1,22 @@
 // Proves that what an agent is shown agrees with what they can then save. Nothing calls this code.
 // Each function asks for a quote and then acts on it, by the same exports that the page calls.
+import calls { Edit }
 import server/backend { Tx, User }
 import ../share/airport_time
 import ../share/flight { Flight }
 import ../share/plan { Period, Plan }
 import ../share/request { Request, Visit }
 import ../share/sizes { Dimensions }
-import ./access
+import ./access { Viewer }
 import ./apron
+import ./booking { Booking }
+import ./changes
 import ./nearby
 import ./offers
 import ./parking
 import ./state { State }
+
+// ## Requests
 
 // A request's offer is just what booking it gives. The exceptions are a pair with nowhere to wait,
 // and times that overlap the aircraft's other visit.
@@ -125,6 +130,201 @@ pub fn nearest_request_is_suggested(
     }
   )
 }
+
+// ## Changes
+
+// A change's offer is just what saving it gives, with the same exceptions as for a request.
+pub fn offer_is_what_is_saved(
+  user: User,
+  edit db: State,
+  edit tx: Tx,
+  id: Text,
+  asked: Request,
+  accepted: Plan,
+) -> ProofOnly<Bool> fails nothing {
+  claim result
+
+  Request { visit, flight } = asked
+  viewer = access.viewer(db, user) catch _ { return proof_only(true) }
+  current = changes.current(user, db, tx.now, id) catch _ { return proof_only(true) }
+  saved = db.bookings.get(id) else return proof_only(false)
+  quote = changes.quote(user, db, tx.now, id, visit, flight.registration) catch _ {
+    return proof_only(false)
+  }
+
+  stay = offers.stay_of(visit) catch _ { return proof_only(quote.offer is none) }
+  (room, whole) = (offers.room_near(db, id, stay), db.apron(stay.start, id))
+  proof changes.same_new_plan(room, whole, saved, visit.size, stay, tx.now)
+  proof changes.same_new_plan(whole, room, saved, visit.size, stay, tx.now)
+  _ = changes.save(user, edit db, edit tx, id, accepted, Edit.of(current, asked)) catch _ {
+    return proof_only(
+      quote.offer != accepted
+        or has_nowhere_to_wait(accepted, flight)
+        or offers.is_here_already(old db, viewer, id, saved.agency_id(), flight.registration, stay)
+    )
+  }
+
+  proof_only(db.bookings.row(id)?.plan == quote.offer)
+}
+
+// Each suggestion for a change can be saved, and the booking gets just the stops that were shown.
+pub fn suggestion_can_be_saved(
+  user: User,
+  edit db: State,
+  edit tx: Tx,
+  id: Text,
+  asked: Request,
+  registration: Text?,
+  place: Int,
+) -> ProofOnly<Bool> fails nothing {
+  claim result
+
+  Request { visit, flight } = asked
+  viewer = access.viewer(db, user) catch _ { return proof_only(true) }
+  current = changes.current(user, db, tx.now, id) catch _ { return proof_only(true) }
+  if (registration else current.flight.registration) != flight.registration {
+    return proof_only(true)
+  }
+
+  saved = db.bookings.get(id) else return proof_only(false)
+  quote = changes.quote(user, db, tx.now, id, visit, registration) catch _ {
+    return proof_only(false)
+  }
+
+  shown = copy quote.nearby.get(place) else return proof_only(true)
+  if has_nowhere_to_wait(shown, flight) { return proof_only(true) }
+
+  stay = offers.stay_of(visit) catch _ { return proof_only(false) }
+  room = offers.room_near(db, id, stay)
+  whole = db.apron(shown.stay().start, id)
+  prove nearby.reach(stay).covers(shown.stay())
+  prove changes.new_plan(room, saved, visit.size, shown.stay(), tx.now) == shown
+  prove offers.can_be_asked(shown.stay())
+  prove not offers.is_here_already(
+    db,
+    viewer,
+    id,
+    saved.agency_id(),
+    flight.registration,
+    shown.stay(),
+  )
+  proof changes.same_new_plan(room, whole, saved, visit.size, shown.stay(), tx.now)
+  wanted = Request { visit: typed(visit.size, shown.stay()), flight }
+  prove offers.stay_of(wanted.visit) == shown.stay()
+  _ = changes.save(user, edit db, edit tx, id, shown, Edit.of(current, wanted)) catch _ {
+    return proof_only(false)
+  }
+
+  proof_only(db.bookings.row(id)?.plan == shown)
+}
+
+// Whatever times within reach could have been saved in place of a change that gets no offer, the
+// first suggestion is at least as near.
+pub fn nearest_change_is_suggested(
+  user: User,
+  edit db: State,
+  edit tx: Tx,
+  id: Text,
+  asked: Request,
+  registration: Text?,
+  other: Plan,
+) -> ProofOnly<Bool> fails nothing {
+  claim result
+
+  Request { visit, flight } = asked
+  current = changes.current(user, db, tx.now, id) catch _ { return proof_only(true) }
+  if (registration else current.flight.registration) != flight.registration {
+    return proof_only(true)
+  }
+
+  saved = db.bookings.get(id) else return proof_only(false)
+  stay = offers.stay_of(visit) catch _ { return proof_only(true) }
+  quote = changes.quote(user, db, tx.now, id, visit, registration) catch _ {
+    return proof_only(false)
+  }
+
+  if quote.offer is not none { return proof_only(true) }
+
+  // Once the visit has begun, and its arrival is left alone, only the departure moves.
+  moved = other.stay()
+  if stay.start == saved.plan.stay().start and stay.start <= tx.now {
+    if moved.start != stay.start or stay.end <= tx.now { return proof_only(true) }
+  } else if stay.start < tx.now {
+    return proof_only(true)
+  }
+
+  viewer = access.viewer(db, user) catch _ { return proof_only(false) }
+  (room, whole) = (offers.room_near(db, id, stay), db.apron(moved.start, id))
+  visits =
+    offers.other_visits(db, viewer, id, saved.agency_id(), flight.registration, nearby.reach(stay))
+  found = some(changes.new_plan(room, saved, visit.size, moved, tx.now)) catch _ { none }
+  is_tried = offers.can_be_asked(moved) and not visits.any(it => it.overlaps(moved))
+  prove if nearby.is_in_reach(stay, moved) and is_tried and found is some(plan) {
+    quote.nearby.first() is some(nearest) and nearby.is_as_near(stay, nearest, plan)
+  }
+
+  best = some(changes.new_plan(whole, saved, visit.size, moved, tx.now)) catch _ { none }
+  prove if nearby.is_in_reach(stay, moved) and best is not none { found == best } by {
+    prove nearby.reach(stay).covers(moved)
+    changes.same_new_plan(whole, room, saved, visit.size, moved, tx.now)
+  }
+
+  prove if nearby.is_in_reach(stay, moved) { nearby.reach(stay).covers(moved) }
+  booked = saved_instead(user, viewer, edit db, edit tx, id, saved, current, asked, other)
+    else return proof_only(true)
+  proof_only(
+    if nearby.is_in_reach(stay, moved) {
+      quote.nearby.first() is some(nearest) and nearby.is_as_near(stay, nearest, booked)
+    }
+  )
+}
+
+// Accepts the other plan's times for the same flight, and returns what the booking then has.
+fn saved_instead(
+  user: User,
+  viewer: Viewer,
+  edit db: State,
+  edit tx: Tx,
+  id: Text,
+  saved: Booking,
+  current: Request,
+  asked: Request,
+  other: Plan,
+) -> Plan? fails nothing {
+  proved require identical(access.viewer(db, user), viewer)
+    and db.bookings.row(id) is some(row)
+    and identical(row, saved)
+
+  claim if result is some(booked) {
+    stay = other.stay()
+    offers.can_be_asked(stay)
+      and not offers.is_here_already(
+        old db,
+        viewer,
+        id,
+        saved.agency_id(),
+        asked.flight.registration,
+        stay,
+      )
+      and changes.new_plan(
+        (old db).apron(stay.start, id),
+        saved,
+        asked.visit.size,
+        stay,
+        (old tx).now,
+      ) == booked
+  }
+
+  wanted = Request { visit: typed(asked.visit.size, other.stay()), flight: asked.flight }
+  _ = changes.save(user, edit db, edit tx, id, other, Edit.of(current, wanted)) catch _ {
+    return none
+  }
+
+  prove offers.stay_of(wanted.visit) == other.stay()
+  db.bookings.get(id)?.plan
+}
+
+// ## Helpers
 
 fn has_nowhere_to_wait(plan: Plan, flight: Flight) -> Bool {
   plan is :drop_and_go(_) and flight.waits_at.is_blank()
