@@ -11,7 +11,11 @@ import ./roles { Role }
 import ./state { Agency, State }
 
 // Someone who has been let in. Only this module can make one, so an export can't skip the check.
-pub check Viewer { pub readonly id: Text, pub readonly is_coordinator: Bool, agency_id: Text? }
+pub check Viewer {
+  pub readonly id: Text,
+  pub readonly is_coordinator: Bool,
+  pub readonly agency_id: Text?,
+}
 
 pub fn viewer(db: State, user: User) -> Viewer {
   claim if succeeds {
@@ -81,6 +85,11 @@ pub fn flight(viewer: Viewer, booking: Booking) -> Flight? { open(viewer, bookin
 pub fn booking(db: State, viewer: Viewer, id: Str) -> Booking {
   if db.bookings.get(id) is some(saved) and viewer.acts_for(saved.agency_id()) { return saved }
   fail calls.not_found("There's no such booking.")
+}
+
+// The viewer's bookings that aren't canceled and that end after `since`, with their ids.
+pub fn bookings_after(db: State, viewer: Viewer, since: Moment) -> List<(Text, Booking)> {
+  db.bookings_after(since).filter(((_, it)) => viewer.acts_for(it.agency_id()))
 }
 
 // Every booking that the viewer may see, with its id.

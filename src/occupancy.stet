@@ -2,7 +2,7 @@
 part of state
 
 // The bookings that aren't canceled and that end after `since`, with their ids. The index saves
-// reading earlier summers.
+// reading earlier summers. Their order depends on nothing that's private.
 pub fn State.bookings_after(self, since: Moment) -> List<(Text, Booking)> {
   claim every (id, booking) in result {
     @bookings.row(id) == booking and not booking.is_canceled and booking.departure() > since
@@ -16,8 +16,25 @@ pub fn State.bookings_after(self, since: Moment) -> List<(Text, Booking)> {
     }
   }
 
-  @bookings.all_by(it => it.departure).after(since).to_list()
+  claim result.strictly_sorted((one, other) => order_of(one) < order_of(other))
+
+  rows = @bookings.all_by(it => it.departure).after(since).to_list()
+
+  // The store promises this order, but a proof isn't told how it breaks ties.
+  for i in 1..rows.size {
+    if not is_before(rows[i - 1], rows[i]) {
+      panic("an index is walked in order of its keys, and then of ids")
+    }
+  }
+
+  rows
 }
+
+fn is_before(one: (Text, Booking), other: (Text, Booking)) -> Bool {
+  (one.1.departure(), one.0[..]) < (other.1.departure(), other.0[..])
+}
+
+pub spec fn order_of(row: (Text, Booking)) -> (Moment, Text) { (row.1.departure(), row.0) }
 
 // Whether no booking has this stand at this time, apart from `own_id`.
 pub spec fn State.nobody_else_has(self, stop: Stop, own_id: Str?) -> Bool {
@@ -57,9 +74,14 @@ pub fn State.apron(self, since: Moment, own_id: Str?) -> Apron {
     }
   }
 
-  others = @bookings_after(since).filter(((id, _)) => id != own_id)
-  taken = others.map(((_, it)) => it.plan.first()) + others.map(((_, it)) => it.plan.last())
-  Apron { stands: by_id(@stands), taken }
+  claim identical(result.taken, stops_of(@bookings_after(since), own_id))
+
+  Apron { stands: by_id(@stands), taken: stops_of(@bookings_after(since), own_id) }
+}
+
+pub fn stops_of(rows: [(Text, Booking)], own_id: Str?) -> List<Stop> {
+  others = rows.filter(((id, _)) => id != own_id)
+  others.map(((_, it)) => it.plan.first()) + others.map(((_, it)) => it.plan.last())
 }
 
 pub fn by_id(stands: store.Table<Text, Stand, store.InMemory, StandIndexes>) -> Map<Text, Stand> {

@@ -82,7 +82,7 @@ pub fn other_visits(
     }
   }
 
-  db.bookings_after(period.start)
+  access.bookings_after(db, viewer, period.start)
     .filter(((other_id, other)) => {
       other_id != id
         and other.agency_id() == agency_id
