@@ -5,6 +5,7 @@ import extra/text_order
 import server/backend { User }
 import server/private_rows { Private }
 import ../share/flight { Flight }
+import ../share/plan { Plan }
 import ./apron { Stand }
 import ./booking { Booking, Event }
 import ./roles { Role }
@@ -92,12 +93,44 @@ pub fn bookings_after(db: State, viewer: Viewer, since: Moment) -> List<(Text, B
   db.bookings_after(since).filter(((_, it)) => viewer.acts_for(it.agency_id()))
 }
 
+// Of another agency's booking, the viewer gets only where and when it has a stand.
+pub type Sighting = own(id: Text, booking: Booking) | taken(Plan)
+
+pub fn Sighting.plan(self) -> Plan {
+  match self {
+    :own(_, saved) => saved.plan
+    :taken(plan) => plan
+  }
+}
+
+// Everyone's bookings that aren't canceled and that end after `since`.
+pub fn sightings_after(db: State, viewer: Viewer, since: Moment) -> List<Sighting> {
+  db.bookings_after(since).map(row => sighting(viewer, row))
+}
+
+pub fn sighting(viewer: Viewer, row: (Text, Booking)) -> Sighting {
+  (id, saved) = row
+  if viewer.acts_for(saved.agency_id()) { :own(id, saved) } else { :taken(saved.plan) }
+}
+
 // Every booking that the viewer may see, with its id.
 pub fn bookings(db: State, viewer: Viewer) -> List<(Text, Booking)> {
+  claim every (id, saved) in result {
+    identical(db.bookings.row(id), some(saved)) and viewer.acts_for(saved.agency_id())
+  }
+
+  claim every id: Text {
+    if db.bookings.row(id) is some(saved) and viewer.acts_for(saved.agency_id()) {
+      result.has((id, saved))
+    }
+  }
+
+  claim result.strictly_sorted((one, other) => one.0 < other.0)
+
   if viewer.is_coordinator { return db.bookings.all().to_list() }
   db.bookings.all_with_key(it => it.agency, viewer.agency_id else return []).to_list()
 }
 
 pub fn history(db: State, viewer: Viewer, booking_id: Str) -> List<Event> {
-  db.history.all().under(booking_id).values().filter_map(stored => copy open(viewer, stored))
+  db.history_of(booking_id).filter_map(((_, stored)) => copy open(viewer, stored))
 }

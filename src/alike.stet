@@ -32,6 +32,15 @@ pub spec fn look_alike(one: State, other: State, agency_id: Str?) -> Bool {
         sight_of(other.bookings.row(id), agency_id),
       )
     }
+    and every key: (Text, Text) {
+      is_anothers(one.bookings.row(key.0), agency_id)
+        or is_anothers(other.bookings.row(key.0), agency_id)
+        or identical(one.history.row(key), other.history.row(key))
+    }
+}
+
+spec fn is_anothers(row: Booking?, agency_id: Str?) -> Bool {
+  row is some(booking) and booking.flight.owner != agency_id
 }
 
 // ## Lemmas
@@ -154,4 +163,43 @@ pub fn same_visits(
     offers.other_visits(one, viewer, id, agency_id, registration, period),
     offers.other_visits(other, viewer, id, agency_id, registration, period),
   )
+}
+
+pub fn same_bookings(one: State, other: State, viewer: Viewer) {
+  proved require look_alike(one, other, viewer.agency_id) and not viewer.is_coordinator
+
+  claim identical(access.bookings(one, viewer), access.bookings(other, viewer))
+
+  (a, b) = (access.bookings(one, viewer), access.bookings(other, viewer))
+  prove every row in a { b.has(row) }
+  prove every row in b { a.has(row) }
+  proof same_members_sorted(a, b, (x, y) => x.0 < y.0)
+}
+
+pub fn same_history(one: State, other: State, viewer: Viewer, id: Str) {
+  proved require look_alike(one, other, viewer.agency_id) and not viewer.is_coordinator
+  proved require one.bookings.row(id) is some(booking) and booking.flight.owner == viewer.agency_id
+
+  claim identical(access.history(one, viewer, id), access.history(other, viewer, id))
+
+  (a, b) = (one.history_of(id), other.history_of(id))
+  _ = (access.history(one, viewer, id), access.history(other, viewer, id))
+  prove every row in a { b.has(row) }
+  prove every row in b { a.has(row) }
+  proof same_members_sorted(a, b, (x, y) => x.0.1 < y.0.1)
+}
+
+pub fn same_sightings(one: State, other: State, viewer: Viewer, since: Moment) {
+  proved require look_alike(one, other, viewer.agency_id) and not viewer.is_coordinator
+
+  claim identical(
+    access.sightings_after(one, viewer, since),
+    access.sightings_after(other, viewer, since),
+  )
+
+  (a, b) = (one.bookings_after(since), other.bookings_after(since))
+  (seen, twins) =
+    (access.sightings_after(one, viewer, since), access.sightings_after(other, viewer, since))
+  proof same_order(one, other, viewer.agency_id, since, a, b)
+  prove every i in 0..a.size { identical(seen[i], twins[i]) }
 }

@@ -7,7 +7,7 @@ import ../share/sizes { Dimensions }
 import ./access { Viewer }
 import ./account
 import ./booking { Booking }
-import ./state { State }
+import ./state { Agencies, State, agency_name }
 
 pub type Step = booking.Step
 
@@ -55,7 +55,7 @@ export query one(user: User, db: State, now: Now, id: Text) -> Details {
     reason: event.reason,
   })
 
-  summary = summarize(db, viewer, id, saved, now) else fail calls.not_found()
+  summary = summarize(db.agencies, viewer, id, saved, now) else fail calls.not_found()
   moves = if viewer.is_coordinator { possible_moves(db, id, saved, now) } else { [] }
   Details { summary, opening: db.opening_for(id, saved, now), moves, history }
 }
@@ -70,11 +70,17 @@ fn possible_moves(db: State, id: Str, saved: Booking, now: Moment) -> List<Move>
 }
 
 // Returns none for another agency's booking.
-pub fn summarize(db: State, viewer: Viewer, id: Str, saved: Booking, now: Moment) -> Summary? {
+pub fn summarize(
+  agencies: Agencies,
+  viewer: Viewer,
+  id: Str,
+  saved: Booking,
+  now: Moment,
+) -> Summary? {
   Summary {
     flight: try access.flight(viewer, saved),
     reservation: Reservation(id, saved),
-    agency: db.agency_name(saved),
+    agency: agency_name(agencies, saved),
     size: saved.size,
     phase: phase_of(saved, now),
   }

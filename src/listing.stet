@@ -6,8 +6,10 @@ import ../share/airport_time
 import ../share/flight { aircraft_key }
 import ../share/plan { Stop }
 import ./access { Viewer }
+import ./apron { Apron }
+import ./booking { Booking }
 import ./bookings { Summary }
-import ./state { State }
+import ./state { Agencies, State }
 
 pub data Opening { summary: Summary, stop: Stop }
 
@@ -31,13 +33,12 @@ export query overview(user: User, db: State, now: Now) -> Overview {
     ),
     full_stays: summaries.size - pairs.size,
     pairs: pairs.size,
-    openings: openings(db, pairs, now),
+    openings: openings(db.apron(now, none), pairs, now),
   }
 }
 
 // In high summer there are hundreds of pairs, so the apron is read once for them all.
-fn openings(db: State, pairs: [Summary], now: Moment) -> List<Opening> {
-  whole_apron = db.apron(now, none)
+fn openings(whole_apron: Apron, pairs: [Summary], now: Moment) -> List<Opening> {
   found = pairs.filter_map(summary => {
     plan = summary.reservation.plan
     Opening { summary, stop: try whole_apron.around(plan).conversion(summary.size, plan, now) }
@@ -57,7 +58,11 @@ export query page(
   query: Query,
 ) -> ServerPage<Summary> {
   viewer = access.viewer(db, user)
-  var found = if shelf is :current { current(db, viewer, now) } else { past(db, viewer, now) }
+  found = if shelf is :current { current(db, viewer, now) } else { past(db, viewer, now) }
+  searched(found, shelf, query)
+}
+
+fn searched(take found: List<Summary>, shelf: Shelf, query: Query) -> ServerPage<Summary> {
   words = query.search_words()
   found.retain(it => {
     registration = it.flight.registration
@@ -79,11 +84,19 @@ export query page(
 fn arrival(summary: Summary) -> Moment { summary.reservation.plan.stay().start }
 
 fn current(db: State, viewer: Viewer, now: Moment) -> List<Summary> {
-  db.bookings_after(now).filter_map(((id, saved)) => bookings.summarize(db, viewer, id, saved, now))
+  summaries_of(access.bookings_after(db, viewer, now), db.agencies, viewer, now)
 }
 
 fn past(db: State, viewer: Viewer, now: Moment) -> List<Summary> {
-  access.bookings(db, viewer)
-    .filter(((_, saved)) => saved.is_canceled or saved.departure() <= now)
-    .filter_map(((id, saved)) => bookings.summarize(db, viewer, id, saved, now))
+  over = access.bookings(db, viewer).filter(((_, it)) => it.is_canceled or it.departure() <= now)
+  summaries_of(over, db.agencies, viewer, now)
+}
+
+fn summaries_of(
+  rows: [(Text, Booking)],
+  agencies: Agencies,
+  viewer: Viewer,
+  now: Moment,
+) -> List<Summary> {
+  rows.filter_map(((id, saved)) => bookings.summarize(agencies, viewer, id, saved, now))
 }

@@ -181,8 +181,25 @@ pub State is saved_state.Stored {
   }
 }
 
-pub fn State.agency_name(self, booking: Booking) -> Text {
-  @agencies.get(booking.agency_id())?.name else panic("agencies are never removed")
+pub type Agencies = store.Table<Text, Agency, store.InMemory, AgencyIndexes>
+
+pub fn agency_name(agencies: Agencies, booking: Booking) -> Text {
+  agencies.get(booking.agency_id())?.name else panic("agencies are never removed")
+}
+
+// A booking's history, oldest first, with each line's key.
+pub fn State.history_of(self, booking_id: Str) -> List<((Text, Text), Private<Event>)> {
+  claim every (key, event) in result {
+    identical(@history.row(key), some(event)) and key.0 == booking_id
+  }
+
+  claim every key: (Text, Text) {
+    if key.0 == booking_id and @history.row(key) is some(event) { result.has((key, event)) }
+  }
+
+  claim result.strictly_sorted((one, other) => one.0.1 < other.0.1)
+
+  @history.all().under(booking_id).to_list()
 }
 
 // A stop that the booking already had for this aircraft was tested when it was booked.
