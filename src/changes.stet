@@ -100,26 +100,36 @@ export mutation save(
 
   viewer = access.viewer(db, user)
   saved = parking.changeable(db, viewer, id, tx.now)
-  request = change.over(request_of(viewer, saved))
-  (size, stay) = (request.visit.size, offers.stay_of(request.visit))
-  plan = new_plan(db.apron(stay.start, id), saved, size, stay, tx.now)
-  offers.check_as_offered(plan, offered)
-  prove db.may_have(plan.first(), id) and db.may_have(plan.last(), id)
-  flight = Private(saved.agency_id(), parking.checked_flight(request.flight, plan))
-  changed = Booking { size, plan, flight }
-  parking.check_not_booked_twice(
-    db,
-    viewer,
-    id,
-    saved.agency_id(),
-    request.flight.registration,
-    stay,
-  )
-
+  changed =
+    changed_booking(db, viewer, id, saved, change.over(request_of(viewer, saved)), offered, tx.now)
   as_saved = request_of(viewer, changed)
   if changed != saved { parking.save(edit db, edit tx, id, changed, :changed) }
   prove if (old db).is_valid() { db.is_valid() }
   as_saved
+}
+
+// What the booking becomes, if this change is still on offer.
+pub fn changed_booking(
+  db: State,
+  viewer: Viewer,
+  id: Str,
+  saved: Booking,
+  request: Request,
+  offered: Plan,
+  now: Moment,
+) -> Booking {
+  proved require identical(db.bookings.row(id), some(saved)) and not saved.is_canceled
+
+  claim if succeeds {
+    db.may_have(result.plan.first(), id) and db.may_have(result.plan.last(), id)
+  }
+
+  (size, stay) = (request.visit.size, offers.stay_of(request.visit))
+  plan = new_plan(db.apron(stay.start, id), saved, size, stay, now)
+  offers.check_as_offered(plan, offered)
+  (agency_id, flight) = (saved.agency_id(), parking.checked_flight(request.flight, plan))
+  parking.check_not_booked_twice(db, viewer, id, agency_id, request.flight.registration, stay)
+  Booking { size, plan, flight: Private(agency_id, flight) }
 }
 
 pub fn new_plan(room: Apron, saved: Booking, size: Dimensions, stay: Period, now: Moment) -> Plan {

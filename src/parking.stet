@@ -91,11 +91,22 @@ export mutation convert(user: User, edit db: State, edit tx: Tx, seen: Seen<Rese
       and ((old tx).now < stop.period.start or stop.stand_id == before.plan.first().stand_id)
   }
 
-  id = seen.value.id
-  saved = current_booking(db, access.viewer(db, user), seen, tx.now)
-  stop =
-    db.opening_for(id, saved, tx.now) else fail calls.invalid(why_no_opening(saved.plan, tx.now))
-  save(edit db, edit tx, id, Booking { ..saved, plan: :full_stay(stop) }, :converted)
+  claim if succeeds {
+    identical(
+      db.bookings.row(seen.value.id),
+      some(converted(old db, access.viewer(old db, user), seen, (old tx).now)),
+    )
+  }
+
+  booking = converted(db, access.viewer(db, user), seen, tx.now)
+  save(edit db, edit tx, seen.value.id, booking, :converted)
+}
+
+pub fn converted(db: State, viewer: Viewer, seen: Seen<Reservation>, now: Moment) -> Booking {
+  saved = current_booking(db, viewer, seen, now)
+  stop = db.opening_for(seen.value.id, saved, now)
+    else fail calls.invalid(why_no_opening(saved.plan, now))
+  Booking { ..saved, plan: :full_stay(stop) }
 }
 
 // Any stand will do until the aircraft lands, and then only its own, until the drop-off is over.

@@ -1,21 +1,25 @@
 // Proves that an agent learns nothing of another agency's aircraft. Nothing calls this code.
 // Each function makes one call on two books that look alike to the caller, and claims that the
 // replies or the refusals are identical.
+import calls { Edit, Seen }
 import time { Date }
 import extra/data_table { Query }
-import server/backend { Now, User }
+import server/backend { Now, Tx, User }
 import ../share/airport_time
-import ../share/request { Visit }
+import ../share/flight { Note }
+import ../share/plan { Part, Plan }
+import ../share/request { Request, Visit }
 import ./access
 import ./alike { look_alike }
 import ./agencies
-import ./bookings
+import ./bookings { Reservation }
 import ./changes
 import ./listing { Shelf }
 import ./schedule { DayCount }
 import ./stands
 import ./nearby
 import ./offers
+import ./parking
 import ./roles { Role }
 import ./state { State }
 
@@ -208,4 +212,150 @@ pub fn agencies_are_the_same(user: User, one: State, other: State) -> ProofOnly<
   a = outcome(() => agencies.list(user, one))
   b = outcome(() => agencies.list(user, other))
   proof_only(identical(a, b))
+}
+
+// ## Mutations
+// The books still look alike afterward, so no series of calls tells them apart either.
+
+pub fn book_is_the_same(
+  user: User,
+  edit one: State,
+  edit other: State,
+  edit tx: Tx,
+  edit other_tx: Tx,
+  offered: Plan,
+  request: Request,
+  agency_id: Text,
+) -> ProofOnly<Bool> fails nothing {
+  proved require look_alike_to(user, one, other) and identical(tx, other_tx)
+
+  claim result
+
+  if outcome(() => access.viewer(one, user)) is :replied(viewer)
+      and outcome(() => offers.stay_of(request.visit)) is :replied(stay) {
+    alike.same_apron(one, other, viewer.agency_id, stay.start, none)
+    alike.same_visits(one, other, viewer, none, agency_id, request.flight.registration, stay)
+  }
+
+  a = outcome(() => parking.book(user, edit one, edit tx, offered, request, agency_id))
+  b = outcome(() => parking.book(user, edit other, edit other_tx, offered, request, agency_id))
+  prove identical(a, b)
+  proof_only(identical(a, b) and look_alike_to(user, one, other))
+}
+
+pub fn save_is_the_same(
+  user: User,
+  edit one: State,
+  edit other: State,
+  edit tx: Tx,
+  edit other_tx: Tx,
+  id: Text,
+  offered: Plan,
+  change: Edit<Request>,
+) -> ProofOnly<Bool> fails nothing {
+  proved require look_alike_to(user, one, other) and identical(tx, other_tx)
+
+  claim result
+
+  if outcome(() => access.viewer(one, user)) is :replied(viewer)
+      and outcome(() => parking.changeable(one, viewer, id, tx.now)) is :replied(saved)
+      and outcome(() => change.over(changes.request_of(viewer, saved))) is :replied(request) {
+    prove identical(other.bookings.row(id), some(saved))
+    if outcome(() => offers.stay_of(request.visit)) is :replied(stay) {
+      alike.same_apron(one, other, viewer.agency_id, stay.start, id)
+      alike.same_visits(
+        one,
+        other,
+        viewer,
+        id,
+        saved.agency_id(),
+        request.flight.registration,
+        stay,
+      )
+    }
+
+    first = outcome(() => changes.changed_booking(one, viewer, id, saved, request, offered, tx.now))
+    second =
+      outcome(() => changes.changed_booking(other, viewer, id, saved, request, offered, tx.now))
+    prove identical(first, second)
+  }
+
+  a = outcome(() => changes.save(user, edit one, edit tx, id, offered, change))
+  b = outcome(() => changes.save(user, edit other, edit other_tx, id, offered, change))
+  prove identical(a, b)
+  proof_only(identical(a, b) and look_alike_to(user, one, other))
+}
+
+pub fn convert_is_the_same(
+  user: User,
+  edit one: State,
+  edit other: State,
+  edit tx: Tx,
+  edit other_tx: Tx,
+  seen: Seen<Reservation>,
+) -> ProofOnly<Bool> fails nothing {
+  proved require look_alike_to(user, one, other) and identical(tx, other_tx)
+
+  claim result
+
+  id = seen.value.id
+  if outcome(() => access.viewer(one, user)) is :replied(viewer)
+      and outcome(() => access.booking(one, viewer, id)) is :replied(saved) {
+    alike.same_apron(one, other, viewer.agency_id, saved.plan.stay().start, id)
+  }
+
+  first = outcome(() => parking.converted(one, access.viewer(one, user), seen, tx.now))
+  second = outcome(() => parking.converted(other, access.viewer(other, user), seen, tx.now))
+  prove identical(first, second)
+  prove if first is :replied(booking) {
+    booking.flight.owner == one.agents.row(user.id)
+      and one.bookings.row(id)?.flight.owner == booking.flight.owner
+      and other.bookings.row(id)?.flight.owner == booking.flight.owner
+  }
+
+  a = outcome(() => parking.convert(user, edit one, edit tx, seen))
+  b = outcome(() => parking.convert(user, edit other, edit other_tx, seen))
+  prove identical(a, b)
+  prove if first is :replied(booking) { identical(one.bookings.row(id), some(booking)) }
+  prove if second is :replied(booking) { identical(other.bookings.row(id), some(booking)) }
+  prove (a is :replied(_)) == (first is :replied(_))
+  proof_only(identical(a, b) and look_alike_to(user, one, other))
+}
+
+pub fn cancel_is_the_same(
+  user: User,
+  edit one: State,
+  edit other: State,
+  edit tx: Tx,
+  edit other_tx: Tx,
+  seen: Seen<Reservation>,
+  reason: Note,
+) -> ProofOnly<Bool> fails nothing {
+  proved require look_alike_to(user, one, other) and identical(tx, other_tx)
+
+  claim result
+
+  a = outcome(() => parking.cancel(user, edit one, edit tx, seen, reason))
+  b = outcome(() => parking.cancel(user, edit other, edit other_tx, seen, reason))
+  prove identical(a, b)
+  proof_only(identical(a, b) and look_alike_to(user, one, other))
+}
+
+pub fn move_is_the_same(
+  user: User,
+  edit one: State,
+  edit other: State,
+  edit tx: Tx,
+  edit other_tx: Tx,
+  seen: Seen<Reservation>,
+  part: Part,
+  stand_id: Text,
+) -> ProofOnly<Bool> fails nothing {
+  proved require look_alike_to(user, one, other) and identical(tx, other_tx)
+
+  claim result
+
+  a = outcome(() => parking.move(user, edit one, edit tx, seen, part, stand_id))
+  b = outcome(() => parking.move(user, edit other, edit other_tx, seen, part, stand_id))
+  proof_only(identical(a, b) and look_alike_to(user, one, other))
 }
