@@ -281,3 +281,27 @@ proof fn same_stops(one: Apron, other: Apron, size: Dimensions, part: Part, stay
     stop => other.is_open(size, stop),
   )
 }
+
+// Whether this would do as the plan's full stay, if it were open.
+pub spec fn could_convert_to(plan: Plan, stop: Stop, now: Moment) -> Bool {
+  first = plan.first()
+  stop.period == plan.stay()
+    and (now < first.period.start or (stop.stand_id == first.stand_id and now < first.period.end))
+}
+
+pub proof fn same_conversion(one: Apron, other: Apron, size: Dimensions, plan: Plan, now: Moment) {
+  require identical(one.stands, other.stands)
+  require every stop: Stop {
+    if could_convert_to(plan, stop, now) { one.is_taken(stop) == other.is_taken(stop) }
+  }
+
+  claim one.conversion(size, plan, now) == other.conversion(size, plan, now)
+
+  if now < plan.stay().start {
+    filter_same(
+      stops_for(one.stands, :whole_stay, plan.stay()),
+      stop => one.is_open(size, stop),
+      stop => other.is_open(size, stop),
+    )
+  }
+}
