@@ -1,3 +1,4 @@
+import sim
 import tasks
 import server/scenarios { anonymous, kill, start, wait }
 import ../share/stand { StandDetails }
@@ -44,7 +45,8 @@ test "if either short stop has gone, the other isn't reserved" with scenarios {
   })
 }
 
-test "five requests race for two stands, and exactly two get one" with scenarios {
+// A scene tries few orders by itself, so each race takes a seed, and each seed tries others.
+test "five requests race for two stands, and exactly two get one" (_seed: sim.Seed) with scenarios {
   play(() => {
     Airport { ann, bo, .. } = open_airport()
     agents = [copy ann, copy bo, copy ann, copy bo, copy ann]
@@ -136,7 +138,8 @@ test "converting to another stand frees both short stops" with scenarios {
   })
 }
 
-test "whoever wins a race for the full stay, the pair never ends up with nothing" with scenarios {
+test "whoever wins a race for the full stay, the pair never ends up with nothing" (_seed: sim.Seed)
+    with scenarios {
   play(() => {
     airport = open_airport()
     Airport { ann, bo, .. } = airport
