@@ -2,15 +2,18 @@ import server/access_test { Customer }
 import server/scenarios { TestClient, anonymous }
 import server/two_worlds
 import ../share/airport_time { wall }
+import ../share/plan { Part }
 import ../share/sizes { Dimensions }
 import ../share/stand { StandDetails }
 import ./account { joined, signed_in }
 import ./agencies { agent }
-import ./airport { Airport, book, cancel, open_airport, request, seen }
+import ./airport {
+  Airport, accepting, book, cancel, one_stand_airport, open_airport, request, seen,
+}
 import ./changes { change }
 import ./apron { heavy_jet, light_jet }
 import ./main { play }
-import ./people { invited }
+import ./people { id_of, invited }
 import ./stands
 import ./offers
 import ./parking
@@ -40,13 +43,15 @@ fn play_with_stand(scene: fn()) {
 test "only staff can tell what a member's email address is" with scenarios {
   set_time_limit(5m)
   two_worlds.run(play, worlds => {
-    (admin, (bo, _)) = (signed_in("admin"), invited("bo"))
+    Airport { office: admin, bo, .. } = one_stand_airport()
     _ = worlds.secretly_either(
       owner: admin,
-      outsiders: [bo, anonymous()],
-      () => admin.post_call(Server.people.invite("Ann", "ann@example.com", :agent)),
-      () => admin.post_call(Server.people.invite("Ann", "amy@example.com", :agent)),
+      outsiders: [copy bo, anonymous()],
+      () => admin.post_call(Server.people.invite("Eve", "eve@example.com", :agent)),
+      () => admin.post_call(Server.people.invite("Eve", "eva@example.com", :agent)),
     )
+
+    send_writes(bo)
   })
 }
 
@@ -71,7 +76,69 @@ test "an agent can't tell whose aircraft has a stand, or which aircraft it is" w
     // Booking the same aircraft at the same time mustn't give it away either.
     id = book(bo, request("SX-ONE", "02T10:00", "02T18:00", size: light_jet))
     change(bo, id, request("SX-TWO", "02T11:00", "02T18:00", size: light_jet))
+    send_writes(bo)
   })
+}
+
+// The suggestions leave out an aircraft's other visits, so they could tell whose aircraft is here.
+test "an agent can't find another's aircraft by naming it in a question" with scenarios {
+  set_time_limit(5m)
+  two_worlds.run(play, worlds => {
+    Airport { office, ann, bo } = open_airport()
+    ids = office.send(Server.agencies.list()).map(it => it.id)
+    anns = ann.send(Server.agencies.list())[0].id
+    (first, second) = (
+      request("SX-ONE", "02T10:00", "02T12:00", size: light_jet),
+      request("SX-TWO", "02T10:00", "02T12:00", size: light_jet),
+    )
+    offer = ann.send(Server.offers.quote(first.visit)).offer else never
+    _ = worlds.secretly_either(
+      owner: ann,
+      outsiders: [copy bo, anonymous()],
+      () => ann.post_call(Server.parking.book(offer, first, anns)),
+      () => ann.post_call(Server.parking.book(offer, second, anns)),
+    )
+
+    // This is too short, and the nearest times that work overlap the secret visit.
+    too_short = request("SX-ONE", "02T10:00", "02T10:20").visit
+    id = book(bo, request("SX-BO", "03T10:00", "03T12:00"))
+    for registration in ["SX-ONE", "SX-TWO"] {
+      expect not bo.send(Server.changes.quote(id, too_short, registration)).nearby.is_empty()
+      for agency_id in ids {
+        expect not bo.send(Server.offers.quote(too_short, registration, agency_id)).nearby
+          .is_empty()
+      }
+    }
+
+    send_writes(bo)
+  })
+}
+
+// The first test can't have a leaver try a booking, since each only works once.
+test "someone who has left can't send a booking that they had ready" with scenarios {
+  play(() => {
+    Airport { office, ann, bo } = open_airport()
+    (clerk, clerk_id) = invited("clerk", :coordinator)
+    (ann_id, booking) =
+      (id_of(office, "ann"), accepting(ann, request("SX-ANN", "02T10:00", "02T18:00")))
+    office.send(Server.people.set_disabled(clerk_id, true))
+    expect clerk.send(booking) fails e and e.kind is :signed_out
+
+    office.send(Server.agencies.assign(ann_id, none))
+    expect ann.send(booking) fails e and e.kind is :forbidden
+    office.send(Server.agencies.assign(ann_id, bo.send(Server.agencies.list())[0].id))
+    expect ann.send(booking) fails e and e.kind is :not_found
+
+    _ = office.send(booking)
+  })
+}
+
+// two_worlds can't make up these calls, so an outsider sends them in each scene.
+fn send_writes(user: TestClient) {
+  id = pair_with_opening("bo", user, "05")
+  change(user, id, request("SX-NEW", "05T10:00", "05T18:00"))
+  user.send(Server.parking.convert(seen(user, id)))
+  _ = invited("di")  // This has a visitor choose a password.
 }
 
 // List what a lower role may use after `except`, so that a route that's added later is refused too.
@@ -109,9 +176,13 @@ fn set_up_bookings(name: Str, user: TestClient, admin: TestClient) {
   is_first = name == access_test.names[0]
   days: List<Text> = if is_first { ["02", "03", "04"] } else { ["05", "06", "07"] }
 
-  // The test has others try this first, and a coordinator rightly succeeds, so it may be refused.
-  _ = user.post_call(Server.parking.convert(seen(user, pair_with_opening(name, user, days[0]))))
-  _ = pair_with_opening(name, user, days[1])
+  user.send(Server.parking.convert(seen(user, pair_with_opening(name, user, days[0]))))
+  pair_id = pair_with_opening(name, user, days[1])
+  change(user, pair_id, request("SX-C{days[1]}", "{days[1]}T10:00", "{days[1]}T18:00"))
+  stand_id = admin.send(Server.stands.list())[0].id
+  for part in [Part.drop_off, :pick_up] {
+    admin.send(Server.parking.move(seen(admin, pair_id), part, stand_id))
+  }
 
   // If these were two hours apart, one's time in UTC would look like a leak of the other's Greek
   // time.
@@ -121,16 +192,23 @@ fn set_up_bookings(name: Str, user: TestClient, admin: TestClient) {
   today.flight.model = "{name} jet"
   change(user, id, today)
 
-  stand_id = admin.send(Server.stands.list())[0].id
   (start, end) = (wall("2027-03-{days[2]}T10:00"), wall("2027-03-{days[2]}T12:00"))
   admin.send(Server.stands.close(stand_id, start, end, "Painting"))
 }
 
 fn pair_with_opening(name: Str, user: TestClient, day: Str) -> Text {
-  in_the_way = book(user, request("SX-A{day}", "{day}T12:00", "{day}T13:00"))
+  // The access test has coordinators add stands, so this takes them all, for the longest that a
+  // shortest stop can be.
+  var in_the_way = List<Text>()
+  loop {
+    noon = request("SX-A{day}{in_the_way.size}", "{day}T12:00", "{day}T16:00")
+    if user.send(Server.offers.quote(noon.visit)).offer is none { break }
+    in_the_way.push(book(user, noon))
+  }
+
   var wanted = request("SX-B{day}", "{day}T10:00", "{day}T18:00")
   wanted.flight.model = "{name} jet"
   id = book(user, wanted)
-  cancel(user, in_the_way)
+  for other_id in in_the_way { cancel(user, other_id) }
   id
 }
