@@ -1,8 +1,10 @@
 // What it means for two books to look alike to an agency, and the lemmas that privacy.stet needs.
+import server/backend { Tx }
 import ../share/plan { Period, Plan }
 import ./access { Viewer }
-import ./booking { Booking }
+import ./booking { Booking, Step }
 import ./offers
+import ./parking
 import ./state { State, order_of }
 
 // All that an agency may know about a row. Of another's booking, that's only where and when it has
@@ -202,4 +204,28 @@ pub fn same_sightings(one: State, other: State, viewer: Viewer, since: Moment) {
     (access.sightings_after(one, viewer, since), access.sightings_after(other, viewer, since))
   proof same_order(one, other, viewer.agency_id, since, a, b)
   prove every i in 0..a.size { identical(seen[i], twins[i]) }
+}
+
+pub fn same_saves(
+  one: State,
+  other: State,
+  agency_id: Text?,
+  tx: Tx,
+  id: Str,
+  booking: Booking,
+  step: Step,
+) {
+  proved require look_alike(one, other, agency_id) and booking.flight.owner == agency_id
+  proved require one.bookings.row(id)?.flight.owner == agency_id
+
+  claim look_alike(
+    parking.after_saving(one, tx, id, booking, step),
+    parking.after_saving(other, tx, id, booking, step),
+    agency_id,
+  )
+
+  _ = (
+    parking.after_saving(one, tx, id, booking, step),
+    parking.after_saving(other, tx, id, booking, step),
+  )
 }

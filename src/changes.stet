@@ -120,8 +120,19 @@ pub fn changed_booking(
 ) -> Booking {
   proved require identical(db.bookings.row(id), some(saved)) and not saved.is_canceled
 
+  // These are what the rules of the saved data will ask of it.
   claim if succeeds {
     db.may_have(result.plan.first(), id) and db.may_have(result.plan.last(), id)
+  }
+
+  claim if succeeds {
+    db.suits(result.plan.first(), result, saved) and db.suits(result.plan.last(), result, saved)
+  }
+
+  claim if succeeds and state.is_new_pair(saved, result, now) {
+    not db.has_room_throughout(result.size, result.plan.stay(), id)
+      and db.is_shortest(result.plan.first())
+      and db.is_shortest(result.plan.last())
   }
 
   (size, stay) = (request.visit.size, offers.stay_of(request.visit))
@@ -137,6 +148,11 @@ pub fn new_plan(room: Apron, saved: Booking, size: Dimensions, stay: Period, now
 
   // Changing anything but the times or the size leaves the stops alone.
   claim if stay == saved.plan.stay() and size == saved.size { succeeds and result == saved.plan }
+
+  // Any other pair is one that a new request would get, unless the aircraft has landed.
+  claim if succeeds and state.is_new_pair(saved, Booking { ..saved, size, plan: result }, now) {
+    room.offer(size, stay) == result
+  }
 
   old_stay = saved.plan.stay()
   is_same_arrival = stay.start == old_stay.start and size == saved.size

@@ -92,10 +92,8 @@ export mutation convert(user: User, edit db: State, edit tx: Tx, seen: Seen<Rese
   }
 
   claim if succeeds {
-    identical(
-      db.bookings.row(seen.value.id),
-      some(converted(old db, access.viewer(old db, user), seen, (old tx).now)),
-    )
+    booking = converted(old db, access.viewer(old db, user), seen, (old tx).now)
+    identical(db, after_saving(old db, old tx, seen.value.id, booking, :converted))
   }
 
   booking = converted(db, access.viewer(db, user), seen, tx.now)
@@ -230,6 +228,15 @@ pub fn save(edit db: State, edit tx: Tx, id: Str, booking: Booking, step: Step, 
   record(edit db, edit tx, id, booking, step, reason)
   proof state.own_row_is_ignored(old db, db, id, id, booking.size, booking.plan.stay())
   proof state.stays_valid(old db, db, id)
+}
+
+// The same as a value, for claims.
+pub fn after_saving(db: State, tx: Tx, id: Str, booking: Booking, step: Step) -> State {
+  var after = copy db, scratch = copy tx
+
+  // allow(lost-edit): only the book is wanted.
+  save(edit after, edit scratch, id, booking, step)
+  after
 }
 
 fn record(edit db: State, edit tx: Tx, id: Str, booking: Booking, step: Step, reason: Str = "") {

@@ -307,18 +307,13 @@ pub fn convert_is_the_same(
   first = outcome(() => parking.converted(one, access.viewer(one, user), seen, tx.now))
   second = outcome(() => parking.converted(other, access.viewer(other, user), seen, tx.now))
   prove identical(first, second)
-  prove if first is :replied(booking) {
-    booking.flight.owner == one.agents.row(user.id)
-      and one.bookings.row(id)?.flight.owner == booking.flight.owner
-      and other.bookings.row(id)?.flight.owner == booking.flight.owner
+  if first is :replied(booking) {
+    alike.same_saves(one, other, one.agents.get(user.id), tx, id, booking, :converted)
   }
 
   a = outcome(() => parking.convert(user, edit one, edit tx, seen))
   b = outcome(() => parking.convert(user, edit other, edit other_tx, seen))
   prove identical(a, b)
-  prove if first is :replied(booking) { identical(one.bookings.row(id), some(booking)) }
-  prove if second is :replied(booking) { identical(other.bookings.row(id), some(booking)) }
-  prove (a is :replied(_)) == (first is :replied(_))
   proof_only(identical(a, b) and look_alike_to(user, one, other))
 }
 

@@ -110,25 +110,61 @@ pub fn nearest_request_is_suggested(
   if quote.offer is not none or stay.start < tx.now { return proof_only(true) }
 
   moved = other.stay()
-  room = offers.room_near(db, none, stay)
-  whole = db.apron(moved.start, none)
-  wanted = Request { visit: typed(visit.size, moved), flight }
-  id = parking.book(user, edit db, edit tx, other, wanted, agency_id) catch _ {
-    return proof_only(true)
+  viewer = access.viewer(db, user) catch _ { return proof_only(false) }
+  (room, whole) = (offers.room_near(db, none, stay), db.apron(moved.start, none))
+  visits = offers.other_visits(db, viewer, none, agency_id, flight.registration, nearby.reach(stay))
+  found = some(offers.plan_for(room, visit.size, moved, tx.now)) catch _ { none }
+  is_tried = offers.can_be_asked(moved) and not visits.any(it => it.overlaps(moved))
+  prove if nearby.is_in_reach(stay, moved) and is_tried and found is some(plan) {
+    quote.nearby.first() is some(nearest) and nearby.is_as_near(stay, nearest, plan)
   }
 
-  booked = db.bookings.get(id)?.plan else return proof_only(false)
-  prove booked.stay() == moved and offers.can_be_asked(moved)
-  prove if nearby.is_in_reach(stay, moved) { room.offer(visit.size, moved) == booked } by {
-    prove nearby.reach(stay).covers(moved)
+  best = some(offers.plan_for(whole, visit.size, moved, tx.now)) catch _ { none }
+  prove if nearby.is_in_reach(stay, moved) { nearby.reach(stay).covers(moved) }
+  prove if nearby.is_in_reach(stay, moved) { found == best } by {
     apron.same_offer(room, whole, visit.size, moved)
   }
 
+  booked = booked_instead(user, viewer, edit db, edit tx, asked, agency_id, other)
+    else return proof_only(true)
   proof_only(
     if nearby.is_in_reach(stay, moved) {
       quote.nearby.first() is some(nearest) and nearby.is_as_near(stay, nearest, booked)
     }
   )
+}
+
+// Accepts the other plan's times for the same flight, and returns what's booked.
+fn booked_instead(
+  user: User,
+  viewer: Viewer,
+  edit db: State,
+  edit tx: Tx,
+  asked: Request,
+  agency_id: Text,
+  other: Plan,
+) -> Plan? fails nothing {
+  proved require identical(access.viewer(db, user), viewer)
+
+  claim if result is some(booked) {
+    stay = other.stay()
+    offers.can_be_asked(stay)
+      and not offers.is_here_already(
+        old db,
+        viewer,
+        none,
+        agency_id,
+        asked.flight.registration,
+        stay,
+      )
+      and offers.plan_for((old db).apron(stay.start, none), asked.visit.size, stay, (old tx).now)
+        == booked
+  }
+
+  wanted = Request { visit: typed(asked.visit.size, other.stay()), flight: asked.flight }
+  id = parking.book(user, edit db, edit tx, other, wanted, agency_id) catch _ { return none }
+  prove offers.stay_of(wanted.visit) == other.stay()
+  db.bookings.get(id)?.plan
 }
 
 // ## Changes

@@ -6,7 +6,6 @@ import server/private_rows { Private }
 import server/saved_state
 import ../share/airport_time { greek }
 import ../share/plan { Period, Plan, Stop, pair }
-import ../share/request as requests { Request }
 import ./airport { request }
 import ./apron { heavy_jet, stand_for }
 import ./booking { Booking }

@@ -203,14 +203,14 @@ pub fn State.history_of(self, booking_id: Str) -> List<((Text, Text), Private<Ev
 }
 
 // A stop that the booking already had for this aircraft was tested when it was booked.
-fn State.suits(self, stop: Stop, booking: Booking, was: Booking?) -> Bool {
+pub fn State.suits(self, stop: Stop, booking: Booking, was: Booking?) -> Bool {
   (was is some(earlier) and earlier.holds(stop) and earlier.size == booking.size)
     or @stands.get(stop.stand_id)?.accepts(booking.size, stop.period) == true
 }
 
 // Whether a change gives this booking two short stops afresh. It doesn't if the same aircraft keeps
 // their times, as in a move, or keeps its drop-off once that has begun.
-fn is_new_pair(was: Booking?, booking: Booking, now: Moment) -> Bool {
+pub fn is_new_pair(was: Booking?, booking: Booking, now: Moment) -> Bool {
   if booking.plan is :full_stay(_) { return false }
   earlier = was else return true
   drop_off = booking.plan.first()
@@ -226,7 +226,7 @@ fn State.has_full_stay_for(self, id: Str, booking: Booking) -> Bool {
   room.stands.any((stand_id, _) => room.is_open(booking.size, Stop { stand_id, period }))
 }
 
-fn State.is_shortest(self, stop: Stop) -> Bool {
+pub fn State.is_shortest(self, stop: Stop) -> Bool {
   @stands.get(stop.stand_id) is some(stand)
     and stop.period.length() == 1m * stand.details.shortest_stop
 }
