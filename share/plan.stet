@@ -7,6 +7,12 @@ pub const least_time_away = 90m
 pub data Period { start: Moment, end: Moment } where start < end
 
 pub fn Period.between(start: Moment, end: Moment) -> Period? {
+  claim if result is some(period) {
+    period.start == start and period.end == end
+  } else {
+    end <= start
+  }
+
   if start < end { Period { start, end } } else { none }
 }
 
@@ -40,6 +46,12 @@ pub data Pair { drop_off: Stop, pick_up: Stop }
 
 // Returns none if the stops are too close together.
 pub fn Pair.join(drop_off: Stop, pick_up: Stop) -> Pair? {
+  // The search and its claims both rely on this, so only this claim would notice it refusing a
+  // pair.
+  claim (result is not none)
+    == (pick_up.period.start.micros() - drop_off.period.end.micros() >= 90 * 60_000_000)
+  claim if result is some(pair) { pair.drop_off == drop_off and pair.pick_up == pick_up }
+
   (leaves, returns) = (drop_off.period.end, pick_up.period.start)
   if leaves < returns and returns - leaves >= least_time_away {
     Pair { drop_off, pick_up }
@@ -115,9 +127,12 @@ pub fn Plan.has_times_of(self, other: Plan) -> Bool {
   @first().period == other.first().period and @last().period == other.last().period
 }
 
-// The rules and the planner both rely on `has` and `clashes_with`, so a slip there would fool both.
-// This says what they mean a second way, from the stops that people are shown.
+// The rules, the planner and the claims all rely on `stay`, `has` and `clashes_with`, so a slip
+// there would fool them all. This says what they mean a second way, from the stops that people are
+// shown.
 pub proof fn covers_every_part(plan: Plan, stop: Stop) {
+  claim plan.stay().start == plan.parts()[0].1.period.start
+  claim plan.stay().end == plan.parts().last()?.1.period.end
   claim plan.has(stop) == any (_, own) in plan.parts() { own == stop }
   claim plan.clashes_with(stop) == any (_, own) in plan.parts() {
     own.stand_id == stop.stand_id
