@@ -1,3 +1,4 @@
+import calls { Edit }
 import server/access_test { Customer }
 import server/scenarios { TestClient, anonymous }
 import server/two_worlds
@@ -72,6 +73,17 @@ test "an agent can't tell whose aircraft has a stand, or which aircraft it is" w
       () => office.post_call(Server.parking.book(offer, first, ids[0])),
       () => office.post_call(Server.parking.book(offer, second, ids[1])),
     )
+
+    // Nor may being refused because it's in the way.
+    around = book(bo, request("SX-BO", "02T08:00", "02T20:00"))
+    expect bo.send(Server.parking.convert(seen(bo, around))) fails e and e.kind is :invalid
+    moving = Server.parking.move(seen(bo, around), :drop_off, offer.first().stand_id)
+    expect bo.send(moving) fails e and e.kind is :forbidden
+    bos_agency = bo.send(Server.agencies.list())[0].id
+    expect bo.send(Server.parking.book(offer, first, bos_agency)) fails e and e.kind is :invalid
+    later =
+      Edit.of(bo.send(Server.changes.current(around)), request("SX-BO", "02T11:00", "02T20:00"))
+    expect bo.send(Server.changes.save(around, offer, later)) fails e and e.kind is :invalid
 
     // Booking the same aircraft at the same time mustn't give it away either.
     id = book(bo, request("SX-ONE", "02T10:00", "02T18:00", size: light_jet))
