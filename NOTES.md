@@ -35,7 +35,7 @@
 - There's no season. A stay can be booked up to a year ahead, for up to 30 days.
 - The agent books the other airport. This book only records where the aircraft will wait.
 - Of the stands that are free, an aircraft gets the smallest, which keeps the large ones for large aircraft.
-- The drop-off begins at the arrival, the pick-up ends at the departure, and each lasts its stand's shortest stop. They may be on different stands.
+- The drop-off begins at the arrival, and the pick-up ends at the departure. They may be on different stands.
 - An offer holds nothing. Accepting it books the times that were shown, on another stand if need be, or else nothing.
 - When a request or a change gets no offer, other times are suggested, even if the stay was just too short. Times that are past, out of order, skipped by the clocks or over 30 days apart get none.
 - Times work if asking for them would get an offer. The arrival and the departure may each move, in steps of 15 minutes, up to four hours either way. Once a visit has begun, and the agent has left its arrival alone, only the departure moves.

@@ -12,29 +12,45 @@ Open http://127.0.0.1:8081 and sign in. List the stands under Stands, and add an
     stet test --scripts     # runs the tests, and then the built server
 
 ## What's proved
-These hold for every change that the server can make, and are also tested before each is saved (src/state.stet):
+The proofs take the store's word for what it does, and say nothing of a call that panics. They start from moments, so turning typed Greek times into those is only tested.
+
+**Every change that the server can make** keeps these, which are also tested before each is saved (src/state.stet):
 - Two aircraft never have the same stand at the same time.
 - An aircraft is only given a stand that's wide and long enough for the size that its agent entered, is open, and allows a stop of that length.
+- A booking gets two short stops only if no stand is free throughout, and each lasts just its stand's shortest stop. That leaves out a pair that keeps its times and size, as in a move, and a new pick-up for an aircraft that has landed.
+- A booking that's canceled or over is never changed or revived, and none is given an arrival or a departure that has passed.
 - Only its own agency or a coordinator changes a booking. No booking is erased or given to another agency, and its history is only added to.
 - Only a coordinator changes the stands, the agencies, or who works for which.
 
-And these hold for one part each:
-- A booking has a full stay or both of its short stops. Its type can't hold just one (share/plan.stet).
-- A conversion that's refused changes nothing. One that succeeds gives a full stay from the same arrival to the same departure, and touches no other booking (src/parking.stet). A refused change of times changes nothing either.
-- The search gives a full stay whenever a stand is free throughout, and gives nothing only if no pair of stops would do. Before the arrival, it finds a conversion whenever a stand is free throughout (src/apron.stet). That the agent is then shown that answer and can book it, and how long each short stop is, are only tested.
-- The search for other times covers each move of the arrival and the departure, in steps of 15 minutes up to four hours either way. If any of those gets an offer, the nearest comes first, and each suggestion is the offer for some times within four hours (src/nearby.stet). That it's told rightly which times get an offer, that a suggestion can then be booked, and which others follow the nearest, are only tested.
-- One function opens a flight's registration, type, note and history, and only for its agency or a coordinator (src/access.stet). That no reply gives away whose aircraft has a stand, or its size, is only tested.
+A booking has a full stay or both of its short stops, since its type can't hold just one (share/plan.stet).
 
-That a stand isn't shrunk, closed or retired under a booked aircraft is checked on every call.
+**Booking, and what's done afterward** (src/parking.stet and changes.stet). None of these touches another booking.
+- A request or a change is saved whenever the search finds the times that the agent accepted, unless it's past, over 30 days long or over a year ahead, isn't theirs to make, gives a pair nowhere to wait, or overlaps the aircraft's other visit. A change also needs the booking to be current, and as the agent saw it. A refusal changes nothing. The saved stops and size are proved, and the flight's details are only tested.
+- The search gives a full stay whenever a stand is free throughout, and gives nothing only if no pair of shortest stops would do (src/apron.stet). Changing anything but the times or the size leaves the stops alone.
+- Converting succeeds exactly when the pair is as its agency or a coordinator saw it, its drop-off isn't over, and a full stay is open. Once the aircraft has landed, that has to be on its own stand. It keeps the arrival, the departure, the size and the flight, and a refusal changes nothing.
+- A cancellation by its agency or a coordinator succeeds until the departure, if the booking is as they saw it, and gives up the whole booking. A move changes just the stand of one stop. That a valid move is accepted is only tested.
+- The opening that the first screen works out for a pair is the one that converting would give (src/opening_proof.stet). Gathering those into a list is only tested.
+
+**What an agent is shown agrees with what they can save,** for both requests and changes (src/promises.stet). This compares the exports themselves, on the same book at the same moment, so the stops that the search leaves out as too far away can't change an offer or the first suggestion.
+- Accepting an offer gives just those stops, with the exceptions above, and nothing can be saved for times that got no offer.
+- Each suggestion can be booked as shown, given the same registration and agency, and somewhere for a pair to wait.
+- If any times within reach could be saved, the first suggestion is at least as near. That leaves out the questions that NOTES.md gives no suggestions. Which others follow the nearest, and the words of a refusal, are only tested.
+
+**An agent learns nothing of another agency's aircraft** (src/privacy.stet). Take two books that differ only in other agencies' bookings: whose each is, its size, its flight, its history, and any that are canceled. Then an agent gets the same reply or refusal from both, whatever they send, and the books still look alike afterward. That covers the quotes, a booking, the lists, the chart, the stands and the agencies, and booking, changing, converting, canceling and moving. It doesn't cover how long a reply takes, what an id tells of how many came before it, live updates, the routes for accounts and for editing stands, or an export that's added later. In any export, only one function opens a flight's registration, type, note and history, and only for its agency or a coordinator (src/access.stet).
+
+## What's checked on every call
+- A stand isn't shrunk, closed or retired under a booked aircraft. The search for such aircraft is proved to miss none.
+- Only a coordinator sets someone else's name.
+- The store gives the bookings in order of departure and then of id, which the proof of privacy rests on.
 
 ## What's only tested
-Everything else, including the whole page, Greek time, signing in, the choice of the smallest stand, and what may be done once a visit has begun. The search for a stand is compared with a slow model, and so are the suggestions, for both requests and changes. Scenes cover races, lost replies, screens that are behind, crashes and strangers, and test/season.py books a summer of 2,500 requests and times its screens and suggestions.
+Everything else, including the whole page, Greek time, signing in, which spellings are the same registration, the choice of the smallest stand, and which new departure a visit gets once it has begun. The search for a stand is compared with a slow model, and so are the suggestions, for both requests and changes. Two races are simulated in about 200 orders each, and six rival calls are made in all 720 of theirs. The access tests try every export as another agency, and play scenes twice with different secrets. Other scenes cover lost replies, screens that are behind and crashes, and test/season.py books a summer of 2,500 requests and times its screens and suggestions.
 
 The sizes that the form suggests for aircraft types haven't been checked against the makers' manuals, so agents should confirm them. Nobody is mailed when a full stay opens or a booking is moved. It shows on their screen.
 
 ## Finding your way
 - share/ has the values that both sides use. Start with plan.stet.
-- src/ is the server. apron.stet finds room, nearby.stet finds other times, state.stet has the saved data and its rules, access.stet says who may do what, and parking.stet books and converts.
+- src/ is the server. apron.stet finds room, nearby.stet finds other times, state.stet has the saved data and its rules, access.stet says who may do what, and parking.stet books and converts. promises.stet, privacy.stet, alike.stet and opening_proof.stet only hold proofs.
 - site/src/ is the page, with a file for each screen.
 
 The page uses Stet's data table, combobox, dialog, menus, tabs, toasts and tooltips. The apron's chart is drawn by hand, since there's no part for a timeline, and extra/zoomable would scale its labels along with its hours.
