@@ -229,3 +229,16 @@ pub fn same_saves(
     parking.after_saving(other, tx, id, booking, step),
   )
 }
+
+pub fn same_additions(one: State, other: State, agency_id: Text?, tx: Tx, booking: Booking) {
+  proved require look_alike(one, other, agency_id) and booking.flight.owner == agency_id
+
+  claim parking.after_adding(one, tx, booking).0 == parking.after_adding(other, tx, booking).0
+  claim look_alike(
+    parking.after_adding(one, tx, booking).1,
+    parking.after_adding(other, tx, booking).1,
+    agency_id,
+  )
+
+  _ = (parking.after_adding(one, tx, booking), parking.after_adding(other, tx, booking))
+}

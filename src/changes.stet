@@ -98,6 +98,20 @@ export mutation save(
       and not after.is_canceled
   }
 
+  claim if succeeds and (old db).bookings.row(id) is some(before) {
+    viewer = access.viewer(old db, user)
+    request = change.over(request_of(viewer, before))
+    after = changed_booking(old db, viewer, id, before, request, offered, (old tx).now)
+    identical(
+      db,
+      if after == before {
+        old db
+      } else {
+        parking.after_saving(old db, old tx, id, after, :changed)
+      },
+    )
+  }
+
   viewer = access.viewer(db, user)
   saved = parking.changeable(db, viewer, id, tx.now)
   changed =

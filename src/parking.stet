@@ -55,20 +55,37 @@ export mutation book(
       and not booking.is_canceled
   }
 
-  viewer = access.viewer(db, user)
+  claim if succeeds {
+    booking =
+      new_booking(old db, access.viewer(old db, user), offered, request, agency_id, (old tx).now)
+    identical((result, db), after_adding(old db, old tx, booking))
+  }
+
+  booking = new_booking(db, access.viewer(db, user), offered, request, agency_id, tx.now)
+  add(edit db, edit tx, booking)
+}
+
+// What the request would be booked as, if it's still on offer.
+pub fn new_booking(
+  db: State,
+  viewer: Viewer,
+  offered: Plan,
+  request: Request,
+  agency_id: Str,
+  now: Moment,
+) -> Booking {
+  claim if succeeds {
+    result.flight.owner == agency_id and viewer.acts_for(agency_id)
+  }
+
   access.check_may_book_for(db, viewer, agency_id)
 
   (size, stay) = (request.visit.size, offers.stay_of(request.visit))
-  plan = offers.plan_for(db.apron(stay.start, none), size, stay, tx.now)
+  plan = offers.plan_for(db.apron(stay.start, none), size, stay, now)
   offers.check_as_offered(plan, offered)
-  booking = Booking { size, plan, flight: Private(agency_id, checked_flight(request.flight, plan)) }
+  flight = checked_flight(request.flight, plan)
   check_not_booked_twice(db, viewer, none, agency_id, request.flight.registration, stay)
-
-  id = tx.new_id()
-  db.bookings.insert(id, booking)
-  record(edit db, edit tx, id, booking, :booked)
-  proof state.own_row_is_ignored(old db, db, id, none, size, stay)
-  id
+  Booking { size, plan, flight: Private(agency_id, flight) }
 }
 
 // Swaps two short stops for a full stay in one step. They're never given up first, in the hope of
@@ -221,6 +238,23 @@ pub fn check_not_booked_twice(
       field: "flight.registration",
     )
   }
+}
+
+fn add(edit db: State, edit tx: Tx, booking: Booking) -> Text {
+  id = tx.new_id()
+  db.bookings.insert(id, booking)
+  record(edit db, edit tx, id, booking, :booked)
+  proof state.own_row_is_ignored(old db, db, id, none, booking.size, booking.plan.stay())
+  id
+}
+
+// The same as a value, for claims.
+pub fn after_adding(db: State, tx: Tx, booking: Booking) -> (Text, State) {
+  var after = copy db, scratch = copy tx
+
+  // allow(lost-edit): only the book is wanted.
+  id = add(edit after, edit scratch, booking)
+  (id, after)
 }
 
 pub fn save(edit db: State, edit tx: Tx, id: Str, booking: Booking, step: Step, reason: Str = "") {

@@ -237,6 +237,24 @@ pub fn book_is_the_same(
     alike.same_visits(one, other, viewer, none, agency_id, request.flight.registration, stay)
   }
 
+  first = outcome(
+    () => parking.new_booking(one, access.viewer(one, user), offered, request, agency_id, tx.now)
+  )
+  second = outcome(
+    () => parking.new_booking(
+      other,
+      access.viewer(other, user),
+      offered,
+      request,
+      agency_id,
+      tx.now,
+    )
+  )
+  prove identical(first, second)
+  if first is :replied(booking) {
+    alike.same_additions(one, other, one.agents.get(user.id), tx, booking)
+  }
+
   a = outcome(() => parking.book(user, edit one, edit tx, offered, request, agency_id))
   b = outcome(() => parking.book(user, edit other, edit other_tx, offered, request, agency_id))
   prove identical(a, b)
@@ -278,6 +296,9 @@ pub fn save_is_the_same(
     second =
       outcome(() => changes.changed_booking(other, viewer, id, saved, request, offered, tx.now))
     prove identical(first, second)
+    if first is :replied(booking) {
+      alike.same_saves(one, other, viewer.agency_id, tx, id, booking, :changed)
+    }
   }
 
   a = outcome(() => changes.save(user, edit one, edit tx, id, offered, change))
