@@ -303,3 +303,16 @@ test "the chart draws an offer on just the stand that it's for" with scenarios, 
       == "On offer: Full stay, Tue 2 Mar, 10:00 – Thu 4 Mar, 18:00"
   })
 }
+
+test "a type that's typed over another isn't booked at the other's size" with scenarios, test_tabs {
+  play(() => {
+    tab = open_airport().ann.open_tab("/request")
+    fill_in(tab)
+    tab.type("Aircraft type", "phenom")
+    tab.click(css("[role=option]"))
+    tab.type("Aircraft type", "Gulfstream G550")
+    tab.click("Book the full stay")
+    expect tab.texts(css(".stand-sign")) == ["Stand 2"]
+    expect tab.is_visible("Gulfstream G550 · 28.5 × 29.4 m · Meltemi")
+  })
+}
