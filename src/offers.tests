@@ -316,3 +316,45 @@ test "a type that's typed over another isn't booked at the other's size" with sc
     expect tab.is_visible("Gulfstream G550 · 28.5 × 29.4 m · Meltemi")
   })
 }
+
+// The ways to enter a type, and the wingspan and length that belong to each.
+table TypeEntry | text: Str          | is_picked: Bool | wingspan: Str | length: Str {
+  picked_small  | "phenom"           | true            | "16.0"        | "15.7"
+  picked_large  | "g550"             | true            | "28.5"        | "29.4"
+  typed_small   | "Pilatus PC-12"    | false           | "16.3"        | "14.4"
+  typed_loosely | " gulfstream g650" | false           | "30.4"        | "30.5"
+  unlisted      | "Airbus A320"      | false           | ""            | ""
+  erased        | ""                 | false           | ""            | ""
+}
+
+test "whatever type came before, the form has the new type's size or else none"
+    with scenarios, test_tabs {
+  play(() => {
+    ann = open_airport().ann
+    var booked = request("SX-ANN", "02T10:00", "02T12:00")
+    booked.flight.model = "Gulfstream G280"
+    tab = ann.open_tab(each("/request", "/bookings/{book(ann, booked)}/change"))
+    for first in TypeEntry.all.reversed() {
+      for second in TypeEntry.all {
+        for entry in [first, second] {
+          tab.type("Aircraft type", entry.text)
+          if entry.is_picked { tab.click(css("[role=option]")) }
+          expect (tab.value("Wingspan (m)"), tab.value("Length (m)"))
+            == (entry.wingspan, entry.length)
+        }
+      }
+    }
+  })
+}
+
+test "a size that the agent entered stays while they tidy the type's name"
+    with scenarios, test_tabs {
+  play(() => {
+    tab = open_airport().ann.open_tab("/request")
+    (typed, tidied) = each(("Airbus A32", "Airbus A320"), ("gulfstream g550", "Gulfstream G550"))
+    tab.type("Aircraft type", typed)
+    tab.type("Wingspan (m)", "35.8")
+    tab.type("Aircraft type", tidied)
+    expect tab.value("Wingspan (m)") == "35.8"
+  })
+}
