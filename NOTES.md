@@ -34,6 +34,7 @@
 - There's no gap between two aircraft on a stand, so one may arrive at the minute that another leaves.
 - There's no season. A stay can be booked up to a year ahead, for up to 30 days.
 - The agent books the other airport. This book only records where the aircraft will wait.
+- A listed aircraft type fills in its size, whether it's picked or typed in full. Changing it to one that isn't listed clears the size.
 - Of the stands that are free, an aircraft gets the smallest, which keeps the large ones for large aircraft.
 - The drop-off begins at the arrival, and the pick-up ends at the departure. They may be on different stands.
 - An offer holds nothing. Accepting it books the times that were shown, on another stand if need be, or else nothing.

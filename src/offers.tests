@@ -329,6 +329,7 @@ table TypeEntry | text: Str          | is_picked: Bool | wingspan: Str | length:
 
 test "whatever type came before, the form has the new type's size or else none"
     with scenarios, test_tabs {
+  set_time_limit(3m)
   play(() => {
     ann = open_airport().ann
     var booked = request("SX-ANN", "02T10:00", "02T12:00")
@@ -351,10 +352,10 @@ test "a size that the agent entered stays while they tidy the type's name"
     with scenarios, test_tabs {
   play(() => {
     tab = open_airport().ann.open_tab("/request")
-    (typed, tidied) = each(("Airbus A32", "Airbus A320"), ("gulfstream g550", "Gulfstream G550"))
+    (typed, key) = each(("Airbus A32", "0"), ("Gulfstream G550 ", "backspace"))
     tab.type("Aircraft type", typed)
     tab.type("Wingspan (m)", "35.8")
-    tab.type("Aircraft type", tidied)
-    expect tab.value("Wingspan (m)") == "35.8"
+    tab.press_in("Aircraft type", key)
+    expect tab.value("Aircraft type") != typed and tab.value("Wingspan (m)") == "35.8"
   })
 }

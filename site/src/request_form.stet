@@ -57,9 +57,23 @@ pub view RequestFields(edit request: Draft<Request>) {
   </div>
 }
 
-// Picking a type fills in its size.
+// A listed type fills in its size, which goes when the type does. If it stayed, a larger aircraft
+// could be booked at a smaller one's size.
 view AircraftPicker(edit request: Draft<Request>) {
   live typed = @request.flight.model.text()
+
+  fn retype(model: Str) {
+    (size_before, listed_size) = (suggestions.size_of(@typed), suggestions.size_of(model))
+    editing.enter(edit @request.flight.model, model)
+    if listed_size == size_before { return }
+
+    if listed_size is some(size) {
+      @request.visit.size.set(size)
+    } else {
+      editing.enter(edit @request.visit.size.wingspan, "")
+      editing.enter(edit @request.visit.size.length, "")
+    }
+  }
 
   <label>
     "Aircraft type"
@@ -68,7 +82,7 @@ view AircraftPicker(edit request: Draft<Request>) {
       options={suggestions.aircraft_like(@typed)}
       form-part={edit @request.flight.model}
       required
-      on.input={editing.enter(edit @request.flight.model, value)}
+      on.input={retype(value)}
       on.pick={
         editing.enter(edit @request.flight.model, value.name)
         @request.visit.size.set(value.size)

@@ -45,6 +45,12 @@ pub fn aircraft_like(typed: Str) -> List<AircraftType> {
   aircraft_types.filter(it => text_search.contains(it.name, typed))
 }
 
+// Returns none unless this is the whole name of a listed type.
+pub fn size_of(typed: Str) -> Dimensions? {
+  name = typed.trim()
+  aircraft_types.first_where(it => it.name.equals_no_case_ascii(name))?.size
+}
+
 pub fn airports_like(typed: Str) -> List<Text> {
   airports.filter(it => text_search.contains(it, typed))
 }
