@@ -2,6 +2,7 @@ import test_tabs { css }
 import server/scenarios { becomes_true, wait }
 import ./apron { light_jet }
 import ./airport { Airport, anns_full_stay, anns_stops, book, cancel, held, open_airport, request }
+import ./changes { change }
 import ./main { play }
 
 test "a booking's screen has both stops, in Greek time and UTC" with scenarios, test_tabs {
@@ -110,5 +111,24 @@ test "a coordinator moves an aircraft aside, which opens a full stay for another
     tab.click("Full stay to stand 1")
     expect held(bo, in_the_way) == ["1: Wed 3 Mar, 10:00 – 12:00"]
     expect ann.open_tab("/bookings/{id}").is_visible("A full stay has opened for SX-ANN")
+  })
+}
+
+test "canceling for one aircraft doesn't cancel the one that has replaced it"
+    with scenarios, test_tabs {
+  play(() => {
+    Airport { office, ann, .. } = open_airport()
+    id = book(ann, request("SX-ANN", "02T10:00", "02T12:00"))
+    tab = ann.open_tab("/bookings/{id}")
+    tab.click("Cancel booking")
+    change(office, id, request("SX-NEW", "02T10:00", "02T12:00"))
+    tab.click("Yes, cancel it")
+    expect ann.send(Server.bookings.one(id)).summary.phase == :expected
+
+    // Having been told, she can still cancel it.
+    expect becomes_true(15s, () => tab.is_visible("Cancel SX-NEW's booking?"))
+    wait(1s)
+    tab.click("Yes, cancel it")
+    expect ann.send(Server.bookings.one(id)).summary.phase == :canceled
   })
 }
