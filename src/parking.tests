@@ -9,6 +9,7 @@ import ./airport {
   request, seen,
 }
 import ./apron { heavy_jet, light_jet }
+import ./changes { change }
 import ./main { play }
 import ./stands
 
@@ -222,6 +223,58 @@ test "a booking isn't canceled from a screen that's behind, or once it's over" w
       and e.code == "changed_elsewhere"
     wait(79h)
     expect cancel(ann, id) fails e and e.message == "This visit is over."
+  })
+}
+
+// What a colleague can edit, and whether someone who decides on the booking has to have seen it.
+table Edited   | matters: Bool {
+  registration | true
+  wingspan     | true
+  length       | true
+  arrival      | true
+  departure    | true
+  waits_at     | false
+  note         | false
+}
+
+fn with_edit(take wanted: Request, edited: Edited) -> Request {
+  match edited {
+    :registration => wanted.flight.registration = "SX-NEW"
+    :wingspan => wanted.visit.size.wingspan = 29.0
+    :length => wanted.visit.size.length = 29.0
+    :arrival => wanted.visit.arrival.time.hour = 9
+    :departure => wanted.visit.departure.time.hour = 19
+    :waits_at => wanted.flight.waits_at = "Rhodes"
+    :note => wanted.flight.note = "Two dogs"
+  }
+
+  wanted
+}
+
+test "every decision is refused if the aircraft or its times have changed, and only then"
+    with scenarios {
+  play(() => {
+    airport = open_airport()
+    Airport { office, ann, .. } = airport
+    id = airport.book_pair().0
+    (before, edited) = (seen(office, id), each(Edited.all))
+    change(ann, id, with_edit(ann.send(Server.changes.current(id)), edited))
+    spare = office.send(Server.stands.add(StandDetails {
+      name: "3",
+      largest: heavy_jet,
+      shortest_stop: 60,
+    }))
+
+    decision = each(
+      Server.parking.cancel(before, ""),
+      Server.parking.convert(before),
+      Server.parking.move(before, :pick_up, spare),
+    )
+    if edited.matters {
+      expect office.send(decision) fails e and e.code == "changed_elsewhere"
+    } else {
+      office.send(decision)
+    }
   })
 }
 
