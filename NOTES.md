@@ -48,6 +48,7 @@
 - Changing a booking's times or its aircraft's size gets a new offer, and the booking keeps what it has unless that's accepted. Changing anything else leaves its stops alone.
 - Once a visit has begun, a new departure keeps the aircraft on the stand that it's on, or gives it a new pick-up if it's away. A late flight can be given a new arrival.
 - A booking can be canceled until its departure, since the aircraft may never have come. The book goes by the plan, and doesn't know where an aircraft really is.
+- Converting, moving and canceling are refused if the booking's stops, registration or size have changed since the person saw them. A new note, type or waiting airport doesn't stop them.
 - A move keeps a stop's times, so the new stand has to be free for all of it and allow a stop that short.
 - Raising a stand's shortest stop doesn't change the stops that are already booked.
 - Accepting two short stops needs the name of the airport where the aircraft will wait.

@@ -11,12 +11,19 @@ import ./state { Agencies, State, agency_name }
 
 pub type Step = booking.Step
 
-// What a booking held when someone decided to convert, move or cancel it. The page sends this back,
-// and is refused if it's out of date.
-pub data Reservation { id: Text, plan: Plan, is_canceled: Bool }
+// What a booking held, and for which aircraft, when someone decided to convert, move or cancel it.
+// The page sends this back, and is refused if it's out of date.
+pub data Reservation {
+  id: Text,
+  registration: Text,
+  size: Dimensions,
+  plan: Plan,
+  is_canceled: Bool,
+}
 
-pub fn Reservation.new(id: Str, saved: Booking) -> Reservation {
-  Reservation { id, plan: saved.plan, is_canceled: saved.is_canceled }
+pub fn Reservation.new(id: Str, saved: Booking, flight: Flight) -> Reservation {
+  Booking { size, plan, is_canceled, .. } = saved
+  Reservation { id, registration: flight.registration, size, plan, is_canceled }
 }
 
 // Where the plan has the aircraft now. The book doesn't know where it really is.
@@ -28,13 +35,7 @@ pub table Phase | label: Str {
   canceled      | "Canceled"
 }
 
-pub data Summary {
-  reservation: Reservation,
-  agency: Text,
-  size: Dimensions,
-  flight: Flight,
-  phase: Phase,
-}
+pub data Summary { reservation: Reservation, agency: Text, flight: Flight, phase: Phase }
 
 pub data Entry { time: Moment, person: Text, step: Step, plan: Plan, reason: Text }
 
@@ -77,11 +78,11 @@ pub fn summarize(
   saved: Booking,
   now: Moment,
 ) -> Summary? {
+  flight = try access.flight(viewer, saved)
   Summary {
-    flight: try access.flight(viewer, saved),
-    reservation: Reservation(id, saved),
+    flight,
+    reservation: Reservation(id, saved, flight),
     agency: agency_name(agencies, saved),
-    size: saved.size,
     phase: phase_of(saved, now),
   }
 }

@@ -11,7 +11,7 @@ import ../share/sizes { Dimensions }
 import ./access { Viewer }
 import ./apron { Apron }
 import ./booking { Booking }
-import ./bookings { Summary }
+import ./bookings { Reservation, Summary }
 import ./state { Agencies, State }
 
 pub data Opening { summary: Summary, stop: Stop }
@@ -43,7 +43,8 @@ export query overview(user: User, db: State, now: Now) -> Overview {
 // In high summer there are hundreds of pairs, so the apron is read once for them all.
 fn openings(whole_apron: Apron, pairs: [Summary], now: Moment) -> List<Opening> {
   found = pairs.filter_map(summary => {
-    Opening { summary, stop: try opening(whole_apron, summary.size, summary.reservation.plan, now) }
+    Reservation { size, plan, .. } = summary.reservation
+    Opening { summary, stop: try opening(whole_apron, size, plan, now) }
   })
 
   found.sorted_by(it => it.stop.period.start)

@@ -94,7 +94,7 @@ export mutation convert(user: User, edit db: State, edit tx: Tx, seen: Seen<Rese
   claim succeeds
     == ((old db).bookings.row(seen.value.id) is some(before)
       and access.works_for(old db, user, before.agency_id())
-      and seen.value == Reservation(seen.value.id, before)
+      and is_as_seen(seen.value, access.viewer(old db, user), before)
       and can_convert(old db, seen.value.id, before, (old tx).now))
   claim if fails { identical(db, old db) }
   claim db.bookings.differs_only_at(old db.bookings, seen.value.id)
@@ -156,6 +156,7 @@ export mutation move(
   claim if succeeds {
     user.role >= Role.coordinator.rank()
       and (old db).bookings.row(seen.value.id) is some(before)
+      and is_as_seen(seen.value, access.viewer(old db, user), before)
       and before.plan.moved(part, stand_id) is some(moved)
       and identical(db.bookings.row(seen.value.id), some(Booking { ..before, plan: moved }))
   }
@@ -185,7 +186,7 @@ export mutation cancel(
   claim succeeds
     == ((old db).bookings.row(seen.value.id) is some(before)
       and access.works_for(old db, user, before.agency_id())
-      and seen.value == Reservation(seen.value.id, before)
+      and is_as_seen(seen.value, access.viewer(old db, user), before)
       and not before.is_canceled
       and (old tx).now < before.plan.stay().end)
   claim db.bookings.differs_only_at(old db.bookings, seen.value.id)
@@ -209,8 +210,17 @@ pub fn changeable(db: State, viewer: Viewer, id: Str, now: Moment) -> Booking {
 // Returns the booking if it can still be changed, and is as the person saw it.
 fn current_booking(db: State, viewer: Viewer, seen: Seen<Reservation>, now: Moment) -> Booking {
   saved = changeable(db, viewer, seen.value.id, now)
-  seen.check_unchanged(Reservation(seen.value.id, saved))
+  flight = access.flight(viewer, saved) else panic("the viewer was given this booking")
+  seen.check_unchanged(Reservation(seen.value.id, saved, flight))
   saved
+}
+
+// Whether the booking is for the aircraft that the person saw, and has the stops that they saw.
+spec fn is_as_seen(seen: Reservation, viewer: Viewer, booking: Booking) -> Bool {
+  access.flight(viewer, booking)?.registration == seen.registration
+    and booking.size == seen.size
+    and booking.plan == seen.plan
+    and booking.is_canceled == seen.is_canceled
 }
 
 pub fn checked_flight(flight: Flight, plan: Plan) -> Flight {

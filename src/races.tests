@@ -5,6 +5,7 @@ import server/backend { Tx, fake_user }
 import server/private_rows { Private }
 import server/saved_state
 import ../share/airport_time { greek }
+import ../share/flight { Flight }
 import ../share/plan { Period, Plan, Stop, pair }
 import ./airport { request }
 import ./apron { heavy_jet, stand_for }
@@ -40,14 +41,16 @@ fn on_stand(start: Str, end: Str) -> Stop {
   Stop { stand_id: "1", period }
 }
 
+fn anns_flight() -> Flight { request("SX-ANN", "02T10:00", "04T18:00").flight }
+
 fn anns_pair() -> Booking {
   plan = pair(on_stand("02T10:00", "02T11:00"), on_stand("04T17:00", "04T18:00"))
-  flight = request("SX-ANN", "02T10:00", "04T18:00").flight
-  Booking { size: heavy_jet, plan, flight: Private("meltemi", flight) }
+  Booking { size: heavy_jet, plan, flight: Private("meltemi", anns_flight()) }
 }
 
 fn make_call(edit db: State, edit tx: Tx, call: Call) {
-  (user, seen) = (fake_user(call.caller()), Seen.of(Reservation("pair", anns_pair())))
+  (user, seen) =
+    (fake_user(call.caller()), Seen.of(Reservation("pair", anns_pair(), anns_flight())))
   match call {
     :convert => parking.convert(user, edit db, edit tx, seen)
     :cancel => parking.cancel(user, edit db, edit tx, seen, "")

@@ -27,7 +27,7 @@ view BookingScreen(id: Text) at "/bookings/{id}" in Shell {
         <KindBadge plan={@plan}/>
         <PhaseLabel phase={@summary.phase}/>
       </div>
-      <p>"{@summary.flight.model} · {@summary.size.label()} · {@summary.agency}"</p>
+      <p>"{@summary.flight.model} · {@summary.reservation.size.label()} · {@summary.agency}"</p>
     </hgroup>
     if @is_open {
       <div class="row">
