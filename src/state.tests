@@ -172,3 +172,33 @@ test "a stand can't be shrunk, closed or retired until the stops on it are over"
   expect broken("kostas", now: 640, db => db.stands.put("large", changed)) == ""
   expect broken("kostas", now: 640, db => db.stands.remove("large")).contains("never changes")
 }
+
+// ## Starting a release
+
+// A release that changes the invariants tests every saved booking as if it were new, and answers
+// nobody until it's done. Returns the name of the rule that would stop it, or else "".
+fn broken_at_start(bookings: [Booking]) -> Text {
+  var db = State {}, tx = saved_state.fake_tx("kostas", minute(0), Role.coordinator.rank())
+  for number, saved in bookings {
+    db.bookings.put("{number}", saved)
+    for (_, stop) in saved.plan.parts() {
+      db.stands.put(stop.stand_id, stand_for(heavy_jet, stop.stand_id))
+    }
+  }
+
+  saved_state.run_rules(State {}, db, edit tx)
+  tx.broken_rule.map(error => "{error.text()}") else ""
+}
+
+// Every stand is taken for an hour at a time, with no gaps.
+fn hourly_bookings(count: Int, stands: Int) -> List<Booking> {
+  List.filled_by(count, number => {
+    start = number / stands * 60
+    booking("meltemi", :full_stay(stop("{number % stands}", start, start + 60)))
+  })
+}
+
+// The test's time limit is what fails if that takes minutes.
+test "a release starts promptly on five summers of bookings" {
+  expect broken_at_start(hourly_bookings(12_000, 20)) == ""
+}
