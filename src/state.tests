@@ -199,6 +199,46 @@ fn hourly_bookings(count: Int, stands: Int) -> List<Booking> {
 }
 
 // The test's time limit is what fails if that takes minutes.
-test "a release starts promptly on five summers of bookings" {
-  expect broken_at_start(hourly_bookings(12_000, 20)) == ""
+test "a release starts promptly on five summers of bookings, however they're spread" {
+  expect broken_at_start(hourly_bookings(12_000, each(1, 20, 12_000))) == ""
+}
+
+test "a release doesn't start on a book that has a clash" {
+  extra = booking("zephyr", :full_stay(stop("3", 119, 179)))
+  expect broken_at_start(hourly_bookings(40, 20) + [extra]).contains("same stand")
+  expect broken_at_start(hourly_bookings(40, 20) + [Booking { ..extra, is_canceled: true }]) == ""
+}
+
+type Hour = Int where 0 <= it <= 11
+type Hours = Int where 1 <= it <= 4
+data DrawnStop { is_on_large: Bool, start: Hour, length: Hours }
+data DrawnBooking { first: DrawnStop, pick_up: DrawnStop?, is_canceled: Bool }
+
+fn DrawnStop.after(self, hour: Int) -> Stop {
+  start = (hour + @start) * 60
+  stop(if @is_on_large { "large" } else { "small" }, start, start + @length * 60)
+}
+
+fn DrawnBooking.plan(self) -> Plan {
+  pick_up = @pick_up else return :full_stay(@first.after(0))
+  pair(@first.after(0), pick_up.after(@first.start + @first.length + 2))
+}
+
+test "a start finds a clash exactly if two aircraft share a stand in some hour" (
+  drawn: [DrawnBooking; 4],
+) {
+  var db = State {}, taken = Set<(Text, Int)>(), is_shared = false
+  for number, one in drawn {
+    saved = Booking { ..booking("meltemi", one.plan()), is_canceled: one.is_canceled }
+    db.bookings.put("{number}", saved)
+    for (_, held) in saved.plan.parts() {
+      for hour in 0..36 {
+        if one.is_canceled or not held.period.has(minute(hour * 60)) { continue }
+        if taken.has((held.stand_id, hour)) { is_shared = true }
+        taken.add((held.stand_id, hour))
+      }
+    }
+
+    expect db.has_no_clashes() == not is_shared
+  }
 }
