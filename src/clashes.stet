@@ -10,14 +10,48 @@ fn State.adds_no_clash(self, id: Str, was: Booking?, now: Booking?) -> Bool {
       and (was?.holds(last) == true or @is_free(last, id)))
 }
 
+// Tests the whole book. Once the stops are in order, each only has to be compared with the next.
 fn State.has_no_clashes(self) -> Bool {
   claim if result { @is_valid() }
 
-  for (id, booking) in @bookings.all().to_list() {
-    if not @adds_no_clash(id, none, booking) { return false }
+  var held = @held_stops()
+  held.sort_by(((_, stop)) => (stop.stand_id[..], stop.period.start))
+  for i in 1..held.size {
+    if not comes_before(held[i - 1].1, held[i].1) { return false }
+  }
+
+  prove every j in 0..held.size {
+    every i in 0..j { comes_before(held[i].1, held[j].1) }
+  }
+
+  prove every one in held {
+    every other in held { one.0 == other.0 or not one.1.clashes_with(other.1) }
   }
 
   true
+}
+
+// The stops of the bookings that aren't canceled, each with its booking's id.
+fn State.held_stops(self) -> List<(Text, Stop)> {
+  claim every id: Text {
+    if @bookings.row(id) is some(booking) and not booking.is_canceled {
+      result.has((id, booking.plan.first())) and result.has((id, booking.plan.last()))
+    }
+  }
+
+  var held = List<(Text, Stop)>()
+  for (id, booking) in @bookings.all().to_list() {
+    if booking.is_canceled { continue }
+    held.push((id, booking.plan.first()))
+    if booking.plan is :drop_and_go(pair) { held.push((id, pair.pick_up)) }
+  }
+
+  held
+}
+
+fn comes_before(one: Stop, other: Stop) -> Bool {
+  one.stand_id < other.stand_id
+    or (one.stand_id == other.stand_id and one.period.end <= other.period.start)
 }
 
 // At no moment do two aircraft have the same stand.

@@ -166,17 +166,20 @@ pub State is saved_state.Stored {
 
   // A release also tests this on the rows that it starts with.
   fn invariants(before: State, after: State, edit checks: saved_state.Checks) {
-    no_clashes = after.bookings.all_changes(
-      before.bookings,
-      (id, was, now) => after.adds_no_clash(id, was, now),
-    )
+    // A release starts from an empty State, so every booking that it finds counts as new. Testing
+    // those one at a time would read the whole book for each.
+    is_start = before.bookings.size() == 0
+    no_clashes = is_start
+      or after.bookings.all_changes(
+        before.bookings,
+        (id, was, now) => after.adds_no_clash(id, was, now),
+      )
     kept_apart = checks.keeps_rule("two aircraft never have the same stand at once", no_clashes)
     proved require kept_apart
 
-    // A release starts from an empty State, and has to test every row that it finds.
-    starts_apart = before.bookings.size() > 0 or after.has_no_clashes()
-    checks.guard_rule("no two saved bookings clash", starts_apart)
-    prove if before.bookings.size() == 0 and starts_apart { after.is_valid() }
+    starts_apart = not is_start or after.has_no_clashes()
+    checks.guard_rule("no two saved bookings have the same stand at once", starts_apart)
+    prove if is_start and starts_apart { after.is_valid() }
     proved require if before.is_valid() and checks.have_passed() { after.is_valid() }
   }
 }
