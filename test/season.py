@@ -84,6 +84,19 @@ def ask_for_other_times(client, first_day):
     assert slowest < SLOWEST_ANSWER and suggested > 10
 
 
+def send_long_registration(client, first_day):
+    """The registration is compared with that of every booking in the stay."""
+    agency_id = client.call("agencies/list")[0]["id"]
+    arrival = first_day + datetime.timedelta(days=30)
+    departure = arrival + datetime.timedelta(days=29)
+    visit = {"size": {"wingspan": 50, "length": 50}, "arrival": arrival.isoformat(), "departure": departure.isoformat()}
+    started = time.monotonic()
+    client.call("offers/quote", asked=visit, registration="a-" * 950_000, agency_id=agency_id)
+    seconds = time.monotonic() - started
+    print(f"offers/quote with a long registration: {seconds * 1000:.0f} ms")
+    assert seconds < SLOWEST_ANSWER
+
+
 def main():
     settings = {"ADMIN_EMAIL": LOGIN["email"], "ADMIN_PASSWORD": LOGIN["password"]}
     server = subprocess.Popen([os.environ["PROGRAM"]], env=os.environ | settings, stderr=subprocess.DEVNULL)
@@ -97,6 +110,7 @@ def main():
         assert load(client, "listing/page", shelf="current", query={})["total"] == booked
         assert len(load(client, "schedule/days", first_day=str(first_day.date()), count=32)["lanes"]) == STANDS
         ask_for_other_times(client, first_day)
+        send_long_registration(client, first_day)
     finally:
         server.terminate()
         server.wait()
