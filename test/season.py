@@ -6,6 +6,7 @@ PORT = int(os.environ["PORT"])
 STANDS, DAYS, REQUESTS = 20, 150, 2500
 SLOWEST_SCREEN = 2.0  # seconds
 SLOWEST_ANSWER = 0.5  # seconds, since it comes as the agent types
+LONGEST_TEXT = 1_900_000  # bytes, of the 2 MB that the server accepts
 LOGIN = {"email": "admin@example.com", "password": "a-long-password"}
 
 
@@ -15,6 +16,11 @@ class Client:
         self.cookie = ""
 
     def call(self, export, **arguments):
+        status, reply = self.post(export, arguments)
+        assert status < 300, (export, status, reply)
+        return reply
+
+    def post(self, export, arguments):
         self.connection.request("POST", f"/_calls/{export}", json.dumps(arguments), {
             "content-type": "application/json",
             "origin": f"http://127.0.0.1:{PORT}",
@@ -23,10 +29,9 @@ class Client:
         })
         reply = self.connection.getresponse()
         body = reply.read()
-        assert reply.status < 300, (export, reply.status, body)
         if reply.getheader("set-cookie"):
             self.cookie = reply.getheader("set-cookie").split(";")[0]
-        return json.loads(body or "null")
+        return reply.status, json.loads(body or "null")
 
 
 def signed_in():
@@ -84,17 +89,49 @@ def ask_for_other_times(client, first_day):
     assert slowest < SLOWEST_ANSWER and suggested > 10
 
 
-def send_long_registration(client, first_day):
-    """The registration is compared with that of every booking in the stay."""
+def lengthened(value):
+    """Gives copies of a call's arguments, each with one text made about as long as a call can be."""
+    if isinstance(value, str):
+        yield " " * LONGEST_TEXT + value
+        yield "a- " * (LONGEST_TEXT // 3)
+    elif isinstance(value, dict):
+        for name, part in value.items():
+            for longer in lengthened(part):
+                yield value | {name: longer}
+
+
+def time_long_texts(client, export, undo=lambda reply: None, **arguments):
+    slowest = 0
+    undo(client.call(export, **arguments))
+    for longer in lengthened(arguments):
+        started = time.monotonic()
+        status, reply = client.post(export, longer)
+        slowest = max(slowest, time.monotonic() - started)
+        assert status in (200, 400, 404, 409), (export, status, reply)
+        if status == 200:
+            undo(reply)
+    print(f"{export}: {slowest * 1000:.0f} ms at most, with a long text")
+    assert slowest < SLOWEST_ANSWER, f"{export} is too slow"
+
+
+def send_long_texts(client, first_day):
+    """No text may cost its length for each booking. These calls read a month of bookings."""
     agency_id = client.call("agencies/list")[0]["id"]
-    arrival = first_day + datetime.timedelta(days=30)
-    departure = arrival + datetime.timedelta(days=29)
-    visit = {"size": {"wingspan": 50, "length": 50}, "arrival": arrival.isoformat(), "departure": departure.isoformat()}
-    started = time.monotonic()
-    client.call("offers/quote", asked=visit, registration="a-" * 950_000, agency_id=agency_id)
-    seconds = time.monotonic() - started
-    print(f"offers/quote with a long registration: {seconds * 1000:.0f} ms")
-    assert seconds < SLOWEST_ANSWER
+    arrival = first_day + datetime.timedelta(days=30, hours=3)
+    times = {"arrival": arrival.isoformat(), "departure": (arrival + datetime.timedelta(days=29)).isoformat()}
+    visit, too_large = (times | {"size": {"wingspan": span, "length": span}} for span in (15, 50))
+    request = {"visit": visit, "flight": {"registration": "SX-ANN", "model": "Jet", "waits_at": "Athens", "note": ""}}
+    offer = client.call("offers/quote", asked=visit)["offer"]
+
+    def cancel(id):
+        client.call("parking/cancel", seen=client.call("bookings/one", id=id)["summary"]["reservation"], reason="")
+
+    time_long_texts(client, "listing/page", shelf="current", query={"search": "jet", "sort": "arrival"})
+    time_long_texts(client, "parking/book", cancel, offered=offer, request=request, agency_id=agency_id)
+    time_long_texts(client, "offers/quote", asked=too_large, registration="SX-ANN", agency_id=agency_id)
+    id = client.call("parking/book", offered=offer, request=request, agency_id=agency_id)
+    time_long_texts(client, "changes/quote", id=id, asked=too_large, registration="SX-ANN")
+    time_long_texts(client, "changes/save", id=id, offered=offer, change={"was": request, "now": request})
 
 
 def main():
@@ -110,7 +147,7 @@ def main():
         assert load(client, "listing/page", shelf="current", query={})["total"] == booked
         assert len(load(client, "schedule/days", first_day=str(first_day.date()), count=32)["lanes"]) == STANDS
         ask_for_other_times(client, first_day)
-        send_long_registration(client, first_day)
+        send_long_texts(client, first_day)
     finally:
         server.terminate()
         server.wait()
