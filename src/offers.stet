@@ -82,13 +82,14 @@ pub fn other_visits(
     }
   }
 
+  aircraft = aircraft_key(registration)
   access.bookings_after(db, viewer, period.start)
     .filter(((other_id, other)) => {
       other_id != id
         and other.agency_id() == agency_id
         and other.plan.stay().overlaps(period)
         and access.flight(viewer, other) is some(theirs)
-        and aircraft_key(theirs.registration) == aircraft_key(registration)
+        and aircraft_key(theirs.registration) == aircraft
     })
     .map(((_, other)) => other.plan.stay())
 }
