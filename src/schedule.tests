@@ -71,3 +71,12 @@ test "a line marks the present, on today's chart only" with scenarios, test_tabs
     expect tab.count(css(".now")) == 0
   })
 }
+
+test "a departure at midnight is listed with the day that it ends" with scenarios, test_tabs {
+  play(() => {
+    ann = open_airport().ann
+    _ = book(ann, request("SX-ANN", "01T20:00", "03T00:00"))
+    expect ann.open_tab("/apron?day=2027-03-02").texts(css("tbody td"))
+      == ["Wed 3 Mar, 00:00 22:00Z", "SX-ANN Jet", "Departs", "2", "Full stay"]
+  })
+}
