@@ -1,6 +1,7 @@
 import test_tabs { BrowserTab, css }
 import server/scenarios { wait }
-import ./airport { book, cancel, open_airport, request }
+import ../share/airport_time { day_and_clock }
+import ./airport { book, cancel, open_airport, request, seen }
 import ./apron { light_jet }
 import ./main { play }
 
@@ -78,5 +79,40 @@ test "a departure at midnight is listed with the day that it ends" with scenario
     _ = book(ann, request("SX-ANN", "01T20:00", "03T00:00"))
     expect ann.open_tab("/apron?day=2027-03-02").texts(css("tbody td"))
       == ["Wed 3 Mar, 00:00 22:00Z", "SX-ANN Jet", "Departs", "2", "Full stay"]
+  })
+}
+
+test "paging through the days lists every arrival and departure just once"
+    with scenarios, test_tabs {
+  play(() => {
+    airport = open_airport()
+    _ = book(airport.bo, request("SX-BO", "04T10:00", "04T12:00"))
+
+    // The light jet's stay is on stand 1, and the heavy one gets a pair of stops on stand 2.
+    (arrival, departure) =
+      (each("01T23:00", "01T23:59", "02T00:00"), each("04T23:59", "05T00:00", "05T01:00"))
+    ids = [
+      book(airport.ann, request("SX-ONE", arrival, departure, size: light_jet)),
+      book(airport.ann, request("SX-TWO", arrival, departure)),
+    ]
+    var expected = List<Text>()
+    for id in ids {
+      for (_, stop) in seen(airport.ann, id).value.plan.parts() {
+        expected.extend([day_and_clock(stop.period.start), day_and_clock(stop.period.end)])
+      }
+    }
+
+    spans: List<(Text, Int)> = [("span=day&day=2027-03-01", 5), ("span=three&day=2027-02-27", 3)]
+    for (address, pages) in spans {
+      tab = airport.ann.open_tab("/apron?{address}")
+      var listed = List<Text>()
+      for _ in 0..pages {
+        listed.extend(tab.texts(css("tbody td:first-child")))
+        tab.click("Later")
+      }
+
+      expect listed.size == 6
+      for i, time in expected.sorted() { expect listed.sorted()[i].starts_with(time) }
+    }
   })
 }
