@@ -32,6 +32,7 @@
 - Each stand has its own shortest stop, which applies to full stays too.
 - A pair leaves at least 90 minutes between its stops, to fly away and come back.
 - There's no gap between two aircraft on a stand, so one may arrive at the minute that another leaves.
+- A departure at midnight is listed with the movements of the day that it ends.
 - There's no season. A stay can be booked up to a year ahead, for up to 30 days.
 - The agent books the other airport. This book only records where the aircraft will wait.
 - A listed aircraft type fills in its size, whether it's picked or typed in full. Changing it to one that isn't listed clears the size.

@@ -57,6 +57,7 @@ test "a day's movements are in order, with a departure before the arrival that f
       "Tue 2 Mar, 10:00 08:00Z", "SX-ANN Jet", "Arrives", "2", "Drop-off", "Meltemi",
       "Tue 2 Mar, 10:30 08:30Z", "SX-TWO Jet", "Arrives", "1", "Full stay", "Zephyr",
       "Tue 2 Mar, 11:00 09:00Z", "SX-ANN Jet", "Departs", "2", "Drop-off", "Meltemi",
+      "Wed 3 Mar, 00:00 22:00Z", "SX-TWO Jet", "Departs", "1", "Full stay", "Zephyr",
     ]
   })
 }

@@ -96,11 +96,16 @@ fn movements_in(lanes: [Lane], window: Period) -> List<Movement> {
         agency: visitor.agency,
       }
 
-      movements.extend([Movement { ..arrival, time: block.period.end, is_arrival: false }, arrival])
+      if block.period.start >= window.start { movements.push(arrival) }
+
+      // A stop that ends at midnight has no part in the next day, so it departs on this one.
+      if block.period.end <= window.end {
+        movements.push(Movement { ..arrival, time: block.period.end, is_arrival: false })
+      }
     }
   }
 
-  movements.filter(it => window.has(it.time)).sorted_by(it => (it.time, it.is_arrival))
+  movements.sorted_by(it => (it.time, it.is_arrival))
 }
 
 view Movements(lanes: List<Lane>, window: Period, shows_agency: Bool) {
