@@ -132,3 +132,15 @@ test "canceling for one aircraft doesn't cancel the one that has replaced it"
     expect ann.send(Server.bookings.one(id)).summary.phase == :canceled
   })
 }
+
+test "a time soon after midnight says that it's still the day before in UTC"
+    with scenarios, test_tabs {
+  play(() => {
+    ann = open_airport().ann
+    id = book(ann, request("SX-ANN", "02T01:00", "02T02:00"))
+    expect ann.open_tab("/bookings/{id}").texts(css(".stop dd"))
+      == ["01:00", "Tue 2 Mar · 23:00Z on 1 Mar", "02:00", "Tue 2 Mar · 00:00Z"]
+    expect ann.open_tab("/apron?day=2027-03-02").texts(css("tbody td:first-child"))
+      == ["Tue 2 Mar, 01:00 23:00Z on 1 Mar", "Tue 2 Mar, 02:00 00:00Z"]
+  })
+}
