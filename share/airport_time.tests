@@ -25,3 +25,16 @@ test "periods and lengths are written briefly" {
   expect from_to(Period { start, end: start + 1h }) == "Sat 10 Jul, 23:00 – Sun 11 Jul, 00:00"
   expect [40m, 2h, 54h + 5m].map(length) == ["40 min", "2 h", "2 d 6 h 5 min"]
 }
+
+type MinuteOfYear = Int where 0 <= it < 365 * 1440
+
+// The screens put a UTC time beside its Greek day, which a reader takes it to be on unless it says
+// otherwise.
+test "a reader gets the right UTC day and time" (start: MinuteOfYear) {
+  for hour in 0..24 {
+    moment = greek("2027-01-01T00:00") + 1m * start + 1h * hour
+    (time_read, own_day) = utc_clock(moment).cut_text(" on ")
+    day_read = own_day else day(moment)[4..]
+    expect "{day_read} {time_read}" == zone.format("%-d %b %H:%MZ", moment)
+  }
+}
