@@ -28,7 +28,7 @@
 | An admin | Everything | All that, and gives out roles |
 
 ## Other rules
-- Times are typed and shown in Greek time, wherever the person is. A time that the clocks skip is refused, and one that they repeat means the first.
+- Times are typed and shown in Greek time, wherever the person is. A time that the clocks skip is refused, and one that they repeat means the first. A time in UTC names its day if that isn't the Greek one.
 - Each stand has its own shortest stop, which applies to full stays too.
 - A pair leaves at least 90 minutes between its stops, to fly away and come back.
 - There's no gap between two aircraft on a stand, so one may arrive at the minute that another leaves.

@@ -25,8 +25,15 @@ pub fn days_from(first: Date, count: Int) -> Period? {
 
 pub fn clock(moment: Moment) -> Text { greece.format("%H:%M", moment) }
 
-// Flight plans are filed in UTC.
-pub fn utc_clock(moment: Moment) -> Text { zone.format("%H:%MZ", moment) }
+// Flight plans are filed in UTC. This is shown beside the Greek day, so it names its own if that
+// differs.
+pub fn utc_clock(moment: Moment) -> Text {
+  if time.date(moment) == date_of(moment) {
+    zone.format("%H:%MZ", moment)
+  } else {
+    zone.format("%H:%MZ on %-d %b", moment)
+  }
+}
 
 pub fn day(moment: Moment) -> Text { greece.format("%a %-d %b", moment) }
 

@@ -57,7 +57,7 @@ test "a day's movements are in order, with a departure before the arrival that f
       "Tue 2 Mar, 10:00 08:00Z", "SX-ANN Jet", "Arrives", "2", "Drop-off", "Meltemi",
       "Tue 2 Mar, 10:30 08:30Z", "SX-TWO Jet", "Arrives", "1", "Full stay", "Zephyr",
       "Tue 2 Mar, 11:00 09:00Z", "SX-ANN Jet", "Departs", "2", "Drop-off", "Meltemi",
-      "Wed 3 Mar, 00:00 22:00Z", "SX-TWO Jet", "Departs", "1", "Full stay", "Zephyr",
+      "Wed 3 Mar, 00:00 22:00Z on 2 Mar", "SX-TWO Jet", "Departs", "1", "Full stay", "Zephyr",
     ]
   })
 }
@@ -79,7 +79,7 @@ test "a departure at midnight is listed with the day that it ends" with scenario
     ann = open_airport().ann
     _ = book(ann, request("SX-ANN", "01T20:00", "03T00:00"))
     expect ann.open_tab("/apron?day=2027-03-02").texts(css("tbody td"))
-      == ["Wed 3 Mar, 00:00 22:00Z", "SX-ANN Jet", "Departs", "2", "Full stay"]
+      == ["Wed 3 Mar, 00:00 22:00Z on 2 Mar", "SX-ANN Jet", "Departs", "2", "Full stay"]
   })
 }
 

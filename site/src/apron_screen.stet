@@ -110,7 +110,7 @@ fn movements_in(lanes: [Lane], window: Period) -> List<Movement> {
 
 view Movements(lanes: List<Lane>, window: Period, shows_agency: Bool) {
   live columns = [
-    data_table.column("time", "Time", width: 210),
+    data_table.column("time", "Time", width: 290),
     data_table.column("aircraft", "Aircraft", width: 300),
     data_table.column("is_arrival", "Movement"),
     data_table.column("stand", "Stand"),

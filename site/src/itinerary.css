@@ -10,6 +10,7 @@
 .stop dl { display: grid; grid-template-columns: 1fr 1fr; gap: .5rem; margin: 0 }
 .stop dt, .stop dd { margin: 0; font-size: .82rem; font-weight: 400; color: var(--muted-foreground) }
 .stop .clock { font-size: 1.6rem; font-weight: 650; line-height: 1.25; color: var(--foreground); font-variant-numeric: tabular-nums }
+.utc { white-space: nowrap }
 
 .away {
   flex: 1 1 9rem; display: grid; place-content: center; justify-items: center; gap: .15rem; padding: .75rem;
