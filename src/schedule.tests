@@ -1,7 +1,7 @@
 import test_tabs { BrowserTab, css }
 import server/scenarios { wait }
 import ../share/airport_time { day_and_clock }
-import ./airport { book, cancel, open_airport, request, seen }
+import ./airport { Airport, book, cancel, open_airport, request, seen }
 import ./apron { light_jet }
 import ./main { play }
 
@@ -115,5 +115,16 @@ test "paging through the days lists every arrival and departure just once"
       expect listed.size == 6
       for i, time in expected.sorted() { expect listed.sorted()[i].starts_with(time) }
     }
+  })
+}
+
+test "the keyboard can find out just when a stand is taken" with scenarios, test_tabs {
+  play(() => {
+    Airport { ann, bo, .. } = open_airport()
+    _ = book(bo, request("SX-BO", "01T12:10", "01T13:25"))
+    tab = ann.open_tab("/apron")
+    tab.press_in("Stands and their stops", "tab")
+    wait(1s)
+    expect tab.texts(css("[role=tooltip]")) == ["Taken, Mon 1 Mar, 12:10 – 13:25"]
   })
 }
