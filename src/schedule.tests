@@ -1,9 +1,10 @@
 import test_tabs { BrowserTab, css }
 import server/scenarios { wait }
-import ../share/airport_time { day_and_clock }
+import ../share/airport_time { day_and_clock, wall }
 import ./airport { Airport, book, cancel, open_airport, request, seen }
 import ./apron { light_jet }
 import ./main { play }
+import ./stands
 
 fn is_drawn(tab: BrowserTab, stand: Str, bar: Str) -> Bool {
   tab.count(css("[aria-label='Stand {stand}'] .bar[aria-label='{bar}']")) == 1
@@ -126,5 +127,28 @@ test "the keyboard can find out just when a stand is taken" with scenarios, test
     tab.press_in("Stands and their stops", "tab")
     wait(1s)
     expect tab.texts(css("[role=tooltip]")) == ["Taken, Mon 1 Mar, 12:10 – 13:25"]
+  })
+}
+
+test "whatever has a tooltip can be reached by the keyboard, or is a link to the same facts"
+    with scenarios, test_tabs {
+  play(() => {
+    airport = open_airport()
+    Airport { office, ann, .. } = airport
+    id = airport.book_pair().0
+    small = office.send(Server.stands.list())[0].id
+    office.send(
+      Server.stands.close(small, wall("2027-03-03T10:00"), wall("2027-03-03T12:00"), "Paint")
+    )
+
+    // Between them, these draw every kind of bar.
+    tab = ann.open_tab("/bookings/{id}/change")
+    tab.type("Departure (Greek time)", "2027-03-04T19:00")
+    expect tab.count(css(".bar.offered")) == 2
+    for screen in [tab, each(ann, office).open_tab("/apron?day=2027-03-02&span=three")] {
+      expect screen.count(css("[data-tip]")) >= 4
+      expect screen.count(css("[data-tip]"))
+        == screen.count(css("[data-tip][tabindex='0'], button[data-tip], a[href] > [data-tip]"))
+    }
   })
 }
