@@ -32,7 +32,7 @@
 .bar > span { display: block; margin-inline: .35rem; line-height: 1.9rem; white-space: nowrap; overflow: hidden; }
 .bar b { margin-right: .15rem }
 a:hover > .bar { filter: brightness(1.12) }
-a:focus-visible > .bar { outline: 2px solid var(--foreground); outline-offset: 1px }
+.bar:focus-visible, a:focus-visible > .bar { outline: 2px solid var(--foreground); outline-offset: 1px }
 .bar.short > span { display: grid; place-content: center; height: 100%; padding: 0 }
 
 @container (max-width: 9rem) { .bar .model { display: none } }

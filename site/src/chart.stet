@@ -87,6 +87,7 @@ view VisitBar(visitor: Visitor, period: Period, window: Period) {
       period={period}
       window={window}
       label="{visitor.registration}, {visitor.part.label}"
+      is_link={true}
       class="visit"
       class.short={visitor.part is not :whole_stay}
     >
@@ -101,7 +102,16 @@ view VisitBar(visitor: Visitor, period: Period, window: Period) {
   </a>
 }
 
-view Bar(period: Period, window: Period, label: Str, children: view(), ...div) {
+// Its times are only in its tooltip, so it takes the focus, unless it's in a link that leads to
+// them.
+view Bar(
+  period: Period,
+  window: Period,
+  label: Str,
+  is_link: Bool = false,
+  children: view(),
+  ...div,
+) {
   live description = "{label}, {airport_time.from_to(period)}"
 
   <div
@@ -109,6 +119,7 @@ view Bar(period: Period, window: Period, label: Str, children: view(), ...div) {
     role="img"
     aria-label={@description}
     data-tip={@description}
+    tabindex={if not is_link { "0" }}
     style.left="{percent(window, period.start)}%"
     style.width="{percent(window, period.end) - percent(window, period.start)}%"
     ...

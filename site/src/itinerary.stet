@@ -62,6 +62,8 @@ view Time(label: Str, moment: Moment) {
   <div>
     <dt>{label}</dt>
     <dd class="clock">{airport_time.clock(moment)}</dd>
-    <dd>"{airport_time.day(moment)} · " <span class="utc">{airport_time.utc_clock(moment)}</span></dd>
+    <dd>
+      "{airport_time.day(moment)} · " <span class="utc">{airport_time.utc_clock(moment)}</span>
+    </dd>
   </div>
 }
