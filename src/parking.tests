@@ -323,3 +323,13 @@ test "only a coordinator moves a stop, and only to a stand that suits it" with s
     expect held(ann, id) == ["2: Tue 2 Mar, 10:00 – 11:00", "3: Thu 4 Mar, 17:00 – 18:00"]
   })
 }
+
+test "a stand that's shown as free from 12:00 isn't held for seconds longer" with scenarios {
+  play(() => {
+    Airport { ann, bo, .. } = open_airport()
+    answer = bo.send(Server.offers.quote(request("SX-BO", "02T10:00", "02T12:00:30").visit))
+    if answer.offer is not none { _ = book(bo, request("SX-BO", "02T10:00", "02T12:00:30")) }
+    expect offered(ann, request("SX-ANN", "02T12:00", "02T14:00"))
+      == ["2: Tue 2 Mar, 12:00 – 14:00"]
+  })
+}
