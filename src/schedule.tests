@@ -1,9 +1,14 @@
+import calls { Edit }
 import test_tabs { BrowserTab, css }
 import server/scenarios { wait }
-import ../share/airport_time { day_and_clock, wall }
+import ../share/airport_time { day_and_clock, greek, wall }
+import ../share/plan { Plan, Stop }
+import ./agencies
 import ./airport { Airport, book, cancel, open_airport, request, seen }
 import ./apron { light_jet }
+import ./changes
 import ./main { play }
+import ./parking
 import ./stands
 
 fn is_drawn(tab: BrowserTab, stand: Str, bar: Str) -> Bool {
@@ -150,5 +155,32 @@ test "whatever has a tooltip can be reached by the keyboard, or is a link to the
       expect screen.count(css("[data-tip]"))
         == screen.count(css("[data-tip][tabindex='0'], button[data-tip], a[href] > [data-tip]"))
     }
+  })
+}
+
+test "a time only gets into the book if it's a whole minute, as it will be shown" with scenarios {
+  play(() => {
+    Airport { office, ann, .. } = open_airport()
+    (id, stand_id) = (
+      book(ann, request("SX-ANN", "02T10:00", "02T12:00")),
+      office.send(Server.stands.list())[1].id,
+    )
+    seconds = each("", ":00.001", ":59")
+    (start, end) = each(("03T10:00{seconds}", "03T12:00"), ("03T10:00", "03T12:00{seconds}"))
+    wanted = request("SX-ANN", start, end)
+    (arrival, departure) = (wanted.visit.arrival, wanted.visit.departure)
+    period = Period { start: greek("2027-03-{start}"), end: greek("2027-03-{end}") }
+    offer = Plan.full_stay(Stop { stand_id, period })
+
+    // These are the calls that take a time.
+    edited = Edit.of(ann.send(Server.changes.current(id)), wanted)
+    agency_id = ann.send(Server.agencies.list())[0].id
+    reply = match each(0..3) {
+      0 => ann.post_call(Server.parking.book(offer, wanted, agency_id))
+      1 => ann.post_call(Server.changes.save(id, offer, edited))
+      else => office.post_call(Server.stands.close(stand_id, arrival, departure, "Paint"))
+    }
+
+    expect reply.status() == if seconds.is_empty() { 200 } else { 400 }
   })
 }
