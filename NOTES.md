@@ -28,7 +28,7 @@
 | An admin | Everything | All that, and gives out roles |
 
 ## Other rules
-- Times are typed and shown in Greek time, wherever the person is. A time that the clocks skip is refused, and one that they repeat means the first. A time in UTC names its day if that isn't the Greek one.
+- Times are typed and shown in Greek time, wherever the person is, and in whole minutes. A time that the clocks skip is refused, and one that they repeat means the first. A time in UTC names its day if that isn't the Greek one.
 - Each stand has its own shortest stop, which applies to full stays too.
 - A pair leaves at least 90 minutes between its stops, to fly away and come back.
 - There's no gap between two aircraft on a stand, so one may arrive at the minute that another leaves.
@@ -39,7 +39,7 @@
 - Of the stands that are free, an aircraft gets the smallest, which keeps the large ones for large aircraft.
 - The drop-off begins at the arrival, and the pick-up ends at the departure. They may be on different stands.
 - An offer holds nothing. Accepting it books the times that were shown, on another stand if need be, or else nothing.
-- When a request or a change gets no offer, other times are suggested, even if the stay was just too short. Times that are past, out of order, skipped by the clocks or over 30 days apart get none.
+- When a request or a change gets no offer, other times are suggested, even if the stay was just too short. Times that are past, out of order, not whole minutes, skipped by the clocks or over 30 days apart get none.
 - Times work if asking for them would get an offer. The arrival and the departure may each move, in steps of 15 minutes, up to four hours either way. Once a visit has begun, and the agent has left its arrival alone, only the departure moves.
 - The nearest times move the fewest minutes, adding the arrival's move to the departure's. Ties go to a full stay, then to the smaller move of the arrival, then the earlier arrival, then the earlier departure.
 - Up to three others follow the nearest, nearer ones first. Each end can go earlier or later, and the nearest in each of those four ways is shown, so both sides of what's in the way are. An end that doesn't move counts as going either way.

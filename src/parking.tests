@@ -328,7 +328,7 @@ test "a stand that's shown as free from 12:00 isn't held for seconds longer" wit
   play(() => {
     Airport { ann, bo, .. } = open_airport()
     answer = bo.send(Server.offers.quote(request("SX-BO", "02T10:00", "02T12:00:30").visit))
-    if answer.offer is not none { _ = book(bo, request("SX-BO", "02T10:00", "02T12:00:30")) }
+    expect answer.offer is none and answer.refusal == "Give times in whole minutes."
     expect offered(ann, request("SX-ANN", "02T12:00", "02T14:00"))
       == ["2: Tue 2 Mar, 12:00 – 14:00"]
   })
