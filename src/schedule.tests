@@ -184,3 +184,13 @@ test "a time only gets into the book if it's a whole minute, as it will be shown
     expect reply.status() == if seconds.is_empty() { 200 } else { 400 }
   })
 }
+
+test "a stand that's out of use isn't drawn as if it were free" with scenarios, test_tabs {
+  play(() => {
+    Airport { office, ann, .. } = open_airport()
+    _ = book(ann, request("SX-ANN", "01T12:00", "01T14:00"))
+    wait(3h)
+    office.send(Server.stands.set_in_use(office.send(Server.stands.list())[1].id, false))
+    expect ann.open_tab("/apron").texts(css(".lane-name small")) == ["16.0 × 16.0 m", "Out of use"]
+  })
+}
