@@ -4,7 +4,7 @@ import server/scenarios { wait }
 import ../share/airport_time { day_and_clock, greek, wall }
 import ../share/plan { Plan, Stop }
 import ./agencies
-import ./airport { Airport, book, cancel, open_airport, request, seen }
+import ./airport { Airport, book, cancel, offered, open_airport, request, seen }
 import ./apron { light_jet }
 import ./changes
 import ./main { play }
@@ -192,5 +192,38 @@ test "a stand that's out of use isn't drawn as if it were free" with scenarios, 
     wait(3h)
     office.send(Server.stands.set_in_use(office.send(Server.stands.list())[1].id, false))
     expect ann.open_tab("/apron").texts(css(".lane-name small")) == ["16.0 × 16.0 m", "Out of use"]
+  })
+}
+
+type Obstacle = nothing | booking | closure | out_of_use
+
+test "a stand looks free on the chart exactly if it's offered" with scenarios, test_tabs {
+  play(() => {
+    Airport { office, ann, bo } = open_airport()
+    large = office.send(Server.stands.list())[1].id
+    close = Server.stands.close(large, wall("2027-03-01T16:00"), wall("2027-03-01T18:00"), "Paint")
+
+    // Something else that day keeps its lane on the chart.
+    if each(true, false) {
+      _ = book(bo, request("SX-BO", "01T12:00", "01T13:00"))
+    } else {
+      office.send(
+        Server.stands.close(large, wall("2027-03-01T21:00"), wall("2027-03-01T22:00"), "Sweep")
+      )
+    }
+
+    wait(2h)
+    wanted = request("SX-TWO", "01T16:00", "01T18:00")
+    match each(Obstacle.all) {
+      :nothing => {}
+      :booking => _ = book(bo, wanted)
+      :closure => office.send(close)
+      :out_of_use => office.send(Server.stands.set_in_use(large, false))
+    }
+
+    tab = ann.open_tab("/apron")
+    looks_free = tab.count(css("[aria-label='Stand 2'] [aria-label$='16:00 – 18:00']")) == 0
+      and not tab.has_text(css("[aria-label='Stand 2']"), "Out of use")
+    expect looks_free == not offered(ann, wanted).is_empty()
   })
 }
