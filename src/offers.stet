@@ -162,7 +162,9 @@ pub fn can_be_asked(stay: Period) -> Bool {
 
 // Times are shown to the minute, so seconds would hold a stand where nobody could see them.
 pub fn moment_at(wall: LocalTime) -> Moment {
-  if wall.time.second != 0 or wall.time.ms != 0 { fail calls.invalid("Give times in whole minutes.") }
+  if wall.time.second != 0 or wall.time.ms != 0 {
+    fail calls.invalid("Give times in whole minutes.")
+  }
 
   airport_time.moment_at(wall)
     else fail calls.invalid("The clocks go forward then, so there's no such time.")

@@ -18,7 +18,7 @@ pub type Use = taken | closed(reason: Text) | visit(Visitor)
 
 pub data Block { period: Period, use: Use }
 
-pub data Lane { key stand_id: Text, stand: StandDetails, blocks: List<Block> }
+pub data Lane { key stand_id: Text, stand: StandDetails, is_in_use: Bool, blocks: List<Block> }
 
 pub data Schedule { window: Period, lanes: List<Lane> }
 
@@ -39,7 +39,12 @@ fn lanes(stands: [(Text, Stand)], stops: Map<Text, List<Block>>, window: Period)
     closures = stand.closures.map(it => Block { period: it.period, use: :closed(it.reason) })
     blocks = (closures + (stops.get(stand_id) else [])).filter(it => it.period.overlaps(window))
     if blocks.is_empty() and not stand.is_in_use { return none }
-    Lane { stand_id, stand: stand.details, blocks: blocks.sorted_by(it => it.period.start) }
+    Lane {
+      stand_id,
+      stand: stand.details,
+      is_in_use: stand.is_in_use,
+      blocks: blocks.sorted_by(it => it.period.start),
+    }
   })
 }
 

@@ -41,9 +41,11 @@ pub view Chart(lanes: List<Lane>, window: Period, offer: Plan? = none) {
       <div class="lane" role="group" aria-label="Stand {lane.stand.name}">
         <div class="lane-name">
           <span class="stand-sign">{lane.stand.name}</span>
-          <small>{lane.stand.largest.label()}</small>
+          <small>
+            if lane.is_in_use { {lane.stand.largest.label()} } else { "Out of use" }
+          </small>
         </div>
-        <div class="track">
+        <div class="track" class.closed={not lane.is_in_use}>
           for mark in @marks key mark.time {
             <span
               class="mark"
