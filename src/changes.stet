@@ -168,6 +168,23 @@ pub fn new_plan(room: Apron, saved: Booking, size: Dimensions, stay: Period, now
     room.offer(size, stay) == result
   }
 
+  // A new departure never takes an aircraft off the stand that it's on, or gives one that's away a
+  // stand for time that has passed.
+  claim if succeeds
+      and stay.start == saved.plan.stay().start
+      and stay.start < now < saved.departure() {
+    (first, last) = (saved.plan.first(), saved.plan.last())
+    if first.period.has(now) {
+      result.first().stand_id == first.stand_id and result.first().period.has(now)
+    } else if last.period.has(now) {
+      result.first() == first
+        and result.last().stand_id == last.stand_id
+        and result.last().period.start == last.period.start
+    } else {
+      result.first() == first and (result.last() == last or result.last().period.start >= now)
+    }
+  }
+
   old_stay = saved.plan.stay()
   is_same_arrival = stay.start == old_stay.start and size == saved.size
   if is_same_arrival and stay.end == old_stay.end { return saved.plan }
