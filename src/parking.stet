@@ -152,11 +152,14 @@ export mutation move(
   part: Part,
   stand_id: Text,
 ) {
-  claim db.bookings.differs_only_at(old db.bookings, seen.value.id)
-  claim if succeeds {
-    user.role >= Role.coordinator.rank()
+  claim succeeds
+    == (user.role >= Role.coordinator.rank()
       and (old db).bookings.row(seen.value.id) is some(before)
       and is_as_seen(seen.value, access.viewer(old db, user), before)
+      and can_move(old db, seen.value.id, before, part, stand_id, (old tx).now))
+  claim db.bookings.differs_only_at(old db.bookings, seen.value.id)
+  claim if succeeds {
+    (old db).bookings.row(seen.value.id) is some(before)
       and before.plan.moved(part, stand_id) is some(moved)
       and identical(db.bookings.row(seen.value.id), some(Booking { ..before, plan: moved }))
   }
@@ -172,6 +175,22 @@ export mutation move(
   }
 
   save(edit db, edit tx, id, Booking { ..saved, plan }, :moved)
+}
+
+// A stop can move until it's over, to a stand that has room for all of it.
+spec fn can_move(
+  db: State,
+  id: Str,
+  booking: Booking,
+  part: Part,
+  stand_id: Text,
+  now: Moment,
+) -> Bool {
+  not booking.is_canceled and any (own, stop) in booking.plan.parts() {
+    own == part
+      and now < stop.period.end
+      and db.has_room(booking.size, Stop { ..stop, stand_id }, id)
+  }
 }
 
 // This frees both short stops, or the full stay. It's allowed after the arrival's time, since the
