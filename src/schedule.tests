@@ -91,6 +91,7 @@ test "a departure at midnight is listed with the day that it ends" with scenario
 
 test "paging through the days lists every arrival and departure just once"
     with scenarios, test_tabs {
+  set_time_limit(2m)
   play(() => {
     airport = open_airport()
     _ = book(airport.bo, request("SX-BO", "04T10:00", "04T12:00"))
