@@ -3,7 +3,7 @@
 ## Open questions about the spec
 The first two can put an aircraft in harm's way, so they need an answer before the book is used.
 - **May an agent free a stand that their aircraft is due to be on?** Today they can cancel, or give a later arrival, even days into a stay, since the aircraft may never have come. If it's really there, the next aircraft is sent to its stand, and the stay so far leaves the chart. Canceling warns of that, and changing doesn't. The alternative is that only a coordinator may do so, or that someone records each landing.
-- **What happens when a larger aircraft comes for the pick-up, or a parked one's size was wrong?** Once the arrival has passed, a new size is refused with "That arrival has already passed", while a new registration or type is accepted with the old size. So the agent has to cancel and ask again, or leave a size that's wrong. The alternative is to find the pick-up a stand for the new size.
+- **What happens when a larger aircraft comes for the pick-up, or a parked one's size was wrong?** Once the arrival has passed, a new size is refused with "That arrival has already passed", while a new registration or type is accepted if the old size is left in the form. So the agent has to cancel and ask again, or leave a size that's wrong. The alternative is to find the pick-up a stand for the new size.
 - **May a pick-up that has begun be made as long as its stand is free?** Today a later departure stretches it, even to weeks, and the aircraft can't have a new short stop instead. That suits one that's delayed on the stand, and not one that hasn't come back yet.
 - **May a parked aircraft be towed to a stand that's only free from now on?** Today the new stand has to have been free since the arrival, so a coordinator may be unable to clear a stand that has to close. The alternative is a stay that's split between two stands.
 - **Should one agency be limited?** Today it can book every stand for a year, under any registrations, and make any number of calls. A coordinator can only cancel those one at a time, and shut the agent out.
