@@ -4,10 +4,6 @@
 The first two can put an aircraft in harm's way, so they need an answer before the book is used.
 - **May an agent free a stand that their aircraft is due to be on?** Today they can cancel, or give a later arrival, even days into a stay, since the aircraft may never have come. If it's really there, the next aircraft is sent to its stand, and the stay so far leaves the chart. Canceling warns of that, and changing doesn't. The alternative is that only a coordinator may do so, or that someone records each landing.
 - **What happens when a larger aircraft comes for the pick-up, or a parked one's size was wrong?** Once the arrival has passed, a new size is refused with "That arrival has already passed", while a new registration or type is accepted if the old size is left in the form. So the agent has to cancel and ask again, or leave a size that's wrong. The alternative is to find the pick-up a stand for the new size.
-- **May a pick-up that has begun be made as long as its stand is free?** Today a later departure stretches it, even to weeks, and the aircraft can't have a new short stop instead. That suits one that's delayed on the stand, and not one that hasn't come back yet.
-- **May a parked aircraft be towed to a stand that's only free from now on?** Today the new stand has to have been free since the arrival, so a coordinator may be unable to clear a stand that has to close. The alternative is a stay that's split between two stands.
-- **Should one agency be limited?** Today it can book every stand for a year, under any registrations, and make any number of calls. A coordinator can only cancel those one at a time, and shut the agent out.
-- **May an aircraft make another visit between its own two short stops?** Today the same agency is refused, since the visits overlap, though the stops don't.
 - **Should times that overlap the same aircraft's other visit count as working?** Asking for them gets an offer, but accepting it is refused. Since every suggestion has to be bookable, they aren't suggested once the form has the registration and the agency.
 
 ## Rules that must always hold
@@ -55,12 +51,15 @@ The first two can put an aircraft in harm's way, so they need an answer before t
 - A pair can be converted until its drop-off ends. Once the aircraft has landed, it can only stay on the stand that it's on.
 - Changing a booking's times or its aircraft's size gets a new offer, and the booking keeps what it has unless that's accepted. Changing anything else leaves its stops alone.
 - Once a visit has begun, a new departure keeps the aircraft on the stand that it's on, or gives it a new pick-up if it's away. A late flight can be given a new arrival.
+- A pick-up that has begun can be stretched for as long as its stand is free.
 - A booking can be canceled until its departure, since the aircraft may never have come. The book goes by the plan, and doesn't know where an aircraft really is.
 - Converting, moving and canceling are refused if the booking's stops, registration or size have changed since the person saw them. A new note, type or waiting airport doesn't stop them.
-- A move keeps a stop's times, so the new stand has to be free for all of it and allow a stop that short.
+- A move keeps a stop's times, so the new stand has to be free for all of it and allow a stop that short. That goes for a parked aircraft too.
 - Raising a stand's shortest stop doesn't change the stops that are already booked.
 - Accepting two short stops needs the name of the airport where the aircraft will wait.
 - "Still to arrive today" counts visits that haven't begun, and not aircraft that are coming back for a pick-up.
 - Days are shown without their year, except in the apron's heading and in the forms.
 - Someone who's made an agent again, after being a coordinator, is back in the agency that they had.
 - An agency can't book one registration for two visits that overlap. Two agencies can, since a refusal would tell one about the other's customer.
+- A visit runs from its arrival to its departure, so an aircraft makes no other between its own two stops.
+- No agency is limited in how much it books, or how many calls it makes.

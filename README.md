@@ -11,6 +11,11 @@ Open http://127.0.0.1:8081 and sign in. List the stands under Stands, and add an
     stet prove              # proves the claims
     stet test --scripts     # runs the tests, and then the built server
 
+## Limits
+- A parked aircraft moves only to a stand that's free for its whole stop, including the part that has passed. Otherwise, end the visit and book the rest as another.
+- No agency is limited, so one could book every stand. A coordinator can cancel its bookings one at a time, and shut its agents out.
+- An aircraft makes no other visit between its own two stops. Book those as separate short visits instead.
+
 ## What's proved
 The proofs take the store's word for what it does, and say nothing of a call that panics. They start from moments, so turning typed Greek times into those is only tested.
 
