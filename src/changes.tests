@@ -2,11 +2,12 @@ import calls { ExportCall }
 import test_tabs { css }
 import server/scenarios { TestClient, wait }
 import ./airport {
-  Airport, anns_stops, at_times_of, book, cancel, held, one_stand_airport, open_airport, request,
-  stops,
+  Airport, anns_stops, at_times_of, book, cancel, held, offered, one_stand_airport, open_airport,
+  request, seen, stops,
 }
-import ./apron { light_jet }
+import ./apron { heavy_jet, light_jet }
 import ./main { play }
+import ./stands
 
 // The call that accepts whatever is on offer now for the change.
 fn changing(person: TestClient, id: Str, wanted: Request) -> ExportCall<Request> {
@@ -118,6 +119,84 @@ test "a flight that has missed its arrival can be given a later one" with scenar
     wait(90m)
     change(ann, id, request("SX-ANN", "01T14:00", "01T18:00"))
     expect held(ann, id) == ["2: Mon 1 Mar, 14:00 – 18:00"]
+  })
+}
+
+// ## A new size, once the visit has begun
+
+// Gives Ann a pair from Tuesday 10:00 to Thursday 18:00, and waits until Wednesday 11:00, when
+// other aircraft have both stands.
+pub fn between_stops(airport: Airport, size: Dimensions) -> Text {
+  _ = book(airport.bo, request("SX-B1", "03T10:00", "03T12:00", size: light_jet))
+  _ = book(airport.bo, request("SX-B2", "03T10:00", "03T12:00"))
+  id = book(airport.ann, request("SX-ANN", "02T10:00", "04T18:00", size: size))
+  wait(48h)
+  id
+}
+
+const small_drop_off = "1: Tue 2 Mar, 10:00 – 10:40"
+
+test "a larger aircraft that comes for the pick-up gets a larger stand" with scenarios, test_tabs {
+  play(() => {
+    airport = open_airport()
+    id = between_stops(airport, light_jet)
+    tab = airport.ann.open_tab("/bookings/{id}/change")
+    tab.type("Wingspan (m)", "30")
+    tab.type("Length (m)", "30")
+    expect tab.texts(css(".stop .stand-sign")) == ["Stand 1", "Stand 2"]
+    expect tab.texts(css(".stop .clock")) == ["10:00", "10:40", "17:00", "18:00"]
+    tab.click("Change to these two stops")
+    expect tab.is_visible("Jet · 30.0 × 30.0 m · Meltemi")
+    expect held(airport.ann, id) == [small_drop_off, "2: Thu 4 Mar, 17:00 – 18:00"]
+    expect offered(airport.bo, request("SX-B3", "04T17:00", "04T18:00", size: light_jet))
+      == ["1: Thu 4 Mar, 17:00 – 18:00"]
+  })
+}
+
+test "a larger aircraft with no stand for its pick-up is shown the nearest one" with scenarios {
+  play(() => {
+    airport = open_airport()
+    (ann, id) = (airport.ann, between_stops(airport, light_jet))
+    larger = request("SX-ANN", "02T10:00", "04T18:00")
+    _ = book(airport.bo, request("SX-B3", "04T15:00", "04T17:30"))
+    edited = Edit.of(ann.send(Server.changes.current(id)), larger)
+    expect ann.send(Server.changes.save(id, seen(ann, id).value.plan, edited)) fails e
+      and e.message.contains("no room")
+    expect held(ann, id) == [small_drop_off, "1: Thu 4 Mar, 17:20 – 18:00"]
+    expect seen(ann, id).value.size == light_jet
+
+    take_nearest(ann, id, larger)
+    expect held(ann, id) == [small_drop_off, "2: Thu 4 Mar, 17:30 – 18:30"]
+  })
+}
+
+test "a smaller aircraft that comes for the pick-up keeps both stops" with scenarios {
+  play(() => {
+    airport = open_airport()
+    (ann, id) = (airport.ann, between_stops(airport, heavy_jet))
+    change(ann, id, request("SX-ANN", "02T10:00", "04T18:00", size: light_jet))
+    expect held(ann, id) == anns_stops and seen(ann, id).value.size == light_jet
+  })
+}
+
+test "a parked aircraft's size is corrected once it's on a stand that's large enough"
+    with scenarios {
+  play(() => {
+    Airport { office, ann, .. } = open_airport()
+    id = book(ann, request("SX-ANN", "01T12:00", "05T18:00", size: light_jet))
+    large = office.send(Server.stands.list())[1].id
+    corrected =
+      request("SX-ANN", "01T12:00", "05T18:00", Dimensions { wingspan: 20.0, length: 20.0 })
+    wait(24h)
+    answer = ann.send(Server.changes.quote(id, corrected.visit))
+    expect answer.offer is none and answer.nearby.is_empty()
+    expect answer.refusal
+      == "This aircraft's stand is too small for that size. A coordinator has to move the aircraft first."
+
+    office.send(Server.parking.move(seen(office, id), :whole_stay, large))
+    change(ann, id, corrected)
+    expect held(ann, id) == ["2: Mon 1 Mar, 12:00 – Fri 5 Mar, 18:00"]
+    expect seen(ann, id).value.size == corrected.visit.size
   })
 }
 
