@@ -168,10 +168,11 @@ test "a change that's refused is shown the nearest times, and each can be saved"
   crowd(edit db, edit rng, booked)
   other_visit = add_other_visit(edit db, edit rng, booked)
 
-  // It's around one end of the visit, and the agent mostly leaves the arrival alone.
+  // It's around one end of the visit, and the agent mostly leaves the arrival and the size alone.
   now = [booked.start, booked.end - 2h][rng.below(2)] + 5m * (rng.below(48) - 24)
   new_arrival = booked.start + 15m * [0, 0, rng.below(24) - 8][rng.below(3)]
-  visit = visit_for(size, new_arrival, booked.end + 5m * (rng.below(96) - 36))
+  new_size = [size, light_jet, heavy_jet][rng.below(3)]
+  visit = visit_for(new_size, new_arrival, booked.end + 5m * (rng.below(96) - 36))
   asked = offers.stay_of(visit) catch _ { return }
   quote = changes.quote(fake_user("ann"), db, now, "own", visit)
   if quote.offer is not none { return }
@@ -179,7 +180,7 @@ test "a change that's refused is shown the nearest times, and each can be saved"
   keeps_arrival = now >= booked.start and asked.start == booked.start
   is_past = if keeps_arrival { asked.end <= now } else { asked.start < now }
   working =
-    all_that_work(asked, size, other_visit, typed => changes.offer_for(db, "own", typed, now))
+    all_that_work(asked, new_size, other_visit, typed => changes.offer_for(db, "own", typed, now))
   expect_nearest(
     quote.nearby,
     working.filter(it => not is_past and (it.arrival == 0 or not keeps_arrival)),
@@ -188,7 +189,7 @@ test "a change that's refused is shown the nearest times, and each can be saved"
   current = changes.current(fake_user("ann"), db, now, "own")
   for plan in quote.nearby {
     var after = copy db, tx = saved_state.fake_tx("ann", now, 0)
-    wanted = Request { visit: visit_for(size, plan.stay().start, plan.stay().end), flight: jet }
+    wanted = Request { visit: visit_for(new_size, plan.stay().start, plan.stay().end), flight: jet }
     _ = changes.save(fake_user("ann"), edit after, edit tx, "own", plan, Edit.of(current, wanted))
     expect after.bookings.get("own")?.plan == plan
   }
