@@ -1,16 +1,15 @@
 # Notes
 
 ## Open questions about the spec
-The first two can put an aircraft in harm's way, so they need an answer before the book is used.
+The first can put an aircraft in harm's way, so it needs an answer before the book is used.
 - **May an agent free a stand that their aircraft is due to be on?** Today they can cancel, or give a later arrival, even days into a stay, since the aircraft may never have come. If it's really there, the next aircraft is sent to its stand, and the stay so far leaves the chart. Canceling warns of that, and changing doesn't. The alternative is that only a coordinator may do so, or that someone records each landing.
-- **What happens when a larger aircraft comes for the pick-up, or a parked one's size was wrong?** Once the arrival has passed, a new size is refused with "That arrival has already passed", while a new registration or type is accepted if the old size is left in the form. So the agent has to cancel and ask again, or leave a size that's wrong. The alternative is to find the pick-up a stand for the new size.
 - **Should times that overlap the same aircraft's other visit count as working?** Asking for them gets an offer, but accepting it is refused. Since every suggestion has to be bookable, they aren't suggested once the form has the registration and the agency.
 
 ## Rules that must always hold
-1. An aircraft gets only a stand that's wide enough and long enough for it.
+1. Every stop that isn't over is on a stand that's wide enough and long enough for the size that its booking has now.
 2. Two aircraft never have the same stand at the same time.
 3. An aircraft's two short stops are reserved together or not at all, and are given up together.
-4. Two short stops are offered or booked only if no stand is free for the whole stay, and each then lasts its stand's shortest stop. A pair that's already booked can be moved, and one that has landed can get a new pick-up.
+4. Two short stops are offered or booked only if no stand is free for the whole stay, and each then lasts its stand's shortest stop. A pair that's already booked can be moved, and one that has landed can get a new size or a new pick-up.
 5. Converting never loses the two stops. If someone else takes the full stay first, nothing changes.
 6. Nobody gets a stand that's closed or out of use, or a stop that's shorter than the stand allows.
 7. A stand is never shrunk, closed or taken out of use under an aircraft that's booked on it.
@@ -49,8 +48,12 @@ The first two can put an aircraft in harm's way, so they need an answer before t
 - A move is measured in time that really passes, even when the clocks change. The second of two hours that they show alike is never suggested, since it can't be typed.
 - An opened full stay goes to whoever takes it first. There's no queue.
 - A pair can be converted until its drop-off ends. Once the aircraft has landed, it can only stay on the stand that it's on.
-- Changing a booking's times or its aircraft's size gets a new offer, and the booking keeps what it has unless that's accepted. Changing anything else leaves its stops alone.
+- Changing a booking's times, or its aircraft's size before the arrival, gets a new offer, and the booking keeps what it has unless that's accepted. Changing its registration, type, note or waiting airport leaves its stops alone.
 - Once a visit has begun, a new departure keeps the aircraft on the stand that it's on, or gives it a new pick-up if it's away. A late flight can be given a new arrival.
+- Once a visit has begun, and its arrival is left alone, a new size gets the first of these that applies. A stop that's over stays as it was, whatever the size.
+  - If a stop is under way on a stand that's too small, the change is refused, and nothing is suggested. A coordinator has to move the aircraft first.
+  - If the departure is the same, and every stop that isn't over is on a stand that's large enough, the stops stay as they are, even if a stand's shortest stop has since been raised.
+  - Otherwise it gets what a new departure would get for that size, or else the nearest departures that work.
 - A pick-up that has begun can be stretched for as long as its stand is free.
 - A booking can be canceled until its departure, since the aircraft may never have come. The book goes by the plan, and doesn't know where an aircraft really is.
 - Converting, moving and canceling are refused if the booking's stops, registration or size have changed since the person saw them. A new note, type or waiting airport doesn't stop them.

@@ -86,6 +86,17 @@ pub fn Plan.stay(self) -> Period {
 
 pub fn Plan.has(self, stop: Stop) -> Bool { stop == @first() or stop == @last() }
 
+// The stop that's under way at this moment.
+pub fn Plan.stop_at(self, moment: Moment) -> Stop? {
+  // The code and its claims both rely on this, so it's stated a second way.
+  claim every stop: Stop {
+    (result == stop) == (@has(stop) and stop.period.start <= moment < stop.period.end)
+  }
+
+  if @first().period.has(moment) { return @first() }
+  if @last().period.has(moment) { @last() } else { none }
+}
+
 pub fn Plan.clashes_with(self, stop: Stop) -> Bool {
   @first().clashes_with(stop) or @last().clashes_with(stop)
 }

@@ -51,6 +51,15 @@ pub fn Apron.is_open(self, size: Dimensions, stop: Stop) -> Bool {
 
 pub fn Apron.is_taken(self, stop: Stop) -> Bool { @taken.any(other => other.clashes_with(stop)) }
 
+pub fn Apron.is_large_enough(self, size: Dimensions, stop: Stop) -> Bool {
+  @stands.get(stop.stand_id) is some(stand) and size.fits_in(stand.details.largest)
+}
+
+// Whether each of the plan's stops that isn't over has a stand that's large enough.
+pub fn Apron.still_fits(self, size: Dimensions, plan: Plan, now: Moment) -> Bool {
+  [plan.first(), plan.last()].all(stop => stop.period.end <= now or @is_large_enough(size, stop))
+}
+
 // Leaves out the plan's own stops, and those that are too early or too late to matter to it.
 pub fn Apron.around(self, plan: Plan) -> Apron {
   stay = plan.stay()

@@ -140,7 +140,8 @@ pub fn changed_booking(
   }
 
   claim if succeeds {
-    db.suits(result.plan.first(), result, saved) and db.suits(result.plan.last(), result, saved)
+    db.suits(result.plan.first(), result, saved, now)
+      and db.suits(result.plan.last(), result, saved, now)
   }
 
   claim if succeeds and state.is_new_pair(saved, result, now) {
@@ -168,11 +169,18 @@ pub fn new_plan(room: Apron, saved: Booking, size: Dimensions, stay: Period, now
     room.offer(size, stay) == result
   }
 
-  // A new departure never takes an aircraft off the stand that it's on, or gives one that's away a
-  // stand for time that has passed.
+  // Once the visit has begun, neither does a new size that fits the stands that are left.
+  claim if stay == saved.plan.stay()
+      and stay.start <= now
+      and room.still_fits(size, saved.plan, now) {
+    succeeds and result == saved.plan
+  }
+
+  // A new departure or size never takes an aircraft off the stand that it's on, changes a stop
+  // that's over, or gives an aircraft that's away a stand for time that has passed.
   claim if succeeds
       and stay.start == saved.plan.stay().start
-      and stay.start < now < saved.departure() {
+      and stay.start <= now < saved.departure() {
     (first, last) = (saved.plan.first(), saved.plan.last())
     if first.period.has(now) {
       result.first().stand_id == first.stand_id and result.first().period.has(now)
@@ -186,16 +194,31 @@ pub fn new_plan(room: Apron, saved: Booking, size: Dimensions, stay: Period, now
   }
 
   old_stay = saved.plan.stay()
-  is_same_arrival = stay.start == old_stay.start and size == saved.size
-  if is_same_arrival and stay.end == old_stay.end { return saved.plan }
+  if stay == old_stay and size == saved.size { return saved.plan }
 
   // A flight that's running late can be given a new arrival even after its old one has passed.
-  if not is_same_arrival or now < stay.start { return offers.plan_for(room, size, stay, now) }
+  if stay.start != old_stay.start or now < stay.start {
+    return offers.plan_for(room, size, stay, now)
+  }
 
+  if has_outgrown_stand(room, saved, size, now) {
+    fail calls.invalid(
+      "This aircraft's stand is too small for that size. A coordinator has to move the aircraft first."
+    )
+  }
+
+  if stay == old_stay and room.still_fits(size, saved.plan, now) { return saved.plan }
   if stay.end <= now { fail calls.invalid("That departure has already passed.") }
 
   room.with_departure(size, saved.plan, stay.end, now)
     else fail calls.invalid("This visit has begun, and there's no room for it to end at that time.")
+}
+
+// Whether this is a new size that's too large for the stand that the aircraft is due on now.
+fn has_outgrown_stand(room: Apron, saved: Booking, size: Dimensions, now: Moment) -> Bool {
+  size != saved.size
+    and saved.plan.stop_at(now) is some(stop)
+    and not room.is_large_enough(size, stop)
 }
 
 pub fn request_of(viewer: Viewer, saved: Booking) -> Request {

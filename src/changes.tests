@@ -280,7 +280,7 @@ test "a visit that has begun gets no suggestions for times that are past" with s
     wanted = each(
       request("SX-ANN", "01T12:00", "01T12:45"),
       request("SX-ANN", "01T12:15", "01T18:00"),
-      request("SX-ANN", "01T12:00", "01T18:00", size: light_jet),
+      request("SX-ANN", "01T12:00", "01T12:45", size: light_jet),
     )
     answer = ann.send(Server.changes.quote(id, wanted.visit))
     expect answer.refusal.contains("already passed") and answer.nearby.is_empty()

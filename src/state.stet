@@ -123,8 +123,8 @@ pub State is saved_state.Stored {
     stands_suit = bookings.all_changes(before.bookings, (_, was, now) => {
       booking = now else return true
       booking.is_canceled
-        or (after.suits(booking.plan.first(), booking, was)
-          and after.suits(booking.plan.last(), booking, was))
+        or (after.suits(booking.plan.first(), booking, was, tx.now)
+          and after.suits(booking.plan.last(), booking, was, tx.now))
     })
 
     kept_stands_suit = tx.keeps_rule("an aircraft gets only a stand that suits it", stands_suit)
@@ -205,20 +205,27 @@ pub fn State.history_of(self, booking_id: Str) -> List<((Text, Text), Private<Ev
   @history.all().under(booking_id).to_list()
 }
 
-// A stop that the booking already had for this aircraft was tested when it was booked.
-pub fn State.suits(self, stop: Stop, booking: Booking, was: Booking?) -> Bool {
-  (was is some(earlier) and earlier.holds(stop) and earlier.size == booking.size)
-    or @stands.get(stop.stand_id)?.accepts(booking.size, stop.period) == true
+// A stop that the booking already had was tested when it was booked. So it only has to hold a new
+// size, and not even that once it's over.
+pub fn State.suits(self, stop: Stop, booking: Booking, was: Booking?, now: Moment) -> Bool {
+  stand = @stands.get(stop.stand_id)
+  if was is some(earlier) and earlier.holds(stop) {
+    earlier.size == booking.size
+      or stop.period.end <= now
+      or (stand is some(listed) and booking.size.fits_in(listed.details.largest))
+  } else {
+    stand?.accepts(booking.size, stop.period) == true
+  }
 }
 
 // Whether a change gives this booking two short stops afresh. It doesn't if the same aircraft keeps
-// their times, as in a move, or keeps its drop-off once that has begun.
+// their times, as in a move, or if the booking keeps its drop-off once that has begun.
 pub fn is_new_pair(was: Booking?, booking: Booking, now: Moment) -> Bool {
   if booking.plan is :full_stay(_) { return false }
   earlier = was else return true
   drop_off = booking.plan.first()
   has_landed = drop_off == earlier.plan.first() and now >= drop_off.period.start
-  earlier.size != booking.size or not (booking.plan.has_times_of(earlier.plan) or has_landed)
+  not has_landed and (earlier.size != booking.size or not booking.plan.has_times_of(earlier.plan))
 }
 
 fn State.has_full_stay_for(self, id: Str, booking: Booking) -> Bool {

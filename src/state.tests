@@ -119,6 +119,16 @@ test "a larger aircraft can't take over the stops of a smaller one" {
   expect broken("ann", db => db.bookings.put("first", swapped)).contains("suits")
 }
 
+test "a new size has to fit each stop until that's over" {
+  larger = booking("meltemi", anns_stops, size: heavy_jet)
+  expect broken("ann", now: 39, db => db.bookings.put("first", larger)).contains("suits")
+  expect broken("ann", now: 40, db => db.bookings.put("first", larger)) == ""
+
+  too_long = booking("meltemi", anns_stops, size: Dimensions { wingspan: 30.0, length: 30.1 })
+  expect broken("ann", now: each(40, 639), db => db.bookings.put("first", too_long))
+    .contains("suits")
+}
+
 test "two aircraft never have the same stand at once" {
   between = booking("zephyr", :full_stay(stop(each("small", "large"), 40, 600)))
   expect broken("bo", db => db.bookings.put("new", between)) == ""
