@@ -200,6 +200,27 @@ test "a parked aircraft's size is corrected once it's on a stand that's large en
   })
 }
 
+// ## Giving up a stop that's under way
+
+test "a parked aircraft's stand isn't freed unless someone says that it's not there"
+    with scenarios {
+  play(() => {
+    Airport { office, ann, bo } = open_airport()
+    id = book(ann, request("SX-ANN", "01T12:00", "05T18:00"))
+    wait(48h)
+    person = each(ann, office)
+    reply = if each(true, false) {
+      person.post_call(changing(person, id, request("SX-ANN", "04T12:00", "05T18:00")))
+    } else {
+      person.post_call(Server.parking.cancel(seen(person, id), ""))
+    }
+
+    expect reply.status() == 400
+    expect held(ann, id) == ["2: Mon 1 Mar, 12:00 – Fri 5 Mar, 18:00"]
+    expect offered(bo, request("SX-BO", "03T12:00", "03T18:00")).is_empty()
+  })
+}
+
 // ## The nearest times
 
 // What asking for this change gets, with no search for other times.
