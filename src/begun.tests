@@ -1,5 +1,5 @@
 // Draws visits that have begun, and checks what can still be done to them against a plain model.
-import calls { Edit }
+import calls { Edit, Seen }
 import random { Rng }
 import server/backend { fake_user }
 import server/private_rows { Private }
@@ -11,7 +11,9 @@ import ../share/request { Request, Visit }
 import ../share/sizes { Dimensions }
 import ./apron { heavy_jet, light_jet, stand_for }
 import ./booking { Booking }
+import ./bookings { Reservation }
 import ./changes
+import ./parking
 import ./state { Agency, State }
 
 // ## Drawn visits
@@ -166,5 +168,64 @@ test "a visit that has begun gets the model's answer to any size and departure" 
     expect tx.broken_rule is none
     expect after.bookings.get("own") == Booking { ..own, size, plan: offer }
     expect scene.stops_left(offer).all(stop => scene.is_large_enough(stop, size))
+  }
+}
+
+// ## Giving up a stop that's under way
+
+// The stands that the booking has at this moment.
+fn stands_at(booking: Booking, now: Moment) -> List<Text> {
+  stops = booking.plan.parts().map(it => it.1)
+  stops.filter(stop => not booking.is_canceled and stop.period.has(now)).map(stop => stop.stand_id)
+}
+
+// All that an agent can do to a booking.
+type Action = cancel | convert | new_arrival | new_departure | new_size | new_note
+
+fn Scene.wanted(self, edit rng: Rng, action: Action) -> Request {
+  var wanted = changes.current(fake_user("ann"), @db, @now, "own")
+  match action {
+    :new_arrival => {
+      start = @now + 10m * rng.below(12)
+      wanted.visit.arrival = local(start)
+      wanted.visit.departure = local(max(@own.departure(), start + 1h))
+    }
+    :new_departure => wanted.visit.departure = local(@now + 10m * (1 + rng.below(30)))
+    :new_size => wanted.visit.size = some_size(edit rng)
+    :new_note => wanted.flight.note = "Two dogs"
+    :cancel | :convert => {}
+  }
+
+  wanted
+}
+
+// Accepts whatever is on offer for the action. Returns the book afterward, even if that's refused.
+fn Scene.after(self, action: Action, wanted: Request) -> State {
+  var db = copy @db, tx = saved_state.fake_tx("ann", @now, 0)
+  (user, seen) = (fake_user("ann"), Seen.of(Reservation("own", @own, jet)))
+  edited = Edit.of(changes.current(user, db, @now, "own"), wanted)
+  offer = changes.quote(user, db, @now, "own", wanted.visit).offer else @own.plan
+  {
+    match action {
+      :cancel => parking.cancel(user, edit db, edit tx, seen, "")
+      :convert => parking.convert(user, edit db, edit tx, seen)
+      else => _ = changes.save(user, edit db, edit tx, "own", offer, edited)
+    }
+  } catch _ {}
+
+  db
+}
+
+test "nothing frees a stand that's in use, unless the aircraft is said not to be on it" (
+  seed: u64,
+) {
+  var rng = random.new(seed)
+  scene = some_scene(edit rng)
+  for action in Action.all {
+    after = scene.after(action, scene.wanted(edit rng, action))
+    booking = after.bookings.get("own") else panic("a booking is never erased")
+    for stand_id in stands_at(scene.own, scene.now) {
+      expect stands_at(booking, scene.now) == [stand_id]
+    }
   }
 }
