@@ -1,8 +1,6 @@
 # Notes
 
 ## Open questions about the spec
-The first can put an aircraft in harm's way, so it needs an answer before the book is used.
-- **May an agent free a stand that their aircraft is due to be on?** Today they can cancel, or give a later arrival, even days into a stay, since the aircraft may never have come. If it's really there, the next aircraft is sent to its stand, and the stay so far leaves the chart. Canceling warns of that, and changing doesn't. The alternative is that only a coordinator may do so, or that someone records each landing.
 - **Should times that overlap the same aircraft's other visit count as working?** Asking for them gets an offer, but accepting it is refused. Since every suggestion has to be bookable, they aren't suggested once the form has the registration and the agency.
 
 ## Rules that must always hold
@@ -19,6 +17,7 @@ The first can put an aircraft in harm's way, so it needs an answer before the bo
 11. If any times within reach work, the nearest are suggested first.
 12. Every suggestion can be booked as shown, unless the book has changed or its time has passed since.
 13. Nothing is booked in the past, and a booking that's over or canceled is never changed or revived.
+14. Canceling or a new arrival never frees a stop that's under way, unless someone confirmed that the aircraft isn't there.
 
 ## Who may see and do what
 | Who | Sees | Does |
@@ -56,6 +55,7 @@ The first can put an aircraft in harm's way, so it needs an answer before the bo
   - Otherwise it gets what a new departure would get for that size, or else the nearest departures that work.
 - A pick-up that has begun can be stretched for as long as its stand is free.
 - A booking can be canceled until its departure, since the aircraft may never have come. The book goes by the plan, and doesn't know where an aircraft really is.
+- While one of a booking's stops is under way, canceling it or giving it a new arrival needs a ticked box that names the stand, even for a coordinator. The server goes by its own clock, and a tick for another stand doesn't count. The box starts unticked, and isn't shown at other times or for other changes. The history shows who confirmed it.
 - Converting, moving and canceling are refused if the booking's stops, registration or size have changed since the person saw them. A new note, type or waiting airport doesn't stop them.
 - A move keeps a stop's times, so the new stand has to be free for all of it and allow a stop that short. That goes for a parked aircraft too.
 - Raising a stand's shortest stop doesn't change the stops that are already booked.

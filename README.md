@@ -12,6 +12,7 @@ Open http://127.0.0.1:8081 and sign in. List the stands under Stands, and add an
     stet test --scripts     # runs the tests, and then the built server
 
 ## Limits
+- The book can't know where an aircraft really is. Canceling, or giving a new arrival, while a stop is under way needs a tick to say that the aircraft isn't on its stand. The book takes the person's word for that, and records whose it was.
 - A parked aircraft moves only to a stand that's free for its whole stop, including the part that has passed. Otherwise, end the visit and book the rest as another.
 - No agency is limited, so one could book every stand. A coordinator can cancel its bookings one at a time, and shut its agents out.
 - An aircraft makes no other visit between its own two stops. Book those as separate short visits instead.

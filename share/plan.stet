@@ -97,6 +97,8 @@ pub fn Plan.stop_at(self, moment: Moment) -> Stop? {
   if @last().period.has(moment) { @last() } else { none }
 }
 
+pub fn Plan.stand_at(self, moment: Moment) -> Text? { @stop_at(moment)?.stand_id }
+
 pub fn Plan.clashes_with(self, stop: Stop) -> Bool {
   @first().clashes_with(stop) or @last().clashes_with(stop)
 }

@@ -200,16 +200,16 @@ fn Scene.wanted(self, edit rng: Rng, action: Action) -> Request {
 }
 
 // Accepts whatever is on offer for the action. Returns the book afterward, even if that's refused.
-fn Scene.after(self, action: Action, wanted: Request) -> State {
+fn Scene.after(self, action: Action, wanted: Request, not_on_stand: Text?) -> State {
   var db = copy @db, tx = saved_state.fake_tx("ann", @now, 0)
   (user, seen) = (fake_user("ann"), Seen.of(Reservation("own", @own, jet)))
   edited = Edit.of(changes.current(user, db, @now, "own"), wanted)
   offer = changes.quote(user, db, @now, "own", wanted.visit).offer else @own.plan
   {
     match action {
-      :cancel => parking.cancel(user, edit db, edit tx, seen, "")
+      :cancel => parking.cancel(user, edit db, edit tx, seen, "", not_on_stand)
       :convert => parking.convert(user, edit db, edit tx, seen)
-      else => _ = changes.save(user, edit db, edit tx, "own", offer, edited)
+      else => _ = changes.save(user, edit db, edit tx, "own", offer, edited, not_on_stand)
     }
   } catch _ {}
 
@@ -221,11 +221,23 @@ test "nothing frees a stand that's in use, unless the aircraft is said not to be
 ) {
   var rng = random.new(seed)
   scene = some_scene(edit rng)
+  due_on = stands_at(scene.own, scene.now).first()
   for action in Action.all {
-    after = scene.after(action, scene.wanted(edit rng, action))
-    booking = after.bookings.get("own") else panic("a booking is never erased")
-    for stand_id in stands_at(scene.own, scene.now) {
-      expect stands_at(booking, scene.now) == [stand_id]
+    wanted = scene.wanted(edit rng, action)
+    for not_on_stand in stand_ids.map(id => some(id)) + [none] {
+      after = scene.after(action, wanted, not_on_stand)
+      booking = after.bookings.get("own") else panic("a booking is never erased")
+      if due_on is some(stand_id) and stand_id != not_on_stand {
+        expect stands_at(booking, scene.now) == [stand_id]
+      }
+
+      // The history has a confirmation just if one was needed.
+      gives_up = booking.is_canceled or booking.plan.stay().start != arrival
+      history = bookings.one(fake_user("ann"), after, scene.now, "own").history
+      expect history.last()?.not_on_stand == if gives_up { due_on } else { none }
+      if action is :cancel {
+        expect gives_up == (due_on is none or due_on == not_on_stand)
+      }
     }
   }
 }

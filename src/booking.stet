@@ -34,5 +34,13 @@ pub BookingIndexes is store.Indexes<Text, Booking> {
 
 pub type Step = booked | converted | changed | moved | canceled
 
-// A line in a booking's history. `plan` is what the booking had afterward.
-pub data Event { time: Moment, person_id: Text, step: Step, plan: Plan, reason: Text = "" }
+// A line in a booking's history. `plan` is what the booking had afterward. If the step gave up a
+// stop that was under way, `not_on_stand` is the stand that the person said the aircraft wasn't on.
+pub data Event {
+  time: Moment,
+  person_id: Text,
+  step: Step,
+  plan: Plan,
+  reason: Text = "",
+  not_on_stand: Text? = none,
+}

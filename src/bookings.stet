@@ -37,13 +37,27 @@ pub table Phase | label: Str {
 
 pub data Summary { reservation: Reservation, agency: Text, flight: Flight, phase: Phase }
 
-pub data Entry { time: Moment, person: Text, step: Step, plan: Plan, reason: Text }
+pub data Entry {
+  time: Moment,
+  person: Text,
+  step: Step,
+  plan: Plan,
+  reason: Text,
+  not_on_stand: Text?,
+}
 
 // The other stands that a coordinator could move one stop to.
 pub data Move { part: Part, period: Period, stand_ids: List<Text> }
 
-// `opening` is the full stay that a pair of short stops could be converted to.
-pub data Details { summary: Summary, opening: Stop?, moves: List<Move>, history: List<Entry> }
+// `opening` is the full stay that a pair of short stops could be converted to, and `due_on` is the
+// stand that the plan has the aircraft on now.
+pub data Details {
+  summary: Summary,
+  opening: Stop?,
+  due_on: Text?,
+  moves: List<Move>,
+  history: List<Entry>,
+}
 
 export query one(user: User, db: State, now: Now, id: Text) -> Details {
   viewer = access.viewer(db, user)
@@ -54,11 +68,18 @@ export query one(user: User, db: State, now: Now, id: Text) -> Details {
     step: event.step,
     plan: event.plan,
     reason: event.reason,
+    not_on_stand: event.not_on_stand,
   })
 
   summary = summarize(db.agencies, viewer, id, saved, now) else fail calls.not_found()
   moves = if viewer.is_coordinator { possible_moves(db, id, saved, now) } else { [] }
-  Details { summary, opening: db.opening_for(id, saved, now), moves, history }
+  Details {
+    summary,
+    opening: db.opening_for(id, saved, now),
+    due_on: saved.plan.stand_at(now),
+    moves,
+    history,
+  }
 }
 
 fn possible_moves(db: State, id: Str, saved: Booking, now: Moment) -> List<Move> {

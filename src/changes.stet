@@ -49,9 +49,10 @@ export query quote(
     })
   }
 
-  Quote { offer }
+  Quote { offer, frees_stand: stand_freed(saved, stay, now) }
 }
 
+// `not_on_stand` is the stand that the person says the aircraft isn't on.
 export mutation save(
   user: User,
   edit db: State,
@@ -59,6 +60,7 @@ export mutation save(
   id: Text,
   offered: Plan,
   change: Edit<Request>,
+  not_on_stand: Text? = none,
 ) -> Request {
   claim succeeds
     == ((old db).bookings.row(id) is some(before)
@@ -76,6 +78,9 @@ export mutation save(
         (old tx).now,
       ) returns plan
       and plan.has_times_of(offered)
+      and (stay.start == before.plan.stay().start
+        or before.plan.stand_at((old tx).now) is none
+        or before.plan.stand_at((old tx).now) == not_on_stand)
       and (plan is :full_stay(_) or not request.flight.waits_at.is_blank())
       and not offers.is_here_already(
         old db,
@@ -87,6 +92,7 @@ export mutation save(
       ))
   claim if fails { identical(db, old db) }
   claim db.bookings.differs_only_at(old db.bookings, id)
+  claim parking.keeps_stand(old db, db, id, (old tx).now, not_on_stand)
   claim if succeeds {
     (old db).bookings.row(id) is some(before)
       and db.bookings.row(id) is some(after)
@@ -107,7 +113,8 @@ export mutation save(
       if after == before {
         old db
       } else {
-        parking.after_saving(old db, old tx, id, after, :changed)
+        freed = stand_freed(before, after.plan.stay(), (old tx).now)
+        parking.after_saving(old db, old tx, id, after, :changed, freed)
       },
     )
   }
@@ -116,10 +123,20 @@ export mutation save(
   saved = parking.changeable(db, viewer, id, tx.now)
   changed =
     changed_booking(db, viewer, id, saved, change.over(request_of(viewer, saved)), offered, tx.now)
+  freed = stand_freed(saved, changed.plan.stay(), tx.now)
+  parking.check_may_free(freed, not_on_stand)
   as_saved = request_of(viewer, changed)
-  if changed != saved { parking.save(edit db, edit tx, id, changed, :changed) }
+  if changed != saved {
+    parking.save(edit db, edit tx, id, changed, :changed, not_on_stand: freed)
+  }
+
   prove if (old db).is_valid() { db.is_valid() }
   as_saved
+}
+
+// Only a new arrival gives up a stop that's under way.
+pub fn stand_freed(saved: Booking, stay: Period, now: Moment) -> Text? {
+  if stay.start == saved.plan.stay().start { none } else { saved.plan.stand_at(now) }
 }
 
 // What the booking becomes, if this change is still on offer.

@@ -1,6 +1,7 @@
 import calls { ExportCall }
 import test_tabs { css }
-import server/scenarios { TestClient, wait }
+import server/scenarios { TestClient, becomes_true, wait }
+import ../share/airport_time { greek }
 import ./airport {
   Airport, anns_stops, at_times_of, book, cancel, held, offered, one_stand_airport, open_airport,
   request, seen, stops,
@@ -10,10 +11,20 @@ import ./main { play }
 import ./stands
 
 // The call that accepts whatever is on offer now for the change.
-fn changing(person: TestClient, id: Str, wanted: Request) -> ExportCall<Request> {
+fn changing(
+  person: TestClient,
+  id: Str,
+  wanted: Request,
+  not_on_stand: Text? = none,
+) -> ExportCall<Request> {
   answer = person.send(Server.changes.quote(id, wanted.visit))
   offer = answer.offer else panic("no offer: {answer.refusal}")
-  Server.changes.save(id, offer, Edit.of(person.send(Server.changes.current(id)), wanted))
+  Server.changes.save(
+    id,
+    offer,
+    Edit.of(person.send(Server.changes.current(id)), wanted),
+    not_on_stand,
+  )
 }
 
 pub fn change(person: TestClient, id: Str, wanted: Request) {
@@ -117,7 +128,8 @@ test "a flight that has missed its arrival can be given a later one" with scenar
     ann = open_airport().ann
     id = book(ann, request("SX-ANN", "01T12:00", "01T18:00"))
     wait(90m)
-    change(ann, id, request("SX-ANN", "01T14:00", "01T18:00"))
+    stand_id = seen(ann, id).value.plan.first().stand_id
+    _ = ann.send(changing(ann, id, request("SX-ANN", "01T14:00", "01T18:00"), stand_id))
     expect held(ann, id) == ["2: Mon 1 Mar, 14:00 – 18:00"]
   })
 }
@@ -218,6 +230,126 @@ test "a parked aircraft's stand isn't freed unless someone says that it's not th
     expect reply.status() == 400
     expect held(ann, id) == ["2: Mon 1 Mar, 12:00 – Fri 5 Mar, 18:00"]
     expect offered(bo, request("SX-BO", "03T12:00", "03T18:00")).is_empty()
+  })
+}
+
+const box = "The aircraft is not on stand 2"
+
+test "a new arrival or a cancellation goes through once the box is ticked, and the history says so"
+    with scenarios, test_tabs {
+  set_time_limit(2m)
+  play(() => {
+    Airport { office, ann, bo } = open_airport()
+    id = book(ann, request("SX-ANN", "01T12:00", "05T18:00"))
+    wait(48h)
+    (person, name) = each((ann, "ann"), (office, "Admin"))
+    tab = person.open_tab("/bookings/{id}")
+    button = if each(true, false) {
+      tab.click("Change")
+      tab.type("Arrival (Greek time)", "2027-03-04T12:00")
+      "Change to this full stay"
+    } else {
+      tab.click("Cancel booking")
+      "Yes, cancel it"
+    }
+
+    expect not tab.is_checked(box)
+    tab.click(button)
+    expect tab.has_text(css("form"), "so nothing was saved")
+    next = request("SX-BO", "03T12:00", "03T18:00")
+    expect offered(bo, next).is_empty()
+
+    tab.click(box)
+    tab.click(button)
+    expect tab.has_text(css(".history"), "{name} confirmed that the aircraft was not on stand 2")
+    expect offered(bo, next) == ["2: Wed 3 Mar, 12:00 – 18:00"]
+  })
+}
+
+test "a stop that begins while the form is open needs the tick too" with scenarios, test_tabs {
+  play(() => {
+    ann = open_airport().ann
+    id = book(ann, request("SX-ANN", "01T12:00", "05T18:00"))
+    wait(greek("2027-03-01T11:59:40") - Clock.now())
+    tab = ann.open_tab("/bookings/{id}")
+    button = if each(true, false) {
+      tab.click("Change")
+      tab.type("Arrival (Greek time)", "2027-03-04T12:00")
+      "Change to this full stay"
+    } else {
+      tab.click("Cancel booking")
+      "Yes, cancel it"
+    }
+
+    wait(greek("2027-03-01T11:59:59") - Clock.now())
+    expect tab.count(css("[type=checkbox]")) == 0
+    tab.set_network(:late_request(2s))
+    tab.click(button)
+    tab.set_network(:ok)
+    expect becomes_true(
+      5s,
+      () => tab.is_visible(box) and tab.has_text(css("form"), "so nothing was saved"),
+    )
+    expect held(ann, id) == ["2: Mon 1 Mar, 12:00 – Fri 5 Mar, 18:00"]
+
+    tab.click(box)
+    tab.click(button)
+    expect tab.has_text(css(".history"), "ann confirmed that the aircraft was not on stand 2")
+  })
+}
+
+test "there's no box between two stops, or for a new departure or note" with scenarios, test_tabs {
+  play(() => {
+    airport = open_airport()
+    (field, typed, button) = each(
+      ("Reason (optional)", "Called off", "Yes, cancel it"),
+      ("Departure (Greek time)", "2027-03-04T12:00", "Change to this full stay"),
+      ("Note (optional)", "Two dogs", "Save"),
+    )
+    is_canceling = button == "Yes, cancel it"
+    id = if is_canceling {
+      between_stops(airport, light_jet)
+    } else {
+      parked = book(airport.ann, request("SX-ANN", "01T12:00", "05T18:00"))
+      wait(48h)
+      parked
+    }
+
+    tab = airport.ann.open_tab("/bookings/{id}")
+    tab.click(if is_canceling { "Cancel booking" } else { "Change" })
+    tab.type(field, typed)
+    expect tab.count(css("[type=checkbox]")) == 0
+    tab.click(button)
+    expect tab.count(css(".history li")) == 2 and not tab.has_text(css(".history"), "confirmed")
+  })
+}
+
+test "a tick isn't kept through a reload, a second asking, or a move to another stand"
+    with scenarios, test_tabs {
+  play(() => {
+    Airport { office, ann, .. } = open_airport()
+    id = book(ann, request("SX-ANN", "01T12:00", "05T18:00", size: light_jet))
+    wait(48h)
+    small_box = "The aircraft is not on stand 1"
+    tab = ann.open_tab("/bookings/{id}")
+    tab.click("Cancel booking")
+    tab.click(small_box)
+    tab.click("Keep it")
+    tab.click("Cancel booking")
+    expect not tab.is_checked(small_box)
+
+    tab.visit("/bookings/{id}/change")
+    tab.type("Arrival (Greek time)", "2027-03-04T12:00")
+    tab.click(small_box)
+    tab.reload()
+    tab.type("Arrival (Greek time)", "2027-03-04T12:00")
+    expect not tab.is_checked(small_box)
+
+    tab.click(small_box)
+    large = office.send(Server.stands.list())[1].id
+    office.send(Server.parking.move(seen(office, id), :whole_stay, large))
+    expect becomes_true(15s, () => tab.is_visible(box))
+    expect not tab.is_checked(box)
   })
 }
 

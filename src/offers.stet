@@ -17,7 +17,13 @@ const longest_stay = 24h * 30
 const furthest_ahead = 24h * 366
 
 // If there's no offer, `refusal` says why, and `nearby` has offers at slightly different times.
-pub data Quote { offer: Plan? = none, refusal: Text = "", nearby: List<Plan> = [] }
+// `frees_stand` is the stand that the aircraft is due on now, if the offer would give that stop up.
+pub data Quote {
+  offer: Plan? = none,
+  refusal: Text = "",
+  nearby: List<Plan> = [],
+  frees_stand: Text? = none,
+}
 
 // `asked` is none while the form is incomplete. The registration and the agency may still be blank,
 // and only affect the suggestions.

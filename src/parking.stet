@@ -98,6 +98,7 @@ export mutation convert(user: User, edit db: State, edit tx: Tx, seen: Seen<Rese
       and can_convert(old db, seen.value.id, before, (old tx).now))
   claim if fails { identical(db, old db) }
   claim db.bookings.differs_only_at(old db.bookings, seen.value.id)
+  claim keeps_stand(old db, db, seen.value.id, (old tx).now, none)
   claim if succeeds {
     (old db).bookings.row(seen.value.id) is some(before)
       and db.bookings.row(seen.value.id) is some(after)
@@ -194,20 +195,25 @@ spec fn can_move(
 }
 
 // This frees both short stops, or the full stay. It's allowed after the arrival's time, since the
-// aircraft may never have come.
+// aircraft may never have come. `not_on_stand` is the stand that the person says it isn't on.
 export mutation cancel(
   user: User,
   edit db: State,
   edit tx: Tx,
   seen: Seen<Reservation>,
   reason: Note,
+  not_on_stand: Text? = none,
 ) {
   claim succeeds
     == ((old db).bookings.row(seen.value.id) is some(before)
       and access.works_for(old db, user, before.agency_id())
       and is_as_seen(seen.value, access.viewer(old db, user), before)
       and not before.is_canceled
-      and (old tx).now < before.plan.stay().end)
+      and (old tx).now < before.plan.stay().end
+      and (before.plan.stand_at((old tx).now) is none
+        or before.plan.stand_at((old tx).now) == not_on_stand))
+  claim if fails { identical(db, old db) }
+  claim keeps_stand(old db, db, seen.value.id, (old tx).now, not_on_stand)
   claim db.bookings.differs_only_at(old db.bookings, seen.value.id)
   claim if succeeds {
     (old db).bookings.row(seen.value.id) is some(before)
@@ -215,7 +221,49 @@ export mutation cancel(
   }
 
   saved = current_booking(db, access.viewer(db, user), seen, tx.now)
-  save(edit db, edit tx, seen.value.id, Booking { ..saved, is_canceled: true }, :canceled, reason)
+  freed = saved.plan.stand_at(tx.now)
+  check_may_free(freed, not_on_stand)
+  save(
+    edit db,
+    edit tx,
+    seen.value.id,
+    Booking { ..saved, is_canceled: true },
+    :canceled,
+    reason,
+    freed,
+  )
+}
+
+// The book can't know where an aircraft is, so it takes the person's word before it frees the stand
+// of a stop that's under way. That has to be about this very stand, since the aircraft may have
+// been moved, or come back to another, while their form was open.
+pub fn check_may_free(stand_id: Text?, not_on_stand: Text?) {
+  if stand_id is not none and stand_id != not_on_stand {
+    fail calls.invalid(
+      "This aircraft is due on its stand now, so nothing was saved. If it isn't there, tick the box.",
+      field: "not_on_stand",
+    )
+  }
+}
+
+// Whether the booking still has the stand that it had at this moment, or else the aircraft was said
+// not to be on that stand.
+pub spec fn keeps_stand(
+  before: State,
+  after: State,
+  id: Str,
+  now: Moment,
+  not_on_stand: Text?,
+) -> Bool {
+  was = before.bookings.row(id) else return true
+  every stop in [was.plan.first(), was.plan.last()] {
+    if was.holds(stop) and stop.period.has(now) and stop.stand_id != not_on_stand {
+      after.bookings.row(id) is some(booking)
+        and any kept in [booking.plan.first(), booking.plan.last()] {
+          booking.holds(kept) and kept.period.has(now) and kept.stand_id == stop.stand_id
+        }
+    }
+  }
 }
 
 pub fn changeable(db: State, viewer: Viewer, id: Str, now: Moment) -> Booking {
@@ -286,23 +334,54 @@ pub fn after_adding(db: State, tx: Tx, booking: Booking) -> (Text, State) {
   (id, after)
 }
 
-pub fn save(edit db: State, edit tx: Tx, id: Str, booking: Booking, step: Step, reason: Str = "") {
+pub fn save(
+  edit db: State,
+  edit tx: Tx,
+  id: Str,
+  booking: Booking,
+  step: Step,
+  reason: Str = "",
+  not_on_stand: Text? = none,
+) {
   db.bookings.put(id, booking)
-  record(edit db, edit tx, id, booking, step, reason)
+  record(edit db, edit tx, id, booking, step, reason, not_on_stand)
   proof state.own_row_is_ignored(old db, db, id, id, booking.size, booking.plan.stay())
   proof state.stays_valid(old db, db, id)
 }
 
 // The same as a value, for claims.
-pub fn after_saving(db: State, tx: Tx, id: Str, booking: Booking, step: Step) -> State {
+pub fn after_saving(
+  db: State,
+  tx: Tx,
+  id: Str,
+  booking: Booking,
+  step: Step,
+  not_on_stand: Text? = none,
+) -> State {
   var after = copy db, scratch = copy tx
 
   // allow(lost-edit): only the book is wanted.
-  save(edit after, edit scratch, id, booking, step)
+  save(edit after, edit scratch, id, booking, step, not_on_stand: not_on_stand)
   after
 }
 
-fn record(edit db: State, edit tx: Tx, id: Str, booking: Booking, step: Step, reason: Str = "") {
-  event = Event { time: tx.now, person_id: tx.user_id, step, plan: booking.plan, reason }
+fn record(
+  edit db: State,
+  edit tx: Tx,
+  id: Str,
+  booking: Booking,
+  step: Step,
+  reason: Str = "",
+  not_on_stand: Text? = none,
+) {
+  event = Event {
+    time: tx.now,
+    person_id: tx.user_id,
+    step,
+    plan: booking.plan,
+    reason,
+    not_on_stand,
+  }
+
   db.history.insert((id, tx.new_id()), Private(booking.agency_id(), event))
 }

@@ -270,6 +270,7 @@ pub fn save_is_the_same(
   id: Text,
   offered: Plan,
   change: Edit<Request>,
+  not_on_stand: Text?,
 ) -> ProofOnly<Bool> fails nothing {
   proved require look_alike_to(user, one, other) and identical(tx, other_tx)
 
@@ -297,12 +298,15 @@ pub fn save_is_the_same(
       outcome(() => changes.changed_booking(other, viewer, id, saved, request, offered, tx.now))
     prove identical(first, second)
     if first is :replied(booking) {
-      alike.same_saves(one, other, viewer.agency_id, tx, id, booking, :changed)
+      freed = changes.stand_freed(saved, booking.plan.stay(), tx.now)
+      alike.same_saves(one, other, viewer.agency_id, tx, id, booking, :changed, freed)
     }
   }
 
-  a = outcome(() => changes.save(user, edit one, edit tx, id, offered, change))
-  b = outcome(() => changes.save(user, edit other, edit other_tx, id, offered, change))
+  a = outcome(() => changes.save(user, edit one, edit tx, id, offered, change, not_on_stand))
+  b = outcome(
+    () => changes.save(user, edit other, edit other_tx, id, offered, change, not_on_stand)
+  )
   prove identical(a, b)
   proof_only(identical(a, b) and look_alike_to(user, one, other))
 }
@@ -346,13 +350,14 @@ pub fn cancel_is_the_same(
   edit other_tx: Tx,
   seen: Seen<Reservation>,
   reason: Note,
+  not_on_stand: Text?,
 ) -> ProofOnly<Bool> fails nothing {
   proved require look_alike_to(user, one, other) and identical(tx, other_tx)
 
   claim result
 
-  a = outcome(() => parking.cancel(user, edit one, edit tx, seen, reason))
-  b = outcome(() => parking.cancel(user, edit other, edit other_tx, seen, reason))
+  a = outcome(() => parking.cancel(user, edit one, edit tx, seen, reason, not_on_stand))
+  b = outcome(() => parking.cancel(user, edit other, edit other_tx, seen, reason, not_on_stand))
   prove identical(a, b)
   proof_only(identical(a, b) and look_alike_to(user, one, other))
 }

@@ -169,7 +169,8 @@ fn booked_instead(
 
 // ## Changes
 
-// A change's offer is just what saving it gives, with the same exceptions as for a request.
+// A change's offer is just what saving it gives, with the same exceptions as for a request. The box
+// is only ticked if the quote asks for it.
 pub fn offer_is_what_is_saved(
   user: User,
   edit db: State,
@@ -192,7 +193,15 @@ pub fn offer_is_what_is_saved(
   (room, whole) = (offers.room_near(db, id, stay), db.apron(stay.start, id))
   proof changes.same_new_plan(room, whole, saved, visit.size, stay, tx.now)
   proof changes.same_new_plan(whole, room, saved, visit.size, stay, tx.now)
-  _ = changes.save(user, edit db, edit tx, id, accepted, Edit.of(current, asked)) catch _ {
+  _ = changes.save(
+    user,
+    edit db,
+    edit tx,
+    id,
+    accepted,
+    Edit.of(current, asked),
+    quote.frees_stand,
+  ) catch _ {
     return proof_only(
       quote.offer != accepted
         or has_nowhere_to_wait(accepted, flight)
@@ -247,7 +256,8 @@ pub fn suggestion_can_be_saved(
   proof changes.same_new_plan(room, whole, saved, visit.size, shown.stay(), tx.now)
   wanted = Request { visit: typed(visit.size, shown.stay()), flight }
   prove offers.stay_of(wanted.visit) == shown.stay()
-  _ = changes.save(user, edit db, edit tx, id, shown, Edit.of(current, wanted)) catch _ {
+  ticked = saved.plan.stand_at(tx.now)
+  _ = changes.save(user, edit db, edit tx, id, shown, Edit.of(current, wanted), ticked) catch _ {
     return proof_only(false)
   }
 
@@ -352,7 +362,8 @@ fn saved_instead(
   }
 
   wanted = Request { visit: typed(asked.visit.size, other.stay()), flight: asked.flight }
-  _ = changes.save(user, edit db, edit tx, id, other, Edit.of(current, wanted)) catch _ {
+  ticked = saved.plan.stand_at(tx.now)
+  _ = changes.save(user, edit db, edit tx, id, other, Edit.of(current, wanted), ticked) catch _ {
     return none
   }
 

@@ -190,7 +190,16 @@ test "a change that's refused is shown the nearest times, and each can be saved"
   for plan in quote.nearby {
     var after = copy db, tx = saved_state.fake_tx("ann", now, 0)
     wanted = Request { visit: visit_for(new_size, plan.stay().start, plan.stay().end), flight: jet }
-    _ = changes.save(fake_user("ann"), edit after, edit tx, "own", plan, Edit.of(current, wanted))
+    ticked = changes.quote(fake_user("ann"), db, now, "own", wanted.visit).frees_stand
+    _ = changes.save(
+      fake_user("ann"),
+      edit after,
+      edit tx,
+      "own",
+      plan,
+      Edit.of(current, wanted),
+      ticked,
+    )
     expect after.bookings.get("own")?.plan == plan
   }
 }

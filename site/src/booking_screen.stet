@@ -11,6 +11,7 @@ import ../../src/stands { ListedStand }
 import ./itinerary { Itinerary, KindBadge }
 import ./layout { Field, Shell }
 import ./move_dialog { MoveButton }
+import ./not_on_stand { NotOnStandBox }
 
 view BookingScreen(id: Text) at "/bookings/{id}" in Shell {
   live details = await Server.bookings.one(id)
@@ -39,7 +40,7 @@ view BookingScreen(id: Text) at "/bookings/{id}" in Shell {
             all_stands={@all_stands}
           />
         }
-        <CancelButton summary={@summary}/>
+        <CancelButton summary={@summary} due_on={@details.due_on} all_stands={@all_stands}/>
       </div>
     }
   </header>
@@ -103,7 +104,7 @@ pub view Opening(summary: Summary, opening: Stop, all_stands: List<ListedStand>)
   </div>
 }
 
-view CancelButton(summary: Summary) {
+view CancelButton(summary: Summary, due_on: Text?, all_stands: List<ListedStand>) {
   live decision = calls.deciding_on(summary.reservation)
   var is_asking = false
 
@@ -120,10 +121,8 @@ view CancelButton(summary: Summary) {
           }
           " to whoever asks next, and this can't be undone."
         </p>
-        if summary.phase is :on_stand {
-          <p class="alert warning">
-            "This aircraft is due on its stand now. Only cancel if it isn't there."
-          </p>
+        if due_on is some(stand_id) {
+          <NotOnStandBox stand_id={stand_id} all_stands={all_stands}/>
         }
         <Field label="Reason (optional)" name="reason" autocomplete="off"/>
         <footer>
@@ -153,6 +152,11 @@ view HistoryRow(entry: Entry, all_stands: List<ListedStand>) {
           "{itinerary.kind_of(entry.plan)} · {itinerary.stands_of(all_stands, entry.plan)} · {airport_time.from_to(entry.plan.stay())}"
         }
       </small>
+      if entry.not_on_stand is some(stand_id) {
+        <small>
+          "{entry.person} confirmed that the aircraft was not on stand {itinerary.stand_name(all_stands, stand_id)}"
+        </small>
+      }
     </div>
     <span class="muted">{airport_time.day_and_clock(entry.time)}</span>
   </li>

@@ -13,6 +13,7 @@ import ../../src/stands { ListedStand }
 import ./chart { Chart, Legend }
 import ./itinerary { Itinerary, KindBadge }
 import ./layout { Field }
+import ./not_on_stand { NotOnStandBox }
 import ./suggestions
 
 pub view RequestFields(edit request: Draft<Request>) {
@@ -133,6 +134,9 @@ pub view Answer(
       if is_held { <h2>"What you have now"</h2> } else { <OfferHeading plan={plan}/> }
       <Itinerary plan={plan} stands={all_stands} waits_at={@request.flight.waits_at.text()}/>
       if plan is :drop_and_go(_) { <AirportPicker request={edit @request}/> }
+      if quote?.frees_stand is some(stand_id) {
+        <NotOnStandBox stand_id={stand_id} all_stands={all_stands}/>
+      }
       <div class="row">children()</div>
     } else if quote is some(refused) {
       <hgroup><h2>"Nothing to offer"</h2><p>{refused.refusal}</p></hgroup>
