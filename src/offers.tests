@@ -271,6 +271,32 @@ test "times that overlap the aircraft's own other visit aren't suggested"
   })
 }
 
+test "times that overlap the aircraft's other visit get no offer, and the nearest are suggested"
+    with scenarios, test_tabs {
+  play(() => {
+    Airport { ann, bo, .. } = open_airport()
+    _ = book(ann, request("SX-A", "02T10:00", "02T14:00", size: light_jet))
+    (anns, bos) = (ann.open_tab("/request"), bo.open_tab("/request"))
+    for tab in [anns, bos] {
+      tab.type("Aircraft type", "Jet")
+      tab.type("Wingspan (m)", "16")
+      tab.type("Length (m)", "16")
+      tab.type("Arrival (Greek time)", "2027-03-02T13:00")
+      tab.type("Departure (Greek time)", "2027-03-02T16:00")
+      tab.type("Registration", "SX-A")
+    }
+
+    expect bos.texts(css(".stop-title")) == ["Full stay 3 h Stand 2"]
+    expect anns.count(css(".stop")) == 0
+    expect anns.is_visible("This aircraft already has a booking for some of that time.")
+    expect anns.texts(css(".answer li div")).first() == "Tue 2 Mar, 14:00 – 16:00"
+    anns.click("Use Tue 2 Mar, 14:00 – 16:00")
+    anns.click("Book the full stay")
+    expect anns.address().starts_with("/bookings/")
+    expect anns.texts(css(".stop-title")) == ["Full stay 2 h Stand 1"]
+  })
+}
+
 test "dates at the ends of the calendar are refused in words" with scenarios {
   play(() => {
     ann = open_airport().ann
