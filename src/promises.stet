@@ -18,8 +18,7 @@ import ./state { State }
 
 // ## Requests
 
-// A request's offer is just what booking it gives. The exceptions are a pair with nowhere to wait,
-// and times that overlap the aircraft's other visit.
+// A request's offer is just what booking it gives. The exception is a pair with nowhere to wait.
 pub fn offer_is_what_is_booked(
   user: User,
   edit db: State,
@@ -41,11 +40,7 @@ pub fn offer_is_what_is_booked(
   (room, whole) = (offers.room_near(db, none, stay), db.apron(stay.start, none))
   proof apron.same_offer(room, whole, visit.size, stay)
   id = parking.book(user, edit db, edit tx, accepted, asked, agency_id) catch _ {
-    return proof_only(
-      quote.offer != accepted
-        or has_nowhere_to_wait(accepted, flight)
-        or offers.is_here_already(old db, viewer, none, agency_id, flight.registration, stay)
-    )
+    return proof_only(quote.offer != accepted or has_nowhere_to_wait(accepted, flight))
   }
 
   proof_only(db.bookings.row(id)?.plan == quote.offer)
@@ -169,7 +164,7 @@ fn booked_instead(
 
 // ## Changes
 
-// A change's offer is just what saving it gives, with the same exceptions as for a request. The box
+// A change's offer is just what saving it gives, with the same exception as for a request. The box
 // is only ticked if the quote asks for it.
 pub fn offer_is_what_is_saved(
   user: User,
@@ -182,7 +177,6 @@ pub fn offer_is_what_is_saved(
   claim result
 
   Request { visit, flight } = asked
-  viewer = access.viewer(db, user) catch _ { return proof_only(true) }
   current = changes.current(user, db, tx.now, id) catch _ { return proof_only(true) }
   saved = db.bookings.get(id) else return proof_only(false)
   quote = changes.quote(user, db, tx.now, id, visit, flight.registration) catch _ {
@@ -202,11 +196,7 @@ pub fn offer_is_what_is_saved(
     Edit.of(current, asked),
     quote.frees_stand,
   ) catch _ {
-    return proof_only(
-      quote.offer != accepted
-        or has_nowhere_to_wait(accepted, flight)
-        or offers.is_here_already(old db, viewer, id, saved.agency_id(), flight.registration, stay)
-    )
+    return proof_only(quote.offer != accepted or has_nowhere_to_wait(accepted, flight))
   }
 
   proof_only(db.bookings.row(id)?.plan == quote.offer)

@@ -1,4 +1,4 @@
-// Checks the suggestions against a slow model, which asks for every time within reach.
+// Checks offers and suggestions against a slow model, which asks for every time within reach.
 import calls { Edit }
 import random { Rng }
 import server/backend { fake_user }
@@ -12,7 +12,7 @@ import ../share/sizes { Dimensions }
 import ./apron { Closure, heavy_jet, light_jet, stand_for }
 import ./booking { Booking }
 import ./changes
-import ./offers
+import ./offers { Quote }
 import ./parking
 import ./state { Agency, State }
 
@@ -48,7 +48,11 @@ fn all_that_work(
   })
 }
 
-fn expect_nearest(suggested: [Plan], working: [Working]) {
+fn expect_answer(quote: Quote, working: [Working]) {
+  expect quote.offer == working.first_where(it => it.arrival == 0 and it.departure == 0)?.plan
+  if quote.offer is not none { return }
+
+  suggested = quote.nearby
   expect suggested.first() == working.first()?.plan
   expect suggested.size <= 4
 
@@ -106,9 +110,9 @@ fn crowd(edit db: State, edit rng: Rng, stay: Period) {
   }
 }
 
-// Gives the same aircraft another visit, some time before or after the stay, and returns its times.
+// Gives the same aircraft another visit, around one end of the stay, and returns its times.
 fn add_other_visit(edit db: State, edit rng: Rng, stay: Period) -> Period {
-  gap = 5m * rng.below(96)
+  gap = 5m * (rng.below(120) - 24)
   start = [stay.start - gap - 1h, stay.end + gap][rng.below(2)]
   period = Period { start, end: start + 1h }
   plan = Plan.full_stay(Stop { stand_id: "another", period })
@@ -116,7 +120,12 @@ fn add_other_visit(edit db: State, edit rng: Rng, stay: Period) -> Period {
   period
 }
 
-test "a request that's refused is shown the nearest times, and each can be booked" (seed: u64) {
+// The offer, or else the suggestions.
+fn shown_in(quote: Quote) -> List<Plan> {
+  if quote.offer is some(plan) { [plan] } else { quote.nearby }
+}
+
+test "a request is shown its offer or else the nearest times, and each can be booked" (seed: u64) {
   set_time_limit(2m)
   var rng = random.new(seed), db = two_stand_book(edit rng)
   (size, arrival) = ([light_jet, heavy_jet][rng.below(2)], some_time(edit rng))
@@ -128,16 +137,15 @@ test "a request that's refused is shown the nearest times, and each can be booke
   // The arrival is soon, or near the end of the year that the book is open for.
   now = asked.start - [1m * rng.below(400), 24h * 366 + 1m * (rng.below(400) - 200)][rng.below(2)]
   quote = offers.quote(fake_user("ann"), db, now, visit, jet.registration, "meltemi")
-  if quote.offer is not none { return }
-
   room = db.apron(Moment.epoch(), none)
   working = all_that_work(asked, size, other_visit, typed => {
     some(offers.plan_for(room, size, offers.stay_of(typed), now)) catch _ { none }
   })
 
-  expect_nearest(quote.nearby, working)
+  expect_answer(quote, working)
+  expect quote.refusal.contains("already has a booking") == asked.overlaps(other_visit)
 
-  for plan in quote.nearby {
+  for plan in shown_in(quote) {
     var after = copy db, tx = saved_state.fake_tx("ann", now, 0)
     request = Request { visit: visit_for(size, plan.stay().start, plan.stay().end), flight: jet }
     id = parking.book(fake_user("ann"), edit after, edit tx, plan, request, "meltemi")
@@ -145,7 +153,7 @@ test "a request that's refused is shown the nearest times, and each can be booke
   }
 }
 
-test "a change that's refused is shown the nearest times, and each can be saved" (seed: u64) {
+test "a change is shown its offer or else the nearest times, and each can be saved" (seed: u64) {
   set_time_limit(2m)
   var rng = random.new(seed), db = two_stand_book(edit rng)
   (size, arrival) = ([light_jet, heavy_jet][rng.below(2)], some_time(edit rng))
@@ -175,19 +183,15 @@ test "a change that's refused is shown the nearest times, and each can be saved"
   visit = visit_for(new_size, new_arrival, booked.end + 5m * (rng.below(96) - 36))
   asked = offers.stay_of(visit) catch _ { return }
   quote = changes.quote(fake_user("ann"), db, now, "own", visit)
-  if quote.offer is not none { return }
 
   keeps_arrival = now >= booked.start and asked.start == booked.start
   is_past = if keeps_arrival { asked.end <= now } else { asked.start < now }
   working =
     all_that_work(asked, new_size, other_visit, typed => changes.offer_for(db, "own", typed, now))
-  expect_nearest(
-    quote.nearby,
-    working.filter(it => not is_past and (it.arrival == 0 or not keeps_arrival)),
-  )
+  expect_answer(quote, working.filter(it => not is_past and (it.arrival == 0 or not keeps_arrival)))
 
   current = changes.current(fake_user("ann"), db, now, "own")
-  for plan in quote.nearby {
+  for plan in shown_in(quote) {
     var after = copy db, tx = saved_state.fake_tx("ann", now, 0)
     wanted = Request { visit: visit_for(new_size, plan.stay().start, plan.stay().end), flight: jet }
     ticked = changes.quote(fake_user("ann"), db, now, "own", wanted.visit).frees_stand
