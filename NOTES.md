@@ -1,7 +1,7 @@
 # Notes
 
 ## Open questions about the spec
-- **Should times that overlap the same aircraft's other visit count as working?** Asking for them gets an offer, but accepting it is refused. Since every suggestion has to be bookable, they aren't suggested once the form has the registration and the agency.
+There are none.
 
 ## Rules that must always hold
 1. Every stop that isn't over is on a stand that's wide enough and long enough for the size that its booking has now.
@@ -18,6 +18,7 @@
 12. Every suggestion can be booked as shown, unless the book has changed or its time has passed since.
 13. Nothing is booked in the past, and a booking that's over or canceled is never changed or revived.
 14. Canceling or a new arrival never frees a stop that's under way, unless someone confirmed that the aircraft isn't there.
+15. The offer on a completed form can be saved as shown, unless the book has changed or time has passed.
 
 ## Who may see and do what
 | Who | Sees | Does |
@@ -64,5 +65,6 @@
 - Days are shown without their year, except in the apron's heading and in the forms.
 - Someone who's made an agent again, after being a coordinator, is back in the agency that they had.
 - An agency can't book one registration for two visits that overlap. Two agencies can, since a refusal would tell one about the other's customer.
+- Once the form has the registration and the agency, a request or a change that overlaps the aircraft's other visit gets no offer. It's told so, and the nearest times that work are suggested. If its times are past, or its stand is too small for a new size, it's told that instead.
 - A visit runs from its arrival to its departure, so an aircraft makes no other between its own two stops.
 - No agency is limited in how much it books, or how many calls it makes.

@@ -92,7 +92,8 @@ test "an agent can't tell whose aircraft has a stand, or which aircraft it is" w
   })
 }
 
-// The suggestions leave out an aircraft's other visits, so they could tell whose aircraft is here.
+// Offers and suggestions leave out an aircraft's other visits, so they could tell whose aircraft is
+// here.
 test "an agent can't find another's aircraft by naming it in a question" with scenarios {
   set_time_limit(5m)
   two_worlds.run(play, worlds => {
@@ -119,6 +120,7 @@ test "an agent can't find another's aircraft by naming it in a question" with sc
       for agency_id in ids {
         expect not bo.send(Server.offers.quote(too_short, registration, agency_id)).nearby
           .is_empty()
+        expect bo.send(Server.offers.quote(first.visit, registration, agency_id)).offer is not none
       }
     }
 

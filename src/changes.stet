@@ -20,8 +20,8 @@ export query current(user: User, db: State, now: Now, id: Text) -> Request {
   request_of(viewer, parking.changeable(db, viewer, id, now))
 }
 
-// `asked` is none while the form is incomplete. The registration only affects the suggestions, and
-// is the booking's own if none is given.
+// `asked` is none while the form is incomplete. The registration is the booking's own if none is
+// given.
 export query quote(
   user: User,
   db: State,
@@ -35,13 +35,27 @@ export query quote(
   visit = asked else return Quote {}
   stay = offers.stay_of(visit) catch refusal { return Quote { refusal: refusal.message } }
   room = offers.room_near(db, id, stay)
-  offer = new_plan(room, saved, visit.size, stay, now) catch refusal {
-    // Once the visit has begun, an arrival that the agent has left alone isn't moved.
-    keeps_arrival = stay.start == saved.plan.stay().start and now >= stay.start
-    is_past = if keeps_arrival { stay.end <= now } else { stay.start < now }
-    if is_past { return Quote { refusal: refusal.message } }
+  aircraft = registration else request_of(viewer, saved).flight.registration
 
-    aircraft = registration else request_of(viewer, saved).flight.registration
+  // Once the visit has begun, an arrival that the agent has left alone isn't moved.
+  keeps_arrival = stay.start == saved.plan.stay().start and now >= stay.start
+
+  // These get their own refusal, even if they overlap another visit too.
+  gets_no_suggestions = if keeps_arrival {
+    stay.end <= now or has_outgrown_stand(room, saved, visit.size, now)
+  } else {
+    stay.start < now
+  }
+
+  offer = {
+    if not gets_no_suggestions {
+      offers.check_not_booked_twice(db, viewer, id, saved.agency_id(), aircraft, stay)
+    }
+
+    new_plan(room, saved, visit.size, stay, now)
+  } catch refusal {
+    if gets_no_suggestions { return Quote { refusal: refusal.message } }
+
     visits = offers.other_visits(db, viewer, id, saved.agency_id(), aircraft, nearby.reach(stay))
     return offers.refused(refusal, stay, visits, moved => {
       if keeps_arrival and moved.start != stay.start { return none }
@@ -171,7 +185,7 @@ pub fn changed_booking(
   plan = new_plan(db.apron(stay.start, id), saved, size, stay, now)
   offers.check_as_offered(plan, offered)
   (agency_id, flight) = (saved.agency_id(), parking.checked_flight(request.flight, plan))
-  parking.check_not_booked_twice(db, viewer, id, agency_id, request.flight.registration, stay)
+  offers.check_not_booked_twice(db, viewer, id, agency_id, request.flight.registration, stay)
   Booking { size, plan, flight: Private(agency_id, flight) }
 }
 

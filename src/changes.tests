@@ -425,6 +425,35 @@ test "a change isn't shown times that overlap the aircraft's next visit" with sc
   })
 }
 
+test "a new registration gets no offer if that aircraft has a visit then"
+    with scenarios, test_tabs {
+  play(() => {
+    ann = open_airport().ann
+    _ = book(ann, request("SX-A", "02T10:00", "02T14:00", size: light_jet))
+    id = book(ann, request("SX-ANN", "02T13:00", "02T16:00"))
+    tab = ann.open_tab("/bookings/{id}/change")
+    tab.type("Registration", "sxa")
+    expect tab.is_visible("This aircraft already has a booking for some of that time.")
+    expect not tab.is_visible("Save")
+    tab.click("Use Tue 2 Mar, 14:00 – 16:00")
+    tab.click("Change to this full stay")
+    expect held(ann, id) == ["2: Tue 2 Mar, 14:00 – 16:00"]
+  })
+}
+
+test "a time that's past, or a stand that's too small, is named before an overlap" with scenarios {
+  play(() => {
+    ann = open_airport().ann
+    id = book(ann, request("SX-ANN", "01T12:00", "01T18:00", size: light_jet))
+    _ = book(ann, request("SX-ANN", "01T19:00", "01T21:00"))
+    wait(2h)
+    expect refusal(ann, id, request("SX-ANN", "01T12:30", "01T20:00")).contains("already passed")
+    expect refusal(ann, id, request("SX-ANN", "01T12:00", "01T20:00")).contains("too small")
+    expect refusal(ann, id, request("SX-ANN", "01T12:00", "01T20:00", size: light_jet))
+      .contains("already has a booking")
+  })
+}
+
 test "a visit that has begun gets no suggestions for times that are past" with scenarios {
   play(() => {
     ann = open_airport().ann

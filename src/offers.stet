@@ -26,7 +26,7 @@ pub data Quote {
 }
 
 // `asked` is none while the form is incomplete. The registration and the agency may still be blank,
-// and only affect the suggestions.
+// and until both are given, the aircraft's other visits aren't known.
 export query quote(
   user: User,
   db: State,
@@ -35,10 +35,20 @@ export query quote(
   registration: Text = "",
   agency_id: Text = "",
 ) -> Quote {
-  // A full stay is offered whenever there's room for one, so a pair never is then.
+  // A full stay is offered whenever there's room for one and the aircraft has no other visit then.
   claim if succeeds and asked is some(visit) and stay_of(visit) returns stay {
     (result.offer is some(:full_stay(_)))
-      == (is_in_book(stay, now) and db.has_room_throughout(visit.size, stay, none))
+      == (is_in_book(stay, now)
+        and db.has_room_throughout(visit.size, stay, none)
+        and not is_here_already(db, access.viewer(db, user), none, agency_id, registration, stay))
+  }
+
+  // A pair is never offered if there's room for a full stay.
+  claim if succeeds
+      and asked is some(visit)
+      and stay_of(visit) returns stay
+      and result.offer is some(:drop_and_go(_)) {
+    not db.has_room_throughout(visit.size, stay, none)
   }
 
   viewer = access.viewer(db, user)
@@ -46,8 +56,15 @@ export query quote(
   stay = stay_of(visit) catch refusal { return Quote { refusal: refusal.message } }
   room = room_near(db, none, stay)
   prove room.has_full_stay(visit.size, stay) == db.has_room_throughout(visit.size, stay, none)
-  offer = plan_for(room, visit.size, stay, now) catch refusal {
-    if stay.start < now { return Quote { refusal: refusal.message } }
+  is_past = stay.start < now
+  offer = {
+    if not is_past {
+      check_not_booked_twice(db, viewer, none, agency_id, registration, stay)
+    }
+
+    plan_for(room, visit.size, stay, now)
+  } catch refusal {
+    if is_past { return Quote { refusal: refusal.message } }
 
     visits = other_visits(db, viewer, none, agency_id, registration, nearby.reach(stay))
     return refused(refusal, stay, visits, moved => plan_for(room, visit.size, moved, now))
@@ -70,6 +87,23 @@ pub fn room_near(db: State, id: Str?, stay: Period) -> Apron {
   db.apron(reach.start, id).during(reach)
 }
 
+// A quote makes this check too, or it could offer what can't be saved.
+pub fn check_not_booked_twice(
+  db: State,
+  viewer: Viewer,
+  id: Str?,
+  agency_id: Str,
+  registration: Str,
+  stay: Period,
+) {
+  if not other_visits(db, viewer, id, agency_id, registration, stay).is_empty() {
+    fail calls.invalid(
+      "This aircraft already has a booking for some of that time.",
+      field: "flight.registration",
+    )
+  }
+}
+
 // When the aircraft is booked to be here during this period, apart from the booking `id`. This only
 // looks at one agency's bookings, or it would give another's away.
 pub fn other_visits(
@@ -87,6 +121,8 @@ pub fn other_visits(
         == is_here_already(db, viewer, id, agency_id, registration, stay)
     }
   }
+
+  if registration.is_blank() { return [] }
 
   aircraft = aircraft_key(registration)
   access.bookings_after(db, viewer, period.start)
@@ -111,7 +147,7 @@ pub spec fn is_here_already(
 ) -> Bool {
   opaque
 
-  any other_id: Text {
+  not registration.is_blank() and any other_id: Text {
     other_id != id
       and db.bookings.row(other_id) is some(other)
       and not other.is_canceled
@@ -122,7 +158,7 @@ pub spec fn is_here_already(
   }
 }
 
-// `offer_for` has to be what refused the stay, so that asking for a suggestion gets that very
+// `offer_for` has to be what the quote itself uses, so that asking for a suggestion gets that very
 // offer. One that overlapped any of the aircraft's other `visits` couldn't be accepted.
 pub fn refused(
   refusal: CallError,

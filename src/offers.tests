@@ -297,6 +297,17 @@ test "times that overlap the aircraft's other visit get no offer, and the neares
   })
 }
 
+test "a form with no registration yet isn't taken for an aircraft that's booked as dashes"
+    with scenarios {
+  play(() => {
+    ann = open_airport().ann
+    wanted = request("--", "02T10:00", "02T14:00", size: light_jet)
+    _ = book(ann, wanted)
+    agency_id = ann.send(Server.agencies.list())[0].id
+    expect ann.send(Server.offers.quote(wanted.visit, "", agency_id)).offer is not none
+  })
+}
+
 test "dates at the ends of the calendar are refused in words" with scenarios {
   play(() => {
     ann = open_airport().ann

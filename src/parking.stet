@@ -84,7 +84,7 @@ pub fn new_booking(
   plan = offers.plan_for(db.apron(stay.start, none), size, stay, now)
   offers.check_as_offered(plan, offered)
   flight = checked_flight(request.flight, plan)
-  check_not_booked_twice(db, viewer, none, agency_id, request.flight.registration, stay)
+  offers.check_not_booked_twice(db, viewer, none, agency_id, request.flight.registration, stay)
   Booking { size, plan, flight: Private(agency_id, flight) }
 }
 
@@ -299,22 +299,6 @@ pub fn checked_flight(flight: Flight, plan: Plan) -> Flight {
   }
 
   Flight { ..flight, registration: flight.registration.trim().upper_ascii() }
-}
-
-pub fn check_not_booked_twice(
-  db: State,
-  viewer: Viewer,
-  id: Str?,
-  agency_id: Str,
-  registration: Str,
-  stay: Period,
-) {
-  if not offers.other_visits(db, viewer, id, agency_id, registration, stay).is_empty() {
-    fail calls.invalid(
-      "This aircraft already has a booking for some of that time.",
-      field: "flight.registration",
-    )
-  }
 }
 
 fn add(edit db: State, edit tx: Tx, booking: Booking) -> Text {

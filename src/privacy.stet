@@ -52,6 +52,7 @@ pub fn quote_is_the_same(
       and asked is some(visit)
       and outcome(() => offers.stay_of(visit)) is :replied(stay) {
     alike.same_apron(one, other, viewer.agency_id, nearby.reach(stay).start, none)
+    alike.same_visits(one, other, viewer, none, agency_id, registration, stay)
     alike.same_visits(one, other, viewer, none, agency_id, registration, nearby.reach(stay))
   }
 
@@ -78,15 +79,9 @@ pub fn change_quote_is_the_same(
       and asked is some(visit)
       and outcome(() => offers.stay_of(visit)) is :replied(stay) {
     alike.same_apron(one, other, viewer.agency_id, nearby.reach(stay).start, id)
-    alike.same_visits(
-      one,
-      other,
-      viewer,
-      id,
-      saved.agency_id(),
-      registration else changes.request_of(viewer, saved).flight.registration,
-      nearby.reach(stay),
-    )
+    aircraft = registration else changes.request_of(viewer, saved).flight.registration
+    alike.same_visits(one, other, viewer, id, saved.agency_id(), aircraft, stay)
+    alike.same_visits(one, other, viewer, id, saved.agency_id(), aircraft, nearby.reach(stay))
   }
 
   a = outcome(() => changes.quote(user, one, now, id, asked, registration))
