@@ -200,7 +200,7 @@ pub fn new_plan(room: Apron, saved: Booking, size: Dimensions, stay: Period, now
     room.offer(size, stay) == result
   }
 
-  // Once the visit has begun, neither does a new size that fits the stands that are left.
+  // Once the visit has begun, the stops also stay for a new size that fits those that aren't over.
   claim if stay == saved.plan.stay()
       and stay.start <= now
       and room.still_fits(size, saved.plan, now) {

@@ -157,6 +157,11 @@ pub State is saved_state.Stored {
       tx.keeps_rule("a stand never changes under an aircraft that's booked on it", nobody_displaced)
     proved require kept_places
 
+    // Between them, the rules for bookings and for stands keep every aircraft on one that it fits.
+    proved require if stands_suit and nobody_displaced and before.all_fit(tx.now) {
+      after.all_fit(tx.now)
+    }
+
     kept_history = tx.keeps_rule(
       "the history is never changed",
       history.all_old_rows(before.history, _ => false),
@@ -215,6 +220,21 @@ pub fn State.suits(self, stop: Stop, booking: Booking, was: Booking?, now: Momen
       or (stand is some(listed) and booking.size.fits_in(listed.details.largest))
   } else {
     stand?.accepts(booking.size, stop.period) == true
+  }
+}
+
+// Every stop that isn't over is on a stand that's large enough for the size that its booking has.
+spec fn State.all_fit(self, now: Moment) -> Bool {
+  every id: Text {
+    if @bookings.row(id) is some(booking) and not booking.is_canceled {
+      every stop in [booking.plan.first(), booking.plan.last()] {
+        if stop.period.end > now {
+          @stands.row(stop.stand_id) is some(stand)
+            and booking.size.wingspan <= stand.details.largest.wingspan
+            and booking.size.length <= stand.details.largest.length
+        }
+      }
+    }
   }
 }
 
