@@ -77,13 +77,14 @@ def load(client, export, **arguments):
 def ask_for_other_times(client, first_day):
     """Asks for stays from the shortest to the longest. One that's refused needs the whole search."""
     slowest, suggested = 0, 0
+    agency_id = client.call("agencies/list")[0]["id"]
     for day in range(0, DAYS - 30, 4):
         for hours in (0.25, 3, 50, 24 * 29):
             arrival = first_day + datetime.timedelta(days=day, hours=12)
             departure = arrival + datetime.timedelta(hours=hours)
             visit = {"size": {"wingspan": 30, "length": 30}, "arrival": arrival.isoformat(), "departure": departure.isoformat()}
             started = time.monotonic()
-            suggested += bool(client.call("offers/quote", asked=visit)["nearby"])
+            suggested += bool(client.call("offers/quote", asked=visit, registration="N10", agency_id=agency_id)["nearby"])
             slowest = max(slowest, time.monotonic() - started)
     print(f"offers/quote: {slowest * 1000:.0f} ms at most, and {suggested} had suggestions")
     assert slowest < SLOWEST_ANSWER and suggested > 10
@@ -124,14 +125,14 @@ def send_long_texts(client, first_day):
     offer = client.call("offers/quote", asked=visit)["offer"]
 
     def cancel(id):
-        client.call("parking/cancel", seen=client.call("bookings/one", id=id)["summary"]["reservation"], reason="")
+        client.call("parking/cancel", seen=client.call("bookings/one", id=id)["summary"]["reservation"], reason="", not_on_stand=" " * LONGEST_TEXT)
 
     time_long_texts(client, "listing/page", shelf="current", query={"search": "jet", "sort": "arrival"})
     time_long_texts(client, "parking/book", cancel, offered=offer, request=request, agency_id=agency_id)
     time_long_texts(client, "offers/quote", asked=too_large, registration="SX-ANN", agency_id=agency_id)
     id = client.call("parking/book", offered=offer, request=request, agency_id=agency_id)
     time_long_texts(client, "changes/quote", id=id, asked=too_large, registration="SX-ANN")
-    time_long_texts(client, "changes/save", id=id, offered=offer, change={"was": request, "now": request})
+    time_long_texts(client, "changes/save", id=id, offered=offer, change={"was": request, "now": request}, not_on_stand="1")
 
 
 def main():
