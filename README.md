@@ -22,8 +22,8 @@ The proofs take the store's word for what it does, and say nothing of a call tha
 
 **Every change that the server can make** keeps these, which are also tested before each is saved (src/state.stet):
 - Two aircraft never have the same stand at the same time.
-- An aircraft is only given a stand that's wide and long enough for the size that its agent entered, is open, and allows a stop of that length.
-- A booking gets two short stops only if no stand is free throughout, and each lasts just its stand's shortest stop. That leaves out a pair that keeps its times and size, as in a move, and a new pick-up for an aircraft that has landed.
+- An aircraft is only given a stand that's wide and long enough for the size that its agent entered, is open, and allows a stop of that length. Every stop that isn't over stays on a stand that's large enough for the size that its booking has now.
+- A booking gets two short stops only if no stand is free throughout, and each lasts just its stand's shortest stop. That leaves out a pair that keeps its times and size, as in a move, and a new size or pick-up for one that has landed.
 - A booking that's canceled or over is never changed or revived, and none is given an arrival or a departure that has passed.
 - Only its own agency or a coordinator changes a booking. No booking is erased or given to another agency, and its history is only added to.
 - Only a coordinator changes the stands, the agencies, or who works for which.
@@ -31,16 +31,17 @@ The proofs take the store's word for what it does, and say nothing of a call tha
 A booking has a full stay or both of its short stops, since its type can't hold just one (share/plan.stet).
 
 **Booking, and what's done afterward** (src/parking.stet and changes.stet). None of these touches another booking.
-- A request or a change is saved whenever the search finds the times that the agent accepted, unless it's past, over 30 days long or over a year ahead, isn't theirs to make, gives a pair nowhere to wait, or overlaps the aircraft's other visit. A change also needs the booking to be current, and as the agent saw it. A refusal changes nothing. The saved stops and size are proved, and the flight's details are only tested.
-- Once a visit has begun, a new departure leaves an aircraft that's due on a stand on that stand. One that's away keeps its drop-off, and isn't given a pick-up that has already begun. A new arrival can still free its stand, as NOTES.md asks about.
+- A request or a change is saved whenever the search finds the times that the agent accepted, unless it's past, over 30 days long or over a year ahead, isn't theirs to make, gives a pair nowhere to wait, or overlaps the aircraft's other visit. A change also needs the booking to be current, and as the agent saw it, and a new arrival needs the tick if a stop is under way. A refusal changes nothing. The saved stops and size are proved, and the flight's details are only tested.
+- Once a visit has begun, a new departure or size leaves an aircraft that's due on a stand on that stand. One that's away keeps its drop-off, and isn't given a pick-up that has already begun. If the departure is the same, and the new size fits every stop that isn't over, the stops stay as they are.
+- Canceling, changing and converting never take away the stand of a stop that's under way, unless the call says that the aircraft isn't on that very stand. That's claimed of those three, and not of an export that's added later. The box itself, and the history's line about it, are only tested.
 - The search gives a full stay whenever a stand is free throughout, and gives nothing only if no pair of shortest stops would do (src/apron.stet). Changing anything but the times or the size leaves the stops alone.
 - Converting succeeds exactly when the pair is as its agency or a coordinator saw it, its drop-off isn't over, and a full stay is open. Once the aircraft has landed, that has to be on its own stand. It keeps the arrival, the departure, the size and the flight, and a refusal changes nothing.
-- A cancellation by its agency or a coordinator succeeds until the departure, if the booking is as they saw it, and gives up the whole booking. A move changes just the stand of one stop. It succeeds exactly when a coordinator makes it, the booking is as they saw it, the stop isn't over, and the stand has room for all of it. For converting, canceling and moving, "as they saw it" means its stops, its registration and its size.
+- A cancellation by its agency or a coordinator succeeds until the departure, if the booking is as they saw it and any stop that's under way has the tick, and gives up the whole booking. A move changes just the stand of one stop. It succeeds exactly when a coordinator makes it, the booking is as they saw it, the stop isn't over, and the stand has room for all of it. For converting, canceling and moving, "as they saw it" means its stops, its registration and its size.
 - The opening that the first screen works out for a pair is the one that converting would give (src/opening_proof.stet). Gathering those into a list is only tested.
 
 **What an agent is shown agrees with what they can save,** for both requests and changes (src/promises.stet). This compares the exports themselves, on the same book at the same moment, so the stops that the search leaves out as too far away can't change an offer or the first suggestion.
-- Accepting an offer gives just those stops, with the exceptions above, and nothing can be saved for times that got no offer.
-- Each suggestion can be booked as shown, given the same registration and agency, and somewhere for a pair to wait.
+- Accepting an offer gives just those stops, and nothing can be saved for times that got no offer. That takes the same registration and agency, somewhere for a pair to wait, and the tick if the quote asks for one.
+- Each suggestion can be booked as shown, given the same registration and agency, somewhere for a pair to wait, and the tick if a stop is under way.
 - If any times within reach could be saved, the first suggestion is at least as near. That leaves out the questions that NOTES.md gives no suggestions. Which others follow the nearest, and the words of a refusal, are only tested.
 
 **An agent learns nothing of another agency's aircraft** (src/privacy.stet). Take two books that differ only in other agencies' bookings: whose each is, its size, its flight, its history, and any that are canceled. Then an agent gets the same reply or refusal from both, whatever they send, and the books still look alike afterward. That covers the quotes, a booking, the lists, the chart, the stands and the agencies, and booking, changing, converting, canceling and moving. It doesn't cover how long a reply takes, what an id tells of when it was made, another booking's id or which two stops make a pair (no export sends either), live updates, the routes for accounts and for editing stands, or an export that's added later. In any export, only one function opens a flight's registration, type, note and history, and only for its agency or a coordinator (src/access.stet).
@@ -52,7 +53,7 @@ A booking has a full stay or both of its short stops, since its type can't hold 
 - The store gives the bookings in order of departure and then of id, which the proof of privacy rests on.
 
 ## What's only tested
-Everything else, including the whole page, which size the form sends for a type, Greek time and UTC, signing in, which spellings are the same registration, the choice of the smallest stand, and whether a visit that has begun gets its new departure. The search for a stand is compared with a slow model, and so are the suggestions, for both requests and changes. Two races are simulated in about 200 orders each, and six rival calls are made in all 720 of theirs. The access tests try every export as another agency, and play scenes twice with different secrets. Other scenes cover lost replies, screens that are behind and crashes, and test/season.py books a summer of 2,500 requests and times its screens, its suggestions, and calls with very long texts. A release's start is timed on 12,000 bookings.
+Everything else, including the whole page, which size the form sends for a type, Greek time and UTC, signing in, which spellings are the same registration, the choice of the smallest stand, and whether a visit that has begun gets the new departure or pick-up that it asks for. The search for a stand is compared with a slow model. So are the suggestions, for both requests and changes, and the answer to a new size or departure once a visit has begun. Two races are simulated in about 200 orders each, and six rival calls are made in all 720 of theirs. The access tests try every export as another agency, and play scenes twice with different secrets. Other scenes cover lost replies, screens that are behind and crashes, and test/season.py books a summer of 2,500 requests and times its screens, its suggestions, and calls with very long texts. A release's start is timed on 12,000 bookings.
 
 The sizes that the form suggests for aircraft types haven't been checked against the makers' manuals, so agents should confirm them. Nobody is mailed when a full stay opens or a booking is moved. It shows on their screen.
 
