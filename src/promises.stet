@@ -187,6 +187,19 @@ pub fn offer_is_what_is_saved(
   (room, whole) = (offers.room_near(db, id, stay), db.apron(stay.start, id))
   proof changes.same_new_plan(room, whole, saved, visit.size, stay, tx.now)
   proof changes.same_new_plan(whole, room, saved, visit.size, stay, tx.now)
+  viewer = access.viewer(db, user) catch _ { return proof_only(false) }
+  best = some(changes.new_plan(whole, saved, visit.size, stay, tx.now)) catch _ { none }
+  prove quote.offer
+    == if offers.is_here_already(db, viewer, id, saved.agency_id(), flight.registration, stay) {
+      none
+    } else {
+      best
+    }
+
+  prove if quote.offer is not none {
+    quote.frees_stand == changes.stand_freed(saved, stay, tx.now)
+  }
+
   _ = changes.save(
     user,
     edit db,
