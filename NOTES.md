@@ -11,7 +11,7 @@ There are none.
 5. Converting never loses the two stops. If someone else takes the full stay first, nothing changes.
 6. Nobody gets a stand that's closed or out of use, or a stop that's shorter than the stand allows.
 7. A stand is never shrunk, closed or taken out of use under an aircraft that's booked on it.
-8. Only its own agency or a coordinator can change or cancel a booking, and no booking is erased.
+8. Only its own agency or a coordinator can change or cancel a booking, apart from the waiting list serving its entry. No booking is erased.
 9. An agency never learns whose aircraft has a stand, or which aircraft it is. It sees only that the stand is taken.
 10. Only a coordinator can change the stands, the agencies, or who works for which.
 11. If any times within reach work, the nearest are suggested first.
@@ -19,13 +19,16 @@ There are none.
 13. Nothing is booked in the past, and a booking that's over or canceled is never changed or revived.
 14. Canceling or a new arrival never frees a stop that's under way, unless someone confirmed that the aircraft isn't there.
 15. The offer on a completed form can be saved as shown, unless the book has changed or time has passed.
+16. No entry is left waiting while it could be served, so nobody who came later gets that room.
+17. Waiting never costs a booking its stops, and gives an aircraft only what its entry asked for.
+18. An agency learns nothing of another's entries, except that stands become taken or free.
 
 ## Who may see and do what
 | Who | Sees | Does |
 |-|-|-|
 | A visitor | The sign-in form | Joins or signs in |
 | Someone who has joined, and has no agency | That they're waiting | Changes their password |
-| A handling agent | The stands, when each is taken or closed, and all of their agency's bookings | Requests, converts, changes and cancels for their agency |
+| A handling agent | The stands, when each is taken or closed, and all of their agency's bookings and entries | Requests, converts, changes and cancels for their agency, and makes and withdraws its entries |
 | A coordinator | Everything | All that for any agency. Also lists and closes stands, moves a stop to another stand, adds agencies, and lets agents in |
 | An admin | Everything | All that, and gives out roles |
 
@@ -46,7 +49,7 @@ There are none.
 - The nearest times move the fewest minutes, adding the arrival's move to the departure's. Ties go to a full stay, then to the smaller move of the arrival, then the earlier arrival, then the earlier departure.
 - Up to three others follow the nearest, nearer ones first. Each end can go earlier or later, and the nearest in each of those four ways is shown, so both sides of what's in the way are. An end that doesn't move counts as going either way.
 - A move is measured in time that really passes, even when the clocks change. The second of two hours that they show alike is never suggested, since it can't be typed.
-- An opened full stay goes to whoever takes it first. There's no queue.
+- Room that opens goes to the waiting list first. What no entry takes goes to whoever takes it first.
 - A pair can be converted until its drop-off ends. Once the aircraft has landed, it can only stay on the stand that it's on.
 - Changing a booking's times, or its aircraft's size before the arrival, gets a new offer, and the booking keeps what it has unless that's accepted. Changing its registration, type, note or waiting airport leaves its stops alone.
 - Once a visit has begun, a new departure keeps the aircraft on the stand that it's on, or gives it a new pick-up if it's away. A late flight can be given a new arrival.
@@ -68,3 +71,20 @@ There are none.
 - Once the form has the registration and the agency, a request or a change that overlaps the aircraft's other visit gets no offer. It's told so, and the nearest times that work are suggested. If its times are past, or its stand is too small for a new size, it's told that instead.
 - A visit runs from its arrival to its departure, so an aircraft makes no other between its own two stops.
 - No agency is limited in how much it books, or how many calls it makes.
+
+### The waiting list
+- An entry is for exact times. It's a request that's offered no full stay, a booked pair that waits for its full stay, or a booking that waits for other times with the size that it has. A booking waits only if someone asks.
+- A request, or a booking that waits for other times, can agree to a pair by naming where the aircraft would wait. That's a field of its own, which starts blank, so an airport that's elsewhere on the form isn't taken for agreement.
+- A booking has one waiting entry at most, and can have another once that has ended. An entry reserves nothing, and can't be edited. Joining from the change form saves nothing else on that form.
+- Joining is refused, saying why, if the entry would already have lapsed, if its times overlap the aircraft's other visit, or if asking would be refused even with every stand in use free and open. An aircraft's other entries don't stop it.
+- The list is served in the same step as whatever opens room, and as a new entry. The oldest entry that can be served gets what asking would then be offered, if that's a full stay or it agreed to a pair. That repeats, from the oldest, until none can be served.
+- An entry that can't be served keeps its place, and holds up nobody. One that overlaps its aircraft's other visit is passed over while it does, and shows why. A booking's entry goes by the registration that the booking has now.
+- A served request becomes a booking. A served booking swaps its stops, and keeps its flight's details, except that a new pair waits where the entry said.
+- An entry that's given a pair goes on waiting for that full stay, in the same place.
+- A change that's offered a pair gets that pair, even if serving the list then opens a full stay in the same step. It can be converted.
+- An entry ends when it gets its full stay, when its agency or a coordinator withdraws it, or when someone cancels its booking or gives that new times or a new size. A move, a conversion or new flight details don't end it.
+- An entry lapses two hours before its arrival, or its booking's arrival if that's earlier. Once it has been given a pair, those are the same.
+- Withdrawing leaves the booking as it is. It's refused if the entry has ended, or has been given a pair since the person saw it.
+- Each time an entry is served, its agency's agents are each mailed the registration, the stops and a link to the booking. That leaves out coordinators, anyone who is disabled or hasn't accepted their invitation, and anyone who leaves before the mail can be sent. Mail that fails undoes nothing, and is tried for three days.
+- The history says that stops came from the waiting list, and who made the entry. Neither it nor the mail names whoever freed the room.
+- The Waiting list screen has the oldest entries first, and lists the ended ones apart. A booking's page shows its latest entry, even one that has ended.
