@@ -8,6 +8,7 @@ import ../share/flight { Flight }
 import ../share/plan { Plan }
 import ./apron { Stand }
 import ./booking { Booking, Event }
+import ./entry { Entry }
 import ./roles { Role }
 import ./state { Agency, State }
 
@@ -133,4 +134,34 @@ pub fn bookings(db: State, viewer: Viewer) -> List<(Text, Booking)> {
 
 pub fn history(db: State, viewer: Viewer, booking_id: Str) -> List<Event> {
   db.history_of(booking_id).filter_map(((_, stored)) => copy open(viewer, stored))
+}
+
+// Another agency's entry is answered as if it didn't exist.
+pub fn entry(db: State, viewer: Viewer, id: Str) -> Entry {
+  if db.entries.get(id) is some(saved) and viewer.acts_for(saved.agency_id()) { return saved }
+  fail calls.not_found("There's no such entry.")
+}
+
+// Every entry that the viewer may see, with its id, oldest first.
+pub fn entries(db: State, viewer: Viewer) -> List<(Text, Entry)> {
+  claim every (id, saved) in result {
+    identical(db.entries.row(id), some(saved)) and viewer.acts_for(saved.agency_id())
+  }
+
+  claim every id: Text {
+    if db.entries.row(id) is some(saved) and viewer.acts_for(saved.agency_id()) {
+      result.has((id, saved))
+    }
+  }
+
+  claim result.strictly_sorted((one, other) => one.0 < other.0)
+
+  if viewer.is_coordinator { return db.entries.all().to_list() }
+  db.entries.all_with_key(it => it.agency, viewer.agency_id else return []).to_list()
+}
+
+// Once an entry has a booking, that has the flight's latest details.
+pub fn entry_flight(viewer: Viewer, saved: Entry, its_booking: Booking?) -> Flight {
+  stored = its_booking?.flight else saved.flight
+  copy open(viewer, stored) else panic("the viewer was given this entry")
 }

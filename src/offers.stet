@@ -10,6 +10,7 @@ import ../share/request { Visit }
 import ../share/sizes { Dimensions }
 import ./access { Viewer }
 import ./apron { Apron }
+import ./booking { Booking }
 import ./nearby
 import ./state { State }
 
@@ -124,8 +125,21 @@ pub fn other_visits(
 
   if registration.is_blank() { return [] }
 
+  rows = access.bookings_after(db, viewer, period.start)
+  visits_among(rows, viewer, id, agency_id, registration, period)
+}
+
+// The same for bookings that have been read already, none of which is canceled.
+pub fn visits_among(
+  rows: [(Text, Booking)],
+  viewer: Viewer,
+  id: Str?,
+  agency_id: Str,
+  registration: Str,
+  period: Period,
+) -> List<Period> {
   aircraft = aircraft_key(registration)
-  access.bookings_after(db, viewer, period.start)
+  rows
     .filter(((other_id, other)) => {
       other_id != id
         and other.agency_id() == agency_id

@@ -298,6 +298,10 @@ pub fn checked_flight(flight: Flight, plan: Plan) -> Flight {
     )
   }
 
+  tidied(flight)
+}
+
+pub fn tidied(flight: Flight) -> Flight {
   Flight { ..flight, registration: flight.registration.trim().upper_ascii() }
 }
 

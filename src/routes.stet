@@ -6,6 +6,7 @@ import ./account_mail
 import ./agencies
 import ./bookings
 import ./changes
+import ./entries
 import ./listing
 import ./offers
 import ./parking
@@ -14,6 +15,7 @@ import ./reset
 import ./schedule
 import ./stands
 import ./state { database }
+import ./waiting
 
 // To keep one user from filling the server, add `calls_per_tenant` (`stet doc OVERLOAD`).
 pub fn config() -> http.Config {
@@ -28,6 +30,7 @@ pub fn add(edit router: backend.Router) {
   agencies.add_routes(edit router)
   bookings.add_routes(edit router)
   changes.add_routes(edit router)
+  entries.add_routes(edit router)
   listing.add_routes(edit router)
   offers.add_routes(edit router)
   parking.add_routes(edit router)
@@ -35,6 +38,7 @@ pub fn add(edit router: backend.Router) {
   reset.add_routes(edit router)
   schedule.add_routes(edit router)
   stands.add_routes(edit router)
+  waiting.add_routes(edit router)
   backend.add_sign_out(edit router, database)
   router.background(() => account_mail.send_codes(database))
   router.background(() => account_mail.send_links(database))

@@ -12,6 +12,7 @@ import ../share/plan { Period, Stop }
 import ../share/sizes { Dimensions }
 import ./apron { Apron, Stand }
 import ./booking { Booking, BookingIndexes, Event }
+import ./entry { Entry, EntryIndexes }
 import ./roles { Role }
 
 // A form shows the message that follows each `where`.
@@ -50,6 +51,9 @@ pub type State {
 
   // By booking id, and then in order.
   pub history: store.Table<(Text, Text), Private<Event>> = store.Table(),
+
+  // The waiting list, by id, which puts the oldest first. Entries stay here once they've ended.
+  pub entries: store.Table<Text, Entry, store.InMemory, EntryIndexes> = store.Table(),
 }
 
 pub State is store.Tables
@@ -74,7 +78,7 @@ pub State is saved_state.Stored {
   // This runs after every change, whichever mutation, job or sign-up made it. If a rule is broken,
   // nothing is saved.
   fn rules(before: State, after: State, edit tx: saved_state.Tx) {
-    State { names, agencies, agents, stands, bookings, history } = after
+    State { names, agencies, agents, stands, bookings, history, entries } = after
     is_coordinator = tx.role >= Role.coordinator.rank()
 
     only_own_name = names.all_changes(before.names, (member_id, _, _) => member_id == tx.user_id)
@@ -167,6 +171,22 @@ pub State is saved_state.Stored {
       history.all_old_rows(before.history, _ => false),
     )
     proved require kept_history
+
+    only_own_entries = entries.all_changes(before.entries, (_, _, entry) => {
+      is_coordinator or before.agents.get(tx.user_id) == entry?.flight.owner
+    })
+
+    kept_own_entries =
+      tx.keeps_rule("only its agency or a coordinator can make or end an entry", only_own_entries)
+    proved require kept_own_entries
+
+    terms_are_fixed = entries.all_changes(before.entries, (_, was, now) => {
+      earlier = was else return true
+      earlier.is_waiting(tx.now) and now is some(entry) and entry.follows(earlier)
+    })
+
+    kept_terms = tx.keeps_rule("an entry is never edited, erased or revived", terms_are_fixed)
+    proved require kept_terms
   }
 
   // A release also tests this on the rows that it starts with.
@@ -189,6 +209,7 @@ pub State is saved_state.Stored {
   }
 }
 
+pub type Names = store.Table<Text, UserName>
 pub type Agencies = store.Table<Text, Agency, store.InMemory, AgencyIndexes>
 
 pub fn agency_name(agencies: Agencies, booking: Booking) -> Text {

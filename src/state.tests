@@ -20,7 +20,22 @@ const called_off = Booking {
   is_canceled: true,
 }
 
-// Ann works for Meltemi, which has a pair of short stops and a canceled stay. Bo works for Zephyr.
+// Meltemi's request for a heavy jet's full stay.
+fn request_entry() -> Entry {
+  Entry {
+    booking_id: "wanted",
+    size: heavy_jet,
+    stay: period(1000, 1400),
+    flight: called_off.flight,
+    takes_pair: false,
+    person_id: "ann",
+    joined_at: minute(-10),
+    lapses_at: minute(880),
+  }
+}
+
+// Ann works for Meltemi, which has a pair of short stops, a canceled stay and a request that's
+// waiting. Bo works for Zephyr.
 fn sample() -> State {
   var db = State {}
   db.agents.put("ann", "meltemi")
@@ -31,6 +46,7 @@ fn sample() -> State {
   db.bookings.put("called off", called_off)
   event = Event { time: minute(0), person_id: "ann", step: :booked, plan: anns_stops }
   db.history.put(("first", "1"), Private("meltemi", event))
+  db.entries.put("request", request_entry())
   db
 }
 
@@ -181,6 +197,27 @@ test "a stand can't be shrunk, closed or retired until the stops on it are over"
   expect broken("kostas", now: 639, db => db.stands.put("large", changed)).contains("never changes")
   expect broken("kostas", now: 640, db => db.stands.put("large", changed)) == ""
   expect broken("kostas", now: 640, db => db.stands.remove("large")).contains("never changes")
+}
+
+test "only its agency or a coordinator can make or end an entry" {
+  (id, withdrawn) = (each("request", "new"), request_entry().ended(:withdrawn, minute(0)))
+  expect broken(each("ann", "kostas"), db => db.entries.put(id, withdrawn)) == ""
+  expect broken("bo", db => db.entries.put(id, withdrawn)).contains("make or end an entry")
+}
+
+test "an entry is never edited or erased, and doesn't change once it has lapsed" {
+  edited = each(
+    Entry { ..request_entry(), stay: period(1000, 1401) },
+    Entry { ..request_entry(), size: light_jet },
+    Entry { ..request_entry(), takes_pair: true },
+    Entry { ..request_entry(), booking_id: "first" },
+  )
+  expect broken("kostas", db => db.entries.put("request", edited)).contains("never edited")
+  expect broken("kostas", db => db.entries.remove("request")).contains("never edited")
+
+  withdrawn = request_entry().ended(:withdrawn, minute(880))
+  expect broken("ann", now: 879, db => db.entries.put("request", withdrawn)) == ""
+  expect broken("ann", now: 880, db => db.entries.put("request", withdrawn)).contains("revived")
 }
 
 // ## Starting a release
