@@ -36,6 +36,13 @@ pub fn viewer(db: State, user: User) -> Viewer {
   Viewer { id: user.id, is_coordinator, agency_id }
 }
 
+// The waiting list acts as whoever made the entry, and for its agency alone.
+pub fn on_behalf_of(saved: Entry) -> Viewer {
+  claim not result.is_coordinator and result.agency_id == saved.agency_id()
+
+  Viewer { id: saved.person_id, is_coordinator: false, agency_id: saved.agency_id() }
+}
+
 // A coordinator acts for every agency, and an agent for their own.
 pub fn Viewer.acts_for(self, agency_id: Str) -> Bool { @is_coordinator or @agency_id == agency_id }
 

@@ -32,10 +32,11 @@ pub BookingIndexes is store.Indexes<Text, Booking> {
   }
 }
 
-pub type Step = booked | converted | changed | moved | canceled
+pub type Step = booked | converted | changed | moved | canceled | served
 
 // A line in a booking's history. `plan` is what the booking had afterward. If the step gave up a
 // stop that was under way, `not_on_stand` is the stand that the person said the aircraft wasn't on.
+// If the waiting list served it, the person is the one who made the entry.
 pub data Event {
   time: Moment,
   person_id: Text,

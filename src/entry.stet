@@ -4,6 +4,7 @@ import server/store
 import ../share/flight { Flight }
 import ../share/plan { Period }
 import ../share/sizes { Dimensions }
+import ./booking { Booking }
 
 // Crews need this much notice, so an entry lapses this long before an arrival.
 pub const notice = 2h
@@ -53,10 +54,24 @@ pub fn Entry.ended(self, outcome: Outcome, now: Moment) -> Entry {
   Entry { ..self, ending: Ending { outcome, time: now } }
 }
 
+// It goes on waiting for the full stay, and its booking now arrives when that would.
+pub fn Entry.given_pair(self) -> Entry {
+  Entry { ..self, takes_pair: false, lapses_at: @stay.start - notice }
+}
+
 // Whether this is the same entry as the earlier one, and asks for nothing more.
 pub fn Entry.follows(self, earlier: Entry) -> Bool {
   (earlier.takes_pair or not @takes_pair)
-    and self == Entry { ..earlier, takes_pair: @takes_pair, ending: @ending }
+    and self == Entry { ..earlier, takes_pair: @takes_pair, lapses_at: @lapses_at, ending: @ending }
+}
+
+// Whether the booking is just what this entry is waiting for.
+pub fn Entry.asks_for(self, booking: Booking) -> Bool {
+  not booking.is_canceled
+    and booking.agency_id() == @agency_id()
+    and booking.size == @size
+    and booking.plan.stay() == @stay
+    and (booking.plan is :full_stay(_) or @takes_pair)
 }
 
 pub data EntryIndexes {

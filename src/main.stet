@@ -17,10 +17,14 @@ import ./people
 import ./privacy
 import ./promises
 import ./routes
+import ./serving
 import ./state { database }
 
 // Only access.open can look inside a saved flight, or a booking's history.
 claim never uses private_rows.read_as except [access.open]
+
+// Only serving the waiting list can act for an agency that the caller doesn't work for.
+claim never uses access.on_behalf_of except [serving.keep_up]
 
 fn main() {
   system.private_file_modes()  // so that this machine's other users can't read what it saves

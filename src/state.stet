@@ -14,6 +14,7 @@ import ./apron { Apron, Stand }
 import ./booking { Booking, BookingIndexes, Event }
 import ./entry { Entry, EntryIndexes }
 import ./roles { Role }
+import ./serving
 
 // A form shows the message that follows each `where`.
 pub type UserName = Text
@@ -75,6 +76,10 @@ pub State is saved_state.Stored {
   keeps_jobs = true
   staff_role = Role.coordinator.rank()  // The lowest rank for an export that takes `Staff`.
 
+  fn add_to_change(before: State, edit after: State, edit tx: saved_state.Tx) {
+    serving.keep_up(before, edit after, edit tx)
+  }
+
   // This runs after every change, whichever mutation, job or sign-up made it. If a rule is broken,
   // nothing is saved.
   fn rules(before: State, after: State, edit tx: saved_state.Tx) {
@@ -93,12 +98,16 @@ pub State is saved_state.Stored {
     )
     proved require kept_airport
 
-    only_own_bookings = bookings.all_changes(before.bookings, (_, _, booking) => {
-      is_coordinator or before.agents.get(tx.user_id) == booking?.flight.owner
+    only_own_bookings = bookings.all_changes(before.bookings, (id, _, booking) => {
+      is_coordinator
+        or before.agents.get(tx.user_id) == booking?.flight.owner
+        or (booking is some(given) and before.was_asked_for(id, given, tx.now))
     })
 
-    kept_own_bookings =
-      tx.keeps_rule("only its agency or a coordinator can change a booking", only_own_bookings)
+    kept_own_bookings = tx.keeps_rule(
+      "only its agency or a coordinator can change a booking, except as its entry asked",
+      only_own_bookings,
+    )
     proved require kept_own_bookings
 
     stays_in_book = bookings.all_changes(before.bookings, (_, was, now) => {
@@ -172,12 +181,16 @@ pub State is saved_state.Stored {
     )
     proved require kept_history
 
-    only_own_entries = entries.all_changes(before.entries, (_, _, entry) => {
-      is_coordinator or before.agents.get(tx.user_id) == entry?.flight.owner
+    only_own_entries = entries.all_changes(before.entries, (_, was, entry) => {
+      is_coordinator
+        or before.agents.get(tx.user_id) == entry?.flight.owner
+        or (was is some(earlier) and entry is some(later) and after.has_served(earlier, later))
     })
 
-    kept_own_entries =
-      tx.keeps_rule("only its agency or a coordinator can make or end an entry", only_own_entries)
+    kept_own_entries = tx.keeps_rule(
+      "only its agency or a coordinator can make or end an entry, except by serving it",
+      only_own_entries,
+    )
     proved require kept_own_entries
 
     terms_are_fixed = entries.all_changes(before.entries, (_, was, now) => {
@@ -229,6 +242,32 @@ pub fn State.history_of(self, booking_id: Str) -> List<((Text, Text), Private<Ev
   claim result.strictly_sorted((one, other) => one.0.1 < other.0.1)
 
   @history.all().under(booking_id).to_list()
+}
+
+// The entries that are waiting, with their ids, oldest first.
+pub fn State.waiting_at(self, now: Moment) -> List<(Text, Entry)> {
+  @entries.all_by(it => it.lapse).after(now).to_list().sorted_by(row => row.0[..])
+}
+
+// A booking's entries, with their ids, oldest first.
+pub fn State.entries_of(self, booking_id: Str) -> List<(Text, Entry)> {
+  @entries.all_with_key(it => it.booking, booking_id).to_list()
+}
+
+// Whether an entry is waiting for the booking `id` to become this.
+fn State.was_asked_for(self, id: Str, booking: Booking, now: Moment) -> Bool {
+  @entries_of(id).any(((_, entry)) => entry.is_waiting(now) and entry.asks_for(booking))
+}
+
+// Whether the entry has changed because it got its full stay, or a pair to be going on with.
+fn State.has_served(self, earlier: Entry, later: Entry) -> Bool {
+  booking = @bookings.get(earlier.booking_id) else return false
+  earlier.asks_for(booking)
+    and if booking.plan is :full_stay(_) {
+      later.ending?.outcome == :served
+    } else {
+      later == earlier.given_pair()
+    }
 }
 
 // A stop that the booking already had was tested when it was booked. So it only has to hold a new

@@ -205,6 +205,31 @@ test "only its agency or a coordinator can make or end an entry" {
   expect broken("bo", db => db.entries.put(id, withdrawn)).contains("make or end an entry")
 }
 
+// Gives the request these stops, as the waiting list would.
+fn serve(edit db: State, plan: Plan, size: Dimensions = heavy_jet, agency_id: Str = "meltemi") {
+  db.bookings.put("wanted", booking(agency_id, plan, size))
+  db.entries.put("request", request_entry().ended(:served, minute(0)))
+}
+
+test "another agency's change can give an entry just what it's waiting for" {
+  asked = Plan.full_stay(stop("large", 1000, 1400))
+  expect broken("bo", now: 879, db => serve(edit db, asked)) == ""
+
+  rule = "except as its entry asked"
+  expect broken("bo", now: 880, db => serve(edit db, asked)).contains(rule)
+  expect broken("bo", db => serve(edit db, asked, size: light_jet)).contains(rule)
+  expect broken("bo", db => serve(edit db, asked, agency_id: "boreas")).contains(rule)
+  other = each(
+    Plan.full_stay(stop("large", 1000, 1399)),
+    pair(stop("large", 1000, 1040), stop("large", 1360, 1400)),
+  )
+  expect broken("bo", db => serve(edit db, other)).contains(rule)
+  expect broken("bo", db => db.bookings.put("first", booking("meltemi", asked, heavy_jet)))
+    .contains(rule)
+  expect broken("bo", db => db.entries.put("request", request_entry().ended(:served, minute(0))))
+    .contains("except by serving it")
+}
+
 test "an entry is never edited or erased, and doesn't change once it has lapsed" {
   edited = each(
     Entry { ..request_entry(), stay: period(1000, 1401) },

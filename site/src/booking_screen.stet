@@ -144,6 +144,7 @@ view HistoryRow(entry: Entry, all_stands: List<ListedStand>) {
         :changed => "changed it"
         :moved => "moved it"
         :canceled => "canceled it"
+        :served => "asked for this, and it came from the waiting list"
       }
       <small>
         if entry.step is :canceled {
