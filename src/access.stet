@@ -167,6 +167,11 @@ pub fn entries(db: State, viewer: Viewer) -> List<(Text, Entry)> {
   db.entries.all_with_key(it => it.agency, viewer.agency_id else return []).to_list()
 }
 
+// Those of them that are for one booking.
+pub fn entries_of(db: State, viewer: Viewer, booking_id: Str) -> List<(Text, Entry)> {
+  db.entries_of(booking_id).filter(((_, it)) => viewer.acts_for(it.agency_id()))
+}
+
 // Once an entry has a booking, that has the flight's latest details.
 pub fn entry_flight(viewer: Viewer, saved: Entry, its_booking: Booking?) -> Flight {
   stored = its_booking?.flight else saved.flight

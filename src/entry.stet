@@ -61,8 +61,8 @@ pub fn Entry.given_pair(self) -> Entry {
 
 // Whether this is the same entry as the earlier one, and asks for nothing more.
 pub fn Entry.follows(self, earlier: Entry) -> Bool {
-  (earlier.takes_pair or not @takes_pair)
-    and self == Entry { ..earlier, takes_pair: @takes_pair, lapses_at: @lapses_at, ending: @ending }
+  waiting = Entry { ..self, ending: none }
+  waiting == earlier or (earlier.takes_pair and waiting == earlier.given_pair())
 }
 
 // Whether the booking is just what this entry is waiting for.

@@ -275,7 +275,7 @@ pub fn changeable(db: State, viewer: Viewer, id: Str, now: Moment) -> Booking {
 }
 
 // Returns the booking if it can still be changed, and is as the person saw it.
-fn current_booking(db: State, viewer: Viewer, seen: Seen<Reservation>, now: Moment) -> Booking {
+pub fn current_booking(db: State, viewer: Viewer, seen: Seen<Reservation>, now: Moment) -> Booking {
   saved = changeable(db, viewer, seen.value.id, now)
   flight = access.flight(viewer, saved) else panic("the viewer was given this booking")
   seen.check_unchanged(Reservation(seen.value.id, saved, flight))

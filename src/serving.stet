@@ -12,6 +12,7 @@ import ./state { State }
 pub fn keep_up(before: State, edit db: State, edit tx: Tx) {
   if only_takes_room(before, db) { return }
 
+  end_outdated(before, edit db, tx.now)
   loop {
     (id, entry, plan) = oldest_to_serve(db, tx.now) else return
     give(edit db, edit tx, id, entry, plan)
@@ -23,6 +24,19 @@ fn only_takes_room(before: State, after: State) -> Bool {
   after.stands.all_changes(before.stands, (_, _, _) => false)
     and after.bookings.all_old_rows(before.bookings, _ => false)
     and after.entries.all_changes(before.entries, (_, _, entry) => entry?.ending is not none)
+}
+
+// Ends the entries of the bookings that this change has canceled, or given new times or a new size.
+fn end_outdated(before: State, edit db: State, now: Moment) {
+  for (id, entry) in db.waiting_at(now) {
+    was = before.bookings.get(entry.booking_id) else continue
+    booking = db.bookings.get(entry.booking_id) else panic("a booking is never erased")
+    if booking.is_canceled {
+      db.entries.put(id, entry.ended(:canceled, now))
+    } else if booking.size != was.size or booking.plan.stay() != was.plan.stay() {
+      db.entries.put(id, entry.ended(:changed, now))
+    }
+  }
 }
 
 fn oldest_to_serve(db: State, now: Moment) -> (Text, Entry, Plan)? {

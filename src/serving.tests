@@ -1,16 +1,22 @@
 import calls { Edit }
 import server/scenarios { TestClient, kill, start }
-import ../share/airport_time { wall }
+import ../share/airport_time { greek, wall }
+import ../share/flight { Flight }
 import ../share/stand { StandDetails }
 import ./agencies { agent }
-import ./airport { Airport, book, cancel, held, offered, open_airport, request, seen }
+import ./airport {
+  Airport, anns_full_stay, anns_stops, book, cancel, held, offered, open_airport, request, seen,
+}
 import ./apron { heavy_jet, light_jet }
 import ./bookings
 import ./changes { change }
+import ./entry { Outcome }
 import ./main { play }
 import ./parking
 import ./stands
-import ./waiting { busy_airport, entry_of, join, joining, on_shelf, wait_until }
+import ./waiting {
+  busy_airport, entry_of, join, joining, on_shelf, wait_until, waiting_for_times, withdrawing,
+}
 
 // The stops that the entry's booking has, if it has one.
 pub fn got(person: TestClient, entry_id: Str) -> List<Text> {
@@ -110,6 +116,27 @@ test "case 2: the oldest that can be served goes first, and the others keep thei
   })
 }
 
+test "case 3: a pair gets its full stay only if it's waiting for that" with scenarios {
+  play(() => {
+    airport = open_airport()
+    (ann, (id, in_the_way)) = (copy airport.ann, airport.book_pair())
+    (joins, withdraws) = each((true, false), (true, true), (false, false))
+    if joins {
+      entry_id = ann.send(Server.waiting.for_full_stay(seen(ann, id)))
+      if withdraws { ann.send(withdrawing(ann, entry_id)) }
+    }
+
+    expect held(ann, id) == anns_stops
+    cancel(airport.bo, in_the_way)
+    if not joins or withdraws {
+      expect held(ann, id) == anns_stops
+      ann.send(Server.parking.convert(seen(ann, id)))
+    }
+
+    expect held(ann, id) == anns_full_stay and on_shelf(ann, :waiting).is_empty()
+  })
+}
+
 test "case 4: an entry that's given a pair goes on waiting in the same place" with scenarios {
   play(() => {
     (Airport { office, ann, bo }, long) = busy_airport()
@@ -129,6 +156,28 @@ test "case 4: an entry that's given a pair goes on waiting in the same place" wi
     cancel(bo, long)
     expect got(ann, id) == ["2: Wed 3 Mar, 10:00 – Fri 5 Mar, 18:00"]
     expect on_shelf(office, :waiting) == ["SX-B"]
+  })
+}
+
+test "case 5: the room that a served booking gives up goes to an older entry" with scenarios {
+  play(() => {
+    Airport { ann, bo, .. } = open_airport()
+    (cy, changes_first) = (agent("cy", "Boreas"), each(false, true))
+    other = book(bo, request("SX-BO", "02T10:00", "02T14:00"))
+    id = book(ann, request("SX-A", "02T14:00", "02T18:00"))
+    cys = join(cy, request("SX-B", "02T15:00", "02T17:00"))
+    anns = ann.send(waiting_for_times(id, request("SX-A", "02T10:00", "02T14:00")))
+    expect held(ann, id) == ["2: Tue 2 Mar, 14:00 – 18:00"]
+
+    if changes_first { change(ann, id, request("SX-A", "02T14:00", "02T19:00")) }
+    cancel(bo, other)
+    if changes_first {
+      expect entry_of(ann, anns).ending?.outcome == :changed
+      expect held(ann, id) == ["2: Tue 2 Mar, 14:00 – 19:00"] and got(cy, cys).is_empty()
+    } else {
+      expect held(ann, id) == ["2: Tue 2 Mar, 10:00 – 14:00"]
+      expect got(cy, cys) == ["2: Tue 2 Mar, 15:00 – 17:00"]
+    }
   })
 }
 
@@ -182,5 +231,75 @@ test "case 8: an entry whose room has just opened is booked at once" with scenar
     call = joining(ann, request("SX-A", "03T10:00", "03T14:00"))
     cancel(bo, long)
     expect got(ann, ann.send(call)) == ["2: Wed 3 Mar, 10:00 – 14:00"]
+  })
+}
+
+test "a served booking keeps its latest details, but a new pair waits where the entry said"
+    with scenarios {
+  play(() => {
+    (Airport { ann, bo, .. }, long) = busy_airport()
+    id = book(ann, request("SX-A", "02T06:00", "02T08:00"))
+    wanted = request("SX-A", "03T10:00", "05T18:00")
+    entry_id = ann.send(waiting_for_times(id, wanted, "Paros"))
+    stale = withdrawing(ann, entry_id)
+    var renamed = request("SX-NEW", "02T06:00", "02T08:00")
+    renamed.flight.note = "Two dogs"
+    change(ann, id, renamed)
+    expect entry_of(ann, entry_id).registration == "SX-NEW"
+
+    change(bo, long, request("SX-LONG", "04T10:00", "04T12:00"))
+    expect held(ann, id) == ["2: Wed 3 Mar, 10:00 – 11:00", "2: Fri 5 Mar, 17:00 – 18:00"]
+    expect ann.send(Server.changes.current(id)).flight
+      == Flight { ..renamed.flight, waits_at: "Paros" }
+    expect entry_of(ann, entry_id).lapses_at == greek("2027-03-03T08:00")
+    expect ann.send(stale) fails e and e.code == "changed_elsewhere"
+
+    var elsewhere = copy wanted
+    elsewhere.flight = Flight { ..renamed.flight, waits_at: "Kos" }
+    change(ann, id, elsewhere)
+    cancel(bo, long)
+    expect held(ann, id) == ["2: Wed 3 Mar, 10:00 – Fri 5 Mar, 18:00"]
+    expect ann.send(Server.changes.current(id)) == elsewhere
+  })
+}
+
+type Deed = cancel | resize | move | convert
+
+test "canceling or a new size ends an entry, and a move or a conversion doesn't" with scenarios {
+  play(() => {
+    airport = open_airport()
+    (ann, (id, in_the_way)) = (copy airport.ann, airport.book_pair())
+    third = StandDetails { name: "3", largest: heavy_jet, shortest_stop: 60 }
+    third_id = airport.office.send(Server.stands.add(third))
+    for name in ["SX-ONE", "SX-TWO"] { _ = book(airport.bo, request(name, "05T10:00", "05T12:00")) }
+    entry_id = ann.send(waiting_for_times(id, request("SX-ANN", "05T10:00", "05T12:00")))
+    cancel(airport.bo, in_the_way)
+    deed = each(Deed.all)
+    match deed {
+      :cancel => cancel(airport.office, id)
+      :resize => change(ann, id, request("SX-ANN", "02T10:00", "04T18:00", light_jet))
+      :move => airport.office.send(Server.parking.move(seen(ann, id), :pick_up, third_id))
+      :convert => ann.send(Server.parking.convert(seen(ann, id)))
+    }
+
+    expect entry_of(ann, entry_id).ending?.outcome == match deed {
+      :cancel => some(Outcome.canceled)
+      :resize => some(Outcome.changed)
+      else => none
+    }
+  })
+}
+
+// Ann's old hours go to Bo, whose old hours were all that kept her from a full stay.
+test "a change gets the pair that it was offered, though serving then opens its full stay"
+    with scenarios {
+  play(() => {
+    Airport { ann, bo, .. } = open_airport()
+    id = book(ann, request("SX-ANN", "05T10:00", "05T12:00"))
+    bos = book(bo, request("SX-BO", "03T10:00", "03T12:00"))
+    _ = bo.send(waiting_for_times(bos, request("SX-BO", "05T10:00", "05T12:00")))
+    change(ann, id, request("SX-ANN", "02T10:00", "04T18:00"))
+    expect held(ann, id) == anns_stops and held(bo, bos) == ["2: Fri 5 Mar, 10:00 – 12:00"]
+    expect ann.send(Server.bookings.one(id)).opening is not none
   })
 }

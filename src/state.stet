@@ -145,7 +145,12 @@ pub State is saved_state.Stored {
 
     pairs_are_needed = bookings.all_changes(before.bookings, (id, was, now) => {
       booking = now else return true
-      not is_new_pair(was, booking, tx.now) or not after.has_full_stay_for(id, booking)
+      is_callers = is_coordinator or before.agents.get(tx.user_id) == booking.flight.owner
+
+      // Serving the list may open a full stay just after the caller has accepted their pair.
+      not is_new_pair(was, booking, tx.now)
+        or not after.has_full_stay_for(id, booking)
+        or (is_callers and not before.has_full_stay_for(id, booking))
     })
 
     kept_pairs_needed =

@@ -230,11 +230,31 @@ test "another agency's change can give an entry just what it's waiting for" {
     .contains("except by serving it")
 }
 
+test "the list never gives a pair that the same change has made needless" {
+  var before = sample()
+  before.entries.put("request", Entry { ..request_entry(), takes_pair: true })
+  in_the_way = booking("zephyr", :full_stay(stop("large", 1100, 1200)))
+  before.bookings.put("in the way", in_the_way)
+
+  // run_rules serves the list too, so this visit has the entry passed over, and the pair left
+  // alone.
+  before.bookings.put("other visit", booking("meltemi", :full_stay(stop("small", 1100, 1200))))
+
+  var after = copy before, tx = saved_state.fake_tx("bo", minute(0))
+  after.bookings.put("in the way", Booking { ..in_the_way, is_canceled: true })
+  stops = pair(stop("large", 1000, 1040), stop("large", 1360, 1400))
+  after.bookings.put("wanted", booking("meltemi", stops, heavy_jet))
+  after.entries.put("request", request_entry())
+  saved_state.run_rules(before, after, edit tx)
+  expect tx.broken_rule is some(rule) and "{rule.text()}".contains("free throughout")
+}
+
 test "an entry is never edited or erased, and doesn't change once it has lapsed" {
   edited = each(
     Entry { ..request_entry(), stay: period(1000, 1401) },
     Entry { ..request_entry(), size: light_jet },
     Entry { ..request_entry(), takes_pair: true },
+    Entry { ..request_entry(), lapses_at: minute(500) },
     Entry { ..request_entry(), booking_id: "first" },
   )
   expect broken("kostas", db => db.entries.put("request", edited)).contains("never edited")

@@ -2,7 +2,9 @@ import calls { ExportCall }
 import extra/data_table { Query }
 import server/scenarios { TestClient, wait }
 import ../share/airport_time { greek, wall }
-import ./airport { Airport, book, offered, open_airport, request }
+import ./airport { Airport, book, cancel, offered, open_airport, request, seen }
+import ./apron { light_jet }
+import ./changes { change }
 import ./entries { ListedEntry, Shelf }
 import ./main { play }
 import ./stands
@@ -23,6 +25,10 @@ pub fn join(person: TestClient, wanted: Request, waits_at: Str = "") -> Text {
   person.send(joining(person, wanted, waits_at))
 }
 
+pub fn waiting_for_times(id: Str, wanted: Request, waits_at: Str = "") -> ExportCall<Text> {
+  Server.waiting.for_other_times(id, wanted.visit, waits_at)
+}
+
 pub fn entry_of(person: TestClient, id: Str) -> ListedEntry { person.send(Server.entries.one(id)) }
 
 pub fn withdrawing(person: TestClient, id: Str) -> ExportCall<()> {
@@ -36,7 +42,7 @@ pub fn on_shelf(person: TestClient, shelf: Shelf) -> List<Text> {
   page.rows.map(it => it.registration)
 }
 
-fn refusal(person: TestClient, call: ExportCall<Text>) -> Text {
+pub fn refusal(person: TestClient, call: ExportCall<Text>) -> Text {
   _ = person.send(call) catch e { return "{e.kind.name}: {e.message}" }
   "accepted"
 }
@@ -122,6 +128,62 @@ test "case 6: two hours before its arrival, an entry lapses and joining is refus
     expect on_shelf(ann, :waiting).is_empty() and on_shelf(ann, :ended) == ["SX-A"]
     expect refusal(ann, joining(ann, wanted)).contains("too late to wait")
     expect ann.send(withdrawing(ann, id)) fails e and e.message.contains("Lapsed")
+  })
+}
+
+test "a booking has one entry at most, for its own size" with scenarios {
+  play(() => {
+    airport = open_airport()
+    (ann, (id, _)) = (copy airport.ann, airport.book_pair())
+    (full_stay, later) =
+      (Server.waiting.for_full_stay(seen(ann, id)), request("SX-ANN", "03T10:00", "03T14:00"))
+    expect refusal(airport.bo, each(full_stay, waiting_for_times(id, later)))
+      == "not_found: There's no such booking."
+    expect refusal(ann, waiting_for_times(id, request("SX-ANN", "03T10:00", "03T14:00", light_jet)))
+      .contains("the size that it has")
+    expect refusal(ann, waiting_for_times(id, request("SX-ANN", "02T10:00", "04T18:00")))
+      .contains("already has those times")
+
+    first = ann.send(full_stay)
+    expect refusal(ann, each(full_stay, waiting_for_times(id, later))).contains("already on the")
+    ann.send(withdrawing(ann, first))
+    expect refusal(ann, waiting_for_times(id, later)) == "accepted"
+  })
+}
+
+test "a booking can't wait over its aircraft's other visit, or once it's changed or canceled"
+    with scenarios {
+  play(() => {
+    airport = open_airport()
+    (ann, (id, _)) = (copy airport.ann, airport.book_pair())
+    friday = book(ann, request("SX-ANN", "05T10:00", "05T12:00"))
+    expect refusal(ann, waiting_for_times(id, request("SX-ANN", "02T10:00", "05T11:00")))
+      .contains("already has a booking")
+    expect refusal(ann, Server.waiting.for_full_stay(seen(ann, friday))).contains("already a full")
+
+    stale = Server.waiting.for_full_stay(seen(ann, id))
+    change(ann, id, request("SX-ANN", "02T10:00", "04T19:00"))
+    expect ann.send(stale) fails e and e.code == "changed_elsewhere"
+    cancel(ann, id)
+    expect refusal(ann, waiting_for_times(id, request("SX-ANN", "03T10:00", "03T14:00")))
+      .contains("has been canceled")
+  })
+}
+
+test "an entry lapses two hours before its booking's arrival, if that's earlier" with scenarios {
+  play(() => {
+    airport = open_airport()
+    (ann, (id, _)) = (copy airport.ann, airport.book_pair())
+    call = waiting_for_times(id, request("SX-ANN", "03T10:00", "03T14:00"))
+    entry_id = ann.send(call)
+    expect entry_of(ann, entry_id).lapses_at == greek("2027-03-02T08:00")
+
+    wait_until("02T08:00")
+    expect refusal(ann, call).contains("the arrival is Tue 2 Mar, 10:00")
+
+    // A later arrival doesn't bring it back, or change how it ended.
+    change(ann, id, request("SX-ANN", "04T10:00", "04T18:00"))
+    expect entry_of(ann, entry_id).ending?.outcome == :lapsed
   })
 }
 
