@@ -16,6 +16,7 @@ import ./schedule
 import ./stands
 import ./state { database }
 import ./waiting
+import ./waiting_mail
 
 // To keep one user from filling the server, add `calls_per_tenant` (`stet doc OVERLOAD`).
 pub fn config() -> http.Config {
@@ -42,6 +43,7 @@ pub fn add(edit router: backend.Router) {
   backend.add_sign_out(edit router, database)
   router.background(() => account_mail.send_codes(database))
   router.background(() => account_mail.send_links(database))
+  router.background(() => waiting_mail.send_queued())
 }
 
 // Says who sent each request.

@@ -1,0 +1,96 @@
+// Tells an agency's agents that its entry has been served. The mail is queued in the change that
+// serves it and sent later, so a failure undoes nothing.
+import error
+import json { Json }
+import smtp
+import server/backend { Tx }
+import server/jobs
+import server/mail
+import server/members { Member }
+import ../share/airport_time
+import ../share/plan { Plan }
+import ./account_mail
+import ./mail_settings { Mailer }
+import ./roles { Role }
+import ./state { State, database }
+
+// One agent's mail. It tells of the stops as they were given, whatever happens to them afterward.
+data Notice { person_id: Text, agency_id: Text, booking_id: Text, subject: Text, text: Text }
+
+Notice is Json { is_saved = true }
+
+data Notices {}
+
+Notices is jobs.Queue {
+  name = "waiting_list"
+  Value = Notice
+}
+
+pub fn tell_agents(
+  db: State,
+  edit tx: Tx,
+  agency_id: Str,
+  booking_id: Str,
+  registration: Str,
+  plan: Plan,
+) {
+  (subject, text) = wording(db, registration, plan)
+  for person_id in db.agents.all().keys() {
+    if tx.members.get(person_id) is some(member) and is_agent_of(db, member, agency_id) {
+      Notices {}.add(edit tx, agency_id, Notice { person_id, agency_id, booking_id, subject, text })
+    }
+  }
+}
+
+// A coordinator who was once an agent still has that agency on record.
+fn is_agent_of(db: State, member: Member, agency_id: Str) -> Bool {
+  db.agents.get(member.id) == agency_id
+    and member.role < Role.coordinator.rank()
+    and not member.disabled
+    and not member.invited
+}
+
+fn wording(db: State, registration: Str, plan: Plan) -> (Text, Text) {
+  stops = plan.parts().map(((part, stop)) => {
+    stand = db.stands.get(stop.stand_id) else panic("stands are never removed")
+    "{part.label} on stand {stand.details.name}: {airport_time.from_to(stop.period)}\n"
+  })
+
+  (given, remark) = if plan is :full_stay(_) {
+    ("its full stay", "")
+  } else {
+    ("two short stops", " It's still waiting for the full stay.")
+  }
+
+  (
+    "{registration} has {given}",
+    "The waiting list has given {registration} {given}.{remark}\n\n{stops.join("")}\nTimes are Greek time.",
+  )
+}
+
+// Sends the mail until the server stops. `account_mail.send_links` logs what's wrong with the
+// settings.
+pub fn send_queued() {
+  (mailer, site_url) = account_mail.read_settings() catch _ { return }
+  Notices {}.run_calls(database, :one_peer, job => send(mailer, site_url, job))
+}
+
+fn send(mailer: Mailer, site_url: Href, job: jobs.Job<Notice>) {
+  Notice { person_id, agency_id, booking_id, subject, text } = job.value
+
+  // They may have left while the relay was down.
+  member = database.members().get(person_id) else return
+  if not is_agent_of(database.state(), member, agency_id) { return }
+
+  address = smtp.Address.parse_international(member.name)
+    else fail jobs.give_up(error.other("the agent's address can't be mailed"))
+  link: Href = "{site_url}/bookings/{booking_id}"
+  message = smtp.Mail {
+    sender: smtp.Mailbox { name: "", address: mailer.sender },
+    to: [smtp.Mailbox { name: "", address }],
+    subject,
+    text: "{text}\n\n{link}\n",
+  }
+
+  jobs.require_sent(mail.try_send_smtp(mailer.relay, job.idempotency_key, message))
+}

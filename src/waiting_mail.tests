@@ -1,0 +1,109 @@
+import server/scenarios {
+  Checkpoint, becomes_true, checkpoint, consistently, kill, last_as_reply, set_peer, start, wait,
+}
+import ./agencies { agent }
+import ./airport { Airport, cancel, request }
+import ./changes { change }
+import ./main { play }
+import ./people { id_of }
+import ./serving { booking_of, got }
+import ./waiting { busy_airport, join, wait_until }
+
+fn mails_to(name: Str, since: Checkpoint) -> Int {
+  since.outgoing_calls("MAIL {name}@example.com").size
+}
+
+// The subject and the text of their newest mail.
+fn last_mail(name: Str, since: Checkpoint) -> (Text, List<Text>) {
+  sent = last_as_reply(since.outgoing_calls("MAIL {name}@example.com"))
+  (sent.header("subject"), sent.body.lines().map(line => Text(line)))
+}
+
+test "case 1: each of the agency's agents gets one mail, and nobody else does" with scenarios {
+  play(() => {
+    (Airport { office, ann, bo }, long) = busy_airport()
+    id = join(agent("left", "Meltemi"), request("SX-A", "03T10:00", "04T18:00"))
+    for name in ["new", "moved", "disabled", "promoted"] { _ = agent(name, "Meltemi") }
+    office.send(Server.agencies.assign(id_of(office, "left"), none))
+    office.send(
+      Server.agencies.assign(id_of(office, "moved"), bo.send(Server.agencies.list())[0].id)
+    )
+    office.send(Server.people.set_disabled(id_of(office, "disabled"), true))
+    office.send(Server.people.set_role(id_of(office, "promoted"), :coordinator))
+    office.send(Server.people.invite("Eve", "eve@example.com", :agent))
+    office.send(
+      Server.agencies.assign(id_of(office, "eve"), ann.send(Server.agencies.list())[0].id)
+    )
+    wait(20s)
+
+    since = checkpoint()
+    cancel(bo, long)
+    wait(1m)
+    expect (mails_to("ann", since), mails_to("new", since)) == (1, 1)
+    expect since.outgoing_calls("MAIL").size == 2
+    (subject, lines) = last_mail("ann", since)
+    expect subject == "SX-A has its full stay"
+    expect lines == [
+      "The waiting list has given SX-A its full stay.",
+      "",
+      "Full stay on stand 2: Wed 3 Mar, 10:00 – Thu 4 Mar, 18:00",
+      "",
+      "Times are Greek time.",
+      "",
+      "https://app.example/bookings/{booking_of(ann, id)}",
+    ]
+  })
+}
+
+test "a pair and then its full stay each get a mail" with scenarios {
+  play(() => {
+    (Airport { ann, bo, .. }, long) = busy_airport()
+    _ = join(ann, request("SX-A", "03T10:00", "05T18:00"), "Athens")
+    since = checkpoint()
+    change(bo, long, request("SX-LONG", "04T10:00", "04T12:00"))
+    expect becomes_true(20s, () => mails_to("ann", since) == 1)
+    expect last_mail("ann", since).1[..4] == [
+      "The waiting list has given SX-A two short stops. It's still waiting for the full stay.",
+      "",
+      "Drop-off on stand 2: Wed 3 Mar, 10:00 – 11:00",
+      "Pick-up on stand 2: Fri 5 Mar, 17:00 – 18:00",
+    ]
+
+    cancel(bo, long)
+    expect becomes_true(20s, () => mails_to("ann", since) == 2)
+    expect last_mail("ann", since).0 == "SX-A has its full stay"
+  })
+}
+
+test "mail that fails undoes nothing, and is sent later to those who were and are there"
+    with scenarios {
+  play(() => {
+    (Airport { office, ann, bo }, long) = busy_airport()
+    _ = agent("leaver", "Meltemi")
+    id = join(ann, request("SX-A", "03T10:00", "04T18:00"))
+    set_peer("smtp", :down)
+    cancel(bo, long)
+    wait(10s)
+    kill()
+    start([])
+    expect got(ann, id) == ["2: Wed 3 Mar, 10:00 – Thu 4 Mar, 18:00"]
+
+    office.send(Server.agencies.assign(id_of(office, "leaver"), none))
+    office.send(Server.agencies.assign(id_of(office, "bo"), ann.send(Server.agencies.list())[0].id))
+    since = checkpoint()
+    set_peer("smtp", :ok)
+    expect becomes_true(5m, () => mails_to("ann", since) == 1)
+    expect consistently(2m, () => since.outgoing_calls("MAIL").size == 1)
+  })
+}
+
+test "case 6: nobody is mailed about an entry that has lapsed" with scenarios {
+  play(() => {
+    (Airport { ann, bo, .. }, long) = busy_airport()
+    _ = join(ann, request("SX-A", "03T10:00", "03T14:00"))
+    since = checkpoint()
+    wait_until("03T08:00")
+    change(bo, long, request("SX-LONG", "02T08:00", "03T09:00"))
+    expect consistently(1m, () => since.outgoing_calls("MAIL").is_empty())
+  })
+}
