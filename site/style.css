@@ -30,6 +30,7 @@
 .placeholder h1 { max-width: 32rem; font-size: 1.35rem }
 .answer .placeholder { border: 1px dashed var(--border); border-radius: var(--radius) }
 .registration { font-weight: 650; white-space: nowrap }
+.lines { display: grid; white-space: normal; overflow-wrap: anywhere }
 .openings { --gap: .5rem }
 .with-icon { display: inline-flex; align-items: center; gap: .4rem; vertical-align: bottom }
 .day-picker { --gap: .25rem; flex-wrap: nowrap }

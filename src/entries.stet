@@ -16,7 +16,12 @@ pub type Ending = entry.Ending
 pub data Terms { id: Text, size: Dimensions, stay: Period, waits_at: Text? }
 
 pub fn Terms.new(id: Str, saved: Entry, viewer: Viewer) -> Terms {
-  waits_at = if saved.takes_pair { some(access.entry_flight(viewer, saved, none).waits_at) } else { none }
+  waits_at = if saved.takes_pair {
+    some(access.entry_flight(viewer, saved, none).waits_at)
+  } else {
+    none
+  }
+
   Terms { id, size: saved.size, stay: saved.stay, waits_at }
 }
 
@@ -93,7 +98,14 @@ fn described(
       joined_at,
       lapses_at,
       is_passed_over: saved.is_waiting(now)
-        and not offers.visits_among(current, viewer, booking_id, saved.agency_id(), flight.registration, stay).is_empty(),
+        and not offers.visits_among(
+          current,
+          viewer,
+          booking_id,
+          saved.agency_id(),
+          flight.registration,
+          stay,
+        ).is_empty(),
       ending: saved.ending_by(now),
     }
   })

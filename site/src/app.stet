@@ -15,6 +15,7 @@ import ./reset_screens
 import ./sign_in { SignInForm }
 import ./stand_screen
 import ./stands_screen
+import ./waiting_screen
 
 const config = site.Config {}
 

@@ -1,6 +1,7 @@
 // What the screens share.
 import icons { Icon }
 import router
+import widgets/dialog
 import widgets/toasts
 import widgets/tooltips
 import ../../src/account
@@ -14,6 +15,7 @@ pub view Layout(children: view()) {
   // An invisible screen keeps its typing and its scroll position.
   <div class.signed-out={Server.session_ended}>
     children()
+    <dialog.ConfirmDialog/>
     <toasts.ToastList/>
     <tooltips.Tooltips/>
   </div>
@@ -42,6 +44,9 @@ pub view Shell(children: view()) in Layout {
       <a class="brand" href="/"><Icon name={icons.plane_landing}/>"Park or Drop and Go"</a>
       <nav>
         <a href="/" aria-current={current_if("")}><Icon name={icons.book_open}/>"Bookings"</a>
+        <a href="/waiting" aria-current={current_if("waiting")}>
+          <Icon name={icons.hourglass}/>"Waiting list"
+        </a>
         <a href="/apron" aria-current={current_if("apron")}>
           <Icon name={icons.chart_gantt}/>"Apron"
         </a>
