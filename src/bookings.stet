@@ -7,6 +7,7 @@ import ../share/sizes { Dimensions }
 import ./access { Viewer }
 import ./account
 import ./booking { Booking }
+import ./entries { ListedEntry }
 import ./state { Agencies, State, agency_name }
 
 pub type Step = booking.Step
@@ -37,7 +38,7 @@ pub table Phase | label: Str {
 
 pub data Summary { reservation: Reservation, agency: Text, flight: Flight, phase: Phase }
 
-pub data Entry {
+pub data HistoryLine {
   time: Moment,
   person: Text,
   step: Step,
@@ -50,19 +51,20 @@ pub data Entry {
 pub data Move { part: Part, period: Period, stand_ids: List<Text> }
 
 // `opening` is the full stay that a pair of short stops could be converted to, and `due_on` is the
-// stand that the plan has the aircraft on now.
+// stand that the plan has the aircraft on now. `entry` is its latest on the waiting list.
 pub data Details {
   summary: Summary,
   opening: Stop?,
   due_on: Text?,
   moves: List<Move>,
-  history: List<Entry>,
+  history: List<HistoryLine>,
+  entry: ListedEntry?,
 }
 
 export query one(user: User, db: State, now: Now, id: Text) -> Details {
   viewer = access.viewer(db, user)
   saved = access.booking(db, viewer, id)
-  history = access.history(db, viewer, id).map(event => Entry {
+  history = access.history(db, viewer, id).map(event => HistoryLine {
     time: event.time,
     person: account.name_of(db, event.person_id),
     step: event.step,
@@ -79,6 +81,7 @@ export query one(user: User, db: State, now: Now, id: Text) -> Details {
     due_on: saved.plan.stand_at(now),
     moves,
     history,
+    entry: entries.latest_of(db, viewer, id, now),
   }
 }
 

@@ -70,8 +70,12 @@ export query one(user: User, db: State, now: Now, id: Text) -> ListedEntry {
   listed(db, viewer, [(id, access.entry(db, viewer, id))], now)[0]
 }
 
-pub fn listed(db: State, viewer: Viewer, rows: [(Text, Entry)], now: Moment) -> List<ListedEntry> {
-  if rows.is_empty() { return [] }
+pub fn latest_of(db: State, viewer: Viewer, booking_id: Str, now: Moment) -> ListedEntry? {
+  own = access.entries_of(db, viewer, booking_id)
+  listed(db, viewer, [try own.last()], now)[0]
+}
+
+fn listed(db: State, viewer: Viewer, rows: [(Text, Entry)], now: Moment) -> List<ListedEntry> {
   described(rows, access.bookings(db, viewer), db.names, db.agencies, viewer, now)
 }
 

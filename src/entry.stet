@@ -32,8 +32,7 @@ pub data Entry {
   joined_at: Moment,
   lapses_at: Moment,
   ending: Ending? = none,
-}
-  where lapses_at < stay.start and stay.start - lapses_at >= notice
+} where lapses_at < stay.start and stay.start - lapses_at >= notice
 
 pub fn Entry.agency_id(self) -> Str { @flight.owner }
 

@@ -228,7 +228,7 @@ test "the form says why there's no offer, and has nothing to accept" with scenar
     fill_in(tab)
     tab.type("Length (m)", "30.1")
     expect tab.is_visible("No stand here is large enough for this aircraft.")
-    expect tab.count(css("form button")) == 0
+    expect tab.texts(css("form button")) == ["Join the waiting list"]
   })
 }
 

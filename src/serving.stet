@@ -78,5 +78,12 @@ fn give(edit db: State, edit tx: Tx, id: Str, entry: Entry, plan: Plan) {
   // The caller is whoever freed the room, which the entry's agency mustn't learn.
   event = Event { time: tx.now, person_id: entry.person_id, step: :served, plan }
   db.history.insert((entry.booking_id, tx.new_id()), Private(entry.agency_id(), event))
-  waiting_mail.tell_agents(db, edit tx, entry.agency_id(), entry.booking_id, flight.registration, plan)
+  waiting_mail.tell_agents(
+    db,
+    edit tx,
+    entry.agency_id(),
+    entry.booking_id,
+    flight.registration,
+    plan,
+  )
 }

@@ -5,13 +5,17 @@ import widgets/dialog
 import widgets/toasts
 import ../../share/airport_time
 import ../../share/plan { Stop }
-import ../../src/bookings { Entry, Phase, Reservation, Summary }
+import ../../src/bookings { HistoryLine, Phase, Reservation, Summary }
+import ../../src/entries { ListedEntry }
 import ../../src/parking
 import ../../src/stands { ListedStand }
+import ../../src/waiting
 import ./itinerary { Itinerary, KindBadge }
+import ./join_list
 import ./layout { Field, Shell }
 import ./move_dialog { MoveButton }
 import ./not_on_stand { NotOnStandBox }
+import ./waiting_screen { WaitingFor, WithdrawButton }
 
 view BookingScreen(id: Text) at "/bookings/{id}" in Shell {
   live details = await Server.bookings.one(id)
@@ -19,6 +23,7 @@ view BookingScreen(id: Text) at "/bookings/{id}" in Shell {
   live summary = @details.summary
   live plan = @summary.reservation.plan
   live is_open = @summary.phase is not :departed | :canceled
+  live is_waiting = @details.entry is some(entry) and entry.ending is none
 
   <title>{@summary.flight.registration}</title>
   <header>
@@ -46,22 +51,21 @@ view BookingScreen(id: Text) at "/bookings/{id}" in Shell {
   </header>
   if @details.opening is some(opening) {
     <Opening summary={@summary} opening={opening} all_stands={@all_stands}/>
-  } else if @plan is :drop_and_go(_) and @summary.phase is :expected {
-    <p class="muted">
-      "Both stops are reserved. If a full stay opens, you can convert to it here."
-    </p>
+  } else if @plan is :drop_and_go(_) and @summary.phase is :expected and not @is_waiting {
+    <WaitForFullStay reservation={@summary.reservation}/>
   }
   <div class.struck={@summary.phase is :canceled}>
     <Itinerary plan={@plan} stands={@all_stands} waits_at={@summary.flight.waits_at}/>
   </div>
+  if @details.entry is some(entry) { <EntrySection entry={entry}/> }
   if not @summary.flight.note.is_blank() {
     <section><h2>"Note"</h2><p class="note">{@summary.flight.note}</p></section>
   }
   <section>
     <h2>"History"</h2>
     <ul class="list history">
-      for i, entry in @details.history key i {
-        <HistoryRow entry={entry} all_stands={@all_stands}/>
+      for i, line in @details.history key i {
+        <HistoryRow line={line} all_stands={@all_stands}/>
       }
     </ul>
   </section>
@@ -104,6 +108,51 @@ pub view Opening(summary: Summary, opening: Stop, all_stands: List<ListedStand>)
   </div>
 }
 
+view WaitForFullStay(reservation: Reservation) {
+  live decision = calls.deciding_on(reservation)
+
+  <div class="row">
+    <p class="muted">
+      "Both stops are reserved. If a full stay opens and nobody is waiting for it, you can convert to it here."
+    </p>
+    <button
+      on.click={
+        id = await Server.waiting.for_full_stay(@decision.seen)
+        await join_list.show_new_entry(id)
+      }
+    >
+      "Wait for the full stay"
+    </button>
+  </div>
+}
+
+view EntrySection(entry: ListedEntry) {
+  <section class="entry">
+    <h2>"Waiting list"</h2>
+    <ul class="list">
+      <li>
+        <div class="lines">
+          <WaitingFor entry={entry}/>
+          <small>
+            "{entry.person} joined on {airport_time.day_and_clock(entry.joined_at)} · "
+            if entry.ending is some(ending) {
+              "{ending.outcome.label} on {airport_time.day_and_clock(ending.time)}"
+            } else {
+              "Lapses on {airport_time.day_and_clock(entry.lapses_at)}"
+            }
+          </small>
+        </div>
+        if entry.ending is none { <WithdrawButton entry={entry}/> }
+      </li>
+    </ul>
+    if entry.ending is none {
+      <p class="muted">
+        "Canceling the booking, or giving it new times or a new size, ends this entry."
+      </p>
+    }
+  </section>
+}
+
 view CancelButton(summary: Summary, due_on: Text?, all_stands: List<ListedStand>) {
   live decision = calls.deciding_on(summary.reservation)
   var is_asking = false
@@ -119,7 +168,7 @@ view CancelButton(summary: Summary, due_on: Text?, all_stands: List<ListedStand>
           } else {
             "Both short stops go"
           }
-          " to whoever asks next, and this can't be undone."
+          " to the waiting list or to whoever asks next, and this can't be undone."
         </p>
         if due_on is some(stand_id) {
           <NotOnStandBox stand_id={stand_id} all_stands={all_stands}/>
@@ -134,11 +183,11 @@ view CancelButton(summary: Summary, due_on: Text?, all_stands: List<ListedStand>
   }
 }
 
-view HistoryRow(entry: Entry, all_stands: List<ListedStand>) {
+view HistoryRow(line: HistoryLine, all_stands: List<ListedStand>) {
   <li>
     <div>
-      "{entry.person} "
-      match entry.step {
+      "{line.person} "
+      match line.step {
         :booked => "booked it"
         :converted => "converted it"
         :changed => "changed it"
@@ -147,18 +196,18 @@ view HistoryRow(entry: Entry, all_stands: List<ListedStand>) {
         :served => "asked for this, and it came from the waiting list"
       }
       <small>
-        if entry.step is :canceled {
-          {entry.reason}
+        if line.step is :canceled {
+          {line.reason}
         } else {
-          "{itinerary.kind_of(entry.plan)} · {itinerary.stands_of(all_stands, entry.plan)} · {airport_time.from_to(entry.plan.stay())}"
+          "{itinerary.kind_of(line.plan)} · {itinerary.stands_of(all_stands, line.plan)} · {airport_time.from_to(line.plan.stay())}"
         }
       </small>
-      if entry.not_on_stand is some(stand_id) {
+      if line.not_on_stand is some(stand_id) {
         <small>
-          "{entry.person} confirmed that the aircraft was not on stand {itinerary.stand_name(all_stands, stand_id)}"
+          "{line.person} confirmed that the aircraft was not on stand {itinerary.stand_name(all_stands, stand_id)}"
         </small>
       }
     </div>
-    <span class="muted">{airport_time.day_and_clock(entry.time)}</span>
+    <span class="muted">{airport_time.day_and_clock(line.time)}</span>
   </li>
 }

@@ -1,9 +1,13 @@
 // Changes a booking, with the same form that requested it.
+import calls
 import editing { Draft }
 import router
 import widgets/toasts
+import ../../share/flight { Airport }
 import ../../src/changes
 import ../../src/stands
+import ../../src/waiting
+import ./join_list { JoinList }
 import ./layout { Shell }
 import ./request_form { Answer, RequestFields, StandsThatFit }
 
@@ -11,6 +15,7 @@ view ChangeScreen(id: Text) at "/bookings/{id}/change" in Shell {
   live current = await Server.changes.current(id)
   live all_stands = await Server.stands.list()
   var draft = Draft.of(@current)
+  var waits_at = ""
   live quote = Server.changes.quote(id, @draft.visit.value(), @draft.flight.registration.text())
   live is_same_visit = @draft.visit.value() == @current.visit
 
@@ -52,6 +57,24 @@ view ChangeScreen(id: Text) at "/bookings/{id}/change" in Shell {
         </button>
       </Answer>
       if not @is_same_visit and @draft.visit.value() is some(visit) {
+        if visit.size == @current.visit.size and join_list.lacks_full_stay(@quote) {
+          <JoinList
+            waits_at={edit @waits_at}
+            remark="You keep what you have meanwhile, and nothing else on this form is saved."
+          >
+            <button
+              type="button"
+              on.click={
+                airport =
+                  Airport.of(@waits_at) else fail calls.invalid("That airport's name is too long.")
+                entry_id = await Server.waiting.for_other_times(id, visit, airport)
+                await join_list.show_new_entry(entry_id)
+              }
+            >
+              "Join the waiting list"
+            </button>
+          </JoinList>
+        }
         <StandsThatFit visit={visit} offer={@quote?.offer}/>
       }
     </div>

@@ -7,6 +7,8 @@ import ../../src/agencies { ListedAgency }
 import ../../src/offers
 import ../../src/parking
 import ../../src/stands
+import ../../src/waiting
+import ./join_list { JoinList }
 import ./layout { Shell }
 import ./request_form { Answer, RequestFields, StandsThatFit }
 
@@ -15,6 +17,7 @@ view RequestScreen() at "/request" in Shell {
   live all_stands = await Server.stands.list()
   var draft = Draft<Request>.blank()
   var chosen_agency = ""
+  var waits_at = ""
   live agency_id = if @own_agencies is [only] { only.id } else { @chosen_agency }
   live quote =
     Server.offers.quote(@draft.visit.value(), @draft.flight.registration.text(), @agency_id)
@@ -46,6 +49,19 @@ view RequestScreen() at "/request" in Shell {
           }
         </button>
       </Answer>
+      if @draft.visit.value() is not none and join_list.lacks_full_stay(@quote) {
+        <JoinList waits_at={edit @waits_at} remark="An entry reserves nothing.">
+          <button
+            type="button"
+            on.click={
+              id = await Server.waiting.for_request(form)
+              await join_list.show_new_entry(id)
+            }
+          >
+            "Join the waiting list"
+          </button>
+        </JoinList>
+      }
       if @draft.visit.value() is some(visit) {
         <StandsThatFit visit={visit} offer={@quote?.offer}/>
       }

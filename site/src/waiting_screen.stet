@@ -63,12 +63,19 @@ fn columns(shelf: Shelf, shows_agency: Bool) -> List<data_table.Column> {
   first: List<data_table.Column> = [
     data_table.column("aircraft", "Aircraft", sortable: false),
     data_table.column("agency", "Agency", sortable: false),
-    data_table.column("terms", if shelf is :waiting { "Waiting for" } else { "Waited for" }, sortable: false),
+    data_table.column(
+      "terms",
+      if shelf is :waiting { "Waiting for" } else { "Waited for" },
+      sortable: false,
+    ),
     data_table.column("joined", "Joined"),
   ]
 
   last: List<data_table.Column> = if shelf is :waiting {
-    [data_table.column("lapses", "Lapses", sortable: false), data_table.actions_column("Withdraw", 120)]
+    [
+      data_table.column("lapses", "Lapses", sortable: false),
+      data_table.actions_column("Withdraw", 120),
+    ]
   } else {
     [data_table.column("ending", "How it ended", sortable: false)]
   }
