@@ -18,6 +18,8 @@ import ./people { id_of, invited }
 import ./stands
 import ./offers
 import ./parking
+import ./serving { got }
+import ./waiting { busy_airport, join, joining, waiting_for_times, withdrawing }
 
 // This fails if a user can see or change what's another's, or use what's only for staff. It finds
 // each export by itself. What the app is meant to share is listed here.
@@ -28,6 +30,9 @@ test "each route keeps users apart" with scenarios {
     :shared("/_calls/reset/*"),
     :shared("/_calls/stands/list"),
     :shared("/_calls/offers/quote"),
+    // Anyone may wait for any times, including those that another agency has asked for.
+    :shared_input("POST /_calls/waiting/*", "arrival"),
+    :shared_input("POST /_calls/waiting/*", "departure"),
   ])
 }
 
@@ -128,6 +133,48 @@ test "an agent can't find another's aircraft by naming it in a question" with sc
   })
 }
 
+test "an agent can't tell that another agency has an entry" with scenarios {
+  set_time_limit(5m)
+  two_worlds.run(play, worlds => {
+    Airport { ann, bo, .. } = busy_airport().0
+    wanted = request("SX-ONE", "05T18:00", "05T22:00")
+    _ = worlds.secretly(
+      owner: ann,
+      outsiders: [copy bo, anonymous()],
+      () => ann.post_call(joining(ann, wanted)),
+    )
+
+    // Nor by waiting for the same aircraft and times, or booking some of them.
+    bo.send(withdrawing(bo, join(bo, wanted)))
+    _ = join(bo, wanted)
+    _ = book(bo, request("SX-ONE", "05T20:00", "05T22:00"))
+    send_writes(bo, "06")
+  })
+}
+
+test "an agent can't tell whose entry took the room that they freed" with scenarios {
+  set_time_limit(5m)
+  two_worlds.run(play, worlds => {
+    (Airport { office, ann, bo }, long) = busy_airport()
+    ids = [copy ann, agent("cy", "Boreas")].map(it => it.send(Server.agencies.list())[0].id)
+    (first, second) = (
+      request("SX-ONE", "03T10:00", "03T18:00"),
+      request("SX-TWO", "03T10:00", "03T18:00", size: Dimensions { wingspan: 20.0, length: 25.0 }),
+    )
+    _ = worlds.secretly_either(
+      owner: office,
+      outsiders: [copy bo, anonymous()],
+      () => office.post_call(Server.waiting.for_request(first, ids[0])),
+      () => office.post_call(Server.waiting.for_request(second, ids[1], "Paros")),
+    )
+
+    (behind, after) = (join(bo, first), join(bo, request("SX-BO", "04T10:00", "04T18:00")))
+    cancel(bo, long)
+    expect got(bo, behind).is_empty() and not got(bo, after).is_empty()
+    send_writes(bo)
+  })
+}
+
 // The first test can't have a leaver try a booking, since each only works once.
 test "someone who has left can't send a booking that they had ready" with scenarios {
   play(() => {
@@ -148,9 +195,9 @@ test "someone who has left can't send a booking that they had ready" with scenar
 }
 
 // two_worlds can't make up these calls, so an outsider sends them in each scene.
-fn send_writes(user: TestClient) {
-  id = pair_with_opening("bo", user, "05")
-  change(user, id, request("SX-NEW", "05T10:00", "05T18:00"))
+fn send_writes(user: TestClient, day: Str = "05") {
+  id = pair_with_opening("bo", user, day)
+  change(user, id, request("SX-NEW", "{day}T10:00", "{day}T18:00"))
   user.send(Server.parking.convert(seen(user, id)))
   _ = invited("di")  // This has a visitor choose a password.
 }
@@ -208,6 +255,14 @@ fn set_up_bookings(name: Str, user: TestClient, admin: TestClient) {
 
   (start, end) = (wall("2027-03-{days[2]}T10:00"), wall("2027-03-{days[2]}T12:00"))
   admin.send(Server.stands.close(stand_id, start, end, "Painting"))
+
+  // The aircraft's other visit keeps this waiting, however many stands the test adds.
+  var wanted = request("SX-W{days[2]}", "{days[2]}T10:00", "{days[2]}T16:00")
+  wanted.flight.model = "{name} jet"
+  entry_id = join(user, wanted)
+  if got(user, entry_id).is_empty() {
+    _ = book(user, request("SX-W{days[2]}", "{days[2]}T15:00", "{days[2]}T19:00"))
+  }
 }
 
 fn pair_with_opening(name: Str, user: TestClient, day: Str) -> Text {
@@ -223,6 +278,17 @@ fn pair_with_opening(name: Str, user: TestClient, day: Str) -> Text {
   var wanted = request("SX-B{day}", "{day}T10:00", "{day}T18:00")
   wanted.flight.model = "{name} jet"
   id = book(user, wanted)
+
+  // Each way of joining the waiting list is made once, for the tests to copy.
+  noon = request("SX-W{day}", "{day}T12:00", "{day}T16:00")
+  for call in [
+    joining(user, noon),
+    Server.waiting.for_full_stay(seen(user, id)),
+    waiting_for_times(id, noon),
+  ] {
+    user.send(withdrawing(user, user.send(call)))
+  }
+
   for other_id in in_the_way { cancel(user, other_id) }
   id
 }
