@@ -1,7 +1,10 @@
 import calls { Edit }
+import sim
+import tasks
 import server/scenarios { TestClient, kill, start }
 import ../share/airport_time { greek, wall }
 import ../share/flight { Flight }
+import ../share/plan { Plan, Stop }
 import ../share/stand { StandDetails }
 import ./agencies { agent }
 import ./airport {
@@ -17,6 +20,7 @@ import ./stands
 import ./waiting {
   busy_airport, entry_of, join, joining, on_shelf, wait_until, waiting_for_times, withdrawing,
 }
+import ./listing
 
 // The stops that the entry's booking has, if it has one.
 pub fn got(person: TestClient, entry_id: Str) -> List<Text> {
@@ -301,5 +305,46 @@ test "a change gets the pair that it was offered, though serving then opens its 
     change(ann, id, request("SX-ANN", "02T10:00", "04T18:00"))
     expect held(ann, id) == anns_stops and held(bo, bos) == ["2: Fri 5 Mar, 10:00 – 12:00"]
     expect ann.send(Server.bookings.one(id)).opening is not none
+  })
+}
+
+test "nobody who races a cancellation gets the room ahead of an entry" (_seed: sim.Seed)
+    with scenarios {
+  play(() => {
+    (Airport { office, ann, bo }, long) = busy_airport()
+    (cy, wanted) = (agent("cy", "Boreas"), request("SX-C", "03T10:00", "03T14:00"))
+    id = join(ann, request("SX-A", "03T10:00", "03T14:00"))
+    stay = entry_of(ann, id).terms.stay
+    room = Plan.full_stay(Stop { ..seen(bo, long).value.plan.first(), period: stay })
+    (canceling, withdrawal, queuing) =
+      (Server.parking.cancel(seen(bo, long), ""), withdrawing(ann, id), joining(cy, wanted))
+    grabbing = Server.parking.book(room, wanted, bo.send(Server.agencies.list())[0].id)
+    replies = simulate(only: [], () => {
+      tasks.map_index(4, i => match i {
+        0 => bo.post_call(canceling)
+        1 => ann.post_call(withdrawal)
+        2 => cy.post_call(queuing)
+        else => bo.post_call(grabbing)
+      })
+    })
+
+    [true, is_withdrawn, true, is_grabbed] = replies.map(it => it.status() < 300) else never
+    expect got(ann, id).is_empty() == is_withdrawn
+    expect is_withdrawn or not is_grabbed
+    expect on_shelf(cy, :waiting).is_empty() == (is_withdrawn and not is_grabbed)
+    expect office.send(Server.listing.overview()).full_stays == 1
+  })
+}
+
+test "a crash saves a cancellation and what it served together, or neither" with scenarios {
+  play(() => {
+    (Airport { ann, bo, .. }, long) = busy_airport()
+    id = join(ann, request("SX-A", "03T10:00", "03T14:00"))
+    (same_call, canceling) =
+      (bo.with_header("idempotency-key", "k1"), Server.parking.cancel(seen(bo, long), ""))
+    _ = simulate(() => same_call.post_call(canceling))
+    expect got(ann, id).is_empty() != seen(bo, long).value.is_canceled
+    same_call.send(canceling)
+    expect ann.send(Server.bookings.one(booking_of(ann, id))).history.size == 1
   })
 }
