@@ -84,6 +84,17 @@ pub fn Plan.stay(self) -> Period {
   Period { start: @first().period.start, end: @last().period.end }
 }
 
+// This is asked of every booking for every entry on the waiting list, so it copies no stops.
+pub fn Plan.spans_any_of(self, period: Period) -> Bool {
+  claim result == @stay().overlaps(period)
+
+  match self {
+    :full_stay(stop) => stop.period.overlaps(period)
+    :drop_and_go(pair) =>
+      pair.drop_off.period.start < period.end and period.start < pair.pick_up.period.end
+  }
+}
+
 pub fn Plan.has(self, stop: Stop) -> Bool { stop == @first() or stop == @last() }
 
 // The stop that's under way at this moment.

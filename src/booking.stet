@@ -23,12 +23,22 @@ pub fn Booking.holds(self, stop: Stop) -> Bool { not @is_canceled and @plan.has(
 
 pub fn Booking.blocks(self, stop: Stop) -> Bool { not @is_canceled and @plan.clashes_with(stop) }
 
-pub data BookingIndexes { agency: store.Index<Text>, departure: store.Index<Moment> }
+// `stop` has each stop's stand and end.
+pub data BookingIndexes {
+  agency: store.Index<Text>,
+  departure: store.Index<Moment>,
+  stop: store.Index<(Text, Moment)>,
+}
 
 pub BookingIndexes is store.Indexes<Text, Booking> {
   fn add_keys(edit self, _id: Text, booking: Booking) {
     @agency.add(booking.flight.owner)
-    if not booking.is_canceled { @departure.add(booking.departure()) }
+    if booking.is_canceled { return }
+
+    (first, last) = (booking.plan.first(), booking.plan.last())
+    @departure.add(booking.departure())
+    @stop.add((first.stand_id, first.period.end))
+    @stop.add((last.stand_id, last.period.end))
   }
 }
 

@@ -64,6 +64,17 @@ pub fn Entry.follows(self, earlier: Entry) -> Bool {
   waiting == earlier or (earlier.takes_pair and waiting == earlier.given_pair())
 }
 
+// An entry ends before this could stop being true of its booking. It's tested all the same, since
+// setting the clock back would revive an entry that had lapsed.
+pub fn Entry.is_for(self, booking: Booking) -> Bool {
+  arrival = booking.plan.stay().start
+  not booking.is_canceled
+    and booking.agency_id() == @agency_id()
+    and booking.size == @size
+    and @lapses_at < arrival
+    and arrival - @lapses_at >= notice
+}
+
 // Whether the booking is just what this entry is waiting for.
 pub fn Entry.asks_for(self, booking: Booking) -> Bool {
   not booking.is_canceled

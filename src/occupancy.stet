@@ -54,7 +54,9 @@ pub spec fn State.has_room_throughout(self, size: Dimensions, stay: Period, own_
 pub fn State.is_free(self, stop: Stop, own_id: Str?) -> Bool {
   claim result == @nobody_else_has(stop, own_id)
 
-  not @bookings_after(stop.period.start).any(((id, other)) => id != own_id and other.blocks(stop))
+  later =
+    @bookings.all_by(it => it.stop).under(stop.stand_id).after((stop.stand_id, stop.period.start))
+  not later.any(row => row.key() != own_id and row.value().blocks(stop))
 }
 
 // What the planner needs for a stay that begins at `since` or later. The booking `own_id` is left

@@ -236,15 +236,13 @@ test "the list never gives a pair that the same change has made needless" {
   in_the_way = booking("zephyr", :full_stay(stop("large", 1100, 1200)))
   before.bookings.put("in the way", in_the_way)
 
-  // run_rules serves the list too, so this visit has the entry passed over, and the pair left
-  // alone.
-  before.bookings.put("other visit", booking("meltemi", :full_stay(stop("small", 1100, 1200))))
-
   var after = copy before, tx = saved_state.fake_tx("bo", minute(0))
   after.bookings.put("in the way", Booking { ..in_the_way, is_canceled: true })
   stops = pair(stop("large", 1000, 1040), stop("large", 1360, 1400))
   after.bookings.put("wanted", booking("meltemi", stops, heavy_jet))
-  after.entries.put("request", request_entry())
+
+  // run_rules serves the list too, which would mend the pair if its entry were still waiting.
+  after.entries.put("request", request_entry().ended(:served, minute(0)))
   saved_state.run_rules(before, after, edit tx)
   expect tx.broken_rule is some(rule) and "{rule.text()}".contains("free throughout")
 }

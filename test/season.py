@@ -6,6 +6,9 @@ PORT = int(os.environ["PORT"])
 STANDS, DAYS, REQUESTS = 20, 150, 2500
 SLOWEST_SCREEN = 2.0  # seconds
 SLOWEST_ANSWER = 0.5  # seconds, since it comes as the agent types
+SLOWEST_SERVING = 0.5  # seconds, for a cancellation that serves the waiting list
+SLOWEST_CHAIN = 1.0  # seconds, if that moves hundreds of bookings
+ENTRIES = 500
 LONGEST_TEXT = 1_900_000  # bytes, of the 2 MB that the server accepts
 LOGIN = {"email": "admin@example.com", "password": "a-long-password"}
 
@@ -135,6 +138,75 @@ def send_long_texts(client, first_day):
     time_long_texts(client, "changes/save", id=id, offered=offer, change={"was": request, "now": request}, not_on_stand="1")
 
 
+def request_for(registration, span, arrival, hours):
+    departure = arrival + datetime.timedelta(hours=hours)
+    visit = {"size": {"wingspan": span, "length": span}, "arrival": arrival.isoformat(), "departure": departure.isoformat()}
+    return {"visit": visit, "flight": {"registration": registration, "model": "Jet", "waits_at": "Athens", "note": ""}}
+
+
+def waiting(client):
+    return client.call("entries/page", shelf="waiting", query={"page_size": 1000})["rows"]
+
+
+def seconds_to_cancel(client, id):
+    seen = client.call("bookings/one", id=id)["summary"]["reservation"]
+    started = time.monotonic()
+    client.call("parking/cancel", seen=seen, reason="")
+    return time.monotonic() - started
+
+
+def join_until(client, count, some_request):
+    """Adds requests that get no full stay. Every other one takes a pair, and goes on waiting."""
+    agency_id, joined = client.call("agencies/list")[0]["id"], 0
+    while joined < count:
+        request = some_request(f"W{count}-{joined}")
+        if "full_stay" not in (client.call("offers/quote", asked=request["visit"]).get("offer") or {}):
+            client.call("waiting/for_request", request=request, agency_id=agency_id, waits_at="Paros" * (joined % 2))
+            joined += 1
+
+
+def serve_summer(client, first_day):
+    """Cancels bookings from all over the summer, and then adds a stand, with the list full."""
+    rng = random.Random(2)
+    def some_request(registration):
+        arrival = first_day + datetime.timedelta(days=rng.randrange(DAYS), minutes=15 * rng.randrange(28, 70))
+        return request_for(registration, rng.randrange(25, 38), arrival, rng.randrange(2, 80))
+
+    join_until(client, ENTRIES, some_request)
+    assert len(load(client, "entries/page", shelf="waiting", query={"page_size": 1000})["rows"]) == ENTRIES
+    current = client.call("listing/page", shelf="current", query={"search": "N1", "page_size": 1000})["rows"]
+    slowest = max(seconds_to_cancel(client, row["reservation"]["id"]) for row in rng.sample(current, 40))
+    left = len(waiting(client))
+    print(f"parking/cancel: {slowest * 1000:.0f} ms at most, and {ENTRIES - left} entries got full stays")
+    assert slowest < SLOWEST_SERVING and left < ENTRIES
+
+    load(client, "stands/add", details={"name": "New", "largest": {"wingspan": 37, "length": 37}, "shortest_stop": 40})
+    assert len(waiting(client)) < left - 20
+    for entry in waiting(client):
+        client.call("waiting/withdraw", seen=entry["terms"])
+
+
+def serve_chain(client, first_day):
+    """The worst order. Half of the entries are for the whole month, and can't be served. Each of the
+    rest is a booking that waits for the hours of a younger one, so one cancellation moves them all."""
+    rng, start, half = random.Random(3), first_day + datetime.timedelta(days=30), ENTRIES // 2
+    agency_id = client.call("agencies/list")[0]["id"]
+    client.call("stands/add", details={"name": "Huge", "largest": {"wingspan": 60, "length": 60}, "shortest_stop": 40})
+    slots = [request_for(f"C{number}", 60, start + datetime.timedelta(hours=2 * number), 2) for number in range(half + 1)]
+    ids = [
+        client.call("parking/book", offered=client.call("offers/quote", asked=slot["visit"])["offer"], request=slot, agency_id=agency_id)
+        for slot in slots
+    ]
+    join_until(client, half, lambda name: request_for(name, rng.randrange(25, 38), start - datetime.timedelta(hours=rng.randrange(48)), 24 * 29))
+    for number in range(half):
+        client.call("waiting/for_other_times", id=ids[number], visit=slots[number + 1]["visit"])
+    assert len(waiting(client)) == ENTRIES
+
+    seconds = seconds_to_cancel(client, ids[half])
+    print(f"parking/cancel: {seconds * 1000:.0f} ms to move {half} bookings")
+    assert seconds < SLOWEST_CHAIN and len(waiting(client)) == half
+
+
 def main():
     settings = {"ADMIN_EMAIL": LOGIN["email"], "ADMIN_PASSWORD": LOGIN["password"]}
     server = subprocess.Popen([os.environ["PROGRAM"]], env=os.environ | settings, stderr=subprocess.DEVNULL)
@@ -149,6 +221,8 @@ def main():
         assert len(load(client, "schedule/days", first_day=str(first_day.date()), count=32)["lanes"]) == STANDS
         ask_for_other_times(client, first_day)
         send_long_texts(client, first_day)
+        serve_summer(client, first_day)
+        serve_chain(client, first_day)
     finally:
         server.terminate()
         server.wait()
