@@ -169,6 +169,22 @@ pub fn entries(db: State, viewer: Viewer) -> List<(Text, Entry)> {
 
 // Those of them that are for one booking.
 pub fn entries_of(db: State, viewer: Viewer, booking_id: Str) -> List<(Text, Entry)> {
+  claim every (id, saved) in result {
+    identical(db.entries.row(id), some(saved))
+      and saved.booking_id == booking_id
+      and viewer.acts_for(saved.agency_id())
+  }
+
+  claim every id: Text {
+    if db.entries.row(id) is some(saved)
+        and saved.booking_id == booking_id
+        and viewer.acts_for(saved.agency_id()) {
+      result.has((id, saved))
+    }
+  }
+
+  claim result.strictly_sorted((one, other) => one.0 < other.0)
+
   db.entries_of(booking_id).filter(((_, it)) => viewer.acts_for(it.agency_id()))
 }
 

@@ -3,6 +3,7 @@ import server/backend { Tx }
 import ../share/plan { Period, Plan }
 import ./access { Viewer }
 import ./booking { Booking, Step }
+import ./entry { Entry }
 import ./offers
 import ./parking
 import ./state { State, order_of }
@@ -39,6 +40,17 @@ pub spec fn look_alike(one: State, other: State, agency_id: Str?) -> Bool {
         or is_anothers(other.bookings.row(key.0), agency_id)
         or identical(one.history.row(key), other.history.row(key))
     }
+    and every id: Text {
+      identical(
+        own_entry(one.entries.row(id), agency_id),
+        own_entry(other.entries.row(id), agency_id),
+      )
+    }
+}
+
+// Of another's entry, an agency may not even know that it exists.
+spec fn own_entry(row: Entry?, agency_id: Str?) -> Entry? {
+  if row is some(entry) and entry.flight.owner == agency_id { row } else { none }
 }
 
 spec fn is_anothers(row: Booking?, agency_id: Str?) -> Bool {
@@ -173,6 +185,28 @@ pub fn same_bookings(one: State, other: State, viewer: Viewer) {
   claim identical(access.bookings(one, viewer), access.bookings(other, viewer))
 
   (a, b) = (access.bookings(one, viewer), access.bookings(other, viewer))
+  prove every row in a { b.has(row) }
+  prove every row in b { a.has(row) }
+  proof same_members_sorted(a, b, (x, y) => x.0 < y.0)
+}
+
+pub fn same_entries(one: State, other: State, viewer: Viewer) {
+  proved require look_alike(one, other, viewer.agency_id) and not viewer.is_coordinator
+
+  claim identical(access.entries(one, viewer), access.entries(other, viewer))
+
+  (a, b) = (access.entries(one, viewer), access.entries(other, viewer))
+  prove every row in a { b.has(row) }
+  prove every row in b { a.has(row) }
+  proof same_members_sorted(a, b, (x, y) => x.0 < y.0)
+}
+
+pub fn same_entries_of(one: State, other: State, viewer: Viewer, id: Str) {
+  proved require look_alike(one, other, viewer.agency_id) and not viewer.is_coordinator
+
+  claim identical(access.entries_of(one, viewer, id), access.entries_of(other, viewer, id))
+
+  (a, b) = (access.entries_of(one, viewer, id), access.entries_of(other, viewer, id))
   prove every row in a { b.has(row) }
   prove every row in b { a.has(row) }
   proof same_members_sorted(a, b, (x, y) => x.0 < y.0)

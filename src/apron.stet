@@ -230,7 +230,7 @@ pub spec fn Apron.has_full_stay(self, size: Dimensions, stay: Period) -> Bool {
   any stand_id, _ in @stands { @is_open(size, Stop { stand_id, period: stay }) }
 }
 
-spec fn Apron.has_short_stops(self, size: Dimensions, stay: Period) -> Bool {
+pub spec fn Apron.has_short_stops(self, size: Dimensions, stay: Period) -> Bool {
   any first_id, first in @stands {
     any last_id, last in @stands {
       first.period_for(:drop_off, stay) is some(early)
@@ -241,6 +241,18 @@ spec fn Apron.has_short_stops(self, size: Dimensions, stay: Period) -> Bool {
         ) is some(pair)
         and @is_open(size, pair.drop_off)
         and @is_open(size, pair.pick_up)
+    }
+  }
+}
+
+// The same as `offer`'s claim, for a pair that's given by its stops.
+pub proof fn no_pair_is_missed(room: Apron, size: Dimensions, stay: Period) {
+  claim every pair: Pair {
+    if Plan.drop_and_go(pair).stay() == stay and every stop in [pair.drop_off, pair.pick_up] {
+      room.is_open(size, stop)
+        and room.stands.get(stop.stand_id)?.details.least_time() == stop.period.length()
+    } {
+      room.has_short_stops(size, stay)
     }
   }
 }

@@ -191,6 +191,9 @@ pub fn changed_booking(
 
 pub fn new_plan(room: Apron, saved: Booking, size: Dimensions, stay: Period, now: Moment) -> Plan {
   claim if succeeds { result.stay() == stay }
+  claim if succeeds and now < saved.departure() {
+    now < stay.end and (now <= stay.start or stay.start == saved.plan.stay().start)
+  }
 
   // Changing anything but the times or the size leaves the stops alone.
   claim if stay == saved.plan.stay() and size == saved.size { succeeds and result == saved.plan }

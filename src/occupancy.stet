@@ -54,9 +54,27 @@ pub spec fn State.has_room_throughout(self, size: Dimensions, stay: Period, own_
 pub fn State.is_free(self, stop: Stop, own_id: Str?) -> Bool {
   claim result == @nobody_else_has(stop, own_id)
 
-  later =
-    @bookings.all_by(it => it.stop).under(stop.stand_id).after((stop.stand_id, stop.period.start))
-  not later.any(row => row.key() != own_id and row.value().blocks(stop))
+  // Anything that's in the way is the stand's next stop after our own two, so look there first.
+  (stand_id, start) = (stop.stand_id, stop.period.start)
+  for row in @bookings.all_by(it => it.stop).under(stand_id).after((stand_id, start)).limit(3) {
+    if row.key() != own_id and row.value().blocks(stop) { return false }
+  }
+
+  not @bookings_on(stand_id, start).any(((id, other)) => id != own_id and other.blocks(stop))
+}
+
+// The bookings with a stop on this stand that ends after `since`, with their ids.
+fn State.bookings_on(self, stand_id: Text, since: Moment) -> List<(Text, Booking)> {
+  claim every (id, booking) in result { @bookings.row(id) == booking }
+  claim every id: Text {
+    if @bookings.row(id) is some(booking) and not booking.is_canceled {
+      every stop in [booking.plan.first(), booking.plan.last()] {
+        if stop.stand_id == stand_id and stop.period.end > since { result.has((id, booking)) }
+      }
+    }
+  }
+
+  @bookings.all_by(it => it.stop).after((stand_id, since)).under(stand_id).to_list()
 }
 
 // What the planner needs for a stay that begins at `since` or later. The booking `own_id` is left

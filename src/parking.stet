@@ -1,5 +1,6 @@
 // Making a booking, and everything that's done to it afterward. Each is one transaction, so a
-// refusal leaves the booking just as it was.
+// refusal leaves the booking just as it was. The claims here are about the call itself. The waiting
+// list is served after it, in the same transaction (serving.stet).
 import calls { Seen }
 import server/backend { Tx, User }
 import server/private_rows { Private }
@@ -48,6 +49,7 @@ export mutation book(
     stay = offers.stay_of(request.visit)
     db.bookings.differs_only_at(old db.bookings, result)
       and (old db).bookings.row(result) is none
+      and (every entry_id: Text { db.entries.row(entry_id)?.booking_id != result })
       and db.bookings.row(result) is some(booking)
       and booking.plan == (old db).apron(stay.start, none).offer(request.visit.size, stay)
       and booking.size == request.visit.size
@@ -307,6 +309,10 @@ pub fn tidied(flight: Flight) -> Flight {
 
 fn add(edit db: State, edit tx: Tx, booking: Booking) -> Text {
   id = tx.new_id()
+  if db.entries.count_by(it => it.booking, id) > 0 {
+    panic("no entry has a new id for its booking")
+  }
+
   db.bookings.insert(id, booking)
   record(edit db, edit tx, id, booking, :booked)
   proof state.own_row_is_ignored(old db, db, id, none, booking.size, booking.plan.stay())

@@ -1,12 +1,12 @@
-// Proves that an agent learns nothing of another agency's aircraft. Nothing calls this code.
-// Each function makes one call on two books that look alike to the caller, and claims that the
-// replies or the refusals are identical.
+// Proves that an agent learns nothing of another agency's aircraft or entries. Nothing calls this
+// code. Each function makes one call on two books that look alike to the caller, and claims that
+// the replies or the refusals are identical.
 import calls { Edit, Seen }
 import time { Date }
 import extra/data_table { Query }
 import server/backend { Now, Tx, User }
 import ../share/airport_time
-import ../share/flight { Note }
+import ../share/flight { Airport, Note }
 import ../share/plan { Part, Plan }
 import ../share/request { Request, Visit }
 import ./access
@@ -14,6 +14,7 @@ import ./alike { look_alike }
 import ./agencies
 import ./bookings { Reservation }
 import ./changes
+import ./entries { Terms }
 import ./listing { Shelf }
 import ./schedule { DayCount }
 import ./stands
@@ -22,6 +23,7 @@ import ./offers
 import ./parking
 import ./roles { Role }
 import ./state { State }
+import ./waiting
 
 type Outcome<T, E> = replied(T) | refused(E)
 
@@ -120,6 +122,8 @@ pub fn booking_is_the_same(
       and outcome(() => access.booking(one, viewer, id)) is :replied(saved) {
     alike.same_apron(one, other, viewer.agency_id, saved.plan.stay().start, id)
     alike.same_history(one, other, viewer, id)
+    alike.same_entries_of(one, other, viewer, id)
+    alike.same_bookings(one, other, viewer)
   }
 
   a = outcome(() => bookings.one(user, one, now, id))
@@ -209,8 +213,51 @@ pub fn agencies_are_the_same(user: User, one: State, other: State) -> ProofOnly<
   proof_only(identical(a, b))
 }
 
+pub fn entries_are_the_same(
+  user: User,
+  one: State,
+  other: State,
+  now: Now,
+  shelf: entries.Shelf,
+  query: Query,
+) -> ProofOnly<Bool> fails nothing {
+  proved require look_alike_to(user, one, other)
+
+  claim result
+
+  if outcome(() => access.viewer(one, user)) is :replied(viewer) {
+    alike.same_entries(one, other, viewer)
+    alike.same_bookings(one, other, viewer)
+  }
+
+  a = outcome(() => entries.page(user, one, now, shelf, query))
+  b = outcome(() => entries.page(user, other, now, shelf, query))
+  proof_only(identical(a, b))
+}
+
+pub fn entry_is_the_same(
+  user: User,
+  one: State,
+  other: State,
+  now: Now,
+  id: Text,
+) -> ProofOnly<Bool> fails nothing {
+  proved require look_alike_to(user, one, other)
+
+  claim result
+
+  if outcome(() => access.viewer(one, user)) is :replied(viewer) {
+    alike.same_bookings(one, other, viewer)
+  }
+
+  a = outcome(() => entries.one(user, one, now, id))
+  b = outcome(() => entries.one(user, other, now, id))
+  proof_only(identical(a, b))
+}
+
 // ## Mutations
-// The books still look alike afterward, so no series of calls tells them apart either.
+// The books still look alike afterward. The list is served once the reply has been made, and that
+// may take or free stands in just one of them.
 
 pub fn book_is_the_same(
   user: User,
@@ -373,5 +420,119 @@ pub fn move_is_the_same(
 
   a = outcome(() => parking.move(user, edit one, edit tx, seen, part, stand_id))
   b = outcome(() => parking.move(user, edit other, edit other_tx, seen, part, stand_id))
+  proof_only(identical(a, b) and look_alike_to(user, one, other))
+}
+
+pub fn waiting_for_request_is_the_same(
+  user: User,
+  edit one: State,
+  edit other: State,
+  edit tx: Tx,
+  edit other_tx: Tx,
+  request: Request,
+  agency_id: Text,
+  waits_at: Airport,
+) -> ProofOnly<Bool> fails nothing {
+  proved require look_alike_to(user, one, other) and identical(tx, other_tx)
+
+  claim result
+
+  if outcome(() => access.viewer(one, user)) is :replied(viewer)
+      and outcome(() => offers.stay_of(request.visit)) is :replied(stay) {
+    var scratch = copy tx
+
+    // allow(lost-edit): only the id is wanted.
+    booking_id = scratch.new_id()
+    registration = parking.tidied(request.flight).registration
+    alike.same_visits(one, other, viewer, booking_id, agency_id, registration, stay)
+  }
+
+  a = outcome(() => waiting.for_request(user, edit one, edit tx, request, agency_id, waits_at))
+  b = outcome(
+    () => waiting.for_request(user, edit other, edit other_tx, request, agency_id, waits_at)
+  )
+  prove identical(a, b)
+  proof_only(identical(a, b) and look_alike_to(user, one, other))
+}
+
+pub fn waiting_for_full_stay_is_the_same(
+  user: User,
+  edit one: State,
+  edit other: State,
+  edit tx: Tx,
+  edit other_tx: Tx,
+  seen: Seen<Reservation>,
+) -> ProofOnly<Bool> fails nothing {
+  proved require look_alike_to(user, one, other) and identical(tx, other_tx)
+
+  claim result
+
+  id = seen.value.id
+  if outcome(() => access.viewer(one, user)) is :replied(viewer)
+      and outcome(() => access.booking(one, viewer, id)) is :replied(saved) {
+    alike.same_entries_of(one, other, viewer, id)
+    if access.flight(viewer, saved) is some(flight) {
+      alike.same_visits(
+        one,
+        other,
+        viewer,
+        id,
+        saved.agency_id(),
+        flight.registration,
+        saved.plan.stay(),
+      )
+    }
+  }
+
+  a = outcome(() => waiting.for_full_stay(user, edit one, edit tx, seen))
+  b = outcome(() => waiting.for_full_stay(user, edit other, edit other_tx, seen))
+  prove identical(a, b)
+  proof_only(identical(a, b) and look_alike_to(user, one, other))
+}
+
+pub fn waiting_for_other_times_is_the_same(
+  user: User,
+  edit one: State,
+  edit other: State,
+  edit tx: Tx,
+  edit other_tx: Tx,
+  id: Text,
+  visit: Visit,
+  waits_at: Airport,
+) -> ProofOnly<Bool> fails nothing {
+  proved require look_alike_to(user, one, other) and identical(tx, other_tx)
+
+  claim result
+
+  if outcome(() => access.viewer(one, user)) is :replied(viewer)
+      and outcome(() => access.booking(one, viewer, id)) is :replied(saved)
+      and outcome(() => offers.stay_of(visit)) is :replied(stay) {
+    alike.same_entries_of(one, other, viewer, id)
+    if access.flight(viewer, saved) is some(flight) {
+      alike.same_visits(one, other, viewer, id, saved.agency_id(), flight.registration, stay)
+    }
+  }
+
+  a = outcome(() => waiting.for_other_times(user, edit one, edit tx, id, visit, waits_at))
+  b = outcome(() => waiting.for_other_times(user, edit other, edit other_tx, id, visit, waits_at))
+  prove identical(a, b)
+  proof_only(identical(a, b) and look_alike_to(user, one, other))
+}
+
+pub fn withdraw_is_the_same(
+  user: User,
+  edit one: State,
+  edit other: State,
+  edit tx: Tx,
+  edit other_tx: Tx,
+  seen: Seen<Terms>,
+) -> ProofOnly<Bool> fails nothing {
+  proved require look_alike_to(user, one, other) and identical(tx, other_tx)
+
+  claim result
+
+  a = outcome(() => waiting.withdraw(user, edit one, edit tx, seen))
+  b = outcome(() => waiting.withdraw(user, edit other, edit other_tx, seen))
+  prove identical(a, b)
   proof_only(identical(a, b) and look_alike_to(user, one, other))
 }

@@ -205,6 +205,10 @@ pub State is saved_state.Stored {
 
     kept_terms = tx.keeps_rule("an entry is never edited, erased or revived", terms_are_fixed)
     proved require kept_terms
+
+    // No entry is left waiting while it could be served.
+    proof serving.less_room_serves_nobody(before, after, tx.now)
+    proved require if serving.is_settled(before, tx.now) { serving.is_settled(after, tx.now) }
   }
 
   // A release also tests this on the rows that it starts with.
@@ -251,11 +255,45 @@ pub fn State.history_of(self, booking_id: Str) -> List<((Text, Text), Private<Ev
 
 // The entries that are waiting, with their ids, oldest first.
 pub fn State.waiting_at(self, now: Moment) -> List<(Text, Entry)> {
-  @entries.all_by(it => it.lapse).after(now).to_list().sorted_by(row => row.0[..])
+  claim every (id, entry) in result {
+    identical(@entries.row(id), some(entry)) and entry.is_waiting(now)
+  }
+
+  claim every id: Text {
+    if @entries.row(id) is some(entry) and entry.is_waiting(now) { result.has((id, entry)) }
+  }
+
+  claim every j in 0..result.size {
+    every i in 0..j { result[i].0 <= result[j].0 }
+  }
+
+  var rows = @entries.all_by(it => it.lapse).after(now).to_list()
+  prove every (id, entry) in rows {
+    identical(@entries.row(id), some(entry)) and entry.is_waiting(now)
+  }
+
+  prove every id: Text {
+    if @entries.row(id) is some(entry) and entry.is_waiting(now) { rows.has((id, entry)) }
+  }
+
+  rows.sort_by(row => row.0[..])
+  rows
 }
 
 // A booking's entries, with their ids, oldest first.
 pub fn State.entries_of(self, booking_id: Str) -> List<(Text, Entry)> {
+  claim every (id, entry) in result {
+    identical(@entries.row(id), some(entry)) and entry.booking_id == booking_id
+  }
+
+  claim every id: Text {
+    if @entries.row(id) is some(entry) and entry.booking_id == booking_id {
+      result.has((id, entry))
+    }
+  }
+
+  claim result.strictly_sorted((one, other) => one.0 < other.0)
+
   @entries.all_with_key(it => it.booking, booking_id).to_list()
 }
 
@@ -265,14 +303,10 @@ fn State.was_asked_for(self, id: Str, booking: Booking, now: Moment) -> Bool {
 }
 
 // Whether the entry has changed because it got its full stay, or a pair to be going on with.
-fn State.has_served(self, earlier: Entry, later: Entry) -> Bool {
-  booking = @bookings.get(earlier.booking_id) else return false
-  earlier.asks_for(booking)
-    and if booking.plan is :full_stay(_) {
-      later.ending?.outcome == :served
-    } else {
-      later == earlier.given_pair()
-    }
+pub fn State.has_served(self, earlier: Entry, later: Entry) -> Bool {
+  @bookings.has(earlier.booking_id)
+    and (later.ending?.outcome == :served
+      or (later.ending is none and later == earlier.given_pair()))
 }
 
 // A stop that the booking already had was tested when it was booked. So it only has to hold a new
