@@ -121,7 +121,7 @@ def time_long_texts(client, export, undo=lambda reply: None, **arguments):
 def send_long_texts(client, first_day):
     """No text may cost its length for each booking. These calls read a month of bookings."""
     agency_id = client.call("agencies/list")[0]["id"]
-    arrival = first_day + datetime.timedelta(days=30, hours=3)
+    arrival = first_day + datetime.timedelta(days=30, hours=2)
     times = {"arrival": arrival.isoformat(), "departure": (arrival + datetime.timedelta(days=29)).isoformat()}
     visit, too_large = (times | {"size": {"wingspan": span, "length": span}} for span in (15, 50))
     request = {"visit": visit, "flight": {"registration": "SX-ANN", "model": "Jet", "waits_at": "Athens", "note": ""}}
@@ -136,6 +136,14 @@ def send_long_texts(client, first_day):
     id = client.call("parking/book", offered=offer, request=request, agency_id=agency_id)
     time_long_texts(client, "changes/quote", id=id, asked=too_large, registration="SX-ANN")
     time_long_texts(client, "changes/save", id=id, offered=offer, change={"was": request, "now": request}, not_on_stand="1")
+
+    def withdraw(entry_id):
+        client.call("waiting/withdraw", seen=client.call("entries/one", id=entry_id)["terms"])
+
+    # These times are in the busy hours, so the entries stay waiting.
+    busy = request_for("SX-BO", 15, arrival + datetime.timedelta(days=30, hours=10), 24 * 29)
+    time_long_texts(client, "waiting/for_request", withdraw, request=busy, agency_id=agency_id, waits_at="")
+    time_long_texts(client, "waiting/for_other_times", withdraw, id=id, visit=busy["visit"], waits_at="")
 
 
 def request_for(registration, span, arrival, hours):
@@ -160,7 +168,8 @@ def join_until(client, count, some_request):
     agency_id, joined = client.call("agencies/list")[0]["id"], 0
     while joined < count:
         request = some_request(f"W{count}-{joined}")
-        if "full_stay" not in (client.call("offers/quote", asked=request["visit"]).get("offer") or {}):
+        quote = client.call("offers/quote", asked=request["visit"])
+        if "full_stay" not in (quote.get("offer") or {}) and "The clocks go forward" not in quote["refusal"]:
             client.call("waiting/for_request", request=request, agency_id=agency_id, waits_at="Paros" * (joined % 2))
             joined += 1
 
