@@ -1,6 +1,6 @@
 # Park or Drop and Go
 
-A Greek island airport's summer parking book. A handling agent asks for a private flight's arrival and departure, and gets a stand for the whole stay. If none is free throughout, they're offered one short stop to drop off the passengers and another to collect them, and can convert the pair if a full stay opens. A coordinator lists and closes the stands, sees the whole apron, and moves aircraft between stands. NOTES.md has the rules, and the questions that the spec left open.
+A Greek island airport's summer parking book. A handling agent asks for a private flight's arrival and departure, and gets a stand for the whole stay. If none is free throughout, they're offered one short stop to drop off the passengers and another to collect them, and can convert the pair if a full stay opens. A request or a booking can also join a waiting list, which books freed room for whoever asked first and mails their agency. A coordinator lists and closes the stands, sees the whole apron, and moves aircraft between stands. NOTES.md has the rules, and the questions that the spec left open.
 
 ## Starting it
 
@@ -16,6 +16,8 @@ Open http://127.0.0.1:8081 and sign in. List the stands under Stands, and add an
 - A parked aircraft moves only to a stand that's free for its whole stop, including the part that has passed. Otherwise, end the visit and book the rest as another.
 - No agency is limited, so one could book every stand. A coordinator can cancel its bookings one at a time, and shut its agents out.
 - An aircraft makes no other visit between its own two stops. Book those as separate short visits instead.
+- An aircraft can have several requests waiting for the same times. Once one is booked the others are passed over, but canceling that booking lets the next be served, so withdraw them first.
+- A mail from the waiting list can arrive twice or out of order. The booking that it links to is always up to date.
 
 ## What's proved
 The proofs take the store's word for what it does, and say nothing of a call that panics. They start from moments, so turning typed Greek times into those is only tested.
@@ -23,14 +25,15 @@ The proofs take the store's word for what it does, and say nothing of a call tha
 **Every change that the server can make** keeps these, which are also tested before each is saved (src/state.stet):
 - Two aircraft never have the same stand at the same time.
 - An aircraft is only given a stand that's wide and long enough for the size that its agent entered, is open, and allows a stop of that length. Every stop that isn't over stays on a stand that's large enough for the size that its booking has now.
-- A booking gets two short stops only if no stand is free throughout, and each lasts just its stand's shortest stop. That leaves out a pair that keeps its times and size, as in a move, and a new size or pick-up for one that has landed.
+- A booking gets two short stops only if no stand is free throughout, and each lasts just its stand's shortest stop. That leaves out a pair that keeps its times and size, as in a move, and a new size or pick-up for one that has landed. For a booking that the caller may change, it's enough that no stand was free as the change began, since serving the list may then free one.
 - A booking that's canceled or over is never changed or revived, and none is given an arrival or a departure that has passed.
-- Only its own agency or a coordinator changes a booking. No booking is erased or given to another agency, and its history is only added to.
+- Only its own agency or a coordinator changes a booking, except to give it just the size and times that its waiting entry asks for, and a pair only if that agreed to one. No booking is erased or given to another agency, and its history is only added to.
 - Only a coordinator changes the stands, the agencies, or who works for which.
+- Only its own agency or a coordinator makes or changes an entry, except to record that it has been served. An entry is never edited or erased, and never changes once it has ended.
 
 A booking has a full stay or both of its short stops, since its type can't hold just one (share/plan.stet).
 
-**Booking, and what's done afterward** (src/parking.stet and changes.stet). None of these touches another booking.
+**Booking, and what's done afterward** (src/parking.stet and changes.stet). None of these touches another booking. This part and the next two are about the call itself, and the waiting list is served just after it.
 - A request or a change is saved whenever the search finds the times that the agent accepted, unless it's past, over 30 days long or over a year ahead, isn't theirs to make, gives a pair nowhere to wait, or overlaps the aircraft's other visit. A change also needs the booking to be current, and as the agent saw it, and a new arrival needs the tick if a stop is under way. A refusal changes nothing. The saved stops and size are proved, and the flight's details are only tested.
 - Once a visit has begun, a new departure or size leaves an aircraft that's due on a stand on that stand. One that's away keeps its drop-off, and isn't given a pick-up that has already begun. If the departure is the same, and the new size fits every stop that isn't over, the stops stay as they are.
 - Canceling, changing and converting never take away the stand of a stop that's under way, unless the call says that the aircraft isn't on that very stand. That's claimed of those three, and not of an export that's added later. The box itself, and the history's line about it, are only tested.
@@ -44,22 +47,29 @@ A booking has a full stay or both of its short stops, since its type can't hold 
 - Each suggestion can be booked as shown, given the same registration and agency, somewhere for a pair to wait, and the tick if a stop is under way.
 - If any times within reach could be saved, the first suggestion is at least as near. That leaves out the questions that NOTES.md gives no suggestions. Which others follow the nearest, and the words of a refusal, are only tested.
 
-**An agent learns nothing of another agency's aircraft** (src/privacy.stet). Take two books that differ only in other agencies' bookings: whose each is, its size, its flight, its history, and any that are canceled. Then an agent gets the same reply or refusal from both, whatever they send, and the books still look alike afterward. That covers the quotes, a booking, the lists, the chart, the stands and the agencies, and booking, changing, converting, canceling and moving. It doesn't cover how long a reply takes, what an id tells of when it was made, another booking's id or which two stops make a pair (no export sends either), live updates, the routes for accounts and for editing stands, or an export that's added later. In any export, only one function opens a flight's registration, type, note and history, and only for its agency or a coordinator (src/access.stet).
+**An agent learns nothing of another agency's aircraft or entries** (src/privacy.stet). Take two books that differ only in other agencies' entries, and in their bookings: whose each is, its size, its flight, its history, and any that are canceled. Then an agent gets the same reply or refusal from both, whatever they send, and the books still look alike until the list is served. That covers the quotes, a booking, the lists, the waiting list, the chart, the stands and the agencies, and booking, changing, converting, canceling, moving, joining and withdrawing. That serving shows them no more than stands being taken or freed is only tested. The proof doesn't cover mail, how long a reply takes, what an id tells of when it was made, another booking's id or which two stops make a pair (no export sends either), live updates, the routes for accounts and for editing stands, or an export that's added later. In any export, only one function opens a flight's registration, type, note and history, and only for its agency or a coordinator (src/access.stet). Only serving the list can act for another agency.
+
+**Serving the waiting list** (src/serving.stet and serving_proof.stet), which ends every change, even one that's added later. This starts from the saved entries. What joining saves or refuses, when an entry lapses or is ended by its booking, and the test that an entry still matches its booking are only tested.
+- No change leaves an entry waiting that could be served, and nor does time passing. An entry could be served if a stand has room for its whole stay, or for a pair that it agreed to, and its aircraft has no other visit then.
+- An entry is only served when no older one could be, and never over its aircraft's other visit.
+- Serving never cancels a booking or leaves it without stops. It changes one only to the times that its entry asked for, at the same size, and only while both the old and the new arrival are over two hours away.
+- An entry that's given a full stay ends, and one that's given a pair goes on waiting. Which of the free stands it gets, the flight's details, the history's line and the mail are only tested.
 
 ## What's checked on every call
 - A stand isn't shrunk, closed or retired under a booked aircraft. The search for such aircraft is proved to miss none.
 - Only a coordinator sets someone else's name.
 - The first booking in an empty book, and the whole book when a release changes this rule, is searched for two aircraft on one stand. That search is proved to miss none. That it passes a good book is only tested.
+- A new booking doesn't get an id that an entry has set aside for its own.
 - The store gives the bookings in order of departure and then of id, which the proof of privacy rests on.
 
 ## What's only tested
-Everything else, including the whole page, which size the form sends for a type, Greek time and UTC, signing in, which spellings are the same registration, the choice of the smallest stand, and whether a visit that has begun gets the new departure or pick-up that it asks for. The search for a stand is compared with a slow model. So are the suggestions, for both requests and changes, and the answer to a new size or departure once a visit has begun. Two races are simulated in about 200 orders each, and six rival calls are made in all 720 of theirs. The access tests try every export as another agency, and play scenes twice with different secrets. Other scenes cover lost replies, screens that are behind and crashes, and test/season.py books a summer of 2,500 requests and times its screens, its suggestions, and calls with very long texts. A release's start is timed on 12,000 bookings.
+Everything else, including the whole page, which size the form sends for a type, Greek time and UTC, signing in, which spellings are the same registration, the choice of the smallest stand, and whether a visit that has begun gets the new departure or pick-up that it asks for. The search for a stand is compared with a slow model. So are the suggestions, for both requests and changes, and the answer to a new size or departure once a visit has begun. The waiting list is compared with a clerk who retypes every request into the usual forms. Three races are simulated in about 200 orders each, and six rival calls are made in all 720 of theirs. The access tests try every export as another agency, and play scenes twice with different secrets. Other scenes cover lost replies, screens that are behind and crashes, and test/season.py books a summer of 2,500 requests and times its screens, its suggestions, and calls with very long texts. With 500 entries waiting, a cancellation there takes about 25 ms, or 0.3 s if it moves 250 bookings in a chain. A release's start is timed on 12,000 bookings.
 
-The sizes that the form suggests for aircraft types haven't been checked against the makers' manuals, so agents should confirm them. Nobody is mailed when a full stay opens or a booking is moved. It shows on their screen.
+The sizes that the form suggests for aircraft types haven't been checked against the makers' manuals, so agents should confirm them. Nobody is mailed when a booking is moved, an entry lapses, or a full stay opens for a pair that isn't waiting. It shows on their screen.
 
 ## Finding your way
 - share/ has the values that both sides use. Start with plan.stet.
-- src/ is the server. apron.stet finds room, nearby.stet finds other times, state.stet has the saved data and its rules, access.stet says who may do what, and parking.stet books and converts. promises.stet, privacy.stet, alike.stet and opening_proof.stet only hold proofs.
+- src/ is the server. apron.stet finds room, nearby.stet finds other times, state.stet has the saved data and its rules, access.stet says who may do what, and parking.stet books and converts. waiting.stet joins the waiting list, entries.stet lists it, and serving.stet serves it. promises.stet, privacy.stet, alike.stet, opening_proof.stet and serving_proof.stet only hold proofs.
 - site/src/ is the page, with a file for each screen.
 
 The page uses Stet's data table, combobox, dialog, menus, tabs, toasts and tooltips. The apron's chart is drawn by hand, since there's no part for a timeline, and extra/zoomable would scale its labels along with its hours.
