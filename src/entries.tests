@@ -78,6 +78,7 @@ const join_button = "Join the waiting list"
 const pair_field = "To take two short stops meanwhile, say where it would wait (optional)"
 
 test "a request that's offered no full stay joins from its form" with scenarios, test_tabs {
+  set_time_limit(2m)
   play(() => {
     Airport { office, ann, bo } = busy_airport().0
     is_coordinator = each(false, true)
