@@ -1,7 +1,7 @@
 # Notes
 
 ## Open questions about the spec
-There are none.
+- Closing a stand can cancel a booking while one of its stops is under way, which the ticket doesn't mention. Rule 14 is kept, so that closure is refused until the coordinator ticks that the aircraft isn't on its stand. If it is there, they have to change its booking first. Should a closure shorten such a stay instead?
 
 ## Rules that must always hold
 1. Every stop that isn't over is on a stand that's wide enough and long enough for the size that its booking has now.
@@ -22,6 +22,8 @@ There are none.
 16. No entry is left waiting while it could be served, so nobody who came later gets that room.
 17. Waiting never costs a booking its stops, and gives an aircraft only what its entry asked for.
 18. An agency learns nothing of another's entries, except that stands become taken or free.
+19. A stand is closed and the bookings in its way are dealt with together, or nothing changes.
+20. Closing moves and cancels only what the coordinator was shown. The waiting list is then served as usual.
 
 ## Who may see and do what
 | Who | Sees | Does |
@@ -29,7 +31,7 @@ There are none.
 | A visitor | The sign-in form | Joins or signs in |
 | Someone who has joined, and has no agency | That they're waiting | Changes their password |
 | A handling agent | The stands, when each is taken or closed, and all of their agency's bookings and entries | Requests, converts, changes and cancels for their agency, and makes and withdraws its entries |
-| A coordinator | Everything | All that for any agency. Also lists and closes stands, moves a stop to another stand, adds agencies, and lets agents in |
+| A coordinator | Everything | All that for any agency. Also lists stands, sees what a closure would do and confirms it, moves a stop to another stand, adds agencies, and lets agents in |
 | An admin | Everything | All that, and gives out roles |
 
 ## Other rules
@@ -71,6 +73,15 @@ There are none.
 - Once the form has the registration and the agency, a request or a change that overlaps the aircraft's other visit gets no offer. It's told so, and the nearest times that work are suggested. If its times are past, or its stand is too small for a new size, it's told that instead.
 - A visit runs from its arrival to its departure, so an aircraft makes no other between its own two stops.
 - No agency is limited in how much it books, or how many calls it makes.
+
+### Closing a stand
+- A stop is in a closure's way if it's on that stand, overlaps the closure and isn't over. A closure with none is saved at once. Otherwise the coordinator is shown what would become of each booking, and nothing is saved until they confirm.
+- The bookings are taken one at a time, in the order in which their first stops in the way begin. Room that one gives up can go to a later one, and the waiting list is only served once the stand is closed.
+- Each stop in the way moves to the smallest other stand that it could be moved to by hand, even if it's under way. If any can't, the whole booking is canceled with the closure's reason, and none of its stops moves.
+- Confirming saves nothing, and shows the list afresh, if its bookings or their registrations, stops or fates have changed, even if nothing is in the way any longer. So it does if a stop has begun or ended for a booking that would be canceled.
+- Each booking that would be canceled while one of its stops is under way, on any stand, has its own box to tick. A list that's shown afresh starts unticked.
+- Each booking gets one line in its history, even if both of its stops move.
+- A booking that a closure cancels has its registration, the stops that it had, the reason and a link mailed to the people that the waiting list would mail. A move sends no mail, and nor does canceling by hand.
 
 ### The waiting list
 - An entry is for exact times. It's a request that's offered no full stay, a booked pair that waits for its full stay, or a booking that waits for other times with the size that it has. A booking waits only if someone asks.
