@@ -63,8 +63,9 @@ pub fn State.is_free(self, stop: Stop, own_id: Str?) -> Bool {
   not @bookings_on(stand_id, start).any(((id, other)) => id != own_id and other.blocks(stop))
 }
 
-// The bookings with a stop on this stand that ends after `since`, with their ids.
-fn State.bookings_on(self, stand_id: Text, since: Moment) -> List<(Text, Booking)> {
+// The bookings with a stop on this stand that ends after `since`, with their ids. They're in the
+// order in which those stops end.
+pub fn State.bookings_on(self, stand_id: Text, since: Moment) -> List<(Text, Booking)> {
   claim every (id, booking) in result { @bookings.row(id) == booking }
   claim every id: Text {
     if @bookings.row(id) is some(booking) and not booking.is_canceled {

@@ -4,10 +4,11 @@ import unicode
 import zone { LocalTime }
 import server/backend { Now, Staff, Tx, User }
 import ../share/airport_time
-import ../share/plan { Period }
+import ../share/plan { Period, Stop }
 import ../share/stand { StandDetails }
 import ./access { Viewer }
 import ./apron { Closure, Stand }
+import ./clearing { Effect }
 import ./offers
 import ./state { State }
 
@@ -68,6 +69,21 @@ export mutation set_in_use(user: User, edit db: State, edit tx: Tx, id: Text, is
   save(edit db, viewer, id, Stand { ..access.stand_to_edit(db, viewer, id), is_in_use }, tx.now)
 }
 
+// What closing the stand would do to each booking that's in the way, in the order they're taken.
+export query preview_closure(
+  user: User,
+  db: State,
+  now: Now,
+  id: Text,
+  start: LocalTime,
+  end: LocalTime,
+) -> List<Effect> {
+  viewer = access.viewer(db, user)
+  _ = access.stand_to_edit(db, viewer, id)
+  closed = Stop { stand_id: id, period: closure_period(start, end, now) }
+  clearing.effects_of(db, viewer, closed, now)
+}
+
 export mutation close(
   user: User,
   edit db: State,
@@ -79,12 +95,7 @@ export mutation close(
 ) {
   viewer = access.viewer(db, user)
   var stand = access.stand_to_edit(db, viewer, id)
-  period = Period.between(offers.moment_at(start), offers.moment_at(end))
-    else fail calls.invalid("It has to reopen after it closes.", field: "end")
-  if period.end <= tx.now {
-    fail calls.invalid("That time has already passed.", field: "end")
-  }
-
+  period = closure_period(start, end, tx.now)
   stand.closures.push(Closure { id: tx.new_id(), period, reason })
   save(edit db, viewer, id, stand, tx.now)
 }
@@ -94,6 +105,14 @@ export mutation reopen(user: User, edit db: State, edit tx: Tx, id: Text, closur
   var stand = access.stand_to_edit(db, viewer, id)
   stand.closures.retain(closure => closure.id != closure_id)
   save(edit db, viewer, id, stand, tx.now)
+}
+
+fn closure_period(start: LocalTime, end: LocalTime, now: Moment) -> Period {
+  period = Period.between(offers.moment_at(start), offers.moment_at(end))
+    else fail calls.invalid("It has to reopen after it closes.", field: "end")
+  if period.end <= now { fail calls.invalid("That time has already passed.", field: "end") }
+
+  period
 }
 
 fn check_name(db: State, id: Str, name: Str) {

@@ -1,0 +1,88 @@
+// Moves or cancels the bookings that are in a closure's way. `closed` is always the stand and the
+// times of that closure.
+import ../share/plan { Pair, Plan, Stop }
+import ../share/sizes { Dimensions }
+import ./access { Viewer }
+import ./apron { Apron }
+import ./booking { Booking }
+import ./state { State, agency_name }
+
+// `due_on` is the stand of a stop that's under way, which canceling would free.
+pub type Fate = moved(Plan) | canceled(due_on: Text?)
+
+// What becomes of one booking, as the coordinator is shown it. `plan` is what it had before.
+pub data Effect { key id: Text, registration: Text, agency: Text, plan: Plan, fate: Fate }
+
+fn is_in_way(stop: Stop, closed: Stop, now: Moment) -> Bool {
+  stop.clashes_with(closed) and stop.period.end > now
+}
+
+fn has_stop_in_way(plan: Plan, closed: Stop, now: Moment) -> Bool {
+  is_in_way(plan.first(), closed, now) or is_in_way(plan.last(), closed, now)
+}
+
+// What `clear` would do.
+pub fn effects_of(db: State, viewer: Viewer, closed: Stop, now: Moment) -> List<Effect> {
+  var trial = copy db
+
+  // allow(lost-edit): only the effects are wanted.
+  clear(edit trial, viewer, closed, now)
+}
+
+// Each booking is saved before the next is looked at, which can then have the room that it gave up.
+pub fn clear(edit db: State, viewer: Viewer, closed: Stop, now: Moment) -> List<Effect> {
+  // A stand's stops never overlap, so these are in the order in which they begin. A pair may come
+  // twice, and has nothing in the way the second time.
+  ids = db.bookings_on(closed.stand_id, max(now, closed.period.start)).map(row => row.0)
+  var effects = List<Effect>()
+  for id in ids {
+    saved = db.bookings.get(id) else panic("a booking is never erased")
+    if saved.is_canceled or not has_stop_in_way(saved.plan, closed, now) { continue }
+
+    flight = access.flight(viewer, saved) else panic("a coordinator sees every flight")
+    effect = Effect {
+      id,
+      registration: flight.registration,
+      agency: agency_name(db.agencies, saved),
+      plan: saved.plan,
+      fate: fate_of(db, id, saved, closed, now),
+    }
+
+    db.bookings.put(id, with_fate(saved, effect.fate))
+    effects.push(effect)
+  }
+
+  effects
+}
+
+fn with_fate(saved: Booking, fate: Fate) -> Booking {
+  match fate {
+    :moved(plan) => Booking { ..saved, plan }
+    :canceled(_) => Booking { ..saved, is_canceled: true }
+  }
+}
+
+fn fate_of(db: State, id: Str, saved: Booking, closed: Stop, now: Moment) -> Fate {
+  canceled = Fate.canceled(saved.plan.stand_at(now))
+  first = out_of_way(db, id, saved.size, saved.plan.first(), closed, now) else return canceled
+  :drop_and_go(pair) = saved.plan else return :moved(:full_stay(first))
+  last = out_of_way(db, id, saved.size, pair.pick_up, closed, now) else return canceled
+  :moved(:drop_and_go(Pair { drop_off: first, pick_up: last }))
+}
+
+// The stop itself if it isn't in the way, or else its times on the smallest other stand with room.
+fn out_of_way(
+  db: State,
+  id: Str,
+  size: Dimensions,
+  stop: Stop,
+  closed: Stop,
+  now: Moment,
+) -> Stop? {
+  if not is_in_way(stop, closed, now) { return stop }
+
+  // Asking each stand what it has booked saves reading the whole book for every stop.
+  unbooked = Apron { stands: state.by_id(db.stands), taken: [] }
+  unbooked.open_stops(size, :whole_stay, stop.period)
+    .first_where(it => it.stand_id != stop.stand_id and db.is_free(it, id))
+}
