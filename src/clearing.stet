@@ -1,10 +1,13 @@
 // Moves or cancels the bookings that are in a closure's way. `closed` is always the stand and the
 // times of that closure.
+import calls
+import server/backend { Tx }
 import ../share/plan { Pair, Plan, Stop }
 import ../share/sizes { Dimensions }
 import ./access { Viewer }
 import ./apron { Apron }
 import ./booking { Booking }
+import ./parking
 import ./state { State, agency_name }
 
 // `due_on` is the stand of a stop that's under way, which canceling would free.
@@ -29,8 +32,42 @@ pub fn effects_of(db: State, viewer: Viewer, closed: Stop, now: Moment) -> List<
   clear(edit trial, viewer, closed, now)
 }
 
+// Fails unless this does just what was `shown`, which comes from the browser and is only compared.
+// `not_on_stand` has the stands that the coordinator says are empty, though an aircraft is due.
+pub fn carry_out(
+  edit db: State,
+  edit tx: Tx,
+  viewer: Viewer,
+  closed: Stop,
+  reason: Str,
+  shown: [Effect],
+  not_on_stand: [Text],
+) {
+  effects = clear(edit db, viewer, closed, tx.now)
+  if effects != shown {
+    fail calls.invalid("What this closure would do has changed, so nothing was saved.")
+      .with_code("effects_changed")
+  }
+
+  for effect in effects {
+    booking = db.bookings.get(effect.id) else panic("a booking is never erased")
+    match effect.fate {
+      :moved(_) => parking.record(edit db, edit tx, effect.id, booking, :moved)
+      :canceled(due_on) => {
+        if due_on is some(stand_id) and not not_on_stand.has(stand_id) {
+          fail calls.invalid(
+            "{effect.registration} is due on its stand now, so nothing was saved. If it isn't there, tick its box."
+          )
+        }
+
+        parking.record(edit db, edit tx, effect.id, booking, :canceled, reason, due_on)
+      }
+    }
+  }
+}
+
 // Each booking is saved before the next is looked at, which can then have the room that it gave up.
-pub fn clear(edit db: State, viewer: Viewer, closed: Stop, now: Moment) -> List<Effect> {
+fn clear(edit db: State, viewer: Viewer, closed: Stop, now: Moment) -> List<Effect> {
   // A stand's stops never overlap, so these are in the order in which they begin. A pair may come
   // twice, and has nothing in the way the second time.
   ids = db.bookings_on(closed.stand_id, max(now, closed.period.start)).map(row => row.0)

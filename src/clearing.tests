@@ -1,16 +1,20 @@
 // The ticket's cases all close stand 2 from Wednesday 3 March at 08:00 until Thursday at 08:00.
-import calls { Edit }
+import calls { Edit, ExportCall, Seen }
 import server/scenarios { TestClient }
 import ../share/airport_time { wall }
 import ../share/sizes { Meters }
 import ../share/stand { StandDetails }
 import ./account { signed_in }
 import ./agencies { agent }
-import ./airport { book, cancel, held, request, seen, stops }
+import ./airport { book, cancel, held, offered, request, seen, stops }
+import ./bookings
+import ./changes { change }
 import ./main { play }
 import ./parking
+import ./schedule
+import ./serving { booking_of, got }
 import ./stands
-import ./waiting { wait_until }
+import ./waiting { entry_of, join, wait_until, waiting_for_times }
 
 pub const closes = wall("2027-03-03T08:00")
 pub const reopens = wall("2027-03-04T08:00")
@@ -60,6 +64,22 @@ pub fn fates(office: TestClient) -> List<Text> {
       "{effect.registration} to {stops(office, plan).map(it => Text(it.cut(':').0)).join(" and ")}"
     :canceled(_) => "{effect.registration} canceled"
   })
+}
+
+// The call that confirms what's shown now. `ticked` has the names of stands.
+pub fn confirming(office: TestClient, ticked: [Str] = []) -> ExportCall<()> {
+  (id, ticks) = (stand_id(office, "2"), ticked.map(name => stand_id(office, name)))
+  Server.stands.close(id, closes, reopens, "Resurfacing", preview(office), ticks)
+}
+
+pub fn is_closed(office: TestClient, name: Str = "2") -> Bool {
+  not office.send(Server.stands.one(stand_id(office, name))).closures.is_empty()
+}
+
+// The booking's history after the line that booked it, such as "Admin canceled Resurfacing".
+pub fn later_history(office: TestClient, id: Str) -> List<Text> {
+  lines = office.send(Server.bookings.one(id)).history
+  lines[1..].map(line => Text("{line.person} {line.step.name} {line.reason}".trim()))
 }
 
 // Each of these books a case's flights, and returns the id of SX-A's booking.
@@ -170,5 +190,195 @@ test "a stop that's over or canceled isn't in the way, and a parked aircraft nee
     // Stand 3 has been free since 10:00.
     wait_until("03T11:00")
     expect preview(office).map(it => it.fate) == [Fate.canceled(stand_id(office, "2"))]
+  })
+}
+
+// ## Confirming
+
+test "case 1: confirming moves the booking and closes the stand" with scenarios {
+  play(() => {
+    office = three_stands()
+    id = case_1()
+    office.send(confirming(office))
+    expect held(office, id) == ["3: Tue 2 Mar, 10:00 – Wed 3 Mar, 12:00"]
+    expect later_history(office, id) == ["Admin moved"]
+    [closure] = office.send(Server.stands.one(stand_id(office, "2"))).closures else never
+    expect airport_time.from_to(closure.period) == "Wed 3 Mar, 08:00 – Thu 4 Mar, 08:00"
+    expect closure.reason == "Resurfacing"
+  })
+}
+
+test "cases 2 and 4: one booking is canceled, one moves, and the third is left alone"
+    with scenarios {
+  play(() => {
+    office = three_stands()
+    is_case_2 = each(true, false)
+    id = if is_case_2 { case_2() } else { case_4(office) }
+    (had, moved_id) = (held(office, id), copy preview(office)[1].id)
+    office.send(confirming(office))
+    expect seen(office, id).value.is_canceled and held(office, id) == had
+    expect later_history(office, id) == ["Admin canceled Resurfacing"]
+    expect later_history(office, moved_id) == ["Admin moved"]
+
+    lane = office.send(Server.schedule.days(closes.date, 1)).lanes[2]
+    expect lane.blocks.map(it => airport_time.from_to(it.period))
+      == if is_case_2 {
+        ["Wed 3 Mar, 13:00 – 15:00", "Wed 3 Mar, 16:00 – 18:00"]
+      } else {
+        ["Wed 3 Mar, 08:00 – 12:00", "Wed 3 Mar, 16:00 – 19:00"]
+      }
+  })
+}
+
+test "case 3: a pair's pick-up moves alone, or else both stops are given up" with scenarios {
+  play(() => {
+    office = three_stands()
+    id = case_3()
+    is_raised = each(false, true)
+    if is_raised { raise_shortest_stop(office, "3") }
+    office.send(confirming(office))
+    expect seen(office, id).value.is_canceled == is_raised
+    if is_raised {
+      expect offered(office, request("SX-D", "02T10:00", "02T11:00"))
+        == ["2: Tue 2 Mar, 10:00 – 11:00"]
+    } else {
+      expect held(office, id) == ["2: Tue 2 Mar, 10:00 – 11:00", "3: Wed 3 Mar, 17:00 – 18:00"]
+    }
+  })
+}
+
+test "case 5: the waiting list is only served once the stand is closed" with scenarios {
+  play(() => {
+    office = three_stands()
+    _ = (visit("A", "03T10:00", "05T18:00"), visit("C", "02T08:00", "05T20:00"))
+    first = join(agent("d", "Agency D"), request("SX-D", "03T12:00", "03T14:00"))
+    second = join(agent("e", "Agency E"), request("SX-E", "04T12:00", "04T14:00"))
+    expect fates(office) == ["SX-A canceled"]
+    office.send(confirming(office))
+    expect got(office, second) == ["2: Thu 4 Mar, 12:00 – 14:00"]
+    expect later_history(office, booking_of(office, second)).is_empty()
+    expect entry_of(office, first).ending is none and entry_of(office, first).booking_id is none
+  })
+}
+
+test "a canceled booking's entry ends, and a moved one's can be served in the same step"
+    with scenarios {
+  play(() => {
+    office = three_stands()
+    _ = (visit("B", "02T14:00", "03T09:00"), visit("C", "02T14:00", "02T16:00"))
+    id = visit("A", "02T10:00", "03T18:00")
+    entry_id = office.send(Server.waiting.for_full_stay(seen(office, id)))
+    if each(true, false) {
+      raise_shortest_stop(office, "3")
+      office.send(confirming(office))
+      expect entry_of(office, entry_id).ending?.outcome == :canceled
+    } else {
+      _ = office.send(Server.waiting.withdraw(Seen.of(entry_of(office, entry_id).terms)))
+      _ = office.send(waiting_for_times(id, request("SX-A", "02T14:00", "02T16:00")))
+      expect fates(office) == ["SX-B canceled", "SX-A to 2 and 3"]
+      office.send(confirming(office))
+      expect held(office, id) == ["2: Tue 2 Mar, 14:00 – 16:00"]
+      expect later_history(office, id) == ["Admin moved", "Admin served"]
+    }
+  })
+}
+
+type Meanwhile = take_room | add_smaller_stand | book_in_way | cancel | lengthen | register_anew
+
+test "case 6: nothing is saved if what would happen is no longer what was shown" with scenarios {
+  play(() => {
+    office = three_stands()
+    id = case_1()
+    shown = confirming(office)
+    match each(Meanwhile.all) {
+      :take_room => _ = visit("C", "03T09:00", "03T11:00")
+      :add_smaller_stand => add_stand(office, "4", 32.0)
+      :book_in_way => _ = visit("C", "03T14:00", "03T16:00")
+      :cancel => cancel(office, id)
+      :lengthen => change(office, id, request("SX-A", "02T10:00", "03T13:00"))
+      :register_anew => change(office, id, request("SX-NEW", "02T10:00", "03T12:00"))
+    }
+
+    before = office.send(Server.bookings.one(id))
+    expect office.send(shown) fails e and e.code == "effects_changed"
+    expect office.send(Server.bookings.one(id)) == before and not is_closed(office)
+    office.send(confirming(office))
+    expect is_closed(office)
+  })
+}
+
+test "case 6: a change that makes no difference doesn't stop it" with scenarios {
+  play(() => {
+    office = three_stands()
+    id = case_1()
+    shown = confirming(office)
+    _ = visit_on_3(office, "C", "05T09:00", "05T11:00")
+    var noted = request("SX-A", "02T10:00", "03T12:00")
+    noted.flight.note = "Two dogs"
+    change(office, id, noted)
+    office.send(shown)
+    expect held(office, id) == ["3: Tue 2 Mar, 10:00 – Wed 3 Mar, 12:00"]
+    expect office.send(Server.changes.current(id)) == noted
+  })
+}
+
+test "case 7: only a coordinator closes a stand, and only a closure clears one" with scenarios {
+  play(() => {
+    office = three_stands()
+    id = case_1()
+    (owner, second) = (agent("ann", "Agency A"), stand_id(office, "2"))
+    expect owner.send(Server.stands.preview_closure(second, closes, reopens)) fails e
+      and e.kind is :forbidden
+    expect owner.send(confirming(office)) fails e and e.kind is :forbidden
+    expect office.send(Server.stands.set_in_use(second, false)) fails e
+      and e.message.contains("Move or cancel what's booked first.")
+    expect office.send(Server.stands.close(second, closes, reopens, "Resurfacing")) fails e
+      and e.code == "effects_changed"
+    expect later_history(office, id).is_empty() and not is_closed(office)
+
+    office.send(Server.stands.close(stand_id(office, "1"), closes, reopens, "Resurfacing"))
+    expect is_closed(office, "1")
+  })
+}
+
+// SX-A is due on stand 2 from Tuesday 10:00, and SX-B's drop-off is on stand 3 until 11:00. Neither
+// can move. Returns their bookings' ids.
+pub fn two_due_on_tuesday(office: TestClient) -> (Text, Text) {
+  first = visit("A", "02T10:00", "03T12:00")
+  _ = visit("C", "02T14:00", "04T12:00")
+  ids = (first, visit("B", "02T10:00", "03T18:00"))
+  expect fates(office) == ["SX-A canceled", "SX-B canceled"]
+  ids
+}
+
+test "a stop that's under way is only canceled with a tick for its own stand" with scenarios {
+  play(() => {
+    office = three_stands()
+    (first, second) = two_due_on_tuesday(office)
+    early = confirming(office, ["2", "3"])
+    wait_until("02T10:00")
+    expect office.send(early) fails e and e.code == "effects_changed"
+    expect office.send(confirming(office)) fails e and e.message.starts_with("SX-A is due")
+    expect office.send(confirming(office, ["3"])) fails e and e.message.starts_with("SX-A is due")
+    expect office.send(confirming(office, ["1", "2"])) fails e
+      and e.message.starts_with("SX-B is due")
+    expect later_history(office, first).is_empty() and not is_closed(office)
+    expect not seen(office, first).value.is_canceled
+
+    office.send(confirming(office, ["2", "3"]))
+    for (id, name) in [(first, "2"), (second, "3")] {
+      line = office.send(Server.bookings.one(id)).history[1]
+      expect line.step is :canceled and line.not_on_stand == stand_id(office, name)
+    }
+  })
+}
+
+test "a parked aircraft moves with no tick, and keeps a drop-off that's over" with scenarios {
+  play(() => {
+    office = three_stands()
+    id = case_3()
+    wait_until("03T17:30")
+    office.send(confirming(office))
+    expect held(office, id) == ["2: Tue 2 Mar, 10:00 – 11:00", "3: Wed 3 Mar, 17:00 – 18:00"]
   })
 }

@@ -359,7 +359,7 @@ pub fn after_saving(
   after
 }
 
-fn record(
+pub fn record(
   edit db: State,
   edit tx: Tx,
   id: Str,

@@ -84,6 +84,8 @@ export query preview_closure(
   clearing.effects_of(db, viewer, closed, now)
 }
 
+// `shown` is the preview that the coordinator has confirmed. The waiting list is served after all
+// of this, in the same transaction, so it can't fill the stand as that's cleared.
 export mutation close(
   user: User,
   edit db: State,
@@ -92,10 +94,14 @@ export mutation close(
   start: LocalTime,
   end: LocalTime,
   reason: Reason,
+  shown: List<Effect> = [],
+  not_on_stand: List<Text> = [],
 ) {
   viewer = access.viewer(db, user)
   var stand = access.stand_to_edit(db, viewer, id)
   period = closure_period(start, end, tx.now)
+  closed = Stop { stand_id: id, period }
+  clearing.carry_out(edit db, edit tx, viewer, closed, reason, shown, not_on_stand)
   stand.closures.push(Closure { id: tx.new_id(), period, reason })
   save(edit db, viewer, id, stand, tx.now)
 }
@@ -110,7 +116,9 @@ export mutation reopen(user: User, edit db: State, edit tx: Tx, id: Text, closur
 fn closure_period(start: LocalTime, end: LocalTime, now: Moment) -> Period {
   period = Period.between(offers.moment_at(start), offers.moment_at(end))
     else fail calls.invalid("It has to reopen after it closes.", field: "end")
-  if period.end <= now { fail calls.invalid("That time has already passed.", field: "end") }
+  if period.end <= now {
+    fail calls.invalid("That time has already passed.", field: "end")
+  }
 
   period
 }

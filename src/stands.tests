@@ -91,9 +91,6 @@ test "a coordinator is told which aircraft a change would leave with no stand"
     _ = airport.book_pair()
     tab = airport.office.open_tab("/stands")
     tab.click("Edit stand 2")
-    close_by_form(tab, "04T17:59", "04T20:00")
-    expect tab.has_text(css("main"), "would leave SX-ANN (arriving Tue 2 Mar) with nowhere to park")
-
     if each(true, false) {
       tab.type("Widest wingspan (m)", "29.9")
       tab.click("Save")
