@@ -9,6 +9,7 @@ import ./apron { Apron }
 import ./booking { Booking }
 import ./parking
 import ./state { State, agency_name }
+import ./waiting_mail
 
 // `due_on` is the stand of a stop that's under way, which canceling would free.
 pub type Fate = moved(Plan) | canceled(due_on: Text?)
@@ -50,17 +51,20 @@ pub fn carry_out(
   }
 
   for effect in effects {
-    booking = db.bookings.get(effect.id) else panic("a booking is never erased")
-    match effect.fate {
-      :moved(_) => parking.record(edit db, edit tx, effect.id, booking, :moved)
+    Effect { id, registration, plan, fate, .. } = effect
+    booking = db.bookings.get(id) else panic("a booking is never erased")
+    match fate {
+      :moved(_) => parking.record(edit db, edit tx, id, booking, :moved)
       :canceled(due_on) => {
         if due_on is some(stand_id) and not not_on_stand.has(stand_id) {
           fail calls.invalid(
-            "{effect.registration} is due on its stand now, so nothing was saved. If it isn't there, tick its box."
+            "{registration} is due on its stand now, so nothing was saved. If it isn't there, tick its box."
           )
         }
 
-        parking.record(edit db, edit tx, effect.id, booking, :canceled, reason, due_on)
+        parking.record(edit db, edit tx, id, booking, :canceled, reason, due_on)
+        agency_id = booking.agency_id()
+        waiting_mail.tell_of_closure(db, edit tx, agency_id, id, registration, plan, reason)
       }
     }
   }

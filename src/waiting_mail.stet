@@ -1,5 +1,5 @@
-// Tells an agency's agents that its entry has been served. The mail is queued in the change that
-// serves it and sent later, so a failure undoes nothing.
+// Tells an agency's agents that its entry has been served, or that a closure has canceled its
+// booking. The mail is queued in that change and sent later, so a failure undoes nothing.
 import error
 import json { Json }
 import smtp
@@ -14,7 +14,7 @@ import ./mail_settings { Mailer }
 import ./roles { Role }
 import ./state { State, database }
 
-// One agent's mail. It tells of the stops as they were given, whatever happens to them afterward.
+// One agent's mail. It tells of the stops as they were then, whatever happens to them afterward.
 data Notice { person_id: Text, agency_id: Text, booking_id: Text, subject: Text, text: Text }
 
 Notice is Json { is_saved = true }
@@ -26,7 +26,7 @@ Notices is jobs.Queue {
   Value = Notice
 }
 
-pub fn tell_agents(
+pub fn tell_of_serving(
   db: State,
   edit tx: Tx,
   agency_id: Str,
@@ -34,7 +34,32 @@ pub fn tell_agents(
   registration: Str,
   plan: Plan,
 ) {
-  (subject, text) = wording(db, registration, plan)
+  (given, remark) = if plan is :full_stay(_) {
+    ("its full stay", "")
+  } else {
+    ("two short stops", " It's still waiting for the full stay.")
+  }
+
+  text = "The waiting list has given {registration} {given}.{remark}\n\n{stops_in_words(db, plan)}"
+  tell_agents(db, edit tx, agency_id, booking_id, "{registration} has {given}", text)
+}
+
+pub fn tell_of_closure(
+  db: State,
+  edit tx: Tx,
+  agency_id: Str,
+  booking_id: Str,
+  registration: Str,
+  plan: Plan,
+  reason: Str,
+) {
+  subject = "{registration}'s booking is canceled"
+  stops = stops_in_words(db, plan)
+  text = "{subject}, because a stand is closed.\n\nReason: {reason}\n\nIt had:\n{stops}"
+  tell_agents(db, edit tx, agency_id, booking_id, subject, text)
+}
+
+fn tell_agents(db: State, edit tx: Tx, agency_id: Str, booking_id: Str, subject: Str, text: Str) {
   for person_id in db.agents.all().keys() {
     if tx.members.get(person_id) is some(member) and is_agent_of(db, member, agency_id) {
       Notices {}.add(edit tx, agency_id, Notice { person_id, agency_id, booking_id, subject, text })
@@ -50,22 +75,13 @@ fn is_agent_of(db: State, member: Member, agency_id: Str) -> Bool {
     and not member.invited
 }
 
-fn wording(db: State, registration: Str, plan: Plan) -> (Text, Text) {
+fn stops_in_words(db: State, plan: Plan) -> Text {
   stops = plan.parts().map(((part, stop)) => {
     stand = db.stands.get(stop.stand_id) else panic("stands are never removed")
     "{part.label} on stand {stand.details.name}: {airport_time.from_to(stop.period)}\n"
   })
 
-  (given, remark) = if plan is :full_stay(_) {
-    ("its full stay", "")
-  } else {
-    ("two short stops", " It's still waiting for the full stay.")
-  }
-
-  (
-    "{registration} has {given}",
-    "The waiting list has given {registration} {given}.{remark}\n\n{stops.join("")}\nTimes are Greek time.",
-  )
+  "{stops.join("")}\nTimes are Greek time."
 }
 
 // Sends the mail until the server stops. `account_mail.send_links` logs what's wrong with the

@@ -4,6 +4,9 @@ import server/scenarios {
 import ./agencies { agent }
 import ./airport { Airport, cancel, request }
 import ./changes { change }
+import ./clearing {
+  case_1, case_2, case_3, confirming, raise_shortest_stop, three_stands, two_due_on_tuesday, visit,
+}
 import ./main { play }
 import ./people { id_of }
 import ./serving { booking_of, got }
@@ -104,6 +107,89 @@ test "case 6: nobody is mailed about an entry that has lapsed" with scenarios {
     since = checkpoint()
     wait_until("03T08:00")
     change(bo, long, request("SX-LONG", "02T08:00", "03T09:00"))
+    expect consistently(1m, () => since.outgoing_calls("MAIL").is_empty())
+  })
+}
+
+// ## Closing a stand
+
+test "closing, case 2: each agent of the canceled booking gets one mail, and nobody else does"
+    with scenarios {
+  play(() => {
+    office = three_stands()
+    id = case_2()
+    for name in ["mate", "disabled", "promoted"] { _ = agent(name, "Agency A") }
+    office.send(Server.people.set_disabled(id_of(office, "disabled"), true))
+    office.send(Server.people.set_role(id_of(office, "promoted"), :coordinator))
+    wait(20s)
+
+    since = checkpoint()
+    office.send(confirming(office))
+    wait(1m)
+    expect (mails_to("a", since), mails_to("mate", since)) == (1, 1)
+    expect since.outgoing_calls("MAIL").size == 2
+    (subject, lines) = last_mail("a", since)
+    expect subject == "SX-A's booking is canceled"
+    expect lines == [
+      "SX-A's booking is canceled, because a stand is closed.",
+      "",
+      "Reason: Resurfacing",
+      "",
+      "It had:",
+      "Full stay on stand 2: Wed 3 Mar, 10:00 – 14:00",
+      "",
+      "Times are Greek time.",
+      "",
+      "https://app.example/bookings/{id}",
+    ]
+  })
+}
+
+test "closing, case 3: a canceled pair's mail has both of its stops" with scenarios {
+  play(() => {
+    office = three_stands()
+    _ = case_3()
+    raise_shortest_stop(office, "3")
+    since = checkpoint()
+    office.send(confirming(office))
+    expect becomes_true(20s, () => mails_to("a", since) == 1)
+    expect last_mail("a", since).1[5..7] == [
+      "Drop-off on stand 2: Tue 2 Mar, 10:00 – 11:00",
+      "Pick-up on stand 2: Wed 3 Mar, 17:00 – 18:00",
+    ]
+  })
+}
+
+test "closing, case 1: a move mails nobody" with scenarios {
+  play(() => {
+    office = three_stands()
+    _ = case_1()
+    since = checkpoint()
+    office.send(confirming(office))
+    expect consistently(1m, () => since.outgoing_calls("MAIL").is_empty())
+  })
+}
+
+test "closing, case 5: an entry for the closed hours is never mailed" with scenarios {
+  play(() => {
+    office = three_stands()
+    _ = (visit("A", "03T10:00", "05T18:00"), visit("C", "02T08:00", "05T20:00"))
+    _ = join(agent("d", "Agency D"), request("SX-D", "03T12:00", "03T14:00"))
+    _ = join(agent("e", "Agency E"), request("SX-E", "04T12:00", "04T14:00"))
+    since = checkpoint()
+    office.send(confirming(office))
+    wait(1m)
+    expect ["a", "c", "d", "e"].map(name => mails_to(name, since)) == [1, 0, 0, 1]
+  })
+}
+
+test "a closure that's refused at its second booking mails nobody about its first" with scenarios {
+  play(() => {
+    office = three_stands()
+    _ = two_due_on_tuesday(office)
+    wait_until("02T10:00")
+    since = checkpoint()
+    expect office.send(confirming(office, ["2"])) fails e and e.message.starts_with("SX-B is due")
     expect consistently(1m, () => since.outgoing_calls("MAIL").is_empty())
   })
 }
