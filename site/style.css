@@ -38,6 +38,9 @@
 .edit-hint { margin-inline-start: .75rem; color: var(--primary-text) }
 .stand-cards { --column-width: 20rem; align-items: start }
 .closure-times { --column-width: 13rem; --gap: 1rem }
+.closing { width: 60rem }
+.closing h2 { outline: none }
+.closing p { margin: 0 }
 .note { white-space: pre-wrap; overflow-wrap: anywhere }
 .struck { opacity: .6; filter: grayscale(1) }
 

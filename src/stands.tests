@@ -1,10 +1,18 @@
 import test_tabs { BrowserTab, css }
-import server/scenarios { wait }
+import server/scenarios { TestClient, wait }
 import ../share/airport_time { wall }
 import ./account { signed_in }
-import ./airport { Airport, anns_full_stay, anns_stops, book, held, offered, open_airport, request }
+import ./agencies { agent }
+import ./airport {
+  Airport, anns_full_stay, anns_stops, book, held, offered, open_airport, request, cancel, seen,
+}
+import ./clearing {
+  case_1, case_3, case_4, is_closed, stand_id, three_stands, two_due_on_tuesday, visit,
+}
 import ./schedule
 import ./main { play }
+import ./waiting { wait_until }
+import ./bookings
 
 fn add_by_form(tab: BrowserTab, name: Str, wingspan: Str, length: Str) {
   tab.click("Add a stand")
@@ -138,5 +146,172 @@ test "a closure is listed until it's over" with scenarios {
     expect office.send(Server.stands.one(id)).closures.size == 1
     wait(1h)
     expect office.send(Server.stands.one(id)).closures.is_empty()
+  })
+}
+
+// ## Closing a stand that has bookings
+
+// Asks to close stand 2 for the hours in the ticket's cases.
+fn ask_to_close(office: TestClient) -> BrowserTab {
+  tab = office.open_tab("/stands/{stand_id(office, "2")}")
+  close_by_form(tab, "03T08:00", "04T08:00")
+  tab
+}
+
+fn shown_fates(tab: BrowserTab) -> List<Text> { tab.texts(css("dialog tbody td:last-child")) }
+
+test "case 1: a move is shown, and is only saved once it's confirmed" with scenarios, test_tabs {
+  play(() => {
+    office = three_stands()
+    id = case_1()
+    tab = ask_to_close(office)
+    expect tab.texts(css("dialog tbody td")) == [
+      "SX-A",
+      "Agency A",
+      "Full stay on stand 2: Tue 2 Mar, 10:00 – Wed 3 Mar, 12:00",
+      "Full stay moves to stand 3",
+    ]
+    expect tab.is_visible("Painting · Wed 3 Mar, 08:00 – Thu 4 Mar, 08:00")
+    expect tab.is_visible("1 booking would move, and 0 would be canceled.")
+    tab.click("Go back")
+    expect held(office, id) == ["2: Tue 2 Mar, 10:00 – Wed 3 Mar, 12:00"] and not is_closed(office)
+
+    tab.click("Close the stand")
+    tab.click("Yes, close it")
+    expect held(office, id) == ["3: Tue 2 Mar, 10:00 – Wed 3 Mar, 12:00"]
+    expect tab.count(css("dialog[open]")) == 0 and tab.is_visible("Remove Painting")
+    expect tab.value("Reason, which agents will see") == ""
+    tab.reload()
+    expect tab.value("Reason, which agents will see") == ""
+    tab.visit("/bookings/{id}")
+    expect tab.has_text(css(".history"), "Admin moved it")
+  })
+}
+
+test "cases 3 and 4: a pair is shown with both its stops, and what becomes of them"
+    with scenarios, test_tabs {
+  play(() => {
+    office = three_stands()
+    if each(true, false) {
+      _ = case_3()
+      expect shown_fates(ask_to_close(office)) == ["Pick-up moves to stand 3"]
+    } else {
+      _ = case_4(office)
+      tab = ask_to_close(office)
+      expect shown_fates(tab) == ["Canceled", "Full stay moves to stand 3"]
+      expect tab.texts(css("dialog tbody td:nth-child(3) .lines span")) == [
+        "Drop-off on stand 2: Wed 3 Mar, 09:00 – 10:00",
+        "Pick-up on stand 3: Wed 3 Mar, 17:00 – 18:00",
+        "Full stay on stand 2: Wed 3 Mar, 16:00 – 19:00",
+      ]
+    }
+  })
+}
+
+test "case 6: a list that's out of date saves nothing, and is shown afresh"
+    with scenarios, test_tabs {
+  play(() => {
+    office = three_stands()
+    id = case_1()
+    tab = ask_to_close(office)
+    is_gone = each(false, true)
+    if is_gone { cancel(office, id) } else { _ = visit("C", "03T09:00", "03T11:00") }
+    wait(2m)
+    tab.click("Yes, close it")
+    expect tab.has_text(css("dialog[open]"), "nothing was saved") and not is_closed(office)
+    expect tab.is_visible("Nothing is in the way any longer.") == is_gone
+    expect is_gone or shown_fates(tab) == ["Canceled"]
+
+    wait(2s)
+    tab.click("Yes, close it")
+    expect seen(office, id).value.is_canceled and is_closed(office)
+  })
+}
+
+test "case 7: a closure with nothing in its way is saved at once" with scenarios, test_tabs {
+  play(() => {
+    office = three_stands()
+    _ = case_1()
+    tab = office.open_tab("/stands/{stand_id(office, "1")}")
+    close_by_form(tab, "03T08:00", "04T08:00")
+    expect is_closed(office, "1") and tab.count(css("dialog[open]")) == 0
+    expect tab.value("Reason, which agents will see") == ""
+  })
+}
+
+test "each stop that's under way has its own box, which starts unticked" with scenarios, test_tabs {
+  play(() => {
+    office = three_stands()
+    (first, _) = two_due_on_tuesday(office)
+    wait_until("02T09:59")
+    tab = ask_to_close(office)
+    expect tab.count(css("dialog input[type=checkbox]")) == 0
+    wait(1m)
+    tab.click("Yes, close it")
+    expect tab.has_text(css("dialog[open]"), "SX-B is due on its stand now")
+    tab.click("The aircraft is not on stand 2")
+    tab.click("Yes, close it")
+    expect tab.has_text(css(".form-error"), "SX-B is due on its stand now, so nothing was saved.")
+
+    _ = visit("D", "03T20:00", "03T22:00")
+    tab.click("The aircraft is not on stand 3")
+    tab.click("Yes, close it")
+    for name in ["2", "3"] {
+      expect not tab.is_checked("The aircraft is not on stand {name}")
+      tab.click("The aircraft is not on stand {name}")
+    }
+
+    tab.click("Yes, close it")
+    tab.visit("/bookings/{first}")
+    expect tab.has_text(css(".history"), "Admin confirmed that the aircraft was not on stand 2")
+  })
+}
+
+// SX-100 to SX-129 each have stand 2 for an hour, from Wednesday 08:00.
+fn book_thirty_hours() {
+  ann = agent("ann", "Meltemi")
+  for hour in 8..38 {
+    [start, end] =
+      [hour, hour + 1].map(it => "0{3 + it / 24}T{(it % 24).zero_pad(2)}:00") else never
+    _ = book(ann, request("SX-{92 + hour}", start, end))
+  }
+}
+
+test "a long list has pages, and is confirmed as a whole" with scenarios, test_tabs {
+  play(() => {
+    office = three_stands()
+    book_thirty_hours()
+    tab = office.open_tab("/stands/{stand_id(office, "2")}")
+    close_by_form(tab, "03T08:00", "05T08:00")
+    expect tab.is_visible("30 bookings would move, and 0 would be canceled.")
+    tab.click("Next page")
+    expect tab.texts(css("dialog .registration")).last() == "SX-129" and not is_closed(office)
+    tab.click("Yes, close it")
+    expect office.send(Server.schedule.days(none, 7)).lanes[2].blocks.size == 30
+  })
+}
+
+test "a confirmation that's too late says why" with scenarios, test_tabs {
+  play(() => {
+    office = three_stands()
+    _ = visit("A", "04T07:00", "04T10:00")
+    wait_until("04T07:59")
+    tab = ask_to_close(office)
+    wait(1m)
+    tab.click("Yes, close it")
+    expect tab.has_text(css("dialog[open]"), "That time has already passed.")
+  })
+}
+
+test "a confirmation whose reply is lost is saved once" with scenarios, test_tabs {
+  play(() => {
+    office = three_stands()
+    id = case_1()
+    tab = ask_to_close(office)
+    tab.set_network(:lost_reply(1))
+    tab.click("Yes, close it")
+    wait(1m)
+    expect tab.count(css("dialog[open]")) == 0 and tab.is_visible("Remove Painting")
+    expect office.send(Server.bookings.one(id)).history.size == 2
   })
 }

@@ -3,11 +3,13 @@ import editing { Draft }
 import widgets/toasts
 import ../../share/airport_time
 import ../../src/stands { ListedStand }
-import ./layout { Field, Shell }
+import ./closure_form { ClosureForm }
+import ./layout { Shell }
 import ./stands_screen { StandFields }
 
 view StandScreen(id: Text) at "/stands/{id}" in Shell {
   live stand = await Server.stands.one(id)
+  live all_stands = await Server.stands.list()
 
   <title>"Stand {@stand.details.name}"</title>
   <header>
@@ -15,7 +17,7 @@ view StandScreen(id: Text) at "/stands/{id}" in Shell {
       <h1>"Stand {@stand.details.name}"</h1>
       <p>
         if @stand.is_in_use {
-          "A change is refused if it would leave a booked aircraft with nowhere to park."
+          "It can't be shrunk or taken out of use under a booked aircraft. A closure moves or cancels what's in its way, once you confirm."
         } else {
           "This stand is out of use, so it's never offered."
         }
@@ -27,7 +29,7 @@ view StandScreen(id: Text) at "/stands/{id}" in Shell {
   </header>
   <div class="columns stand-cards">
     <StandEditor stand={@stand}/>
-    <Closures stand={@stand}/>
+    <Closures stand={@stand} all_stands={@all_stands}/>
   </div>
 }
 
@@ -50,7 +52,7 @@ view StandEditor(stand: ListedStand) {
   </form>
 }
 
-view Closures(stand: ListedStand) {
+view Closures(stand: ListedStand, all_stands: List<ListedStand>) {
   <div class="card stack">
     <h2>"Closures"</h2>
     if stand.closures.is_empty() {
@@ -70,18 +72,6 @@ view Closures(stand: ListedStand) {
         }
       </ul>
     }
-    <form
-      on.submit={
-        await Server.stands.close(stand.id, form)
-        form.reset()
-      }
-    >
-      <div class="columns closure-times">
-        <Field label="Closes (Greek time)" name="start" type="datetime-local" required/>
-        <Field label="Reopens (Greek time)" name="end" type="datetime-local" required/>
-      </div>
-      <Field label="Reason, which agents will see" name="reason" required autocomplete="off"/>
-      <button>"Close the stand"</button>
-    </form>
+    <ClosureForm stand={stand} all_stands={all_stands}/>
   </div>
 }
