@@ -21,6 +21,11 @@ import ./parking
 import ./serving { got }
 import ./waiting { busy_airport, join, joining, waiting_for_times, withdrawing }
 
+// For tests that have no server, where every user is an agent.
+pub fn coordinator() -> Viewer {
+  Viewer { id: "kostas", is_coordinator: true, agency_id: none }
+}
+
 // This fails if a user can see or change what's another's, or use what's only for staff. It finds
 // each export by itself. What the app is meant to share is listed here.
 test "each route keeps users apart" with scenarios {
@@ -199,6 +204,14 @@ fn send_writes(user: TestClient, day: Str = "05") {
   id = pair_with_opening("bo", user, day)
   change(user, id, request("SX-NEW", "{day}T10:00", "{day}T18:00"))
   user.send(Server.parking.convert(seen(user, id)))
+
+  // A closure's preview would name any aircraft that's here this week.
+  (start, end) = (wall("2027-03-02T00:00"), wall("2027-03-08T00:00"))
+  for stand in user.send(Server.stands.list()) {
+    expect user.send(Server.stands.preview_closure(stand.id, start, end)) fails e
+      and e.kind is :forbidden
+  }
+
   _ = invited("di")  // This has a visitor choose a password.
 }
 

@@ -1,12 +1,14 @@
 // The ticket's cases all close stand 2 from Wednesday 3 March at 08:00 until Thursday at 08:00.
 import calls { Edit, ExportCall, Seen }
+import sim
+import tasks
 import server/scenarios { TestClient }
 import ../share/airport_time { wall }
 import ../share/sizes { Meters }
 import ../share/stand { StandDetails }
 import ./account { signed_in }
 import ./agencies { agent }
-import ./airport { book, cancel, held, offered, request, seen, stops }
+import ./airport { accepting, book, cancel, held, offered, request, seen, stops }
 import ./bookings
 import ./changes { change }
 import ./main { play }
@@ -380,5 +382,45 @@ test "a parked aircraft moves with no tick, and keeps a drop-off that's over" wi
     wait_until("03T17:30")
     office.send(confirming(office))
     expect held(office, id) == ["2: Tue 2 Mar, 10:00 – 11:00", "3: Wed 3 Mar, 17:00 – 18:00"]
+  })
+}
+
+// ## Races and crashes
+
+test "of two confirmations and a booking for the same room, one wins" (_seed: sim.Seed)
+    with scenarios {
+  play(() => {
+    office = three_stands()
+    (id, cy) = (case_1(), agent("cy", "Boreas"))
+    (closing, grabbing) =
+      (confirming(office), accepting(cy, request("SX-C", "03T09:00", "03T11:00")))
+    replies = simulate(only: [], () => {
+      tasks.map_index(3, i => if i == 0 {
+        cy.post_call(grabbing)
+      } else {
+        office.post_call(closing)
+      })
+    })
+
+    expect replies.count(it => it.status() < 300) == 1
+    closures = if replies[0].status() < 300 { 0 } else { 1 }
+    expect office.send(Server.stands.one(stand_id(office, "2"))).closures.size == closures
+    expect later_history(office, id).size == closures
+    expect held(office, id) == ["{2 + closures}: Tue 2 Mar, 10:00 – Wed 3 Mar, 12:00"]
+  })
+}
+
+test "a crash saves the closure, its move and its cancellation together, or none" with scenarios {
+  play(() => {
+    office = three_stands()
+    id = case_2()
+    moved_id = copy preview(office)[1].id
+    (same_call, closing) = (office.with_header("idempotency-key", "k1"), confirming(office))
+    _ = simulate(() => same_call.post_call(closing))
+    expect seen(office, id).value.is_canceled == is_closed(office)
+    expect held(office, moved_id)[0].starts_with("3") == is_closed(office)
+    same_call.send(closing)
+    expect later_history(office, id) == ["Admin canceled Resurfacing"] and is_closed(office)
+    expect later_history(office, moved_id) == ["Admin moved"]
   })
 }

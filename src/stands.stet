@@ -71,14 +71,14 @@ export mutation set_in_use(user: User, edit db: State, edit tx: Tx, id: Text, is
 
 // What closing the stand would do to each booking that's in the way, in the order they're taken.
 export query preview_closure(
-  user: User,
+  staff: Staff,
   db: State,
   now: Now,
   id: Text,
   start: LocalTime,
   end: LocalTime,
 ) -> List<Effect> {
-  viewer = access.viewer(db, user)
+  viewer = access.viewer(db, User.of_staff(staff))
   _ = access.stand_to_edit(db, viewer, id)
   closed = Stop { stand_id: id, period: closure_period(start, end, now) }
   clearing.effects_of(db, viewer, closed, now)

@@ -6,12 +6,13 @@ import server/backend { Tx, fake_user }
 import server/saved_state
 import ../share/airport_time { greek }
 import ../share/flight { Flight }
-import ../share/plan { Plan }
+import ../share/plan { Plan, Stop }
 import ../share/request { Request, Visit }
 import ./access
 import ./apron { heavy_jet, light_jet, stand_for }
 import ./bookings { Reservation }
 import ./changes
+import ./clearing_model { close_by_hand, close_in_one_step }
 import ./entries
 import ./entry { Outcome }
 import ./offers
@@ -42,9 +43,15 @@ type Deed =
   | change
   | convert
   | add_stand
+  | close_stand
 
 // `label` is the visit that it's about. `wanted` has any new times, size or registration.
 data Step { deed: Deed, agency: Text, label: Text, wanted: Request, waits_at: Text }
+
+// A closure is of stand 2, for the times that the step wants.
+fn Step.closed(self) -> Stop {
+  Stop { stand_id: "2", period: offers.stay_of(@wanted.visit) }
+}
 
 // Each agency has one agent, whose id is its own.
 fn do_as_usual(edit db: State, edit tx: Tx, step: Step) {
@@ -149,6 +156,13 @@ fn Clerk.follow(edit self, step: Step, caller: Tx) {
       @lines.push(Line { agency, label, wanted: booked, waits_at: "" })
     }
     :withdraw => @cross_out(label, :withdrawn)
+    :close_stand => {
+      var tx = copy caller
+      _ = close_by_hand(edit @db, edit tx, step.closed())
+      for other in @lines.map(it => it.label) {
+        if find(@db, now, other)?.reservation.is_canceled == true { @cross_out(other, :canceled) }
+      }
+    }
     else => {
       var tx = copy caller
       do_as_usual(edit @db, edit tx, step)
@@ -180,6 +194,10 @@ fn do_with_list(edit db: State, edit tx: Tx, step: Step, entry_ids: Map<Text, Te
       waiting.withdraw(user, edit db, edit tx, Seen.of(entries.one(user, db, tx.now, id).terms))
       none
     }
+    :close_stand => {
+      _ = close_in_one_step(edit db, edit tx, step.closed())
+      none
+    }
     else => {
       do_as_usual(edit db, edit tx, step)
       none
@@ -194,11 +212,13 @@ const deeds: List<Deed> = [
   :wait_for_times, :withdraw, :cancel, :cancel, :change, :change, :convert,
 ]
 
-// Eight aircraft of two agencies want the same day, on two stands and later a third.
+// Eight aircraft of two agencies want the same day, on two stands and later a third. At the end,
+// one is closed for a while.
 fn drawn_step(edit rng: random.Rng, db: State, now: Moment, number: Int) -> Step {
   deed = match number {
     0..=9 => Deed.book
     45 => :add_stand
+    60 => :close_stand
     else => deeds[rng.below(deeds.size)]
   }
 
@@ -254,10 +274,10 @@ fn compare_day(seed: u64) -> Clerk {
   db.stands.put("1", stand_for(if seed % 2 == 0 { light_jet } else { heavy_jet }, "1", 40))
   db.stands.put("2", stand_for(heavy_jet, "2", 60))
   var clerk = Clerk { db: copy db }, rng = random.new(seed), entry_ids = Map<Text, Text>()
-  for number in 0..60 {
+  for number in 0..=60 {
     now = greek("2027-03-01T20:00") + 15m * number
     step = drawn_step(edit rng, db, now, number)
-    caller = if step.deed is :add_stand {
+    caller = if step.deed is :add_stand | :close_stand {
       saved_state.fake_tx("kostas", now, Role.coordinator.rank())
     } else {
       saved_state.fake_tx(step.agency, now)
