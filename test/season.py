@@ -216,6 +216,24 @@ def serve_chain(client, first_day):
     assert seconds < SLOWEST_CHAIN and len(waiting(client)) == half
 
 
+def close_stands(client, first_day):
+    """Closes stands for the whole summer, with the list half full. The chain's bookings have nowhere to go."""
+    times = {"start": first_day.isoformat(), "end": (first_day + datetime.timedelta(days=DAYS + 30)).isoformat()}
+
+    def close(name):
+        id = next(stand["id"] for stand in client.call("stands/list") if stand["details"]["name"] == name)
+        shown = load(client, "stands/preview_closure", id=id, **times)
+        load(client, "stands/close", id=id, reason="Resurfacing", shown=shown, **times)
+        moved = sum("moved" in effect["fate"] for effect in shown)
+        print(f"closing stand {name} moved {moved} bookings and canceled {len(shown) - moved}")
+        assert client.call("stands/preview_closure", id=id, **times) == []
+        return moved, len(shown) - moved
+
+    assert min(close("10")) > 10
+    assert close("Huge")[1] >= ENTRIES // 2
+    time_long_texts(client, "stands/preview_closure", id=client.call("stands/list")[0]["id"], **times)
+
+
 def main():
     settings = {"ADMIN_EMAIL": LOGIN["email"], "ADMIN_PASSWORD": LOGIN["password"]}
     server = subprocess.Popen([os.environ["PROGRAM"]], env=os.environ | settings, stderr=subprocess.DEVNULL)
@@ -232,6 +250,7 @@ def main():
         send_long_texts(client, first_day)
         serve_summer(client, first_day)
         serve_chain(client, first_day)
+        close_stands(client, first_day)
     finally:
         server.terminate()
         server.wait()
