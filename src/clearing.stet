@@ -1,5 +1,7 @@
 // Moves or cancels the bookings that are in a closure's way. `closed` is always the stand and the
 // times of that closure.
+part clearing_proof
+
 import calls
 import server/backend { Tx }
 import ../share/plan { Pair, Plan, Stop }
@@ -8,6 +10,7 @@ import ./access { Viewer }
 import ./apron { Apron }
 import ./booking { Booking }
 import ./parking
+import ./serving
 import ./state { State, agency_name }
 import ./waiting_mail
 
@@ -18,6 +21,12 @@ pub type Fate = moved(Plan) | canceled(due_on: Text?)
 pub data Effect { key id: Text, registration: Text, agency: Text, plan: Plan, fate: Fate }
 
 fn is_in_way(stop: Stop, closed: Stop, now: Moment) -> Bool {
+  // The code and its claims both rely on this, so it's stated a second way.
+  claim result
+    == (stop.stand_id == closed.stand_id
+      and max(stop.period.start, closed.period.start) < min(stop.period.end, closed.period.end)
+      and now < stop.period.end)
+
   stop.clashes_with(closed) and stop.period.end > now
 }
 
@@ -44,6 +53,14 @@ pub fn carry_out(
   shown: [Effect],
   not_on_stand: [Text],
 ) {
+  spec now = (old tx).now
+  claim succeeds
+    == (effects_of(old db, viewer, closed, now) == shown and are_ticked(shown, not_on_stand))
+  claim if succeeds { does_just(old db, db, shown, closed, now) }
+  claim if succeeds { cancels_nobody_parked(old db, db, now, not_on_stand) }
+  claim identical(db, State { ..old db, bookings: db.bookings, history: db.history })
+  claim serving.keeps_history(old db, db) and serving.has_same_caller(old tx, tx)
+
   effects = clear(edit db, viewer, closed, tx.now)
   if effects != shown {
     fail calls.invalid("What this closure would do has changed, so nothing was saved.")
@@ -72,11 +89,21 @@ pub fn carry_out(
 
 // Each booking is saved before the next is looked at, which can then have the room that it gave up.
 fn clear(edit db: State, viewer: Viewer, closed: Stop, now: Moment) -> List<Effect> {
+  claim identical(db, State { ..old db, bookings: db.bookings })
+  claim does_just(old db, db, result, closed, now)
+  claim every id: Text { is_out_of_way(db, id, closed, now) }
+
   // A stand's stops never overlap, so these are in the order in which they begin. A pair may come
   // twice, and has nothing in the way the second time.
   ids = db.bookings_on(closed.stand_id, max(now, closed.period.start)).map(row => row.0)
   var effects = List<Effect>()
-  for id in ids {
+  for at, id in ids {
+    invariant identical(db, State { ..old db, bookings: db.bookings })
+    invariant does_just(old db, db, effects, closed, now)
+    invariant every other: Text {
+      is_out_of_way(db, other, closed, now) or ids[at..].has(other)
+    }
+
     saved = db.bookings.get(id) else panic("a booking is never erased")
     if saved.is_canceled or not has_stop_in_way(saved.plan, closed, now) { continue }
 
@@ -104,6 +131,15 @@ fn with_fate(saved: Booking, fate: Fate) -> Booking {
 }
 
 fn fate_of(db: State, id: Str, saved: Booking, closed: Stop, now: Moment) -> Fate {
+  claim (result is :canceled(_)) == any stop in [saved.plan.first(), saved.plan.last()] {
+    is_trapped(db, id, saved.size, stop, closed, now)
+  }
+
+  claim match result {
+    :moved(plan) => is_moved_clear(db, id, saved, plan, closed, now)
+    :canceled(due_on) => due_on == saved.plan.stand_at(now)
+  }
+
   canceled = Fate.canceled(saved.plan.stand_at(now))
   first = out_of_way(db, id, saved.size, saved.plan.first(), closed, now) else return canceled
   :drop_and_go(pair) = saved.plan else return :moved(:full_stay(first))
@@ -120,6 +156,9 @@ fn out_of_way(
   closed: Stop,
   now: Moment,
 ) -> Stop? {
+  claim (result is none) == is_trapped(db, id, size, stop, closed, now)
+  claim if result is some(new) { may_become(db, id, size, stop, new, closed, now) }
+
   if not is_in_way(stop, closed, now) { return stop }
 
   // Asking each stand what it has booked saves reading the whole book for every stop.

@@ -62,7 +62,7 @@ spec fn has_same_airport(start: State, db: State) -> Bool {
     and identical(db.stands, start.stands)
 }
 
-spec fn has_same_caller(start: Tx, tx: Tx) -> Bool {
+pub spec fn has_same_caller(start: Tx, tx: Tx) -> Bool {
   tx.now == start.now
     and tx.user_id == start.user_id
     and tx.role == start.role
@@ -70,7 +70,7 @@ spec fn has_same_caller(start: Tx, tx: Tx) -> Bool {
     and identical(tx.broken_rule, start.broken_rule)
 }
 
-spec fn keeps_history(start: State, db: State) -> Bool {
+pub spec fn keeps_history(start: State, db: State) -> Bool {
   every key: (Text, Text) {
     start.history.row(key) is none or identical(db.history.row(key), start.history.row(key))
   }

@@ -10,6 +10,8 @@ import ./access { Viewer }
 import ./apron { Closure, Stand }
 import ./clearing { Effect }
 import ./offers
+import ./roles { Role }
+import ./serving
 import ./state { State }
 
 pub type Reason = Text
@@ -78,6 +80,8 @@ export query preview_closure(
   start: LocalTime,
   end: LocalTime,
 ) -> List<Effect> {
+  claim if succeeds { User.of_staff(staff).role >= Role.coordinator.rank() }
+
   viewer = access.viewer(db, User.of_staff(staff))
   _ = access.stand_to_edit(db, viewer, id)
   closed = Stop { stand_id: id, period: closure_period(start, end, now) }
@@ -97,6 +101,26 @@ export mutation close(
   shown: List<Effect> = [],
   not_on_stand: List<Text> = [],
 ) {
+  spec now = (old tx).now
+  claim if succeeds {
+    closed = Stop { stand_id: id, period: closure_period(start, end, now) }
+    user.role >= Role.coordinator.rank()
+      and shown == clearing.effects_of(old db, access.viewer(old db, user), closed, now)
+      and clearing.does_just(old db, db, shown, closed, now)
+      and clearing.cancels_nobody_parked(old db, db, now, not_on_stand)
+      and clearing.has_closed(old db, db, closed, reason, now)
+  }
+
+  claim identical(db, State {
+    ..old db,
+    stands: db.stands,
+    bookings: db.bookings,
+    history: db.history,
+  })
+
+  claim serving.keeps_history(old db, db) and serving.has_same_caller(old tx, tx)
+  claim if succeeds and (old db).is_valid() { db.is_valid() }
+
   viewer = access.viewer(db, user)
   var stand = access.stand_to_edit(db, viewer, id)
   period = closure_period(start, end, tx.now)
@@ -104,6 +128,7 @@ export mutation close(
   clearing.carry_out(edit db, edit tx, viewer, closed, reason, shown, not_on_stand)
   stand.closures.push(Closure { id: tx.new_id(), period, reason })
   save(edit db, viewer, id, stand, tx.now)
+  proof clearing.stays_valid(old db, db, shown, closed, tx.now)
 }
 
 export mutation reopen(user: User, edit db: State, edit tx: Tx, id: Text, closure_id: Text) {

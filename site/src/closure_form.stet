@@ -77,10 +77,15 @@ pub view ClosureForm(stand: ListedStand, all_stands: List<ListedStand>) {
           </p>
         }
         <Effects effects={shown.effects} all_stands={all_stands}/>
+        // allow(unchecked-edit): its only fields are boxes that start unticked.
         <form on.submit={await save(shown, form)}>
           for effect in shown.effects {
             :canceled(some(due_on)) = effect.fate else continue
-            <NotOnStandBox stand_id={due_on} all_stands={all_stands} aircraft={effect.registration}/>
+            <NotOnStandBox
+              stand_id={due_on}
+              all_stands={all_stands}
+              aircraft={effect.registration}
+            />
           }
           <footer>
             <button type="button" on.click={@proposal = none}>"Go back"</button>
@@ -114,10 +119,14 @@ view Effects(effects: List<Effect>, all_stands: List<ListedStand>) {
   }
   <p>
     "{@moved.with_noun("booking", "bookings")} would move, and {@canceled} would be canceled."
-    if @canceled > 0 { " Canceling can't be undone, and the agency's agents are mailed." }
+    if @canceled > 0 {
+      " Canceling can't be undone, and the agency's agents are mailed."
+    }
   </p>
   <data_table.Table table={@table} label="Bookings in the way">
-    view cell(row, field) { <Cell effect={row.effect} field={field} all_stands={all_stands}/> }
+    view cell(row, field) {
+      <Cell effect={row.effect} field={field} all_stands={all_stands}/>
+    }
   </data_table.Table>
   if @table.page_count > 1 { <data_table.Footer table={@table}/> }
 }

@@ -3,7 +3,11 @@ import ../../src/stands { ListedStand }
 import ./itinerary
 
 // A tick is about one stand at one time, so it isn't kept for another stand, or through a reload.
-pub view NotOnStandBox(stand_id: Str, all_stands: List<ListedStand>, aircraft: Str = "This aircraft") {
+pub view NotOnStandBox(
+  stand_id: Str,
+  all_stands: List<ListedStand>,
+  aircraft: Str = "This aircraft",
+) {
   <div class="alert warning">
     <div class="stack">
       <p>"{aircraft} is due on its stand now, and the next one could be sent there."</p>
