@@ -1,6 +1,6 @@
 # Park or Drop and Go
 
-A Greek island airport's summer parking book. A handling agent asks for a private flight's arrival and departure, and gets a stand for the whole stay. If none is free throughout, they're offered one short stop to drop off the passengers and another to collect them, and can convert the pair if a full stay opens. A request or a booking can also join a waiting list, which books freed room for whoever asked first and mails their agency. A coordinator lists and closes the stands, sees the whole apron, and moves aircraft between stands. NOTES.md has the rules, and the questions that the spec left open.
+A Greek island airport's summer parking book. A handling agent asks for a private flight's arrival and departure, and gets a stand for the whole stay. If none is free throughout, they're offered one short stop to drop off the passengers and another to collect them, and can convert the pair if a full stay opens. A request or a booking can also join a waiting list, which books freed room for whoever asked first and mails their agency. A coordinator lists and closes the stands, sees the whole apron, and moves aircraft between stands. Closing a stand moves or cancels the bookings in its way in one step, once they've seen what it would do. NOTES.md has the rules, and the questions that the spec left open.
 
 ## Starting it
 
@@ -14,10 +14,12 @@ Open http://127.0.0.1:8081 and sign in. List the stands under Stands, and add an
 ## Limits
 - The book can't know where an aircraft really is. Canceling, or giving a new arrival, while a stop is under way needs a tick to say that the aircraft isn't on its stand. The book takes the person's word for that, and records whose it was.
 - A parked aircraft moves only to a stand that's free for its whole stop, including the part that has passed. Otherwise, end the visit and book the rest as another.
+- A closure never shortens a stay. One that it overlaps by a minute is moved or canceled whole, so change that booking first if it should only leave earlier.
+- Confirming a closure sends back its whole list, and a call can be 2 MB, which is some 5,000 full stays or 3,000 pairs. Beyond that, close the stand in parts. Moving 1,000 bookings takes 0.3 s, and 4,000 take 5 s.
 - No agency is limited, so one could book every stand. A coordinator can cancel its bookings one at a time, and shut its agents out.
 - An aircraft makes no other visit between its own two stops. Book those as separate short visits instead.
 - An aircraft can have several requests waiting for the same times. Once one is booked the others are passed over, but canceling that booking lets the next be served, so withdraw them first.
-- A mail from the waiting list can arrive twice or out of order. The booking that it links to is always up to date.
+- A mail from the waiting list or about a closure can arrive twice or out of order. The booking that it links to is always up to date.
 
 ## What's proved
 The proofs take the store's word for what it does, and say nothing of a call that panics. They start from moments, so turning typed Greek times into those is only tested.
@@ -49,6 +51,13 @@ A booking has a full stay or both of its short stops, since its type can't hold 
 
 **An agent learns nothing of another agency's aircraft or entries** (src/privacy.stet). Take two books that differ only in other agencies' entries, and in their bookings: whose each is, its size, its flight, its history, and any that are canceled. Then an agent gets the same reply or refusal from both, whatever they send, and the books still look alike until the list is served. That covers the quotes, a booking, the lists, the waiting list, the chart, the stands and the agencies, and booking, changing, converting, canceling, moving, joining and withdrawing. That serving shows them no more than stands being taken or freed is only tested. The proof doesn't cover mail, how long a reply takes, what an id tells of when it was made, another booking's id or which two stops make a pair (no export sends either), live updates, the routes for accounts and for editing stands, or an export that's added later. In any export, only one function opens a flight's registration, type, note and history, and only for its agency or a coordinator (src/access.stet). Only serving the list can act for another agency.
 
+**Closing a stand** (src/stands.stet, clearing.stet and clearing_proof.stet). This is about the call itself, and the waiting list is served just after it. A refusal saves nothing because the call is one transaction, which is only tested.
+- Only a coordinator sees what a closure would do, or makes one.
+- A closure is saved only if the list that was confirmed is what the preview would work out now. Each booking on it is then moved or canceled as it says, no other booking changes, and the stand gains just that closure, with no stop left in its way.
+- Only a booking with a stop in the way is touched. A move keeps its times, size and flight, leaves its other stop alone, and is to another stand that has room.
+- A booking is canceled exactly if, at its turn, no other stand has room for one of its stops in the way. One with a stop under way is only canceled if the call says that the aircraft isn't on that very stand.
+- The order of the turns, the choice of the smallest stand, the registration and agency that are shown, the history's line and the mail are only tested.
+
 **Serving the waiting list** (src/serving.stet and serving_proof.stet), which ends every change, even one that's added later. This starts from the saved entries. What joining saves or refuses, when an entry lapses or is ended by its booking, and the test that an entry still matches its booking are only tested.
 - No change leaves an entry waiting that could be served, and nor does time passing. An entry could be served if a stand has room for its whole stay, or for a pair that it agreed to, and its aircraft has no other visit then.
 - An entry is only served when no older one could be, and never over its aircraft's other visit.
@@ -63,13 +72,13 @@ A booking has a full stay or both of its short stops, since its type can't hold 
 - The store gives the bookings in order of departure and then of id, which the proof of privacy rests on.
 
 ## What's only tested
-Everything else, including the whole page, which size the form sends for a type, Greek time and UTC, signing in, which spellings are the same registration, the choice of the smallest stand, and whether a visit that has begun gets the new departure or pick-up that it asks for. The search for a stand is compared with a slow model. So are the suggestions, for both requests and changes, and the answer to a new size or departure once a visit has begun. The waiting list is compared with a clerk who retypes every request into the usual forms. Three races are simulated in about 200 orders each, and six rival calls are made in all 720 of theirs. The access tests try every export as another agency, and play scenes twice with different secrets. Other scenes cover lost replies, screens that are behind and crashes, and test/season.py books a summer of 2,500 requests and times its screens, its suggestions, and calls with very long texts. With 500 entries waiting, a cancellation there takes about 25 ms, or 0.3 s if it moves 250 bookings in a chain. A release's start is timed on 12,000 bookings.
+Everything else, including the whole page, which size the form sends for a type, Greek time and UTC, signing in, which spellings are the same registration, the choice of the smallest stand, and whether a visit that has begun gets the new departure or pick-up that it asks for. The search for a stand is compared with a slow model. So are the suggestions, for both requests and changes, and the answer to a new size or departure once a visit has begun. The waiting list is compared with a clerk who retypes every request into the usual forms, and closing a stand with a coordinator who does it by hand. Four races are simulated in about 200 orders each, and six rival calls are made in all 720 of theirs. The access tests try every export as another agency, and play scenes twice with different secrets. Other scenes cover lost replies, screens that are behind and crashes, and test/season.py books a summer of 2,500 requests and times its screens, its suggestions, and calls with very long texts. With 500 entries waiting, a cancellation there takes about 25 ms, or 0.3 s if it moves 250 bookings in a chain. Closing a stand for that whole summer takes about 0.1 s. A release's start is timed on 12,000 bookings.
 
 The sizes that the form suggests for aircraft types haven't been checked against the makers' manuals, so agents should confirm them. Nobody is mailed when a booking is moved, an entry lapses, or a full stay opens for a pair that isn't waiting. It shows on their screen.
 
 ## Finding your way
 - share/ has the values that both sides use. Start with plan.stet.
-- src/ is the server. apron.stet finds room, nearby.stet finds other times, state.stet has the saved data and its rules, access.stet says who may do what, and parking.stet books and converts. waiting.stet joins the waiting list, entries.stet lists it, and serving.stet serves it. promises.stet, privacy.stet, alike.stet, opening_proof.stet and serving_proof.stet only hold proofs.
+- src/ is the server. apron.stet finds room, nearby.stet finds other times, state.stet has the saved data and its rules, access.stet says who may do what, and parking.stet books and converts. waiting.stet joins the waiting list, entries.stet lists it, and serving.stet serves it. clearing.stet moves or cancels what's in a closure's way. promises.stet, privacy.stet, alike.stet and the three files whose names end in _proof only hold proofs.
 - site/src/ is the page, with a file for each screen.
 
 The page uses Stet's data table, combobox, dialog, menus, tabs, toasts and tooltips. The apron's chart is drawn by hand, since there's no part for a timeline, and extra/zoomable would scale its labels along with its hours.
