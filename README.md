@@ -15,7 +15,7 @@ Open http://127.0.0.1:8081 and sign in. List the stands under Stands, and add an
 - The book can't know where an aircraft really is. Canceling, or giving a new arrival, while a stop is under way needs a tick to say that the aircraft isn't on its stand. The book takes the person's word for that, and records whose it was.
 - A parked aircraft moves only to a stand that's free for its whole stop, including the part that has passed. Otherwise, end the visit and book the rest as another.
 - A closure never shortens a stay. One that it overlaps by a minute is moved or canceled whole, so change that booking first if it should only leave earlier.
-- Confirming a closure sends back its whole list, and a call can be 2 MB, which is some 5,000 full stays or 3,000 pairs. Beyond that, close the stand in parts. Moving 1,000 bookings takes 0.3 s, and 4,000 take 5 s.
+- Confirming a closure sends back its whole list, and a call can be 2 MB, which is some 5,000 full stays, or fewer pairs. Beyond that, close the stand in parts. Moving 1,000 bookings takes 0.3 s, and 4,000 take 5 s.
 - No agency is limited, so one could book every stand. A coordinator can cancel its bookings one at a time, and shut its agents out.
 - An aircraft makes no other visit between its own two stops. Book those as separate short visits instead.
 - An aircraft can have several requests waiting for the same times. Once one is booked the others are passed over, but canceling that booking lets the next be served, so withdraw them first.
@@ -55,8 +55,8 @@ A booking has a full stay or both of its short stops, since its type can't hold 
 - Only a coordinator sees what a closure would do, or makes one.
 - A closure is saved only if the list that was confirmed is what the preview would work out now. Each booking on it is then moved or canceled as it says, no other booking changes, and the stand gains just that closure, with no stop left in its way.
 - Only a booking with a stop in the way is touched. A move keeps its times, size and flight, leaves its other stop alone, and is to another stand that has room.
-- A booking is canceled exactly if, at its turn, no other stand has room for one of its stops in the way. One with a stop under way is only canceled if the call says that the aircraft isn't on that very stand.
-- The order of the turns, the choice of the smallest stand, the registration and agency that are shown, the history's line and the mail are only tested.
+- The choice for one booking is to cancel it exactly if no other stand has room for one of its stops in the way. A booking with a stop under way is only canceled if the call says that the aircraft isn't on that very stand.
+- Making that choice for each booking in turn, the choice of the smallest stand, the registration and agency that are shown, the history's line and the mail are only tested.
 
 **Serving the waiting list** (src/serving.stet and serving_proof.stet), which ends every change, even one that's added later. This starts from the saved entries. What joining saves or refuses, when an entry lapses or is ended by its booking, and the test that an entry still matches its booking are only tested.
 - No change leaves an entry waiting that could be served, and nor does time passing. An entry could be served if a stand has room for its whole stay, or for a pair that it agreed to, and its aircraft has no other visit then.
