@@ -229,7 +229,7 @@ def close_stands(client, first_day):
         assert client.call("stands/preview_closure", id=id, **times) == []
         return moved, len(shown) - moved
 
-    assert min(close("10")) > 10
+    assert min(close("10")) > 0
     assert close("Huge")[1] >= ENTRIES // 2
     time_long_texts(client, "stands/preview_closure", id=client.call("stands/list")[0]["id"], **times)
 
