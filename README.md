@@ -22,47 +22,59 @@ Open http://127.0.0.1:8081 and sign in. List the stands under Stands, and add an
 - A mail from the waiting list or about a closure can arrive twice or out of order. The booking that it links to is always up to date.
 
 ## What's proved
-The proofs take the store's word for what it does, and say nothing of a call that panics. They start from moments, so turning typed Greek times into those is only tested.
+These limits apply to all of the proofs.
+- They're about the server. They start from the size and the times that it's sent, so the page, and turning typed Greek times into moments, are only tested. Nothing proves that a size is right for the aircraft's type.
+- They take the store's word for what it does, and say nothing of a call that panics.
+- The waiting list is served at the end of every change. The first and last parts below include that. The others describe the book just before it's served.
+- What a history's line or a mail says, and who is mailed, are only tested.
 
-**Every change that the server can make** keeps these, which are also tested before each is saved (src/state.stet):
+**Every change that the server can make** keeps these rules, which are also checked before it's saved (src/state.stet).
 - Two aircraft never have the same stand at the same time.
-- An aircraft is only given a stand that's wide and long enough for the size that its agent entered, is open, and allows a stop of that length. Every stop that isn't over stays on a stand that's large enough for the size that its booking has now.
-- A booking gets two short stops only if no stand is free throughout, and each lasts just its stand's shortest stop. That leaves out a pair that keeps its times and size, as in a move, and a new size or pick-up for one that has landed. For a booking that the caller may change, it's enough that no stand was free as the change began, since serving the list may then free one.
-- A booking that's canceled or over is never changed or revived, and none is given an arrival or a departure that has passed.
-- Only its own agency or a coordinator changes a booking, except to give it just the size and times that its waiting entry asks for, and a pair only if that agreed to one. No booking is erased or given to another agency, and its history is only added to.
+- An aircraft is only given a stand that's large enough, is open, and allows a stop of that length. Until a stop is over, its stand stays large enough, even if the booking's size changes.
+- A booking has a full stay or both of its short stops, since its type can't hold just one (share/plan.stet).
+- Two short stops are given only if no stand is free throughout, and each lasts its stand's shortest stop. The waiting list may still free a stand in the same step. The rule doesn't apply to moving a pair, or to a new size or pick-up once the aircraft has landed.
+- No booking is given an arrival or a departure that has passed, and one that's canceled or over never changes.
+- Only its own agency or a coordinator changes a booking, apart from the waiting list giving it what its entry asked for.
+- No booking is erased or given to another agency, and its history is only added to.
 - Only a coordinator changes the stands, the agencies, or who works for which.
-- Only its own agency or a coordinator makes or changes an entry, except to record that it has been served. An entry is never edited or erased, and never changes once it has ended.
+- Only its own agency or a coordinator makes or ends an entry, apart from the list serving it. An entry is never edited or erased, and never changes once it has ended.
 
-A booking has a full stay or both of its short stops, since its type can't hold just one (share/plan.stet).
+**Booking, changing, converting, canceling and moving** (src/parking.stet, changes.stet and apron.stet). None of these touches another booking. A change is refused if the booking's times, size or flight are no longer as the person saw them. Converting, canceling and moving are refused if its stops, registration or size aren't.
+- The search gives a full stay whenever a stand is free throughout. It gives nothing only if no pair of shortest stops would do.
+- A request or a change is saved, with the accepted times and size, whenever the search finds those times and no rule refuses it. It's refused if it's past, over 30 days long, over a year ahead or not theirs to make, if a pair has nowhere to wait, if it overlaps the aircraft's other visit, or if it needs the tick below and lacks it. A refusal changes nothing. Saving the flight's details is only tested.
+- Changing anything but the times or the size leaves the stops alone.
+- Once a visit has begun, a new departure or size leaves a parked aircraft on its stand. One that's away keeps its drop-off, and isn't given a pick-up that has already begun. If only the size is new, and it fits the stops that aren't over, they stay as they are.
+- Canceling, changing and converting never free the stand that an aircraft is due on at that moment, unless someone ticks that it isn't on that stand. An earlier departure can still free it a minute later, and a move or a closure can put it on another stand, with no tick.
+- Its agency or a coordinator can convert a pair exactly when a full stay is open and the drop-off isn't over. Once the aircraft has landed, that has to be on its own stand. Converting keeps the arrival, the departure, the size and the flight, and a refusal keeps both stops.
+- Its agency or a coordinator can cancel a booking until its departure, with the tick if a stop is under way. That gives up the whole booking.
+- A coordinator can move a stop exactly when it isn't over and the new stand has room for all of it. Only that stop's stand changes.
+- The full stay that the first screen works out for a pair is the one that converting would give (src/opening_proof.stet). That the screen lists them all is only tested.
 
-**Booking, and what's done afterward** (src/parking.stet and changes.stet). None of these touches another booking. This part and the next two are about the call itself, and the waiting list is served just after it.
-- A request or a change is saved whenever the search finds the times that the agent accepted, unless it's past, over 30 days long or over a year ahead, isn't theirs to make, gives a pair nowhere to wait, or overlaps the aircraft's other visit. A change also needs the booking to be current, and as the agent saw it, and a new arrival needs the tick if a stop is under way. A refusal changes nothing. The saved stops and size are proved, and the flight's details are only tested.
-- Once a visit has begun, a new departure or size leaves an aircraft that's due on a stand on that stand. One that's away keeps its drop-off, and isn't given a pick-up that has already begun. If the departure is the same, and the new size fits every stop that isn't over, the stops stay as they are.
-- Canceling, changing and converting never take away the stand of a stop that's under way, unless the call says that the aircraft isn't on that very stand. That's claimed of those three, and not of an export that's added later. The box itself, and the history's line about it, are only tested.
-- The search gives a full stay whenever a stand is free throughout, and gives nothing only if no pair of shortest stops would do (src/apron.stet). Changing anything but the times or the size leaves the stops alone.
-- Converting succeeds exactly when the pair is as its agency or a coordinator saw it, its drop-off isn't over, and a full stay is open. Once the aircraft has landed, that has to be on its own stand. It keeps the arrival, the departure, the size and the flight, and a refusal changes nothing.
-- A cancellation by its agency or a coordinator succeeds until the departure, if the booking is as they saw it and any stop that's under way has the tick, and gives up the whole booking. A move changes just the stand of one stop. It succeeds exactly when a coordinator makes it, the booking is as they saw it, the stop isn't over, and the stand has room for all of it. For converting, canceling and moving, "as they saw it" means its stops, its registration and its size.
-- The opening that the first screen works out for a pair is the one that converting would give (src/opening_proof.stet). Gathering those into a list is only tested.
+**What an agent is shown agrees with what they can save,** for both requests and changes (src/promises.stet). This holds while the book and the time are the same. They have to keep the registration and agency, say where a pair will wait, and tick the box if there is one.
+- Accepting an offer gives just those stops, and nothing can be saved for times that got no offer.
+- Each suggestion can be booked as shown.
+- If moving each end by up to four hours, in steps of 15 minutes, would work, the first suggestion is at least as near. NOTES.md lists the requests that get no suggestions. Which others follow the first, and the words of a refusal, are only tested.
 
-**What an agent is shown agrees with what they can save,** for both requests and changes (src/promises.stet). This compares the exports themselves, on the same book at the same moment, so the stops that the search leaves out as too far away can't change an offer or the first suggestion.
-- Accepting an offer gives just those stops, and nothing can be saved for times that got no offer. That takes the same registration and agency, somewhere for a pair to wait, and the tick if the quote asks for one.
-- Each suggestion can be booked as shown, given the same registration and agency, somewhere for a pair to wait, and the tick if a stop is under way.
-- If any times within reach could be saved, the first suggestion is at least as near. That leaves out the questions that NOTES.md gives no suggestions. Which others follow the nearest, and the words of a refusal, are only tested.
+**An agent learns nothing of another agency's aircraft or entries,** except when stands are taken (src/privacy.stet).
+- Whatever an agent sends, the answer doesn't depend on other agencies' entries or canceled bookings. Nor does it depend on whose their other bookings are, or on those bookings' sizes, flights or histories.
+- That covers offers, suggestions, a booking's page, the lists, the chart, the stands and the agencies. It also covers booking, changing, converting, canceling, moving, joining the list and withdrawing.
+- A flight's registration, type, note and history are only opened for its agency or a coordinator, even in an export that's added later. Only serving the list can act for another agency (src/access.stet and main.stet).
+- That serving the list shows no more than stands being taken or freed is only tested.
+- The proof leaves out mail, live updates, how long a reply takes, what an id tells of when it was made, the routes for accounts and for editing stands, and any export that's added later. It also wouldn't notice a reply that gave another agency's booking id, or said which two of its stops make a pair. No export sends either.
 
-**An agent learns nothing of another agency's aircraft or entries** (src/privacy.stet). Take two books that differ only in other agencies' entries, and in their bookings: whose each is, its size, its flight, its history, and any that are canceled. Then an agent gets the same reply or refusal from both, whatever they send, and the books still look alike until the list is served. That covers the quotes, a booking, the lists, the waiting list, the chart, the stands and the agencies, and booking, changing, converting, canceling, moving, joining and withdrawing. That serving shows them no more than stands being taken or freed is only tested. The proof doesn't cover mail, how long a reply takes, what an id tells of when it was made, another booking's id or which two stops make a pair (no export sends either), live updates, the routes for accounts and for editing stands, or an export that's added later. In any export, only one function opens a flight's registration, type, note and history, and only for its agency or a coordinator (src/access.stet). Only serving the list can act for another agency.
-
-**Closing a stand** (src/stands.stet, clearing.stet and clearing_proof.stet). This is about the call itself, and the waiting list is served just after it. A refusal saves nothing because the call is one transaction, which is only tested.
+**Closing a stand** (src/stands.stet, clearing.stet and clearing_proof.stet).
 - Only a coordinator sees what a closure would do, or makes one.
-- A closure is saved only if the list that was confirmed is what the preview would work out now. Each booking on it is then moved or canceled as it says, no other booking changes, and the stand gains just that closure, with no stop left in its way.
-- Only a booking with a stop in the way is touched. A move keeps its times, size and flight, leaves its other stop alone, and is to another stand that has room.
-- The choice for one booking is to cancel it exactly if no other stand has room for one of its stops in the way. A booking with a stop under way is only canceled if the call says that the aircraft isn't on that very stand.
-- Making that choice for each booking in turn, the choice of the smallest stand, the registration and agency that are shown, the history's line and the mail are only tested.
+- A closure is saved only if the list that was confirmed still says just what would happen. Each booking on it is then moved or canceled as it says, and no other booking changes. The stand gains just that closure, with no stop left in its way.
+- Only a booking with a stop in the way is touched. A move is to another stand that has room, and keeps the booking's times, size and flight, and any stop that isn't in the way.
+- A booking is only canceled during one of its stops if the coordinator ticks that the aircraft isn't on that stand.
+- A booking should be canceled only if one of its stops can't move. The function that decides this for one booking is proved, but that the closure follows it for each booking, in the right order, is only tested.
+- It's also only tested that a list which is still right can be confirmed, that a refusal saves nothing, that a move gets the smallest stand, and that the list shows the right registration and agency.
 
-**Serving the waiting list** (src/serving.stet and serving_proof.stet), which ends every change, even one that's added later. This starts from the saved entries. What joining saves or refuses, when an entry lapses or is ended by its booking, and the test that an entry still matches its booking are only tested.
-- No change leaves an entry waiting that could be served, and nor does time passing. An entry could be served if a stand has room for its whole stay, or for a pair that it agreed to, and its aircraft has no other visit then.
+**Serving the waiting list** (src/serving.stet and serving_proof.stet). This starts from the saved entries. What joining saves or refuses, when an entry lapses or is ended by its booking, and the check that it still matches its booking are only tested.
+- No entry is left waiting that could be served, whether after a change or as time passes. It could be served if its aircraft has no other visit then, and there's room for its whole stay or for a pair that it agreed to.
 - An entry is only served when no older one could be, and never over its aircraft's other visit.
-- Serving never cancels a booking or leaves it without stops. It changes one only to the times that its entry asked for, at the same size, and only while both the old and the new arrival are over two hours away.
-- An entry that's given a full stay ends, and one that's given a pair goes on waiting. Which of the free stands it gets, the flight's details, the history's line and the mail are only tested.
+- Serving never cancels a booking or leaves it without stops. It only gives one the times that its entry asked for, at the same size, and a pair only if the entry agreed to one. Both the old and the new arrival have to be over two hours away.
+- An entry that's given a full stay ends, and one that's given a pair goes on waiting. Which of the free stands it gets, and the flight's details, are only tested.
 
 ## What's checked on every call
 - A stand isn't shrunk, closed or retired under a booked aircraft. The search for such aircraft is proved to miss none.
