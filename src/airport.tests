@@ -5,7 +5,7 @@ import ../share/airport_time { day_and_clock, wall }
 import ../share/flight { Flight }
 import ../share/plan { Plan }
 import ../share/request { Request, Visit }
-import ../share/sizes { Dimensions }
+import ../share/sizes { Dimensions, Meters }
 import ../share/stand { StandDetails }
 import ./account { signed_in }
 import ./agencies { agent }
@@ -40,6 +40,19 @@ pub fn open_airport() -> Airport {
 pub fn one_stand_airport(shortest_stop: Int = 40) -> Airport {
   office = signed_in("admin")
   _ = office.send(Server.stands.add(StandDetails { name: "1", largest: heavy_jet, shortest_stop }))
+  Airport { office, ann: agent("ann", "Meltemi"), bo: agent("bo", "Zephyr") }
+}
+
+// Stand 1 takes 20 × 25 m, stand 2 takes 30 × 30 m and stand 3 takes 36 × 40 m, each for an hour or
+// more.
+pub fn three_stand_airport() -> Airport {
+  office = signed_in("admin")
+  sizes: List<(Meters, Meters)> = [(20.0, 25.0), (30.0, 30.0), (36.0, 40.0)]
+  for i, (wingspan, length) in sizes {
+    largest = Dimensions { wingspan, length }
+    _ = office.send(Server.stands.add(StandDetails { name: "{i + 1}", largest, shortest_stop: 60 }))
+  }
+
   Airport { office, ann: agent("ann", "Meltemi"), bo: agent("bo", "Zephyr") }
 }
 

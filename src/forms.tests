@@ -1,0 +1,120 @@
+// How the request and change forms treat an aircraft's type and its size.
+import test_tabs { BrowserTab, css }
+import server/scenarios { TestClient, wait }
+import ../share/request as requests { Request }
+import ../share/sizes { Dimensions, Meters }
+import ./airport { Airport, book, held, request, three_stand_airport }
+import ./bookings
+import ./changes { change }
+import ./main { play }
+
+// A visit on Tuesday from 10:00 to 18:00.
+fn flying(model: Str, wingspan: Meters, length: Meters) -> Request {
+  var wanted = request("SX-ANN", "02T10:00", "02T18:00", Dimensions { wingspan, length })
+  wanted.flight.model = model
+  wanted
+}
+
+// Such as "Learjet 75, 15.6 × 17.7 m, stand 1".
+fn saved_aircraft(person: TestClient, id: Str) -> Text {
+  Request { visit, flight } = person.send(Server.changes.current(id))
+  "{flight.model}, {visit.size.label()}, stand {held(person, id)[0].cut(':').0}"
+}
+
+fn shown_size(tab: BrowserTab) -> (Text, Text) {
+  (tab.value("Wingspan (m)"), tab.value("Length (m)"))
+}
+
+fn type_size(tab: BrowserTab, wingspan: Str, length: Str) {
+  tab.type("Wingspan (m)", wingspan)
+  tab.type("Length (m)", length)
+}
+
+fn type_times(tab: BrowserTab) {
+  tab.type("Arrival (Greek time)", "2027-03-02T10:00")
+  tab.type("Departure (Greek time)", "2027-03-02T18:00")
+}
+
+const accept = ".answer .primary"
+
+// Presses the button that accepts the offer, once it wouldn't be taken for a double press.
+fn save(tab: BrowserTab) {
+  wait(2s)
+  tab.click(css(accept))
+}
+
+// Answers each question about a colleague's change, from the top of the form down.
+fn answer_conflicts(tab: BrowserTab, choose: fn() -> Text) {
+  for field in ["Aircraft type", "Wingspan (m)", "Length (m)"] {
+    if tab.count(css("button", text: "Keep mine")) == 0 { return }
+
+    // Several buttons may have the same label, so they're reached by key.
+    (choice, wanted) = (choose(), css("button:focus"))
+    tab.focus(field)
+    for _ in 0..8 {
+      tab.press("tab")
+      if tab.texts(wanted) == [choice] { break }
+    }
+
+    tab.press("enter")
+  }
+}
+
+test "case 1: after a conflict, she has her own whole aircraft or else her colleague's"
+    with scenarios, test_tabs {
+  set_time_limit(2m)
+  play(() => {
+    Airport { office, ann, .. } = three_stand_airport()
+    id = book(ann, flying("Dassault Falcon 7X", 26.3, 23.4))
+    (field, typed, hers) = each(
+      ("Aircraft type", "Dassault Falcon 8X", "Dassault Falcon 8X, 26.3 × 24.5 m, stand 2"),
+      ("Length (m)", "24.0", "Dassault Falcon 7X, 26.3 × 24.0 m, stand 2"),
+    )
+    tab = ann.open_tab("/bookings/{id}/change")
+    tab.type(field, typed)
+    change(office, id, flying("Embraer Phenom 300", 16.0, 15.7))
+    theirs = "Embraer Phenom 300, 16.0 × 15.7 m, stand 1"
+    save(tab)
+    expect saved_aircraft(ann, id) == theirs and tab.is_visible("Keep mine")
+
+    (choice, expected) = each(("Keep mine", hers), ("Use theirs", theirs))
+    answer_conflicts(tab, () => choice)
+    save(tab)
+    expect tab.address() == "/bookings/{id}"
+    expect saved_aircraft(ann, id) == expected
+  })
+}
+
+test "case 2: a booking's size stays for a new registration, and goes with its type"
+    with scenarios, test_tabs {
+  play(() => {
+    ann = three_stand_airport().ann
+    id = book(ann, flying("Cessna Citation M2", 14.3, 13.0))
+    tab = ann.open_tab("/bookings/{id}/change")
+    tab.type("Registration", "SX-NEW")
+    save(tab)
+    expect saved_aircraft(ann, id) == "Cessna Citation M2, 14.3 × 13.0 m, stand 1"
+
+    tab.click("Change")
+    tab.type("Aircraft type", "Airbus A320")
+    expect shown_size(tab) == ("", "") and tab.count(css(accept)) == 0
+    type_size(tab, "35.8", "37.6")
+    save(tab)
+    expect saved_aircraft(ann, id) == "Airbus A320, 35.8 × 37.6 m, stand 3"
+  })
+}
+
+test "case 2: a size that's typed before any type is kept, until she goes back to the type"
+    with scenarios, test_tabs {
+  play(() => {
+    tab = three_stand_airport().ann.open_tab("/request")
+    type_size(tab, "14.3", "13.0")
+
+    // The second is a listed type until its last letter.
+    tab.type("Aircraft type", each("Cessna Citation M2", "Embraer Phenom 300E"))
+    expect shown_size(tab) == ("14.3", "13.0")
+    type_times(tab)
+    tab.type("Aircraft type", "Airbus A320")
+    expect shown_size(tab) == ("", "")
+  })
+}
