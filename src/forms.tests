@@ -1,4 +1,5 @@
 // How the request and change forms treat an aircraft's type and its size.
+import random
 import test_tabs { BrowserTab, css }
 import server/scenarios { TestClient, wait }
 import ../share/request as requests { Request }
@@ -116,5 +117,123 @@ test "case 2: a size that's typed before any type is kept, until she goes back t
     type_times(tab)
     tab.type("Aircraft type", "Airbus A320")
     expect shown_size(tab) == ("", "")
+  })
+}
+
+// ## Whatever anyone does
+
+// Such as "Learjet 75, 15.6 × 17.7 m".
+fn shown_aircraft(tab: BrowserTab) -> Text {
+  (wingspan, length) = shown_size(tab)
+  "{tab.value("Aircraft type")}, {wingspan} × {length} m"
+}
+
+test "whichever parts two people change, one of their aircraft is saved whole"
+    with scenarios, test_tabs {
+  set_time_limit(5m)
+  play(() => {
+    Airport { office, ann, .. } = three_stand_airport()
+    id = book(ann, flying("Dassault Falcon 7X", 26.3, 23.4))
+    tab = ann.open_tab("/bookings/{id}/change")
+    match each(0..3) {
+      0 => tab.type("Wingspan (m)", "26.5")
+      1 => tab.type("Length (m)", "24.0")
+      else => {
+        tab.type("Aircraft type", "Falcon 7X with a tail")
+        type_size(tab, "26.3", "25.0")
+      }
+    }
+
+    hers = shown_aircraft(tab)
+    other = each(
+      flying("Dassault Falcon 8X", 26.3, 24.5),
+      flying("Glider", 26.3, 23.4),
+      flying("Dassault Falcon 7X", 27.0, 23.4),
+    )
+    change(office, id, other)
+    theirs: Text = "{other.flight.model}, {other.visit.size.label()}"
+
+    // A reload may put back what she typed.
+    if each(false, true) { tab.reload() }
+    save(tab)
+    if tab.address() != "/bookings/{id}" {
+      answer_conflicts(tab, () => each("Keep mine", "Use theirs"))
+      save(tab)
+    }
+
+    expect tab.address() == "/bookings/{id}"
+    expect [hers, theirs].any(it => saved_aircraft(ann, id).starts_with(it))
+  })
+}
+
+// The two listed types, and then others. The first of those begins with a listed type's name.
+const models: List<Text> = [
+  "Learjet 75", "Boeing BBJ", "Boeing BBJ2", "Airbus A320", "Citation M2", "",
+]
+
+// The measures that somebody has given for each type. No two types have one in common, so one
+// that's left over can be told. Those that were typed before any type are under "".
+type Measures { given: Set<(Text, Text)>, count: Int = 0 }
+
+fn Measures.of_listed_types() -> Measures {
+  Measures {
+    given: Set.of<(Text, Text)>([
+      ("Learjet 75", "15.6"),
+      ("Learjet 75", "17.7"),
+      ("Boeing BBJ", "35.8"),
+      ("Boeing BBJ", "33.7"),
+    ]),
+  }
+}
+
+fn Measures.give(edit self, model: Str) -> Meters {
+  @count += 1
+  measure = Meters.of(sizes.Tenths.units(200 + @count)) else never
+  @given.add((model, "{measure}"))
+  measure
+}
+
+test "after any steps, a form's size is blank or was given for the type that it shows" (seed: u64)
+    with scenarios, test_tabs {
+  set_time_limit(5m)
+  play(() => {
+    Airport { office, ann, .. } = three_stand_airport()
+    var rng = random.new(seed), measures = Measures.of_listed_types()
+    id = book(
+      ann,
+      flying("Citation M2", measures.give("Citation M2"), measures.give("Citation M2")),
+    )
+    tab = ann.open_tab(if rng.below(2) == 0 { "/request" } else { "/bookings/{id}/change" })
+    for _ in 0..20 {
+      (before, model) = (tab.value("Aircraft type"), models[rng.below(models.size)])
+      match rng.below(9) {
+        0 | 1 | 2 => {
+          (wingspan, length) = shown_size(tab)
+          if before.is_empty() {
+            for measure in [wingspan, length] { measures.given.add((model, measure)) }
+          }
+
+          tab.type("Aircraft type", model)
+          tab.focus("Registration")
+        }
+        3 | 4 => type_size(tab, "{measures.give(before)}", "{measures.give(before)}")
+        5 => tab.type(["Wingspan (m)", "Length (m)"][rng.below(2)], "{measures.give(before)}")
+        6 => tab.reload()
+        7 => {
+          tab.click("Stands")
+          tab.back()
+        }
+        else => {
+          if model.is_empty() { continue }
+          change(office, id, flying(model, measures.give(model), measures.give(model)))
+          wait(15s)
+        }
+      }
+
+      (wingspan, length) = shown_size(tab)
+      for measure in [wingspan, length] {
+        expect measure.is_empty() or measures.given.has((tab.value("Aircraft type"), measure))
+      }
+    }
   })
 }
