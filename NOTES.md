@@ -24,6 +24,7 @@
 18. An agency learns nothing of another's entries, except that stands become taken or free.
 19. A stand is closed and the bookings in its way are dealt with together, or nothing changes.
 20. Closing moves and cancels only what the coordinator was shown. The waiting list is then served as usual.
+21. The forms never save an aircraft with a size that's left over from another type.
 
 ## Who may see and do what
 | Who | Sees | Does |
@@ -42,7 +43,11 @@
 - A departure at midnight is listed with the movements of the day that it ends.
 - There's no season. A stay can be booked up to a year ahead, for up to 30 days.
 - The agent books the other airport. This book only records where the aircraft will wait.
-- A listed aircraft type fills in its size, whether it's picked or typed in full. Changing it to one that isn't listed clears the size.
+- A listed aircraft type fills in its size, whether it's picked or typed in full, even over one that was typed first. Retyping the same listed type leaves the size alone.
+- Going back to edit a type that's filled in clears the size, even for a typo, unless the new type is listed. A size that's typed before any type is kept for an unlisted one.
+- If two people change a booking's type or size at once, the later one keeps their own whole aircraft or takes the other's, which the form names.
+- After a reload or Back, a type or a size that wasn't saved is quoted, and isn't filled in again.
+- A size can be typed with a decimal point or a comma, in any language.
 - Of the stands that are free, an aircraft gets the smallest, which keeps the large ones for large aircraft.
 - The drop-off begins at the arrival, and the pick-up ends at the departure. They may be on different stands.
 - An offer holds nothing. Accepting it books the times that were shown, on another stand if need be, or else nothing.

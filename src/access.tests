@@ -91,8 +91,10 @@ test "an agent can't tell whose aircraft has a stand, or which aircraft it is" w
     expect bo.send(moving) fails e and e.kind is :forbidden
     bos_agency = bo.send(Server.agencies.list())[0].id
     expect bo.send(Server.parking.book(offer, first, bos_agency)) fails e and e.kind is :invalid
-    later =
-      Edit.of(bo.send(Server.changes.current(around)), request("SX-BO", "02T11:00", "02T20:00"))
+    later = changes.edit_of(
+      bo.send(Server.changes.current(around)),
+      request("SX-BO", "02T11:00", "02T20:00"),
+    )
     expect bo.send(Server.changes.save(around, offer, later)) fails e and e.kind is :invalid
 
     // Booking the same aircraft at the same time mustn't give it away either.

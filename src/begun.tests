@@ -162,7 +162,7 @@ test "a visit that has begun gets the model's answer to any size and departure" 
 
     var after = copy db, tx = saved_state.fake_tx("ann", now, 0)
     current = changes.current(fake_user("ann"), db, now, "own")
-    edited = Edit.of(current, Request { visit, flight: jet })
+    edited = changes.edit_of(current, Request { visit, flight: jet })
     _ = changes.save(fake_user("ann"), edit after, edit tx, "own", offer, edited)
     saved_state.run_rules(db, after, edit tx)
     expect tx.broken_rule is none
@@ -203,7 +203,7 @@ fn Scene.wanted(self, edit rng: Rng, action: Action) -> Request {
 fn Scene.after(self, action: Action, wanted: Request, not_on_stand: Text?) -> State {
   var db = copy @db, tx = saved_state.fake_tx("ann", @now, 0)
   (user, seen) = (fake_user("ann"), Seen.of(Reservation("own", @own, jet)))
-  edited = Edit.of(changes.current(user, db, @now, "own"), wanted)
+  edited = changes.edit_of(changes.current(user, db, @now, "own"), wanted)
   offer = changes.quote(user, db, @now, "own", wanted.visit).offer else @own.plan
   {
     match action {

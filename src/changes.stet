@@ -5,7 +5,7 @@ import server/backend { Now, Tx, User }
 import server/private_rows { Private }
 import ../share/airport_time
 import ../share/plan { Period, Plan }
-import ../share/request { Request, Visit }
+import ../share/request { Request, RequestForm, Visit }
 import ../share/sizes { Dimensions }
 import ./access { Viewer }
 import ./apron { Apron }
@@ -73,16 +73,16 @@ export mutation save(
   edit tx: Tx,
   id: Text,
   offered: Plan,
-  change: Edit<Request>,
+  change: Edit<RequestForm>,
   not_on_stand: Text? = none,
-) -> Request {
+) -> RequestForm {
   claim succeeds
     == ((old db).bookings.row(id) is some(before)
       and access.works_for(old db, user, before.agency_id())
       and not before.is_canceled
       and (old tx).now < before.plan.stay().end
       and access.viewer(old db, user) returns viewer
-      and change.over(request_of(viewer, before)) returns request
+      and edited(change, viewer, before) returns request
       and offers.stay_of(request.visit) returns stay
       and new_plan(
         (old db).apron(stay.start, id),
@@ -110,7 +110,7 @@ export mutation save(
   claim if succeeds {
     (old db).bookings.row(id) is some(before)
       and db.bookings.row(id) is some(after)
-      and change.over(request_of(access.viewer(old db, user), before)) returns request
+      and edited(change, access.viewer(old db, user), before) returns request
       and offers.stay_of(request.visit) returns stay
       and after.plan
         == new_plan((old db).apron(stay.start, id), before, request.visit.size, stay, (old tx).now)
@@ -120,7 +120,7 @@ export mutation save(
 
   claim if succeeds and (old db).bookings.row(id) is some(before) {
     viewer = access.viewer(old db, user)
-    request = change.over(request_of(viewer, before))
+    request = edited(change, viewer, before)
     after = changed_booking(old db, viewer, id, before, request, offered, (old tx).now)
     identical(
       db,
@@ -135,17 +135,26 @@ export mutation save(
 
   viewer = access.viewer(db, user)
   saved = parking.changeable(db, viewer, id, tx.now)
-  changed =
-    changed_booking(db, viewer, id, saved, change.over(request_of(viewer, saved)), offered, tx.now)
+  changed = changed_booking(db, viewer, id, saved, edited(change, viewer, saved), offered, tx.now)
   freed = stand_freed(saved, changed.plan.stay(), tx.now)
   parking.check_may_free(freed, not_on_stand)
-  as_saved = request_of(viewer, changed)
+  as_saved = RequestForm(request_of(viewer, changed))
   if changed != saved {
     parking.save(edit db, edit tx, id, changed, :changed, not_on_stand: freed)
   }
 
   prove if (old db).is_valid() { db.is_valid() }
   as_saved
+}
+
+// What was typed. This fails if the booking is no longer as the person saw it.
+pub fn edited(change: Edit<RequestForm>, viewer: Viewer, saved: Booking) -> Request {
+  change.over(RequestForm(request_of(viewer, saved))).request()
+}
+
+// What the form would send, for claims and tests.
+pub fn edit_of(was: Request, now: Request) -> Edit<RequestForm> {
+  Edit.of(RequestForm(was), RequestForm(now))
 }
 
 // Only a new arrival gives up a stop that's under way.

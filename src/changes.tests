@@ -16,13 +16,13 @@ fn changing(
   id: Str,
   wanted: Request,
   not_on_stand: Text? = none,
-) -> ExportCall<Request> {
+) -> ExportCall<RequestForm> {
   answer = person.send(Server.changes.quote(id, wanted.visit))
   offer = answer.offer else panic("no offer: {answer.refusal}")
   Server.changes.save(
     id,
     offer,
-    Edit.of(person.send(Server.changes.current(id)), wanted),
+    edit_of(person.send(Server.changes.current(id)), wanted),
     not_on_stand,
   )
 }
@@ -171,7 +171,7 @@ test "a larger aircraft with no stand for its pick-up is shown the nearest one" 
     (ann, id) = (airport.ann, between_stops(airport, light_jet))
     larger = request("SX-ANN", "02T10:00", "04T18:00")
     _ = book(airport.bo, request("SX-B3", "04T15:00", "04T17:30"))
-    edited = Edit.of(ann.send(Server.changes.current(id)), larger)
+    edited = edit_of(ann.send(Server.changes.current(id)), larger)
     expect ann.send(Server.changes.save(id, seen(ann, id).value.plan, edited)) fails e
       and e.message.contains("no room")
     expect held(ann, id) == [small_drop_off, "1: Thu 4 Mar, 17:20 – 18:00"]
@@ -366,7 +366,7 @@ fn take_nearest(person: TestClient, id: Str, wanted: Request) {
   answer = person.send(Server.changes.quote(id, wanted.visit))
   expect answer.offer is none
   first = answer.nearby.first() else panic("no suggestion")
-  edited = Edit.of(person.send(Server.changes.current(id)), at_times_of(wanted, first))
+  edited = edit_of(person.send(Server.changes.current(id)), at_times_of(wanted, first))
   _ = person.send(Server.changes.save(id, first, edited))
 }
 

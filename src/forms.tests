@@ -5,7 +5,6 @@ import server/scenarios { TestClient, wait }
 import ../share/request as requests { Request }
 import ../share/sizes { Dimensions, Meters }
 import ./airport { Airport, book, held, request, three_stand_airport }
-import ./bookings
 import ./changes { change }
 import ./main { play }
 
@@ -77,6 +76,7 @@ test "case 1: after a conflict, she has her own whole aircraft or else her colle
     theirs = "Embraer Phenom 300, 16.0 × 15.7 m, stand 1"
     save(tab)
     expect saved_aircraft(ann, id) == theirs and tab.is_visible("Keep mine")
+    expect tab.is_visible("Now booked as Embraer Phenom 300 · 16.0 × 15.7 m")
 
     (choice, expected) = each(("Keep mine", hers), ("Use theirs", theirs))
     answer_conflicts(tab, () => choice)
@@ -117,6 +117,23 @@ test "case 2: a size that's typed before any type is kept, until she goes back t
     type_times(tab)
     tab.type("Aircraft type", "Airbus A320")
     expect shown_size(tab) == ("", "")
+  })
+}
+
+test "a reload or Back doesn't put back a size without its type" with scenarios, test_tabs {
+  play(() => {
+    tab = three_stand_airport().ann.open_tab("/request")
+    for model in ["Learjet 75", "Airbus A320"] { tab.type("Aircraft type", model) }
+    type_size(tab, "35.8", "37.6")
+    if each(true, false) {
+      tab.reload()
+    } else {
+      tab.click("Stands")
+      tab.back()
+    }
+
+    expect tab.value("Aircraft type") == "" and shown_size(tab) == ("", "")
+    expect ["“Airbus A320", "35.8", "37.6”"].all(it => tab.has_text(css("#notices"), it))
   })
 }
 
@@ -193,12 +210,12 @@ fn Measures.give(edit self, model: Str) -> Meters {
   measure
 }
 
-test "after any steps, a form's size is blank or was given for the type that it shows" (seed: u64)
+test "after any steps, a form's size is blank or was given for the type that it shows"
     with scenarios, test_tabs {
   set_time_limit(5m)
   play(() => {
     Airport { office, ann, .. } = three_stand_airport()
-    var rng = random.new(seed), measures = Measures.of_listed_types()
+    var rng = random.new(u64(each(0..12))), measures = Measures.of_listed_types()
     id = book(
       ann,
       flying("Citation M2", measures.give("Citation M2"), measures.give("Citation M2")),
@@ -214,6 +231,7 @@ test "after any steps, a form's size is blank or was given for the type that it 
           }
 
           tab.type("Aircraft type", model)
+          if model == "Learjet 75" and rng.below(2) == 0 { tab.click(css("[role=option]")) }
           tab.focus("Registration")
         }
         3 | 4 => type_size(tab, "{measures.give(before)}", "{measures.give(before)}")

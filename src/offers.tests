@@ -385,14 +385,14 @@ test "whatever type came before, the form has the new type's size or else none"
   })
 }
 
-test "a size that the agent entered stays while they tidy the type's name"
+test "tidying a listed type's name keeps the size that was entered, and mending another's clears it"
     with scenarios, test_tabs {
   play(() => {
     tab = open_airport().ann.open_tab("/request")
-    (typed, key) = each(("Airbus A32", "0"), ("Gulfstream G550 ", "backspace"))
+    (typed, key, left) = each(("Airbus A32", "0", ""), ("Gulfstream G550 ", "backspace", "35.8"))
     tab.type("Aircraft type", typed)
     tab.type("Wingspan (m)", "35.8")
     tab.press_in("Aircraft type", key)
-    expect tab.value("Aircraft type") != typed and tab.value("Wingspan (m)") == "35.8"
+    expect tab.value("Aircraft type") != typed and tab.value("Wingspan (m)") == left
   })
 }

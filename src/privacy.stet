@@ -8,7 +8,7 @@ import server/backend { Now, Tx, User }
 import ../share/airport_time
 import ../share/flight { Airport, Note }
 import ../share/plan { Part, Plan }
-import ../share/request { Request, Visit }
+import ../share/request { Request, RequestForm, Visit }
 import ./access
 import ./alike { look_alike }
 import ./agencies
@@ -311,7 +311,7 @@ pub fn save_is_the_same(
   edit other_tx: Tx,
   id: Text,
   offered: Plan,
-  change: Edit<Request>,
+  change: Edit<RequestForm>,
   not_on_stand: Text?,
 ) -> ProofOnly<Bool> fails nothing {
   proved require look_alike_to(user, one, other) and identical(tx, other_tx)
@@ -320,7 +320,7 @@ pub fn save_is_the_same(
 
   if outcome(() => access.viewer(one, user)) is :replied(viewer)
       and outcome(() => parking.changeable(one, viewer, id, tx.now)) is :replied(saved)
-      and outcome(() => change.over(changes.request_of(viewer, saved))) is :replied(request) {
+      and outcome(() => changes.edited(change, viewer, saved)) is :replied(request) {
     prove identical(other.bookings.row(id), some(saved))
     if outcome(() => offers.stay_of(request.visit)) is :replied(stay) {
       alike.same_apron(one, other, viewer.agency_id, stay.start, id)

@@ -1,6 +1,5 @@
 // Proves that what an agent is shown agrees with what they can then save. Nothing calls this code.
 // Each function asks for a quote and then acts on it, by the same exports that the page calls.
-import calls { Edit }
 import server/backend { Tx, User }
 import ../share/airport_time
 import ../share/flight { Flight }
@@ -10,7 +9,7 @@ import ../share/sizes { Dimensions }
 import ./access { Viewer }
 import ./apron
 import ./booking { Booking }
-import ./changes
+import ./changes { edit_of }
 import ./nearby
 import ./offers
 import ./parking
@@ -206,7 +205,7 @@ pub fn offer_is_what_is_saved(
     edit tx,
     id,
     accepted,
-    Edit.of(current, asked),
+    edit_of(current, asked),
     quote.frees_stand,
   ) catch _ {
     return proof_only(quote.offer != accepted or has_nowhere_to_wait(accepted, flight))
@@ -260,7 +259,7 @@ pub fn suggestion_can_be_saved(
   wanted = Request { visit: typed(visit.size, shown.stay()), flight }
   prove offers.stay_of(wanted.visit) == shown.stay()
   ticked = saved.plan.stand_at(tx.now)
-  _ = changes.save(user, edit db, edit tx, id, shown, Edit.of(current, wanted), ticked) catch _ {
+  _ = changes.save(user, edit db, edit tx, id, shown, edit_of(current, wanted), ticked) catch _ {
     return proof_only(false)
   }
 
@@ -366,7 +365,7 @@ fn saved_instead(
 
   wanted = Request { visit: typed(asked.visit.size, other.stay()), flight: asked.flight }
   ticked = saved.plan.stand_at(tx.now)
-  _ = changes.save(user, edit db, edit tx, id, other, Edit.of(current, wanted), ticked) catch _ {
+  _ = changes.save(user, edit db, edit tx, id, other, edit_of(current, wanted), ticked) catch _ {
     return none
   }
 

@@ -55,7 +55,7 @@ fn make_call(edit db: State, edit tx: Tx, call: Call) {
     :convert => parking.convert(user, edit db, edit tx, seen)
     :cancel => parking.cancel(user, edit db, edit tx, seen, "")
     :lengthen => {
-      change = Edit.of(
+      change = changes.edit_of(
         request("SX-ANN", "02T10:00", "04T18:00"),
         request("SX-ANN", "02T10:00", "04T19:00"),
       )

@@ -174,7 +174,7 @@ test "a time only gets into the book if it's a whole minute, as it will be shown
     offer = Plan.full_stay(Stop { stand_id, period })
 
     // These are the calls that take a time.
-    edited = Edit.of(ann.send(Server.changes.current(id)), wanted)
+    edited = changes.edit_of(ann.send(Server.changes.current(id)), wanted)
     agency_id = ann.send(Server.agencies.list())[0].id
     reply = match each(0..3) {
       0 => ann.post_call(Server.parking.book(offer, wanted, agency_id))

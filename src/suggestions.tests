@@ -1,5 +1,4 @@
 // Checks offers and suggestions against a slow model, which asks for every time within reach.
-import calls { Edit }
 import random { Rng }
 import server/backend { fake_user }
 import server/private_rows { Private }
@@ -201,7 +200,7 @@ test "a change is shown its offer or else the nearest times, and each can be sav
       edit tx,
       "own",
       plan,
-      Edit.of(current, wanted),
+      changes.edit_of(current, wanted),
       ticked,
     )
     expect after.bookings.get("own")?.plan == plan

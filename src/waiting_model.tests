@@ -74,7 +74,7 @@ fn do_as_usual(edit db: State, edit tx: Tx, step: Step) {
     else => {
       offer = changes.quote(user, db, tx.now, held.id, step.wanted.visit).offer
         else fail calls.invalid("")
-      change = Edit.of(changes.current(user, db, tx.now, held.id), step.wanted)
+      change = changes.edit_of(changes.current(user, db, tx.now, held.id), step.wanted)
       _ = changes.save(user, edit db, edit tx, held.id, offer, change, held.plan.stand_at(tx.now))
     }
   }
@@ -125,7 +125,7 @@ fn Clerk.retype(edit self, at: Int, now: Moment) -> Bool {
     if offer is :drop_and_go(_) and waits_at.is_empty() { return false }
     if offer is :drop_and_go(_) or held is none { request.flight.waits_at = waits_at }
     if held?.reservation.id is some(id) {
-      change = Edit.of(changes.current(user, @db, now, id), request)
+      change = changes.edit_of(changes.current(user, @db, now, id), request)
       _ = changes.save(user, edit @db, edit tx, id, offer, change)
       @swaps += 1
     } else {

@@ -4,6 +4,7 @@ import editing { Draft }
 import router
 import widgets/toasts
 import ../../share/flight { Airport }
+import ../../share/request { RequestForm }
 import ../../src/changes
 import ../../src/stands
 import ../../src/waiting
@@ -14,10 +15,12 @@ import ./request_form { Answer, RequestFields, StandsThatFit }
 view ChangeScreen(id: Text) at "/bookings/{id}/change" in Shell {
   live current = await Server.changes.current(id)
   live all_stands = await Server.stands.list()
-  var draft = Draft.of(@current)
+  var draft = Draft.of(RequestForm(@current))
+  var opened_with = @current.aircraft()
   var waits_at = ""
-  live quote = Server.changes.quote(id, @draft.visit.value(), @draft.flight.registration.text())
-  live is_same_visit = @draft.visit.value() == @current.visit
+  live visit = request_form.visit_in(@draft)
+  live quote = Server.changes.quote(id, @visit, @draft.flight.registration.text())
+  live is_same_visit = @visit == @current.visit
 
   <title>"Change {@current.flight.registration}"</title>
   <header>
@@ -38,7 +41,15 @@ view ChangeScreen(id: Text) at "/bookings/{id}/change" in Shell {
       router.push("/bookings/{id}")
     }
   >
-    <div class="card"><RequestFields request={edit @draft}/></div>
+    <div class="card">
+      <RequestFields request={edit @draft}>
+        if @current.aircraft() != @opened_with {
+          <small class="both muted">
+            "Now booked as {@current.flight.model} · {@current.visit.size.label()}"
+          </small>
+        }
+      </RequestFields>
+    </div>
     <div class="stack result">
       <Answer
         request={edit @draft}
@@ -56,7 +67,7 @@ view ChangeScreen(id: Text) at "/bookings/{id}/change" in Shell {
           }
         </button>
       </Answer>
-      if not @is_same_visit and @draft.visit.value() is some(visit) {
+      if not @is_same_visit and @visit is some(visit) {
         if visit.size == @current.visit.size and join_list.lacks_full_stay(@quote) {
           <JoinList
             waits_at={edit @waits_at}

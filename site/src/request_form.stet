@@ -6,7 +6,8 @@ import time
 import widgets/combobox { Combobox }
 import ../../share/airport_time
 import ../../share/plan { Plan }
-import ../../share/request { Request, Visit }
+import ../../share/request { Aircraft, RequestForm, Visit }
+import ../../share/sizes { Meters }
 import ../../src/offers { Quote }
 import ../../src/schedule
 import ../../src/stands { ListedStand }
@@ -16,7 +17,17 @@ import ./layout { Field }
 import ./not_on_stand { NotOnStandBox }
 import ./suggestions
 
-pub view RequestFields(edit request: Draft<Request>) {
+// This is none until the size and both times can be read.
+pub fn visit_in(request: Draft<RequestForm>) -> Visit? {
+  Visit {
+    size: try request.aircraft[0].size.value(),
+    arrival: try request.arrival.value(),
+    departure: try request.departure.value(),
+  }
+}
+
+// `children` goes under the aircraft's fields.
+pub view RequestFields(edit request: Draft<RequestForm>, children: view()) {
   <div class="field-pairs">
     <div class="both">
       <Field
@@ -27,18 +38,22 @@ pub view RequestFields(edit request: Draft<Request>) {
         autocomplete="off"
       />
     </div>
-    <div class="both"><AircraftPicker request={edit @request}/></div>
-    <Field
-      label="Wingspan (m)"
-      value={edit @request.visit.size.wingspan}
-      inputmode="decimal"
-      required
-    />
-    <Field label="Length (m)" value={edit @request.visit.size.length} inputmode="decimal" required/>
+    <div class="both">
+      <div
+        class="field-pairs"
+        role="group"
+        aria-label="Aircraft"
+        form-part={edit @request.aircraft}
+      >
+        // allow(old-index): the list only ever has this one.
+        <AircraftFields aircraft={edit @request.aircraft[0]}/>
+        children()
+      </div>
+    </div>
     <div class="both">
       <Field
         label="Arrival (Greek time)"
-        value={edit @request.visit.arrival}
+        value={edit @request.arrival}
         type="datetime-local"
         required
       />
@@ -46,7 +61,7 @@ pub view RequestFields(edit request: Draft<Request>) {
     <div class="both">
       <Field
         label="Departure (Greek time)"
-        value={edit @request.visit.departure}
+        value={edit @request.departure}
         type="datetime-local"
         required
       />
@@ -58,45 +73,75 @@ pub view RequestFields(edit request: Draft<Request>) {
   </div>
 }
 
-// A listed type fills in its size, which goes when the type does. If it stayed, a larger aircraft
-// could be booked at a smaller one's size.
-view AircraftPicker(edit request: Draft<Request>) {
-  live typed = @request.flight.model.text()
+// A size goes when its type does. If it stayed, a larger aircraft could be booked at a smaller
+// one's size.
+view AircraftFields(edit aircraft: Draft<Aircraft>) {
+  live typed = @aircraft.model.text()
+
+  // The wingspan and length that were there before any type. They're only kept until the agent
+  // picks a type or leaves its field, and come back if the name reads as a listed one on the way.
+  var typed_first: (Text, Text)? = none
 
   fn retype(model: Str) {
-    (size_before, listed_size) = (suggestions.size_of(@typed), suggestions.size_of(model))
-    editing.enter(edit @request.flight.model, model)
-    if listed_size == size_before { return }
+    if @typed.is_blank() {
+      @typed_first = (@aircraft.size.wingspan.text(), @aircraft.size.length.text())
+    }
 
+    (size_before, listed_size) = (suggestions.size_of(@typed), suggestions.size_of(model))
+    editing.enter(edit @aircraft.model, model)
     if listed_size is some(size) {
-      @request.visit.size.set(size)
+      if size != size_before { @aircraft.size.set(size) }
     } else {
-      editing.enter(edit @request.visit.size.wingspan, "")
-      editing.enter(edit @request.visit.size.length, "")
+      (wingspan, length) = @typed_first else ("", "")
+      enter_meters(edit @aircraft.size.wingspan, wingspan)
+      enter_meters(edit @aircraft.size.length, length)
     }
   }
 
-  <label>
-    "Aircraft type"
-    <Combobox
-      text={@typed}
-      options={suggestions.aircraft_like(@typed)}
-      form-part={edit @request.flight.model}
-      required
-      on.input={retype(value)}
-      on.pick={
-        editing.enter(edit @request.flight.model, value.name)
-        @request.visit.size.set(value.size)
-      }
-    >
-      view row(option) {
-        {option.name} <span class="muted end">" {option.size.label()}"</span>
-      }
-    </Combobox>
-  </label>
+  <div class="both">
+    <label>
+      "Aircraft type"
+      <Combobox
+        text={@typed}
+        options={suggestions.aircraft_like(@typed)}
+        form-part={edit @aircraft.model}
+        required
+        on.input={retype(value)}
+        on.blur={@typed_first = none}
+        on.pick={
+          @typed_first = none
+          @aircraft.set(Aircraft { model: value.name, size: value.size })
+        }
+      >
+        view row(option) {
+          {option.name} <span class="muted end">" {option.size.label()}"</span>
+        }
+      </Combobox>
+    </label>
+  </div>
+  <MetersField label="Wingspan (m)" meters={edit @aircraft.size.wingspan}/>
+  <MetersField label="Length (m)" meters={edit @aircraft.size.length}/>
 }
 
-view AirportPicker(edit request: Draft<Request>) {
+// After a reload or Back, the page would fill in a field that's tied to the draft, but not the
+// type's, and so give one type's size to another. It only quotes what a handler has stored.
+view MetersField(label: Str, edit meters: Draft<Meters>) {
+  <Field
+    label={label}
+    value={@meters.text()}
+    form-part={edit @meters}
+    on.input={enter_meters(edit @meters, value)}
+    inputmode="decimal"
+    required
+  />
+}
+
+// Greeks write a decimal comma.
+fn enter_meters(edit meters: Draft<Meters>, typed: Str) {
+  editing.enter(edit meters, typed.replace(",", "."), shown: typed)
+}
+
+view AirportPicker(edit request: Draft<RequestForm>) {
   live typed = @request.flight.waits_at.text()
 
   <div>
@@ -118,14 +163,14 @@ view AirportPicker(edit request: Draft<Request>) {
 
 // `children` is the button that accepts the offer. `is_held` says that the booking has it already.
 pub view Answer(
-  edit request: Draft<Request>,
+  edit request: Draft<RequestForm>,
   quote: Quote?,
   all_stands: List<ListedStand>,
   is_held: Bool = false,
   children: view(),
 ) {
   <div class="stack answer" aria-live="polite">
-    if @request.visit.value() is none {
+    if visit_in(@request) is none {
       <div class="placeholder">
         <Icon name={icons.square_parking}/>
         <p class="muted">"Enter the aircraft's size and its times, and you'll see what's free."</p>
@@ -150,7 +195,7 @@ pub view Answer(
 }
 
 // Choosing one only fills in its times, so that the agent sees its stops before accepting.
-view NearbyTimes(edit request: Draft<Request>, nearby: List<Plan>) {
+view NearbyTimes(edit request: Draft<RequestForm>, nearby: List<Plan>) {
   <h3>"The nearest times that work"</h3>
   <ul class="list">
     for plan in nearby key plan.stay() {
@@ -162,8 +207,8 @@ view NearbyTimes(edit request: Draft<Request>, nearby: List<Plan>) {
           type="button"
           aria-label="Use {airport_time.from_to(stay)}"
           on.click={
-            @request.visit.arrival.set(airport_time.local(stay.start))
-            @request.visit.departure.set(airport_time.local(stay.end))
+            @request.arrival.set(airport_time.local(stay.start))
+            @request.departure.set(airport_time.local(stay.end))
           }
         >
           "Use these times"

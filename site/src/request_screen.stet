@@ -2,7 +2,9 @@
 import editing { Draft }
 import router
 import widgets/toasts
-import ../../share/request { Request }
+import ../../share/flight { Airport }
+import ../../share/plan { Plan }
+import ../../share/request { RequestForm }
 import ../../src/agencies { ListedAgency }
 import ../../src/offers
 import ../../src/parking
@@ -15,12 +17,23 @@ import ./request_form { Answer, RequestFields, StandsThatFit }
 view RequestScreen() at "/request" in Shell {
   live own_agencies = await Server.agencies.list()
   live all_stands = await Server.stands.list()
-  var draft = Draft<Request>.blank()
+  var draft = Draft<RequestForm>.blank().preset((edit new) => _ = new.aircraft.add())
   var chosen_agency = ""
   var waits_at = ""
   live agency_id = if @own_agencies is [only] { only.id } else { @chosen_agency }
-  live quote =
-    Server.offers.quote(@draft.visit.value(), @draft.flight.registration.text(), @agency_id)
+  live visit = request_form.visit_in(@draft)
+  live quote = Server.offers.quote(@visit, @draft.flight.registration.text(), @agency_id)
+
+  fn book(offer: Plan, filled: RequestForm, agency_id: Text) {
+    id = await Server.parking.book(offer, filled.request(), agency_id)
+    toasts.show("It's booked.", kind: :success)
+    router.push("/bookings/{id}")
+  }
+
+  fn join(filled: RequestForm, agency_id: Text, waits_at: Airport) {
+    id = await Server.waiting.for_request(filled.request(), agency_id, waits_at)
+    await join_list.show_new_entry(id)
+  }
 
   <title>"Request a stand"</title>
   <h1>"Request a stand"</h1>
@@ -30,9 +43,7 @@ view RequestScreen() at "/request" in Shell {
     key={1}
     on.submit={
       offer = @quote?.offer else return
-      id = await Server.parking.book(offer, form)
-      toasts.show("It's booked.", kind: :success)
-      router.push("/bookings/{id}")
+      await book(offer, form)
     }
   >
     <div class="card stack">
@@ -49,20 +60,12 @@ view RequestScreen() at "/request" in Shell {
           }
         </button>
       </Answer>
-      if @draft.visit.value() is not none and join_list.lacks_full_stay(@quote) {
+      if @visit is not none and join_list.lacks_full_stay(@quote) {
         <JoinList waits_at={edit @waits_at} remark="An entry reserves nothing.">
-          <button
-            type="button"
-            on.click={
-              id = await Server.waiting.for_request(form)
-              await join_list.show_new_entry(id)
-            }
-          >
-            "Join the waiting list"
-          </button>
+          <button type="button" on.click={await join(form)}>"Join the waiting list"</button>
         </JoinList>
       }
-      if @draft.visit.value() is some(visit) {
+      if @visit is some(visit) {
         <StandsThatFit visit={visit} offer={@quote?.offer}/>
       }
     </div>
