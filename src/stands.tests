@@ -1,10 +1,11 @@
 import test_tabs { BrowserTab, css }
-import server/scenarios { TestClient, wait }
+import server/scenarios { TestClient, checkpoint, consistently, wait }
 import ../share/airport_time { wall }
 import ./account { signed_in }
 import ./agencies { agent }
 import ./airport {
   Airport, anns_full_stay, anns_stops, book, held, offered, open_airport, request, cancel, seen,
+  three_stand_airport,
 }
 import ./clearing {
   case_1, case_3, case_4, is_closed, stand_id, three_stands, two_due_on_tuesday, visit,
@@ -264,6 +265,72 @@ test "each stop that's under way has its own box, which starts unticked" with sc
     tab.click("Yes, close it")
     tab.visit("/bookings/{first}")
     expect tab.has_text(css(".history"), "Admin confirmed that the aircraft was not on stand 2")
+  })
+}
+
+// SX-A has stand 2 from Tuesday 10:00 until next Monday 18:00. At this time on Tuesday, the
+// coordinator asks to close that stand for the Monday.
+fn ask_to_close_under_long_stay(office: TestClient, time: Str) -> (Text, BrowserTab) {
+  id = visit("A", "02T10:00", "08T18:00")
+  wait_until("02T{time}")
+  tab = office.open_tab("/stands/{stand_id(office, "2")}")
+  close_by_form(tab, "08T08:00", "08T20:00")
+  expect shown_fates(tab) == ["Full stay moves to stand 3"]
+  (id, tab)
+}
+
+const box = "The aircraft is not on stand 2"
+
+test "a closure only moves a parked aircraft with a tick, which its history records"
+    with scenarios, test_tabs {
+  play(() => {
+    Airport { office, bo, .. } = three_stand_airport()
+    (id, tab) = ask_to_close_under_long_stay(office, "12:00")
+    since = checkpoint()
+    tab.click("Yes, close it")
+    expect offered(bo, request("SX-BO", "02T12:30", "02T16:00")) == ["3: Tue 2 Mar, 12:30 – 16:00"]
+    expect tab.has_text(css(".form-error"), "SX-A is due on its stand now, so nothing was saved.")
+    expect not tab.is_checked(box) and not is_closed(office)
+
+    tab.click(box)
+    tab.click("Yes, close it")
+    expect held(office, id) == ["3: Tue 2 Mar, 10:00 – Mon 8 Mar, 18:00"] and is_closed(office)
+    tab.visit("/bookings/{id}")
+    expect tab.texts(css(".history li:last-child small")).last()
+      == "Admin confirmed that the aircraft was not on stand 2"
+    expect consistently(1m, () => since.outgoing_calls("MAIL").is_empty())
+  })
+}
+
+test "a move is shown afresh, with its box, if its stop has begun since it was shown"
+    with scenarios, test_tabs {
+  play(() => {
+    office = three_stand_airport().office
+    (id, tab) = ask_to_close_under_long_stay(office, "09:58")
+    expect tab.count(css("dialog input[type=checkbox]")) == 0
+    is_late = each(false, true)
+    wait_until(if is_late { "02T10:01" } else { "02T09:59" })
+    tab.click("Yes, close it")
+    expect is_closed(office) != is_late and held(office, id)[0].starts_with("2") == is_late
+    if is_late {
+      expect tab.has_text(css("dialog[open]"), "nothing was saved") and not tab.is_checked(box)
+      expect shown_fates(tab) == ["Full stay moves to stand 3"]
+    }
+  })
+}
+
+test "a pick-up moves with no box while the drop-off is under way" with scenarios, test_tabs {
+  play(() => {
+    office = three_stand_airport().office
+    id = case_3()
+    wait_until("02T10:30")
+    tab = office.open_tab("/stands/{stand_id(office, "2")}")
+    close_by_form(tab, "03T08:00", "03T20:00")
+    expect shown_fates(tab) == ["Pick-up moves to stand 3"]
+    expect tab.count(css("dialog input[type=checkbox]")) == 0
+    tab.click("Yes, close it")
+    expect held(office, id) == ["2: Tue 2 Mar, 10:00 – 11:00", "3: Wed 3 Mar, 17:00 – 18:00"]
+    expect office.send(Server.bookings.one(id)).history[1].not_on_stand is none
   })
 }
 
