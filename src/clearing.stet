@@ -57,7 +57,7 @@ pub fn carry_out(
   claim succeeds
     == (effects_of(old db, viewer, closed, now) == shown and are_ticked(shown, not_on_stand))
   claim if succeeds { does_just(old db, db, shown, closed, now) }
-  claim if succeeds { cancels_nobody_parked(old db, db, now, not_on_stand) }
+  claim if succeeds { keeps_parked_stands(old db, db, now, not_on_stand) }
   claim identical(db, State { ..old db, bookings: db.bookings, history: db.history })
   claim serving.keeps_history(old db, db) and serving.has_same_caller(old tx, tx)
 

@@ -81,17 +81,20 @@ pub spec fn are_ticked(effects: [Effect], not_on_stand: [Text]) -> Bool {
   }
 }
 
-// No booking is canceled from under an aircraft, unless that was said not to be on its stand.
-pub spec fn cancels_nobody_parked(
+// Every stop that's under way is still held, on its own stand, unless the aircraft was said not to
+// be there.
+pub spec fn keeps_parked_stands(
   start: State,
   db: State,
   now: Moment,
   not_on_stand: [Text],
 ) -> Bool {
   every id: Text {
-    if start.bookings.row(id) is some(was) and db.bookings.row(id)?.is_canceled != false {
+    if start.bookings.row(id) is some(was) {
       every stop in [was.plan.first(), was.plan.last()] {
-        if was.holds(stop) and stop.period.has(now) { not_on_stand.has(stop.stand_id) }
+        if was.holds(stop) and stop.period.has(now) and not not_on_stand.has(stop.stand_id) {
+          db.bookings.row(id) is some(booking) and booking.holds(stop)
+        }
       }
     }
   }

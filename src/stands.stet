@@ -107,7 +107,7 @@ export mutation close(
     user.role >= Role.coordinator.rank()
       and shown == clearing.effects_of(old db, access.viewer(old db, user), closed, now)
       and clearing.does_just(old db, db, shown, closed, now)
-      and clearing.cancels_nobody_parked(old db, db, now, not_on_stand)
+      and clearing.keeps_parked_stands(old db, db, now, not_on_stand)
       and clearing.has_closed(old db, db, closed, reason, now)
   }
 
