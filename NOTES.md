@@ -1,7 +1,7 @@
 # Notes
 
 ## Open questions about the spec
-- Closing a stand can cancel a booking while one of its stops is under way, which the ticket doesn't mention. Rule 14 is kept, so that closure is refused until the coordinator ticks that the aircraft isn't on its stand. If it is there, they have to change its booking first. Should a closure shorten such a stay instead?
+None.
 
 ## Rules that must always hold
 1. Every stop that isn't over is on a stand that's wide enough and long enough for the size that its booking has now.
@@ -25,6 +25,7 @@
 19. A stand is closed and the bookings in its way are dealt with together, or nothing changes.
 20. Closing moves and cancels only what the coordinator was shown. The waiting list is then served as usual.
 21. The forms never save an aircraft with a size that's left over from another type.
+22. A closure never frees the stand that an aircraft is due on at that moment, unless the coordinator confirms that it isn't there.
 
 ## Who may see and do what
 | Who | Sees | Does |
@@ -68,7 +69,7 @@
 - A booking can be canceled until its departure, since the aircraft may never have come. The book goes by the plan, and doesn't know where an aircraft really is.
 - While one of a booking's stops is under way, canceling it or giving it a new arrival needs a ticked box that names the stand, even for a coordinator. The server goes by its own clock, and a tick for another stand doesn't count. The box starts unticked, and isn't shown at other times or for other changes. The history shows who confirmed it.
 - Converting, moving and canceling are refused if the booking's stops, registration or size have changed since the person saw them. A new note, type or waiting airport doesn't stop them.
-- A move keeps a stop's times, so the new stand has to be free for all of it and allow a stop that short. That goes for a parked aircraft too.
+- A move keeps a stop's times, so the new stand has to be free for all of it and allow a stop that short. That goes for a parked aircraft too, and moving one by hand needs no tick.
 - Raising a stand's shortest stop doesn't change the stops that are already booked.
 - Accepting two short stops needs the name of the airport where the aircraft will wait.
 - "Still to arrive today" counts visits that haven't begun, and not aircraft that are coming back for a pick-up.
@@ -83,8 +84,9 @@
 - A stop is in a closure's way if it's on that stand, overlaps the closure and isn't over. A closure with none is saved at once. Otherwise the coordinator is shown what would become of each booking, and nothing is saved until they confirm.
 - The bookings are taken one at a time, in the order in which their first stops in the way begin. Room that one gives up can go to a later one, and the waiting list is only served once the stand is closed.
 - Each stop in the way moves to the smallest other stand that it could be moved to by hand, even if it's under way. If any can't, the whole booking is canceled with the closure's reason, and none of its stops moves.
-- Confirming saves nothing, and shows the list afresh, if its bookings or their registrations, stops or fates have changed, even if nothing is in the way any longer. So it does if a stop has begun or ended for a booking that would be canceled.
-- Each booking that would be canceled while one of its stops is under way, on any stand, has its own box to tick. A list that's shown afresh starts unticked.
+- A closure never shortens a stay, since its agent has to agree. The coordinator changes that booking first.
+- Confirming saves nothing, and shows the list afresh, if its bookings or their registrations, stops or fates have changed, even if nothing is in the way any longer. So it does if a stop that would be moved or canceled has begun or ended.
+- Each stop that's under way, on any stand, and would be moved or canceled has its own box to tick, and the history shows who confirmed it. A pick-up that moves during its drop-off needs none. A list that's shown afresh starts unticked.
 - Each booking gets one line in its history, even if both of its stops move.
 - A booking that a closure cancels has its registration, the stops that it had, the reason and a link mailed to the people that the waiting list would mail. A move sends no mail, and nor does canceling by hand.
 

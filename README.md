@@ -12,7 +12,7 @@ Open http://127.0.0.1:8081 and sign in. List the stands under Stands, and add an
     stet test --scripts     # runs the tests, and then the built server
 
 ## Limits
-- The book can't know where an aircraft really is. Canceling, or giving a new arrival, while a stop is under way needs a tick to say that the aircraft isn't on its stand. The book takes the person's word for that, and records whose it was.
+- The book can't know where an aircraft really is. Canceling, giving a new arrival, or having a closure move it while a stop is under way needs a tick to say that the aircraft isn't on its stand. The book takes the person's word for that, and records whose it was.
 - A parked aircraft moves only to a stand that's free for its whole stop, including the part that has passed. Otherwise, end the visit and book the rest as another.
 - A closure never shortens a stay. One that it overlaps by a minute is moved or canceled whole, so change that booking first if it should only leave earlier.
 - Confirming a closure sends back its whole list, and a call can be 2 MB, which is some 5,000 full stays, or fewer pairs. Beyond that, close the stand in parts. Moving 1,000 bookings takes 0.3 s, and 4,000 take 5 s.
@@ -44,7 +44,7 @@ These limits apply to all of the proofs.
 - A request or a change is saved, with the accepted times and size, whenever the search finds those times and no rule refuses it. It's refused if it's past, over 30 days long, over a year ahead or not theirs to make, if a pair has nowhere to wait, if it overlaps the aircraft's other visit, or if it needs the tick below and lacks it. A refusal changes nothing. Saving the flight's details is only tested.
 - Changing anything but the times or the size leaves the stops alone.
 - Once a visit has begun, a new departure or size leaves a parked aircraft on its stand. One that's away keeps its drop-off, and isn't given a pick-up that has already begun. If only the size is new, and it fits the stops that aren't over, they stay as they are.
-- Canceling, changing and converting never free the stand that an aircraft is due on at that moment, unless someone ticks that it isn't on that stand. An earlier departure can still free it a minute later, and a move or a closure can put it on another stand, with no tick.
+- Canceling, changing and converting never free the stand that an aircraft is due on at that moment, unless someone ticks that it isn't on that stand. An earlier departure can still free it a minute later, and a move by hand can put it on another stand, with no tick.
 - Its agency or a coordinator can convert a pair exactly when a full stay is open and the drop-off isn't over. Once the aircraft has landed, that has to be on its own stand. Converting keeps the arrival, the departure, the size and the flight, and a refusal keeps both stops.
 - Its agency or a coordinator can cancel a booking until its departure, with the tick if a stop is under way. That gives up the whole booking.
 - A coordinator can move a stop exactly when it isn't over and the new stand has room for all of it. Only that stop's stand changes.
@@ -66,7 +66,7 @@ These limits apply to all of the proofs.
 - Only a coordinator sees what a closure would do, or makes one.
 - A closure is saved only if the list that was confirmed still says just what would happen. Each booking on it is then moved or canceled as it says, and no other booking changes. The stand gains just that closure, with no stop left in its way.
 - Only a booking with a stop in the way is touched. A move is to another stand that has room, and keeps the booking's times, size and flight, and any stop that isn't in the way.
-- A booking is only canceled during one of its stops if the coordinator ticks that the aircraft isn't on that stand.
+- A stop that's under way is only moved or canceled if the coordinator ticks that the aircraft isn't on that stand.
 - A booking should be canceled only if one of its stops can't move. The function that decides this for one booking is proved, but that the closure follows it for each booking, in the right order, is only tested.
 - It's also only tested that a list which is still right can be confirmed, that a refusal saves nothing, that a move gets the smallest stand, and that the list shows the right registration and agency.
 

@@ -14,11 +14,18 @@ import ./serving
 import ./state { State, agency_name }
 import ./waiting_mail
 
-// `due_on` is the stand of a stop that's under way, which canceling would free.
-pub type Fate = moved(Plan) | canceled(due_on: Text?)
+pub type Fate = moved(Plan) | canceled
 
 // What becomes of one booking, as the coordinator is shown it. `plan` is what it had before.
-pub data Effect { key id: Text, registration: Text, agency: Text, plan: Plan, fate: Fate }
+// `frees_stand` is the stand that the aircraft is due on now, if that stop is moved or canceled.
+pub data Effect {
+  key id: Text,
+  registration: Text,
+  agency: Text,
+  plan: Plan,
+  fate: Fate,
+  frees_stand: Text?,
+}
 
 fn is_in_way(stop: Stop, closed: Stop, now: Moment) -> Bool {
   // The code and its claims both rely on this, so it's stated a second way.
@@ -68,18 +75,18 @@ pub fn carry_out(
   }
 
   for effect in effects {
-    Effect { id, registration, plan, fate, .. } = effect
+    Effect { id, registration, plan, fate, frees_stand, .. } = effect
+    if frees_stand is some(stand_id) and not not_on_stand.has(stand_id) {
+      fail calls.invalid(
+        "{registration} is due on its stand now, so nothing was saved. If it isn't there, tick its box."
+      )
+    }
+
     booking = db.bookings.get(id) else panic("a booking is never erased")
     match fate {
-      :moved(_) => parking.record(edit db, edit tx, id, booking, :moved)
-      :canceled(due_on) => {
-        if due_on is some(stand_id) and not not_on_stand.has(stand_id) {
-          fail calls.invalid(
-            "{registration} is due on its stand now, so nothing was saved. If it isn't there, tick its box."
-          )
-        }
-
-        parking.record(edit db, edit tx, id, booking, :canceled, reason, due_on)
+      :moved(_) => parking.record(edit db, edit tx, id, booking, :moved, not_on_stand: frees_stand)
+      :canceled => {
+        parking.record(edit db, edit tx, id, booking, :canceled, reason, frees_stand)
         agency_id = booking.agency_id()
         waiting_mail.tell_of_closure(db, edit tx, agency_id, id, registration, plan, reason)
       }
@@ -108,12 +115,14 @@ fn clear(edit db: State, viewer: Viewer, closed: Stop, now: Moment) -> List<Effe
     if saved.is_canceled or not has_stop_in_way(saved.plan, closed, now) { continue }
 
     flight = access.flight(viewer, saved) else panic("a coordinator sees every flight")
+    fate = fate_of(db, id, saved, closed, now)
     effect = Effect {
       id,
       registration: flight.registration,
       agency: agency_name(db.agencies, saved),
       plan: saved.plan,
-      fate: fate_of(db, id, saved, closed, now),
+      fate,
+      frees_stand: stand_freed(saved.plan, fate, now),
     }
 
     db.bookings.put(id, with_fate(saved, effect.fate))
@@ -126,24 +135,25 @@ fn clear(edit db: State, viewer: Viewer, closed: Stop, now: Moment) -> List<Effe
 fn with_fate(saved: Booking, fate: Fate) -> Booking {
   match fate {
     :moved(plan) => Booking { ..saved, plan }
-    :canceled(_) => Booking { ..saved, is_canceled: true }
+    :canceled => Booking { ..saved, is_canceled: true }
   }
 }
 
+fn stand_freed(plan: Plan, fate: Fate, now: Moment) -> Text? {
+  under_way = try plan.stop_at(now)
+  if fate is :moved(moved) and moved.has(under_way) { none } else { under_way.stand_id }
+}
+
 fn fate_of(db: State, id: Str, saved: Booking, closed: Stop, now: Moment) -> Fate {
-  claim (result is :canceled(_)) == any stop in [saved.plan.first(), saved.plan.last()] {
+  claim (result is :canceled) == any stop in [saved.plan.first(), saved.plan.last()] {
     is_trapped(db, id, saved.size, stop, closed, now)
   }
 
-  claim match result {
-    :moved(plan) => is_moved_clear(db, id, saved, plan, closed, now)
-    :canceled(due_on) => due_on == saved.plan.stand_at(now)
-  }
+  claim if result is :moved(plan) { is_moved_clear(db, id, saved, plan, closed, now) }
 
-  canceled = Fate.canceled(saved.plan.stand_at(now))
-  first = out_of_way(db, id, saved.size, saved.plan.first(), closed, now) else return canceled
+  first = out_of_way(db, id, saved.size, saved.plan.first(), closed, now) else return :canceled
   :drop_and_go(pair) = saved.plan else return :moved(:full_stay(first))
-  last = out_of_way(db, id, saved.size, pair.pick_up, closed, now) else return canceled
+  last = out_of_way(db, id, saved.size, pair.pick_up, closed, now) else return :canceled
   :moved(:drop_and_go(Pair { drop_off: first, pick_up: last }))
 }
 

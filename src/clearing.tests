@@ -64,7 +64,7 @@ pub fn fates(office: TestClient) -> List<Text> {
   preview(office).map(effect => match effect.fate {
     :moved(plan) =>
       "{effect.registration} to {stops(office, plan).map(it => Text(it.cut(':').0)).join(" and ")}"
-    :canceled(_) => "{effect.registration} canceled"
+    :canceled => "{effect.registration} canceled"
   })
 }
 
@@ -191,7 +191,8 @@ test "a stop that's over or canceled isn't in the way, and a parked aircraft nee
 
     // Stand 3 has been free since 10:00.
     wait_until("03T11:00")
-    expect preview(office).map(it => it.fate) == [Fate.canceled(stand_id(office, "2"))]
+    [effect] = preview(office) else never
+    expect effect.fate is :canceled and effect.frees_stand == stand_id(office, "2")
   })
 }
 
@@ -375,12 +376,14 @@ test "a stop that's under way is only canceled with a tick for its own stand" wi
   })
 }
 
-test "a parked aircraft moves with no tick, and keeps a drop-off that's over" with scenarios {
+test "a parked aircraft only moves with a tick for the stand that it leaves, and keeps a drop-off that's over"
+    with scenarios {
   play(() => {
     office = three_stands()
     id = case_3()
     wait_until("03T17:30")
-    office.send(confirming(office))
+    expect office.send(confirming(office, ["3"])) fails e and e.message.starts_with("SX-A is due")
+    office.send(confirming(office, ["2"]))
     expect held(office, id) == ["2: Tue 2 Mar, 10:00 – 11:00", "3: Wed 3 Mar, 17:00 – 18:00"]
   })
 }

@@ -54,8 +54,9 @@ pub fn close_by_hand(edit db: State, edit tx: Tx, closed: Stop) -> List<Text> {
   queue.sort()
   for (_, id) in queue {
     held = db.bookings.get(id) else never
-    var moved = some(copy held.plan)
+    var moved = some(copy held.plan), towed_from: Text? = none
     for (part, stop) in parts_in_way(held, closed, tx.now) {
+      if stop.period.start <= tx.now { towed_from = stop.stand_id }
       moved = if smallest_other(db, id, held.size, stop) is some(to) {
         moved?.moved(part, to)
       } else {
@@ -64,7 +65,7 @@ pub fn close_by_hand(edit db: State, edit tx: Tx, closed: Stop) -> List<Text> {
     }
 
     if moved is some(plan) {
-      parking.save(edit db, edit tx, id, Booking { ..held, plan }, :moved)
+      parking.save(edit db, edit tx, id, Booking { ..held, plan }, :moved, not_on_stand: towed_from)
     } else {
       (canceled, due_on) = (Booking { ..held, is_canceled: true }, held.plan.stand_at(tx.now))
       parking.save(edit db, edit tx, id, canceled, :canceled, "Repairs", due_on)
@@ -161,7 +162,8 @@ test "the drawn closures move and cancel full stays, pairs and stops that are un
   for is_pair in [false, true] {
     alike = effects.filter(it => (it.plan is :drop_and_go(_)) == is_pair)
     expect alike.count(it => it.fate is :moved(_)) >= 10
-    expect alike.count(it => it.fate is :canceled(none)) >= 10
-    expect alike.count(it => it.fate is :canceled(some(_))) >= 3
+    expect alike.count(it => it.fate is :moved(_) and it.frees_stand is not none) >= 1
+    expect alike.count(it => it.fate is :canceled and it.frees_stand is none) >= 10
+    expect alike.count(it => it.fate is :canceled and it.frees_stand is not none) >= 3
   }
 }

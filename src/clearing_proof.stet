@@ -16,13 +16,19 @@ pub spec fn does_just(
 }
 
 spec fn has_come_true(start: State, db: State, effect: Effect, closed: Stop, now: Moment) -> Bool {
-  Effect { id, plan, fate, .. } = effect
+  Effect { id, plan, fate, frees_stand, .. } = effect
   was = start.bookings.row(id) else return false
   not was.is_canceled and was.plan == plan and has_stop_in_way(plan, closed, now) and match fate {
     :moved(moved) => identical(db.bookings.row(id), some(Booking { ..was, plan: moved }))
       and is_moved_clear(db, id, was, moved, closed, now)
-    :canceled(due_on) => identical(db.bookings.row(id), some(Booking { ..was, is_canceled: true }))
-      and due_on == plan.stand_at(now)
+      and frees_stand
+        == (if plan.stop_at(now) is some(stop) and is_in_way(stop, closed, now) {
+          some(stop.stand_id)
+        } else {
+          none
+        })
+    :canceled => identical(db.bookings.row(id), some(Booking { ..was, is_canceled: true }))
+      and frees_stand == plan.stand_at(now)
   }
 }
 
@@ -74,10 +80,10 @@ spec fn is_out_of_way(db: State, id: Str, closed: Stop, now: Moment) -> Bool {
   }
 }
 
-// Whether each stop that's under way, and would be canceled, is on one of these stands.
+// Whether each stop that's under way, and would be moved or canceled, is on one of these stands.
 pub spec fn are_ticked(effects: [Effect], not_on_stand: [Text]) -> Bool {
   every effect in effects {
-    if effect.fate is :canceled(some(stand_id)) { not_on_stand.has(stand_id) }
+    if effect.frees_stand is some(stand_id) { not_on_stand.has(stand_id) }
   }
 }
 

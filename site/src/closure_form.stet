@@ -80,7 +80,7 @@ pub view ClosureForm(stand: ListedStand, all_stands: List<ListedStand>) {
         // allow(unchecked-edit): its only fields are boxes that start unticked.
         <form on.submit={await save(shown, form)}>
           for effect in shown.effects {
-            :canceled(some(due_on)) = effect.fate else continue
+            due_on = effect.frees_stand else continue
             <NotOnStandBox
               stand_id={due_on}
               all_stands={all_stands}
@@ -110,7 +110,7 @@ view Effects(effects: List<Effect>, all_stands: List<ListedStand>) {
   ]
   live rows = effects.map(effect => Row { effect })
   live table = data_table.table(@rows, row => row.effect.id, @columns)
-  live canceled = effects.count(it => it.fate is :canceled(_))
+  live canceled = effects.count(it => it.fate is :canceled)
   live moved = effects.size - @canceled
 
   if effects.is_empty() {
