@@ -255,3 +255,50 @@ test "after any steps, a form's size is blank or was given for the type that it 
     }
   })
 }
+
+// ## A size that can't be taken
+
+const round_up = "Round this up to one decimal."
+const out_of_range = "Enter from 1 to 99.9 meters, such as 19.6."
+
+// What the field is marked with, which a screen reader has to be told too.
+fn mark(tab: BrowserTab, field: Str) -> Text? {
+  if tab.attribute(field, "aria-invalid") != "true" { return none }
+  tab.texts(css("#{tab.attribute(field, "aria-describedby") else never}")).first()
+}
+
+// A form with every field filled in, for an aircraft of 19.0 × 20.9 m.
+fn filled_form(ann: TestClient, is_change: Bool) -> BrowserTab {
+  if is_change {
+    return ann.open_tab("/bookings/{book(ann, flying("Jet", 19.0, 20.9))}/change")
+  }
+
+  tab = ann.open_tab("/request")
+  tab.type("Registration", "SX-ANN")
+  tab.type("Aircraft type", "Jet")
+  type_size(tab, "19.0", "20.9")
+  type_times(tab)
+  tab
+}
+
+test "case 6: a size that can't be taken is marked with what to type, until it's mended"
+    with scenarios, test_tabs {
+  play(() => {
+    (is_change, field, typed, advice) = each(
+      (false, "Wingspan (m)", "19.65", round_up),
+      (false, "Wingspan (m)", "19.60", round_up),
+      (false, "Wingspan (m)", "120", out_of_range),
+      (true, "Length (m)", "28.65", round_up),
+    )
+    tab = filled_form(three_stand_airport().ann, is_change)
+    tab.type(field, typed)
+    tab.press("tab")
+    expect mark(tab, field) == advice
+    expect tab.texts(css(".answer p"))
+      == ["Correct the size that's marked, and you'll see what's free."]
+
+    tab.type(field, "19.7")
+    expect mark(tab, field) is none and tab.count(css(".field-error")) == 0
+    expect tab.texts(css(".stop .stand-sign")) == ["Stand 1"]
+  })
+}
