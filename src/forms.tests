@@ -302,3 +302,64 @@ test "case 6: a size that can't be taken is marked with what to type, until it's
     expect tab.texts(css(".stop .stand-sign")) == ["Stand 1"]
   })
 }
+
+// Each way to write a size, with the size that it's taken for or else what the field says.
+fn ways_to_write_sizes() -> List<(Text, Text)> {
+  var ways: List<(Text, Text)> = [(" 19.6 ", "19.6")]
+  for junk in ["19 m", "wide", "-19", "19.6.1", "1,000.5", ".", "NaN", "1e400", "9".repeat(40)] {
+    ways.push((junk, out_of_range))
+  }
+
+  for whole in [0, 1, 19, 99, 120] {
+    for point in [".", ","] {
+      for (decimals, tenths) in [("", 0), ("6", 6), ("65", 7), ("95", 10)] {
+        // The size in tenths of a meter, once it's rounded up.
+        rounded = whole * 10 + tenths
+        outcome: Text = if not (10 <= rounded <= 999) {
+          out_of_range
+        } else if decimals.size > 1 {
+          round_up
+        } else {
+          "{whole}.{tenths}"
+        }
+
+        ways.push(("{whole}{point}{decimals}", outcome))
+      }
+    }
+  }
+
+  ways
+}
+
+test "however a size is written, the form answers for that size or says what to type"
+    with scenarios, test_tabs {
+  set_time_limit(3m)
+  play(() => {
+    ann = three_stand_airport().ann
+    (is_change, field) = each((false, "Length (m)"), (true, "Wingspan (m)"))
+    tab = filled_form(ann, is_change)
+    for (typed, outcome) in ways_to_write_sizes() {
+      tab.type(field, typed)
+      tab.press("tab")
+      if sizes.Tenths.read(outcome) is some(meters) {
+        expect mark(tab, field) is none
+        expect tab.texts(css(".stop .stand-sign")) == if meters < 20.0 { ["Stand 1"] } else { [] }
+        expect meters < 20.0 or tab.is_visible("No stand here is large enough for this aircraft.")
+      } else {
+        expect mark(tab, field) == outcome and tab.has_text(css(".answer"), "Correct the size")
+      }
+    }
+  })
+}
+
+test "a time that can't be read is named as the reason for no offer" with scenarios, test_tabs {
+  play(() => {
+    tab = filled_form(three_stand_airport().ann, each(false, true))
+    (field, name) = each(("Arrival", "arrival"), ("Departure", "departure"))
+
+    // A browser gives a blank for a date such as 31 February.
+    tab.type("{field} (Greek time)", each("20277-03-02T10:00", ""))
+    expect tab.texts(css(".answer p"))
+      == ["Enter the {name} as a real date and time, and you'll see what's free."]
+  })
+}
