@@ -26,6 +26,7 @@ None.
 20. Closing moves and cancels only what the coordinator was shown. The waiting list is then served as usual.
 21. The forms never save an aircraft with a size that's left over from another type.
 22. A closure never frees the stand that an aircraft is due on at that moment, unless the coordinator confirms that it isn't there.
+23. A form that's filled in shows an offer, or says why there's none.
 
 ## Who may see and do what
 | Who | Sees | Does |
@@ -48,7 +49,7 @@ None.
 - Going back to edit a type that's filled in clears the size, even for a typo, unless the new type is listed. A size that's typed before any type is kept for an unlisted one.
 - If two people change a booking's type or size at once, the later one keeps their own whole aircraft or takes the other's, which the form names.
 - After a reload or Back, a type or a size that wasn't saved is quoted, and isn't filled in again.
-- A size can be typed with a decimal point or a comma, in any language.
+- A size can be typed with a decimal point or a comma, in any language. One that can't be taken is marked as it's typed, with what to type instead. It's never rounded for the agent, so 19.60 is marked as 19.65 is.
 - Of the stands that are free, an aircraft gets the smallest, which keeps the large ones for large aircraft.
 - The drop-off begins at the arrival, and the pick-up ends at the departure. They may be on different stands.
 - An offer holds nothing. Accepting it books the times that were shown, on another stand if need be, or else nothing.

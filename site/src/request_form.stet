@@ -26,6 +26,20 @@ pub fn visit_in(request: Draft<RequestForm>) -> Visit? {
   }
 }
 
+// What the agent has to do before there's a visit to ask about.
+fn what_is_lacking(request: Draft<RequestForm>) -> Text {
+  size = request.aircraft[0].size
+  if advice_on(size.wingspan) is not none or advice_on(size.length) is not none {
+    "Correct the size that's marked"
+  } else if size.value() is none {
+    "Enter the aircraft's size and its times"
+  } else if request.arrival.value() is none {
+    "Enter the arrival as a real date and time"
+  } else {
+    "Enter the departure as a real date and time"
+  }
+}
+
 // `children` goes under the aircraft's fields.
 pub view RequestFields(edit request: Draft<RequestForm>, children: view()) {
   <div class="field-pairs">
@@ -119,26 +133,52 @@ view AircraftFields(edit aircraft: Draft<Aircraft>) {
       </Combobox>
     </label>
   </div>
-  <MetersField label="Wingspan (m)" meters={edit @aircraft.size.wingspan}/>
-  <MetersField label="Length (m)" meters={edit @aircraft.size.length}/>
+  <MetersField name="wingspan" label="Wingspan (m)" meters={edit @aircraft.size.wingspan}/>
+  <MetersField name="length" label="Length (m)" meters={edit @aircraft.size.length}/>
 }
 
 // After a reload or Back, the page would fill in a field that's tied to the draft, but not the
 // type's, and so give one type's size to another. It only quotes what a handler has stored.
-view MetersField(label: Str, edit meters: Draft<Meters>) {
-  <Field
-    label={label}
-    value={@meters.text()}
-    form-part={edit @meters}
-    on.input={enter_meters(edit @meters, value)}
-    inputmode="decimal"
-    required
-  />
+view MetersField(name: Literal, label: Str, edit meters: Draft<Meters>) {
+  live advice = advice_on(@meters)
+
+  // The form would only mark it when it's sent, and there's nothing to send without a size.
+  <div>
+    <label>
+      {label}
+      <input
+        value={@meters.text()}
+        form-part={edit @meters}
+        on.input={enter_meters(edit @meters, value)}
+        inputmode="decimal"
+        required
+        aria-invalid={if @advice is not none { "true" }}
+        aria-describedby={if @advice is not none { "{name}-advice" }}
+      />
+    </label>
+    if @advice is some(words) {
+      <small id="{name}-advice" class="field-error">{words}</small>
+    }
+  </div>
+}
+
+fn enter_meters(edit meters: Draft<Meters>, typed: Str) {
+  editing.enter(edit meters, with_point(typed), shown: typed)
 }
 
 // Greeks write a decimal comma.
-fn enter_meters(edit meters: Draft<Meters>, typed: Str) {
-  editing.enter(edit meters, typed.replace(",", "."), shown: typed)
+fn with_point(typed: Str) -> Text { typed.trim().replace(",", ".") }
+
+// What to type instead, if the field has something that can't be taken.
+fn advice_on(meters: Draft<Meters>) -> Text? {
+  if meters.text().is_blank() or meters.value() is not none { return none }
+
+  // It's only the decimals that are wrong if it's in range once it's rounded up.
+  if with_point(meters.text()).to_float() is some(number) and 0.9 < number <= 99.9 {
+    "Round this up to one decimal."
+  } else {
+    "Enter from 1 to 99.9 meters, such as 19.6."
+  }
 }
 
 view AirportPicker(edit request: Draft<RequestForm>) {
@@ -173,7 +213,7 @@ pub view Answer(
     if visit_in(@request) is none {
       <div class="placeholder">
         <Icon name={icons.square_parking}/>
-        <p class="muted">"Enter the aircraft's size and its times, and you'll see what's free."</p>
+        <p class="muted">"{what_is_lacking(@request)}, and you'll see what's free."</p>
       </div>
     } else if quote?.offer is some(plan) {
       if is_held { <h2>"What you have now"</h2> } else { <OfferHeading plan={plan}/> }
