@@ -2,13 +2,14 @@ import server/scenarios {
   Checkpoint, becomes_true, checkpoint, consistently, kill, last_as_reply, set_peer, start, wait,
 }
 import ./agencies { agent }
-import ./airport { Airport, cancel, request }
+import ./airport { Airport, book, cancel, request, three_stand_airport }
 import ./changes { change }
 import ./clearing {
   case_1, case_2, case_3, confirming, raise_shortest_stop, three_stands, two_due_on_tuesday, visit,
 }
-import ./main { play }
+import ./main { play, play_beside }
 import ./people { id_of }
+import ./relay { Mailboxes, Refusal, Relay }
 import ./serving { booking_of, got }
 import ./waiting { busy_airport, join, wait_until }
 
@@ -191,5 +192,59 @@ test "a closure that's refused at its second booking mails nobody about its firs
     since = checkpoint()
     expect office.send(confirming(office, ["2"])) fails e and e.message.starts_with("SX-B is due")
     expect consistently(1m, () => since.outgoing_calls("MAIL").is_empty())
+  })
+}
+
+// ## Mail that the relay refuses
+
+// Ann and Eva's agency is sent one mail, about a closure or else from the waiting list, through a
+// relay that refuses Ann's.
+fn mail_ann_and_eva(is_closure: Bool, stage: relay.Stage, reply: Str) {
+  Airport { office, ann, bo } = three_stand_airport()
+  _ = agent("eva", "Meltemi")
+  wanted = request("SX-A", "03T10:00", "03T18:00")
+  if is_closure {
+    _ = book(ann, wanted)
+  } else {
+    _ = book(bo, request("SX-B", "03T10:00", "03T18:00"))
+  }
+
+  in_the_way = book(bo, request("SX-C", "03T10:00", "03T18:00"))
+  if not is_closure { _ = join(ann, wanted) }
+
+  Relay.set_refusal(Refusal { name: "ann", stage, reply })
+  start([relay.setting])
+  if is_closure { office.send(confirming(office)) } else { cancel(bo, in_the_way) }
+  expect becomes_true(2s, () => Relay.arrived("eva") == 1 and not Relay.refused().is_empty())
+}
+
+test "case 7: mail that's refused for 20 seconds arrives within the hour"
+    with scenarios, Relay = Mailboxes {} {
+  play_beside(relay.serve, () => {
+    reply = each(
+      "552 5.2.2 Mailbox full",
+      "550 Sender rate limit exceeded, try later",
+      "550 relay not permitted",
+    )
+    mail_ann_and_eva(each(true, false), :address, reply)
+    wait(20s)
+    Relay.set_refusal(none)
+    wait(59m)
+    expect (Relay.arrived("ann"), Relay.arrived("eva")) == (1, 1)
+  })
+}
+
+test "case 7: mail that's refused for two days still arrives, but the tries stop after three"
+    with scenarios, Relay = Mailboxes {} {
+  set_time_limit(2m)
+  play_beside(relay.serve, () => {
+    mail_ann_and_eva(each(true, false), :address, "552 5.2.2 Mailbox full")
+    is_always = each(false, true)
+    wait(if is_always { 96h } else { 48h })
+    Relay.set_refusal(none)
+    wait(1h)
+    expect Relay.arrived("ann") == if is_always { 0 } else { 1 }
+    [first, .., last] = Relay.refused() else never
+    expect not is_always or 71h < last - first < 73h
   })
 }
