@@ -10,6 +10,7 @@ pub const setting: Text = "SMTP=127.0.0.1:{relay_port}"
 // Whether the relay refuses the address when it's named, or the mail once it has been sent.
 pub type Stage = address | message
 
+// If `reply` is empty, the relay never answers.
 pub data Refusal { name: Text, stage: Stage, reply: Text }
 
 pub shared port Relay = Mailboxes { set_refusal, answer, arrived, refused }
@@ -63,6 +64,6 @@ fn converse(client: net.Conn) {
       reply = "221 Bye"
     }
 
-    client.add("{reply}\r\n")
+    if not reply.is_empty() { client.add("{reply}\r\n") }
   }
 }

@@ -1,6 +1,7 @@
 import server/scenarios {
   Checkpoint, becomes_true, checkpoint, consistently, kill, last_as_reply, set_peer, start, wait,
 }
+import ../share/sizes { Dimensions }
 import ./agencies { agent }
 import ./airport { Airport, book, cancel, request, three_stand_airport }
 import ./changes { change }
@@ -246,5 +247,46 @@ test "case 7: mail that's refused for two days still arrives, but the tries stop
     expect Relay.arrived("ann") == if is_always { 0 } else { 1 }
     [first, .., last] = Relay.refused() else never
     expect not is_always or 71h < last - first < 73h
+  })
+}
+
+// One of each kind of refusal, then nonsense, and then silence.
+const replies: List<Text> = [
+  "421 4.3.2 Closing", "450 4.2.1 Later", "452 4.2.2 Full", "500 What?", "530 5.7.0 Sign in",
+  "550 5.1.1 No such user", "550 5.4.5 Over quota", "552 5.3.4 Too big", "553 Bad name",
+  "554 5.7.1 Spam", "556 5.1.10 No mail here", "Hello", "",
+]
+
+test "whatever the relay answers one agent, theirs is tried for three days, and holds up no other"
+    with scenarios, Relay = Mailboxes {} {
+  set_time_limit(3m)
+  play_beside(relay.serve, () => {
+    Airport { office, ann, bo } = three_stand_airport()
+    _ = agent("eva", "Meltemi")
+    airliner = Dimensions { wingspan: 36.0, length: 40.0 }
+
+    // Ann then has more refused mail than the queue tries at once.
+    _ = book(bo, request("SX-B", "03T08:00", "04T08:00", airliner))
+    for hour in 10..22 {
+      _ = book(ann, request("SX-{hour}", "03T{hour}:00", "03T{hour + 1}:00"))
+    }
+
+    in_the_way = book(ann, request("SX-C", "05T10:00", "05T18:00", airliner))
+    _ = join(bo, request("SX-D", "05T10:00", "05T18:00", airliner))
+    Relay.set_refusal(Refusal { name: "ann", stage: each(relay.Stage.all), reply: each(replies) })
+    start([relay.setting])
+    office.send(confirming(office))
+    expect becomes_true(2s, () => Relay.arrived("eva") == 12)
+
+    wait(5m)
+    cancel(ann, in_the_way)
+    expect becomes_true(2s, () => Relay.arrived("bo") == 1)
+
+    // Each mail's three days begin at its first try, which may wait for her others that hang.
+    (refused_for, arriving) = each((70h, 12), (96h, 0))
+    wait(refused_for)
+    Relay.set_refusal(none)
+    wait(1h)
+    expect ["ann", "eva", "bo"].map(name => Relay.arrived(name)) == [arriving, 12, 1]
   })
 }
