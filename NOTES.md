@@ -104,6 +104,7 @@ None.
 - An entry ends when it gets its full stay, when its agency or a coordinator withdraws it, or when someone cancels its booking or gives that new times or a new size. A move, a conversion or new flight details don't end it.
 - An entry lapses two hours before its arrival, or its booking's arrival if that's earlier. Once it has been given a pair, those are the same.
 - Withdrawing leaves the booking as it is. It's refused if the entry has ended, or has been given a pair since the person saw it.
-- Each time an entry is served, its agency's agents are each mailed the registration, the stops and a link to the booking. That leaves out coordinators, anyone who is disabled or hasn't accepted their invitation, and anyone who leaves before the mail can be sent. Mail that fails undoes nothing, and is tried for three days.
+- Each time an entry is served, its agency's agents are each mailed the registration, the stops and a link to the booking. That leaves out coordinators, anyone who is disabled or hasn't accepted their invitation, and anyone who leaves before the mail can be sent.
+- Mail from the waiting list or about a closure undoes nothing if it fails. Whatever the relay answers, it's tried for three days from its first try, and holds up no other agent's.
 - The history says that stops came from the waiting list, and who made the entry. Neither it nor the mail names whoever freed the room.
 - The Waiting list screen has the oldest entries first, and lists the ended ones apart. A booking's page shows its latest entry, even one that has ended.

@@ -62,7 +62,7 @@ pub fn tell_of_closure(
 fn tell_agents(db: State, edit tx: Tx, agency_id: Str, booking_id: Str, subject: Str, text: Str) {
   for person_id in db.agents.all().keys() {
     if tx.members.get(person_id) is some(member) and is_agent_of(db, member, agency_id) {
-      Notices {}.add(edit tx, agency_id, Notice { person_id, agency_id, booking_id, subject, text })
+      Notices {}.add(edit tx, person_id, Notice { person_id, agency_id, booking_id, subject, text })
     }
   }
 }
@@ -88,7 +88,11 @@ fn stops_in_words(db: State, plan: Plan) -> Text {
 // settings.
 pub fn send_queued() {
   (mailer, site_url) = account_mail.read_settings() catch _ { return }
-  Notices {}.run_calls(database, :one_peer, job => send(mailer, site_url, job))
+
+  // Each agent owns their mail, and has at most half of the tries, so one whose mail fails or hangs
+  // holds up nobody else's.
+  options = jobs.Options { give_up: :after(72h), max_concurrent: 8, max_concurrent_per_owner: 4 }
+  Notices {}.run_calls(database, :peer_per_owner, job => send(mailer, site_url, job), options)
 }
 
 fn send(mailer: Mailer, site_url: Href, job: jobs.Job<Notice>) {
@@ -108,5 +112,10 @@ fn send(mailer: Mailer, site_url: Href, job: jobs.Job<Notice>) {
     text: "{text}\n\n{link}\n",
   }
 
-  jobs.require_sent(mail.try_send_smtp(mailer.relay, job.idempotency_key, message))
+  // A relay refuses a full mailbox or a busy sender in the same words as a bad address, so no
+  // refusal is taken as final.
+  jobs.require_sent(match mail.try_send_smtp(mailer.relay, job.idempotency_key, message) {
+    :give_up(refusal, _) => :retry(refusal)
+    verdict => verdict
+  })
 }
