@@ -74,6 +74,7 @@ None.
 - Raising a stand's shortest stop doesn't change the stops that are already booked.
 - Accepting two short stops needs the name of the airport where the aircraft will wait.
 - "Still to arrive today" counts visits that haven't begun, and not aircraft that are coming back for a pick-up.
+- A history, an entry and a stand's name can be read in full on a screen that's 390 px wide or wider. Only a bar on the chart cuts its words short.
 - Days are shown without their year, except in the apron's heading and in the forms.
 - Someone who's made an agent again, after being a coordinator, is back in the agency that they had.
 - An agency can't book one registration for two visits that overlap. Two agencies can, since a refusal would tell one about the other's customer.

@@ -19,6 +19,10 @@
 .request .result { --gap: 2rem }
 .request .result > * { --gap: 1rem; min-width: 0 }
 .with-sidebar { display: grid; grid-template-columns: minmax(0, 1fr) 21rem; gap: 2rem; align-items: start }
+
+/* Stet's look cuts a list's rows off at one line, and these have nowhere else to be read. */
+.list > li > div, .list > li > div * { white-space: normal; overflow-wrap: anywhere }
+
 .people li { flex-wrap: wrap; gap: .5rem .75rem }
 .people li > div { flex: 1 1 14rem }
 .people li > form { flex: none; flex-wrap: nowrap }
@@ -41,6 +45,7 @@
 .closing { width: 60rem }
 .closing h2 { outline: none }
 .closing p { margin: 0 }
+hgroup p, td.wrap { overflow-wrap: anywhere }
 .note { white-space: pre-wrap; overflow-wrap: anywhere }
 .struck { opacity: .6; filter: grayscale(1) }
 

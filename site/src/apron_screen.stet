@@ -111,11 +111,11 @@ fn movements_in(lanes: [Lane], window: Period) -> List<Movement> {
 view Movements(lanes: List<Lane>, window: Period, shows_agency: Bool) {
   live columns = [
     data_table.column("time", "Time", width: 290),
-    data_table.column("aircraft", "Aircraft", width: 300),
+    data_table.column("aircraft", "Aircraft", width: 300, cell_class: "wrap"),
     data_table.column("is_arrival", "Movement"),
-    data_table.column("stand", "Stand"),
+    data_table.column("stand", "Stand", cell_class: "wrap"),
     data_table.column("stop", "Stop"),
-    data_table.column("agency", "Agency", hidden: not shows_agency),
+    data_table.column("agency", "Agency", hidden: not shows_agency, cell_class: "wrap"),
   ]
   live table = data_table.table(
     movements_in(lanes, window),

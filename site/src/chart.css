@@ -1,15 +1,16 @@
 .chart {
-  --name-width: 9.5rem;
+  display: grid; grid-template-columns: max-content minmax(var(--least-track), 1fr); --least-track: 32rem;
   overflow-x: auto; border: 1px solid var(--border); border-radius: var(--radius); background: var(--card);
   print-color-adjust: exact;
 }
+.chart.one-day { --least-track: 14rem }
 
-.lane { display: grid; grid-template-columns: var(--name-width) 1fr; min-width: 40rem; height: 2.75rem }
-.one-day .lane { min-width: 0 }
+/* The first column is as wide as the longest name. */
+.lane { display: grid; grid-column: 1 / -1; grid-template-columns: subgrid; height: 2.75rem }
 .lane + .lane { border-top: 1px solid var(--border) }
 .lane-name {
   position: sticky; left: 0; z-index: 2; display: flex; align-items: center; gap: .5rem; padding-inline: .6rem;
-  overflow: hidden; white-space: nowrap; background: var(--card); border-right: 1px solid var(--border);
+  white-space: nowrap; background: var(--card); border-right: 1px solid var(--border);
 }
 .lane-name small { font-size: .72rem; color: var(--muted-foreground) }
 .track { position: relative; overflow: hidden }
@@ -56,6 +57,5 @@ a:hover > .bar { filter: brightness(1.12) }
 .swatch { width: 1.1rem; height: .75rem; border-radius: .2rem }
 
 @media (max-width: 48rem) {
-  .chart { --name-width: 3.75rem }
   .lane-name small { display: none }
 }

@@ -36,10 +36,10 @@ view StandsScreen() at "/stands" in Shell {
   live listed = await Server.stands.list()
   live is_coordinator = await Server.account.is_staff()
   live columns = [
-    data_table.column("name", "Stand"),
+    data_table.column("name", "Stand", width: 240),
     data_table.column("largest", "Wingspan × length", sortable: false),
     data_table.column("shortest_stop", "Shortest stop", sortable: false),
-    data_table.column("status", "Status", sortable: false, width: 440),
+    data_table.column("status", "Status", sortable: false, width: 320, cell_class: "wrap"),
   ]
   live table = data_table.table(@listed.map(row_for), row => row.id, @columns, is_paged: false)
   var is_adding = false
