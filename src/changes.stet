@@ -149,6 +149,9 @@ export mutation save(
 
 // What was typed. This fails if the booking is no longer as the person saw it.
 pub fn edited(change: Edit<RequestForm>, viewer: Viewer, saved: Booking) -> Request {
+  // `save` and its claims both rely on this, so only this claim would notice it skipping the check.
+  claim succeeds == (change.over(RequestForm(request_of(viewer, saved))) returns _)
+
   change.over(RequestForm(request_of(viewer, saved))).request()
 }
 
