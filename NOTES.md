@@ -66,7 +66,7 @@ None.
   - If a stop is under way on a stand that's too small, the change is refused, and nothing is suggested. A coordinator has to move the aircraft first.
   - If the departure is the same, and every stop that isn't over is on a stand that's large enough, the stops stay as they are, even if a stand's shortest stop has since been raised.
   - Otherwise it gets what a new departure would get for that size, or else the nearest departures that work.
-- A pick-up that has begun can be stretched for as long as its stand is free.
+- A pick-up that has begun can be stretched for as long as its stand is free, if it then lasts the stand's shortest stop.
 - A booking can be canceled until its departure, since the aircraft may never have come. The book goes by the plan, and doesn't know where an aircraft really is.
 - While one of a booking's stops is under way, canceling it or giving it a new arrival needs a ticked box that names the stand, even for a coordinator. The server goes by its own clock, and a tick for another stand doesn't count. The box starts unticked, and isn't shown at other times or for other changes. The history shows who confirmed it.
 - Converting, moving and canceling are refused if the booking's stops, registration or size have changed since the person saw them. A new note, type or waiting airport doesn't stop them.

@@ -6,19 +6,26 @@ A Greek island airport's summer parking book. A handling agent asks for a privat
 
     ADMIN_EMAIL=you@example.com ADMIN_PASSWORD=a-long-password stet run --watch
 
-Open http://127.0.0.1:8081 and sign in. List the stands under Stands, and add an agency under People. Agents join by themselves or are invited, and can use the book once they're put in an agency. `stet run` prints the mail that it would send. An admin can make others coordinators, and can demote or disable any other admin. The tests and `--watch` need Node 22.15 or later.
+Open http://127.0.0.1:8081 and sign in. List the stands under Stands, and add an agency under People. Agents join by themselves or are invited, and can use the book once they're put in an agency. `stet run` prints the mail that it would send. An admin can make others coordinators, and can demote or disable any other admin. The tests and `--watch` need Node 22.15 or later, and some tests need Chromium.
 
     stet prove              # proves the claims
     stet test --scripts     # runs the tests, and then the built server
 
 ## Limits
-- The book can't know where an aircraft really is. Canceling, giving a new arrival, or having a closure move it while a stop is under way needs a tick to say that the aircraft isn't on its stand. The book takes the person's word for that, and records whose it was.
-- A parked aircraft moves only to a stand that's free for its whole stop, including the part that has passed. Otherwise, end the visit and book the rest as another.
-- A closure never shortens a stay. One that it overlaps by a minute is moved or canceled whole, so change that booking first if it should only leave earlier.
+- The book can't know where an aircraft really is. While a stop is under way, canceling, giving a new arrival or having a closure move that stop needs a tick to say that the aircraft isn't on its stand. The book takes the person's word for that, and records whose it was. If the aircraft is there, have it towed and move it by hand before closing.
+- A parked aircraft moves only to a stand that's free for its whole stop, including the part that has passed. Otherwise a closure can only cancel it, so end the visit and book the rest as another.
+- A closure never shortens a stay. One that it overlaps by a minute is moved or canceled whole, so change that booking first if it should only leave earlier. That goes for the pick-up of passengers who have already landed too. The list doesn't say that they have, and their drop-off disappears from the movements.
+- A closure's confirmation doesn't show the year, so check that before confirming.
+- A closure that cancels a booking also ends its wait for other times, and neither the list nor the mail says so.
+- Removing a closure takes one press, and the waiting list can fill the stand at once. To shorten one, add the new closure first.
 - Confirming a closure sends back its whole list, and a call can be 2 MB, which is some 5,000 full stays, or fewer pairs. Beyond that, close the stand in parts. Moving 1,000 bookings takes 0.3 s, and 4,000 take 5 s.
 - No agency is limited, so one could book every stand. A coordinator can cancel its bookings one at a time, and shut its agents out.
 - An aircraft makes no other visit between its own two stops. Book those as separate short visits instead.
 - An aircraft can have several requests waiting for the same times. Once one is booked the others are passed over, but canceling that booking lets the next be served, so withdraw them first.
+- Booking a pair by hand while a request waits for the same times has that entry passed over, so a later one can get the full stay.
+- Converting doesn't end a wait for other times, so the list may still swap the full stay for a pair that the entry agreed to.
+- If a stand's shortest stop has been raised, a pick-up that's under way can only be stretched to that length or more.
+- Searching for SX-ABC doesn't find a booking that was typed as SXABC.
 - A mail from the waiting list or about a closure can arrive twice or out of order. The booking that it links to is always up to date.
 
 ## What's proved
@@ -84,12 +91,12 @@ These limits apply to all of the proofs.
 - The store gives the bookings in order of departure and then of id, which the proof of privacy rests on.
 
 ## What's only tested
-Everything else, including the whole page, which size the form sends for a type, Greek time and UTC, signing in, which spellings are the same registration, the choice of the smallest stand, and whether a visit that has begun gets the new departure or pick-up that it asks for. The search for a stand is compared with a slow model. So are the suggestions, for both requests and changes, and the answer to a new size or departure once a visit has begun. The waiting list is compared with a clerk who retypes every request into the usual forms, and closing a stand with a coordinator who does it by hand. Four races are simulated in about 200 orders each, and six rival calls are made in all 720 of theirs. The access tests try every export as another agency, and play scenes twice with different secrets. Other scenes cover lost replies, screens that are behind and crashes, and test/season.py books a summer of 2,500 requests and times its screens, its suggestions, and calls with very long texts. With 500 entries waiting, a cancellation there takes about 25 ms, or 0.3 s if it moves 250 bookings in a chain. Closing a stand for that whole summer takes about 0.1 s. A release's start is timed on 12,000 bookings.
+Everything else, including the whole page, which size the form sends for a type, Greek time and UTC, signing in, which spellings are the same registration, the choice of the smallest stand, and whether a visit that has begun gets the new departure or pick-up that it asks for. The search for a stand is compared with a slow model. So are the suggestions, for both requests and changes, and the answer to a new size or departure once a visit has begun. The waiting list is compared with a clerk who retypes every request into the usual forms, and closing a stand with a coordinator who does it by hand. That the forms keep a type with its size is tested on drawn steps and on two people's changes, and that they answer or say why not on fifty ways to write a size. Mail is sent to a relay that refuses it in thirteen ways, and the screens are measured in Chromium with their longest texts. Four races are simulated in about 200 orders each, and six rival calls are made in all 720 of theirs. The access tests try every export as another agency, and play scenes twice with different secrets. Other scenes cover lost replies, screens that are behind and crashes, and test/season.py books a summer of 2,500 requests and times its screens, its suggestions, and calls with very long texts. With 500 entries waiting, a cancellation there takes about 25 ms, or 0.3 s if it moves 250 bookings in a chain. Closing a stand for that whole summer takes about 0.1 s. A release's start is timed on 12,000 bookings.
 
 The sizes that the form suggests for aircraft types haven't been checked against the makers' manuals, so agents should confirm them. Nobody is mailed when a booking is moved, an entry lapses, or a full stay opens for a pair that isn't waiting. It shows on their screen.
 
 ## Finding your way
-- share/ has the values that both sides use. Start with plan.stet.
+- share/ has the values that both sides use. Start with plan.stet. request.stet says why the forms keep their aircraft in a list.
 - src/ is the server. apron.stet finds room, nearby.stet finds other times, state.stet has the saved data and its rules, access.stet says who may do what, and parking.stet books and converts. waiting.stet joins the waiting list, entries.stet lists it, and serving.stet serves it. clearing.stet moves or cancels what's in a closure's way. promises.stet, privacy.stet, alike.stet and the three files whose names end in _proof only hold proofs.
 - site/src/ is the page, with a file for each screen.
 
