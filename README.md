@@ -19,7 +19,8 @@ Open http://127.0.0.1:8081 and sign in. List the stands under Stands, and add an
 - A closure that cancels a booking also ends its wait for other times, and neither the list nor the mail says so.
 - Removing a closure takes one press, and the waiting list can fill the stand at once. To shorten one, add the new closure first.
 - Confirming a closure sends back its whole list, and a call can be 2 MB, which is some 5,000 full stays, or fewer pairs. Beyond that, close the stand in parts. Moving 1,000 bookings takes 0.3 s, and 4,000 take 5 s.
-- No agency is limited, so one could book every stand. A coordinator can cancel its bookings one at a time, and shut its agents out.
+- No agency is limited in how much it books or how many calls it makes, so one could book every stand. A coordinator can cancel its bookings one at a time, and shut its agents out.
+- The agent books the other airport. This book only records where the aircraft will wait.
 - An aircraft makes no other visit between its own two stops. Book those as separate short visits instead.
 - An aircraft can have several requests waiting for the same times. Once one is booked the others are passed over, but canceling that booking lets the next be served, so withdraw them first.
 - Booking a pair by hand while a request waits for the same times has that entry passed over, so a later one can get the full stay.
@@ -93,7 +94,7 @@ These limits apply to all of the proofs.
 ## What's only tested
 Everything else, including the whole page, which size the form sends for a type, Greek time and UTC, signing in, which spellings are the same registration, the choice of the smallest stand, and whether a visit that has begun gets the new departure or pick-up that it asks for. The search for a stand is compared with a slow model. So are the suggestions, for both requests and changes, and the answer to a new size or departure once a visit has begun. The waiting list is compared with a clerk who retypes every request into the usual forms, and closing a stand with a coordinator who does it by hand. That the forms keep a type with its size is tested on drawn steps and on two people's changes, and that they answer or say why not on fifty ways to write a size. Mail is sent to a relay that refuses it in thirteen ways, and the screens are measured in Chromium with their longest texts. Four races are simulated in about 200 orders each, and six rival calls are made in all 720 of theirs. The access tests try every export as another agency, and play scenes twice with different secrets. Other scenes cover lost replies, screens that are behind and crashes, and test/season.py books a summer of 2,500 requests and times its screens, its suggestions, and calls with very long texts. With 500 entries waiting, a cancellation there takes about 25 ms, or 0.3 s if it moves 250 bookings in a chain. Closing a stand for that whole summer takes about 0.1 s. A release's start is timed on 12,000 bookings.
 
-The sizes that the form suggests for aircraft types haven't been checked against the makers' manuals, so agents should confirm them. Nobody is mailed when a booking is moved, an entry lapses, or a full stay opens for a pair that isn't waiting. It shows on their screen.
+The sizes that the form suggests for aircraft types haven't been checked against the makers' manuals, so agents should confirm them. Nobody is mailed when a booking is moved or is canceled by hand, an entry lapses, or a full stay opens for a pair that isn't waiting. It shows on their screen.
 
 ## Finding your way
 - share/ has the values that both sides use. Start with plan.stet. request.stet says why the forms keep their aircraft in a list.
