@@ -1,4 +1,4 @@
-// The ticket's cases all close stand 2 from Wednesday 3 March at 08:00 until Thursday at 08:00.
+// These tests close stand 2 from Wednesday 3 March at 08:00 until Thursday at 08:00.
 import calls { Edit, ExportCall, Seen }
 import sim
 import tasks
@@ -84,25 +84,30 @@ pub fn later_history(office: TestClient, id: Str) -> List<Text> {
   lines[1..].map(line => Text("{line.person} {line.step.name} {line.reason}".trim()))
 }
 
-// Each of these books a case's flights, and returns the id of SX-A's booking.
+// Each of these books some flights, and returns the id of SX-A's booking.
 
-pub fn case_1() -> Text {
+// SX-A's stay is in the way, and stand 3 is free. SX-B arrives just as stand 2 reopens.
+pub fn book_movable_stay() -> Text {
   _ = visit("B", "04T08:00", "04T10:00")
   visit("A", "02T10:00", "03T12:00")
 }
 
-pub fn case_2() -> Text {
+// SX-A's and SX-B's stays are in the way. SX-C has stand 3 for some of SX-A's.
+pub fn book_trapped_and_movable_stays() -> Text {
   id = visit("A", "03T10:00", "03T14:00")
   _ = (visit("B", "03T16:00", "03T18:00"), visit("C", "03T13:00", "03T15:00"))
   id
 }
 
-pub fn case_3() -> Text {
+// SX-A has a pair on stand 2, whose drop-off is the day before the closure.
+pub fn book_pair_with_pick_up_in_way() -> Text {
   _ = (visit("B", "02T14:00", "02T16:00"), visit("C", "02T14:00", "02T16:00"))
   visit("A", "02T10:00", "03T18:00")
 }
 
-pub fn case_4(office: TestClient) -> Text {
+// SX-A's drop-off is in the way, and can't move. Its pick-up has the room on stand 3 that SX-B
+// needs.
+pub fn book_trapped_pair_and_later_stay(office: TestClient) -> Text {
   _ = (visit("B", "03T16:00", "03T19:00"), visit_on_3(office, "C", "03T08:00", "03T12:00"))
   visit("A", "03T09:00", "03T18:00")
 }
@@ -114,11 +119,10 @@ pub fn raise_shortest_stop(office: TestClient, name: Str) {
   _ = office.send(Server.stands.update(id, longer))
 }
 
-test "case 1: only the booking that's in the way is shown, and showing it saves nothing"
-    with scenarios {
+test "only the booking that's in the way is shown, and showing it saves nothing" with scenarios {
   play(() => {
     office = three_stands()
-    id = case_1()
+    id = book_movable_stay()
     [effect] = preview(office) else never
     expect (effect.id, effect.registration, effect.agency) == (id, "SX-A", "Agency A")
     expect stops(office, effect.plan) == ["2: Tue 2 Mar, 10:00 – Wed 3 Mar, 12:00"]
@@ -130,29 +134,28 @@ test "case 1: only the booking that's in the way is shown, and showing it saves 
   })
 }
 
-test "case 2: a booking that can't move would be canceled" with scenarios {
+test "a booking that can't move would be canceled" with scenarios {
   play(() => {
     office = three_stands()
-    _ = case_2()
+    _ = book_trapped_and_movable_stays()
     expect fates(office) == ["SX-A canceled", "SX-B to 3"]
   })
 }
 
-test "case 3: only the stop that's in the way would move, to a stand that allows it"
-    with scenarios {
+test "only the stop that's in the way would move, to a stand that allows it" with scenarios {
   play(() => {
     office = three_stands()
-    _ = case_3()
+    _ = book_pair_with_pick_up_in_way()
     expect fates(office) == ["SX-A to 2 and 3"]
     raise_shortest_stop(office, "3")
     expect fates(office) == ["SX-A canceled"]
   })
 }
 
-test "case 4: room that one booking gives up can go to a later one" with scenarios {
+test "room that one booking gives up can go to a later one" with scenarios {
   play(() => {
     office = three_stands()
-    id = case_4(office)
+    id = book_trapped_pair_and_later_stay(office)
     expect held(office, id) == ["2: Wed 3 Mar, 09:00 – 10:00", "3: Wed 3 Mar, 17:00 – 18:00"]
     expect fates(office) == ["SX-A canceled", "SX-B to 3"]
   })
@@ -198,10 +201,10 @@ test "a stop that's over or canceled isn't in the way, and a parked aircraft nee
 
 // ## Confirming
 
-test "case 1: confirming moves the booking and closes the stand" with scenarios {
+test "confirming moves the booking and closes the stand" with scenarios {
   play(() => {
     office = three_stands()
-    id = case_1()
+    id = book_movable_stay()
     office.send(confirming(office))
     expect held(office, id) == ["3: Tue 2 Mar, 10:00 – Wed 3 Mar, 12:00"]
     expect later_history(office, id) == ["Admin moved"]
@@ -211,12 +214,16 @@ test "case 1: confirming moves the booking and closes the stand" with scenarios 
   })
 }
 
-test "cases 2 and 4: one booking is canceled, one moves, and the third is left alone"
-    with scenarios {
+test "confirming cancels one booking, moves another, and leaves the third alone" with scenarios {
   play(() => {
     office = three_stands()
-    is_case_2 = each(true, false)
-    id = if is_case_2 { case_2() } else { case_4(office) }
+    is_full_stay = each(true, false)
+    id = if is_full_stay {
+      book_trapped_and_movable_stays()
+    } else {
+      book_trapped_pair_and_later_stay(office)
+    }
+
     (had, moved_id) = (held(office, id), copy preview(office)[1].id)
     office.send(confirming(office))
     expect seen(office, id).value.is_canceled and held(office, id) == had
@@ -225,7 +232,7 @@ test "cases 2 and 4: one booking is canceled, one moves, and the third is left a
 
     lane = office.send(Server.schedule.days(closes.date, 1)).lanes[2]
     expect lane.blocks.map(it => airport_time.from_to(it.period))
-      == if is_case_2 {
+      == if is_full_stay {
         ["Wed 3 Mar, 13:00 – 15:00", "Wed 3 Mar, 16:00 – 18:00"]
       } else {
         ["Wed 3 Mar, 08:00 – 12:00", "Wed 3 Mar, 16:00 – 19:00"]
@@ -233,10 +240,10 @@ test "cases 2 and 4: one booking is canceled, one moves, and the third is left a
   })
 }
 
-test "case 3: a pair's pick-up moves alone, or else both stops are given up" with scenarios {
+test "a pair's pick-up moves alone, or else both stops are given up" with scenarios {
   play(() => {
     office = three_stands()
-    id = case_3()
+    id = book_pair_with_pick_up_in_way()
     is_raised = each(false, true)
     if is_raised { raise_shortest_stop(office, "3") }
     office.send(confirming(office))
@@ -250,7 +257,7 @@ test "case 3: a pair's pick-up moves alone, or else both stops are given up" wit
   })
 }
 
-test "case 5: the waiting list is only served once the stand is closed" with scenarios {
+test "the waiting list is only served once the stand is closed" with scenarios {
   play(() => {
     office = three_stands()
     _ = (visit("A", "03T10:00", "05T18:00"), visit("C", "02T08:00", "05T20:00"))
@@ -288,10 +295,10 @@ test "a canceled booking's entry ends, and a moved one's can be served in the sa
 
 type Meanwhile = take_room | add_smaller_stand | book_in_way | cancel | lengthen | register_anew
 
-test "case 6: nothing is saved if what would happen is no longer what was shown" with scenarios {
+test "nothing is saved if what would happen is no longer what was shown" with scenarios {
   play(() => {
     office = three_stands()
-    id = case_1()
+    id = book_movable_stay()
     shown = confirming(office)
     match each(Meanwhile.all) {
       :take_room => _ = visit("C", "03T09:00", "03T11:00")
@@ -310,10 +317,10 @@ test "case 6: nothing is saved if what would happen is no longer what was shown"
   })
 }
 
-test "case 6: a change that makes no difference doesn't stop it" with scenarios {
+test "a change that makes no difference to what was shown doesn't stop a closure" with scenarios {
   play(() => {
     office = three_stands()
-    id = case_1()
+    id = book_movable_stay()
     shown = confirming(office)
     _ = visit_on_3(office, "C", "05T09:00", "05T11:00")
     var noted = request("SX-A", "02T10:00", "03T12:00")
@@ -325,10 +332,10 @@ test "case 6: a change that makes no difference doesn't stop it" with scenarios 
   })
 }
 
-test "case 7: only a coordinator closes a stand, and only a closure clears one" with scenarios {
+test "only a coordinator closes a stand, and only a closure clears one" with scenarios {
   play(() => {
     office = three_stands()
-    id = case_1()
+    id = book_movable_stay()
     (owner, second) = (agent("ann", "Agency A"), stand_id(office, "2"))
     expect owner.send(Server.stands.preview_closure(second, closes, reopens)) fails e
       and e.kind is :forbidden
@@ -380,7 +387,7 @@ test "a parked aircraft only moves with a tick for the stand that it leaves, and
     with scenarios {
   play(() => {
     office = three_stands()
-    id = case_3()
+    id = book_pair_with_pick_up_in_way()
     wait_until("03T17:30")
     expect office.send(confirming(office, ["3"])) fails e and e.message.starts_with("SX-A is due")
     office.send(confirming(office, ["2"]))
@@ -394,7 +401,7 @@ test "of two confirmations and a booking for the same room, one wins" (_seed: si
     with scenarios {
   play(() => {
     office = three_stands()
-    (id, cy) = (case_1(), agent("cy", "Boreas"))
+    (id, cy) = (book_movable_stay(), agent("cy", "Boreas"))
     (closing, grabbing) =
       (confirming(office), accepting(cy, request("SX-C", "03T09:00", "03T11:00")))
     replies = simulate(only: [], () => {
@@ -416,7 +423,7 @@ test "of two confirmations and a booking for the same room, one wins" (_seed: si
 test "a crash saves the closure, its move and its cancellation together, or none" with scenarios {
   play(() => {
     office = three_stands()
-    id = case_2()
+    id = book_trapped_and_movable_stays()
     moved_id = copy preview(office)[1].id
     (same_call, closing) = (office.with_header("idempotency-key", "k1"), confirming(office))
     _ = simulate(() => same_call.post_call(closing))

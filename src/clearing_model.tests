@@ -1,5 +1,5 @@
-// Closes a stand in drawn books, and compares that with a coordinator who follows the ticket's
-// words by hand.
+// Closes a stand in drawn books, and compares that with a coordinator who moves or cancels each
+// booking by hand.
 import random
 import server/backend { Tx, fake_user }
 import server/saved_state

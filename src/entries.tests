@@ -128,7 +128,7 @@ test "a request that's offered a pair takes it by the list only if it agrees the
   })
 }
 
-test "case 8: a request whose room opens on its way to the server says that it's booked"
+test "a request whose room opens on its way to the server says that it's booked"
     with scenarios, test_tabs {
   play(() => {
     (Airport { ann, bo, .. }, long) = busy_airport()

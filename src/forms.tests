@@ -60,7 +60,7 @@ fn answer_conflicts(tab: BrowserTab, choose: fn() -> Text) {
   }
 }
 
-test "case 1: after a conflict, she has her own whole aircraft or else her colleague's"
+test "after a conflict, an agent has her own whole aircraft or else her colleague's"
     with scenarios, test_tabs {
   set_time_limit(2m)
   play(() => {
@@ -86,7 +86,7 @@ test "case 1: after a conflict, she has her own whole aircraft or else her colle
   })
 }
 
-test "case 2: a booking's size stays for a new registration, and goes with its type"
+test "a booking's size stays for a new registration, and goes with its type"
     with scenarios, test_tabs {
   play(() => {
     ann = three_stand_airport().ann
@@ -105,7 +105,7 @@ test "case 2: a booking's size stays for a new registration, and goes with its t
   })
 }
 
-test "case 2: a size that's typed before any type is kept, until she goes back to the type"
+test "a size that's typed before any type is kept, until the type is edited again"
     with scenarios, test_tabs {
   play(() => {
     tab = three_stand_airport().ann.open_tab("/request")
@@ -281,7 +281,7 @@ fn filled_form(ann: TestClient, is_change: Bool) -> BrowserTab {
   tab
 }
 
-test "case 6: a size that can't be taken is marked with what to type, until it's mended"
+test "a size that can't be taken is marked with what to type, until it's mended"
     with scenarios, test_tabs {
   play(() => {
     (is_change, field, typed, advice) = each(

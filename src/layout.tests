@@ -24,7 +24,7 @@ fn rename(office: TestClient, name: Str, new_name: Str) {
   _ = office.send(Server.stands.update(id, renamed))
 }
 
-test "case 8: a history shows the whole reason, the tick and the times" with scenarios, test_tabs {
+test "a history shows the whole reason, the tick and the times" with scenarios, test_tabs {
   play(() => {
     Airport { office, ann, .. } = three_stand_airport()
     id = book(ann, request("SX-A", "02T10:00", "02T18:00"))
@@ -43,7 +43,7 @@ test "case 8: a history shows the whole reason, the tick and the times" with sce
   })
 }
 
-test "case 8: a phone shows when a waiting pair's entry lapses" with scenarios, test_tabs {
+test "a phone shows when a waiting pair's entry lapses" with scenarios, test_tabs {
   play(() => {
     airport = open_airport()
     (ann, id) = (airport.ann, airport.book_pair().0)
@@ -55,7 +55,7 @@ test "case 8: a phone shows when a waiting pair's entry lapses" with scenarios, 
   })
 }
 
-test "case 8: a phone's chart shows each stand's whole name" with scenarios, test_tabs {
+test "a phone's chart shows each stand's whole name" with scenarios, test_tabs {
   play(() => {
     office = open_airport().office
     for number in ["1", "2"] { rename(office, number, "Apron North{number}") }

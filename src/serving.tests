@@ -31,7 +31,7 @@ pub fn booking_of(person: TestClient, entry_id: Str) -> Text {
   copy entry_of(person, entry_id).booking_id else panic("it hasn't been served")
 }
 
-test "case 1: a cancellation serves an entry from before a restart" with scenarios {
+test "a cancellation serves an entry from before a restart" with scenarios {
   play(() => {
     (Airport { ann, bo, .. }, long) = busy_airport()
     id = join(ann, request("SX-A", "03T10:00", "04T18:00"))
@@ -47,7 +47,7 @@ test "case 1: a cancellation serves an entry from before a restart" with scenari
   })
 }
 
-test "case 1: a new stand serves an entry" with scenarios {
+test "a new stand serves an entry" with scenarios {
   play(() => {
     Airport { office, ann, .. } = busy_airport().0
     id = join(ann, request("SX-A", "03T10:00", "04T18:00"))
@@ -102,8 +102,7 @@ test "a coordinator's move, or any change to a stand that opens room, serves the
   })
 }
 
-test "case 2: the oldest that can be served goes first, and the others keep their places"
-    with scenarios {
+test "the oldest that can be served goes first, and the others keep their places" with scenarios {
   play(() => {
     (Airport { office, ann, bo }, long) = busy_airport()
     (cy, di) = (agent("cy", "Boreas"), agent("di", "Notos"))
@@ -120,7 +119,7 @@ test "case 2: the oldest that can be served goes first, and the others keep thei
   })
 }
 
-test "case 3: a pair gets its full stay only if it's waiting for that" with scenarios {
+test "a pair gets its full stay only if it's waiting for that" with scenarios {
   play(() => {
     airport = open_airport()
     (ann, (id, in_the_way)) = (copy airport.ann, airport.book_pair())
@@ -141,7 +140,7 @@ test "case 3: a pair gets its full stay only if it's waiting for that" with scen
   })
 }
 
-test "case 4: an entry that's given a pair goes on waiting in the same place" with scenarios {
+test "an entry that's given a pair goes on waiting in the same place" with scenarios {
   play(() => {
     (Airport { office, ann, bo }, long) = busy_airport()
     (cy, waits_at) = (agent("cy", "Boreas"), each("Athens", "", " "))
@@ -163,7 +162,7 @@ test "case 4: an entry that's given a pair goes on waiting in the same place" wi
   })
 }
 
-test "case 5: the room that a served booking gives up goes to an older entry" with scenarios {
+test "the room that a served booking gives up goes to an older entry" with scenarios {
   play(() => {
     Airport { ann, bo, .. } = open_airport()
     (cy, changes_first) = (agent("cy", "Boreas"), each(false, true))
@@ -185,7 +184,7 @@ test "case 5: the room that a served booking gives up goes to an older entry" wi
   })
 }
 
-test "case 6: room that opens at 07:59 is served, and at 08:00 it's anyone's" with scenarios {
+test "room that opens at 07:59 is served, and at 08:00 it's anyone's" with scenarios {
   play(() => {
     (Airport { ann, bo, .. }, long) = busy_airport()
     (wanted, is_in_time) = (request("SX-A", "03T10:00", "03T14:00"), each(true, false))
@@ -202,7 +201,7 @@ test "case 6: room that opens at 07:59 is served, and at 08:00 it's anyone's" wi
   })
 }
 
-test "case 7: an entry is passed over while it overlaps its aircraft's other visit" with scenarios {
+test "an entry is passed over while it overlaps its aircraft's other visit" with scenarios {
   play(() => {
     (Airport { ann, bo, .. }, long) = busy_airport()
     id = join(ann, request("SX-A", "05T18:00", "05T22:00"))
@@ -229,7 +228,7 @@ test "an entry with room is passed over too, until the other visit gets a new re
   })
 }
 
-test "case 8: an entry whose room has just opened is booked at once" with scenarios {
+test "an entry whose room has just opened is booked at once" with scenarios {
   play(() => {
     (Airport { ann, bo, .. }, long) = busy_airport()
     call = joining(ann, request("SX-A", "03T10:00", "03T14:00"))

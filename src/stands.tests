@@ -8,7 +8,8 @@ import ./airport {
   three_stand_airport,
 }
 import ./clearing {
-  case_1, case_3, case_4, is_closed, stand_id, three_stands, two_due_on_tuesday, visit,
+  book_movable_stay, book_pair_with_pick_up_in_way, book_trapped_pair_and_later_stay, is_closed,
+  stand_id, three_stands, two_due_on_tuesday, visit,
 }
 import ./schedule
 import ./main { play }
@@ -152,7 +153,7 @@ test "a closure is listed until it's over" with scenarios {
 
 // ## Closing a stand that has bookings
 
-// Asks to close stand 2 for the hours in the ticket's cases.
+// Asks to close stand 2 from Wednesday at 08:00 until Thursday at 08:00.
 fn ask_to_close(office: TestClient) -> BrowserTab {
   tab = office.open_tab("/stands/{stand_id(office, "2")}")
   close_by_form(tab, "03T08:00", "04T08:00")
@@ -161,10 +162,10 @@ fn ask_to_close(office: TestClient) -> BrowserTab {
 
 fn shown_fates(tab: BrowserTab) -> List<Text> { tab.texts(css("dialog tbody td:last-child")) }
 
-test "case 1: a move is shown, and is only saved once it's confirmed" with scenarios, test_tabs {
+test "a closure's move is shown, and is only saved once it's confirmed" with scenarios, test_tabs {
   play(() => {
     office = three_stands()
-    id = case_1()
+    id = book_movable_stay()
     tab = ask_to_close(office)
     expect tab.texts(css("dialog tbody td")) == [
       "SX-A",
@@ -189,15 +190,14 @@ test "case 1: a move is shown, and is only saved once it's confirmed" with scena
   })
 }
 
-test "cases 3 and 4: a pair is shown with both its stops, and what becomes of them"
-    with scenarios, test_tabs {
+test "a pair is shown with both its stops, and what becomes of them" with scenarios, test_tabs {
   play(() => {
     office = three_stands()
     if each(true, false) {
-      _ = case_3()
+      _ = book_pair_with_pick_up_in_way()
       expect shown_fates(ask_to_close(office)) == ["Pick-up moves to stand 3"]
     } else {
-      _ = case_4(office)
+      _ = book_trapped_pair_and_later_stay(office)
       tab = ask_to_close(office)
       expect shown_fates(tab) == ["Canceled", "Full stay moves to stand 3"]
       expect tab.texts(css("dialog tbody td:nth-child(3) .lines span")) == [
@@ -209,11 +209,10 @@ test "cases 3 and 4: a pair is shown with both its stops, and what becomes of th
   })
 }
 
-test "case 6: a list that's out of date saves nothing, and is shown afresh"
-    with scenarios, test_tabs {
+test "a list that's out of date saves nothing, and is shown afresh" with scenarios, test_tabs {
   play(() => {
     office = three_stands()
-    id = case_1()
+    id = book_movable_stay()
     tab = ask_to_close(office)
     is_gone = each(false, true)
     if is_gone { cancel(office, id) } else { _ = visit("C", "03T09:00", "03T11:00") }
@@ -229,10 +228,10 @@ test "case 6: a list that's out of date saves nothing, and is shown afresh"
   })
 }
 
-test "case 7: a closure with nothing in its way is saved at once" with scenarios, test_tabs {
+test "a closure with nothing in its way is saved at once" with scenarios, test_tabs {
   play(() => {
     office = three_stands()
-    _ = case_1()
+    _ = book_movable_stay()
     tab = office.open_tab("/stands/{stand_id(office, "1")}")
     close_by_form(tab, "03T08:00", "04T08:00")
     expect is_closed(office, "1") and tab.count(css("dialog[open]")) == 0
@@ -322,7 +321,7 @@ test "a move is shown afresh, with its box, if its stop has begun since it was s
 test "a pick-up moves with no box while the drop-off is under way" with scenarios, test_tabs {
   play(() => {
     office = three_stand_airport().office
-    id = case_3()
+    id = book_pair_with_pick_up_in_way()
     wait_until("02T10:30")
     tab = office.open_tab("/stands/{stand_id(office, "2")}")
     close_by_form(tab, "03T08:00", "03T20:00")
@@ -373,7 +372,7 @@ test "a confirmation that's too late says why" with scenarios, test_tabs {
 test "a confirmation whose reply is lost is saved once" with scenarios, test_tabs {
   play(() => {
     office = three_stands()
-    id = case_1()
+    id = book_movable_stay()
     tab = ask_to_close(office)
     tab.set_network(:lost_reply(1))
     tab.click("Yes, close it")

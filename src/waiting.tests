@@ -62,7 +62,7 @@ test "an entry says what it's waiting for, and when it lapses" with scenarios {
   })
 }
 
-test "case 8: joining is refused for what could never be offered" with scenarios {
+test "joining is refused for what could never be offered" with scenarios {
   play(() => {
     Airport { ann, bo, .. } = busy_airport().0
     huge = request("SX-A", "03T10:00", "03T14:00", Dimensions { wingspan: 31.0, length: 31.0 })
@@ -95,7 +95,7 @@ test "one can wait for a stand that's closed, but not for one that's out of use"
   })
 }
 
-test "case 8: only its agency and a coordinator can see or withdraw an entry" with scenarios {
+test "only its agency and a coordinator can see or withdraw an entry" with scenarios {
   play(() => {
     Airport { office, ann, bo } = busy_airport().0
     wanted = request("SX-A", "05T18:00", "05T22:00")
@@ -115,7 +115,7 @@ test "case 8: only its agency and a coordinator can see or withdraw an entry" wi
   })
 }
 
-test "case 6: two hours before its arrival, an entry lapses and joining is refused" with scenarios {
+test "two hours before its arrival, an entry lapses and joining is refused" with scenarios {
   play(() => {
     ann = busy_airport().0.ann
     wanted = request("SX-A", "03T10:00", "03T14:00")

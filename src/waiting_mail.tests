@@ -6,7 +6,8 @@ import ./agencies { agent }
 import ./airport { Airport, book, cancel, request, three_stand_airport }
 import ./changes { change }
 import ./clearing {
-  case_1, case_2, case_3, confirming, raise_shortest_stop, three_stands, two_due_on_tuesday, visit,
+  book_movable_stay, book_trapped_and_movable_stays, book_pair_with_pick_up_in_way, confirming,
+  raise_shortest_stop, three_stands, two_due_on_tuesday, visit,
 }
 import ./main { play, play_beside }
 import ./people { id_of }
@@ -24,7 +25,7 @@ fn last_mail(name: Str, since: Checkpoint) -> (Text, List<Text>) {
   (sent.header("subject"), sent.body.lines().map(line => Text(line)))
 }
 
-test "case 1: each of the agency's agents gets one mail, and nobody else does" with scenarios {
+test "each of a served entry's agents gets one mail, and nobody else does" with scenarios {
   play(() => {
     (Airport { office, ann, bo }, long) = busy_airport()
     id = join(agent("left", "Meltemi"), request("SX-A", "03T10:00", "04T18:00"))
@@ -102,7 +103,7 @@ test "mail that fails undoes nothing, and is sent later to those who were and ar
   })
 }
 
-test "case 6: nobody is mailed about an entry that has lapsed" with scenarios {
+test "nobody is mailed about an entry that has lapsed" with scenarios {
   play(() => {
     (Airport { ann, bo, .. }, long) = busy_airport()
     _ = join(ann, request("SX-A", "03T10:00", "03T14:00"))
@@ -115,11 +116,11 @@ test "case 6: nobody is mailed about an entry that has lapsed" with scenarios {
 
 // ## Closing a stand
 
-test "closing, case 2: each agent of the canceled booking gets one mail, and nobody else does"
+test "each agent of a booking that a closure cancels gets one mail, and nobody else does"
     with scenarios {
   play(() => {
     office = three_stands()
-    id = case_2()
+    id = book_trapped_and_movable_stays()
     for name in ["mate", "disabled", "promoted"] { _ = agent(name, "Agency A") }
     office.send(Server.people.set_disabled(id_of(office, "disabled"), true))
     office.send(Server.people.set_role(id_of(office, "promoted"), :coordinator))
@@ -147,10 +148,10 @@ test "closing, case 2: each agent of the canceled booking gets one mail, and nob
   })
 }
 
-test "closing, case 3: a canceled pair's mail has both of its stops" with scenarios {
+test "a canceled pair's mail has both of its stops" with scenarios {
   play(() => {
     office = three_stands()
-    _ = case_3()
+    _ = book_pair_with_pick_up_in_way()
     raise_shortest_stop(office, "3")
     since = checkpoint()
     office.send(confirming(office))
@@ -162,17 +163,17 @@ test "closing, case 3: a canceled pair's mail has both of its stops" with scenar
   })
 }
 
-test "closing, case 1: a move mails nobody" with scenarios {
+test "a closure that only moves a booking mails nobody" with scenarios {
   play(() => {
     office = three_stands()
-    _ = case_1()
+    _ = book_movable_stay()
     since = checkpoint()
     office.send(confirming(office))
     expect consistently(1m, () => since.outgoing_calls("MAIL").is_empty())
   })
 }
 
-test "closing, case 5: an entry for the closed hours is never mailed" with scenarios {
+test "an entry for the closed hours is never mailed" with scenarios {
   play(() => {
     office = three_stands()
     _ = (visit("A", "03T10:00", "05T18:00"), visit("C", "02T08:00", "05T20:00"))
@@ -219,7 +220,7 @@ fn mail_ann_and_eva(is_closure: Bool, stage: relay.Stage, reply: Str) {
   expect becomes_true(2s, () => Relay.arrived("eva") == 1 and not Relay.refused().is_empty())
 }
 
-test "case 7: mail that's refused for 20 seconds arrives within the hour"
+test "mail that's refused for 20 seconds arrives within the hour"
     with scenarios, Relay = Mailboxes {} {
   play_beside(relay.serve, () => {
     reply = each(
@@ -235,7 +236,7 @@ test "case 7: mail that's refused for 20 seconds arrives within the hour"
   })
 }
 
-test "case 7: mail that's refused for two days still arrives, but the tries stop after three"
+test "mail that's refused for two days still arrives, but the tries stop after three"
     with scenarios, Relay = Mailboxes {} {
   set_time_limit(2m)
   play_beside(relay.serve, () => {

@@ -1,5 +1,5 @@
 // Plays drawn days on two books. One has the waiting list. In the other, a clerk keeps the list on
-// paper, as the ticket words it, and after every step retypes each request into the usual forms.
+// paper, and after every step retypes each request into the usual forms.
 import calls { Edit, Seen }
 import random
 import server/backend { Tx, fake_user }
