@@ -1,4 +1,3 @@
-import calls { Edit }
 import server/access_test { Customer }
 import server/scenarios { TestClient, anonymous }
 import server/two_worlds
@@ -9,7 +8,8 @@ import ../share/stand { StandDetails }
 import ./account { joined, signed_in }
 import ./agencies { agent }
 import ./airport {
-  Airport, accepting, book, cancel, one_stand_airport, open_airport, request, seen,
+  Airport, accepting, book, cancel, long_stay_airport, one_stand_airport, open_airport, request,
+  seen,
 }
 import ./changes { change }
 import ./apron { heavy_jet, light_jet }
@@ -18,8 +18,7 @@ import ./people { id_of, invited }
 import ./stands
 import ./offers
 import ./parking
-import ./serving { got }
-import ./waiting { busy_airport, join, joining, waiting_for_times, withdrawing }
+import ./waiting { got, join, joining, waiting_for_times, withdrawing }
 
 // For tests that have no server, where every user is an agent.
 pub fn coordinator() -> Viewer {
@@ -143,7 +142,7 @@ test "an agent can't find another's aircraft by naming it in a question" with sc
 test "an agent can't tell that another agency has an entry" with scenarios {
   set_time_limit(5m)
   two_worlds.run(play, worlds => {
-    Airport { ann, bo, .. } = busy_airport().0
+    Airport { ann, bo, .. } = long_stay_airport().0
     wanted = request("SX-ONE", "05T18:00", "05T22:00")
     _ = worlds.secretly(
       owner: ann,
@@ -162,7 +161,7 @@ test "an agent can't tell that another agency has an entry" with scenarios {
 test "an agent can't tell whose entry took the room that they freed" with scenarios {
   set_time_limit(5m)
   two_worlds.run(play, worlds => {
-    (Airport { office, ann, bo }, long) = busy_airport()
+    (Airport { office, ann, bo }, long) = long_stay_airport()
     ids = [copy ann, agent("cy", "Boreas")].map(it => it.send(Server.agencies.list())[0].id)
     (first, second) = (
       request("SX-ONE", "03T10:00", "03T18:00"),

@@ -1,11 +1,11 @@
-// A small airport for scenes, and short ways to use it.
-import calls { ExportCall, Seen }
-import server/scenarios { TestClient }
-import ../share/airport_time { day_and_clock, wall }
+// The airports that scenes start from, and short ways to use them.
+import calls { Edit, ExportCall, Seen }
+import server/scenarios { TestClient, checkpoint, wait }
+import ../share/airport_time { greek, wall }
 import ../share/flight { Flight }
 import ../share/plan { Plan }
 import ../share/request { Request, Visit }
-import ../share/sizes { Dimensions, Meters }
+import ../share/sizes { Dimensions }
 import ../share/stand { StandDetails }
 import ./account { signed_in }
 import ./agencies { agent }
@@ -15,48 +15,77 @@ import ./offers
 import ./parking
 import ./stands
 
+// ## Airports
+
 // Ann works for Meltemi, and Bo for Zephyr.
 pub data Airport { office: TestClient, ann: TestClient, bo: TestClient }
+
+fn staffed(office: TestClient) -> Airport {
+  Airport { office, ann: agent("ann", "Meltemi"), bo: agent("bo", "Zephyr") }
+}
 
 // Stand 1 takes a light jet for 40 minutes or more, and stand 2 a heavy one for an hour or more.
 pub fn open_airport() -> Airport {
   office = signed_in("admin")
-  _ = office.send(Server.stands.add(StandDetails {
-    name: "1",
-    largest: light_jet,
-    shortest_stop: 40,
-  }))
+  _ = (add_stand(office, "1", light_jet, shortest_stop: 40), add_stand(office, "2"))
+  staffed(office)
+}
 
-  _ = office.send(Server.stands.add(StandDetails {
-    name: "2",
-    largest: heavy_jet,
-    shortest_stop: 60,
-  }))
-
-  Airport { office, ann: agent("ann", "Meltemi"), bo: agent("bo", "Zephyr") }
+// The same, where Bo's SX-LONG has stand 2 from Tuesday 08:00 to Friday 20:00. Returns that
+// booking's id too.
+pub fn long_stay_airport() -> (Airport, Text) {
+  airport = open_airport()
+  id = book(airport.bo, request("SX-LONG", "02T08:00", "05T20:00"))
+  (airport, id)
 }
 
 // Stand 1 is the only one, and takes a heavy jet.
 pub fn one_stand_airport(shortest_stop: Int = 40) -> Airport {
   office = signed_in("admin")
-  _ = office.send(Server.stands.add(StandDetails { name: "1", largest: heavy_jet, shortest_stop }))
-  Airport { office, ann: agent("ann", "Meltemi"), bo: agent("bo", "Zephyr") }
+  _ = add_stand(office, "1", shortest_stop: shortest_stop)
+  staffed(office)
 }
 
-// Stand 1 takes 20 × 25 m, stand 2 takes 30 × 30 m and stand 3 takes 36 × 40 m, each for an hour or
-// more.
+// Each stand is larger than the one before, and stand 2 is the first that takes a heavy jet.
 pub fn three_stand_airport() -> Airport {
   office = signed_in("admin")
-  sizes: List<(Meters, Meters)> = [(20.0, 25.0), (30.0, 30.0), (36.0, 40.0)]
-  for i, (wingspan, length) in sizes {
-    largest = Dimensions { wingspan, length }
-    _ = office.send(Server.stands.add(StandDetails { name: "{i + 1}", largest, shortest_stop: 60 }))
-  }
-
-  Airport { office, ann: agent("ann", "Meltemi"), bo: agent("bo", "Zephyr") }
+  _ = add_stand(office, "1", Dimensions { wingspan: 20.0, length: 25.0 })
+  _ = add_stand(office, "2")
+  _ = add_stand(office, "3", Dimensions { wingspan: 36.0, length: 40.0 })
+  staffed(office)
 }
 
+// ## Stands
+
+// Returns its id.
+pub fn add_stand(
+  office: TestClient,
+  name: Str,
+  largest: Dimensions = heavy_jet,
+  shortest_stop: Int = 60,
+) -> Text {
+  office.send(Server.stands.add(StandDetails { name, largest, shortest_stop }))
+}
+
+pub fn stand_id(person: TestClient, name: Str) -> Text {
+  person.send(Server.stands.list()).first_where(it => it.details.name == name)?.id else never
+}
+
+pub fn edit_stand(office: TestClient, name: Str, make_edit: fn(edit StandDetails)) {
+  id = stand_id(office, name)
+  details = office.send(Server.stands.one(id)).details
+  var edited = copy details
+  make_edit(edit edited)
+  _ = office.send(Server.stands.update(id, Edit.of(details, edited)))
+}
+
+// ## Times and bookings
 // A scene starts on Monday 1 March 2027 at 11:00, Greek time. "02T10:00" is the next morning.
+
+pub fn wait_until(time: Str) {
+  wait(greek("2027-03-{time}") - Moment.from_ms(checkpoint().at))
+}
+
 pub fn request(
   registration: Str,
   arrival: Str,

@@ -1,43 +1,27 @@
 // These tests close stand 2 from Wednesday 3 March at 08:00 until Thursday at 08:00.
-import calls { Edit, ExportCall, Seen }
+import calls { ExportCall, Seen }
 import sim
 import tasks
 import server/scenarios { TestClient }
 import ../share/airport_time { wall }
-import ../share/sizes { Meters }
-import ../share/stand { StandDetails }
-import ./account { signed_in }
 import ./agencies { agent }
-import ./airport { accepting, book, cancel, held, offered, request, seen, stops }
+import ./airport {
+  accepting, add_stand, book, cancel, edit_stand, held, offered, request, seen, stand_id, stops,
+  three_stand_airport, wait_until,
+}
 import ./bookings
 import ./changes { change }
 import ./main { play }
 import ./parking
 import ./schedule
-import ./serving { booking_of, got }
 import ./stands
-import ./waiting { entry_of, join, wait_until, waiting_for_times }
+import ./waiting { booking_of, entry_of, got, join, waiting_for_times }
 
 pub const closes = wall("2027-03-03T08:00")
 pub const reopens = wall("2027-03-04T08:00")
 
-pub fn add_stand(office: TestClient, name: Str, side: Meters) {
-  largest = Dimensions { wingspan: side, length: side }
-  _ = office.send(Server.stands.add(StandDetails { name, largest, shortest_stop: 60 }))
-}
-
-// Returns the coordinator.
-pub fn three_stands() -> TestClient {
-  office = signed_in("admin")
-  add_stand(office, "1", 16.0)
-  add_stand(office, "2", 30.0)
-  add_stand(office, "3", 36.0)
-  office
-}
-
-pub fn stand_id(office: TestClient, name: Str) -> Text {
-  office.send(Server.stands.list()).first_where(it => it.details.name == name)?.id else never
-}
+// A stand of this size takes a heavy jet, and is smaller than stand 3.
+const middling = Dimensions { wingspan: 32.0, length: 32.0 }
 
 // An agent called "a", of "Agency A", books SX-A. Returns the booking's id.
 pub fn visit(letter: Str, arrival: Str, departure: Str) -> Text {
@@ -112,16 +96,9 @@ pub fn book_trapped_pair_and_later_stay(office: TestClient) -> Text {
   visit("A", "03T09:00", "03T18:00")
 }
 
-pub fn raise_shortest_stop(office: TestClient, name: Str) {
-  id = stand_id(office, name)
-  details = office.send(Server.stands.one(id)).details
-  longer = Edit.of(details, StandDetails { ..details, shortest_stop: 90 })
-  _ = office.send(Server.stands.update(id, longer))
-}
-
 test "only the booking that's in the way is shown, and showing it saves nothing" with scenarios {
   play(() => {
-    office = three_stands()
+    office = three_stand_airport().office
     id = book_movable_stay()
     [effect] = preview(office) else never
     expect (effect.id, effect.registration, effect.agency) == (id, "SX-A", "Agency A")
@@ -129,14 +106,14 @@ test "only the booking that's in the way is shown, and showing it saves nothing"
     expect fates(office) == ["SX-A to 3"]
     expect held(office, id) == ["2: Tue 2 Mar, 10:00 – Wed 3 Mar, 12:00"]
 
-    add_stand(office, "4", 32.0)
+    _ = add_stand(office, "4", middling)
     expect fates(office) == ["SX-A to 4"]
   })
 }
 
 test "a booking that can't move would be canceled" with scenarios {
   play(() => {
-    office = three_stands()
+    office = three_stand_airport().office
     _ = book_trapped_and_movable_stays()
     expect fates(office) == ["SX-A canceled", "SX-B to 3"]
   })
@@ -144,17 +121,17 @@ test "a booking that can't move would be canceled" with scenarios {
 
 test "only the stop that's in the way would move, to a stand that allows it" with scenarios {
   play(() => {
-    office = three_stands()
+    office = three_stand_airport().office
     _ = book_pair_with_pick_up_in_way()
     expect fates(office) == ["SX-A to 2 and 3"]
-    raise_shortest_stop(office, "3")
+    edit_stand(office, "3", it => it.shortest_stop = 90)
     expect fates(office) == ["SX-A canceled"]
   })
 }
 
 test "room that one booking gives up can go to a later one" with scenarios {
   play(() => {
-    office = three_stands()
+    office = three_stand_airport().office
     id = book_trapped_pair_and_later_stay(office)
     expect held(office, id) == ["2: Wed 3 Mar, 09:00 – 10:00", "3: Wed 3 Mar, 17:00 – 18:00"]
     expect fates(office) == ["SX-A canceled", "SX-B to 3"]
@@ -164,7 +141,7 @@ test "room that one booking gives up can go to a later one" with scenarios {
 test "a pair goes by its first stop in the way, so its room is too late for an earlier booking"
     with scenarios {
   play(() => {
-    office = three_stands()
+    office = three_stand_airport().office
     _ = (visit("B", "03T08:00", "03T12:00"), visit_on_3(office, "C", "03T16:00", "03T19:00"))
     id = visit("A", "03T07:30", "03T18:00")
     expect held(office, id) == ["3: Wed 3 Mar, 07:30 – 08:30", "2: Wed 3 Mar, 17:00 – 18:00"]
@@ -174,7 +151,7 @@ test "a pair goes by its first stop in the way, so its room is too late for an e
 
 test "a pair with both stops in the way is shown once, and moves only if both can" with scenarios {
   play(() => {
-    office = three_stands()
+    office = three_stand_airport().office
     _ = (visit("B", "03T12:00", "03T14:00"), visit("C", "03T12:00", "03T14:00"))
     _ = visit("A", "03T09:00", "03T18:00")
     expect fates(office) == ["SX-A to 3 and 3", "SX-B canceled"]
@@ -186,7 +163,7 @@ test "a pair with both stops in the way is shown once, and moves only if both ca
 test "a stop that's over or canceled isn't in the way, and a parked aircraft needs all of its time"
     with scenarios {
   play(() => {
-    office = three_stands()
+    office = three_stand_airport().office
     _ = (visit("A", "03T08:00", "03T09:00"), visit("B", "03T09:00", "03T14:00"))
     _ = visit("C", "03T09:00", "03T10:00")
     cancel(office, visit("D", "03T16:00", "03T18:00"))
@@ -203,7 +180,7 @@ test "a stop that's over or canceled isn't in the way, and a parked aircraft nee
 
 test "confirming moves the booking and closes the stand" with scenarios {
   play(() => {
-    office = three_stands()
+    office = three_stand_airport().office
     id = book_movable_stay()
     office.send(confirming(office))
     expect held(office, id) == ["3: Tue 2 Mar, 10:00 – Wed 3 Mar, 12:00"]
@@ -216,7 +193,7 @@ test "confirming moves the booking and closes the stand" with scenarios {
 
 test "confirming cancels one booking, moves another, and leaves the third alone" with scenarios {
   play(() => {
-    office = three_stands()
+    office = three_stand_airport().office
     is_full_stay = each(true, false)
     id = if is_full_stay {
       book_trapped_and_movable_stays()
@@ -242,10 +219,11 @@ test "confirming cancels one booking, moves another, and leaves the third alone"
 
 test "a pair's pick-up moves alone, or else both stops are given up" with scenarios {
   play(() => {
-    office = three_stands()
+    office = three_stand_airport().office
     id = book_pair_with_pick_up_in_way()
     is_raised = each(false, true)
-    if is_raised { raise_shortest_stop(office, "3") }
+    if is_raised { edit_stand(office, "3", it => it.shortest_stop = 90) }
+
     office.send(confirming(office))
     expect seen(office, id).value.is_canceled == is_raised
     if is_raised {
@@ -259,7 +237,7 @@ test "a pair's pick-up moves alone, or else both stops are given up" with scenar
 
 test "the waiting list is only served once the stand is closed" with scenarios {
   play(() => {
-    office = three_stands()
+    office = three_stand_airport().office
     _ = (visit("A", "03T10:00", "05T18:00"), visit("C", "02T08:00", "05T20:00"))
     first = join(agent("d", "Agency D"), request("SX-D", "03T12:00", "03T14:00"))
     second = join(agent("e", "Agency E"), request("SX-E", "04T12:00", "04T14:00"))
@@ -274,12 +252,12 @@ test "the waiting list is only served once the stand is closed" with scenarios {
 test "a canceled booking's entry ends, and a moved one's can be served in the same step"
     with scenarios {
   play(() => {
-    office = three_stands()
+    office = three_stand_airport().office
     _ = (visit("B", "02T14:00", "03T09:00"), visit("C", "02T14:00", "02T16:00"))
     id = visit("A", "02T10:00", "03T18:00")
     entry_id = office.send(Server.waiting.for_full_stay(seen(office, id)))
     if each(true, false) {
-      raise_shortest_stop(office, "3")
+      edit_stand(office, "3", it => it.shortest_stop = 90)
       office.send(confirming(office))
       expect entry_of(office, entry_id).ending?.outcome == :canceled
     } else {
@@ -297,12 +275,12 @@ type Meanwhile = take_room | add_smaller_stand | book_in_way | cancel | lengthen
 
 test "nothing is saved if what would happen is no longer what was shown" with scenarios {
   play(() => {
-    office = three_stands()
+    office = three_stand_airport().office
     id = book_movable_stay()
     shown = confirming(office)
     match each(Meanwhile.all) {
       :take_room => _ = visit("C", "03T09:00", "03T11:00")
-      :add_smaller_stand => add_stand(office, "4", 32.0)
+      :add_smaller_stand => _ = add_stand(office, "4", middling)
       :book_in_way => _ = visit("C", "03T14:00", "03T16:00")
       :cancel => cancel(office, id)
       :lengthen => change(office, id, request("SX-A", "02T10:00", "03T13:00"))
@@ -319,7 +297,7 @@ test "nothing is saved if what would happen is no longer what was shown" with sc
 
 test "a change that makes no difference to what was shown doesn't stop a closure" with scenarios {
   play(() => {
-    office = three_stands()
+    office = three_stand_airport().office
     id = book_movable_stay()
     shown = confirming(office)
     _ = visit_on_3(office, "C", "05T09:00", "05T11:00")
@@ -334,9 +312,9 @@ test "a change that makes no difference to what was shown doesn't stop a closure
 
 test "only a coordinator closes a stand, and only a closure clears one" with scenarios {
   play(() => {
-    office = three_stands()
+    office = three_stand_airport().office
     id = book_movable_stay()
-    (owner, second) = (agent("ann", "Agency A"), stand_id(office, "2"))
+    (owner, second) = (agent("mate", "Agency A"), stand_id(office, "2"))
     expect owner.send(Server.stands.preview_closure(second, closes, reopens)) fails e
       and e.kind is :forbidden
     expect owner.send(confirming(office)) fails e and e.kind is :forbidden
@@ -363,7 +341,7 @@ pub fn two_due_on_tuesday(office: TestClient) -> (Text, Text) {
 
 test "a stop that's under way is only canceled with a tick for its own stand" with scenarios {
   play(() => {
-    office = three_stands()
+    office = three_stand_airport().office
     (first, second) = two_due_on_tuesday(office)
     early = confirming(office, ["2", "3"])
     wait_until("02T10:00")
@@ -386,7 +364,7 @@ test "a stop that's under way is only canceled with a tick for its own stand" wi
 test "a parked aircraft only moves with a tick for the stand that it leaves, and keeps a drop-off that's over"
     with scenarios {
   play(() => {
-    office = three_stands()
+    office = three_stand_airport().office
     id = book_pair_with_pick_up_in_way()
     wait_until("03T17:30")
     expect office.send(confirming(office, ["3"])) fails e and e.message.starts_with("SX-A is due")
@@ -400,7 +378,7 @@ test "a parked aircraft only moves with a tick for the stand that it leaves, and
 test "of two confirmations and a booking for the same room, one wins" (_seed: sim.Seed)
     with scenarios {
   play(() => {
-    office = three_stands()
+    office = three_stand_airport().office
     (id, cy) = (book_movable_stay(), agent("cy", "Boreas"))
     (closing, grabbing) =
       (confirming(office), accepting(cy, request("SX-C", "03T09:00", "03T11:00")))
@@ -422,7 +400,7 @@ test "of two confirmations and a booking for the same room, one wins" (_seed: si
 
 test "a crash saves the closure, its move and its cancellation together, or none" with scenarios {
   play(() => {
-    office = three_stands()
+    office = three_stand_airport().office
     id = book_trapped_and_movable_stays()
     moved_id = copy preview(office)[1].id
     (same_call, closing) = (office.with_header("idempotency-key", "k1"), confirming(office))

@@ -1,15 +1,17 @@
 import test_tabs { BrowserTab, css }
 import server/scenarios { becomes_true }
-import ./airport { Airport, anns_stops, book, cancel, held, open_airport, request }
+import ./airport {
+  Airport, anns_stops, book, cancel, held, long_stay_airport, open_airport, request, wait_until,
+}
 import ./apron { light_jet }
 import ./changes { change }
 import ./main { play }
-import ./waiting { busy_airport, join, on_shelf, wait_until }
+import ./waiting { join, on_shelf }
 
 test "the screen shows an agency its own entries, and a coordinator all, oldest first"
     with scenarios, test_tabs {
   play(() => {
-    Airport { office, ann, bo } = busy_airport().0
+    Airport { office, ann, bo } = long_stay_airport().0
     tab = ann.open_tab("/")
     tab.click("Waiting list")
     expect tab.is_visible("There are no entries here.")
@@ -42,7 +44,7 @@ test "the screen shows an agency its own entries, and a coordinator all, oldest 
 
 test "ended entries are listed apart, with how they ended" with scenarios, test_tabs {
   play(() => {
-    (Airport { ann, bo, .. }, long) = busy_airport()
+    (Airport { ann, bo, .. }, long) = long_stay_airport()
     _ = join(ann, request("SX-A", "04T10:00", "04T18:00"))
     _ = join(ann, request("SX-B", "02T10:00", "02T12:00"))
     _ = join(ann, request("SX-C", "03T10:00", "03T12:00"))
@@ -80,7 +82,7 @@ const pair_field = "To take two short stops meanwhile, say where it would wait (
 test "a request that's offered no full stay joins from its form" with scenarios, test_tabs {
   set_time_limit(2m)
   play(() => {
-    Airport { office, ann, bo } = busy_airport().0
+    Airport { office, ann, bo } = long_stay_airport().0
     is_coordinator = each(false, true)
     tab = (if is_coordinator { office } else { ann }).open_tab("/request")
     if is_coordinator { tab.type("Agency", "Meltemi") }
@@ -131,7 +133,7 @@ test "a request that's offered a pair takes it by the list only if it agrees the
 test "a request whose room opens on its way to the server says that it's booked"
     with scenarios, test_tabs {
   play(() => {
-    (Airport { ann, bo, .. }, long) = busy_airport()
+    (Airport { ann, bo, .. }, long) = long_stay_airport()
     tab = ann.open_tab("/request")
     tab.type("Registration", "SX-A")
     ask_for(tab, "03T10:00", "03T14:00")

@@ -1,27 +1,19 @@
 // Text has to be readable in full, on a phone or anything wider. These run in Chromium.
-import calls { Edit }
 import test_tabs { BrowserTab, css }
-import server/scenarios { TestClient }
-import ../share/stand { StandDetails }
+import server/scenarios
 import ../share/airport_time { wall }
 import ../share/flight { Flight }
 import ./agencies { agent }
-import ./airport { Airport, book, open_airport, request, seen, three_stand_airport }
-import ./clearing { stand_id }
+import ./airport {
+  Airport, book, edit_stand, open_airport, request, seen, stand_id, three_stand_airport, wait_until,
+}
 import ./main { play }
-import ./waiting { wait_until, waiting_for_times }
+import ./waiting { waiting_for_times }
 import ./stands
 import ./parking
 
 fn is_cut_off(tab: BrowserTab, selector: Str) -> Bool {
   tab.overflows_horizontally(css(selector)) or tab.overflows_horizontally(css("html"))
-}
-
-fn rename(office: TestClient, name: Str, new_name: Str) {
-  id = stand_id(office, name)
-  details = office.send(Server.stands.one(id)).details
-  renamed = Edit.of(details, StandDetails { ..details, name: new_name })
-  _ = office.send(Server.stands.update(id, renamed))
 }
 
 test "a history shows the whole reason, the tick and the times" with scenarios, test_tabs {
@@ -58,7 +50,10 @@ test "a phone shows when a waiting pair's entry lapses" with scenarios, test_tab
 test "a phone's chart shows each stand's whole name" with scenarios, test_tabs {
   play(() => {
     office = open_airport().office
-    for number in ["1", "2"] { rename(office, number, "Apron North{number}") }
+    for number in ["1", "2"] {
+      edit_stand(office, number, it => it.name = "Apron North{number}")
+    }
+
     tab = office.open_tab("/apron")
     tab.resize(390, 800)
     expect tab.texts(css(".lane-name .stand-sign")) == ["Apron North1", "Apron North2"]
@@ -91,7 +86,9 @@ fn screens_with_long_texts(airport: Airport, has_spaces: Bool) -> List<Text> {
 
   small = stand_id(office, "1")
   office.send(Server.stands.close(small, wall("2027-03-01T12:00"), wall("2027-03-02T12:00"), short))
-  for name in ["1", "2"] { rename(office, name, "{longest(11, has_spaces)}{name}") }
+  for name in ["1", "2"] {
+    edit_stand(office, name, it => it.name = "{longest(11, has_spaces)}{name}")
+  }
 
   screens: List<Text> = ["/", "/waiting", "/apron", "/apron?span=week", "/stands", "/people"]
   screens

@@ -6,7 +6,7 @@ import ./apron { light_jet }
 import ./main { play }
 
 // Ann has a pair, an aircraft that lands at noon and another that's due this evening. Bo has one.
-fn busy_airport() -> Airport {
+fn airport_with_mixed_bookings() -> Airport {
   airport = open_airport()
   _ = airport.book_pair()
   _ = book(airport.ann, request("SX-NOW", "01T12:00", "01T15:00", size: light_jet))
@@ -19,7 +19,7 @@ fn busy_airport() -> Airport {
 test "an agent's list and figures cover their own agency's current bookings"
     with scenarios, test_tabs {
   play(() => {
-    tab = busy_airport().ann.open_tab("/")
+    tab = airport_with_mixed_bookings().ann.open_tab("/")
     expect tab.texts(css(".stats dd")) == ["1", "1", "2", "1"]
     expect tab.texts(css("tbody td")) == [
       "SX-NOW Jet", "Mon 1 Mar, 12:00", "Mon 1 Mar, 15:00", "Full stay Stand 1", "On stand",
@@ -35,7 +35,7 @@ test "an agent's list and figures cover their own agency's current bookings"
 
 test "a coordinator sorts and searches every agency's bookings" with scenarios, test_tabs {
   play(() => {
-    tab = busy_airport().office.open_tab("/")
+    tab = airport_with_mixed_bookings().office.open_tab("/")
     expect tab.texts(css(".stats dd")) == ["1", "1", "3", "1"]
     tab.click("Departs")
     expect tab.texts(css(".registration")) == ["SX-NOW", "SX-BO", "SX-ANN", "G-LATE"]

@@ -1,14 +1,13 @@
 import sim
 import tasks
 import server/scenarios { anonymous, kill, start, wait }
-import ../share/stand { StandDetails }
 import ./account { joined }
 import ./agencies { agent }
 import ./airport {
-  Airport, accepting, anns_full_stay, anns_stops, book, cancel, held, offered, open_airport,
-  request, seen,
+  Airport, accepting, add_stand, anns_full_stay, anns_stops, book, cancel, held, offered,
+  open_airport, request, seen,
 }
-import ./apron { heavy_jet, light_jet }
+import ./apron { light_jet }
 import ./changes { change }
 import ./main { play }
 import ./stands
@@ -127,12 +126,7 @@ test "converting to another stand frees both short stops" with scenarios {
     airport = open_airport()
     Airport { office, ann, bo } = airport
     (id, _) = airport.book_pair()
-    _ = office.send(Server.stands.add(StandDetails {
-      name: "3",
-      largest: heavy_jet,
-      shortest_stop: 60,
-    }))
-
+    _ = add_stand(office, "3")
     ann.send(Server.parking.convert(seen(ann, id)))
     expect held(ann, id) == ["3: Tue 2 Mar, 10:00 – Thu 4 Mar, 18:00"]
     expect offered(bo, request("SX-B", "02T10:00", "04T18:00")) == anns_stops
@@ -178,12 +172,7 @@ test "an aircraft that has landed can stay on its own stand, until it has left" 
     airport = open_airport()
     Airport { office, ann, bo } = airport
     (id, in_the_way) = airport.book_pair()
-    _ = office.send(Server.stands.add(StandDetails {
-      name: "3",
-      largest: heavy_jet,
-      shortest_stop: 60,
-    }))
-
+    _ = add_stand(office, "3")
     wait(23h)
     expect ann.send(Server.bookings.one(id)).opening is none
 
@@ -259,12 +248,7 @@ test "every decision is refused if the aircraft or its times have changed, and o
     id = airport.book_pair().0
     (before, edited) = (seen(office, id), each(Edited.all))
     change(ann, id, with_edit(ann.send(Server.changes.current(id)), edited))
-    spare = office.send(Server.stands.add(StandDetails {
-      name: "3",
-      largest: heavy_jet,
-      shortest_stop: 60,
-    }))
-
+    spare = add_stand(office, "3")
     decision = each(
       Server.parking.cancel(before, ""),
       Server.parking.convert(before),
@@ -297,12 +281,7 @@ test "only a coordinator moves a stop, and only to a stand that suits it" with s
     Airport { office, ann, bo } = airport
     id = airport.book_pair().0
     small = office.send(Server.stands.list())[0].id
-    large = office.send(Server.stands.add(StandDetails {
-      name: "3",
-      largest: heavy_jet,
-      shortest_stop: 60,
-    }))
-
+    large = add_stand(office, "3")
     expect ann.send(Server.parking.move(seen(ann, id), :pick_up, large)) fails e
       and e.kind is :forbidden
     for stand_id in [small, "missing"] {

@@ -1,14 +1,15 @@
 import calls { Edit }
 import sim
 import tasks
-import server/scenarios { TestClient, kill, start }
+import server/scenarios { kill, start }
 import ../share/airport_time { greek, wall }
 import ../share/flight { Flight }
 import ../share/plan { Plan, Stop }
 import ../share/stand { StandDetails }
 import ./agencies { agent }
 import ./airport {
-  Airport, anns_full_stay, anns_stops, book, cancel, held, offered, open_airport, request, seen,
+  Airport, add_stand, anns_full_stay, anns_stops, book, cancel, held, long_stay_airport, offered,
+  open_airport, request, seen, wait_until,
 }
 import ./apron { heavy_jet, light_jet }
 import ./bookings
@@ -18,22 +19,13 @@ import ./main { play }
 import ./parking
 import ./stands
 import ./waiting {
-  busy_airport, entry_of, join, joining, on_shelf, wait_until, waiting_for_times, withdrawing,
+  booking_of, entry_of, got, join, joining, on_shelf, waiting_for_times, withdrawing,
 }
 import ./listing
 
-// The stops that the entry's booking has, if it has one.
-pub fn got(person: TestClient, entry_id: Str) -> List<Text> {
-  held(person, entry_of(person, entry_id).booking_id else return [])
-}
-
-pub fn booking_of(person: TestClient, entry_id: Str) -> Text {
-  copy entry_of(person, entry_id).booking_id else panic("it hasn't been served")
-}
-
 test "a cancellation serves an entry from before a restart" with scenarios {
   play(() => {
-    (Airport { ann, bo, .. }, long) = busy_airport()
+    (Airport { ann, bo, .. }, long) = long_stay_airport()
     id = join(ann, request("SX-A", "03T10:00", "04T18:00"))
     kill()
     start([])
@@ -49,10 +41,9 @@ test "a cancellation serves an entry from before a restart" with scenarios {
 
 test "a new stand serves an entry" with scenarios {
   play(() => {
-    Airport { office, ann, .. } = busy_airport().0
+    Airport { office, ann, .. } = long_stay_airport().0
     id = join(ann, request("SX-A", "03T10:00", "04T18:00"))
-    third = StandDetails { name: "3", largest: heavy_jet, shortest_stop: 60 }
-    _ = office.send(Server.stands.add(third))
+    _ = add_stand(office, "3")
     expect got(ann, id) == ["3: Wed 3 Mar, 10:00 – Thu 4 Mar, 18:00"]
   })
 }
@@ -62,7 +53,7 @@ type Opener = enlarge | shorten_stop | reopen | put_in_use | move
 test "a coordinator's move, or any change to a stand that opens room, serves the list"
     with scenarios {
   play(() => {
-    Airport { office, ann, bo } = busy_airport().0
+    Airport { office, ann, bo } = long_stay_airport().0
     opener = each(Opener.all)
     usual = StandDetails { name: "3", largest: heavy_jet, shortest_stop: 60 }
     first = match opener {
@@ -104,7 +95,7 @@ test "a coordinator's move, or any change to a stand that opens room, serves the
 
 test "the oldest that can be served goes first, and the others keep their places" with scenarios {
   play(() => {
-    (Airport { office, ann, bo }, long) = busy_airport()
+    (Airport { office, ann, bo }, long) = long_stay_airport()
     (cy, di) = (agent("cy", "Boreas"), agent("di", "Notos"))
     _ = join(ann, request("SX-A", "02T10:00", "03T18:00"))
     cys = join(cy, request("SX-B", "04T10:00", "04T14:00"))
@@ -142,7 +133,7 @@ test "a pair gets its full stay only if it's waiting for that" with scenarios {
 
 test "an entry that's given a pair goes on waiting in the same place" with scenarios {
   play(() => {
-    (Airport { office, ann, bo }, long) = busy_airport()
+    (Airport { office, ann, bo }, long) = long_stay_airport()
     (cy, waits_at) = (agent("cy", "Boreas"), each("Athens", "", " "))
     id = join(ann, request("SX-A", "03T10:00", "05T18:00"), waits_at)
     _ = join(cy, request("SX-B", "04T09:00", "04T13:00"))
@@ -186,7 +177,7 @@ test "the room that a served booking gives up goes to an older entry" with scena
 
 test "room that opens at 07:59 is served, and at 08:00 it's anyone's" with scenarios {
   play(() => {
-    (Airport { ann, bo, .. }, long) = busy_airport()
+    (Airport { ann, bo, .. }, long) = long_stay_airport()
     (wanted, is_in_time) = (request("SX-A", "03T10:00", "03T14:00"), each(true, false))
     id = join(ann, wanted)
     wait_until(if is_in_time { "03T07:59" } else { "03T08:00" })
@@ -203,7 +194,7 @@ test "room that opens at 07:59 is served, and at 08:00 it's anyone's" with scena
 
 test "an entry is passed over while it overlaps its aircraft's other visit" with scenarios {
   play(() => {
-    (Airport { ann, bo, .. }, long) = busy_airport()
+    (Airport { ann, bo, .. }, long) = long_stay_airport()
     id = join(ann, request("SX-A", "05T18:00", "05T22:00"))
     other = book(ann, request("SX-A", "05T20:00", "05T23:00"))
     cancel(bo, long)
@@ -217,7 +208,7 @@ test "an entry is passed over while it overlaps its aircraft's other visit" with
 test "an entry with room is passed over too, until the other visit gets a new registration"
     with scenarios {
   play(() => {
-    (Airport { ann, bo, .. }, long) = busy_airport()
+    (Airport { ann, bo, .. }, long) = long_stay_airport()
     id = join(ann, request("SX-A", "03T10:00", "03T14:00"))
     other = book(ann, request("SXA", "03T13:00", "03T15:00", light_jet))
     cancel(bo, long)
@@ -230,7 +221,7 @@ test "an entry with room is passed over too, until the other visit gets a new re
 
 test "an entry whose room has just opened is booked at once" with scenarios {
   play(() => {
-    (Airport { ann, bo, .. }, long) = busy_airport()
+    (Airport { ann, bo, .. }, long) = long_stay_airport()
     call = joining(ann, request("SX-A", "03T10:00", "03T14:00"))
     cancel(bo, long)
     expect got(ann, ann.send(call)) == ["2: Wed 3 Mar, 10:00 – 14:00"]
@@ -240,7 +231,7 @@ test "an entry whose room has just opened is booked at once" with scenarios {
 test "a served booking keeps its latest details, but a new pair waits where the entry said"
     with scenarios {
   play(() => {
-    (Airport { ann, bo, .. }, long) = busy_airport()
+    (Airport { ann, bo, .. }, long) = long_stay_airport()
     id = book(ann, request("SX-A", "02T06:00", "02T08:00"))
     wanted = request("SX-A", "03T10:00", "05T18:00")
     entry_id = ann.send(waiting_for_times(id, wanted, "Paros"))
@@ -272,8 +263,7 @@ test "canceling or a new size ends an entry, and a move or a conversion doesn't"
   play(() => {
     airport = open_airport()
     (ann, (id, in_the_way)) = (copy airport.ann, airport.book_pair())
-    third = StandDetails { name: "3", largest: heavy_jet, shortest_stop: 60 }
-    third_id = airport.office.send(Server.stands.add(third))
+    third_id = add_stand(airport.office, "3")
     for name in ["SX-ONE", "SX-TWO"] { _ = book(airport.bo, request(name, "05T10:00", "05T12:00")) }
     entry_id = ann.send(waiting_for_times(id, request("SX-ANN", "05T10:00", "05T12:00")))
     cancel(airport.bo, in_the_way)
@@ -310,7 +300,7 @@ test "a change gets the pair that it was offered, though serving then opens its 
 test "nobody who races a cancellation gets the room ahead of an entry" (_seed: sim.Seed)
     with scenarios {
   play(() => {
-    (Airport { office, ann, bo }, long) = busy_airport()
+    (Airport { office, ann, bo }, long) = long_stay_airport()
     (cy, wanted) = (agent("cy", "Boreas"), request("SX-C", "03T10:00", "03T14:00"))
     id = join(ann, request("SX-A", "03T10:00", "03T14:00"))
     stay = entry_of(ann, id).terms.stay
@@ -337,7 +327,7 @@ test "nobody who races a cancellation gets the room ahead of an entry" (_seed: s
 
 test "a crash saves a cancellation and what it served together, or neither" with scenarios {
   play(() => {
-    (Airport { ann, bo, .. }, long) = busy_airport()
+    (Airport { ann, bo, .. }, long) = long_stay_airport()
     id = join(ann, request("SX-A", "03T10:00", "03T14:00"))
     (same_call, canceling) =
       (bo.with_header("idempotency-key", "k1"), Server.parking.cancel(seen(bo, long), ""))

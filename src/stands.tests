@@ -2,18 +2,16 @@ import test_tabs { BrowserTab, css }
 import server/scenarios { TestClient, checkpoint, consistently, wait }
 import ../share/airport_time { wall }
 import ./account { signed_in }
-import ./agencies { agent }
 import ./airport {
-  Airport, anns_full_stay, anns_stops, book, held, offered, open_airport, request, cancel, seen,
-  three_stand_airport,
+  Airport, anns_full_stay, anns_stops, book, cancel, held, offered, open_airport, request, seen,
+  stand_id, three_stand_airport, wait_until,
 }
 import ./clearing {
   book_movable_stay, book_pair_with_pick_up_in_way, book_trapped_pair_and_later_stay, is_closed,
-  stand_id, three_stands, two_due_on_tuesday, visit,
+  two_due_on_tuesday, visit,
 }
 import ./schedule
 import ./main { play }
-import ./waiting { wait_until }
 import ./bookings
 
 fn add_by_form(tab: BrowserTab, name: Str, wingspan: Str, length: Str) {
@@ -164,7 +162,7 @@ fn shown_fates(tab: BrowserTab) -> List<Text> { tab.texts(css("dialog tbody td:l
 
 test "a closure's move is shown, and is only saved once it's confirmed" with scenarios, test_tabs {
   play(() => {
-    office = three_stands()
+    office = three_stand_airport().office
     id = book_movable_stay()
     tab = ask_to_close(office)
     expect tab.texts(css("dialog tbody td")) == [
@@ -192,7 +190,7 @@ test "a closure's move is shown, and is only saved once it's confirmed" with sce
 
 test "a pair is shown with both its stops, and what becomes of them" with scenarios, test_tabs {
   play(() => {
-    office = three_stands()
+    office = three_stand_airport().office
     if each(true, false) {
       _ = book_pair_with_pick_up_in_way()
       expect shown_fates(ask_to_close(office)) == ["Pick-up moves to stand 3"]
@@ -211,7 +209,7 @@ test "a pair is shown with both its stops, and what becomes of them" with scenar
 
 test "a list that's out of date saves nothing, and is shown afresh" with scenarios, test_tabs {
   play(() => {
-    office = three_stands()
+    office = three_stand_airport().office
     id = book_movable_stay()
     tab = ask_to_close(office)
     is_gone = each(false, true)
@@ -230,7 +228,7 @@ test "a list that's out of date saves nothing, and is shown afresh" with scenari
 
 test "a closure with nothing in its way is saved at once" with scenarios, test_tabs {
   play(() => {
-    office = three_stands()
+    office = three_stand_airport().office
     _ = book_movable_stay()
     tab = office.open_tab("/stands/{stand_id(office, "1")}")
     close_by_form(tab, "03T08:00", "04T08:00")
@@ -241,7 +239,7 @@ test "a closure with nothing in its way is saved at once" with scenarios, test_t
 
 test "each stop that's under way has its own box, which starts unticked" with scenarios, test_tabs {
   play(() => {
-    office = three_stands()
+    office = three_stand_airport().office
     (first, _) = two_due_on_tuesday(office)
     wait_until("02T09:59")
     tab = ask_to_close(office)
@@ -334,8 +332,7 @@ test "a pick-up moves with no box while the drop-off is under way" with scenario
 }
 
 // SX-100 to SX-129 each have stand 2 for an hour, from Wednesday 08:00.
-fn book_thirty_hours() {
-  ann = agent("ann", "Meltemi")
+fn book_thirty_hours(ann: TestClient) {
   for hour in 8..38 {
     [start, end] =
       [hour, hour + 1].map(it => "0{3 + it / 24}T{(it % 24).zero_pad(2)}:00") else never
@@ -345,8 +342,8 @@ fn book_thirty_hours() {
 
 test "a long list has pages, and is confirmed as a whole" with scenarios, test_tabs {
   play(() => {
-    office = three_stands()
-    book_thirty_hours()
+    Airport { office, ann, .. } = three_stand_airport()
+    book_thirty_hours(ann)
     tab = office.open_tab("/stands/{stand_id(office, "2")}")
     close_by_form(tab, "03T08:00", "05T08:00")
     expect tab.is_visible("30 bookings would move, and 0 would be canceled.")
@@ -359,7 +356,7 @@ test "a long list has pages, and is confirmed as a whole" with scenarios, test_t
 
 test "a confirmation that's too late says why" with scenarios, test_tabs {
   play(() => {
-    office = three_stands()
+    office = three_stand_airport().office
     _ = visit("A", "04T07:00", "04T10:00")
     wait_until("04T07:59")
     tab = ask_to_close(office)
@@ -371,7 +368,7 @@ test "a confirmation that's too late says why" with scenarios, test_tabs {
 
 test "a confirmation whose reply is lost is saved once" with scenarios, test_tabs {
   play(() => {
-    office = three_stands()
+    office = three_stand_airport().office
     id = book_movable_stay()
     tab = ask_to_close(office)
     tab.set_network(:lost_reply(1))

@@ -2,20 +2,15 @@ import calls { ExportCall }
 import extra/data_table { Query }
 import server/scenarios { TestClient, wait }
 import ../share/airport_time { greek, wall }
-import ./airport { Airport, book, cancel, offered, open_airport, request, seen }
+import ./airport {
+  Airport, book, cancel, held, long_stay_airport, offered, open_airport, request, seen, wait_until,
+}
 import ./apron { light_jet }
 import ./changes { change }
 import ./entries { ListedEntry, Shelf }
 import ./main { play }
 import ./stands
 import ./agencies
-
-// Bo's SX-LONG has stand 2 from Tuesday 08:00 to Friday 20:00. Returns its booking's id too.
-pub fn busy_airport() -> (Airport, Text) {
-  airport = open_airport()
-  id = book(airport.bo, request("SX-LONG", "02T08:00", "05T20:00"))
-  (airport, id)
-}
 
 pub fn joining(person: TestClient, wanted: Request, waits_at: Str = "") -> ExportCall<Text> {
   Server.waiting.for_request(wanted, person.send(Server.agencies.list())[0].id, waits_at)
@@ -30,6 +25,15 @@ pub fn waiting_for_times(id: Str, wanted: Request, waits_at: Str = "") -> Export
 }
 
 pub fn entry_of(person: TestClient, id: Str) -> ListedEntry { person.send(Server.entries.one(id)) }
+
+// The stops that the entry's booking has, if it has one.
+pub fn got(person: TestClient, entry_id: Str) -> List<Text> {
+  held(person, entry_of(person, entry_id).booking_id else return [])
+}
+
+pub fn booking_of(person: TestClient, entry_id: Str) -> Text {
+  copy entry_of(person, entry_id).booking_id else panic("it hasn't been served")
+}
 
 pub fn withdrawing(person: TestClient, id: Str) -> ExportCall<()> {
   Server.waiting.withdraw(Seen.of(entry_of(person, id).terms))
@@ -49,7 +53,7 @@ pub fn refusal(person: TestClient, call: ExportCall<Text>) -> Text {
 
 test "an entry says what it's waiting for, and when it lapses" with scenarios {
   play(() => {
-    ann = busy_airport().0.ann
+    ann = long_stay_airport().0.ann
     listed = entry_of(ann, join(ann, request(" sx-a", "03T10:00", "04T18:00")))
     expect (listed.registration, listed.agency, listed.person) == ("SX-A", "Meltemi", "ann")
     expect listed.terms.stay.end == greek("2027-03-04T18:00") and listed.terms.waits_at is none
@@ -64,7 +68,7 @@ test "an entry says what it's waiting for, and when it lapses" with scenarios {
 
 test "joining is refused for what could never be offered" with scenarios {
   play(() => {
-    Airport { ann, bo, .. } = busy_airport().0
+    Airport { ann, bo, .. } = long_stay_airport().0
     huge = request("SX-A", "03T10:00", "03T14:00", Dimensions { wingspan: 31.0, length: 31.0 })
     expect refusal(ann, joining(ann, huge))
       == "invalid: No stand here is large enough for this aircraft."
@@ -97,7 +101,7 @@ test "one can wait for a stand that's closed, but not for one that's out of use"
 
 test "only its agency and a coordinator can see or withdraw an entry" with scenarios {
   play(() => {
-    Airport { office, ann, bo } = busy_airport().0
+    Airport { office, ann, bo } = long_stay_airport().0
     wanted = request("SX-A", "05T18:00", "05T22:00")
     before = bo.send(Server.offers.quote(wanted.visit))
     id = join(ann, wanted)
@@ -117,7 +121,7 @@ test "only its agency and a coordinator can see or withdraw an entry" with scena
 
 test "two hours before its arrival, an entry lapses and joining is refused" with scenarios {
   play(() => {
-    ann = busy_airport().0.ann
+    ann = long_stay_airport().0.ann
     wanted = request("SX-A", "03T10:00", "03T14:00")
     wait_until("03T07:59")
     id = join(ann, wanted)
@@ -185,8 +189,4 @@ test "an entry lapses two hours before its booking's arrival, if that's earlier"
     change(ann, id, request("SX-ANN", "04T10:00", "04T18:00"))
     expect entry_of(ann, entry_id).ending?.outcome == :lapsed
   })
-}
-
-pub fn wait_until(time: Str) {
-  wait(greek("2027-03-{time}") - Moment.from_ms(scenarios.checkpoint().at))
 }

@@ -3,17 +3,18 @@ import server/scenarios {
 }
 import ../share/sizes { Dimensions }
 import ./agencies { agent }
-import ./airport { Airport, book, cancel, request, three_stand_airport }
+import ./airport {
+  Airport, book, cancel, edit_stand, long_stay_airport, request, three_stand_airport, wait_until,
+}
 import ./changes { change }
 import ./clearing {
-  book_movable_stay, book_trapped_and_movable_stays, book_pair_with_pick_up_in_way, confirming,
-  raise_shortest_stop, three_stands, two_due_on_tuesday, visit,
+  book_movable_stay, book_pair_with_pick_up_in_way, book_trapped_and_movable_stays, confirming,
+  two_due_on_tuesday, visit,
 }
 import ./main { play, play_beside }
 import ./people { id_of }
 import ./relay { Mailboxes, Refusal, Relay }
-import ./serving { booking_of, got }
-import ./waiting { busy_airport, join, wait_until }
+import ./waiting { booking_of, got, join }
 
 fn mails_to(name: Str, since: Checkpoint) -> Int {
   since.outgoing_calls("MAIL {name}@example.com").size
@@ -27,7 +28,7 @@ fn last_mail(name: Str, since: Checkpoint) -> (Text, List<Text>) {
 
 test "each of a served entry's agents gets one mail, and nobody else does" with scenarios {
   play(() => {
-    (Airport { office, ann, bo }, long) = busy_airport()
+    (Airport { office, ann, bo }, long) = long_stay_airport()
     id = join(agent("left", "Meltemi"), request("SX-A", "03T10:00", "04T18:00"))
     for name in ["new", "moved", "disabled", "promoted"] { _ = agent(name, "Meltemi") }
     office.send(Server.agencies.assign(id_of(office, "left"), none))
@@ -63,7 +64,7 @@ test "each of a served entry's agents gets one mail, and nobody else does" with 
 
 test "a pair and then its full stay each get a mail" with scenarios {
   play(() => {
-    (Airport { ann, bo, .. }, long) = busy_airport()
+    (Airport { ann, bo, .. }, long) = long_stay_airport()
     _ = join(ann, request("SX-A", "03T10:00", "05T18:00"), "Athens")
     since = checkpoint()
     change(bo, long, request("SX-LONG", "04T10:00", "04T12:00"))
@@ -84,7 +85,7 @@ test "a pair and then its full stay each get a mail" with scenarios {
 test "mail that fails undoes nothing, and is sent later to those who were and are there"
     with scenarios {
   play(() => {
-    (Airport { office, ann, bo }, long) = busy_airport()
+    (Airport { office, ann, bo }, long) = long_stay_airport()
     _ = agent("leaver", "Meltemi")
     id = join(ann, request("SX-A", "03T10:00", "04T18:00"))
     set_peer("smtp", :down)
@@ -105,7 +106,7 @@ test "mail that fails undoes nothing, and is sent later to those who were and ar
 
 test "nobody is mailed about an entry that has lapsed" with scenarios {
   play(() => {
-    (Airport { ann, bo, .. }, long) = busy_airport()
+    (Airport { ann, bo, .. }, long) = long_stay_airport()
     _ = join(ann, request("SX-A", "03T10:00", "03T14:00"))
     since = checkpoint()
     wait_until("03T08:00")
@@ -119,7 +120,7 @@ test "nobody is mailed about an entry that has lapsed" with scenarios {
 test "each agent of a booking that a closure cancels gets one mail, and nobody else does"
     with scenarios {
   play(() => {
-    office = three_stands()
+    office = three_stand_airport().office
     id = book_trapped_and_movable_stays()
     for name in ["mate", "disabled", "promoted"] { _ = agent(name, "Agency A") }
     office.send(Server.people.set_disabled(id_of(office, "disabled"), true))
@@ -150,9 +151,9 @@ test "each agent of a booking that a closure cancels gets one mail, and nobody e
 
 test "a canceled pair's mail has both of its stops" with scenarios {
   play(() => {
-    office = three_stands()
+    office = three_stand_airport().office
     _ = book_pair_with_pick_up_in_way()
-    raise_shortest_stop(office, "3")
+    edit_stand(office, "3", it => it.shortest_stop = 90)
     since = checkpoint()
     office.send(confirming(office))
     expect becomes_true(20s, () => mails_to("a", since) == 1)
@@ -165,7 +166,7 @@ test "a canceled pair's mail has both of its stops" with scenarios {
 
 test "a closure that only moves a booking mails nobody" with scenarios {
   play(() => {
-    office = three_stands()
+    office = three_stand_airport().office
     _ = book_movable_stay()
     since = checkpoint()
     office.send(confirming(office))
@@ -175,7 +176,7 @@ test "a closure that only moves a booking mails nobody" with scenarios {
 
 test "an entry for the closed hours is never mailed" with scenarios {
   play(() => {
-    office = three_stands()
+    office = three_stand_airport().office
     _ = (visit("A", "03T10:00", "05T18:00"), visit("C", "02T08:00", "05T20:00"))
     _ = join(agent("d", "Agency D"), request("SX-D", "03T12:00", "03T14:00"))
     _ = join(agent("e", "Agency E"), request("SX-E", "04T12:00", "04T14:00"))
@@ -188,7 +189,7 @@ test "an entry for the closed hours is never mailed" with scenarios {
 
 test "a closure that's refused at its second booking mails nobody about its first" with scenarios {
   play(() => {
-    office = three_stands()
+    office = three_stand_airport().office
     _ = two_due_on_tuesday(office)
     wait_until("02T10:00")
     since = checkpoint()
