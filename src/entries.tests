@@ -1,4 +1,4 @@
-import test_tabs { BrowserTab, css }
+import test_tabs { css }
 import server/scenarios { becomes_true }
 import ./airport {
   Airport, anns_stops, book, cancel, held, long_stay_airport, open_airport, request, wait_until,
@@ -6,6 +6,7 @@ import ./airport {
 import ./apron { light_jet }
 import ./changes { change }
 import ./main { play }
+import ./request_form { fill_in }
 import ./waiting { join, on_shelf }
 
 test "the screen shows an agency its own entries, and a coordinator all, oldest first"
@@ -68,14 +69,6 @@ test "ended entries are listed apart, with how they ended" with scenarios, test_
   })
 }
 
-fn ask_for(tab: BrowserTab, arrival: Str, departure: Str) {
-  tab.type("Aircraft type", "Jet")
-  tab.type("Wingspan (m)", "30")
-  tab.type("Length (m)", "30")
-  tab.type("Arrival (Greek time)", "2027-03-{arrival}")
-  tab.type("Departure (Greek time)", "2027-03-{departure}")
-}
-
 const join_button = "Join the waiting list"
 const pair_field = "To take two short stops meanwhile, say where it would wait (optional)"
 
@@ -86,17 +79,17 @@ test "a request that's offered no full stay joins from its form" with scenarios,
     is_coordinator = each(false, true)
     tab = (if is_coordinator { office } else { ann }).open_tab("/request")
     if is_coordinator { tab.type("Agency", "Meltemi") }
-    ask_for(tab, "06T10:00", "06T14:00")
+    fill_in(tab, none, "06T10:00", "06T14:00")
     expect tab.is_visible("Book the full stay") and not tab.is_visible(join_button)
 
-    ask_for(tab, "03T10:00", "03T10:30")
+    fill_in(tab, none, "03T10:00", "03T10:30")
     tab.click(join_button)
     expect tab.address() == "/request" and tab.count(css(".field-error")) == 1
     tab.type("Registration", "SX-A")
     tab.click(join_button)
     expect tab.has_text(css(".form-error"), "The shortest stop for this aircraft is 1 h.")
 
-    ask_for(tab, "03T10:00", "03T14:00")
+    fill_in(tab, none, "03T10:00", "03T14:00")
     tab.type(pair_field, "Paros")
     tab.click(join_button)
     expect tab.address() == "/waiting" and tab.is_visible("It's on the waiting list.")
@@ -106,7 +99,7 @@ test "a request that's offered no full stay joins from its form" with scenarios,
 
     // The next request starts afresh, so it doesn't agree to a pair unawares.
     tab.visit("/request")
-    ask_for(tab, "03T10:00", "03T14:00")
+    fill_in(tab, none, "03T10:00", "03T14:00")
     expect tab.value("Registration") == "" and tab.value(pair_field) == ""
   })
 }
@@ -117,8 +110,7 @@ test "a request that's offered a pair takes it by the list only if it agrees the
     Airport { ann, bo, .. } = open_airport()
     _ = book(bo, request("SX-BO", "03T10:00", "03T12:00"))
     (tab, agrees) = (ann.open_tab("/request"), each(false, true))
-    tab.type("Registration", "SX-A")
-    ask_for(tab, "02T10:00", "04T18:00")
+    fill_in(tab, "SX-A", "02T10:00", "04T18:00")
     tab.type("Where will it wait?", "Kos")
     if agrees { tab.type(pair_field, "Paros") }
     tab.press_in(pair_field, "enter")
@@ -135,8 +127,7 @@ test "a request whose room opens on its way to the server says that it's booked"
   play(() => {
     (Airport { ann, bo, .. }, long) = long_stay_airport()
     tab = ann.open_tab("/request")
-    tab.type("Registration", "SX-A")
-    ask_for(tab, "03T10:00", "03T14:00")
+    fill_in(tab, "SX-A", "03T10:00", "03T14:00")
     tab.set_network(:late_request(2s))
     tab.click(join_button)
     cancel(bo, long)

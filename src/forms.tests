@@ -4,9 +4,10 @@ import test_tabs { BrowserTab, css }
 import server/scenarios { TestClient, wait }
 import ../share/request as requests { Request }
 import ../share/sizes { Dimensions, Meters }
-import ./airport { Airport, book, held, request, three_stand_airport }
+import ./airport { Airport, book, held, open_airport, request, three_stand_airport }
 import ./changes { change }
 import ./main { play }
+import ./request_form { fill_in, pick_type, type_size, type_times }
 
 // A visit on Tuesday from 10:00 to 18:00.
 fn flying(model: Str, wingspan: Meters, length: Meters) -> Request {
@@ -23,16 +24,6 @@ fn saved_aircraft(person: TestClient, id: Str) -> Text {
 
 fn shown_size(tab: BrowserTab) -> (Text, Text) {
   (tab.value("Wingspan (m)"), tab.value("Length (m)"))
-}
-
-fn type_size(tab: BrowserTab, wingspan: Str, length: Str) {
-  tab.type("Wingspan (m)", wingspan)
-  tab.type("Length (m)", length)
-}
-
-fn type_times(tab: BrowserTab) {
-  tab.type("Arrival (Greek time)", "2027-03-02T10:00")
-  tab.type("Departure (Greek time)", "2027-03-02T18:00")
 }
 
 const accept = ".answer .primary"
@@ -58,6 +49,62 @@ fn answer_conflicts(tab: BrowserTab, choose: fn() -> Text) {
 
     tab.press("enter")
   }
+}
+
+// ## A type and its size
+
+test "a type that's typed over another isn't booked at the other's size" with scenarios, test_tabs {
+  play(() => {
+    tab = open_airport().ann.open_tab("/request")
+    fill_in(tab, "sx-ann", "02T10:00", "04T18:00")
+    for typed in ["g550", "phenom"] { pick_type(tab, typed) }
+    tab.type("Aircraft type", "Gulfstream G550")
+    tab.click("Book the full stay")
+    expect tab.texts(css(".stand-sign")) == ["Stand 2"]
+    expect tab.is_visible("Gulfstream G550 · 28.5 × 29.4 m · Meltemi")
+  })
+}
+
+// The ways to enter a type, and the wingspan and length that belong to each.
+table TypeEntry | text: Str          | is_picked: Bool | wingspan: Str | length: Str {
+  picked_small  | "phenom"           | true            | "16.0"        | "15.7"
+  picked_large  | "g550"             | true            | "28.5"        | "29.4"
+  typed_small   | "Pilatus PC-12"    | false           | "16.3"        | "14.4"
+  typed_loosely | " gulfstream g650" | false           | "30.4"        | "30.5"
+  unlisted      | "Airbus A320"      | false           | ""            | ""
+  erased        | ""                 | false           | ""            | ""
+}
+
+test "whatever type came before, the form has the new type's size or else none"
+    with scenarios, test_tabs {
+  set_time_limit(3m)
+  play(() => {
+    ann = open_airport().ann
+    var booked = request("SX-ANN", "02T10:00", "02T12:00")
+    booked.flight.model = "Gulfstream G280"
+    tab = ann.open_tab(each("/request", "/bookings/{book(ann, booked)}/change"))
+    for first in TypeEntry.all.reversed() {
+      for second in TypeEntry.all {
+        for entry in [first, second] {
+          tab.type("Aircraft type", entry.text)
+          if entry.is_picked { tab.click(css("[role=option]")) }
+          expect shown_size(tab) == (entry.wingspan, entry.length)
+        }
+      }
+    }
+  })
+}
+
+test "tidying a listed type's name keeps the size that was entered, and mending another's clears it"
+    with scenarios, test_tabs {
+  play(() => {
+    tab = open_airport().ann.open_tab("/request")
+    (typed, key, left) = each(("Airbus A32", "0", ""), ("Gulfstream G550 ", "backspace", "35.8"))
+    tab.type("Aircraft type", typed)
+    tab.type("Wingspan (m)", "35.8")
+    tab.press_in("Aircraft type", key)
+    expect tab.value("Aircraft type") != typed and tab.value("Wingspan (m)") == left
+  })
 }
 
 test "after a conflict, an agent has her own whole aircraft or else her colleague's"
@@ -114,7 +161,7 @@ test "a size that's typed before any type is kept, until the type is edited agai
     // The second is a listed type until its last letter.
     tab.type("Aircraft type", each("Cessna Citation M2", "Embraer Phenom 300E"))
     expect shown_size(tab) == ("14.3", "13.0")
-    type_times(tab)
+    type_times(tab, "02T10:00", "02T18:00")
     tab.type("Aircraft type", "Airbus A320")
     expect shown_size(tab) == ("", "")
   })
@@ -274,10 +321,7 @@ fn filled_form(ann: TestClient, is_change: Bool) -> BrowserTab {
   }
 
   tab = ann.open_tab("/request")
-  tab.type("Registration", "SX-ANN")
-  tab.type("Aircraft type", "Jet")
-  type_size(tab, "19.0", "20.9")
-  type_times(tab)
+  fill_in(tab, "SX-ANN", "02T10:00", "02T18:00", Dimensions { wingspan: 19.0, length: 20.9 })
   tab
 }
 

@@ -1,4 +1,4 @@
-import test_tabs { BrowserTab, css }
+import test_tabs { css }
 import server/scenarios { becomes_true, wait }
 import ../share/airport_time { wall }
 import ../share/request as requests { Request }
@@ -8,6 +8,7 @@ import ./airport {
 import ./apron { light_jet }
 import ./listing
 import ./main { play }
+import ./request_form { fill_in, pick_type, type_size, type_times }
 import ./schedule
 import ./agencies
 import ./parking
@@ -157,22 +158,15 @@ fn in_october(registration: Str, arrival: Str, departure: Str) -> Request {
 
 // ## Through the page
 
-// Asks for a Gulfstream G550, which only fits stand 2, from 2 to 4 March.
-fn fill_in(tab: BrowserTab) {
-  tab.type("Registration", "sx-ann")
-  tab.type("Aircraft type", "g550")
-  tab.click(css("[role=option]"))
-  tab.type("Arrival (Greek time)", "2027-03-02T10:00")
-  tab.type("Departure (Greek time)", "2027-03-04T18:00")
-}
-
 test "an agent picks a type, and books its full stay once, whatever the network does"
     with scenarios, test_tabs {
   play(() => {
     ann = open_airport().ann
     tab = ann.open_tab("/")
     tab.click("Request a stand")
-    fill_in(tab)
+    tab.type("Registration", "sx-ann")
+    pick_type(tab, "g550")
+    type_times(tab, "02T10:00", "04T18:00")
     expect (tab.value("Wingspan (m)"), tab.value("Length (m)")) == ("28.5", "29.4")
     expect tab.texts(css(".stop-title")) == ["Full stay 2 d 8 h Stand 2"]
     expect tab.texts(css(".lane-name .stand-sign")) == ["2"]
@@ -190,7 +184,7 @@ test "an agent who is beaten to a full stay is offered two stops, and says where
   play(() => {
     Airport { ann, bo, .. } = open_airport()
     tab = ann.open_tab("/request")
-    fill_in(tab)
+    fill_in(tab, "sx-ann", "02T10:00", "04T18:00")
     tab.set_network(:late_request(2s))
     tab.click("Book the full stay")
     _ = book(bo, request("SX-BO", "03T10:00", "03T12:00"))
@@ -215,7 +209,7 @@ test "a coordinator books for the agency that they choose" with scenarios, test_
   play(() => {
     Airport { office, bo, .. } = open_airport()
     tab = office.open_tab("/request")
-    fill_in(tab)
+    fill_in(tab, "sx-ann", "02T10:00", "04T18:00")
     tab.type("Agency", "Zephyr")
     tab.click("Book the full stay")
     expect bo.open_tab("/").texts(css(".registration")) == ["SX-ANN"]
@@ -225,7 +219,7 @@ test "a coordinator books for the agency that they choose" with scenarios, test_
 test "the form says why there's no offer, and has nothing to accept" with scenarios, test_tabs {
   play(() => {
     tab = open_airport().ann.open_tab("/request")
-    fill_in(tab)
+    fill_in(tab, "sx-ann", "02T10:00", "04T18:00")
     tab.type("Length (m)", "30.1")
     expect tab.is_visible("No stand here is large enough for this aircraft.")
     expect tab.texts(css("form button")) == ["Join the waiting list"]
@@ -238,7 +232,7 @@ test "with no room at the arrival, an agent takes one of the nearest times"
     Airport { ann, bo, .. } = open_airport()
     _ = book(bo, request("SX-BO", "02T09:30", "02T10:40"))
     tab = ann.open_tab("/request")
-    fill_in(tab)
+    fill_in(tab, "sx-ann", "02T10:00", "04T18:00")
     expect tab.texts(css(".answer li .kind")) == ["Full stay", "Drop and go"]
     expect tab.is_visible("Tue 2 Mar, 08:30 – Thu 4 Mar, 18:00")
     tab.click("Use Tue 2 Mar, 10:45 – Thu 4 Mar, 18:00")
@@ -256,7 +250,7 @@ test "times that overlap the aircraft's own other visit aren't suggested"
     _ = book(ann, request("SXANN", "04T19:15", "04T21:00", size: light_jet))
     is_coordinator = each(false, true)
     tab = (if is_coordinator { office } else { ann }).open_tab("/request")
-    fill_in(tab)
+    fill_in(tab, "sx-ann", "02T10:00", "04T18:00")
     if is_coordinator { tab.type("Agency", "Meltemi") }
     (before, after) = ("Tue 2 Mar, 10:00 – Thu 4 Mar, 17:30", "Tue 2 Mar, 10:00 – Thu 4 Mar, 19:30")
     expect tab.texts(css(".answer li div")) == [before]
@@ -278,11 +272,7 @@ test "times that overlap the aircraft's other visit get no offer, and the neares
     _ = book(ann, request("SX-A", "02T10:00", "02T14:00", size: light_jet))
     (anns, bos) = (ann.open_tab("/request"), bo.open_tab("/request"))
     for tab in [anns, bos] {
-      tab.type("Aircraft type", "Jet")
-      tab.type("Wingspan (m)", "16")
-      tab.type("Length (m)", "16")
-      tab.type("Arrival (Greek time)", "2027-03-02T13:00")
-      tab.type("Departure (Greek time)", "2027-03-02T16:00")
+      fill_in(tab, none, "02T13:00", "02T16:00", light_jet)
       tab.type("Registration", "SX-A")
     }
 
@@ -331,68 +321,11 @@ test "dates at the ends of the calendar are refused in words" with scenarios {
 test "the chart draws an offer on just the stand that it's for" with scenarios, test_tabs {
   play(() => {
     tab = open_airport().ann.open_tab("/request")
-    fill_in(tab)
-    tab.type("Wingspan (m)", "16")
-    tab.type("Length (m)", "16")
+    fill_in(tab, "sx-ann", "02T10:00", "04T18:00")
+    type_size(tab, "16", "16")
     expect tab.texts(css(".lane-name .stand-sign")) == ["1", "2"]
     expect tab.count(css(".bar.offered")) == 1
     expect tab.attribute(css("[aria-label='Stand 1'] .offered"), "aria-label")
       == "On offer: Full stay, Tue 2 Mar, 10:00 – Thu 4 Mar, 18:00"
-  })
-}
-
-test "a type that's typed over another isn't booked at the other's size" with scenarios, test_tabs {
-  play(() => {
-    tab = open_airport().ann.open_tab("/request")
-    fill_in(tab)
-    tab.type("Aircraft type", "phenom")
-    tab.click(css("[role=option]"))
-    tab.type("Aircraft type", "Gulfstream G550")
-    tab.click("Book the full stay")
-    expect tab.texts(css(".stand-sign")) == ["Stand 2"]
-    expect tab.is_visible("Gulfstream G550 · 28.5 × 29.4 m · Meltemi")
-  })
-}
-
-// The ways to enter a type, and the wingspan and length that belong to each.
-table TypeEntry | text: Str          | is_picked: Bool | wingspan: Str | length: Str {
-  picked_small  | "phenom"           | true            | "16.0"        | "15.7"
-  picked_large  | "g550"             | true            | "28.5"        | "29.4"
-  typed_small   | "Pilatus PC-12"    | false           | "16.3"        | "14.4"
-  typed_loosely | " gulfstream g650" | false           | "30.4"        | "30.5"
-  unlisted      | "Airbus A320"      | false           | ""            | ""
-  erased        | ""                 | false           | ""            | ""
-}
-
-test "whatever type came before, the form has the new type's size or else none"
-    with scenarios, test_tabs {
-  set_time_limit(3m)
-  play(() => {
-    ann = open_airport().ann
-    var booked = request("SX-ANN", "02T10:00", "02T12:00")
-    booked.flight.model = "Gulfstream G280"
-    tab = ann.open_tab(each("/request", "/bookings/{book(ann, booked)}/change"))
-    for first in TypeEntry.all.reversed() {
-      for second in TypeEntry.all {
-        for entry in [first, second] {
-          tab.type("Aircraft type", entry.text)
-          if entry.is_picked { tab.click(css("[role=option]")) }
-          expect (tab.value("Wingspan (m)"), tab.value("Length (m)"))
-            == (entry.wingspan, entry.length)
-        }
-      }
-    }
-  })
-}
-
-test "tidying a listed type's name keeps the size that was entered, and mending another's clears it"
-    with scenarios, test_tabs {
-  play(() => {
-    tab = open_airport().ann.open_tab("/request")
-    (typed, key, left) = each(("Airbus A32", "0", ""), ("Gulfstream G550 ", "backspace", "35.8"))
-    tab.type("Aircraft type", typed)
-    tab.type("Wingspan (m)", "35.8")
-    tab.press_in("Aircraft type", key)
-    expect tab.value("Aircraft type") != typed and tab.value("Wingspan (m)") == left
   })
 }
