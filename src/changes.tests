@@ -4,11 +4,13 @@ import server/scenarios { TestClient, becomes_true, wait }
 import ../share/airport_time { greek }
 import ./airport {
   Airport, anns_stops, at_times_of, book, cancel, held, offered, one_stand_airport, open_airport,
-  request, seen, stops,
+  request, seen, stand_id, stops, wait_until,
 }
 import ./apron { heavy_jet, light_jet }
+import ./clearing { confirming, is_closed }
 import ./main { play }
 import ./stands
+import ./bookings
 
 // The call that accepts whatever is on offer now for the change.
 fn changing(
@@ -60,6 +62,17 @@ test "editing the note or where it waits leaves the stops alone" with scenarios,
     tab.click("Save")
     expect tab.is_visible("Waits at Paros") and tab.is_visible("Two dogs")
     expect held(airport.ann, id) == anns_stops
+  })
+}
+
+test "saving a form that hasn't changed adds nothing to the history" with scenarios, test_tabs {
+  play(() => {
+    ann = open_airport().ann
+    id = book(ann, request("SX-ANN", "02T10:00", "02T18:00"))
+    tab = ann.open_tab("/bookings/{id}")
+    tab.click("Change")
+    tab.click("Save")
+    expect tab.address() == "/bookings/{id}" and tab.count(css(".history li")) == 1
   })
 }
 
@@ -230,6 +243,26 @@ test "a parked aircraft's stand isn't freed unless someone says that it's not th
     expect reply.status() == 400
     expect held(ann, id) == ["2: Mon 1 Mar, 12:00 – Fri 5 Mar, 18:00"]
     expect offered(bo, request("SX-BO", "03T12:00", "03T18:00")).is_empty()
+  })
+}
+
+test "a tick for another stand doesn't let a cancellation, a new arrival or a closure through"
+    with scenarios {
+  play(() => {
+    Airport { office, ann, .. } = open_airport()
+    id = book(ann, request("SX-A", "02T10:00", "03T18:00"))
+    wait_until("02T12:00")
+    (before, ticked) = (office.send(Server.bookings.one(id)), stand_id(office, "1"))
+
+    refusal = "This aircraft is due on its stand now, so nothing was saved. If it isn't there, tick the box."
+    expect ann.send(Server.parking.cancel(seen(ann, id), "", ticked)) fails e
+      and e.message == refusal
+    expect ann.send(changing(ann, id, request("SX-A", "02T14:00", "03T18:00"), ticked)) fails e
+      and e.message == refusal
+    expect office.send(confirming(office, ["1"])) fails e
+      and e.message
+        == "SX-A is due on its stand now, so nothing was saved. If it isn't there, tick its box."
+    expect office.send(Server.bookings.one(id)) == before and not is_closed(office)
   })
 }
 

@@ -167,6 +167,17 @@ test "a size that's typed before any type is kept, until the type is edited agai
   })
 }
 
+test "a listed type fills in its size over one that was typed first" with scenarios, test_tabs {
+  play(() => {
+    tab = open_airport().ann.open_tab("/request")
+    type_times(tab, "02T10:00", "02T18:00")
+    type_size(tab, "14.3", "13.0")
+    tab.type("Aircraft type", "Gulfstream G550")
+    expect shown_size(tab) == ("28.5", "29.4")
+    expect tab.texts(css(".stop-title")) == ["Full stay 8 h Stand 2"]
+  })
+}
+
 test "a reload or Back doesn't put back a size without its type" with scenarios, test_tabs {
   play(() => {
     tab = three_stand_airport().ann.open_tab("/request")

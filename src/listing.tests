@@ -4,6 +4,7 @@ import ./account { signed_in }
 import ./airport { Airport, anns_full_stay, book, cancel, held, open_airport, request }
 import ./apron { light_jet }
 import ./main { play }
+import ./people { id_of }
 
 // Ann has a pair, an aircraft that lands at noon and another that's due this evening. Bo has one.
 fn airport_with_mixed_bookings() -> Airport {
@@ -41,6 +42,22 @@ test "a coordinator sorts and searches every agency's bookings" with scenarios, 
     expect tab.texts(css(".registration")) == ["SX-NOW", "SX-BO", "SX-ANN", "G-LATE"]
     tab.type("Search bookings", each("zephyr", "sxbo"))
     expect becomes_true(5s, () => tab.texts(css(".registration")) == ["SX-BO"])
+  })
+}
+
+test "an agent who's made a coordinator counts every booking, and is then back in their agency"
+    with scenarios, test_tabs {
+  play(() => {
+    airport = open_airport()
+    Airport { office, ann, .. } = airport
+    _ = airport.book_pair()
+    office.send(Server.people.set_role(id_of(office, "ann"), :coordinator))
+    expect ann.open_tab("/").texts(css(".stats dd")) == ["0", "0", "1", "1"]
+
+    office.send(Server.people.set_role(id_of(office, "ann"), :agent))
+    tab = ann.open_tab("/")
+    expect tab.is_visible("Meltemi · Greek time")
+    expect tab.texts(css(".stats dd")) == ["0", "0", "0", "1"]
   })
 }
 

@@ -1,17 +1,25 @@
 import test_tabs { css }
-import server/scenarios { becomes_true, wait }
+import server/scenarios { TestClient, becomes_true, wait }
 import ../share/airport_time { wall }
 import ../share/request as requests { Request }
 import ./airport {
-  Airport, at_times_of, book, held, offered, one_stand_airport, open_airport, request,
+  Airport, at_times_of, book, held, offered, one_stand_airport, open_airport, request, stand_id,
+  stops,
 }
-import ./apron { light_jet }
+import ./apron { heavy_jet, light_jet }
 import ./listing
 import ./main { play }
 import ./request_form { fill_in, pick_type, type_size, type_times }
 import ./schedule
 import ./agencies
 import ./parking
+import ./stands
+
+// What a heavy jet is told. These times have their year and month.
+fn quote_for(person: TestClient, arrival: Str, departure: Str) -> Quote {
+  visit = Visit { size: heavy_jet, arrival: wall(arrival), departure: wall(departure) }
+  person.send(Server.offers.quote(visit))
+}
 
 test "a full stay is offered until it's taken, and then two short stops" with scenarios {
   play(() => {
@@ -70,6 +78,37 @@ test "a free stand whose shortest stop would outlast the stay isn't said to be t
   })
 }
 
+test "a stay can last 30 days by the time that passes, and begin 366 days ahead" with scenarios {
+  play(() => {
+    ann = open_airport().ann
+
+    // The clocks go forward on 28 March.
+    longest = quote_for(ann, "2027-03-02T10:00", "2027-04-01T11:00")
+    expect stops(ann, longest.offer) == ["2: Tue 2 Mar, 10:00 – Thu 1 Apr, 11:00"]
+    expect quote_for(ann, "2027-03-02T10:00", "2027-04-01T11:01")
+      == Quote { refusal: "A stay can be up to 30 days long." }
+
+    furthest = quote_for(ann, "2028-03-01T11:00", "2028-03-01T18:00")
+    expect stops(ann, furthest.offer) == ["2: Wed 1 Mar, 11:00 – 18:00"]
+    too_far = quote_for(ann, "2028-03-01T11:10", "2028-03-01T18:00")
+    expect too_far.offer is none and too_far.refusal == "The book is only open for a year ahead."
+    expect stops(ann, too_far.nearby.first()) == ["2: Wed 1 Mar, 10:55 – 18:00"]
+  })
+}
+
+test "stands that are out of use count as not listed, and nothing is suggested" with scenarios {
+  play(() => {
+    Airport { office, ann, .. } = open_airport()
+    for (name, refusal) in [
+      ("2", "No stand here is large enough for this aircraft."),
+      ("1", "The coordinator hasn't listed any stands yet."),
+    ] {
+      office.send(Server.stands.set_in_use(stand_id(office, name), false))
+      expect quote_for(ann, "2027-03-02T10:00", "2027-03-02T18:00") == Quote { refusal }
+    }
+  })
+}
+
 // ## The nearest times
 
 test "the first suggestion has the nearest times that work, and can be booked" with scenarios {
@@ -105,7 +144,7 @@ test "a stay that's shorter than the shortest stop is shown longer ones" with sc
     ann = one_stand_airport().ann
     quote = ann.send(Server.offers.quote(request("SX-ANN", "02T10:00", "02T10:20").visit))
     expect quote.refusal == "The shortest stop for this aircraft is 40 min."
-    expect airport.stops(ann, quote.nearby.first()) == ["1: Tue 2 Mar, 10:00 – 10:50"]
+    expect stops(ann, quote.nearby.first()) == ["1: Tue 2 Mar, 10:00 – 10:50"]
   })
 }
 

@@ -4,13 +4,15 @@ import server/scenarios { anonymous, kill, start, wait }
 import ./account { joined }
 import ./agencies { agent }
 import ./airport {
-  Airport, accepting, add_stand, anns_full_stay, anns_stops, book, cancel, held, offered,
-  open_airport, request, seen,
+  Airport, accepting, add_stand, anns_full_stay, anns_stops, book, cancel, edit_stand, held,
+  offered, open_airport, request, seen,
 }
 import ./apron { light_jet }
 import ./changes { change }
 import ./main { play }
 import ./stands
+import ./listing
+import ./waiting
 
 test "an agent who was shown a full stay is never given short stops instead" with scenarios {
   play(() => {
@@ -18,6 +20,30 @@ test "an agent who was shown a full stay is never given short stops instead" wit
     late = accepting(ann, request("SX-ANN", "02T10:00", "04T18:00"))
     _ = book(bo, request("SX-BO", "03T10:00", "03T12:00"))
     expect ann.send(late) fails e and e.message.contains("Someone has just taken that full stay")
+  })
+}
+
+test "a pair isn't booked once its stops have grown, or once a full stay has opened"
+    with scenarios {
+  play(() => {
+    Airport { office, ann, bo } = open_airport()
+    in_the_way = book(bo, request("SX-BO", "03T10:00", "03T12:00"))
+    wanted = request("SX-ANN", "02T10:00", "04T18:00")
+    expect offered(ann, wanted) == anns_stops
+    shorter = accepting(ann, wanted)
+    edit_stand(office, "2", it => it.shortest_stop = 90)
+    expect ann.send(shorter) fails e
+      and e.message
+        == "The offer has just changed, so nothing was saved. Please check its times again."
+
+    expect offered(ann, wanted) == ["2: Tue 2 Mar, 10:00 – 11:30", "2: Thu 4 Mar, 16:30 – 18:00"]
+    longer = accepting(ann, wanted)
+    cancel(bo, in_the_way)
+    expect ann.send(longer) fails e
+      and e.message
+        == "A full stay has just opened, so nothing was saved. You can take that instead."
+    overview = ann.send(Server.listing.overview())
+    expect (overview.full_stays, overview.pairs) == (0, 0)
   })
 }
 
@@ -118,6 +144,16 @@ test "a pair is converted once a full stay opens, and not before" with scenarios
     ann.send(Server.parking.convert(seen(ann, id)))
     expect held(ann, id) == anns_full_stay
     expect ann.send(Server.parking.convert(seen(ann, id))) fails e and e.message.contains("already")
+  })
+}
+
+test "a full stay can't be converted, or wait for its full stay" with scenarios {
+  play(() => {
+    ann = open_airport().ann
+    full_stay = seen(ann, book(ann, request("SX-ANN", "02T10:00", "02T18:00")))
+    refusal = "This is already a full stay."
+    expect ann.send(Server.parking.convert(full_stay)) fails e and e.message == refusal
+    expect ann.send(Server.waiting.for_full_stay(full_stay)) fails e and e.message == refusal
   })
 }
 
