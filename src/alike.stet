@@ -248,20 +248,20 @@ pub fn same_saves(
   id: Str,
   booking: Booking,
   step: Step,
-  not_on_stand: Text? = none,
+  frees_stand: Text? = none,
 ) {
   proved require look_alike(one, other, agency_id) and booking.flight.owner == agency_id
   proved require one.bookings.row(id)?.flight.owner == agency_id
 
   claim look_alike(
-    parking.after_saving(one, tx, id, booking, step, not_on_stand),
-    parking.after_saving(other, tx, id, booking, step, not_on_stand),
+    parking.after_saving(one, tx, id, booking, step, frees_stand: frees_stand),
+    parking.after_saving(other, tx, id, booking, step, frees_stand: frees_stand),
     agency_id,
   )
 
   _ = (
-    parking.after_saving(one, tx, id, booking, step, not_on_stand),
-    parking.after_saving(other, tx, id, booking, step, not_on_stand),
+    parking.after_saving(one, tx, id, booking, step, frees_stand: frees_stand),
+    parking.after_saving(other, tx, id, booking, step, frees_stand: frees_stand),
   )
 }
 

@@ -1,5 +1,6 @@
 // Reading bookings. An agent gets their own agency's, and a coordinator everyone's.
 import calls
+import json { Json }
 import server/backend { Now, User }
 import ../share/flight { Flight }
 import ../share/plan { Part, Period, Plan, Stop }
@@ -9,6 +10,7 @@ import ./account
 import ./booking { Booking }
 import ./entries { ListedEntry }
 import ./state { Agencies, State, agency_name }
+import ./tick
 
 pub type Step = booking.Step
 
@@ -50,16 +52,18 @@ pub data HistoryLine {
 // The other stands that a coordinator could move one stop to.
 pub data Move { part: Part, period: Period, stand_ids: List<Text> }
 
-// `opening` is the full stay that a pair of short stops could be converted to, and `due_on` is the
-// stand that the plan has the aircraft on now. `entry` is its latest on the waiting list.
+// `opening` is the full stay that a pair of short stops could be converted to, and `frees_stand` is
+// the stand that canceling would need a tick for. `entry` is its latest on the waiting list.
 pub data Details {
   summary: Summary,
   opening: Stop?,
-  due_on: Text?,
+  frees_stand: Text?,
   moves: List<Move>,
   history: List<HistoryLine>,
   entry: ListedEntry?,
 }
+
+Details is Json { frees_stand as "due_on" }
 
 export query one(user: User, db: State, now: Now, id: Text) -> Details {
   viewer = access.viewer(db, user)
@@ -78,7 +82,7 @@ export query one(user: User, db: State, now: Now, id: Text) -> Details {
   Details {
     summary,
     opening: db.opening_for(id, saved, now),
-    due_on: saved.plan.stand_at(now),
+    frees_stand: tick.frees_stand(saved.plan, after: none, now),
     moves,
     history,
     entry: entries.latest_of(db, viewer, id, now),

@@ -14,6 +14,7 @@ import ./nearby
 import ./offers { Quote }
 import ./parking
 import ./state { State }
+import ./tick
 
 export query current(user: User, db: State, now: Now, id: Text) -> Request {
   viewer = access.viewer(db, user)
@@ -63,7 +64,7 @@ export query quote(
     })
   }
 
-  Quote { offer, frees_stand: stand_freed(saved, stay, now) }
+  Quote { offer, frees_stand: tick.frees_stand(saved.plan, offer, now) }
 }
 
 // `not_on_stand` is the stand that the person says the aircraft isn't on.
@@ -106,7 +107,7 @@ export mutation save(
       ))
   claim if fails { identical(db, old db) }
   claim db.bookings.differs_only_at(old db.bookings, id)
-  claim parking.keeps_stand(old db, db, id, (old tx).now, not_on_stand)
+  claim tick.keeps_stand(old db, db, id, (old tx).now, not_on_stand)
   claim if succeeds {
     (old db).bookings.row(id) is some(before)
       and db.bookings.row(id) is some(after)
@@ -127,8 +128,8 @@ export mutation save(
       if after == before {
         old db
       } else {
-        freed = stand_freed(before, after.plan.stay(), (old tx).now)
-        parking.after_saving(old db, old tx, id, after, :changed, freed)
+        frees_stand = tick.frees_stand(before.plan, after.plan, (old tx).now)
+        parking.after_saving(old db, old tx, id, after, :changed, frees_stand: frees_stand)
       },
     )
   }
@@ -136,11 +137,11 @@ export mutation save(
   viewer = access.viewer(db, user)
   saved = parking.changeable(db, viewer, id, tx.now)
   changed = changed_booking(db, viewer, id, saved, edited(change, viewer, saved), offered, tx.now)
-  freed = stand_freed(saved, changed.plan.stay(), tx.now)
-  parking.check_may_free(freed, not_on_stand)
+  frees_stand = tick.frees_stand(saved.plan, changed.plan, tx.now)
+  tick.check(frees_stand, tick.one_box(not_on_stand))
   as_saved = RequestForm(request_of(viewer, changed))
   if changed != saved {
-    parking.save(edit db, edit tx, id, changed, :changed, not_on_stand: freed)
+    parking.save(edit db, edit tx, id, changed, :changed, frees_stand: frees_stand)
   }
 
   prove if (old db).is_valid() { db.is_valid() }
@@ -158,11 +159,6 @@ pub fn edited(change: Edit<RequestForm>, viewer: Viewer, saved: Booking) -> Requ
 // What the form would send, for claims and tests.
 pub fn edit_of(was: Request, now: Request) -> Edit<RequestForm> {
   Edit.of(RequestForm(was), RequestForm(now))
-}
-
-// Only a new arrival gives up a stop that's under way.
-pub fn stand_freed(saved: Booking, stay: Period, now: Moment) -> Text? {
-  if stay.start == saved.plan.stay().start { none } else { saved.plan.stand_at(now) }
 }
 
 // What the booking becomes, if this change is still on offer.

@@ -12,9 +12,14 @@ import ./booking { Booking }
 import ./parking
 import ./serving
 import ./state { State, agency_name }
+import ./tick
 import ./waiting_mail
 
 pub type Fate = moved(Plan) | canceled
+
+fn Fate.plan(self) -> Plan? {
+  if self is :moved(plan) { plan } else { none }
+}
 
 // What becomes of one booking, as the coordinator is shown it. `plan` is what it had before.
 // `frees_stand` is the stand that the aircraft is due on now, if that stop is moved or canceled.
@@ -64,7 +69,7 @@ pub fn carry_out(
   claim succeeds
     == (effects_of(old db, viewer, closed, now) == shown and are_ticked(shown, not_on_stand))
   claim if succeeds { does_just(old db, db, shown, closed, now) }
-  claim if succeeds { keeps_parked_stands(old db, db, now, not_on_stand) }
+  claim if succeeds { tick.keeps_parked_stands(old db, db, now, not_on_stand) }
   claim identical(db, State { ..old db, bookings: db.bookings, history: db.history })
   claim serving.keeps_history(old db, db) and serving.has_same_caller(old tx, tx)
 
@@ -76,17 +81,12 @@ pub fn carry_out(
 
   for effect in effects {
     Effect { id, registration, plan, fate, frees_stand, .. } = effect
-    if frees_stand is some(stand_id) and not not_on_stand.has(stand_id) {
-      fail calls.invalid(
-        "{registration} is due on its stand now, so nothing was saved. If it isn't there, tick its box."
-      )
-    }
-
+    tick.check(frees_stand, not_on_stand, registration)
     booking = db.bookings.get(id) else panic("a booking is never erased")
     match fate {
-      :moved(_) => parking.record(edit db, edit tx, id, booking, :moved, not_on_stand: frees_stand)
+      :moved(_) => parking.record(edit db, edit tx, id, booking, :moved, frees_stand: frees_stand)
       :canceled => {
-        parking.record(edit db, edit tx, id, booking, :canceled, reason, frees_stand)
+        parking.record(edit db, edit tx, id, booking, :canceled, reason, frees_stand: frees_stand)
         agency_id = booking.agency_id()
         waiting_mail.tell_of_closure(db, edit tx, agency_id, id, registration, plan, reason)
       }
@@ -122,7 +122,7 @@ fn clear(edit db: State, viewer: Viewer, closed: Stop, now: Moment) -> List<Effe
       agency: agency_name(db.agencies, saved),
       plan: saved.plan,
       fate,
-      frees_stand: stand_freed(saved.plan, fate, now),
+      frees_stand: tick.frees_stand(saved.plan, fate.plan(), now),
     }
 
     db.bookings.put(id, with_fate(saved, effect.fate))
@@ -137,11 +137,6 @@ fn with_fate(saved: Booking, fate: Fate) -> Booking {
     :moved(plan) => Booking { ..saved, plan }
     :canceled => Booking { ..saved, is_canceled: true }
   }
-}
-
-fn stand_freed(plan: Plan, fate: Fate, now: Moment) -> Text? {
-  under_way = try plan.stop_at(now)
-  if fate is :moved(moved) and moved.has(under_way) { none } else { under_way.stand_id }
 }
 
 fn fate_of(db: State, id: Str, saved: Booking, closed: Stop, now: Moment) -> Fate {

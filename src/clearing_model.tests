@@ -65,10 +65,10 @@ pub fn close_by_hand(edit db: State, edit tx: Tx, closed: Stop) -> List<Text> {
     }
 
     if moved is some(plan) {
-      parking.save(edit db, edit tx, id, Booking { ..held, plan }, :moved, not_on_stand: towed_from)
+      parking.save(edit db, edit tx, id, Booking { ..held, plan }, :moved, frees_stand: towed_from)
     } else {
-      (canceled, due_on) = (Booking { ..held, is_canceled: true }, held.plan.stand_at(tx.now))
-      parking.save(edit db, edit tx, id, canceled, :canceled, "Repairs", due_on)
+      (canceled, frees_stand) = (Booking { ..held, is_canceled: true }, held.plan.stand_at(tx.now))
+      parking.save(edit db, edit tx, id, canceled, :canceled, "Repairs", frees_stand: frees_stand)
     }
   }
 

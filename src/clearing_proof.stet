@@ -87,25 +87,6 @@ pub spec fn are_ticked(effects: [Effect], not_on_stand: [Text]) -> Bool {
   }
 }
 
-// Every stop that's under way is still held, on its own stand, unless the aircraft was said not to
-// be there.
-pub spec fn keeps_parked_stands(
-  start: State,
-  db: State,
-  now: Moment,
-  not_on_stand: [Text],
-) -> Bool {
-  every id: Text {
-    if start.bookings.row(id) is some(was) {
-      every stop in [was.plan.first(), was.plan.last()] {
-        if was.holds(stop) and stop.period.has(now) and not not_on_stand.has(stop.stand_id) {
-          db.bookings.row(id) is some(booking) and booking.holds(stop)
-        }
-      }
-    }
-  }
-}
-
 // The stand has gained just this closure, no other has changed, and nobody is left without a place.
 pub spec fn has_closed(start: State, db: State, closed: Stop, reason: Str, now: Moment) -> Bool {
   db.stands.differs_only_at(start.stands, closed.stand_id)

@@ -13,6 +13,7 @@ import ./bookings { Reservation }
 import ./offers
 import ./roles { Role }
 import ./state { State }
+import ./tick
 
 // `offered` is what the agent was shown. It comes from the browser, so it's only compared.
 export mutation book(
@@ -100,7 +101,7 @@ export mutation convert(user: User, edit db: State, edit tx: Tx, seen: Seen<Rese
       and can_convert(old db, seen.value.id, before, (old tx).now))
   claim if fails { identical(db, old db) }
   claim db.bookings.differs_only_at(old db.bookings, seen.value.id)
-  claim keeps_stand(old db, db, seen.value.id, (old tx).now, none)
+  claim tick.keeps_stand(old db, db, seen.value.id, (old tx).now, none)
   claim if succeeds {
     (old db).bookings.row(seen.value.id) is some(before)
       and db.bookings.row(seen.value.id) is some(after)
@@ -215,7 +216,7 @@ export mutation cancel(
       and (before.plan.stand_at((old tx).now) is none
         or before.plan.stand_at((old tx).now) == not_on_stand))
   claim if fails { identical(db, old db) }
-  claim keeps_stand(old db, db, seen.value.id, (old tx).now, not_on_stand)
+  claim tick.keeps_stand(old db, db, seen.value.id, (old tx).now, not_on_stand)
   claim db.bookings.differs_only_at(old db.bookings, seen.value.id)
   claim if succeeds {
     (old db).bookings.row(seen.value.id) is some(before)
@@ -223,49 +224,10 @@ export mutation cancel(
   }
 
   saved = current_booking(db, access.viewer(db, user), seen, tx.now)
-  freed = saved.plan.stand_at(tx.now)
-  check_may_free(freed, not_on_stand)
-  save(
-    edit db,
-    edit tx,
-    seen.value.id,
-    Booking { ..saved, is_canceled: true },
-    :canceled,
-    reason,
-    freed,
-  )
-}
-
-// The book can't know where an aircraft is, so it takes the person's word before it frees the stand
-// of a stop that's under way. That has to be about this very stand, since the aircraft may have
-// been moved, or come back to another, while their form was open.
-pub fn check_may_free(stand_id: Text?, not_on_stand: Text?) {
-  if stand_id is not none and stand_id != not_on_stand {
-    fail calls.invalid(
-      "This aircraft is due on its stand now, so nothing was saved. If it isn't there, tick the box.",
-      field: "not_on_stand",
-    )
-  }
-}
-
-// Whether the booking still has the stand that it had at this moment, or else the aircraft was said
-// not to be on that stand.
-pub spec fn keeps_stand(
-  before: State,
-  after: State,
-  id: Str,
-  now: Moment,
-  not_on_stand: Text?,
-) -> Bool {
-  was = before.bookings.row(id) else return true
-  every stop in [was.plan.first(), was.plan.last()] {
-    if was.holds(stop) and stop.period.has(now) and stop.stand_id != not_on_stand {
-      after.bookings.row(id) is some(booking)
-        and any kept in [booking.plan.first(), booking.plan.last()] {
-          booking.holds(kept) and kept.period.has(now) and kept.stand_id == stop.stand_id
-        }
-    }
-  }
+  frees_stand = tick.frees_stand(saved.plan, after: none, tx.now)
+  tick.check(frees_stand, tick.one_box(not_on_stand))
+  canceled = Booking { ..saved, is_canceled: true }
+  save(edit db, edit tx, seen.value.id, canceled, :canceled, reason, frees_stand: frees_stand)
 }
 
 pub fn changeable(db: State, viewer: Viewer, id: Str, now: Moment) -> Booking {
@@ -335,10 +297,10 @@ pub fn save(
   booking: Booking,
   step: Step,
   reason: Str = "",
-  not_on_stand: Text? = none,
+  frees_stand: Text? = none,
 ) {
   db.bookings.put(id, booking)
-  record(edit db, edit tx, id, booking, step, reason, not_on_stand)
+  record(edit db, edit tx, id, booking, step, reason, frees_stand: frees_stand)
   proof state.own_row_is_ignored(old db, db, id, id, booking.size, booking.plan.stay())
   proof state.stays_valid(old db, db, id)
 }
@@ -350,15 +312,16 @@ pub fn after_saving(
   id: Str,
   booking: Booking,
   step: Step,
-  not_on_stand: Text? = none,
+  frees_stand: Text? = none,
 ) -> State {
   var after = copy db, scratch = copy tx
 
   // allow(lost-edit): only the book is wanted.
-  save(edit after, edit scratch, id, booking, step, not_on_stand: not_on_stand)
+  save(edit after, edit scratch, id, booking, step, frees_stand: frees_stand)
   after
 }
 
+// Adds a line to the booking's history. If the step frees a stand, its tick has been checked.
 pub fn record(
   edit db: State,
   edit tx: Tx,
@@ -366,7 +329,7 @@ pub fn record(
   booking: Booking,
   step: Step,
   reason: Str = "",
-  not_on_stand: Text? = none,
+  frees_stand: Text? = none,
 ) {
   event = Event {
     time: tx.now,
@@ -374,7 +337,7 @@ pub fn record(
     step,
     plan: booking.plan,
     reason,
-    not_on_stand,
+    not_on_stand: frees_stand,
   }
 
   db.history.insert((id, tx.new_id()), Private(booking.agency_id(), event))

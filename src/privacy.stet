@@ -23,6 +23,7 @@ import ./offers
 import ./parking
 import ./roles { Role }
 import ./state { State }
+import ./tick
 import ./waiting
 
 type Outcome<T, E> = replied(T) | refused(E)
@@ -340,8 +341,17 @@ pub fn save_is_the_same(
       outcome(() => changes.changed_booking(other, viewer, id, saved, request, offered, tx.now))
     prove identical(first, second)
     if first is :replied(booking) {
-      freed = changes.stand_freed(saved, booking.plan.stay(), tx.now)
-      alike.same_saves(one, other, viewer.agency_id, tx, id, booking, :changed, freed)
+      frees_stand = tick.frees_stand(saved.plan, booking.plan, tx.now)
+      alike.same_saves(
+        one,
+        other,
+        viewer.agency_id,
+        tx,
+        id,
+        booking,
+        :changed,
+        frees_stand: frees_stand,
+      )
     }
   }
 

@@ -14,6 +14,7 @@ import ./nearby
 import ./offers
 import ./parking
 import ./state { State }
+import ./tick
 
 // ## Requests
 
@@ -196,7 +197,7 @@ pub fn offer_is_what_is_saved(
     }
 
   prove if quote.offer is not none {
-    quote.frees_stand == changes.stand_freed(saved, stay, tx.now)
+    quote.frees_stand == tick.frees_stand(saved.plan, best, tx.now)
   }
 
   _ = changes.save(

@@ -13,6 +13,7 @@ import ./offers
 import ./roles { Role }
 import ./serving
 import ./state { State }
+import ./tick
 
 pub type Reason = Text
   where not it.is_blank() and it.char_count() <= 60, "Give a reason of up to 60 characters."
@@ -107,7 +108,7 @@ export mutation close(
     user.role >= Role.coordinator.rank()
       and shown == clearing.effects_of(old db, access.viewer(old db, user), closed, now)
       and clearing.does_just(old db, db, shown, closed, now)
-      and clearing.keeps_parked_stands(old db, db, now, not_on_stand)
+      and tick.keeps_parked_stands(old db, db, now, not_on_stand)
       and clearing.has_closed(old db, db, closed, reason, now)
   }
 

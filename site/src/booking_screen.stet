@@ -45,7 +45,11 @@ view BookingScreen(id: Text) at "/bookings/{id}" in Shell {
             all_stands={@all_stands}
           />
         }
-        <CancelButton summary={@summary} due_on={@details.due_on} all_stands={@all_stands}/>
+        <CancelButton
+          summary={@summary}
+          frees_stand={@details.frees_stand}
+          all_stands={@all_stands}
+        />
       </div>
     }
   </header>
@@ -153,7 +157,7 @@ view EntrySection(entry: ListedEntry) {
   </section>
 }
 
-view CancelButton(summary: Summary, due_on: Text?, all_stands: List<ListedStand>) {
+view CancelButton(summary: Summary, frees_stand: Text?, all_stands: List<ListedStand>) {
   live decision = calls.deciding_on(summary.reservation)
   var is_asking = false
 
@@ -170,7 +174,7 @@ view CancelButton(summary: Summary, due_on: Text?, all_stands: List<ListedStand>
           }
           " to the waiting list or to whoever asks next, and this can't be undone."
         </p>
-        if due_on is some(stand_id) {
+        if frees_stand is some(stand_id) {
           <NotOnStandBox stand_id={stand_id} all_stands={all_stands}/>
         }
         <Field label="Reason (optional)" name="reason" autocomplete="off"/>

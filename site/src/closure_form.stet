@@ -80,9 +80,9 @@ pub view ClosureForm(stand: ListedStand, all_stands: List<ListedStand>) {
         // allow(unchecked-edit): its only fields are boxes that start unticked.
         <form on.submit={await save(shown, form)}>
           for effect in shown.effects {
-            due_on = effect.frees_stand else continue
+            stand_id = effect.frees_stand else continue
             <NotOnStandBox
-              stand_id={due_on}
+              stand_id={stand_id}
               all_stands={all_stands}
               aircraft={effect.registration}
             />
