@@ -9,11 +9,11 @@ import ../share/sizes { Dimensions }
 import ./access { Viewer }
 import ./apron { Apron }
 import ./booking { Booking }
+import ./booking_mail
 import ./parking
 import ./serving
 import ./state { State, agency_name }
 import ./tick
-import ./waiting_mail
 
 pub type Fate = moved(Plan) | canceled
 
@@ -88,7 +88,7 @@ pub fn carry_out(
       :canceled => {
         parking.record(edit db, edit tx, id, booking, :canceled, reason, frees_stand: frees_stand)
         agency_id = booking.agency_id()
-        waiting_mail.tell_of_closure(db, edit tx, agency_id, id, registration, plan, reason)
+        booking_mail.tell_of_closure(db, edit tx, agency_id, id, registration, plan, reason)
       }
     }
   }

@@ -4,6 +4,7 @@ import server/http
 import ./account
 import ./account_mail
 import ./agencies
+import ./booking_mail
 import ./bookings
 import ./changes
 import ./entries
@@ -16,7 +17,6 @@ import ./schedule
 import ./stands
 import ./state { database }
 import ./waiting
-import ./waiting_mail
 
 // To keep one user from filling the server, add `calls_per_tenant` (`stet doc OVERLOAD`).
 pub fn config() -> http.Config {
@@ -43,7 +43,7 @@ pub fn add(edit router: backend.Router) {
   backend.add_sign_out(edit router, database)
   router.background(() => account_mail.send_codes(database))
   router.background(() => account_mail.send_links(database))
-  router.background(() => waiting_mail.send_queued())
+  router.background(() => booking_mail.send_queued())
 }
 
 // Says who sent each request.

@@ -10,10 +10,10 @@ import ../share/sizes { Dimensions }
 import ./access
 import ./apron { Apron }
 import ./booking { Booking, Event }
+import ./booking_mail
 import ./entry { Entry }
 import ./offers
 import ./state { State }
-import ./waiting_mail
 
 // No stand's shortest stop is longer.
 const longest_short_stop = 4h
@@ -227,6 +227,6 @@ fn give(edit db: State, edit tx: Tx, id: Str, entry: Entry, plan: Plan) -> Booki
   // The caller is whoever freed the room, which the entry's agency mustn't learn.
   event = Event { time: tx.now, person_id: entry.person_id, step: :served, plan }
   db.history.insert((booking_id, tx.new_id()), Private(agency_id, event))
-  waiting_mail.tell_of_serving(db, edit tx, agency_id, booking_id, flight.registration, plan)
+  booking_mail.tell_of_serving(db, edit tx, agency_id, booking_id, flight.registration, plan)
   booking
 }

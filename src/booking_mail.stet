@@ -22,6 +22,8 @@ Notice is Json { is_saved = true }
 data Notices {}
 
 Notices is jobs.Queue {
+  // This has a closure's mail too. The name stays because unsent mail is saved under it, and a
+  // build that looked under another would never send that.
   name = "waiting_list"
   Value = Notice
 }
