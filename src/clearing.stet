@@ -11,9 +11,9 @@ import ./apron { Apron }
 import ./booking { Booking }
 import ./booking_mail
 import ./parking
-import ./serving
 import ./state { State, agency_name }
 import ./tick
+import ./untouched { has_same_caller, keeps_history }
 
 pub type Fate = moved(Plan) | canceled
 
@@ -71,7 +71,7 @@ pub fn carry_out(
   claim if succeeds { does_just(old db, db, shown, closed, now) }
   claim if succeeds { tick.keeps_parked_stands(old db, db, now, not_on_stand) }
   claim identical(db, State { ..old db, bookings: db.bookings, history: db.history })
-  claim serving.keeps_history(old db, db) and serving.has_same_caller(old tx, tx)
+  claim keeps_history(old db, db) and has_same_caller(old tx, tx)
 
   effects = clear(edit db, viewer, closed, tx.now)
   if effects != shown {

@@ -14,6 +14,7 @@ import ./booking_mail
 import ./entry { Entry }
 import ./offers
 import ./state { State }
+import ./untouched { has_same_airport, has_same_caller, keeps_history }
 
 // No stand's shortest stop is longer.
 const longest_short_stop = 4h

@@ -55,27 +55,6 @@ pub proof fn stays_settled(db: State, now: Moment, later: Moment) {
 
 // ## What serving may change
 
-spec fn has_same_airport(start: State, db: State) -> Bool {
-  identical(db.names, start.names)
-    and identical(db.agencies, start.agencies)
-    and identical(db.agents, start.agents)
-    and identical(db.stands, start.stands)
-}
-
-pub spec fn has_same_caller(start: Tx, tx: Tx) -> Bool {
-  tx.now == start.now
-    and tx.user_id == start.user_id
-    and tx.role == start.role
-    and tx.skips_proof == start.skips_proof
-    and identical(tx.broken_rule, start.broken_rule)
-}
-
-pub spec fn keeps_history(start: State, db: State) -> Bool {
-  every key: (Text, Text) {
-    start.history.row(key) is none or identical(db.history.row(key), start.history.row(key))
-  }
-}
-
 // An entry is as it was, or else it was waiting and has been given a pair, its full stay or both.
 spec fn only_serves_entries(start: State, db: State, now: Moment) -> Bool {
   every id: Text {

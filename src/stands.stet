@@ -11,9 +11,9 @@ import ./apron { Closure, Stand }
 import ./clearing { Effect }
 import ./offers
 import ./roles { Role }
-import ./serving
 import ./state { State }
 import ./tick
+import ./untouched { has_same_caller, keeps_history }
 
 pub type Reason = Text
   where not it.is_blank() and it.char_count() <= 60, "Give a reason of up to 60 characters."
@@ -119,7 +119,7 @@ export mutation close(
     history: db.history,
   })
 
-  claim serving.keeps_history(old db, db) and serving.has_same_caller(old tx, tx)
+  claim keeps_history(old db, db) and has_same_caller(old tx, tx)
   claim if succeeds and (old db).is_valid() { db.is_valid() }
 
   viewer = access.viewer(db, user)
