@@ -4,7 +4,7 @@ import widgets/combobox { Combobox }
 import widgets/toasts
 import ../../src/entries
 import ../../src/offers { Quote }
-import ./suggestions
+import ./airports
 
 pub fn lacks_full_stay(quote: Quote?) -> Bool {
   quote is some(answer) and answer.offer is not some(:full_stay(_))
@@ -28,7 +28,7 @@ pub view JoinList(edit waits_at: Text, remark: Str, children: view()) {
         <Combobox
           name="waits_at"
           text={@waits_at}
-          options={suggestions.airports_like(@waits_at)}
+          options={airports.like(@waits_at)}
           on.input={@waits_at = value}
           on.pick={@waits_at = value}
         >

@@ -11,11 +11,12 @@ import ../../share/sizes { Meters }
 import ../../src/offers { Quote }
 import ../../src/schedule
 import ../../src/stands { ListedStand }
+import ./aircraft_types
+import ./airports
 import ./chart { Chart, Legend }
 import ./itinerary { Itinerary, KindBadge }
 import ./layout { Field }
 import ./not_on_stand { NotOnStandBox }
-import ./suggestions
 
 // This is none until the size and both times can be read.
 pub fn visit_in(request: Draft<RequestForm>) -> Visit? {
@@ -101,7 +102,7 @@ view AircraftFields(edit aircraft: Draft<Aircraft>) {
       @typed_first = (@aircraft.size.wingspan.text(), @aircraft.size.length.text())
     }
 
-    (size_before, listed_size) = (suggestions.size_of(@typed), suggestions.size_of(model))
+    (size_before, listed_size) = (aircraft_types.size_of(@typed), aircraft_types.size_of(model))
     editing.enter(edit @aircraft.model, model)
     if listed_size is some(size) {
       if size != size_before { @aircraft.size.set(size) }
@@ -117,7 +118,7 @@ view AircraftFields(edit aircraft: Draft<Aircraft>) {
       "Aircraft type"
       <Combobox
         text={@typed}
-        options={suggestions.aircraft_like(@typed)}
+        options={aircraft_types.like(@typed)}
         form-part={edit @aircraft.model}
         required
         on.input={retype(value)}
@@ -189,7 +190,7 @@ view AirportPicker(edit request: Draft<RequestForm>) {
       "Where will it wait?"
       <Combobox
         text={@typed}
-        options={suggestions.airports_like(@typed)}
+        options={airports.like(@typed)}
         form-part={edit @request.flight.waits_at}
         on.input={editing.enter(edit @request.flight.waits_at, value)}
         on.pick={editing.enter(edit @request.flight.waits_at, value)}

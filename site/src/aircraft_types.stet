@@ -1,4 +1,4 @@
-// What the request form suggests as an agent types. Anything else can be typed too.
+// The aircraft types that the request form lists, with their sizes. Any other can be typed too.
 import text_search
 import ../../share/sizes { Dimensions }
 
@@ -9,7 +9,7 @@ fn aircraft(name: Str, wingspan: sizes.Meters, length: sizes.Meters) -> Aircraft
 }
 
 // Sizes are rounded up. Variants differ, so the form lets the agent correct them.
-const aircraft_types: List<AircraftType> = [
+const listed: List<AircraftType> = [
   aircraft("Airbus ACJ319neo", 35.8, 33.9),
   aircraft("Beechcraft King Air 350", 17.7, 14.3),
   aircraft("Boeing BBJ", 35.8, 33.7),
@@ -35,22 +35,12 @@ const aircraft_types: List<AircraftType> = [
   aircraft("Pilatus PC-24", 17.0, 16.9),
 ]
 
-const airports: List<Text> = [
-  "Athens (LGAV)", "Chania (LGSA)", "Heraklion (LGIR)", "Kalamata (LGKL)", "Kavala (LGKV)",
-  "Kos (LGKO)", "Larnaca (LCLK)", "Nea Anchialos (LGBL)", "Rhodes (LGRP)", "Samos (LGSM)",
-  "Thessaloniki (LGTS)",
-]
-
-pub fn aircraft_like(typed: Str) -> List<AircraftType> {
-  aircraft_types.filter(it => text_search.contains(it.name, typed))
+pub fn like(typed: Str) -> List<AircraftType> {
+  listed.filter(it => text_search.contains(it.name, typed))
 }
 
 // Returns none unless this is the whole name of a listed type.
 pub fn size_of(typed: Str) -> Dimensions? {
   name = typed.trim()
-  aircraft_types.first_where(it => it.name.equals_no_case_ascii(name))?.size
-}
-
-pub fn airports_like(typed: Str) -> List<Text> {
-  airports.filter(it => text_search.contains(it, typed))
+  listed.first_where(it => it.name.equals_no_case_ascii(name))?.size
 }
