@@ -5,6 +5,7 @@ import ./access { Viewer }
 import ./booking { Booking, Step }
 import ./entry { Entry }
 import ./offers
+import ./other_visits { other_visits }
 import ./parking
 import ./state { State, order_of }
 
@@ -168,14 +169,14 @@ pub fn same_visits(
   proved require look_alike(one, other, viewer.agency_id) and not viewer.is_coordinator
 
   claim identical(
-    offers.other_visits(one, viewer, id, agency_id, registration, period),
-    offers.other_visits(other, viewer, id, agency_id, registration, period),
+    other_visits(one, viewer, id, agency_id, registration, period),
+    other_visits(other, viewer, id, agency_id, registration, period),
   )
 
   same_bookings_after(one, other, viewer, period.start)
   _ = (
-    offers.other_visits(one, viewer, id, agency_id, registration, period),
-    offers.other_visits(other, viewer, id, agency_id, registration, period),
+    other_visits(one, viewer, id, agency_id, registration, period),
+    other_visits(other, viewer, id, agency_id, registration, period),
   )
 }
 

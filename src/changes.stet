@@ -12,9 +12,11 @@ import ./apron { Apron }
 import ./booking { Booking }
 import ./nearby
 import ./offers { Quote }
+import ./other_visits { check_not_booked_twice, is_here_already, other_visits }
 import ./parking
 import ./state { State }
 import ./tick
+import ./typed_times { stay_of }
 
 export query current(user: User, db: State, now: Now, id: Text) -> Request {
   viewer = access.viewer(db, user)
@@ -34,7 +36,7 @@ export query quote(
   viewer = access.viewer(db, user)
   saved = parking.changeable(db, viewer, id, now)
   visit = asked else return Quote {}
-  stay = offers.stay_of(visit) catch refusal { return Quote { refusal: refusal.message } }
+  stay = stay_of(visit) catch refusal { return Quote { refusal: refusal.message } }
   room = offers.room_near(db, id, stay)
   aircraft = registration else request_of(viewer, saved).flight.registration
 
@@ -50,14 +52,14 @@ export query quote(
 
   offer = {
     if not gets_no_suggestions {
-      offers.check_not_booked_twice(db, viewer, id, saved.agency_id(), aircraft, stay)
+      check_not_booked_twice(db, viewer, id, saved.agency_id(), aircraft, stay)
     }
 
     new_plan(room, saved, visit.size, stay, now)
   } catch refusal {
     if gets_no_suggestions { return Quote { refusal: refusal.message } }
 
-    visits = offers.other_visits(db, viewer, id, saved.agency_id(), aircraft, nearby.reach(stay))
+    visits = other_visits(db, viewer, id, saved.agency_id(), aircraft, nearby.reach(stay))
     return offers.refused(refusal, stay, visits, moved => {
       if keeps_arrival and moved.start != stay.start { return none }
       new_plan(room, saved, visit.size, moved, now)
@@ -84,7 +86,7 @@ export mutation save(
       and (old tx).now < before.plan.stay().end
       and access.viewer(old db, user) returns viewer
       and edited(change, viewer, before) returns request
-      and offers.stay_of(request.visit) returns stay
+      and stay_of(request.visit) returns stay
       and new_plan(
         (old db).apron(stay.start, id),
         before,
@@ -97,7 +99,7 @@ export mutation save(
         or before.plan.stand_at((old tx).now) is none
         or before.plan.stand_at((old tx).now) == not_on_stand)
       and (plan is :full_stay(_) or not request.flight.waits_at.is_blank())
-      and not offers.is_here_already(
+      and not is_here_already(
         old db,
         viewer,
         id,
@@ -112,7 +114,7 @@ export mutation save(
     (old db).bookings.row(id) is some(before)
       and db.bookings.row(id) is some(after)
       and edited(change, access.viewer(old db, user), before) returns request
-      and offers.stay_of(request.visit) returns stay
+      and stay_of(request.visit) returns stay
       and after.plan
         == new_plan((old db).apron(stay.start, id), before, request.visit.size, stay, (old tx).now)
       and after.size == request.visit.size
@@ -189,11 +191,11 @@ pub fn changed_booking(
       and db.is_shortest(result.plan.last())
   }
 
-  (size, stay) = (request.visit.size, offers.stay_of(request.visit))
+  (size, stay) = (request.visit.size, stay_of(request.visit))
   plan = new_plan(db.apron(stay.start, id), saved, size, stay, now)
   offers.check_as_offered(plan, offered)
   (agency_id, flight) = (saved.agency_id(), parking.checked_flight(request.flight, plan))
-  offers.check_not_booked_twice(db, viewer, id, agency_id, request.flight.registration, stay)
+  check_not_booked_twice(db, viewer, id, agency_id, request.flight.registration, stay)
   Booking { size, plan, flight: Private(agency_id, flight) }
 }
 

@@ -391,7 +391,7 @@ test "a tick isn't kept through a reload, a second asking, or a move to another 
 // What asking for this change gets, with no search for other times.
 pub fn offer_for(db: State, id: Str, visit: Visit, now: Moment) -> Plan? {
   (room, saved) = (db.apron(Moment.epoch(), id), try db.bookings.get(id))
-  some(new_plan(room, saved, visit.size, offers.stay_of(visit), now)) catch _ { none }
+  some(new_plan(room, saved, visit.size, stay_of(visit), now)) catch _ { none }
 }
 
 // Saves the first suggestion for a change that's refused, just as it was shown.

@@ -7,6 +7,7 @@ import ./access { Viewer }
 import ./booking { Booking }
 import ./entry { Entry }
 import ./offers
+import ./other_visits { visits_among }
 import ./state { Agencies, Names, State }
 
 pub type Ending = entry.Ending
@@ -102,7 +103,7 @@ fn described(
       joined_at,
       lapses_at,
       is_passed_over: saved.is_waiting(now)
-        and not offers.visits_among(
+        and not visits_among(
           current,
           viewer,
           booking_id,

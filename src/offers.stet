@@ -1,20 +1,18 @@
 // Answers an agent who asks for a stand. An offer holds nothing, so it's worked out again when it's
 // accepted.
 import calls { CallError }
-import zone { LocalTime }
 import server/backend { Now, User }
 import ../share/airport_time
-import ../share/flight { aircraft_key }
 import ../share/plan { Period, Plan, Stop }
 import ../share/request { Visit }
 import ../share/sizes { Dimensions }
-import ./access { Viewer }
+import ./access
 import ./apron { Apron }
-import ./booking { Booking }
 import ./nearby
+import ./other_visits { check_not_booked_twice, is_here_already, other_visits }
 import ./state { State }
+import ./typed_times { can_be_asked, stay_of }
 
-const longest_stay = 24h * 30
 const furthest_ahead = 24h * 366
 
 // If there's no offer, `refusal` says why, and `nearby` has offers at slightly different times.
@@ -88,90 +86,6 @@ pub fn room_near(db: State, id: Str?, stay: Period) -> Apron {
   db.apron(reach.start, id).during(reach)
 }
 
-// A quote makes this check too, or it could offer what can't be saved.
-pub fn check_not_booked_twice(
-  db: State,
-  viewer: Viewer,
-  id: Str?,
-  agency_id: Str,
-  registration: Str,
-  stay: Period,
-) {
-  if not other_visits(db, viewer, id, agency_id, registration, stay).is_empty() {
-    fail calls.invalid(
-      "This aircraft already has a booking for some of that time.",
-      field: "flight.registration",
-    )
-  }
-}
-
-// When the aircraft is booked to be here during this period, apart from the booking `id`. This only
-// looks at one agency's bookings, or it would give another's away.
-pub fn other_visits(
-  db: State,
-  viewer: Viewer,
-  id: Str?,
-  agency_id: Str,
-  registration: Str,
-  period: Period,
-) -> List<Period> {
-  claim result.is_empty() != is_here_already(db, viewer, id, agency_id, registration, period)
-  claim every stay: Period {
-    if period.covers(stay) {
-      result.any(it => it.overlaps(stay))
-        == is_here_already(db, viewer, id, agency_id, registration, stay)
-    }
-  }
-
-  if registration.is_blank() { return [] }
-
-  rows = access.bookings_after(db, viewer, period.start)
-  visits_among(rows, viewer, id, agency_id, registration, period)
-}
-
-// The same for bookings that have been read already, none of which is canceled.
-pub fn visits_among(
-  rows: [(Text, Booking)],
-  viewer: Viewer,
-  id: Str?,
-  agency_id: Str,
-  registration: Str,
-  period: Period,
-) -> List<Period> {
-  aircraft = aircraft_key(registration)
-  rows
-    .filter(((other_id, other)) => {
-      other_id != id
-        and other.agency_id() == agency_id
-        and other.plan.stay().overlaps(period)
-        and access.flight(viewer, other) is some(theirs)
-        and aircraft_key(theirs.registration) == aircraft
-    })
-    .map(((_, other)) => other.plan.stay())
-}
-
-// Whether the agency has booked this aircraft for some of the period, apart from the booking `id`.
-pub spec fn is_here_already(
-  db: State,
-  viewer: Viewer,
-  id: Str?,
-  agency_id: Str,
-  registration: Str,
-  period: Period,
-) -> Bool {
-  opaque
-
-  not registration.is_blank() and any other_id: Text {
-    other_id != id
-      and db.bookings.row(other_id) is some(other)
-      and not other.is_canceled
-      and other.agency_id() == agency_id
-      and other.plan.stay().overlaps(period)
-      and access.flight(viewer, other) is some(theirs)
-      and aircraft_key(theirs.registration) == aircraft_key(registration)
-  }
-}
-
 // `offer_for` has to be what the quote itself uses, so that asking for a suggestion gets that very
 // offer. One that overlapped any of the aircraft's other `visits` couldn't be accepted.
 pub fn refused(
@@ -206,34 +120,6 @@ pub fn refused(
   })
 
   Quote { refusal: refusal.message, nearby: found }
-}
-
-// Whether typing its times would ask for this very stay. It wouldn't if it's too long, or has an
-// end in the second of the two hours that the clocks show alike.
-pub fn can_be_asked(stay: Period) -> Bool {
-  (arrival, departure) = (airport_time.local(stay.start), airport_time.local(stay.end))
-  typed = stay_between(arrival, departure) catch _ { return false }
-  typed == stay
-}
-
-// Times are shown to the minute, so seconds would hold a stand where nobody could see them.
-pub fn moment_at(wall: LocalTime) -> Moment {
-  if wall.time.second != 0 or wall.time.ms != 0 {
-    fail calls.invalid("Give times in whole minutes.")
-  }
-
-  airport_time.moment_at(wall)
-    else fail calls.invalid("The clocks go forward then, so there's no such time.")
-}
-
-pub fn stay_of(visit: Visit) -> Period { stay_between(visit.arrival, visit.departure) }
-
-fn stay_between(arrival: LocalTime, departure: LocalTime) -> Period {
-  stay = Period.between(moment_at(arrival), moment_at(departure))
-    else fail calls.invalid("The departure has to be after the arrival.")
-  if stay.length() > longest_stay { fail calls.invalid("A stay can be up to 30 days long.") }
-
-  stay
 }
 
 // A stay can be booked until its arrival, from a year before.

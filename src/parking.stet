@@ -11,9 +11,11 @@ import ./access { Viewer }
 import ./booking { Booking, Event, Step }
 import ./bookings { Reservation }
 import ./offers
+import ./other_visits { check_not_booked_twice, is_here_already }
 import ./roles { Role }
 import ./state { State }
 import ./tick
+import ./typed_times { stay_of }
 
 // `offered` is what the agent was shown. It comes from the browser, so it's only compared.
 export mutation book(
@@ -28,7 +30,7 @@ export mutation book(
     == (access.works_for(old db, user, agency_id)
       and (old db).agencies.row(agency_id) is not none
       and access.viewer(old db, user) returns viewer
-      and offers.stay_of(request.visit) returns stay
+      and stay_of(request.visit) returns stay
       and offers.plan_for(
         (old db).apron(stay.start, none),
         request.visit.size,
@@ -37,17 +39,10 @@ export mutation book(
       ) returns plan
       and plan.has_times_of(offered)
       and (plan is :full_stay(_) or not request.flight.waits_at.is_blank())
-      and not offers.is_here_already(
-        old db,
-        viewer,
-        none,
-        agency_id,
-        request.flight.registration,
-        stay,
-      ))
+      and not is_here_already(old db, viewer, none, agency_id, request.flight.registration, stay))
   claim if fails { identical(db, old db) }
   claim if succeeds {
-    stay = offers.stay_of(request.visit)
+    stay = stay_of(request.visit)
     db.bookings.differs_only_at(old db.bookings, result)
       and (old db).bookings.row(result) is none
       and (every entry_id: Text { db.entries.row(entry_id)?.booking_id != result })
@@ -83,11 +78,11 @@ pub fn new_booking(
 
   access.check_may_book_for(db, viewer, agency_id)
 
-  (size, stay) = (request.visit.size, offers.stay_of(request.visit))
+  (size, stay) = (request.visit.size, stay_of(request.visit))
   plan = offers.plan_for(db.apron(stay.start, none), size, stay, now)
   offers.check_as_offered(plan, offered)
   flight = checked_flight(request.flight, plan)
-  offers.check_not_booked_twice(db, viewer, none, agency_id, request.flight.registration, stay)
+  check_not_booked_twice(db, viewer, none, agency_id, request.flight.registration, stay)
   Booking { size, plan, flight: Private(agency_id, flight) }
 }
 

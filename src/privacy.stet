@@ -24,6 +24,7 @@ import ./parking
 import ./roles { Role }
 import ./state { State }
 import ./tick
+import ./typed_times { stay_of }
 import ./waiting
 
 type Outcome<T, E> = replied(T) | refused(E)
@@ -53,7 +54,7 @@ pub fn quote_is_the_same(
 
   if outcome(() => access.viewer(one, user)) is :replied(viewer)
       and asked is some(visit)
-      and outcome(() => offers.stay_of(visit)) is :replied(stay) {
+      and outcome(() => stay_of(visit)) is :replied(stay) {
     alike.same_apron(one, other, viewer.agency_id, nearby.reach(stay).start, none)
     alike.same_visits(one, other, viewer, none, agency_id, registration, stay)
     alike.same_visits(one, other, viewer, none, agency_id, registration, nearby.reach(stay))
@@ -80,7 +81,7 @@ pub fn change_quote_is_the_same(
   if outcome(() => access.viewer(one, user)) is :replied(viewer)
       and outcome(() => access.booking(one, viewer, id)) is :replied(saved)
       and asked is some(visit)
-      and outcome(() => offers.stay_of(visit)) is :replied(stay) {
+      and outcome(() => stay_of(visit)) is :replied(stay) {
     alike.same_apron(one, other, viewer.agency_id, nearby.reach(stay).start, id)
     aircraft = registration else changes.request_of(viewer, saved).flight.registration
     alike.same_visits(one, other, viewer, id, saved.agency_id(), aircraft, stay)
@@ -275,7 +276,7 @@ pub fn book_is_the_same(
   claim result
 
   if outcome(() => access.viewer(one, user)) is :replied(viewer)
-      and outcome(() => offers.stay_of(request.visit)) is :replied(stay) {
+      and outcome(() => stay_of(request.visit)) is :replied(stay) {
     alike.same_apron(one, other, viewer.agency_id, stay.start, none)
     alike.same_visits(one, other, viewer, none, agency_id, request.flight.registration, stay)
   }
@@ -323,7 +324,7 @@ pub fn save_is_the_same(
       and outcome(() => parking.changeable(one, viewer, id, tx.now)) is :replied(saved)
       and outcome(() => changes.edited(change, viewer, saved)) is :replied(request) {
     prove identical(other.bookings.row(id), some(saved))
-    if outcome(() => offers.stay_of(request.visit)) is :replied(stay) {
+    if outcome(() => stay_of(request.visit)) is :replied(stay) {
       alike.same_apron(one, other, viewer.agency_id, stay.start, id)
       alike.same_visits(
         one,
@@ -448,7 +449,7 @@ pub fn waiting_for_request_is_the_same(
   claim result
 
   if outcome(() => access.viewer(one, user)) is :replied(viewer)
-      and outcome(() => offers.stay_of(request.visit)) is :replied(stay) {
+      and outcome(() => stay_of(request.visit)) is :replied(stay) {
     var scratch = copy tx
 
     // allow(lost-edit): only the id is wanted.
@@ -516,7 +517,7 @@ pub fn waiting_for_other_times_is_the_same(
 
   if outcome(() => access.viewer(one, user)) is :replied(viewer)
       and outcome(() => access.booking(one, viewer, id)) is :replied(saved)
-      and outcome(() => offers.stay_of(visit)) is :replied(stay) {
+      and outcome(() => stay_of(visit)) is :replied(stay) {
     alike.same_entries_of(one, other, viewer, id)
     if access.flight(viewer, saved) is some(flight) {
       alike.same_visits(one, other, viewer, id, saved.agency_id(), flight.registration, stay)

@@ -12,9 +12,11 @@ import ./booking { Booking }
 import ./changes { edit_of }
 import ./nearby
 import ./offers
+import ./other_visits { is_here_already, other_visits }
 import ./parking
 import ./state { State }
 import ./tick
+import ./typed_times { can_be_asked, stay_of }
 
 // ## Requests
 
@@ -36,7 +38,7 @@ pub fn offer_is_what_is_booked(
     return proof_only(false)
   }
 
-  stay = offers.stay_of(visit) catch _ { return proof_only(quote.offer is none) }
+  stay = stay_of(visit) catch _ { return proof_only(quote.offer is none) }
   (room, whole) = (offers.room_near(db, none, stay), db.apron(stay.start, none))
   proof apron.same_offer(room, whole, visit.size, stay)
   id = parking.book(user, edit db, edit tx, accepted, asked, agency_id) catch _ {
@@ -67,16 +69,16 @@ pub fn suggestion_can_be_booked(
   shown = copy quote.nearby.get(place) else return proof_only(true)
   if has_nowhere_to_wait(shown, flight) { return proof_only(true) }
 
-  stay = offers.stay_of(visit) catch _ { return proof_only(false) }
+  stay = stay_of(visit) catch _ { return proof_only(false) }
   room = offers.room_near(db, none, stay)
   whole = db.apron(shown.stay().start, none)
   prove nearby.reach(stay).covers(shown.stay())
   prove room.offer(visit.size, shown.stay()) == shown
-  prove offers.can_be_asked(shown.stay()) and offers.is_in_book(shown.stay(), tx.now)
-  prove not offers.is_here_already(db, viewer, none, agency_id, flight.registration, shown.stay())
+  prove can_be_asked(shown.stay()) and offers.is_in_book(shown.stay(), tx.now)
+  prove not is_here_already(db, viewer, none, agency_id, flight.registration, shown.stay())
   proof apron.same_offer(room, whole, visit.size, shown.stay())
   wanted = Request { visit: typed(visit.size, shown.stay()), flight }
-  prove offers.stay_of(wanted.visit) == shown.stay()
+  prove stay_of(wanted.visit) == shown.stay()
   id = parking.book(user, edit db, edit tx, shown, wanted, agency_id) catch _ {
     return proof_only(false)
   }
@@ -97,7 +99,7 @@ pub fn nearest_request_is_suggested(
   claim result
 
   Request { visit, flight } = asked
-  stay = offers.stay_of(visit) catch _ { return proof_only(true) }
+  stay = stay_of(visit) catch _ { return proof_only(true) }
   quote = offers.quote(user, db, tx.now, visit, flight.registration, agency_id) catch _ {
     return proof_only(true)
   }
@@ -107,9 +109,9 @@ pub fn nearest_request_is_suggested(
   moved = other.stay()
   viewer = access.viewer(db, user) catch _ { return proof_only(false) }
   (room, whole) = (offers.room_near(db, none, stay), db.apron(moved.start, none))
-  visits = offers.other_visits(db, viewer, none, agency_id, flight.registration, nearby.reach(stay))
+  visits = other_visits(db, viewer, none, agency_id, flight.registration, nearby.reach(stay))
   found = some(offers.plan_for(room, visit.size, moved, tx.now)) catch _ { none }
-  is_tried = offers.can_be_asked(moved) and not visits.any(it => it.overlaps(moved))
+  is_tried = can_be_asked(moved) and not visits.any(it => it.overlaps(moved))
   prove if nearby.is_in_reach(stay, moved) and is_tried and found is some(plan) {
     quote.nearby.first() is some(nearest) and nearby.is_as_near(stay, nearest, plan)
   }
@@ -143,22 +145,15 @@ fn booked_instead(
 
   claim if result is some(booked) {
     stay = other.stay()
-    offers.can_be_asked(stay)
-      and not offers.is_here_already(
-        old db,
-        viewer,
-        none,
-        agency_id,
-        asked.flight.registration,
-        stay,
-      )
+    can_be_asked(stay)
+      and not is_here_already(old db, viewer, none, agency_id, asked.flight.registration, stay)
       and offers.plan_for((old db).apron(stay.start, none), asked.visit.size, stay, (old tx).now)
         == booked
   }
 
   wanted = Request { visit: typed(asked.visit.size, other.stay()), flight: asked.flight }
   id = parking.book(user, edit db, edit tx, other, wanted, agency_id) catch _ { return none }
-  prove offers.stay_of(wanted.visit) == other.stay()
+  prove stay_of(wanted.visit) == other.stay()
   db.bookings.get(id)?.plan
 }
 
@@ -183,14 +178,14 @@ pub fn offer_is_what_is_saved(
     return proof_only(false)
   }
 
-  stay = offers.stay_of(visit) catch _ { return proof_only(quote.offer is none) }
+  stay = stay_of(visit) catch _ { return proof_only(quote.offer is none) }
   (room, whole) = (offers.room_near(db, id, stay), db.apron(stay.start, id))
   proof changes.same_new_plan(room, whole, saved, visit.size, stay, tx.now)
   proof changes.same_new_plan(whole, room, saved, visit.size, stay, tx.now)
   viewer = access.viewer(db, user) catch _ { return proof_only(false) }
   best = some(changes.new_plan(whole, saved, visit.size, stay, tx.now)) catch _ { none }
   prove quote.offer
-    == if offers.is_here_already(db, viewer, id, saved.agency_id(), flight.registration, stay) {
+    == if is_here_already(db, viewer, id, saved.agency_id(), flight.registration, stay) {
       none
     } else {
       best
@@ -242,23 +237,16 @@ pub fn suggestion_can_be_saved(
   shown = copy quote.nearby.get(place) else return proof_only(true)
   if has_nowhere_to_wait(shown, flight) { return proof_only(true) }
 
-  stay = offers.stay_of(visit) catch _ { return proof_only(false) }
+  stay = stay_of(visit) catch _ { return proof_only(false) }
   room = offers.room_near(db, id, stay)
   whole = db.apron(shown.stay().start, id)
   prove nearby.reach(stay).covers(shown.stay())
   prove changes.new_plan(room, saved, visit.size, shown.stay(), tx.now) == shown
-  prove offers.can_be_asked(shown.stay())
-  prove not offers.is_here_already(
-    db,
-    viewer,
-    id,
-    saved.agency_id(),
-    flight.registration,
-    shown.stay(),
-  )
+  prove can_be_asked(shown.stay())
+  prove not is_here_already(db, viewer, id, saved.agency_id(), flight.registration, shown.stay())
   proof changes.same_new_plan(room, whole, saved, visit.size, shown.stay(), tx.now)
   wanted = Request { visit: typed(visit.size, shown.stay()), flight }
-  prove offers.stay_of(wanted.visit) == shown.stay()
+  prove stay_of(wanted.visit) == shown.stay()
   ticked = saved.plan.stand_at(tx.now)
   _ = changes.save(user, edit db, edit tx, id, shown, edit_of(current, wanted), ticked) catch _ {
     return proof_only(false)
@@ -287,7 +275,7 @@ pub fn nearest_change_is_suggested(
   }
 
   saved = db.bookings.get(id) else return proof_only(false)
-  stay = offers.stay_of(visit) catch _ { return proof_only(true) }
+  stay = stay_of(visit) catch _ { return proof_only(true) }
   quote = changes.quote(user, db, tx.now, id, visit, registration) catch _ {
     return proof_only(false)
   }
@@ -304,10 +292,9 @@ pub fn nearest_change_is_suggested(
 
   viewer = access.viewer(db, user) catch _ { return proof_only(false) }
   (room, whole) = (offers.room_near(db, id, stay), db.apron(moved.start, id))
-  visits =
-    offers.other_visits(db, viewer, id, saved.agency_id(), flight.registration, nearby.reach(stay))
+  visits = other_visits(db, viewer, id, saved.agency_id(), flight.registration, nearby.reach(stay))
   found = some(changes.new_plan(room, saved, visit.size, moved, tx.now)) catch _ { none }
-  is_tried = offers.can_be_asked(moved) and not visits.any(it => it.overlaps(moved))
+  is_tried = can_be_asked(moved) and not visits.any(it => it.overlaps(moved))
   prove if nearby.is_in_reach(stay, moved) and is_tried and found is some(plan) {
     quote.nearby.first() is some(nearest) and nearby.is_as_near(stay, nearest, plan)
   }
@@ -346,8 +333,8 @@ fn saved_instead(
 
   claim if result is some(booked) {
     stay = other.stay()
-    offers.can_be_asked(stay)
-      and not offers.is_here_already(
+    can_be_asked(stay)
+      and not is_here_already(
         old db,
         viewer,
         id,
@@ -370,7 +357,7 @@ fn saved_instead(
     return none
   }
 
-  prove offers.stay_of(wanted.visit) == other.stay()
+  prove stay_of(wanted.visit) == other.stay()
   db.bookings.get(id)?.plan
 }
 

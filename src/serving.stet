@@ -13,6 +13,7 @@ import ./booking { Booking, Event }
 import ./booking_mail
 import ./entry { Entry }
 import ./offers
+import ./other_visits { visits_among }
 import ./state { State }
 import ./untouched { has_same_airport, has_same_caller, keeps_history }
 
@@ -169,14 +170,8 @@ fn overlaps_other_visit(entry: Entry, own: Booking?, rows: [(Text, Booking)]) ->
 
   viewer = access.on_behalf_of(entry)
   registration = access.entry_flight(viewer, entry, own).registration
-  not offers.visits_among(
-    rows,
-    viewer,
-    entry.booking_id,
-    entry.agency_id(),
-    registration,
-    entry.stay,
-  ).is_empty()
+  not visits_among(rows, viewer, entry.booking_id, entry.agency_id(), registration, entry.stay)
+    .is_empty()
 }
 
 // Whether an entry that was stuck might not be, now that the booking `id` is no longer as it was.

@@ -13,6 +13,7 @@ import ./offers
 import ./roles { Role }
 import ./state { State }
 import ./tick
+import ./typed_times { moment_at }
 import ./untouched { has_same_caller, keeps_history }
 
 pub type Reason = Text
@@ -140,7 +141,7 @@ export mutation reopen(user: User, edit db: State, edit tx: Tx, id: Text, closur
 }
 
 fn closure_period(start: LocalTime, end: LocalTime, now: Moment) -> Period {
-  period = Period.between(offers.moment_at(start), offers.moment_at(end))
+  period = Period.between(moment_at(start), moment_at(end))
     else fail calls.invalid("It has to reopen after it closes.", field: "end")
   if period.end <= now {
     fail calls.invalid("That time has already passed.", field: "end")

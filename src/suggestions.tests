@@ -14,6 +14,7 @@ import ./changes
 import ./offers { Quote }
 import ./parking
 import ./state { Agency, State }
+import ./typed_times { stay_of }
 
 // ## The model
 
@@ -129,7 +130,7 @@ test "a request is shown its offer or else the nearest times, and each can be bo
   var rng = random.new(seed), db = two_stand_book(edit rng)
   (size, arrival) = ([light_jet, heavy_jet][rng.below(2)], some_time(edit rng))
   visit = visit_for(size, arrival, arrival + some_length(edit rng))
-  asked = offers.stay_of(visit) catch _ { return }
+  asked = stay_of(visit) catch _ { return }
   crowd(edit db, edit rng, asked)
   other_visit = add_other_visit(edit db, edit rng, asked)
 
@@ -138,7 +139,7 @@ test "a request is shown its offer or else the nearest times, and each can be bo
   quote = offers.quote(fake_user("ann"), db, now, visit, jet.registration, "meltemi")
   room = db.apron(Moment.epoch(), none)
   working = all_that_work(asked, size, other_visit, typed => {
-    some(offers.plan_for(room, size, offers.stay_of(typed), now)) catch _ { none }
+    some(offers.plan_for(room, size, stay_of(typed), now)) catch _ { none }
   })
 
   expect_answer(quote, working)
@@ -156,7 +157,7 @@ test "a change is shown its offer or else the nearest times, and each can be sav
   set_time_limit(2m)
   var rng = random.new(seed), db = two_stand_book(edit rng)
   (size, arrival) = ([light_jet, heavy_jet][rng.below(2)], some_time(edit rng))
-  booked = offers.stay_of(visit_for(size, arrival, arrival + 3h + some_length(edit rng))) catch _ {
+  booked = stay_of(visit_for(size, arrival, arrival + 3h + some_length(edit rng))) catch _ {
     return
   }
 
@@ -180,7 +181,7 @@ test "a change is shown its offer or else the nearest times, and each can be sav
   new_arrival = booked.start + 15m * [0, 0, rng.below(24) - 8][rng.below(3)]
   new_size = [size, light_jet, heavy_jet][rng.below(3)]
   visit = visit_for(new_size, new_arrival, booked.end + 5m * (rng.below(96) - 36))
-  asked = offers.stay_of(visit) catch _ { return }
+  asked = stay_of(visit) catch _ { return }
   quote = changes.quote(fake_user("ann"), db, now, "own", visit)
 
   keeps_arrival = now >= booked.start and asked.start == booked.start

@@ -14,8 +14,10 @@ import ./bookings { Reservation }
 import ./entries { Terms }
 import ./entry { Entry, notice }
 import ./offers
+import ./other_visits { check_not_booked_twice }
 import ./parking
 import ./state { State }
+import ./typed_times { stay_of }
 
 // Naming where the aircraft would wait agrees to a pair. Returns the entry's id.
 export mutation for_request(
@@ -32,7 +34,7 @@ export mutation for_request(
     booking_id: tx.new_id(),
     agency_id,
     size: request.visit.size,
-    stay: offers.stay_of(request.visit),
+    stay: stay_of(request.visit),
     flight: Flight { ..parking.tidied(request.flight), waits_at },
   }
 
@@ -63,7 +65,7 @@ export mutation for_other_times(
   waits_at: flight.Airport = "",
 ) -> Text {
   viewer = access.viewer(db, user)
-  (saved, stay) = (parking.changeable(db, viewer, id, tx.now), offers.stay_of(visit))
+  (saved, stay) = (parking.changeable(db, viewer, id, tx.now), stay_of(visit))
   if visit.size != saved.size {
     fail calls.invalid("A booking can only wait with the size that it has, {saved.size.label()}.")
   }
@@ -110,7 +112,7 @@ fn new_entry(db: State, viewer: Viewer, wish: Wish, arrival: Moment, now: Moment
     )
   }
 
-  offers.check_not_booked_twice(db, viewer, booking_id, agency_id, wish.flight.registration, stay)
+  check_not_booked_twice(db, viewer, booking_id, agency_id, wish.flight.registration, stay)
   Entry {
     booking_id,
     size,

@@ -1,6 +1,6 @@
 // Plays drawn days on two books. One has the waiting list. In the other, a clerk keeps the list on
 // paper, and after every step retypes each request into the usual forms.
-import calls { Edit, Seen }
+import calls { Seen }
 import random
 import server/backend { Tx, fake_user }
 import server/saved_state
@@ -10,7 +10,7 @@ import ../share/plan { Plan, Stop }
 import ../share/request { Request, Visit }
 import ./access
 import ./apron { heavy_jet, light_jet, stand_for }
-import ./bookings { Reservation }
+import ./bookings
 import ./changes
 import ./clearing_model { close_by_hand, close_in_one_step }
 import ./entries
@@ -20,6 +20,7 @@ import ./parking
 import ./roles { Role }
 import ./serving
 import ./state { Agency, State }
+import ./typed_times { stay_of }
 import ./waiting
 
 // The two books have different ids, so each visit is known by the label in its note.
@@ -49,9 +50,7 @@ type Deed =
 data Step { deed: Deed, agency: Text, label: Text, wanted: Request, waits_at: Text }
 
 // A closure is of stand 2, for the times that the step wants.
-fn Step.closed(self) -> Stop {
-  Stop { stand_id: "2", period: offers.stay_of(@wanted.visit) }
-}
+fn Step.closed(self) -> Stop { Stop { stand_id: "2", period: stay_of(@wanted.visit) } }
 
 // Each agency has one agent, whose id is its own.
 fn do_as_usual(edit db: State, edit tx: Tx, step: Step) {
@@ -94,7 +93,7 @@ fn Clerk.new_tx(self, agency: Str, now: Moment) -> Tx {
 fn Clerk.cross_out_lapsed(edit self, now: Moment) {
   for edit line in @lines {
     if line.outcome is not none { continue }
-    asked = offers.stay_of(line.wanted.visit).start
+    asked = stay_of(line.wanted.visit).start
     booked = find(@db, now, line.label)?.reservation.plan.stay().start else asked
     if now >= min(asked, booked) - 2h { line.outcome = :lapsed }
   }
@@ -113,7 +112,7 @@ fn Clerk.retype(edit self, at: Int, now: Moment) -> Bool {
   var tx = @new_tx(agency, now), request = copy wanted
   if held is some(booked) { request.flight = booked.flight }
 
-  if held is some(booked) and booked.reservation.plan.stay() == offers.stay_of(wanted.visit) {
+  if held is some(booked) and booked.reservation.plan.stay() == stay_of(wanted.visit) {
     parking.convert(user, edit @db, edit tx, Seen.of(booked.reservation)) catch _ { return false }
   } else {
     quote = match held {
