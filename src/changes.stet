@@ -159,8 +159,8 @@ pub fn edited(change: Edit<RequestForm>, viewer: Viewer, saved: Booking) -> Requ
 }
 
 // What the form would send, for claims and tests.
-pub fn edit_of(was: Request, now: Request) -> Edit<RequestForm> {
-  Edit.of(RequestForm(was), RequestForm(now))
+pub fn edit_of(was: Request, wanted: Request) -> Edit<RequestForm> {
+  Edit.of(RequestForm(was), RequestForm(wanted))
 }
 
 // What the booking becomes, if this change is still on offer.

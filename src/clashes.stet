@@ -2,8 +2,8 @@
 part of state
 
 // Only the stops that a change has added need testing.
-fn State.adds_no_clash(self, id: Str, was: Booking?, now: Booking?) -> Bool {
-  booking = now else return true
+fn State.adds_no_clash(self, id: Str, was: Booking?, row: Booking?) -> Bool {
+  booking = row else return true
   (first, last) = (booking.plan.first(), booking.plan.last())
   booking.is_canceled
     or ((was?.holds(first) == true or @is_free(first, id))
