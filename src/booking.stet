@@ -2,7 +2,7 @@
 import server/private_rows { Private }
 import server/store
 import ../share/flight { Flight }
-import ../share/plan { Plan, Stop }
+import ../share/plan { Period, Plan, Stop }
 import ../share/sizes { Dimensions }
 
 // Both of an aircraft's short stops are in its one row, so they're saved together or not at all.
@@ -22,6 +22,12 @@ pub fn Booking.departure(self) -> Moment { @plan.last().period.end }
 pub fn Booking.holds(self, stop: Stop) -> Bool { not @is_canceled and @plan.has(stop) }
 
 pub fn Booking.blocks(self, stop: Stop) -> Bool { not @is_canceled and @plan.clashes_with(stop) }
+
+// Whether the visit has begun, and a change to this stay would leave its arrival alone. Only its
+// departure can then move.
+pub fn Booking.keeps_arrival(self, stay: Period, now: Moment) -> Bool {
+  stay.start == @plan.stay().start and stay.start <= now
+}
 
 // `stop` has each stop's stand and end.
 pub data BookingIndexes {

@@ -36,29 +36,27 @@ export query quote(
   viewer = access.viewer(db, user)
   saved = parking.changeable(db, viewer, id, now)
   visit = asked else return Quote {}
+
+  // These refusals come first, and get no suggestions.
   stay = stay_of(visit) catch refusal { return Quote { refusal: refusal.message } }
   room = offers.room_near(db, id, stay)
-  aircraft = registration else request_of(viewer, saved).flight.registration
-
-  // Once the visit has begun, an arrival that the agent has left alone isn't moved.
-  keeps_arrival = stay.start == saved.plan.stay().start and now >= stay.start
-
-  // These get their own refusal, even if they overlap another visit too.
-  gets_no_suggestions = if keeps_arrival {
-    stay.end <= now or has_outgrown_stand(room, saved, visit.size, now)
-  } else {
-    stay.start < now
+  keeps_arrival = saved.keeps_arrival(stay, now)
+  {
+    if keeps_arrival {
+      check_can_go_on(room, saved, visit.size, stay, now)
+    } else {
+      offers.check_arrival_is_ahead(stay, now)
+    }
+  } catch refusal {
+    return Quote { refusal: refusal.message }
   }
 
+  // Any other comes with the nearest times that work.
+  aircraft = registration else request_of(viewer, saved).flight.registration
   offer = {
-    if not gets_no_suggestions {
-      check_not_booked_twice(db, viewer, id, saved.agency_id(), aircraft, stay)
-    }
-
+    check_not_booked_twice(db, viewer, id, saved.agency_id(), aircraft, stay)
     new_plan(room, saved, visit.size, stay, now)
   } catch refusal {
-    if gets_no_suggestions { return Quote { refusal: refusal.message } }
-
     visits = other_visits(db, viewer, id, saved.agency_id(), aircraft, nearby.reach(stay))
     return offers.refused(refusal, stay, visits, moved => {
       if keeps_arrival and moved.start != stay.start { return none }
@@ -241,28 +239,26 @@ pub fn new_plan(room: Apron, saved: Booking, size: Dimensions, stay: Period, now
   if stay == old_stay and size == saved.size { return saved.plan }
 
   // A flight that's running late can be given a new arrival even after its old one has passed.
-  if stay.start != old_stay.start or now < stay.start {
-    return offers.plan_for(room, size, stay, now)
-  }
+  if not saved.keeps_arrival(stay, now) { return offers.plan_for(room, size, stay, now) }
+  if stay == old_stay and room.still_fits(size, saved.plan, now) { return saved.plan }
 
-  if has_outgrown_stand(room, saved, size, now) {
+  check_can_go_on(room, saved, size, stay, now)
+  room.with_departure(size, saved.plan, stay.end, now)
+    else fail calls.invalid("This visit has begun, and there's no room for it to end at that time.")
+}
+
+// Refuses a visit that keeps its arrival, if it has outgrown the stand that it's due on now, or
+// would already have left.
+fn check_can_go_on(room: Apron, saved: Booking, size: Dimensions, stay: Period, now: Moment) {
+  if size != saved.size
+      and saved.plan.stop_at(now) is some(stop)
+      and not room.is_large_enough(size, stop) {
     fail calls.invalid(
       "This aircraft's stand is too small for that size. A coordinator has to move the aircraft first."
     )
   }
 
-  if stay == old_stay and room.still_fits(size, saved.plan, now) { return saved.plan }
   if stay.end <= now { fail calls.invalid("That departure has already passed.") }
-
-  room.with_departure(size, saved.plan, stay.end, now)
-    else fail calls.invalid("This visit has begun, and there's no room for it to end at that time.")
-}
-
-// Whether this is a new size that's too large for the stand that the aircraft is due on now.
-fn has_outgrown_stand(room: Apron, saved: Booking, size: Dimensions, now: Moment) -> Bool {
-  size != saved.size
-    and saved.plan.stop_at(now) is some(stop)
-    and not room.is_large_enough(size, stop)
 }
 
 pub fn request_of(viewer: Viewer, saved: Booking) -> Request {

@@ -52,19 +52,18 @@ export query quote(
 
   viewer = access.viewer(db, user)
   visit = asked else return Quote {}
+
+  // These refusals come first, and get no suggestions.
   stay = stay_of(visit) catch refusal { return Quote { refusal: refusal.message } }
+  check_arrival_is_ahead(stay, now) catch refusal { return Quote { refusal: refusal.message } }
+
+  // Any other comes with the nearest times that work.
   room = room_near(db, none, stay)
   prove room.has_full_stay(visit.size, stay) == db.has_room_throughout(visit.size, stay, none)
-  is_past = stay.start < now
   offer = {
-    if not is_past {
-      check_not_booked_twice(db, viewer, none, agency_id, registration, stay)
-    }
-
+    check_not_booked_twice(db, viewer, none, agency_id, registration, stay)
     plan_for(room, visit.size, stay, now)
   } catch refusal {
-    if is_past { return Quote { refusal: refusal.message } }
-
     visits = other_visits(db, viewer, none, agency_id, registration, nearby.reach(stay))
     return refused(refusal, stay, visits, moved => plan_for(room, visit.size, moved, now))
   }
@@ -132,12 +131,16 @@ pub fn plan_for(room: Apron, size: Dimensions, stay: Period, now: Moment) -> Pla
   claim succeeds == (is_in_book(stay, now) and room.offer(size, stay) is not none)
   claim if succeeds { room.offer(size, stay) == result }
 
-  if stay.start < now { fail calls.invalid("That arrival has already passed.") }
+  check_arrival_is_ahead(stay, now)
   if stay.start - now > furthest_ahead {
     fail calls.invalid("The book is only open for a year ahead.")
   }
 
   room.offer(size, stay) else fail calls.invalid(why_no_offer(room, size, stay))
+}
+
+pub fn check_arrival_is_ahead(stay: Period, now: Moment) {
+  if stay.start < now { fail calls.invalid("That arrival has already passed.") }
 }
 
 fn why_no_offer(room: Apron, size: Dimensions, stay: Period) -> Text {
