@@ -22,15 +22,6 @@ None.
 16. Waiting never costs a booking its stops, and gives an aircraft only what its entry asked for.
 17. Closing a stand moves and cancels just what the coordinator was shown, in the same step, or else nothing changes.
 
-## Who may see and do what
-| Who | Sees | Does |
-|-|-|-|
-| A visitor | The sign-in form | Joins or signs in |
-| Someone who has joined, and has no agency | That they're waiting | Changes their password |
-| A handling agent | The stands, when each is taken or closed, and all of their agency's bookings and entries | Requests, converts, changes and cancels for their agency, and makes and withdraws its entries |
-| A coordinator | Everything | All that for any agency. Also lists stands, sees what a closure would do and confirms it, moves a stop to another stand, adds agencies, and lets agents in |
-| An admin | Everything | All that, and gives out roles |
-
 ## Other rules
 
 ### Times and stands
@@ -62,6 +53,7 @@ None.
   - If a stop is under way on a stand that's too small, the change is refused, and nothing is suggested. A coordinator has to move the aircraft first.
   - If the departure is the same, and every stop that isn't over is on a stand that's large enough, the stops stay as they are, even if a stand's shortest stop has since been raised.
   - Otherwise it gets what a new departure would get for that size, or else the nearest departures that work.
+- A new note, type or waiting airport doesn't stop someone who hasn't seen it from converting, moving or canceling.
 - Each stop that rule 8 protects has its own box, which names the stand and starts unticked. Even a coordinator has to tick it. The server goes by its own clock, and a tick for another stand doesn't count. No other box is shown, so a pick-up that a closure moves during its drop-off needs none.
 
 ### Closing a stand

@@ -63,6 +63,7 @@ pub data Details {
   entry: ListedEntry?,
 }
 
+// A page that was loaded from an earlier release reads it by this name.
 Details is Json { frees_stand as "due_on" }
 
 export query one(user: User, db: State, now: Now, id: Text) -> Details {
